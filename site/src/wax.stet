@@ -1,0 +1,72 @@
+// The wax that protects the plate, and what each tool does to it.
+import shading { Vec2, saturate, vec2 }
+import ./copper { Copper, Share, whole }
+import ./strokes { Stroke, center_of, speck, to_share }
+
+// Wax can roof over a hollow that's this deep. Over a deeper one it crumbles away.
+const strongest_roof = 4_500
+const units_to_crumble_a_share = 8
+
+// `opening` is how much of the cell has been scratched bare, and `bed` is how much metal it had
+// when it was last covered. `varnish` only changes how the wax looks.
+pub data Wax { opening: Share = 0, bed: Copper = copper.thickness, varnish: Share = 0 }
+
+// How far the metal has been eaten away from under the wax.
+pub fn Wax.hollow(self, metal: Copper) -> Copper { max(@bed - metal, 0) }
+
+// How much of the cell has no wax over it, whether that was scratched or has crumbled.
+pub fn Wax.bare(self, metal: Copper) -> Share {
+  crumbled = (@hollow(metal) - strongest_roof) / units_to_crumble_a_share
+  max(@opening, min(crumbled, whole))
+}
+
+// Whether there's room for liquid against this cell's metal.
+pub fn Wax.is_wet(self, metal: Copper) -> Bool { @opening > 0 or metal < @bed }
+
+// Wax fills a groove to its floor, so liquid can't get in again until it's scratched or undercut.
+pub fn Wax.seal(edit self, metal: Copper) {
+  claim not @is_wet(metal) and @bare(metal) == 0
+
+  (@opening, @bed) = (0, metal)
+}
+
+// Changes the wax in column x and row y, if the stroke touches it.
+pub fn Wax.mark(edit self, x: Int, y: Int, stroke: Stroke, metal: Copper) {
+  at = center_of(x, y)
+  if stroke.tool == :brush {
+    covered = coverage(stroke, at)
+    @varnish = max(@varnish, to_share(covered))
+    if covered >= 0.5 { @seal(metal) }
+    return
+  }
+
+  scratched = match stroke.tool {
+    :comb => comb_coverage(stroke, at)
+    :roulette => roulette_coverage(stroke, x, y)
+    else => coverage(stroke, at)
+  }
+
+  @opening = max(@opening, to_share(scratched))
+}
+
+// A cell on the edge of a stroke is partly covered, which keeps slanting lines smooth.
+fn coverage(stroke: Stroke, at: Vec2) -> F32 {
+  saturate(stroke.radius + 0.5 - stroke.distance_to(at))
+}
+
+// The comb is held at one angle, so its five lines crowd together as it's drawn along that slant.
+fn comb_coverage(stroke: Stroke, at: Vec2) -> F32 {
+  tooth = Stroke { ..stroke, radius: strokes.Tool.needle.radius }
+  var most: F32 = 0
+  for k in -2..=2 { most = max(most, coverage(tooth, at + vec2(4, 4) * F32(k))) }
+
+  most
+}
+
+// The roulette pricks scattered holes, and more of them each time that it's rolled over a place.
+fn roulette_coverage(stroke: Stroke, x: Int, y: Int) -> F32 {
+  nearness = saturate(1 - stroke.distance_to(center_of(x, y)) / stroke.radius)
+  density = 0.2 * nearness * min((stroke.length() + 1) / stroke.radius, 1)
+  seed = (stroke.to.x * 13 + stroke.from.y * 101).to_int_clamped(0, 1_000_000)
+  if speck(x, y, u32(seed)) < density { 1 } else { 0 }
+}

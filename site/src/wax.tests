@@ -1,0 +1,50 @@
+import graphics { Grid }
+import ./strokes { Tool }
+
+fn marked(marks: [Stroke]) -> Grid<Wax> {
+  var grid = Grid.filled(60, 60, Wax {})
+  strokes.apply(edit grid, marks, (x, y, stroke, edit wax) => wax.mark(x, y, stroke, 50_000))
+  grid
+}
+
+fn across(tool: Tool, y: F32) -> Stroke { tool.stroke(vec2(10, y), vec2(50, y)) }
+
+fn open_rows(grid: Grid<Wax>) -> List<Int> {
+  List.filled_by(60, y => y).filter(y => grid.at(30, y).opening > whole / 2)
+}
+
+test "the needle bares one row, and stops where its stroke does" {
+  grid = marked([across(:needle, 30.5)])
+  expect open_rows(grid) == [30]
+  expect grid.at(30, 30).opening == whole and grid.at(53, 30).opening == 0
+}
+
+test "a stroke that doesn't move makes a dot" {
+  expect open_rows(marked([Tool.needle.stroke(vec2(30.5, 9.5), vec2(30.5, 9.5))])) == [9]
+}
+
+test "the comb draws five lines, and the scraper one broad band" {
+  expect open_rows(marked([across(:comb, 30.5)])) == [22, 26, 30, 34, 38]
+  expect open_rows(marked([across(:scraper, 30)])).size == 26
+}
+
+test "the roulette pricks scattered holes" {
+  expect 60 < marked([across(:roulette, 30)]).cells.items().count(wax => wax.opening > 0) < 240
+}
+
+test "the brush covers what was scratched before it, and not what's scratched after" {
+  grid = marked([
+    across(:needle, 20.5), across(:needle, 55.5), across(:brush, 25), across(:needle, 30.5),
+  ])
+  expect open_rows(grid) == [30, 55]
+  expect grid.at(30, 20) == Wax { opening: 0, bed: 50_000, varnish: whole }
+}
+
+test "every stroke of a long list is drawn" {
+  expect open_rows(marked(List.filled_by(120, k => across(:needle, F32(k / 2) + 0.5)))).size == 60
+}
+
+test "wax roofs a shallow hollow, and crumbles over a deep one" {
+  expect Wax {}.is_wet(copper.thickness - 1) and Wax {}.bare(copper.thickness - 4_000) == 0
+  expect Wax {}.bare(copper.thickness - 7_000) == whole
+}
