@@ -1,0 +1,41 @@
+// How much of a cell's metal the liquid touches. It can reach the face from above, where the wax is
+// gone, or a wall from the side, where a neighbor has been bitten deeper. Walls are why a groove
+// widens under the wax.
+import ./copper { Contact, Copper, whole }
+import ./wax { Wax }
+
+// Liquid can't creep under the wax until a wall is this tall.
+const lip = 900
+
+// A wall that's this tall has as much area as a cell's face.
+const cell_width = 7_680
+
+pub data Spot { wax: Wax, metal: Copper }
+
+pub data Neighbors { left: Spot, right: Spot, above: Spot, below: Spot }
+
+pub fn Spot.is_wet(self) -> Bool { @wax.is_wet(@metal) }
+
+pub fn contact(here: Spot, around: Neighbors, is_under_bubble: Bool) -> Contact {
+  spec is_roofed = here.wax.opening == 0 and here.metal >= here.wax.bed
+  spec has_open_wall = [around.left, around.right, around.above, around.below].any(
+    other => other.metal < here.metal and (other.wax.opening > 0 or other.metal < other.wax.bed)
+  )
+
+  claim if is_under_bubble { result == 0 }
+  claim if is_roofed and not has_open_wall { result == 0 }
+  claim if here.wax.opening == whole and not is_under_bubble { result >= whole }
+
+  if is_under_bubble { return 0 }
+  across = max(wall(here, around.left), wall(here, around.right))
+  down = max(wall(here, around.above), wall(here, around.below))
+
+  // This is close to the length of (across, down), so that pits grow round.
+  walls = max(across, down) + min(across, down) * 3 / 8
+  min(here.wax.bare(here.metal) + walls * whole / cell_width, 4 * whole)
+}
+
+// The height of this cell's metal that liquid in the other one can reach.
+fn wall(here: Spot, other: Spot) -> Copper {
+  if other.is_wet() { max(here.metal - other.metal - lip, 0) } else { 0 }
+}

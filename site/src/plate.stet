@@ -1,0 +1,94 @@
+// A waxed plate and the bath that it's bitten in, as grids that stay on the GPU.
+import graphics { Extent, Grid }
+import ./copper { Cell, Share, Site, whole }
+import ./exposure { Neighbors, Spot }
+import ./strokes { Stroke, speck }
+import ./wax { Wax }
+
+// How freely a bare cell's film mixes with a still bath.
+const still_mouth = 24
+
+// The share of their baths that two cells swap when nothing is flowing.
+const diffusion = 6
+
+// Trading with cells that are several apart lets the bath flow faster than one cell in each step.
+// The distance varies so that it leaves no pattern.
+const reaches: [Reach; 5] = [3, 1, 5, 2, 7]
+
+type Reach = Int where 1 <= it <= 7
+
+// Only `soak` writes `cells`, and only through copper.stet's rules.
+pub type Plate {
+  pub readonly cells: Grid<Cell>,
+  pub readonly wax: Grid<Wax>,
+  spare_cells: Grid<Cell>,
+  sites: Grid<Site>,
+  steps: Size = 0,
+}
+
+// Liquid is traded along the rows in one step, and down the columns in the next.
+data Turn { is_down: Bool, reach: Reach }
+
+pub fn Plate.new(width: Extent, height: Extent) -> Plate {
+  Plate {
+    cells: Grid.filled(width, height, Cell {}),
+    wax: Grid.filled(width, height, Wax {}),
+    spare_cells: Grid.filled(width, height, Cell {}),
+    sites: Grid.filled(width, height, Site {}),
+  }
+}
+
+pub fn Plate.mark(edit self, marks: [Stroke]) {
+  strokes.apply(edit @wax, marks, (x, y, stroke, edit wax) => {
+    wax.mark(x, y, stroke, @cells.at(x, y).metal)
+  })
+}
+
+// Covers the whole plate with new wax. The grooves that it already has are safe under it.
+pub fn Plate.lay_ground(edit self) {
+  @wax.update((x, y, edit wax) => { wax = Wax { bed: @cells.at(x, y).metal } })
+}
+
+// Leaves the plate in the bath for one step.
+pub fn Plate.soak(edit self) {
+  turn = Turn { is_down: @steps % 2 == 1, reach: reaches[@steps / 2 % reaches.size] }
+  @steps += 1
+  @sites.update((x, y, edit site) => { site = survey(@cells, @wax, x, y, turn) })
+
+  gap = if turn.is_down { @cells.width } else { 1 }
+  @spare_cells.cells.edit_items((edit next) => {
+    copper.trade(@cells.cells.items(), @sites.cells.items(), gap, gap * turn.reach, edit next)
+    copper.bite(edit next, @sites.cells.items())
+  })
+
+  swap(edit @cells, edit @spare_cells)
+}
+
+fn survey(cells: Grid<Cell>, wax: Grid<Wax>, x: Int, y: Int, turn: Turn) -> Site {
+  here = spot_at(cells, wax, x, y)
+  around = Neighbors {
+    left: spot_at(cells, wax, x - 1, y),
+    right: spot_at(cells, wax, x + 1, y),
+    above: spot_at(cells, wax, x, y - 1),
+    below: spot_at(cells, wax, x, y + 1),
+  }
+
+  // Nothing is traded through the sides of the tray.
+  room = if turn.is_down { cells.height - 1 - y } else { cells.width - 1 - x }
+  partner = if turn.is_down { around.below } else { around.right }
+  swapped = if room >= turn.reach { diffusion } else { 0 }
+  Site {
+    contact: exposure.contact(here, around, false) * softness(x, y) / whole,
+    mouth: here.wax.bare(here.metal) * still_mouth / whole,
+    is_joined: room > 0 and here.is_wet() and partner.is_wet(),
+    sent: i32(swapped),
+    returned: i32(swapped),
+  }
+}
+
+inline fn spot_at(cells: Grid<Cell>, wax: Grid<Wax>, x: Int, y: Int) -> Spot {
+  Spot { wax: wax.at(x, y), metal: cells.at(x, y).metal }
+}
+
+// Some grains of the metal give way sooner than others, which roughens the floor of a hollow.
+fn softness(x: Int, y: Int) -> Share { strokes.to_share(0.8 + 0.2 * speck(x, y, 1)) }

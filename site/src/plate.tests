@@ -1,0 +1,86 @@
+import shading { vec2 }
+import ./strokes { Tool }
+
+fn upright(tool: Tool, x: F32) -> Stroke { tool.stroke(vec2(x, -20), vec2(x, 60)) }
+
+fn soak_for(edit plate: Plate, steps: Int) {
+  for _ in 0..steps { plate.soak() }
+}
+
+fn depth(plate: Plate, x: Int) -> Int { plate.cells.at(x, 8).depth() }
+
+fn is_bare(plate: Plate, x: Int) -> Bool {
+  plate.wax.at(x, 8).bare(plate.cells.at(x, 8).metal) == whole
+}
+
+fn total(plate: Plate) -> Int {
+  plate.cells.cells.items().sum(cell => Int(cell.metal) + cell.spent_film + cell.spent_bath)
+}
+
+test "the bath leaves a fully waxed plate alone" {
+  var plate = Plate(40, 16)
+  soak_for(edit plate, 50)
+  expect plate.cells.cells.items().all(cell => cell == Cell {})
+}
+
+test "a longer dip bites a line deeper, and only there" {
+  var plate = Plate(40, 16)
+  plate.mark([upright(:needle, 10.5)])
+  soak_for(edit plate, 100)
+  first = depth(plate, 10)
+  soak_for(edit plate, 100)
+  expect 1_500 < first < 2_400 and first * 18 / 10 < depth(plate, 10) <= first * 21 / 10
+  expect depth(plate, 14) == 0
+}
+
+test "a line that's stopped out stays as it was while another deepens" {
+  var plate = Plate(60, 16)
+  plate.mark([upright(:needle, 10.5), upright(:needle, 50.5)])
+  soak_for(edit plate, 100)
+  stopped = depth(plate, 10)
+  plate.mark([upright(:brush, 10)])
+  soak_for(edit plate, 200)
+  expect depth(plate, 10) == stopped and depth(plate, 50) > stopped * 2
+}
+
+test "a new ground protects the old lines" {
+  var plate = Plate(40, 16)
+  plate.mark([upright(:needle, 10.5)])
+  soak_for(edit plate, 400)
+  before = plate.cells.cells.items().map(cell => cell.metal)
+  plate.lay_ground()
+  soak_for(edit plate, 100)
+  expect plate.cells.cells.items().map(cell => cell.metal) == before
+}
+
+test "close lines undercut the wax between them and merge, and distant ones don't" {
+  var plate = Plate(50, 16)
+  plate.mark([upright(:needle, 10.5), upright(:needle, 14.5), upright(:needle, 34.5)])
+  soak_for(edit plate, 100)
+  expect depth(plate, 12) == 0
+
+  soak_for(edit plate, 600)
+  expect depth(plate, 12) > 0 and not is_bare(plate, 12)
+
+  soak_for(edit plate, 800)
+  expect is_bare(plate, 11) and is_bare(plate, 12) and is_bare(plate, 13)
+  expect depth(plate, 24) == 0
+}
+
+test "a bath that's all spent stops biting, though bare metal is left" {
+  var plate = Plate(8, 10)
+  plate.mark([upright(:scraper, 4)])
+  soak_for(edit plate, 9_000)
+  worn = depth(plate, 4)
+  soak_for(edit plate, 500)
+  expect depth(plate, 4) == worn and copper.capacity < worn < 40_000
+}
+
+test "copper adds up, whatever is drawn between dips" (work: List<(Tool, u8, u8, u8)>) {
+  var plate = Plate(12, 9)
+  for (tool, x, y, steps) in work {
+    plate.mark([tool.stroke(vec2(F32(x % 12), 0), vec2(6, F32(y % 9)))])
+    soak_for(edit plate, steps % 16)
+    expect total(plate) == 12 * 9 * copper.thickness
+  }
+}
