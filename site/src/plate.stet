@@ -1,15 +1,18 @@
 // A waxed plate and the bath that it's bitten in, as grids that stay on the GPU.
 import graphics { Extent, Grid }
+import shading { vec2 }
+import ./bubbles { Bubbles }
 import ./copper { Cell, Share, Site, whole }
+import ./current { Current }
 import ./exposure { Neighbors, Spot }
-import ./strokes { Stroke, speck }
+import ./strokes { Stroke, center_of, speck, to_share }
 import ./wax { Wax }
 
-// How freely a bare cell's film mixes with a still bath.
-const still_mouth = 24
+// How freely a bare cell's film mixes with a still bath. A current rinses it faster.
+const still_mouth: F32 = 0.06
 
 // The share of their baths that two cells swap when nothing is flowing.
-const diffusion = 6
+const diffusion: F32 = 0.012
 
 // Trading with cells that are several apart lets the bath flow faster than one cell in each step.
 // The distance varies so that it leaves no pattern.
@@ -21,6 +24,8 @@ type Reach = Int where 1 <= it <= 7
 pub type Plate {
   pub readonly cells: Grid<Cell>,
   pub readonly wax: Grid<Wax>,
+  pub readonly bubbles: Bubbles,
+  current: Current,
   spare_cells: Grid<Cell>,
   sites: Grid<Site>,
   steps: Size = 0,
@@ -33,6 +38,8 @@ pub fn Plate.new(width: Extent, height: Extent) -> Plate {
   Plate {
     cells: Grid.filled(width, height, Cell {}),
     wax: Grid.filled(width, height, Wax {}),
+    bubbles: Bubbles(width, height),
+    current: Current(width, height),
     spare_cells: Grid.filled(width, height, Cell {}),
     sites: Grid.filled(width, height, Site {}),
   }
@@ -49,11 +56,23 @@ pub fn Plate.lay_ground(edit self) {
   @wax.update((x, y, edit wax) => { wax = Wax { bed: @cells.at(x, y).metal } })
 }
 
+// Draws a feather through the bath.
+pub fn Plate.stir(edit self, stroke: Stroke) {
+  @current.stir(stroke)
+  @bubbles.brush_off(stroke)
+}
+
+// Takes the plate out of the bath, which bursts its bubbles.
+pub fn Plate.lift(edit self) { @bubbles = Bubbles(@cells.width, @cells.height) }
+
 // Leaves the plate in the bath for one step.
 pub fn Plate.soak(edit self) {
   turn = Turn { is_down: @steps % 2 == 1, reach: reaches[@steps / 2 % reaches.size] }
   @steps += 1
-  @sites.update((x, y, edit site) => { site = survey(@cells, @wax, x, y, turn) })
+  @current.step()
+  @sites.update((x, y, edit site) => {
+    site = survey(@cells, @wax, @bubbles, @current, x, y, turn)
+  })
 
   gap = if turn.is_down { @cells.width } else { 1 }
   @spare_cells.cells.edit_items((edit next) => {
@@ -62,9 +81,18 @@ pub fn Plate.soak(edit self) {
   })
 
   swap(edit @cells, edit @spare_cells)
+  @bubbles.step(@cells, @sites, @current, u32.wrap(@steps))
 }
 
-fn survey(cells: Grid<Cell>, wax: Grid<Wax>, x: Int, y: Int, turn: Turn) -> Site {
+fn survey(
+  cells: Grid<Cell>,
+  wax: Grid<Wax>,
+  bubbles: Bubbles,
+  current: Current,
+  x: Int,
+  y: Int,
+  turn: Turn,
+) -> Site {
   here = spot_at(cells, wax, x, y)
   around = Neighbors {
     left: spot_at(cells, wax, x - 1, y),
@@ -73,16 +101,20 @@ fn survey(cells: Grid<Cell>, wax: Grid<Wax>, x: Int, y: Int, turn: Turn) -> Site
     below: spot_at(cells, wax, x, y + 1),
   }
 
+  is_shielded = bubbles.shield(x, y)
+  partner = if turn.is_down { around.below } else { around.right }
+  way = if turn.is_down { vec2(0, 1) } else { vec2(1, 0) }
+  velocity = current.velocity_at(center_of(x, y) + way * (F32(turn.reach) / 2))
+  rinsing = to_share(still_mouth + velocity.length() * 0.5)
+
   // Nothing is traded through the sides of the tray.
   room = if turn.is_down { cells.height - 1 - y } else { cells.width - 1 - x }
-  partner = if turn.is_down { around.below } else { around.right }
-  swapped = if room >= turn.reach { diffusion } else { 0 }
   Site {
-    contact: exposure.contact(here, around, false) * softness(x, y) / whole,
-    mouth: here.wax.bare(here.metal) * still_mouth / whole,
+    contact: exposure.contact(here, around, is_shielded) * softness(x, y) / whole,
+    mouth: if is_shielded { 0 } else { here.wax.bare(here.metal) * rinsing / whole },
     is_joined: room > 0 and here.is_wet() and partner.is_wet(),
-    sent: i32(swapped),
-    returned: i32(swapped),
+    sent: if room < turn.reach { 0 } else { to_share(diffusion + max(velocity.dot(way), 0)) },
+    returned: if room < turn.reach { 0 } else { to_share(diffusion + max(-velocity.dot(way), 0)) },
   }
 }
 
@@ -91,4 +123,4 @@ inline fn spot_at(cells: Grid<Cell>, wax: Grid<Wax>, x: Int, y: Int) -> Spot {
 }
 
 // Some grains of the metal give way sooner than others, which roughens the floor of a hollow.
-fn softness(x: Int, y: Int) -> Share { strokes.to_share(0.8 + 0.2 * speck(x, y, 1)) }
+fn softness(x: Int, y: Int) -> Share { to_share(0.8 + 0.2 * speck(x, y, 1)) }

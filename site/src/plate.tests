@@ -1,4 +1,3 @@
-import shading { vec2 }
 import ./strokes { Tool }
 
 fn upright(tool: Tool, x: F32) -> Stroke { tool.stroke(vec2(x, -20), vec2(x, 60)) }
@@ -83,4 +82,56 @@ test "copper adds up, whatever is drawn between dips" (work: List<(Tool, u8, u8,
     soak_for(edit plate, steps % 16)
     expect total(plate) == 12 * 9 * copper.thickness
   }
+}
+
+// A plate whose left half is bare, and has been in the bath long enough to fizz.
+fn fizzing() -> Plate {
+  var plate = Plate(96, 48)
+  plate.mark([upright(:scraper, 12), upright(:scraper, 36)])
+  soak_for(edit plate, 120)
+  plate
+}
+
+fn clinging(plate: Plate) -> List<bubbles.Bubble> {
+  plate.bubbles.squares.cells.items().filter(bubble => bubble.is_clinging())
+}
+
+test "bubbles form only on bare metal, and burst when the plate is lifted" {
+  var plate = fizzing()
+  expect clinging(plate).size > 4 and clinging(plate).all(bubble => bubble.at.x < 50)
+  plate.lift()
+  expect clinging(plate).is_empty()
+}
+
+test "every bare cell is bitten but those under a bubble" {
+  var plate = fizzing()
+  before = copy plate
+  plate.soak()
+  var shielded = 0
+  for y in 0..48 {
+    for x in 0..48 {
+      is_covered =
+        clinging(before).any(bubble => (center_of(x, y) - bubble.at).length() < bubble.radius)
+      expect (plate.cells.at(x, y).metal == before.cells.at(x, y).metal) == is_covered
+      if is_covered { shielded += 1 }
+    }
+  }
+
+  expect shielded > 20
+}
+
+test "a feather brushes off the bubbles that it passes, and no others" {
+  var plate = fizzing()
+  out_of_reach = clinging(plate).filter(bubble => bubble.at.x <= 24)
+  expect 0 < out_of_reach.size < clinging(plate).size
+  plate.stir(upright(:feather, 60))
+  expect clinging(plate) == out_of_reach
+}
+
+test "spent liquid drifts over the wax, but not through the side of the tray" {
+  var plate = Plate(200, 16)
+  plate.mark([upright(:scraper, 195)])
+  soak_for(edit plate, 100)
+  expect plate.cells.at(175, 8).spent_bath > 0 and depth(plate, 175) == 0
+  expect plate.cells.at(0, 8).spent_bath == 0 and plate.cells.at(0, 8).spent_film == 0
 }
