@@ -1,0 +1,82 @@
+// Ink is rolled over the whole plate, and a rag takes off whatever it can reach. The rag rides on
+// the high metal and sags between, so it skims over a fine groove and scoops out a broad hollow.
+import graphics { Grid }
+import shading { Vec2, exp, noise, saturate, smoothstep, vec2 }
+import ./copper { Cell, Copper, Share, whole }
+import ./strokes { Stroke, center_of, to_share }
+
+// Ink is measured by its depth, in the units that metal is. The roller leaves this much on top.
+pub const coat = 5_000
+
+// Even polished copper keeps this faint film.
+pub const plate_tone = 70
+
+// A rag that's held up some cells away sags by this much times the square of the distance.
+const sag = 130
+
+// The distances at which the rag feels for something to ride on, and the directions.
+const spans: [i32; 6] = [1, 2, 3, 5, 8, 12]
+
+const directions: [(i32, i32); 8] = [
+  (1, 0), (1, 1), (0, 1), (-1, 1), (-1, 0), (-1, -1), (0, -1), (1, -1),
+]
+
+pub type Amount = i32 where 0 <= it <= copper.thickness + coat
+
+// `held` is how much of a cell's ink lies too low for the rag.
+pub data Ink { amount: Amount = 0, held: Amount = 0 }
+
+// The ink of a plate that has just been cleaned.
+pub fn clean(cells: Grid<Cell>) -> Grid<Ink> {
+  var inks = Grid.filled(cells.width, cells.height, Ink {})
+  inks.update((x, y, edit ink) => {
+    ink.held = max(cells.at(x, y).depth() - rag_depth(cells, x, y), 0) + plate_tone
+  })
+
+  inks
+}
+
+// How far below the plate's first surface the rag gets, in column x and row y.
+fn rag_depth(cells: Grid<Cell>, x: Int, y: Int) -> Copper {
+  var reached = cells.at(x, y).depth()
+  for span in spans {
+    for (across, down) in directions {
+      (dx, dy) = (across * span, down * span)
+      reached = min(reached, cells.at(x + dx, y + dy).depth() + (dx * dx + dy * dy) * sag)
+    }
+  }
+
+  reached
+}
+
+// Takes a share of the loose ink.
+pub fn Ink.wipe(edit self, share: Share) {
+  claim @held == old @held
+
+  // The rag never adds ink, and never pulls out what a groove holds.
+  claim min(old @amount, @held) <= @amount <= old @amount
+  claim if share > 0 and old @amount > @held { @amount < old @amount }
+
+  loose = max(@amount - @held, 0)
+  @amount -= (loose * share + whole - 1) / whole
+}
+
+// Changes the ink in column x and row y, if the stroke touches it.
+pub fn Ink.mark(edit self, x: Int, y: Int, stroke: Stroke, depth: Copper) {
+  at = center_of(x, y)
+  if stroke.tool == :rag {
+    @wipe(to_share(rubbing(stroke, at)))
+  } else if stroke.distance_to(at) < stroke.radius {
+    @amount = depth + coat
+  }
+}
+
+// The share of loose ink that a stroke of the rag takes. It goes by how far the rag has moved, so a
+// slow hand wipes as much as a quick one, and the weave leaves streaks along the way.
+fn rubbing(stroke: Stroke, at: Vec2) -> F32 {
+  pressure = smoothstep(stroke.radius, stroke.radius * 0.2, stroke.distance_to(at))
+  heading = (stroke.to - stroke.from).normalize_or_zero()
+  weave = noise(vec2(heading.cross(at - stroke.from) * 0.4, 0.5))
+  travel = min(stroke.length() / stroke.radius, 1.5)
+  saturate(1 - exp(-pressure * travel * (0.8 + weave * 0.7)))
+}

@@ -1,0 +1,29 @@
+// The press, which moves a picture from the plate onto paper that lies face down on it.
+import gpu
+import graphics { Extent, Grid }
+import ./ink { Amount, Ink }
+
+// A print has the amount of ink at each place on its paper, as seen from the printed side.
+pub fn pull(inks: Grid<Ink>) -> Grid<Amount> {
+  var print = Grid.filled(inks.width, inks.height, Amount(0))
+  print.cells.edit_items(
+    (edit paper) => transfer(inks.cells.items(), inks.width, inks.height, edit paper)
+  )
+  print
+}
+
+pub fn transfer(inks: [Ink], width: Extent, height: Extent, edit paper: [Amount]) {
+  require inks.size == width * height and paper.size == inks.size
+
+  // The print is an exact mirror image of the ink.
+  claim every y in 0..height {
+    every x in 0..width {
+      paper[y * width + x] == inks[y * width + (width - 1 - x)].amount
+    }
+  }
+
+  gpu.each(edit paper, (k, edit amount) => {
+    (y, x) = (k / width, k % width)
+    amount = inks[y * width + width - 1 - x].amount
+  })
+}
