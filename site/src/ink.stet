@@ -66,9 +66,17 @@ pub fn Ink.mark(edit self, x: Int, y: Int, stroke: Stroke, depth: Copper) {
   at = center_of(x, y)
   if stroke.tool == :rag {
     @wipe(to_share(rubbing(stroke, at)))
-  } else if stroke.distance_to(at) < stroke.radius {
+  } else if is_rolled(stroke, at) {
     @amount = depth + coat
   }
+}
+
+// A roller's track has square ends.
+fn is_rolled(stroke: Stroke, at: Vec2) -> Bool {
+  heading = (stroke.to - stroke.from).normalize_or_zero()
+  stroke.distance_to(at) < stroke.radius
+    and heading.dot(stroke.from - at) < 10
+    and heading.dot(at - stroke.to) < 10
 }
 
 // The share of loose ink that a stroke of the rag takes. It goes by how far the rag has moved, so a

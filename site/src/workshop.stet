@@ -1,0 +1,118 @@
+// One plate on its way from wax to paper, and the prints that have been pulled so far.
+import graphics { Extent, Grid }
+import shading { vec2 }
+import ./ink { Amount, Ink }
+import ./plate { Plate }
+import ./press
+import ./strokes { Stroke, Tool }
+
+pub const steps_per_second = 30
+
+// Older prints than these are put away.
+pub const most_prints = 6
+
+// The roller crosses the plate in this many bands, and takes this many steps over each.
+const roller_bands = 4
+const steps_per_band = 10
+pub const rolling_steps = roller_bands * steps_per_band
+
+pub table Stage | label: Str | is_waxed: Bool {
+  drawing       | "Draw"     | true
+  biting        | "Bite"     | true
+  inking        | "Wipe"     | false
+  printing      | "Print"    | false
+}
+
+pub table is_used(tool: Tool, stage: Stage) -> Bool {
+  :needle or :comb or :roulette or :scraper or :brush | :drawing => true
+  :feather        | :biting => true
+  :rag or :roller | :inking => true
+  _               | _       => false
+}
+
+// `age` counts the steps since the stage began, and `dips` has the steps that each finished dip
+// took. `timer` ends a dip after that many. `hand` is the last stroke, for showing the tool that
+// made it. The newest print comes first.
+pub type Workshop {
+  pub readonly plate: Plate,
+  pub readonly inks: Grid<Ink>,
+  pub readonly prints: List<Grid<Amount>> = [],
+  pub readonly stage: Stage = :drawing,
+  pub readonly age: Size = 0,
+  pub readonly dips: List<Size> = [],
+  pub readonly hand: Stroke? = none,
+  pub timer: Size? = none,
+  rolled: Size = rolling_steps,
+}
+
+pub fn Workshop.new(width: Extent, height: Extent) -> Workshop {
+  Workshop { plate: Plate(width, height), inks: Grid.filled(width, height, Ink {}) }
+}
+
+// A new plate comes with a fresh bath.
+pub fn Workshop.take_new_plate(edit self) {
+  @plate = Plate(@inks.width, @inks.height)
+  (@stage, @age, @dips, @hand) = (:drawing, 0, [], none)
+}
+
+// Only an inked plate can be printed.
+pub fn can_go(from: Stage, to: Stage) -> Bool { to != :printing or from == :inking }
+
+pub fn Workshop.enter(edit self, stage: Stage) {
+  if stage == @stage or not can_go(@stage, stage) { return }
+  if @stage == :biting {
+    @plate.lift()
+    @dips.push(@age)
+  }
+
+  if stage.is_waxed and not @stage.is_waxed { @plate.lay_ground() }
+  if @stage.is_waxed and not stage.is_waxed { (@inks, @rolled) = (ink.clean(@plate.cells), 0) }
+  if stage == :printing {
+    @prints.insert(0, press.pull(@inks))
+    @prints.truncate(most_prints)
+  }
+
+  (@stage, @age, @hand) = (stage, 0, none)
+}
+
+// Strokes of a tool that isn't for this stage do nothing.
+pub fn Workshop.work(edit self, offered: [Stroke]) {
+  made = offered.filter(stroke => is_used(stroke.tool, @stage))
+  @hand = made.last() else return
+  match @stage {
+    :drawing => @plate.mark(made)
+    :biting => for stroke in made { @plate.stir(stroke) }
+    :inking => strokes.apply(edit @inks, made, (x, y, stroke, edit ink) => {
+      ink.mark(x, y, stroke, @plate.cells.at(x, y).depth())
+    })
+    :printing => {}
+  }
+}
+
+pub fn Workshop.is_rolling(self) -> Bool { @stage == :inking and @rolled < rolling_steps }
+
+pub fn Workshop.step(edit self) {
+  @age += 1
+  if @is_rolling() { @roll_on_ink() }
+  if @stage == :biting {
+    @plate.soak()
+    if @timer is some(limit) and @age >= limit { @enter(:drawing) }
+  }
+}
+
+// The roller goes back and forth, from the top of the plate to the bottom.
+fn Workshop.roll_on_ink(edit self) {
+  band = @rolled / steps_per_band
+  column = if band % 2 == 0 {
+    @rolled % steps_per_band
+  } else {
+    steps_per_band - @rolled % steps_per_band
+  }
+
+  stride = vec2(F32(@inks.width) / steps_per_band, F32(@inks.height) / roller_bands)
+  from = vec2(F32(column), F32(band) + 0.5) * stride
+  @work([
+    Tool.roller.stroke(from, from + vec2(if band % 2 == 0 { stride.x } else { -stride.x }, 0)),
+  ])
+  @rolled += 1
+}
