@@ -1,0 +1,70 @@
+// The plate's cells, copied into textures so that shaders can blend smoothly between them.
+import graphics as g
+import shading { Vec2, rgba, transparent, vec2 }
+import ../copper { capacity, thickness, whole }
+import ../workshop { Workshop }
+import ./bench { plate_height, plate_size, plate_width }
+
+pub type Surface { relief: g.Texture, liquid: g.Texture }
+
+// `depth`, `ink` and `hollow` are shares of the plate's thickness. The rest go from 0.0 to 1.0.
+pub data Point {
+  depth: F32,
+  bare: F32,
+  varnish: F32,
+  ink: F32,
+  hollow: F32,
+  spent_film: F32,
+  spent_bath: F32,
+}
+
+pub fn Surface.new() -> Surface { Surface { relief: blank(), liquid: blank() } }
+
+fn blank() -> g.Texture {
+  g.create_texture_by_drawing(
+    plate_width,
+    plate_height,
+    transparent,
+    (edit _) => {},
+    sampler: g.Sampler { repeats: false, mipmaps: false },
+  )
+}
+
+pub fn Surface.refresh(self, shop: Workshop) {
+  g.redraw_textures([@relief, @liquid], transparent, (edit pass) => {
+    pass.fill_with_output(:replace, pixel => {
+      (x, y) = (pixel.column(), pixel.row())
+      (cell, wax) = (shop.plate.cells.at(x, y), shop.plate.wax.at(x, y))
+      g.Output {
+        color: rgba(
+          F32(cell.depth()) / thickness,
+          F32(wax.bare(cell.metal)) / whole,
+          F32(wax.varnish) / whole,
+          F32(shop.inks.at(x, y).amount) / thickness,
+        ),
+        second: rgba(
+          F32(wax.hollow(cell.metal)) / thickness,
+          F32(cell.spent_film) / capacity,
+          F32(cell.spent_bath) / capacity,
+          0,
+        ),
+      }
+    })
+  })
+}
+
+pub inline fn Surface.at(self, at: Vec2) -> Point {
+  (relief, liquid) = (@relief.sample(at / plate_size), @liquid.sample(at / plate_size))
+  Point {
+    depth: relief.r,
+    bare: relief.g,
+    varnish: relief.b,
+    ink: relief.a,
+    hollow: liquid.r,
+    spent_film: liquid.g,
+    spent_bath: liquid.b,
+  }
+}
+
+// The point that's a little nearer the window. Comparing the two shows which way a slope faces.
+pub inline fn Surface.beside(self, at: Vec2) -> Point { @at(at + bench.to_window * 0.8) }

@@ -1,0 +1,87 @@
+// The page's state. It runs the world on each frame, passes it orders and keeps its status.
+import browser
+import gpu
+import graphics
+import shading { vec2 }
+import ./strokes { Tool }
+import ./workshop { is_used }
+import ./world { Order, Status, Touch, World }
+
+pub var has_gpu: Bool? = none
+pub var status = Status {}
+
+var bench_canvas: HTMLCanvasElement? = none
+var orders: List<Order> = []
+var chosen_tool = Tool.needle
+var pressing_pointer: Int? = none
+
+pub live tools = Tool.all.filter(it => is_used(it, @status.stage))
+
+pub live tool = if @tools.has(@chosen_tool) {
+  @chosen_tool
+} else {
+  @tools.first() else Tool.needle
+}
+
+pub fn show_bench_on(canvas: HTMLCanvasElement) { @bench_canvas = canvas }
+
+pub fn choose(choice: Tool) { @chosen_tool = choice }
+
+pub fn order(wish: Order) {
+  if @has_gpu == true { @orders.push(wish) }
+}
+
+// Only the first finger draws, or a second would be joined to it by a line.
+pub fn press(event: PointerEvent) {
+  if event.button == 0 and @pressing_pointer is none { @pressing_pointer = event.id }
+  point(event)
+}
+
+pub fn release(event: PointerEvent) {
+  if @pressing_pointer == event.id { @pressing_pointer = none }
+  point(event)
+}
+
+pub fn point(event: PointerEvent) {
+  if @pressing_pointer is some(id) and id != event.id { return }
+  size = vec2(F32(max(event.width, 1.0)), F32(max(event.height, 1.0)))
+  uv = vec2(F32(event.x), F32(event.y)) / size
+  order(:touch(Touch {
+    uv,
+    aspect: size.x / size.y,
+    tool: @tool,
+    is_pressed: @pressing_pointer is not none,
+  }))
+}
+
+// A browser may take its GPU away, as after a long sleep, and then have none for a while.
+task find_gpu {
+  loop {
+    @has_gpu = await gpu.start()
+    if @has_gpu == true {
+      await gpu.lost()
+      @has_gpu = none
+    }
+
+    await sleep(2s)
+  }
+}
+
+task play {
+  run while @has_gpu == true and @bench_canvas is some(canvas)
+
+  var world = World()
+  var last_frame = await Window.next_frame()
+  loop {
+    now = await Window.next_frame()
+    for wish in replace(edit @orders, []) { world.obey(wish) }
+
+    // A hidden tab gets no frames, so the gap is limited.
+    world.advance(F32(min(now - last_frame, 250.0) / 1000.0))
+    last_frame = now
+    @status = world.status()
+
+    graphics.resize_to_display(canvas)
+    world.draw(canvas)
+  }
+}

@@ -1,0 +1,62 @@
+// Helpers for the tests that open the page. A GPU in software is slow, so they keep its drawing off
+// except when they look.
+import test_tabs { BrowserTab, TestColor, css, open_blank_tab, wait }
+
+pub fn open_studio() -> BrowserTab {
+  tab = open_blank_tab()
+  tab.add_gpu()
+  tab.resize(1128, 680)
+  tab.set_frame_rate(10)
+  tab.visit("/")
+  tab.set_gpu_drawing(false)
+  wait(200ms)
+  tab
+}
+
+pub fn press(tab: BrowserTab, label: Str) {
+  tab.click(label)
+  wait(200ms)
+}
+
+pub fn with_blank_plate() -> BrowserTab {
+  tab = open_studio()
+  press(tab, "New plate")
+  tab
+}
+
+pub fn look(tab: BrowserTab) {
+  tab.set_gpu_drawing(true)
+  wait(200ms)
+  tab.set_gpu_drawing(false)
+}
+
+// The pixel that shows a place, when a view this large is centered on the plate or on a print.
+pub fn pixel(tab: BrowserTab, x: F64, y: F64, view: (F64, F64) = (808.0, 628.0)) -> (F64, F64) {
+  box = tab.bounding_box(css("#bench"))
+  scale = min(box.width / view.0, box.height / view.1)
+  (box.width / 2.0 + (x - 360.0) * scale, box.height / 2.0 + (y - 270.0) * scale)
+}
+
+pub fn hover(tab: BrowserTab, x: F64, y: F64) {
+  (across, down) = pixel(tab, x, y)
+  tab.point_at(css("#bench"), across, down)
+}
+
+pub fn drag(tab: BrowserTab, path: [(F64, F64)]) {
+  for k, (x, y) in path {
+    hover(tab, x, y)
+    if k == 0 { tab.pointer_down() }
+  }
+
+  tab.pointer_up()
+  wait(200ms)
+}
+
+pub fn color(tab: BrowserTab, x: F64, y: F64) -> TestColor {
+  (across, down) = pixel(tab, x, y)
+  tab.color_at(css("#bench"), across, down)
+}
+
+pub fn is_dark(it: TestColor) -> Bool { it.r < 80 and it.g < 70 and it.b < 70 }
+
+pub fn is_copper(it: TestColor) -> Bool { it.r > 150 and it.r > it.g + 30 and it.g > it.b + 15 }
