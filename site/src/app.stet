@@ -11,6 +11,7 @@ view Page() {
       <Stages/>
       <div class="row">
         <button class="ghost" on.click={session.order(:new_plate)}>"New plate"</button>
+        <button class="ghost" on.click={session.order(:sketch)}>"Sketch one for me"</button>
       </div>
     </header>
     <div class="bench">

@@ -1,5 +1,7 @@
 import test_tabs { css, open_tab, role, wait }
-import ./studio { color, drag, is_copper, is_dark, look, press, with_blank_plate }
+import ./studio {
+  color, drag, is_copper, is_dark, look, open_studio, press, share_of, with_blank_plate,
+}
 
 with test_tabs
 
@@ -37,4 +39,21 @@ test "the roller blackens the plate, and the rag brings back copper where it's r
   look(tab)
   expect is_copper(color(tab, 200.0, 150.0)) and is_dark(color(tab, 500.0, 400.0))
   expect tab.is_enabled("Print")
+}
+
+test "the etcher sketches a picture, and steps aside when the person draws" {
+  set_time_limit(2m)
+  tab = open_studio()
+  press(tab, "Sketch one for me")
+  wait(1s)
+  drag(tab, [(300.0, 525.5), (400.0, 525.5)])
+  wait(9s)
+  look(tab)
+  expect share_of(tab, (200.0, 22.0), (10.0, 1.0), is_copper) > 0.1
+  expect share_of(tab, (500.0, 470.0), (7.0, 1.0), is_dark) == 1.0
+
+  press(tab, "Sketch one for me")
+  wait(9s)
+  look(tab)
+  expect share_of(tab, (500.0, 470.0), (7.0, 1.0), is_copper) > 0.1
 }

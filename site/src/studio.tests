@@ -60,3 +60,14 @@ pub fn color(tab: BrowserTab, x: F64, y: F64) -> TestColor {
 pub fn is_dark(it: TestColor) -> Bool { it.r < 80 and it.g < 70 and it.b < 70 }
 
 pub fn is_copper(it: TestColor) -> Bool { it.r > 150 and it.r > it.g + 30 and it.g > it.b + 15 }
+
+// The share of 24 evenly spaced places whose color passes a test.
+pub fn share_of(
+  tab: BrowserTab,
+  start: (F64, F64),
+  step: (F64, F64),
+  passes: fn(TestColor) -> Bool,
+) -> F64 {
+  colors = List.filled_by(24, k => color(tab, start.0 + step.0 * F64(k), start.1 + step.1 * F64(k)))
+  F64(colors.count(passes)) / 24.0
+}

@@ -1,8 +1,11 @@
 // Joins the workshop to the person who works in it, and to the scene that shows it.
 import browser
 import shading { Vec2 }
+import ./etcher { Etcher }
+import ./pictures/windmill
 import ./look/bench
 import ./look/scene { Scene }
+import ./pictures/picture { Picture }
 import ./strokes { Stroke, Tool }
 import ./workshop { Stage, Workshop, steps_per_second }
 
@@ -10,7 +13,7 @@ import ./workshop { Stage, Workshop, steps_per_second }
 pub data Touch { uv: Vec2, aspect: F32, tool: Tool, is_pressed: Bool }
 
 // What the person can ask for.
-pub type Order = touch(Touch) | enter(Stage) | new_plate
+pub type Order = touch(Touch) | enter(Stage) | new_plate | sketch
 
 // What the page says about the world.
 pub data Status { stage: Stage = :drawing }
@@ -20,6 +23,8 @@ pub data Status { stage: Stage = :drawing }
 pub type World {
   shop: Workshop,
   scene: Scene,
+  etcher: Etcher = Etcher.idle(),
+  pictures_drawn: Int = 0,
   held_at: Vec2? = none,
   made: List<Stroke> = [],
   unspent: F32 = 0,
@@ -32,11 +37,23 @@ pub fn World.new() -> World {
 pub fn World.obey(edit self, order: Order) {
   // Strokes are gathered, since each batch costs a pass over the plate.
   if order is not :touch(_) { @finish_strokes() }
+
+  // The etcher steps aside as soon as the person does anything more than point.
+  if order is not :touch(Touch { is_pressed: false, .. }) { @etcher = Etcher.idle() }
   match order {
     :touch(touch) => @follow(touch)
     :enter(stage) => @shop.enter(stage)
     :new_plate => @shop.take_new_plate()
+    :sketch => {
+      @shop.take_new_plate()
+      @etcher = Etcher.sketching(@next_picture())
+    }
   }
+}
+
+fn World.next_picture(edit self) -> Picture {
+  @pictures_drawn += 1
+  windmill.draw(@pictures_drawn)
 }
 
 fn World.follow(edit self, touch: Touch) {
@@ -55,6 +72,7 @@ pub fn World.advance(edit self, seconds: F32) {
   @finish_strokes()
   @unspent = min(@unspent + seconds * steps_per_second, 4)
   while @unspent >= 1 {
+    @etcher.step(edit @shop)
     @shop.step()
     @unspent -= 1
   }
