@@ -59,7 +59,8 @@ aside p { margin: 0; }
 
 .tools { display: grid; grid-auto-flow: column; grid-auto-columns: 1fr; gap: 4px; }
 .tools button { flex-direction: column; gap: 4px; height: auto; padding: 8px 0 6px; font-size: 11.5px; }
-.tools button[aria-pressed="true"] { border-color: var(--primary); color: var(--primary-text); }
+.prints { --gap: 4px; }
+aside button[aria-pressed="true"] { box-shadow: inset 0 0 0 1px var(--primary); color: var(--primary-text); }
 
 @media (max-width: 820px) {
   .studio { grid-template: auto min(84vw, 70dvh) auto / minmax(0, 1fr); height: auto; min-height: 100dvh; }

@@ -1,6 +1,7 @@
 import test_tabs { css, open_tab, role, wait }
 import ./studio {
-  color, drag, is_copper, is_dark, look, open_studio, press, share_of, with_blank_plate,
+  color, drag, is_copper, is_dark, is_paper, look, open_studio, press, printed, rub, share_of,
+  with_blank_plate,
 }
 
 with test_tabs
@@ -35,7 +36,7 @@ test "the roller blackens the plate, and the rag brings back copper where it's r
   expect tab.is_disabled("Print")
   press(tab, "Wipe")
   wait(2s)
-  drag(tab, List.filled_by(6, k => (100.0 + F64(k % 2) * 200.0, 150.0)))
+  rub(tab, 150.0)
   look(tab)
   expect is_copper(color(tab, 200.0, 150.0)) and is_dark(color(tab, 500.0, 400.0))
   expect tab.is_enabled("Print")
@@ -49,11 +50,61 @@ test "the etcher sketches a picture, and steps aside when the person draws" {
   drag(tab, [(300.0, 525.5), (400.0, 525.5)])
   wait(9s)
   look(tab)
-  expect share_of(tab, (200.0, 22.0), (10.0, 1.0), is_copper) > 0.1
-  expect share_of(tab, (500.0, 470.0), (7.0, 1.0), is_dark) == 1.0
+  expect share_of(k => color(tab, 200.0 + k * 10.0, 22.0 + k), is_copper) > 0.1
+  expect share_of(k => color(tab, 500.0 + k * 7.0, 470.0 + k), is_dark) == 1.0
 
   press(tab, "Sketch one for me")
   wait(9s)
   look(tab)
-  expect share_of(tab, (500.0, 470.0), (7.0, 1.0), is_copper) > 0.1
+  expect share_of(k => color(tab, 500.0 + k * 7.0, 470.0 + k), is_copper) > 0.1
+}
+
+test "a bitten line prints dark on the other side, and a hollow prints pale" {
+  set_time_limit(4m)
+  tab = with_blank_plate()
+  drag(tab, [(100.5, 100.0), (100.5, 200.0)])
+  press(tab, "Scraper")
+  drag(tab, [(250.0, 100.0), (250.0, 200.0)])
+  press(tab, "Bite")
+  wait(5s)
+  press(tab, "Wipe")
+  wait(2s)
+  rub(tab, 150.0)
+  press(tab, "Print")
+  wait(11s)
+  look(tab)
+  expect share_of(k => printed(tab, 619.5, 138.0 + k), it => it.r < 130) > 0.6
+  expect share_of(k => printed(tab, 100.5, 138.0 + k), is_paper) == 1.0
+  expect share_of(k => printed(tab, 470.0, 138.0 + k), it => it.r > 180) > 0.6
+  expect share_of(k => printed(tab, 482.0, 138.0 + k), it => it.r < 150) > 0.6
+}
+
+test "the paper is laid, rolled and peeled, and older prints can be looked at again" {
+  set_time_limit(2m)
+  tab = with_blank_plate()
+  press(tab, "Wipe")
+  wait(2s)
+  press(tab, "Print")
+  wait(1100ms)
+  look(tab)
+  steel = color(tab, 340.0, 270.0)
+  expect is_paper(color(tab, 700.0, 270.0)) and steel.b > steel.r
+
+  press(tab, "Wipe")
+  rub(tab, 150.0)
+  press(tab, "Print")
+  wait(11s)
+  look(tab)
+  expect is_paper(printed(tab, 360.0, 150.0)) and is_dark(printed(tab, 360.0, 400.0))
+
+  press(tab, "1 before")
+  wait(3s)
+  look(tab)
+  expect is_dark(printed(tab, 360.0, 150.0)) and is_paper(printed(tab, -30.0, 150.0))
+
+  press(tab, "Beside the plate")
+  wait(3s)
+  look(tab)
+  expect is_copper(tab.color_at(css("#bench"), 190.0, 258.0))
+  expect is_paper(tab.color_at(css("#bench"), 610.0, 258.0))
 }

@@ -1,8 +1,8 @@
 // The panel beside the bench, which has the controls for the stage that the plate is at.
 import icons { Icon }
+import ./look/scene { Viewing }
 import ./session
 import ./strokes { Tool }
-import ./workshop { Stage }
 
 table advice(tool: Tool) -> Str {
   :needle   => "Scratch through the wax. Only bared copper will be bitten."
@@ -29,7 +29,7 @@ table picture(tool: Tool) -> icons.Drawing {
 pub view Panel() {
   <aside>
     <section class="stack controls">
-      if not session.tools.is_empty() { <Tools/> }
+      if session.status.stage == :printing { <Prints/> } else { <Tools/> }
     </section>
   </aside>
 }
@@ -44,4 +44,26 @@ view Tools() {
     }
   </div>
   <p class="muted advice">{advice(session.tool)}</p>
+}
+
+view Prints() {
+  <div class="row prints" role="group" aria-label="Prints">
+    <Shown viewing={:beside_plate} label="Beside the plate"/>
+    for k in 0..session.status.print_count {
+      <Shown viewing={:print(k)} label={if k == 0 { "Newest print" } else { "{k} before" }}/>
+    }
+  </div>
+  <p class="muted advice">
+    "Wipe it another way and print again, or draw to lay new wax and add more lines."
+  </p>
+}
+
+view Shown(viewing: Viewing, label: Str) {
+  <button
+    class="small"
+    aria-pressed={viewing == session.status.viewing}
+    on.click={session.order(:show(viewing))}
+  >
+    {label}
+  </button>
 }

@@ -31,7 +31,7 @@ pub fn look(tab: BrowserTab) {
 }
 
 // The pixel that shows a place, when a view this large is centered on the plate or on a print.
-pub fn pixel(tab: BrowserTab, x: F64, y: F64, view: (F64, F64) = (808.0, 628.0)) -> (F64, F64) {
+pub fn pixel(tab: BrowserTab, x: F64, y: F64, view: (F64, F64) = (836.0, 656.0)) -> (F64, F64) {
   box = tab.bounding_box(css("#bench"))
   scale = min(box.width / view.0, box.height / view.1)
   (box.width / 2.0 + (x - 360.0) * scale, box.height / 2.0 + (y - 270.0) * scale)
@@ -61,13 +61,18 @@ pub fn is_dark(it: TestColor) -> Bool { it.r < 80 and it.g < 70 and it.b < 70 }
 
 pub fn is_copper(it: TestColor) -> Bool { it.r > 150 and it.r > it.g + 30 and it.g > it.b + 15 }
 
-// The share of 24 evenly spaced places whose color passes a test.
-pub fn share_of(
-  tab: BrowserTab,
-  start: (F64, F64),
-  step: (F64, F64),
-  passes: fn(TestColor) -> Bool,
-) -> F64 {
-  colors = List.filled_by(24, k => color(tab, start.0 + step.0 * F64(k), start.1 + step.1 * F64(k)))
-  F64(colors.count(passes)) / 24.0
+// The share of 24 colors that pass a test. `sample` is given the numbers from 0 to 23.
+pub fn share_of(sample: fn(F64) -> TestColor, passes: fn(TestColor) -> Bool) -> F64 {
+  F64(List.filled_by(24, k => sample(F64(k))).count(passes)) / 24.0
 }
+
+// The color at a place on the print that's in view, measured from the top left of its picture.
+pub fn printed(tab: BrowserTab, x: F64, y: F64) -> TestColor {
+  (across, down) = pixel(tab, x, y, view: (876.0, 696.0))
+  tab.color_at(css("#bench"), across, down)
+}
+
+pub fn is_paper(it: TestColor) -> Bool { it.r > 205 and it.g > 195 and it.b > 170 }
+
+// Rubs back and forth with the rag, until the plate is clean along one row.
+pub fn rub(tab: BrowserTab, y: F64) { drag(tab, List.filled_by(10, k => (F64(k % 2) * 720.0, y))) }

@@ -4,7 +4,7 @@ import shading { Vec2 }
 import ./etcher { Etcher }
 import ./pictures/windmill
 import ./look/bench
-import ./look/scene { Scene }
+import ./look/scene { Scene, Viewing }
 import ./pictures/picture { Picture }
 import ./strokes { Stroke, Tool }
 import ./workshop { Stage, Workshop, steps_per_second }
@@ -13,10 +13,10 @@ import ./workshop { Stage, Workshop, steps_per_second }
 pub data Touch { uv: Vec2, aspect: F32, tool: Tool, is_pressed: Bool }
 
 // What the person can ask for.
-pub type Order = touch(Touch) | enter(Stage) | new_plate | sketch
+pub type Order = touch(Touch) | enter(Stage) | new_plate | sketch | show(Viewing)
 
 // What the page says about the world.
-pub data Status { stage: Stage = :drawing }
+pub data Status { stage: Stage = :drawing, print_count: Size = 0, viewing: Viewing = :beside_plate }
 
 // `held_at` is where the person's tool is pressed down, and `unspent` is the time that's too short
 // for a step.
@@ -43,6 +43,7 @@ pub fn World.obey(edit self, order: Order) {
   match order {
     :touch(touch) => @follow(touch)
     :enter(stage) => @shop.enter(stage)
+    :show(viewing) => @scene.show(viewing)
     :new_plate => @shop.take_new_plate()
     :sketch => {
       @shop.take_new_plate()
@@ -77,9 +78,11 @@ pub fn World.advance(edit self, seconds: F32) {
     @unspent -= 1
   }
 
-  @scene.follow(@shop, seconds)
+  @scene.follow(@shop, (F32(@shop.age) + @unspent) / steps_per_second, seconds)
 }
 
-pub fn World.status(self) -> Status { Status { stage: @shop.stage } }
+pub fn World.status(self) -> Status {
+  Status { stage: @shop.stage, print_count: @shop.prints.size, viewing: @scene.viewing() }
+}
 
 pub fn World.draw(self, canvas: HTMLCanvasElement) { @scene.draw(canvas, @shop) }

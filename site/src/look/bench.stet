@@ -18,6 +18,10 @@ pub const plate = Box { center: plate_size / 2, half: plate_size / 2 }
 
 pub fn Box.grown(self, margin: F32) -> Box { Box { center: @center, half: @half + margin } }
 
+pub fn Box.mix(self, other: Box, t: F32) -> Box {
+  Box { center: @center.mix(other.center, t), half: @half.mix(other.half, t) }
+}
+
 // The distance to the box's outline, with its corners rounded. It's negative inside.
 pub fn Box.distance_to(self, at: Vec2, rounding: F32) -> F32 {
   beyond = (at - @center).abs() - @half + rounding

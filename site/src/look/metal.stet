@@ -4,8 +4,8 @@ import shading { Rgb, Vec2, clamp, exp, mix, noise, rgb, saturate, smoothstep, v
 import ./bench { coverage, over, plate }
 import ./surface { Point, Surface }
 
-pub const polished = rgb(0.86, 0.34, 0.15)
-pub const smoked_wax = rgb(0.017, 0.011, 0.009)
+pub const polished = rgb(0.86, 0.32, 0.125)
+pub const smoked_wax = rgb(0.011, 0.0075, 0.006)
 pub const varnish = rgb(0.15, 0.018, 0.012)
 pub const wet_ink = rgb(0.006, 0.006, 0.008)
 
@@ -40,7 +40,7 @@ fn sheen(at: Vec2) -> F32 {
 
 // Bitten copper is matte, and darkens as less light gets down to it.
 fn copper_at(at: Vec2, point: Point, beside: Point, shine: F32) -> Rgb {
-  mirror = polished * (0.62 + shine * 0.45) + rgb(0.16, 0.2, 0.16) * (shine * shine)
+  mirror = polished * (0.52 + shine * 0.5) + rgb(0.1, 0.15, 0.1) * (shine * shine)
   matte = rgb(0.7, 0.3, 0.17) * ((0.85 + noise(at * 0.9) * 0.3) / (1 + point.depth * 5))
   slope = clamp((beside.depth - point.depth) * 14, -0.6, 0.7)
   mirror.mix(matte, smoothstep(0, 0.05, point.depth)) * (1 + slope)
@@ -61,6 +61,6 @@ fn with_wax(metal: Rgb, at: Vec2, point: Point, beside: Point, shine: F32, blur:
     + rgb(0.3, 0.16, 0.12) * (lit_rim * lit_rim)
 
   // Seen closely, the edge of a scratch is sharper than the cells are.
-  bare = mix(smoothstep(0.25, 0.6, point.bare), point.bare, saturate(blur * 1.3))
+  bare = mix(smoothstep(0.25, 0.6, point.bare), point.bare * point.bare, saturate(blur * 1.3))
   ground.mix(coat, point.varnish).mix(metal, bare)
 }

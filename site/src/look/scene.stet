@@ -1,22 +1,67 @@
 // Everything on the bench, drawn from the bottom up.
 import browser
 import graphics as g
-import shading { Camera2d, Vec2, black, exp, mix }
+import shading { Camera2d, Vec2, black, exp, mix, vec2 }
 import ../workshop { Workshop }
 import ./bench { Box }
 import ./metal
+import ./paper
 import ./surface { Surface }
 
-// The workshop changes stage at once, and these follow it smoothly. `framed` is the part of the
-// bench that's in view.
-pub type Scene { surface: Surface, framed: Box = plate_view, waxed: F32 = 1 }
+// What's shown once a print has been pulled. Prints are counted from the newest.
+pub type Viewing = beside_plate | print(Size)
 
-const plate_view = bench.plate.grown(44)
+// The workshop changes stage at once, and these follow it smoothly. `framed` is the part of the
+// bench that's in view, and `pulling` is the seconds since the newest print was begun.
+pub type Scene {
+  surface: Surface,
+  framed: Box = plate_view,
+  waxed: F32 = 1,
+  pulling: F32 = long_ago,
+  chosen: Viewing? = none,
+}
+
+const plate_view = bench.plate.grown(58)
+const long_ago: F32 = 1_000
+const seconds_beside_plate: F32 = 3
 
 pub fn Scene.new() -> Scene { Scene { surface: Surface() } }
 
-pub fn Scene.follow(edit self, shop: Workshop, seconds: F32) {
+pub fn Scene.show(edit self, viewing: Viewing) { @chosen = viewing }
+
+// A new print is left beside its plate for a moment, to show that it's a mirror image.
+pub fn Scene.viewing(self) -> Viewing {
+  @chosen
+    else (if @pulling < paper.peeled + seconds_beside_plate { :beside_plate } else { :print(0) })
+}
+
+// `stage_time` is the seconds since the workshop's stage began.
+pub fn Scene.follow(edit self, shop: Workshop, stage_time: F32, seconds: F32) {
+  @pulling = if shop.stage == :printing { stage_time } else { long_ago }
+  if shop.stage != :printing { @chosen = none }
+
+  goal = if shop.stage == :printing and @pulling > paper.pressed {
+    box_of(@viewing())
+  } else {
+    plate_view
+  }
+
+  @framed = @framed.mix(goal, 1 - exp(-seconds * 4))
   @waxed = mix(@waxed, if shop.stage.is_waxed { 1 } else { 0 }, 1 - exp(-seconds * 5))
+}
+
+fn box_of(viewing: Viewing) -> Box {
+  match viewing {
+    :print(k) => paper.sheet_of(F32(k)).grown(22)
+    :beside_plate => {
+      left: F32 = -40
+      right = paper.sheet_of(0).center.x + paper.sheet_of(0).half.x + 30
+      Box {
+        center: vec2((left + right) / 2, plate_view.center.y),
+        half: vec2((right - left) / 2, plate_view.half.y),
+      }
+    }
+  }
 }
 
 // The place on the bench for a point of the picture, which runs from (0, 0) to (1, 1).
@@ -34,5 +79,6 @@ pub fn Scene.draw(self, canvas: HTMLCanvasElement, shop: Workshop) {
     pass.camera = camera
     pass.fill(pixel => bench.wood(pixel.position_2d(), pixel.uv))
     metal.draw(edit pass, @surface, @waxed, blur)
+    paper.draw(edit pass, shop.prints, @pulling, blur)
   })
 }
