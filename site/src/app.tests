@@ -108,3 +108,30 @@ test "the paper is laid, rolled and peeled, and older prints can be looked at ag
   expect is_copper(tab.color_at(css("#bench"), 190.0, 258.0))
   expect is_paper(tab.color_at(css("#bench"), 610.0, 258.0))
 }
+
+test "a dip fills the tray, raises bubbles and clouds the liquid, until the timer ends it" {
+  set_time_limit(4m)
+  tab = with_blank_plate()
+  press(tab, "Scraper")
+  drag(tab, [(200.0, 250.0), (500.0, 250.0), (500.0, 274.0), (200.0, 274.0)])
+  press(tab, "6 s")
+  expect tab.texts(css(".dips")) == ["No dips are finished yet."]
+  tab.click("Dip it in the bath")
+  wait(4800ms)
+  look(tab)
+  expect tab.texts(role(:timer)) == ["5.0 s"]
+
+  tray = color(tab, -20.0, 270.0)
+  expect tray.g > 170 and tray.g > tray.r + 20
+  expect share_of(k => color(tab, 220.0 + k * 11.0, 292.0), it => it.b > it.r + 15) > 0.3
+  expect is_dark(color(tab, 680.0, 30.0))
+
+  // Copper has little blue in it, and a bubble's rim has a lot.
+  bubbly = List.filled_by(150, k => color(tab, 300.0 + F64(k), 262.0)).count(it => it.b > 150)
+  expect 0 < bubbly < 60
+
+  wait(2s)
+  look(tab)
+  expect tab.texts(css(".dips")) == ["Dips so far: 6.0 s"]
+  expect tab.is_visible("Dip it in the bath") and color(tab, -20.0, 270.0).g < 100
+}

@@ -9,7 +9,7 @@ import ./strokes { Stroke, speck }
 // Each square of this many cells has room for one bubble. None grows to half of that in radius, so
 // only the four nearest squares can cover a cell.
 const spacing = 12
-const largest_radius: F32 = 5.8
+const largest_radius: F32 = 5.2
 
 const chance_of_forming: F32 = 0.014
 const steps_to_surface = 24
@@ -67,7 +67,7 @@ fn fizz(cell: Cell, site: Site) -> F32 {
 // Its place doubles as a random number, so that bubbles let go at different sizes.
 fn Bubble.swell(edit self) {
   @radius += 0.05 / (@radius + 1)
-  if @radius > 2 + (largest_radius - 2) * fract(@at.x * 7 + @at.y * 13).powi(2) { @let_go() }
+  if @radius > 2 + (largest_radius - 2) * fract(@at.x * 7 + @at.y * 13).powi(3) { @let_go() }
 }
 
 fn Bubble.let_go(edit self) { @risen = 1.0 / steps_to_surface }

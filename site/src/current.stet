@@ -1,6 +1,6 @@
 // The currents in the bath: a slow wander, and the eddies that a feather leaves.
 import graphics { Extent, Grid }
-import shading { Vec2, exp, noise, smoothstep, vec2 }
+import shading { Vec2, exp, noise, vec2 }
 import ./strokes { Stroke, center_of }
 
 // Currents are smooth, so they're worked out on a grid whose points are this many cells apart.
@@ -52,8 +52,8 @@ pub fn Current.step(edit self) {
 // The height is level around the sides of the tray, so nothing flows into them.
 inline fn height(eddies: Grid<F32>, x: Int, y: Int, size: Vec2, time: F32) -> F32 {
   at = center_of(x, y) * spacing
-  inside = at.min(size - at)
+  inside = ((at.min(size - at) - spacing / 2) / 45).map(it => 1 - exp(-max(it, 0)))
   wander =
     (noise(at / 170 + vec2(time, 3)) - 0.5) * 52 + (noise(at / 60 + vec2(9, time * 2)) - 0.5) * 11
-  (wander + eddies.at(x, y)) * smoothstep(0, 70, inside.x) * smoothstep(0, 70, inside.y)
+  (wander + eddies.at(x, y)) * inside.x * inside.y
 }

@@ -3,6 +3,7 @@ import icons { Icon }
 import ./look/scene { Viewing }
 import ./session
 import ./strokes { Tool }
+import ./workshop { steps_per_second }
 
 table advice(tool: Tool) -> Str {
   :needle   => "Scratch through the wax. Only bared copper will be bitten."
@@ -30,6 +31,7 @@ pub view Panel() {
   <aside>
     <section class="stack controls">
       if session.status.stage == :printing { <Prints/> } else { <Tools/> }
+      if session.status.stage.is_waxed { <Dips/> }
     </section>
   </aside>
 }
@@ -63,6 +65,45 @@ view Shown(viewing: Viewing, label: Str) {
     class="small"
     aria-pressed={viewing == session.status.viewing}
     on.click={session.order(:show(viewing))}
+  >
+    {label}
+  </button>
+}
+
+const timer_seconds = [3, 6, 10, 20, 40]
+
+fn in_seconds(steps: Size) -> Text { "{(F64(steps) / F64(steps_per_second)).to_fixed(1)} s" }
+
+view Dips() {
+  <div class="timer" role="group" aria-label="Time for a dip">
+    for seconds in timer_seconds {
+      <Timer steps={seconds * steps_per_second} label="{seconds} s"/>
+    }
+    <Timer steps={none} label="By eye"/>
+  </div>
+  if session.status.stage == :biting {
+    <button class="primary next" on.click={session.order(:enter(:drawing))}>
+      "Lift it out" <span class="number" role="timer">{in_seconds(session.status.dip)}</span>
+    </button>
+  } else {
+    <button class="primary next" on.click={session.order(:enter(:biting))}>
+      "Dip it in the bath"
+    </button>
+  }
+  <p class="muted dips">
+    if session.status.dips.is_empty() {
+      "No dips are finished yet."
+    } else {
+      "Dips so far: {session.status.dips.map(in_seconds).join(", ")}"
+    }
+  </p>
+}
+
+view Timer(steps: Size?, label: Str) {
+  <button
+    class="small"
+    aria-pressed={steps == session.status.timer}
+    on.click={session.order(:set_timer(steps))}
   >
     {label}
   </button>

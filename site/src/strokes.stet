@@ -6,7 +6,7 @@ import shading { Vec2, random, saturate, vec2 }
 import ./copper { Share, whole }
 
 pub table Tool | label: Str | radius: F32 {
-  needle       | "Needle"   | 0.8
+  needle       | "Needle"   | 0.65
   comb         | "Comb"     | 12.0
   roulette     | "Roulette" | 14.0
   scraper      | "Scraper"  | 13.0

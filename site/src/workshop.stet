@@ -41,7 +41,7 @@ pub type Workshop {
   pub readonly age: Size = 0,
   pub readonly dips: List<Size> = [],
   pub readonly hand: Stroke? = none,
-  pub timer: Size? = none,
+  pub timer: Size? = 10 * steps_per_second,
   rolled: Size = rolling_steps,
 }
 

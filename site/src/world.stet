@@ -13,10 +13,17 @@ import ./workshop { Stage, Workshop, steps_per_second }
 pub data Touch { uv: Vec2, aspect: F32, tool: Tool, is_pressed: Bool }
 
 // What the person can ask for.
-pub type Order = touch(Touch) | enter(Stage) | new_plate | sketch | show(Viewing)
+pub type Order = touch(Touch) | enter(Stage) | new_plate | sketch | set_timer(Size?) | show(Viewing)
 
-// What the page says about the world.
-pub data Status { stage: Stage = :drawing, print_count: Size = 0, viewing: Viewing = :beside_plate }
+// What the page says about the world. Times are in steps, and `dip` is the one that's under way.
+pub data Status {
+  stage: Stage = :drawing,
+  dip: Size = 0,
+  dips: List<Size> = [],
+  timer: Size? = none,
+  print_count: Size = 0,
+  viewing: Viewing = :beside_plate,
+}
 
 // `held_at` is where the person's tool is pressed down, and `unspent` is the time that's too short
 // for a step.
@@ -44,6 +51,7 @@ pub fn World.obey(edit self, order: Order) {
     :touch(touch) => @follow(touch)
     :enter(stage) => @shop.enter(stage)
     :show(viewing) => @scene.show(viewing)
+    :set_timer(steps) => @shop.timer = steps
     :new_plate => @shop.take_new_plate()
     :sketch => {
       @shop.take_new_plate()
@@ -82,7 +90,14 @@ pub fn World.advance(edit self, seconds: F32) {
 }
 
 pub fn World.status(self) -> Status {
-  Status { stage: @shop.stage, print_count: @shop.prints.size, viewing: @scene.viewing() }
+  Status {
+    stage: @shop.stage,
+    dip: if @shop.stage == :biting { @shop.age } else { 0 },
+    dips: @shop.dips,
+    timer: @shop.timer,
+    print_count: @shop.prints.size,
+    viewing: @scene.viewing(),
+  }
 }
 
 pub fn World.draw(self, canvas: HTMLCanvasElement) { @scene.draw(canvas, @shop) }

@@ -64,6 +64,8 @@ pub fn over(top: Rgba, under: Rgba) -> Rgba {
   under.rgb().mix(top.rgb(), top.a / max(alpha, 0.0001)).with_alpha(alpha)
 }
 
+pub fn faded(color: Rgba, share: F32) -> Rgba { color.rgb().with_alpha(color.a * share) }
+
 pub fn wood(at: Vec2, uv: Vec2) -> Rgb {
   rings = noise(vec2(at.x * 0.0016, at.y * 0.009)) * 46 + at.y * 0.07
   fibers = noise(vec2(at.x * 0.02, at.y * 0.8))

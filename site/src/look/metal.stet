@@ -41,7 +41,7 @@ fn sheen(at: Vec2) -> F32 {
 // Bitten copper is matte, and darkens as less light gets down to it.
 fn copper_at(at: Vec2, point: Point, beside: Point, shine: F32) -> Rgb {
   mirror = polished * (0.52 + shine * 0.5) + rgb(0.1, 0.15, 0.1) * (shine * shine)
-  matte = rgb(0.7, 0.3, 0.17) * ((0.85 + noise(at * 0.9) * 0.3) / (1 + point.depth * 5))
+  matte = rgb(0.8, 0.31, 0.14) * ((0.85 + noise(at * 0.9) * 0.3) / (1 + point.depth * 3))
   slope = clamp((beside.depth - point.depth) * 14, -0.6, 0.7)
   mirror.mix(matte, smoothstep(0, 0.05, point.depth)) * (1 + slope)
 }
@@ -61,6 +61,10 @@ fn with_wax(metal: Rgb, at: Vec2, point: Point, beside: Point, shine: F32, blur:
     + rgb(0.3, 0.16, 0.12) * (lit_rim * lit_rim)
 
   // Seen closely, the edge of a scratch is sharper than the cells are.
-  bare = mix(smoothstep(0.25, 0.6, point.bare), point.bare * point.bare, saturate(blur * 1.3))
+  bare = mix(
+    smoothstep(0.25, 0.6, point.bare),
+    point.bare * (0.45 + point.bare * 0.55),
+    saturate(blur * 1.3),
+  )
   ground.mix(coat, point.varnish).mix(metal, bare)
 }

@@ -1,9 +1,9 @@
 // Prints, and the pulling of one: a sheet is laid on the plate, rolled, and peeled over to the
 // right.
 import graphics { Grid, RenderPass }
-import shading { Rgb, Vec2, black, exp, floor, mix, noise, rgb, sin, smoothstep, vec2 }
+import shading { Rgb, Vec2, exp, floor, mix, noise, rgb, sin, smoothstep, vec2 }
 import ../ink { Amount }
-import ./bench { Box, coverage, over, plate, plate_width }
+import ./bench { Box, coverage, faded, over, plate, plate_width }
 
 const margin: F32 = 56
 const cream = rgb(0.86, 0.8, 0.66)
@@ -62,8 +62,7 @@ fn draw_face(edit pass: RenderPass, print: Grid<Amount>, sheet: Box, fold: F32, 
     inked = blank(place, 1) * (absorption * -ink_at(print, place)).map(exp)
     color = (inked + blackest) * (1 + curl * 1.1 - curl * curl * 1.7)
     face = color.with_alpha(coverage(max(torn_edge(place), fold - at.x), blur))
-    shadow = sheet.shadow(at, 4)
-    over(face, black.with_alpha(shadow.a * smoothstep(fold - 40, fold, at.x)))
+    over(face, faded(sheet.shadow(at, 4), smoothstep(fold - 40, fold, at.x)))
   })
 }
 
@@ -83,7 +82,7 @@ fn draw_back(
     showing = 1 - exp(-ink_at(print, vec2(plate_width - place.x, place.y)) / 5_000)
     color = blank(place, -squeezed) * (0.94 - showing * squeezed * 0.22)
     lying = over(color.with_alpha(coverage(torn_edge(place), blur)), sheet.shadow(at, 5))
-    lying.rgb().with_alpha(lying.a * coverage(fold - at.x, blur))
+    faded(lying, coverage(fold - at.x, blur))
   })
 }
 
@@ -95,8 +94,7 @@ fn draw_roller(edit pass: RenderPass, x: F32, opacity: F32, blur: F32) {
     light = (1.05 - across * across) * (0.16 + turned * 0.1)
       + exp(-((across + 0.35) / 0.16).powi(2)) * 0.55
     steel = (rgb(0.8, 0.86, 0.95) * light).with_alpha(coverage(drum.distance_to(at, 8), blur))
-    shaded = over(steel, drum.shadow(at, 28))
-    shaded.rgb().with_alpha(shaded.a * opacity)
+    faded(over(steel, drum.shadow(at, 28)), opacity)
   })
 }
 

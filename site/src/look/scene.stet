@@ -3,6 +3,7 @@ import browser
 import graphics as g
 import shading { Camera2d, Vec2, black, exp, mix, vec2 }
 import ../workshop { Workshop }
+import ./bath
 import ./bench { Box }
 import ./metal
 import ./paper
@@ -17,6 +18,8 @@ pub type Scene {
   surface: Surface,
   framed: Box = plate_view,
   waxed: F32 = 1,
+  dipped: F32 = 0,
+  time: F64 = 0.0,
   pulling: F32 = long_ago,
   chosen: Viewing? = none,
 }
@@ -48,6 +51,8 @@ pub fn Scene.follow(edit self, shop: Workshop, stage_time: F32, seconds: F32) {
 
   @framed = @framed.mix(goal, 1 - exp(-seconds * 4))
   @waxed = mix(@waxed, if shop.stage.is_waxed { 1 } else { 0 }, 1 - exp(-seconds * 5))
+  @dipped = mix(@dipped, if shop.stage == :biting { 1 } else { 0 }, 1 - exp(-seconds * 7))
+  @time += seconds
 }
 
 fn box_of(viewing: Viewing) -> Box {
@@ -78,7 +83,14 @@ pub fn Scene.draw(self, canvas: HTMLCanvasElement, shop: Workshop) {
   frame.render_to_screen(black, (edit pass) => {
     pass.camera = camera
     pass.fill(pixel => bench.wood(pixel.position_2d(), pixel.uv))
+    is_wet = @dipped > 0.004
+    if is_wet { bath.draw_tray(edit pass, @dipped, blur) }
     metal.draw(edit pass, @surface, @waxed, blur)
+    if is_wet {
+      bath.draw_liquid(edit pass, @surface, @dipped, F32(@time), blur)
+      bath.draw_bubbles(edit pass, shop.plate.bubbles, blur)
+    }
+
     paper.draw(edit pass, shop.prints, @pulling, blur)
   })
 }
