@@ -57,6 +57,10 @@ aside p { margin: 0; }
 .controls { --gap: 10px; flex: 1 0 auto; align-content: start; }
 .advice { min-height: 2lh; }
 
+figure { margin: 0; }
+figcaption { margin-top: 4px; font-size: 12px; }
+#loupe { display: block; width: 100%; aspect-ratio: 1; border-radius: var(--radius); }
+
 .tools { display: grid; grid-auto-flow: column; grid-auto-columns: 1fr; gap: 4px; }
 .tools button { flex-direction: column; gap: 4px; height: auto; padding: 8px 0 6px; font-size: 11.5px; }
 .timer { display: flex; gap: 4px; }

@@ -24,6 +24,7 @@ view Page() {
         on.pointermove={session.point(event)}
         on.pointerup={session.release(event)}
         on.pointercancel={session.release(event)}
+        on.pointerleave={session.order(:look_away)}
       ></canvas>
       if session.has_gpu == false {
         <p class="caption" role="alert">"This page needs WebGPU."</p>

@@ -1,7 +1,7 @@
 import test_tabs { css, open_tab, role, wait }
 import ./studio {
-  color, drag, is_copper, is_dark, is_paper, look, open_studio, press, printed, rub, share_of,
-  with_blank_plate,
+  color, drag, hover, is_copper, is_dark, is_paper, look, magnified, open_studio, press, printed,
+  rub, share_of, with_blank_plate,
 }
 
 with test_tabs
@@ -134,4 +134,30 @@ test "a dip fills the tray, raises bubbles and clouds the liquid, until the time
   look(tab)
   expect tab.texts(css(".dips")) == ["Dips so far: 6.0 s"]
   expect tab.is_visible("Dip it in the bath") and color(tab, -20.0, 270.0).g < 100
+}
+
+test "the loupe follows the pointer, and its cut shows wax, a groove and then ink" {
+  set_time_limit(4m)
+  (above, in_wax, in_groove, in_metal) = (8.0, 35.3, 36.4, 45.0)
+  tab = with_blank_plate()
+  drag(tab, [(300.5, 100.0), (300.5, 200.0)])
+  hover(tab, 290.5, 150.0)
+  look(tab)
+  expect is_copper(magnified(tab, 10.0, above)) and is_dark(magnified(tab, -10.0, above))
+  expect is_dark(magnified(tab, -10.0, in_wax)) and not is_dark(magnified(tab, 10.0, in_wax))
+  expect is_copper(magnified(tab, 10.0, in_groove))
+
+  press(tab, "Bite")
+  wait(4s)
+  hover(tab, 290.5, 150.0)
+  look(tab)
+  liquid = magnified(tab, 10.0, in_groove)
+  expect liquid.g > liquid.r + 20 and is_copper(magnified(tab, 10.0, in_metal))
+
+  press(tab, "Wipe")
+  wait(2s)
+  rub(tab, 150.0)
+  hover(tab, 290.5, 150.0)
+  look(tab)
+  expect is_dark(magnified(tab, 10.0, in_groove)) and not is_dark(magnified(tab, -10.0, in_wax))
 }

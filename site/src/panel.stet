@@ -1,4 +1,5 @@
 // The panel beside the bench, which has the controls for the stage that the plate is at.
+import browser
 import icons { Icon }
 import ./look/scene { Viewing }
 import ./session
@@ -33,6 +34,15 @@ pub view Panel() {
       if session.status.stage == :printing { <Prints/> } else { <Tools/> }
       if session.status.stage.is_waxed { <Dips/> }
     </section>
+    <figure>
+      <canvas
+        id="loupe"
+        role="img"
+        aria-label="A close view of the plate, over a cut through it"
+        on.mount={session.show_loupe_on(element)}
+      ></canvas>
+      <figcaption class="muted">"Under the loupe, and cut along the dashes"</figcaption>
+    </figure>
   </aside>
 }
 

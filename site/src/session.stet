@@ -11,6 +11,7 @@ pub var has_gpu: Bool? = none
 pub var status = Status {}
 
 var bench_canvas: HTMLCanvasElement? = none
+var loupe_canvas: HTMLCanvasElement? = none
 var orders: List<Order> = []
 var chosen_tool = Tool.needle
 var pressing_pointer: Int? = none
@@ -24,6 +25,8 @@ pub live tool = if @tools.has(@chosen_tool) {
 }
 
 pub fn show_bench_on(canvas: HTMLCanvasElement) { @bench_canvas = canvas }
+
+pub fn show_loupe_on(canvas: HTMLCanvasElement) { @loupe_canvas = canvas }
 
 pub fn choose(choice: Tool) { @chosen_tool = choice }
 
@@ -68,7 +71,7 @@ task find_gpu {
 }
 
 task play {
-  run while @has_gpu == true and @bench_canvas is some(canvas)
+  run while @has_gpu == true and @bench_canvas is some(canvas) and @loupe_canvas is some(loupe)
 
   var world = World()
   var last_frame = await Window.next_frame()
@@ -82,6 +85,7 @@ task play {
     @status = world.status()
 
     graphics.resize_to_display(canvas)
-    world.draw(canvas)
+    graphics.resize_to_display(loupe)
+    world.draw(canvas, loupe)
   }
 }

@@ -76,3 +76,9 @@ pub fn is_paper(it: TestColor) -> Bool { it.r > 205 and it.g > 195 and it.b > 17
 
 // Rubs back and forth with the rag, until the plate is clean along one row.
 pub fn rub(tab: BrowserTab, y: F64) { drag(tab, List.filled_by(10, k => (F64(k % 2) * 720.0, y))) }
+
+// The color in the loupe, this many cells right of its middle. `down` counts from the loupe's top.
+pub fn magnified(tab: BrowserTab, right: F64, down: F64) -> TestColor {
+  scale = tab.bounding_box(css("#loupe")).width / 58.0
+  tab.color_at(css("#loupe"), (29.0 + right) * scale, down * scale)
+}

@@ -13,7 +13,14 @@ import ./workshop { Stage, Workshop, steps_per_second }
 pub data Touch { uv: Vec2, aspect: F32, tool: Tool, is_pressed: Bool }
 
 // What the person can ask for.
-pub type Order = touch(Touch) | enter(Stage) | new_plate | sketch | set_timer(Size?) | show(Viewing)
+pub type Order =
+  | touch(Touch)
+  | look_away
+  | enter(Stage)
+  | new_plate
+  | sketch
+  | set_timer(Size?)
+  | show(Viewing)
 
 // What the page says about the world. Times are in steps, and `dip` is the one that's under way.
 pub data Status {
@@ -33,6 +40,7 @@ pub type World {
   etcher: Etcher = Etcher.idle(),
   pictures_drawn: Int = 0,
   held_at: Vec2? = none,
+  last_worked: Vec2 = bench.plate.center,
   made: List<Stroke> = [],
   unspent: F32 = 0,
 }
@@ -46,9 +54,10 @@ pub fn World.obey(edit self, order: Order) {
   if order is not :touch(_) { @finish_strokes() }
 
   // The etcher steps aside as soon as the person does anything more than point.
-  if order is not :touch(Touch { is_pressed: false, .. }) { @etcher = Etcher.idle() }
+  if order is not :look_away | :touch(Touch { is_pressed: false, .. }) { @etcher = Etcher.idle() }
   match order {
     :touch(touch) => @follow(touch)
+    :look_away => @scene.focus = @last_worked
     :enter(stage) => @shop.enter(stage)
     :show(viewing) => @scene.show(viewing)
     :set_timer(steps) => @shop.timer = steps
@@ -62,12 +71,19 @@ pub fn World.obey(edit self, order: Order) {
 
 fn World.next_picture(edit self) -> Picture {
   @pictures_drawn += 1
-  windmill.draw(@pictures_drawn)
+  picture = windmill.draw(@pictures_drawn)
+  (@last_worked, @scene.focus) = (picture.detail, picture.detail)
+  picture
 }
 
 fn World.follow(edit self, touch: Touch) {
   at = @scene.place_at(touch.uv, touch.aspect)
-  if touch.is_pressed { @made.push(touch.tool.stroke(@held_at else at, at)) }
+  @scene.focus = at
+  if touch.is_pressed {
+    @made.push(touch.tool.stroke(@held_at else at, at))
+    @last_worked = at
+  }
+
   @held_at = if touch.is_pressed { at } else { none }
 }
 
@@ -100,4 +116,6 @@ pub fn World.status(self) -> Status {
   }
 }
 
-pub fn World.draw(self, canvas: HTMLCanvasElement) { @scene.draw(canvas, @shop) }
+pub fn World.draw(self, canvas: HTMLCanvasElement, loupe: HTMLCanvasElement) {
+  @scene.draw(@shop, canvas, loupe)
+}

@@ -39,7 +39,7 @@ pub fn draw_liquid(edit pass: RenderPass, surface: Surface, dipped: F32, time: F
     // A cloud shows best against the dark wax, and would only muddy the bright lines.
     clouded = over(thread_color.with_alpha(thread * 0.16 * blueness(spent * 3)), cloud(spent))
     on_plate = coverage(plate.distance_to(at, 0) + 3, blur)
-    wet = faded(clouded, 1 - surface.at(at).bare * 0.85)
+    wet = faded(clouded, 1 - surface.at(at).seen_bare(blur) * 0.9)
       .mix(margin(surface, at, time), 1 - on_plate)
     shore = coverage(tray.distance_to(at, tray_corner) + wall, blur)
     faded(over(glint(at, time), wet), dipped * shore)
@@ -96,19 +96,23 @@ pub fn draw_bubbles(edit pass: RenderPass, bubbles: Bubbles, blur: F32) {
       bubble.at,
       if bubble.radius > 0 { seen_radius(bubble) * 1.5 + blur } else { 0 },
     ),
-    (pixel, bubble) => bubble_color(pixel.position_2d() - bubble.at, bubble, blur),
+    (pixel, bubble) => bubble_color(
+      pixel.position_2d() - bubble.at,
+      seen_radius(bubble),
+      bubble.risen,
+      blur,
+    ),
   )
 }
 
 // A bubble looks larger as it comes up.
 fn seen_radius(bubble: Bubble) -> F32 { bubble.radius * (1 + bubble.risen * 0.5) }
 
-fn bubble_color(offset: Vec2, bubble: Bubble, blur: F32) -> Rgba {
-  radius = seen_radius(bubble)
+pub fn bubble_color(offset: Vec2, radius: F32, risen: F32, blur: F32) -> Rgba {
   (unit, inside) = (offset / radius, coverage(offset.length() - radius, blur))
   skin = rgb(0.6, 0.9, 0.92).with_alpha(inside * (0.04 + saturate(unit.length()).powi(6) * 0.6))
   spark = white.with_alpha(smoothstep(0.34, 0.12, (unit - to_window * 0.45).length()))
   shadow =
     black.with_alpha(0.4 * (1 - inside) * smoothstep(1.25, 0.9, (unit + to_window * 0.2).length()))
-  faded(over(spark, over(skin, shadow)), 1 - bubble.risen * bubble.risen)
+  faded(over(spark, over(skin, shadow)), 1 - risen * risen)
 }

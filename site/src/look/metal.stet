@@ -1,6 +1,6 @@
 // How the plate looks from above: copper, and the wax, varnish or ink that's on it.
 import graphics { RenderPass }
-import shading { Rgb, Vec2, clamp, exp, mix, noise, rgb, saturate, smoothstep, vec2 }
+import shading { Rgb, Vec2, clamp, exp, noise, rgb, saturate, smoothstep, vec2 }
 import ./bench { coverage, over, plate }
 import ./surface { Point, Surface }
 
@@ -60,11 +60,5 @@ fn with_wax(metal: Rgb, at: Vec2, point: Point, beside: Point, shine: F32, blur:
   coat = varnish * ((0.55 + shine * 0.5 + smoke * 0.3) / (1 + point.depth * 22))
     + rgb(0.3, 0.16, 0.12) * (lit_rim * lit_rim)
 
-  // Seen closely, the edge of a scratch is sharper than the cells are.
-  bare = mix(
-    smoothstep(0.25, 0.6, point.bare),
-    point.bare * (0.45 + point.bare * 0.55),
-    saturate(blur * 1.3),
-  )
-  ground.mix(coat, point.varnish).mix(metal, bare)
+  ground.mix(coat, point.varnish).mix(metal, point.seen_bare(blur))
 }

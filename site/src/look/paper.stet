@@ -14,7 +14,7 @@ const blackest = rgb(0.008, 0.007, 0.007)
 
 // The sheet turns over this line, so the print lies as far to its right as the plate does to its
 // left. Older prints lie further on.
-const hinge: F32 = 800
+pub const hinge: F32 = 800
 const print_spacing: F32 = 900
 
 // When each part of the pulling is over, in seconds.

@@ -1,19 +1,21 @@
 // Everything on the bench, drawn from the bottom up.
 import browser
 import graphics as g
-import shading { Camera2d, Vec2, black, exp, mix, vec2 }
+import shading { Camera2d, Vec2, black, exp, fract, mix, step, vec2, white }
 import ../workshop { Workshop }
 import ./bath
 import ./bench { Box }
 import ./metal
 import ./paper
+import ./section
 import ./surface { Surface }
 
 // What's shown once a print has been pulled. Prints are counted from the newest.
 pub type Viewing = beside_plate | print(Size)
 
 // The workshop changes stage at once, and these follow it smoothly. `framed` is the part of the
-// bench that's in view, and `pulling` is the seconds since the newest print was begun.
+// bench that's in view, and `pulling` is the seconds since the newest print was begun. `focus` is
+// what the loupe looks at.
 pub type Scene {
   surface: Surface,
   framed: Box = plate_view,
@@ -22,9 +24,11 @@ pub type Scene {
   time: F64 = 0.0,
   pulling: F32 = long_ago,
   chosen: Viewing? = none,
+  pub focus: Vec2 = bench.plate.center,
 }
 
 const plate_view = bench.plate.grown(58)
+const loupe_width: F32 = 58
 const long_ago: F32 = 1_000
 const seconds_beside_plate: F32 = 3
 
@@ -75,22 +79,61 @@ pub fn Scene.place_at(self, uv: Vec2, aspect: F32) -> Vec2 {
   camera.top_left + uv * camera.size
 }
 
-pub fn Scene.draw(self, canvas: HTMLCanvasElement, shop: Workshop) {
+pub fn Scene.draw(self, shop: Workshop, canvas: HTMLCanvasElement, loupe: HTMLCanvasElement) {
   @surface.refresh(shop)
-  frame = g.Frame.new(canvas)
+  @draw_bench(shop, g.Frame.new(canvas))
+  @draw_loupe(shop, g.Frame.new(loupe))
+}
+
+fn Scene.draw_bench(self, shop: Workshop, take frame: g.Frame) {
   camera = @framed.camera(F32(frame.width) / F32(frame.height))
   blur = camera.size.y / F32(frame.height)
   frame.render_to_screen(black, (edit pass) => {
     pass.camera = camera
-    pass.fill(pixel => bench.wood(pixel.position_2d(), pixel.uv))
-    is_wet = @dipped > 0.004
-    if is_wet { bath.draw_tray(edit pass, @dipped, blur) }
-    metal.draw(edit pass, @surface, @waxed, blur)
-    if is_wet {
-      bath.draw_liquid(edit pass, @surface, @dipped, F32(@time), blur)
-      bath.draw_bubbles(edit pass, shop.plate.bubbles, blur)
-    }
-
-    paper.draw(edit pass, shop.prints, @pulling, blur)
+    @draw_from_above(edit pass, shop, blur)
+    if shop.stage != :printing { @draw_loupe_outline(edit pass, blur) }
   })
+}
+
+// The loupe shows a few cells from above, and under that a cut through the middle of them.
+fn Scene.draw_loupe(self, shop: Workshop, take frame: g.Frame) {
+  (width, height) = (frame.width, frame.height)
+  blur = loupe_width / F32(width)
+  cut_height = (section.height / blur).to_int_clamped(1, height)
+  size = vec2(F32(width), F32(height)) * blur
+  frame.render_to_screen(black, (edit pass) => {
+    pass.camera = Camera2d { top_left: @focus - vec2(size.x, size.y - section.height) / 2, size }
+    @draw_from_above(edit pass, shop, blur)
+    Box { center: @focus, half: vec2(size.x, blur / 2) }.paint(
+      edit pass,
+      (_, at) => white.with_alpha(step(0.5, fract(at.x - @focus.x)) * 0.5),
+    )
+
+    pass.set_viewport(0, height - cut_height, width, cut_height)
+    section.Cut { middle: @focus, width: loupe_width, waxed: @waxed, dipped: @dipped, blur }.draw(
+      edit pass,
+      @surface,
+      shop.plate.bubbles,
+    )
+  })
+}
+
+fn Scene.draw_loupe_outline(self, edit pass: g.RenderPass, blur: F32) {
+  outline = Box { center: @focus, half: vec2(loupe_width / 2, 14.5) }
+  outline.grown(3).paint(edit pass, (_, at) => {
+    white.with_alpha(0.55 * bench.coverage(outline.distance_to(at, 3).abs() - blur / 2, blur))
+  })
+}
+
+fn Scene.draw_from_above(self, edit pass: g.RenderPass, shop: Workshop, blur: F32) {
+  is_wet = @dipped > 0.004
+  pass.fill(pixel => bench.wood(pixel.position_2d(), pixel.uv))
+  if is_wet { bath.draw_tray(edit pass, @dipped, blur) }
+  metal.draw(edit pass, @surface, @waxed, blur)
+  if is_wet {
+    bath.draw_liquid(edit pass, @surface, @dipped, F32(@time), blur)
+    bath.draw_bubbles(edit pass, shop.plate.bubbles, blur)
+  }
+
+  paper.draw(edit pass, shop.prints, @pulling, blur)
 }

@@ -1,6 +1,6 @@
 // The plate's cells, copied into textures so that shaders can blend smoothly between them.
 import graphics as g
-import shading { Vec2, rgba, transparent, vec2 }
+import shading { Vec2, mix, rgba, saturate, smoothstep, transparent }
 import ../copper { capacity, thickness, whole }
 import ../workshop { Workshop }
 import ./bench { plate_height, plate_size, plate_width }
@@ -16,6 +16,12 @@ pub data Point {
   hollow: F32,
   spent_film: F32,
   spent_bath: F32,
+}
+
+// Seen closely, the edge of a scratch is sharper than the cells are. From afar, a bright line looks
+// wider than it is, so it's thinned a little.
+pub fn Point.seen_bare(self, blur: F32) -> F32 {
+  mix(smoothstep(0.3, 0.55, @bare), @bare * (0.6 + @bare * 0.4), saturate(blur * 1.6 - 0.3))
 }
 
 pub fn Surface.new() -> Surface { Surface { relief: blank(), liquid: blank() } }
