@@ -61,6 +61,12 @@ figure { margin: 0; }
 figcaption { margin-top: 4px; font-size: 12px; }
 #loupe { display: block; width: 100%; aspect-ratio: 1; border-radius: var(--radius); }
 
+.ledger { display: flex; justify-content: space-between; margin: 0; padding-top: 10px; border-top: 1px solid var(--border); }
+.ledger dt { font-size: 12px; font-weight: 400; color: var(--muted-foreground); }
+.ledger dd { margin: 0; font-size: 1.05rem; font-variant-numeric: tabular-nums; color: var(--primary-text); }
+.ledger .dissolved dd { color: #6fd0d6; }
+.ledger .total dd { color: var(--foreground); }
+
 .tools { display: grid; grid-auto-flow: column; grid-auto-columns: 1fr; gap: 4px; }
 .tools button { flex-direction: column; gap: 4px; height: auto; padding: 8px 0 6px; font-size: 11.5px; }
 .timer { display: flex; gap: 4px; }

@@ -161,3 +161,33 @@ test "the loupe follows the pointer, and its cut shows wax, a groove and then in
   look(tab)
   expect is_dark(magnified(tab, 10.0, in_groove)) and not is_dark(magnified(tab, -10.0, in_wax))
 }
+
+test "the scales show copper moving into the bath, and the total staying the same" {
+  set_time_limit(2m)
+  tab = with_blank_plate()
+  press(tab, "Scraper")
+  drag(tab, [(0.0, 250.0), (720.0, 250.0)])
+  expect tab.texts(css(".ledger dd")) == ["261.273 g", "0.000 g", "261.273 g"]
+
+  press(tab, "Bite")
+  wait(1800ms)
+  press(tab, css(".next"))
+  wait(1s)
+
+  // 720 by 26 cells each lose about 20 of their 60,000 units in each of 60 steps.
+  figures = tab.texts(css(".ledger dd"))
+    .filter_map(text => text.replace(".", "").replace(" g", "").to_int())
+  expect 220 < figures[1] < 280 and figures[0] == 261_273 - figures[1] and figures[2] == 261_273
+}
+
+test "the page starts again on a new plate after its GPU is lost" {
+  set_time_limit(2m)
+  tab = with_blank_plate()
+  press(tab, "Wipe")
+  tab.lose_gpu()
+  wait(8s)
+  press(tab, "New plate")
+  drag(tab, [(100.0, 100.5), (400.0, 100.5)])
+  look(tab)
+  expect is_copper(color(tab, 300.0, 100.5)) and tab.count(role(:alert)) == 0
+}

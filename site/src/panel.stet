@@ -2,6 +2,7 @@
 import browser
 import icons { Icon }
 import ./look/scene { Viewing }
+import ./scales { Reading, in_grams }
 import ./session
 import ./strokes { Tool }
 import ./workshop { steps_per_second }
@@ -43,6 +44,7 @@ pub view Panel() {
       ></canvas>
       <figcaption class="muted">"Under the loupe, and cut along the dashes"</figcaption>
     </figure>
+    if session.reading is some(reading) { <Ledger reading={reading}/> }
   </aside>
 }
 
@@ -117,4 +119,12 @@ view Timer(steps: Size?, label: Str) {
   >
     {label}
   </button>
+}
+
+view Ledger(reading: Reading) {
+  <dl class="ledger" aria-label="Copper">
+    <div><dt>"In the plate"</dt><dd>{in_grams(reading.plate)}</dd></div>
+    <div class="dissolved"><dt>"+ in the bath"</dt><dd>{in_grams(reading.bath)}</dd></div>
+    <div class="total"><dt>"= all copper"</dt><dd>{in_grams(reading.total)}</dd></div>
+  </dl>
 }

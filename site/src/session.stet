@@ -3,12 +3,14 @@ import browser
 import gpu
 import graphics
 import shading { vec2 }
+import ./scales { Reading, Weight }
 import ./strokes { Tool }
 import ./workshop { is_used }
 import ./world { Order, Status, Touch, World }
 
 pub var has_gpu: Bool? = none
 pub var status = Status {}
+pub var reading: Reading? = none
 
 var bench_canvas: HTMLCanvasElement? = none
 var loupe_canvas: HTMLCanvasElement? = none
@@ -57,6 +59,14 @@ pub fn point(event: PointerEvent) {
   }))
 }
 
+// The pause keeps the figures slow enough to read.
+action read_scales(take rows: gpu.Buffer<Weight>) {
+  skip if running
+
+  @reading = scales.reading(await rows.read())
+  await sleep(400ms)
+}
+
 // A browser may take its GPU away, as after a long sleep, and then have none for a while.
 task find_gpu {
   loop {
@@ -83,6 +93,7 @@ task play {
     world.advance(F32(min(now - last_frame, 250.0) / 1000.0))
     last_frame = now
     @status = world.status()
+    if not read_scales.running { read_scales(world.weigh()) }
 
     graphics.resize_to_display(canvas)
     graphics.resize_to_display(loupe)

@@ -1,11 +1,13 @@
 // Joins the workshop to the person who works in it, and to the scene that shows it.
 import browser
+import gpu
 import shading { Vec2 }
 import ./etcher { Etcher }
 import ./pictures/windmill
 import ./look/bench
 import ./look/scene { Scene, Viewing }
 import ./pictures/picture { Picture }
+import ./scales { Weight }
 import ./strokes { Stroke, Tool }
 import ./workshop { Stage, Workshop, steps_per_second }
 
@@ -115,6 +117,8 @@ pub fn World.status(self) -> Status {
     viewing: @scene.viewing(),
   }
 }
+
+pub fn World.weigh(self) -> gpu.Buffer<Weight> { scales.weigh_rows(@shop.plate.cells) }
 
 pub fn World.draw(self, canvas: HTMLCanvasElement, loupe: HTMLCanvasElement) {
   @scene.draw(@shop, canvas, loupe)
