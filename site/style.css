@@ -23,7 +23,8 @@
   border-bottom: 1px solid var(--border);
 }
 
-.studio > header .row { justify-content: end; }
+.studio > header .row { --gap: 4px; justify-content: end; }
+.studio > header .row button:last-child { min-width: 6.5em; }
 h1 { margin: 0; font-size: 1.35rem; font-style: italic; font-weight: 400; color: var(--primary-text); }
 nav button { min-width: 5rem; }
 nav button[aria-pressed="true"] { background: var(--primary); color: var(--primary-foreground); }
@@ -43,6 +44,8 @@ nav button[aria-pressed="true"] { background: var(--primary); color: var(--prima
   text-align: center;
   pointer-events: none;
 }
+
+.caption small { margin-left: 0.8em; font: 12px var(--font-sans); white-space: nowrap; color: var(--primary-text); }
 
 aside {
   display: flex;
@@ -71,7 +74,7 @@ figcaption { margin-top: 4px; font-size: 12px; }
 .tools button { flex-direction: column; gap: 4px; height: auto; padding: 8px 0 6px; font-size: 11.5px; }
 .timer { display: flex; gap: 4px; }
 .timer button { flex: auto; padding-inline: 0; }
-.next { width: 100%; }
+.controls > button { width: 100%; }
 .prints { --gap: 4px; }
 aside button[aria-pressed="true"] { box-shadow: inset 0 0 0 1px var(--primary); color: var(--primary-text); }
 

@@ -12,6 +12,11 @@ view Page() {
       <div class="row">
         <button class="ghost" on.click={session.order(:new_plate)}>"New plate"</button>
         <button class="ghost" on.click={session.order(:sketch)}>"Sketch one for me"</button>
+        if session.status.is_demonstrating {
+          <button on.click={session.order(:take_over)}>"Take over"</button>
+        } else {
+          <button on.click={session.order(:demonstrate)}>"Watch"</button>
+        }
       </div>
     </header>
     <div class="bench">
@@ -28,6 +33,10 @@ view Page() {
       ></canvas>
       if session.has_gpu == false {
         <p class="caption" role="alert">"This page needs WebGPU."</p>
+      } else if session.status.is_demonstrating {
+        <p class="caption" role="status">
+          {session.status.caption} <small>"Touch the plate to take over."</small>
+        </p>
       }
     </div>
     <Panel/>

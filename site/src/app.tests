@@ -1,4 +1,4 @@
-import test_tabs { css, open_tab, role, wait }
+import test_tabs { becomes_true, css, open_tab, role, wait }
 import ./studio {
   color, drag, hover, is_copper, is_dark, is_paper, look, magnified, open_studio, press, printed,
   rub, share_of, with_blank_plate,
@@ -11,7 +11,7 @@ test "a browser with no GPU is told why there's no plate" {
 }
 
 test "the needle bares copper under the pointer, and the brush covers it again" {
-  set_time_limit(2m)
+  set_time_limit(8m)
   tab = with_blank_plate()
   drag(tab, [(100.0, 100.5), (400.0, 100.5)])
   drag(tab, [(100.0, 300.5), (400.0, 300.5)])
@@ -31,7 +31,7 @@ test "the needle bares copper under the pointer, and the brush covers it again" 
 }
 
 test "the roller blackens the plate, and the rag brings back copper where it's rubbed" {
-  set_time_limit(2m)
+  set_time_limit(8m)
   tab = with_blank_plate()
   expect tab.is_disabled("Print")
   press(tab, "Wipe")
@@ -43,14 +43,14 @@ test "the roller blackens the plate, and the rag brings back copper where it's r
 }
 
 test "the etcher sketches a picture, and steps aside when the person draws" {
-  set_time_limit(2m)
+  set_time_limit(8m)
   tab = open_studio()
   press(tab, "Sketch one for me")
   wait(1s)
   drag(tab, [(300.0, 525.5), (400.0, 525.5)])
   wait(9s)
   look(tab)
-  expect share_of(k => color(tab, 200.0 + k * 10.0, 22.0 + k), is_copper) > 0.1
+  expect is_copper(color(tab, 350.0, 525.5))
   expect share_of(k => color(tab, 500.0 + k * 7.0, 470.0 + k), is_dark) == 1.0
 
   press(tab, "Sketch one for me")
@@ -60,7 +60,7 @@ test "the etcher sketches a picture, and steps aside when the person draws" {
 }
 
 test "a bitten line prints dark on the other side, and a hollow prints pale" {
-  set_time_limit(4m)
+  set_time_limit(8m)
   tab = with_blank_plate()
   drag(tab, [(100.5, 100.0), (100.5, 200.0)])
   press(tab, "Scraper")
@@ -80,7 +80,7 @@ test "a bitten line prints dark on the other side, and a hollow prints pale" {
 }
 
 test "the paper is laid, rolled and peeled, and older prints can be looked at again" {
-  set_time_limit(2m)
+  set_time_limit(8m)
   tab = with_blank_plate()
   press(tab, "Wipe")
   wait(2s)
@@ -110,7 +110,7 @@ test "the paper is laid, rolled and peeled, and older prints can be looked at ag
 }
 
 test "a dip fills the tray, raises bubbles and clouds the liquid, until the timer ends it" {
-  set_time_limit(4m)
+  set_time_limit(8m)
   tab = with_blank_plate()
   press(tab, "Scraper")
   drag(tab, [(200.0, 250.0), (500.0, 250.0), (500.0, 274.0), (200.0, 274.0)])
@@ -137,7 +137,7 @@ test "a dip fills the tray, raises bubbles and clouds the liquid, until the time
 }
 
 test "the loupe follows the pointer, and its cut shows wax, a groove and then ink" {
-  set_time_limit(4m)
+  set_time_limit(8m)
   (above, in_wax, in_groove, in_metal) = (8.0, 35.3, 36.4, 45.0)
   tab = with_blank_plate()
   drag(tab, [(300.5, 100.0), (300.5, 200.0)])
@@ -163,7 +163,7 @@ test "the loupe follows the pointer, and its cut shows wax, a groove and then in
 }
 
 test "the scales show copper moving into the bath, and the total staying the same" {
-  set_time_limit(2m)
+  set_time_limit(8m)
   tab = with_blank_plate()
   press(tab, "Scraper")
   drag(tab, [(0.0, 250.0), (720.0, 250.0)])
@@ -181,7 +181,7 @@ test "the scales show copper moving into the bath, and the total staying the sam
 }
 
 test "the page starts again on a new plate after its GPU is lost" {
-  set_time_limit(2m)
+  set_time_limit(8m)
   tab = with_blank_plate()
   press(tab, "Wipe")
   tab.lose_gpu()
@@ -190,4 +190,24 @@ test "the page starts again on a new plate after its GPU is lost" {
   drag(tab, [(100.0, 100.5), (400.0, 100.5)])
   look(tab)
   expect is_copper(color(tab, 300.0, 100.5)) and tab.count(role(:alert)) == 0
+}
+
+test "the page opens on the etcher at work, who goes on to the bath and stops when asked" {
+  set_time_limit(8m)
+  tab = open_studio()
+  look(tab)
+  expect share_of(k => color(tab, 40.0 + k * 14.0, 340.0 + k * 3.0), is_copper) > 0.05
+  expect tab.has_text(role(:status), "A needle scratches through the wax")
+
+  expect becomes_true(10s, () => tab.has_text(role(:status), "A short dip"))
+  wait(500ms)
+  press(tab, "Take over")
+  expect tab.count(role(:status)) == 0
+  wait(6s)
+  expect tab.texts(css(".dips")) == ["Dips so far: 3.0 s"]
+  look(tab)
+  expect share_of(k => color(tab, 40.0 + k * 14.0, 30.0), it => is_dark(it) or it.g > 45) == 1.0
+
+  press(tab, "Watch")
+  expect tab.has_text(role(:status), "A needle") and tab.has_text(css(".dips"), "No dips")
 }

@@ -85,6 +85,6 @@ fn rubbing(stroke: Stroke, at: Vec2) -> F32 {
   pressure = smoothstep(stroke.radius, stroke.radius * 0.2, stroke.distance_to(at))
   heading = (stroke.to - stroke.from).normalize_or_zero()
   weave = noise(vec2(heading.cross(at - stroke.from) * 0.4, 0.5))
-  travel = min(stroke.length() / stroke.radius, 1.5)
-  saturate(1 - exp(-pressure * travel * (0.8 + weave * 0.7)))
+  travel = min(stroke.length() / stroke.radius, 1.2)
+  saturate(1 - exp(-pressure * travel * (1.3 + weave * 0.9)))
 }

@@ -34,6 +34,12 @@ pub view Panel() {
     <section class="stack controls">
       if session.status.stage == :printing { <Prints/> } else { <Tools/> }
       if session.status.stage.is_waxed { <Dips/> }
+      if session.status.stage == :inking {
+        <button on.click={session.order(:wipe)}>"Wipe it for me"</button>
+        <button class="primary next" on.click={session.order(:enter(:printing))}>
+          "Pull a print"
+        </button>
+      }
     </section>
     <figure>
       <canvas
@@ -49,15 +55,17 @@ pub view Panel() {
 }
 
 view Tools() {
+  shown = session.status.etchers_tool else session.tool
+
   <div class="tools" role="group" aria-label="Tools">
     for tool in session.tools {
-      <button aria-pressed={tool == session.tool} on.click={session.choose(tool)}>
+      <button aria-pressed={tool == shown} on.click={session.choose(tool)}>
         <Icon name={picture(tool)}/>
         {tool.label}
       </button>
     }
   </div>
-  <p class="muted advice">{advice(session.tool)}</p>
+  <p class="muted advice">{advice(shown)}</p>
 }
 
 view Prints() {

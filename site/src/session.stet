@@ -30,7 +30,10 @@ pub fn show_bench_on(canvas: HTMLCanvasElement) { @bench_canvas = canvas }
 
 pub fn show_loupe_on(canvas: HTMLCanvasElement) { @loupe_canvas = canvas }
 
-pub fn choose(choice: Tool) { @chosen_tool = choice }
+pub fn choose(choice: Tool) {
+  @chosen_tool = choice
+  order(:take_over)
+}
 
 pub fn order(wish: Order) {
   if @has_gpu == true { @orders.push(wish) }
@@ -83,7 +86,7 @@ task find_gpu {
 task play {
   run while @has_gpu == true and @bench_canvas is some(canvas) and @loupe_canvas is some(loupe)
 
-  var world = World()
+  var world = World(Random.below(1_000_000))
   var last_frame = await Window.next_frame()
   loop {
     now = await Window.next_frame()

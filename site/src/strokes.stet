@@ -12,7 +12,7 @@ pub table Tool | label: Str | radius: F32 {
   scraper      | "Scraper"  | 13.0
   brush        | "Stop out" | 18.0
   feather      | "Feather"  | 36.0
-  rag          | "Rag"      | 70.0
+  rag          | "Rag"      | 80.0
   roller       | "Roller"   | 75.0
 }
 

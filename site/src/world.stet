@@ -1,12 +1,12 @@
-// Joins the workshop to the person who works in it, and to the scene that shows it.
+// Joins the workshop to whoever is working in it, and to the scene that shows it.
 import browser
 import gpu
 import shading { Vec2 }
 import ./etcher { Etcher }
-import ./pictures/windmill
 import ./look/bench
 import ./look/scene { Scene, Viewing }
 import ./pictures/picture { Picture }
+import ./pictures/windmill
 import ./scales { Weight }
 import ./strokes { Stroke, Tool }
 import ./workshop { Stage, Workshop, steps_per_second }
@@ -14,15 +14,18 @@ import ./workshop { Stage, Workshop, steps_per_second }
 // Where the pointer is, from (0, 0) to (1, 1) across a picture whose shape is `aspect`.
 pub data Touch { uv: Vec2, aspect: F32, tool: Tool, is_pressed: Bool }
 
-// What the person can ask for.
+// What the person can do. `sketch`, `wipe` and `demonstrate` are jobs for the etcher.
 pub type Order =
   | touch(Touch)
   | look_away
+  | take_over
   | enter(Stage)
   | new_plate
-  | sketch
   | set_timer(Size?)
   | show(Viewing)
+  | sketch
+  | wipe
+  | demonstrate
 
 // What the page says about the world. Times are in steps, and `dip` is the one that's under way.
 pub data Status {
@@ -32,50 +35,60 @@ pub data Status {
   timer: Size? = none,
   print_count: Size = 0,
   viewing: Viewing = :beside_plate,
+  is_demonstrating: Bool = false,
+  caption: Text = "",
+  etchers_tool: Tool? = none,
 }
 
-// `held_at` is where the person's tool is pressed down, and `unspent` is the time that's too short
-// for a step.
+// `held_at` is where the person's tool is pressed down, and `made` has its latest strokes.
+// `unspent` is the part of a step that has passed.
 pub type World {
   shop: Workshop,
   scene: Scene,
   etcher: Etcher = Etcher.idle(),
-  pictures_drawn: Int = 0,
+  is_demonstrating: Bool = false,
+  picture_seed: Int,
   held_at: Vec2? = none,
   last_worked: Vec2 = bench.plate.center,
   made: List<Stroke> = [],
   unspent: F32 = 0,
 }
 
-pub fn World.new() -> World {
-  World { shop: Workshop(bench.plate_width, bench.plate_height), scene: Scene() }
+// The etcher is found well into a first drawing.
+pub fn World.new(seed: Int) -> World {
+  var world = World {
+    shop: Workshop(bench.plate_width, bench.plate_height),
+    scene: Scene(),
+    picture_seed: seed,
+  }
+
+  world.demonstrate(percent_drawn: 70)
+  world
 }
+
+// ## Orders
 
 pub fn World.obey(edit self, order: Order) {
   // Strokes are gathered, since each batch costs a pass over the plate.
   if order is not :touch(_) { @finish_strokes() }
 
   // The etcher steps aside as soon as the person does anything more than point.
-  if order is not :look_away | :touch(Touch { is_pressed: false, .. }) { @etcher = Etcher.idle() }
+  if order is not :look_away | :touch(Touch { is_pressed: false, .. }) {
+    (@etcher, @is_demonstrating) = (Etcher.idle(), false)
+  }
+
   match order {
     :touch(touch) => @follow(touch)
     :look_away => @scene.focus = @last_worked
+    :take_over => {}
     :enter(stage) => @shop.enter(stage)
-    :show(viewing) => @scene.show(viewing)
-    :set_timer(steps) => @shop.timer = steps
     :new_plate => @shop.take_new_plate()
-    :sketch => {
-      @shop.take_new_plate()
-      @etcher = Etcher.sketching(@next_picture())
-    }
+    :set_timer(steps) => @shop.timer = steps
+    :show(viewing) => @scene.show(viewing)
+    :sketch => @etcher = Etcher.sketching(@begin_picture())
+    :wipe => @etcher = Etcher.wiping()
+    :demonstrate => @demonstrate(percent_drawn: 0)
   }
-}
-
-fn World.next_picture(edit self) -> Picture {
-  @pictures_drawn += 1
-  picture = windmill.draw(@pictures_drawn)
-  (@last_worked, @scene.focus) = (picture.detail, picture.detail)
-  picture
 }
 
 fn World.follow(edit self, touch: Touch) {
@@ -94,11 +107,29 @@ fn World.finish_strokes(edit self) {
   @made.clear()
 }
 
+fn World.demonstrate(edit self, percent_drawn: Int) {
+  picture = @begin_picture()
+  head_start = picture.lines.size * percent_drawn / 100
+  @shop.work(picture.lines[..head_start])
+  (@etcher, @is_demonstrating) = (Etcher.demonstrating(picture, head_start), true)
+}
+
+fn World.begin_picture(edit self) -> Picture {
+  @shop.take_new_plate()
+  picture = windmill.draw(@picture_seed)
+  @picture_seed += 1
+  (@last_worked, @scene.focus) = (picture.detail, picture.detail)
+  picture
+}
+
+// ## Time
+
 // Steps are all the same length. A slow GPU gets only a few in each frame, so its dips take longer.
 pub fn World.advance(edit self, seconds: F32) {
   @finish_strokes()
   @unspent = min(@unspent + seconds * steps_per_second, 4)
   while @unspent >= 1 {
+    if @is_demonstrating and not @etcher.is_busy() { @demonstrate(percent_drawn: 0) }
     @etcher.step(edit @shop)
     @shop.step()
     @unspent -= 1
@@ -106,6 +137,8 @@ pub fn World.advance(edit self, seconds: F32) {
 
   @scene.follow(@shop, (F32(@shop.age) + @unspent) / steps_per_second, seconds)
 }
+
+// ## What's seen
 
 pub fn World.status(self) -> Status {
   Status {
@@ -115,6 +148,9 @@ pub fn World.status(self) -> Status {
     timer: @shop.timer,
     print_count: @shop.prints.size,
     viewing: @scene.viewing(),
+    is_demonstrating: @is_demonstrating,
+    caption: @etcher.caption,
+    etchers_tool: if @etcher.is_busy() { @shop.hand?.tool } else { none },
   }
 }
 

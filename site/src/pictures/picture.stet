@@ -1,4 +1,5 @@
 // A finished drawing, with the plan for biting it in three dips.
+import math { tau }
 import shading { Vec2, direction, vec2 }
 import ../strokes { Stroke, Tool }
 import ./sketch { Sketch, frame }
@@ -22,18 +23,23 @@ const signature: List<List<(Int, Int)>> = [
   [(0, 0), (10, 0), (5, 0), (5, 13)],
 ]
 
+// The brush is tried at this many places down and across.
+const rows = 60
+const columns = 170
 const brush_radius: F32 = 6
 
 pub fn finish(take sketch: Sketch, detail: Vec2, bite_at: pure fn(Vec2) -> Bite) -> Picture {
-  (low, high) = (frame.center - frame.half, frame.center + frame.half)
-  sketch.path([low, vec2(high.x, low.y), high, vec2(low.x, high.y), low])
   sign(edit sketch)
-  Picture {
-    lines: sketch.strokes,
-    first_stopping: cover(at => bite_at(at) == :light, _ => true),
-    second_stopping: cover(at => bite_at(at) != :deep, at => bite_at(at) == :medium),
-    detail,
+  var first_stopping = List<Stroke>(), second_stopping = List<Stroke>()
+  for row in 0..=rows {
+    for (bite, stroke) in runs(row, bite_at) {
+      if bite == :light { first_stopping.push(stroke) }
+      if bite == :medium { second_stopping.push(stroke) }
+    }
   }
+
+  second_stopping.push(Stroke { ..Tool.brush.stroke(vec2(28, 521), vec2(86, 521)), radius: 12 })
+  Picture { lines: sketch.strokes, first_stopping, second_stopping, detail }
 }
 
 // The signature is written backward, so that it reads the right way in the print.
@@ -43,25 +49,30 @@ fn sign(edit sketch: Sketch) {
   }
 }
 
-// Brushes back and forth over the picture, wherever the whole brush fits in what's allowed.
-fn cover(is_allowed: fn(Vec2) -> Bool, is_needed: fn(Vec2) -> Bool) -> List<Stroke> {
-  var made = List<Stroke>()
-  for row in 0..=60 {
-    var run = List<Vec2>()
-    for step in 0..=170 {
-      column = if row % 2 == 0 { step } else { 170 - step }
-      at = frame.center - frame.half + vec2(F32(column) * 4, F32(row) * 8.1)
-      fits = is_needed(at)
-        and [0, 1, 2, 3, 4].all(
-          k => is_allowed(at + direction(F32(k) * 1.257) * (brush_radius - 1))
-        )
-      if fits { run.push(at) }
-      if (not fits or step == 170 or run.size > 40) and not run.is_empty() {
-        made.push(Stroke { ..Tool.brush.stroke(run[0], run[run.size - 1]), radius: brush_radius })
-        run.clear()
-      }
+// Cuts a row into strokes of the brush, each with the deepest bite that anything under it needs.
+// Rows run left and right by turns.
+fn runs(row: Int, bite_at: pure fn(Vec2) -> Bite) -> List<(Bite, Stroke)> {
+  var found = List<(Bite, Stroke)>()
+  for step in 0..=columns {
+    column = if row % 2 == 0 { step } else { columns - step }
+    at = frame.center + frame.half * (vec2(F32(column) / columns, F32(row) / rows) * 2 - 1)
+    bite = deepest_under_brush(at, bite_at)
+    if found.last() is some((last_bite, last)) and last_bite == bite and last.length() < 160 {
+      found[found.size - 1].1.to = at
+    } else {
+      found.push((bite, Stroke { ..Tool.brush.stroke(at, at), radius: brush_radius }))
     }
   }
 
-  made
+  found
+}
+
+fn deepest_under_brush(at: Vec2, bite_at: pure fn(Vec2) -> Bite) -> Bite {
+  var deepest = bite_at(at)
+  for k in 0..5 {
+    bite = bite_at(at + direction(F32(k) * tau / 5) * (brush_radius - 1))
+    if Int(bite) > Int(deepest) { deepest = bite }
+  }
+
+  deepest
 }

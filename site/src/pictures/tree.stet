@@ -21,12 +21,14 @@ fn Tree.branch(edit self, edit sketch: Sketch, from: Vec2, angle: F32, length: F
   @limbs.push(Stroke { ..Tool.needle.stroke(from, elbow), radius })
   @limbs.push(Stroke { ..Tool.needle.stroke(elbow, to), radius: radius * 0.85 })
   if radius < 7 {
-    @clumps.push(Clump { center: to, radius: sketch.between(28, 42) })
+    @clumps.push(Clump { center: to, radius: sketch.between(28, 40) })
   }
 
   if radius < 4 { return }
-  for side in [-1, 1] {
-    turn = F32(side) * sketch.between(0.3, 0.72)
+  for side in -1..=1 {
+    // Only the trunk has a third fork, which fills the middle of the crown.
+    if side == 0 and radius < 15 { continue }
+    turn = F32(side) * sketch.between(0.35, 0.65)
     @branch(edit sketch, to, angle + turn, length * sketch.between(0.58, 0.8), radius * 0.6)
   }
 }

@@ -30,7 +30,7 @@ pub fn draw(seed: Int) -> Picture {
     hub: vec2(sketch.between(180, 250), 190),
     turn: sketch.between(0.35, 1.1),
     weather: sketch.somewhere_in(frame),
-    tree: Tree.grow(edit sketch, vec2(sketch.between(560, 610), 440)),
+    tree: Tree.grow(edit sketch, vec2(sketch.between(540, 575), 440)),
   }
 
   land.draw_sky(edit sketch)
@@ -38,9 +38,9 @@ pub fn draw(seed: Int) -> Picture {
   land.draw_tower(edit sketch)
   land.draw_sails(edit sketch)
   land.draw_water(edit sketch)
-  land.tree.draw(edit sketch)
   land.draw_bank(edit sketch)
-  picture.finish(sketch, vec2(640, 470), at => land.part_at(at).bite)
+  land.tree.draw(edit sketch)
+  picture.finish(sketch, vec2(430, 462), at => land.part_at(at).bite)
 }
 
 // ## What's where
@@ -87,12 +87,12 @@ fn Landscape.only(self, part: Part, at: Vec2, tone: F32) -> F32 {
 fn Landscape.draw_sky(self, edit sketch: Sketch) {
   sky = Box { center: vec2(360, 180), half: vec2(340, 165) }
   sketch.hatch(sky, 0, 3.2, at => {
-    @only(:sky, at, smoothstep(0.53, 0.49, @cloud(at)) * (1.25 - at.y / 270))
+    @only(:sky, at, smoothstep(0.57, 0.53, @cloud(at)) * (1.25 - at.y / 270))
   })
 
   sketch.hatch(sky, -0.5, 3.6, at => {
     underside = (@cloud(at - vec2(5, 14)) - @cloud(at)) * 9
-    @only(:sky, at, smoothstep(0.5, 0.53, @cloud(at)) * underside)
+    @only(:sky, at, smoothstep(0.54, 0.57, @cloud(at)) * underside)
   })
 
   for _ in 0..6 {
