@@ -211,3 +211,21 @@ test "the page opens on the etcher at work, who goes on to the bath and stops wh
   press(tab, "Watch")
   expect tab.has_text(role(:status), "A needle") and tab.has_text(css(".dips"), "No dips")
 }
+
+test "the chosen tool is shown at the pointer, until the pointer leaves" {
+  set_time_limit(8m)
+  tab = with_blank_plate()
+  hover(tab, 200.0, 200.0)
+  look(tab)
+  expect color(tab, 295.0, 288.0).r > 110
+
+  tab.hover(css("h1"))
+  look(tab)
+  expect is_dark(color(tab, 295.0, 288.0))
+
+  press(tab, "Wipe")
+  wait(2s)
+  hover(tab, 200.0, 200.0)
+  look(tab)
+  expect color(tab, 192.0, 190.0).g > 100 and is_dark(color(tab, 295.0, 288.0))
+}

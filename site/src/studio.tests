@@ -49,6 +49,7 @@ pub fn drag(tab: BrowserTab, path: [(F64, F64)]) {
   }
 
   tab.pointer_up()
+  tab.hover(css("h1"))
   wait(200ms)
 }
 

@@ -58,7 +58,7 @@ fn coverage(stroke: Stroke, at: Vec2) -> F32 {
 fn comb_coverage(stroke: Stroke, at: Vec2) -> F32 {
   tooth = Stroke { ..stroke, radius: strokes.Tool.needle.radius }
   var most: F32 = 0
-  for k in -2..=2 { most = max(most, coverage(tooth, at + vec2(4, 4) * F32(k))) }
+  for k in -2..=2 { most = max(most, coverage(tooth, at + vec2(4, -4) * F32(k))) }
 
   most
 }

@@ -79,7 +79,10 @@ pub fn World.obey(edit self, order: Order) {
 
   match order {
     :touch(touch) => @follow(touch)
-    :look_away => @scene.focus = @last_worked
+    :look_away => {
+      @scene.focus = @last_worked
+      if not @is_hand_taken() { @scene.put_down() }
+    }
     :take_over => {}
     :enter(stage) => @shop.enter(stage)
     :new_plate => @shop.take_new_plate()
@@ -94,6 +97,7 @@ pub fn World.obey(edit self, order: Order) {
 fn World.follow(edit self, touch: Touch) {
   at = @scene.place_at(touch.uv, touch.aspect)
   @scene.focus = at
+  if not @is_hand_taken() { @scene.hold(touch.tool, at) }
   if touch.is_pressed {
     @made.push(touch.tool.stroke(@held_at else at, at))
     @last_worked = at
@@ -106,6 +110,9 @@ fn World.finish_strokes(edit self) {
   @shop.work(@made)
   @made.clear()
 }
+
+// Whether the tool that's shown is someone else's, and not the person's.
+fn World.is_hand_taken(self) -> Bool { @etcher.is_busy() or @shop.is_rolling() }
 
 fn World.demonstrate(edit self, percent_drawn: Int) {
   picture = @begin_picture()
@@ -127,12 +134,19 @@ fn World.begin_picture(edit self) -> Picture {
 // Steps are all the same length. A slow GPU gets only a few in each frame, so its dips take longer.
 pub fn World.advance(edit self, seconds: F32) {
   @finish_strokes()
+  was_hand_taken = @is_hand_taken()
   @unspent = min(@unspent + seconds * steps_per_second, 4)
   while @unspent >= 1 {
     if @is_demonstrating and not @etcher.is_busy() { @demonstrate(percent_drawn: 0) }
     @etcher.step(edit @shop)
     @shop.step()
     @unspent -= 1
+  }
+
+  if @is_hand_taken() and @shop.hand is some(stroke) {
+    @scene.chase(stroke.tool, stroke.to, seconds)
+  } else if was_hand_taken {
+    @scene.put_down()
   }
 
   @scene.follow(@shop, (F32(@shop.age) + @unspent) / steps_per_second, seconds)

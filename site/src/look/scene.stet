@@ -2,9 +2,11 @@
 import browser
 import graphics as g
 import shading { Camera2d, Vec2, black, exp, fract, mix, step, vec2, white }
-import ../workshop { Workshop }
+import ../strokes { Tool }
+import ../workshop { Workshop, is_used }
 import ./bath
 import ./bench { Box }
+import ./hand { Hand }
 import ./metal
 import ./paper
 import ./section
@@ -24,6 +26,7 @@ pub type Scene {
   time: F64 = 0.0,
   pulling: F32 = long_ago,
   chosen: Viewing? = none,
+  hand: Hand? = none,
   pub focus: Vec2 = bench.plate.center,
 }
 
@@ -35,6 +38,20 @@ const seconds_beside_plate: F32 = 3
 pub fn Scene.new() -> Scene { Scene { surface: Surface() } }
 
 pub fn Scene.show(edit self, viewing: Viewing) { @chosen = viewing }
+
+pub fn Scene.hold(edit self, tool: Tool, at: Vec2) {
+  before = @hand else Hand { tool, at }
+  heading = (before.heading * 6 + at - before.at).normalize() else before.heading
+  @hand = Hand { tool, at, heading }
+}
+
+// The etcher makes many strokes in a step, so its tool glides after them and doesn't jump about.
+pub fn Scene.chase(edit self, tool: Tool, at: Vec2, seconds: F32) {
+  eagerness: F32 = if tool is :needle | :brush { 12 } else { 45 }
+  @hold(tool, (@hand?.at else at).mix(at, 1 - exp(-seconds * eagerness)))
+}
+
+pub fn Scene.put_down(edit self) { @hand = none }
 
 // A new print is left beside its plate for a moment, to show that it's a mirror image.
 pub fn Scene.viewing(self) -> Viewing {
@@ -92,6 +109,7 @@ fn Scene.draw_bench(self, shop: Workshop, take frame: g.Frame) {
     pass.camera = camera
     @draw_from_above(edit pass, shop, blur)
     if shop.stage != :printing { @draw_loupe_outline(edit pass, blur) }
+    if @hand is some(hand) and is_used(hand.tool, shop.stage) { hand.draw(edit pass, blur) }
   })
 }
 
