@@ -86,7 +86,8 @@ task find_gpu {
 task play {
   run while @has_gpu == true and @bench_canvas is some(canvas) and @loupe_canvas is some(loupe)
 
-  var world = World(Random.below(1_000_000))
+  // Seeds that are multiples of three draw the windmill, which makes a good first sight.
+  var world = World(3 * Random.below(1_000_000))
   var last_frame = await Window.next_frame()
   loop {
     now = await Window.next_frame()

@@ -6,7 +6,7 @@ import ./etcher { Etcher }
 import ./look/bench
 import ./look/scene { Scene, Viewing }
 import ./pictures/picture { Picture }
-import ./pictures/windmill
+import ./pictures/subjects
 import ./scales { Weight }
 import ./strokes { Stroke, Tool }
 import ./workshop { Stage, Workshop, steps_per_second }
@@ -123,7 +123,7 @@ fn World.demonstrate(edit self, percent_drawn: Int) {
 
 fn World.begin_picture(edit self) -> Picture {
   @shop.take_new_plate()
-  picture = windmill.draw(@picture_seed)
+  picture = subjects.draw(@picture_seed)
   @picture_seed += 1
   (@last_worked, @scene.focus) = (picture.detail, picture.detail)
   picture

@@ -10,7 +10,7 @@ data Clump { center: Vec2, radius: F32 }
 pub type Tree { box: Box, limbs: List<Stroke> = [], clumps: List<Clump> = [] }
 
 pub fn Tree.grow(edit sketch: Sketch, root: Vec2) -> Tree {
-  var tree = Tree { box: Box { center: root - vec2(0, 200), half: vec2(210, 225) } }
+  var tree = Tree { box: Box { center: root - vec2(0, 200), half: vec2(260, 225) } }
   tree.branch(edit sketch, root, -1.66, 128, 15)
   tree
 }
@@ -29,7 +29,8 @@ fn Tree.branch(edit self, edit sketch: Sketch, from: Vec2, angle: F32, length: F
     // Only the trunk has a third fork, which fills the middle of the crown.
     if side == 0 and radius < 15 { continue }
     turn = F32(side) * sketch.between(0.35, 0.65)
-    @branch(edit sketch, to, angle + turn, length * sketch.between(0.58, 0.8), radius * 0.6)
+    shrink = if side == 0 { 0.86 } else { sketch.between(0.55, 0.75) }
+    @branch(edit sketch, to, angle + turn, length * shrink, radius * 0.6)
   }
 }
 
