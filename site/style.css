@@ -23,7 +23,7 @@
   border-bottom: 1px solid var(--border);
 }
 
-.studio > header .row { --gap: 4px; justify-content: end; }
+.studio > header .row { --gap: 4px; flex-wrap: nowrap; justify-content: end; }
 .studio > header .row button:last-child { min-width: 6.5em; }
 h1 { margin: 0; font-size: 1.35rem; font-style: italic; font-weight: 400; color: var(--primary-text); }
 nav button { min-width: 5rem; }
@@ -45,7 +45,7 @@ nav button[aria-pressed="true"] { background: var(--primary); color: var(--prima
   pointer-events: none;
 }
 
-.caption small { margin-left: 0.8em; font: 12px var(--font-sans); white-space: nowrap; color: var(--primary-text); }
+.caption small { margin-left: 0.5em; font: 12px var(--font-sans); white-space: nowrap; color: var(--primary-text); }
 
 aside {
   display: flex;
@@ -78,11 +78,18 @@ figcaption { margin-top: 4px; font-size: 12px; }
 .prints { --gap: 4px; }
 aside button[aria-pressed="true"] { box-shadow: inset 0 0 0 1px var(--primary); color: var(--primary-text); }
 
-@media (max-width: 820px) {
-  .studio { grid-template: auto min(84vw, 70dvh) auto / minmax(0, 1fr); height: auto; min-height: 100dvh; }
-  .studio > header { grid-template-columns: 1fr auto; }
-  .studio > header nav { grid-area: 2 / 1 / 3 / 3; display: flex; }
-  nav button { flex: 1; min-width: 0; }
-  h1 { font-size: 1.05rem; }
-  aside { border-left: 0; }
+@media (max-width: 1150px) {
+  .studio > header { grid-template-columns: auto 1fr auto; }
+  .studio > header nav { justify-self: center; }
+  nav button { min-width: 0; }
+  .caption { bottom: 4px; padding: 2px 12px; font-size: 0.9rem; }
+  .caption small { display: none; }
+}
+
+@media (max-width: 840px) {
+  .studio { grid-template: auto min(96vw, 80dvh) auto / minmax(0, 1fr); height: auto; min-height: 100dvh; }
+  .studio > header { grid-template-columns: minmax(0, 1fr); justify-items: center; gap: 4px; }
+  .studio > header nav { order: 1; justify-self: stretch; display: flex; }
+  nav button { flex: 1; }
+  aside { width: 100%; max-width: 460px; margin-inline: auto; border-left: 0; }
 }

@@ -35,7 +35,7 @@ view Page() {
         <p class="caption" role="alert">"This page needs WebGPU."</p>
       } else if session.status.is_demonstrating {
         <p class="caption" role="status">
-          {session.status.caption} <small>"Touch the plate to take over."</small>
+          "{session.status.caption} " <small>"Touch the plate to take over."</small>
         </p>
       }
     </div>

@@ -1,7 +1,7 @@
 import test_tabs { becomes_true, css, open_tab, role, wait }
 import ./studio {
-  color, drag, hover, is_copper, is_dark, is_paper, look, magnified, open_studio, press, printed,
-  rub, share_of, with_blank_plate,
+  color, drag, hover, is_copper, is_dark, is_paper, look, magnified, open_studio, pixel, press,
+  printed, rub, share_of, with_blank_plate,
 }
 
 with test_tabs
@@ -228,4 +228,23 @@ test "the chosen tool is shown at the pointer, until the pointer leaves" {
   hover(tab, 200.0, 200.0)
   look(tab)
   expect color(tab, 192.0, 190.0).g > 100 and is_dark(color(tab, 295.0, 288.0))
+}
+
+test "the page fits a phone, and a finger draws while a second one is ignored" {
+  set_time_limit(8m)
+  tab = with_blank_plate()
+  tab.resize(390, 800, pixel_ratio: 2.0)
+  wait(200ms)
+  expect not tab.overflows_horizontally(css("html"))
+
+  press(tab, "Scraper")
+  (from, to, other) = (pixel(tab, 100.0, 100.0), pixel(tab, 300.0, 100.0), pixel(tab, 100.0, 400.0))
+  tab.finger_down(css("#bench"), from.0, from.1)
+  tab.finger_down(css("#bench"), other.0, other.1, finger: 2)
+  tab.finger_move(css("#bench"), to.0, to.1)
+  tab.finger_up(finger: 2)
+  tab.finger_up()
+  look(tab)
+  expect is_copper(color(tab, 200.0, 100.0))
+  expect is_dark(color(tab, 100.0, 250.0)) and is_dark(color(tab, 100.0, 400.0))
 }

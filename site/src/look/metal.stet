@@ -12,8 +12,9 @@ pub const wet_ink = rgb(0.006, 0.006, 0.008)
 const corner: F32 = 5
 const bevel: F32 = 3.5
 
-// `waxed` goes from 0.0 to 1.0 as the wax is laid, and `blur` is the width of a pixel.
-pub fn draw(edit pass: RenderPass, surface: Surface, waxed: F32, blur: F32) {
+// `waxed` and `dipped` go from 0.0 to 1.0 as the wax is laid and as the plate goes in the bath.
+// `blur` is the width of a pixel.
+pub fn draw(edit pass: RenderPass, surface: Surface, waxed: F32, dipped: F32, blur: F32) {
   plate.grown(20).paint(edit pass, (_, at) => {
     (point, beside) = (surface.at(at), surface.beside(at))
     shine = sheen(at)
@@ -22,7 +23,8 @@ pub fn draw(edit pass: RenderPass, surface: Surface, waxed: F32, blur: F32) {
 
     // Wax melts off in patches.
     melting = smoothstep(-0.15, 0.15, waxed * 1.4 - 0.2 - noise(at * 0.012))
-    face = inked.mix(with_wax(metal, at, point, beside, shine, blur), melting)
+    covered = wax_at(at, point, beside, shine, dipped).mix(metal, point.seen_bare(blur))
+    face = inked.mix(covered, melting)
 
     outside = plate.distance_to(at, corner)
     edge = polished * (0.45 + 0.55 * plate.facing(at, corner)) + polished * 0.12
@@ -51,7 +53,7 @@ fn with_ink(metal: Rgb, point: Point, shine: F32) -> Rgb {
 }
 
 // The wax is thin enough to show old grooves, and turns amber where it has lifted off the metal.
-fn with_wax(metal: Rgb, at: Vec2, point: Point, beside: Point, shine: F32, blur: F32) -> Rgb {
+fn wax_at(at: Vec2, point: Point, beside: Point, shine: F32, dipped: F32) -> Rgb {
   smoke = noise(at * 0.008) * 0.7 + noise(at * 0.03) * 0.3
   ground = smoked_wax * (0.7 + smoke * 0.8 + shine * 0.9)
     + polished * (0.05 * smoothstep(0, 0.1, point.depth) + saturate(point.hollow * 14) * 0.05)
@@ -60,5 +62,7 @@ fn with_wax(metal: Rgb, at: Vec2, point: Point, beside: Point, shine: F32, blur:
   coat = varnish * ((0.55 + shine * 0.5 + smoke * 0.3) / (1 + point.depth * 22))
     + rgb(0.3, 0.16, 0.12) * (lit_rim * lit_rim)
 
-  ground.mix(coat, point.varnish).mix(metal, point.seen_bare(blur))
+  // Little red light gets through the bath, so varnish goes dark there but for its grooves.
+  submerged = coat * rgb(0.13, 0.35, 0.9) + polished * (0.13 * smoothstep(0.004, 0.05, point.depth))
+  ground.mix(coat.mix(submerged, dipped), point.varnish)
 }

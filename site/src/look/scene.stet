@@ -147,7 +147,7 @@ fn Scene.draw_from_above(self, edit pass: g.RenderPass, shop: Workshop, blur: F3
   is_wet = @dipped > 0.004
   pass.fill(pixel => bench.wood(pixel.position_2d(), pixel.uv))
   if is_wet { bath.draw_tray(edit pass, @dipped, blur) }
-  metal.draw(edit pass, @surface, @waxed, blur)
+  metal.draw(edit pass, @surface, @waxed, @dipped, blur)
   if is_wet {
     bath.draw_liquid(edit pass, @surface, @dipped, F32(@time), blur)
     bath.draw_bubbles(edit pass, shop.plate.bubbles, blur)
