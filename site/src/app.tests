@@ -79,7 +79,7 @@ test "a bitten line prints dark on the other side, and a hollow prints pale" {
   expect share_of(k => printed(tab, 482.0, 138.0 + k), it => it.r < 150) > 0.6
 }
 
-test "the paper is laid, rolled and peeled, and older prints can be looked at again" {
+test "the paper is laid, rolled and peeled, and older prints can be looked at and saved" {
   set_time_limit(8m)
   tab = with_blank_plate()
   press(tab, "Wipe")
@@ -101,6 +101,17 @@ test "the paper is laid, rolled and peeled, and older prints can be looked at ag
   wait(3s)
   look(tab)
   expect is_dark(printed(tab, 360.0, 150.0)) and is_paper(printed(tab, -30.0, 150.0))
+
+  tab.set_gpu_drawing(true)
+  tab.click("Save this print")
+  expect becomes_true(2s, () => tab.downloads().size == 1)
+  tab.set_gpu_drawing(false)
+
+  // A blank picture would be a small file.
+  saved = tab.downloads()[0]
+  expect saved.name == "etching.png"
+    and saved.body[1..4] == "PNG".bytes
+    and saved.body.size > 300_000
 
   press(tab, "Beside the plate")
   wait(3s)

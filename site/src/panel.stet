@@ -78,6 +78,8 @@ view Prints() {
   <p class="muted advice">
     "Wipe it another way and print again, or draw to lay new wax and add more lines."
   </p>
+  <button on.click={session.save_print()}><Icon name={icons.download}/>"Save this print"</button>
+  <canvas hidden width="1752" height="1392" on.mount={session.draw_prints_on(element)}></canvas>
 }
 
 view Shown(viewing: Viewing, label: Str) {

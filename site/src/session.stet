@@ -14,6 +14,8 @@ pub var reading: Reading? = none
 
 var bench_canvas: HTMLCanvasElement? = none
 var loupe_canvas: HTMLCanvasElement? = none
+var print_canvas: HTMLCanvasElement? = none
+var wants_print = false
 var orders: List<Order> = []
 var chosen_tool = Tool.needle
 var pressing_pointer: Int? = none
@@ -29,6 +31,10 @@ pub live tool = if @tools.has(@chosen_tool) {
 pub fn show_bench_on(canvas: HTMLCanvasElement) { @bench_canvas = canvas }
 
 pub fn show_loupe_on(canvas: HTMLCanvasElement) { @loupe_canvas = canvas }
+
+pub fn draw_prints_on(canvas: HTMLCanvasElement) { @print_canvas = canvas }
+
+pub fn save_print() { @wants_print = true }
 
 pub fn choose(choice: Tool) {
   @chosen_tool = choice
@@ -70,6 +76,15 @@ action read_scales(take rows: gpu.Buffer<Weight>) {
   await sleep(400ms)
 }
 
+// Drawing is only sent to the GPU once the frame is over.
+action download(canvas: HTMLCanvasElement) {
+  overlap if running
+
+  _ = await Window.next_frame()
+  picture = await canvas.blob("image/png") else return
+  Files.download(File([picture], "etching.png"))
+}
+
 // A browser may take its GPU away, as after a long sleep, and then have none for a while.
 task find_gpu {
   loop {
@@ -102,5 +117,9 @@ task play {
     graphics.resize_to_display(canvas)
     graphics.resize_to_display(loupe)
     world.draw(canvas, loupe)
+    if replace(edit @wants_print, false) and @print_canvas is some(sheet) {
+      world.draw_print(sheet)
+      download(sheet)
+    }
   }
 }

@@ -173,3 +173,5 @@ pub fn World.weigh(self) -> gpu.Buffer<Weight> { scales.weigh_rows(@shop.plate.c
 pub fn World.draw(self, canvas: HTMLCanvasElement, loupe: HTMLCanvasElement) {
   @scene.draw(@shop, canvas, loupe)
 }
+
+pub fn World.draw_print(self, canvas: HTMLCanvasElement) { @scene.draw_print(@shop, canvas) }

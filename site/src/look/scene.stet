@@ -113,6 +113,18 @@ fn Scene.draw_bench(self, shop: Workshop, take frame: g.Frame) {
   })
 }
 
+// Draws the print that's in view by itself, to be saved.
+pub fn Scene.draw_print(self, shop: Workshop, canvas: HTMLCanvasElement) {
+  shown = if @viewing() is :print(k) { k } else { 0 }
+  frame = g.Frame.new(canvas)
+  camera = box_of(:print(shown)).camera(F32(frame.width) / F32(frame.height))
+  blur = camera.size.y / F32(frame.height)
+  frame.render_to_screen(white, (edit pass) => {
+    pass.camera = camera
+    paper.draw(edit pass, shop.prints, long_ago, blur)
+  })
+}
+
 // The loupe shows a few cells from above, and under that a cut through the middle of them.
 fn Scene.draw_loupe(self, shop: Workshop, take frame: g.Frame) {
   (width, height) = (frame.width, frame.height)
