@@ -58,7 +58,7 @@ pub fn Bubbles.step(edit self, cells: Grid<Cell>, sites: Grid<Site>, current: Cu
   })
 }
 
-// How hard a cell's open face is being bitten, from 0.0 to 1.0.
+// How hard a cell is being bitten, from 0.0 to 1.0. No bubble forms in a hollow under the wax.
 fn fizz(cell: Cell, site: Site) -> F32 {
   if site.mouth == 0 or cell.metal == 0 { return 0 }
   F32(min(site.contact, whole)) / whole * F32(capacity - cell.spent_film) / capacity

@@ -1,7 +1,7 @@
 // How much of a cell's metal the liquid touches. It can reach the face from above, where the wax is
 // gone, or a wall from the side, where a neighbor has been bitten deeper. Walls are why a groove
 // widens under the wax.
-import ./copper { Contact, Copper, whole }
+import ./copper { Contact, Copper, Spent, capacity, whole }
 import ./wax { Wax }
 
 // Liquid can't creep under the wax until a wall is this tall.
@@ -10,7 +10,7 @@ const lip = 900
 // A wall that's this tall has as much area as a cell's face.
 const cell_width = 7_680
 
-pub data Spot { wax: Wax, metal: Copper }
+pub data Spot { wax: Wax, metal: Copper, spent_film: Spent }
 
 pub data Neighbors { left: Spot, right: Spot, above: Spot, below: Spot }
 
@@ -18,9 +18,9 @@ pub fn Spot.is_wet(self) -> Bool { @wax.is_wet(@metal) }
 
 pub fn contact(here: Spot, around: Neighbors, is_under_bubble: Bool) -> Contact {
   spec is_roofed = here.wax.opening == 0 and here.metal >= here.wax.bed
-  spec has_open_wall = [around.left, around.right, around.above, around.below].any(
-    other => other.metal < here.metal and (other.wax.opening > 0 or other.metal < other.wax.bed)
-  )
+  spec has_open_wall = [around.left, around.right, around.above, around.below].any(other => {
+    other.metal < here.metal and other.spent_film < capacity and (other.wax.opening > 0 or other.metal < other.wax.bed)
+  })
 
   claim if is_under_bubble { result == 0 }
   claim if is_roofed and not has_open_wall { result == 0 }
@@ -35,7 +35,9 @@ pub fn contact(here: Spot, around: Neighbors, is_under_bubble: Bool) -> Contact 
   min(here.wax.bare(here.metal) + walls * whole / cell_width, 4 * whole)
 }
 
-// The height of this cell's metal that liquid in the other one can reach.
+// The height of this cell's metal that liquid in the other one can reach, counting only the share
+// of that liquid that's fresh.
 fn wall(here: Spot, other: Spot) -> Copper {
-  if other.is_wet() { max(here.metal - other.metal - lip, 0) } else { 0 }
+  if not other.is_wet() { return 0 }
+  max(here.metal - other.metal - lip, 0) * (capacity - other.spent_film) / capacity
 }

@@ -11,6 +11,10 @@ import ./wax { Wax }
 // How freely a bare cell's film mixes with a still bath. A current rinses it faster.
 const still_mouth: F32 = 0.06
 
+// Where there's no room under the wax, the film lies on top of it and slowly becomes as spent as
+// the bath. Otherwise each cell that was undercut would bring a store of fresh liquid with it.
+const dry_mouth = 4
+
 // The share of their baths that two cells swap when nothing is flowing.
 const diffusion: F32 = 0.012
 
@@ -111,7 +115,13 @@ fn survey(
   room = if turn.is_down { cells.height - 1 - y } else { cells.width - 1 - x }
   Site {
     contact: exposure.contact(here, around, is_shielded) * softness(x, y) / whole,
-    mouth: if is_shielded { 0 } else { here.wax.bare(here.metal) * rinsing / whole },
+    mouth: if is_shielded {
+      0
+    } else if here.is_wet() {
+      here.wax.bare(here.metal) * rinsing / whole
+    } else {
+      dry_mouth
+    },
     is_joined: room > 0 and here.is_wet() and partner.is_wet(),
     sent: if room < turn.reach { 0 } else { to_share(diffusion + max(velocity.dot(way), 0)) },
     returned: if room < turn.reach { 0 } else { to_share(diffusion + max(-velocity.dot(way), 0)) },
@@ -119,7 +129,7 @@ fn survey(
 }
 
 inline fn spot_at(cells: Grid<Cell>, wax: Grid<Wax>, x: Int, y: Int) -> Spot {
-  Spot { wax: wax.at(x, y), metal: cells.at(x, y).metal }
+  Spot { wax: wax.at(x, y), metal: cells.at(x, y).metal, spent_film: cells.at(x, y).spent_film }
 }
 
 // Some grains of the metal give way sooner than others, which roughens the floor of a hollow.

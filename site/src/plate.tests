@@ -135,3 +135,23 @@ test "spent liquid drifts over the wax, but not through the side of the tray" {
   expect plate.cells.at(175, 8).spent_bath > 0 and depth(plate, 175) == 0
   expect plate.cells.at(0, 8).spent_bath == 0 and plate.cells.at(0, 8).spent_film == 0
 }
+
+test "spent liquid doesn't undercut the wax, though the liquid on top of the wax is fresh" {
+  var plate = Plate(40, 16)
+  plate.mark([upright(:needle, 10.5)])
+  plate.cells.update((x, _, edit cell) => {
+    if 9 <= x <= 11 {
+      cell = Cell { metal: 40_000, spent_film: copper.capacity, spent_bath: copper.capacity }
+    }
+  })
+
+  plate.soak()
+  expect depth(plate, 8) == 0 and depth(plate, 12) == 0
+}
+
+test "the liquid on the wax is no fresher than the bath for long" {
+  var plate = Plate(16, 10)
+  plate.cells.update((_, _, edit cell) => { cell.spent_bath = 10_000 })
+  soak_for(edit plate, 600)
+  expect plate.cells.at(8, 5).spent_film > 4_500 and depth(plate, 8) == 0
+}

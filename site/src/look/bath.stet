@@ -56,7 +56,7 @@ inline fn spent_around(surface: Surface, at: Vec2, radius: F32) -> F32 {
   sum / 5
 }
 
-pub fn blueness(spent: F32) -> F32 { 1 - exp(-spent * 9) }
+pub fn blueness(spent: F32) -> F32 { 1 - exp(-spent * 11) }
 
 fn cloud(spent: F32) -> Rgba {
   rgb(0.002, 0.22, 0.2)
