@@ -19,7 +19,9 @@ pub fn Spot.is_wet(self) -> Bool { @wax.is_wet(@metal) }
 pub fn contact(here: Spot, around: Neighbors, is_under_bubble: Bool) -> Contact {
   spec is_roofed = here.wax.opening == 0 and here.metal >= here.wax.bed
   spec has_open_wall = [around.left, around.right, around.above, around.below].any(other => {
-    other.metal < here.metal and other.spent_film < capacity and (other.wax.opening > 0 or other.metal < other.wax.bed)
+    other.metal < here.metal
+      and other.spent_film < capacity
+      and (other.wax.opening > 0 or other.metal < other.wax.bed)
   })
 
   claim if is_under_bubble { result == 0 }

@@ -40,10 +40,10 @@ pub fn Cut.draw(self, edit pass: RenderPass, surface: Surface, bubbles: Bubbles)
   pass.draw_quads(
     bubbles.squares.cells,
     :alpha,
-    bubble => Quad.square(@center_of(bubble), @radius_of(bubble) * 1.5),
+    bubble => Quad.square(@center_of(bubble, surface), @radius_of(bubble) * 1.5),
     (pixel, bubble) => {
       bath.bubble_color(
-        pixel.position_2d() - @center_of(bubble),
+        pixel.position_2d() - @center_of(bubble, surface),
         @radius_of(bubble),
         bubble.risen,
         @blur,
@@ -67,7 +67,11 @@ fn Cut.radius_of(self, bubble: Bubble) -> F32 {
   max(bubble.radius.powi(2) - (bubble.at.y - @middle.y).powi(2), 0).sqrt()
 }
 
-fn Cut.center_of(self, bubble: Bubble) -> Vec2 { vec2(bubble.at.x, -0.6 - bubble.risen * 14) }
+// A bubble sits on the metal until it lets go.
+inline fn Cut.center_of(self, bubble: Bubble, surface: Surface) -> Vec2 {
+  floor = surface.at(bubble.at).depth * thickness
+  vec2(bubble.at.x, floor - 0.6 - bubble.risen * (floor + headroom * 2))
+}
 
 fn Cut.solids(self, at: Vec2, point: Point) -> Rgba {
   floor = point.depth * thickness
