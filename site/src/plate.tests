@@ -155,3 +155,14 @@ test "the liquid on the wax is no fresher than the bath for long" {
   soak_for(edit plate, 600)
   expect plate.cells.at(8, 5).spent_film > 4_500 and depth(plate, 8) == 0
 }
+
+test "a cloud of spent liquid moves the way that the feather went" {
+  var plate = Plate(160, 160)
+  plate.cells.update((x, y, edit cell) => {
+    if (center_of(x, y) - vec2(80, 80)).length() < 8 { cell.spent_bath = 8_000 }
+  })
+
+  for _ in 0..3 { plate.stir(Tool.feather.stroke(vec2(60, 100), vec2(80, 80))) }
+  soak_for(edit plate, 20)
+  expect plate.cells.at(92, 68).spent_bath > 500 and plate.cells.at(68, 92).spent_bath < 50
+}

@@ -80,3 +80,17 @@ test "a new plate is blank, and only the newest prints are kept" {
   shop.take_new_plate()
   expect depth(shop, 10) == 0 and shop.dips.is_empty() and shop.prints.size == 6
 }
+
+fn clinging(shop: Workshop) -> Int {
+  shop.plate.bubbles.squares.cells.items().count(bubble => bubble.is_clinging())
+}
+
+test "a feather clears the bubbles, and so does lifting the plate out" {
+  var shop = Workshop(60, 36)
+  shop.work([upright(:scraper, 30)])
+  shop.enter(:biting)
+  step_for(edit shop, 120)
+  expect clinging(shop) > 0
+  if each(true, false) { shop.work([upright(:feather, 30)]) } else { shop.enter(:drawing) }
+  expect clinging(shop) == 0
+}
