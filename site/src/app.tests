@@ -259,3 +259,18 @@ test "the page fits a phone, and a finger draws while a second one is ignored" {
   expect is_copper(color(tab, 200.0, 100.0))
   expect is_dark(color(tab, 100.0, 250.0)) and is_dark(color(tab, 100.0, 400.0))
 }
+
+test "a feather that's still held when the timer lifts the plate doesn't turn into a needle" {
+  set_time_limit(8m)
+  tab = with_blank_plate()
+  press(tab, "3 s")
+  press(tab, "Bite")
+  hover(tab, 100.0, 100.5)
+  tab.pointer_down()
+  wait(4s)
+  expect tab.is_visible("Dip it in the bath")
+  hover(tab, 400.0, 100.5)
+  tab.pointer_up()
+  look(tab)
+  expect is_dark(color(tab, 250.0, 100.5))
+}

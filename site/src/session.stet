@@ -18,7 +18,10 @@ var print_canvas: HTMLCanvasElement? = none
 var wants_print = false
 var orders: List<Order> = []
 var chosen_tool = Tool.needle
-var pressing_pointer: Int? = none
+var grip: Grip? = none
+
+// The pointer that's down keeps the tool that it began with, even if the timer ends a dip under it.
+data Grip { pointer: Int, tool: Tool }
 
 pub live tools = Tool.all.filter(it => is_used(it, @status.stage))
 
@@ -47,24 +50,24 @@ pub fn order(wish: Order) {
 
 // Only the first finger draws, or a second would be joined to it by a line.
 pub fn press(event: PointerEvent) {
-  if event.button == 0 and @pressing_pointer is none { @pressing_pointer = event.id }
+  if event.button == 0 and @grip is none { @grip = Grip { pointer: event.id, tool: @tool } }
   point(event)
 }
 
 pub fn release(event: PointerEvent) {
-  if @pressing_pointer == event.id { @pressing_pointer = none }
+  if @grip?.pointer == event.id { @grip = none }
   point(event)
 }
 
 pub fn point(event: PointerEvent) {
-  if @pressing_pointer is some(id) and id != event.id { return }
+  if @grip is some(grip) and grip.pointer != event.id { return }
   size = vec2(F32(max(event.width, 1.0)), F32(max(event.height, 1.0)))
   uv = vec2(F32(event.x), F32(event.y)) / size
   order(:touch(Touch {
     uv,
     aspect: size.x / size.y,
-    tool: @tool,
-    is_pressed: @pressing_pointer is not none,
+    tool: @grip?.tool else @tool,
+    is_pressed: @grip is not none,
   }))
 }
 
