@@ -2,7 +2,7 @@
 import graphics { Extent, Grid }
 import shading { vec2 }
 import ./bubbles { Bubbles }
-import ./copper { Cell, Share, Site, whole }
+import ./copper { Cell, Share, Site, all_copper, thickness, whole }
 import ./current { Current }
 import ./exposure { Neighbors, Spot }
 import ./strokes { Stroke, center_of, speck, to_share }
@@ -24,7 +24,6 @@ const reaches: [Reach; 5] = [3, 1, 5, 2, 7]
 
 type Reach = Int where 1 <= it <= 7
 
-// Only `soak` writes `cells`, and only through copper.stet's rules.
 pub type Plate {
   pub readonly cells: Grid<Cell>,
   pub readonly wax: Grid<Wax>,
@@ -34,11 +33,34 @@ pub type Plate {
   sites: Grid<Site>,
   steps: Size = 0,
 }
+  claim is_same_size(@wax, @cells)
+    and is_same_size(@spare_cells, @cells)
+    and is_same_size(@sites, @cells)
+
+  // No copper is made or lost. A type's own claim can't read a Buffer, so it's said of each method.
+  claim every method { copper_in(@cells) == copper_in(old @cells) }
+  claim every method { is_same_size(@cells, old @cells) }
+
+  // Only the bath moves any.
+  claim every method except [soak] { identical(@cells, old @cells) }
+
+pub spec fn is_same_size<A: Plain, B: Plain>(a: Grid<A>, b: Grid<B>) -> Bool {
+  a.width == b.width and a.height == b.height
+}
+
+pub spec fn copper_in(cells: Grid<Cell>) -> Int { cells.cells.items().sum(all_copper) }
+
+// The copper in the plate and the bath adds up to the original amount.
+pub spec fn adds_up(cells: Grid<Cell>) -> Bool {
+  copper_in(cells) == cells.width * cells.height * thickness
+}
 
 // Liquid is traded along the rows in one step, and down the columns in the next.
 data Turn { is_down: Bool, reach: Reach }
 
 pub fn Plate.new(width: Extent, height: Extent) -> Plate {
+  claim result.cells.width == width and result.cells.height == height and adds_up(result.cells)
+
   Plate {
     cells: Grid.filled(width, height, Cell {}),
     wax: Grid.filled(width, height, Wax {}),

@@ -2,7 +2,7 @@
 import graphics { Extent, Grid }
 import shading { vec2 }
 import ./ink { Amount, Ink }
-import ./plate { Plate }
+import ./plate { Plate, adds_up, is_same_size }
 import ./press
 import ./strokes { Stroke, Tool }
 
@@ -44,8 +44,19 @@ pub type Workshop {
   pub timer: Size? = 10 * steps_per_second,
   rolled: Size = rolling_steps,
 }
+  claim is_same_size(@inks, @plate.cells)
+
+  // Whatever is done in the workshop, the copper still adds up.
+  claim every method {
+    if adds_up(old @plate.cells) { adds_up(@plate.cells) }
+  }
+
+  // Copper only moves as time passes, and only while the plate is in the bath.
+  claim every method except [step, take_new_plate] { identical(@plate.cells, old @plate.cells) }
 
 pub fn Workshop.new(width: Extent, height: Extent) -> Workshop {
+  claim adds_up(result.plate.cells)
+
   Workshop { plate: Plate(width, height), inks: Grid.filled(width, height, Ink {}) }
 }
 
@@ -92,6 +103,8 @@ pub fn Workshop.work(edit self, offered: [Stroke]) {
 pub fn Workshop.is_rolling(self) -> Bool { @stage == :inking and @rolled < rolling_steps }
 
 pub fn Workshop.step(edit self) {
+  claim if old @stage != :biting { identical(@plate, old @plate) }
+
   @age += 1
   if @is_rolling() { @roll_on_ink() }
   if @stage == :biting {
