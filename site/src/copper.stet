@@ -57,9 +57,9 @@ pub fn bite(edit cells: [Cell], sites: [Site]) {
       or (cells[k].metal < was.metal and sites[k].contact > 0 and was.spent_film < capacity)
   }
 
-  // Bare metal under liquid that's at least half fresh is always eaten.
+  // Metal that's a tenth bare, under liquid that's at least half fresh, is always eaten.
   claim every k, was in old cells {
-    if sites[k].contact >= whole and was.spent_film <= capacity / 2 and was.metal > 0 {
+    if sites[k].contact >= whole / 10 and was.spent_film <= capacity / 2 and was.metal > 0 {
       cells[k].metal < was.metal
     }
   }
@@ -89,6 +89,7 @@ pub fn trade(cells: [Cell], sites: [Site], film_gap: Gap, bath_gap: Gap, edit ne
   require sites.size == cells.size and next.size == cells.size
   claim next.sum(all_copper) == cells.sum(all_copper)
   claim every k, cell in cells { next[k].metal == cell.metal }
+  claim every k in 0..cells.size { is_blend(next[k].spent_film, cells, sites, k, film_gap) }
 
   gpu.each(edit next, (k, edit cell) => {
     seeped = seepage(cells, sites, k - film_gap, film_gap) - seepage(cells, sites, k, film_gap)
@@ -110,6 +111,15 @@ pub fn trade(cells: [Cell], sites: [Site], film_gap: Gap, bath_gap: Gap, edit ne
     flows,
     bath_gap,
   )
+}
+
+// A film ends up no fresher, and no more spent, than the films that were joined to it.
+pub spec fn is_blend(film: Int, cells: [Cell], sites: [Site], k: Int, gap: Int) -> Bool {
+  if k < 0 or k >= cells.size or gap < 1 or sites.size != cells.size { return false }
+  own = cells[k].spent_film
+  behind = if k >= gap and sites[k - gap].is_joined { cells[k - gap].spent_film } else { own }
+  ahead = if k + gap < cells.size and sites[k].is_joined { cells[k + gap].spent_film } else { own }
+  min(own, min(behind, ahead)) <= film <= max(own, max(behind, ahead))
 }
 
 // The spent liquid that seeps from the film at `k` to its partner's.

@@ -6,6 +6,7 @@ import ./copper { Cell, Share, Site, all_copper, thickness, whole }
 import ./current { Current }
 import ./exposure { Neighbors, Spot }
 import ./strokes { Stroke, center_of, speck, to_share }
+import ./touch { cross_at }
 import ./wax { Wax }
 
 // How freely a bare cell's film mixes with a still bath. A current rinses it faster.
@@ -58,6 +59,18 @@ pub spec fn adds_up(cells: Grid<Cell>) -> Bool {
 // Liquid is traded along the rows in one step, and down the columns in the next.
 data Turn { is_down: Bool, reach: Reach }
 
+type Softness = i32 where whole * 4 / 5 <= it <= whole
+
+// What the bubbles, the current and the metal's grain come to at one cell. They're worked out in
+// floats, and `survey` keeps its claims whatever they are.
+data Conditions {
+  is_shielded: Bool,
+  softness: Softness,
+  rinsing: Share,
+  sent: Share,
+  returned: Share,
+}
+
 pub fn Plate.new(width: Extent, height: Extent) -> Plate {
   claim result.cells.width == width and result.cells.height == height and adds_up(result.cells)
 
@@ -93,16 +106,46 @@ pub fn Plate.lift(edit self) { @bubbles = Bubbles(@cells.width, @cells.height) }
 
 // Leaves the plate in the bath for one step.
 pub fn Plate.soak(edit self) {
+  // It's proved that `survey` is right for any cell. But the loop that calls it has floats in it,
+  // which no proof can follow, so it's only tested that each cell gets its own answer.
+  tested claim (old self).is_surveyed_by(@sites)
+
+  // Metal never grows back, and it's only eaten where it touches fresh liquid.
+  claim if (old self).is_surveyed_by(@sites) {
+    every y in 0..@cells.height {
+      every x in 0..@cells.width {
+        @cells.at(x, y).metal == old @cells.at(x, y).metal
+          or (@cells.at(x, y).metal < old @cells.at(x, y).metal
+            and cross_at(old @cells, @wax, x, y).touches_fresh_liquid()
+            and not old @bubbles.shield(x, y))
+      }
+    }
+  }
+
+  // Only a bubble can save metal that lies open to it, whether from above or from any side.
+  claim if (old self).is_surveyed_by(@sites) {
+    every y in 0..@cells.height {
+      every x in 0..@cells.width {
+        if cross_at(old @cells, @wax, x, y).is_wide_open() and not old @bubbles.shield(x, y) {
+          @cells.at(x, y).metal < old @cells.at(x, y).metal
+        }
+      }
+    }
+  }
+
+  claim identical(@wax, old @wax)
+
   turn = Turn { is_down: @steps % 2 == 1, reach: reaches[@steps / 2 % reaches.size] }
   @steps += 1
   @current.step()
   @sites.update((x, y, edit site) => {
-    site = survey(@cells, @wax, @bubbles, @current, x, y, turn)
+    site = survey(@cells, @wax, x, y, turn, conditions_at(@bubbles, @current, x, y, turn))
   })
 
   gap = if turn.is_down { @cells.width } else { 1 }
   @spare_cells.cells.edit_items((edit next) => {
     copper.trade(@cells.cells.items(), @sites.cells.items(), gap, gap * turn.reach, edit next)
+    proof touch.films_stay_local(next, @sites, @cells, @wax, turn.is_down)
     copper.bite(edit next, @sites.cells.items())
   })
 
@@ -110,15 +153,46 @@ pub fn Plate.soak(edit self) {
   @bubbles.step(@cells, @sites, @current, u32.wrap(@steps))
 }
 
+spec fn Plate.is_surveyed_by(self, sites: Grid<Site>) -> Bool {
+  touch.has_true_joins(sites, @cells, @wax, @steps % 2 == 1) and every y in 0..@cells.height {
+    every x in 0..@cells.width {
+      touch.has_true_contact(sites.at(x, y), cross_at(@cells, @wax, x, y), @bubbles.shield(x, y))
+    }
+  }
+}
+
+fn conditions_at(bubbles: Bubbles, current: Current, x: Int, y: Int, turn: Turn) -> Conditions {
+  way = if turn.is_down { vec2(0, 1) } else { vec2(1, 0) }
+  velocity = current.velocity_at(center_of(x, y) + way * (F32(turn.reach) / 2))
+  Conditions {
+    is_shielded: bubbles.shield(x, y),
+    softness: softness(x, y),
+    rinsing: to_share(still_mouth + velocity.length() * 0.5),
+    sent: to_share(diffusion + max(velocity.dot(way), 0)),
+    returned: to_share(diffusion + max(-velocity.dot(way), 0)),
+  }
+}
+
 fn survey(
   cells: Grid<Cell>,
   wax: Grid<Wax>,
-  bubbles: Bubbles,
-  current: Current,
-  x: Int,
-  y: Int,
+  x: Size,
+  y: Size,
   turn: Turn,
+  given: Conditions,
 ) -> Site {
+  claim touch.has_true_contact(result, cross_at(cells, wax, x, y), given.is_shielded)
+  claim touch.has_true_join(result, cells, wax, x, y, turn.is_down)
+
+  // The bath can't rinse a film through a bubble, or through the roof of a hollow.
+  claim if given.is_shielded or cross_at(cells, wax, x, y).here.is_roofed_hollow() {
+    result.mouth == 0
+  }
+
+  // No bath flows through the side of the tray.
+  spec to_side = if turn.is_down { cells.height - y } else { cells.width - x }
+  claim if turn.reach >= to_side { result.sent == 0 and result.returned == 0 }
+
   here = spot_at(cells, wax, x, y)
   around = Neighbors {
     left: spot_at(cells, wax, x - 1, y),
@@ -127,26 +201,20 @@ fn survey(
     below: spot_at(cells, wax, x, y + 1),
   }
 
-  is_shielded = bubbles.shield(x, y)
   partner = if turn.is_down { around.below } else { around.right }
-  way = if turn.is_down { vec2(0, 1) } else { vec2(1, 0) }
-  velocity = current.velocity_at(center_of(x, y) + way * (F32(turn.reach) / 2))
-  rinsing = to_share(still_mouth + velocity.length() * 0.5)
-
-  // Nothing is traded through the sides of the tray.
   room = if turn.is_down { cells.height - 1 - y } else { cells.width - 1 - x }
   Site {
-    contact: exposure.contact(here, around, is_shielded) * softness(x, y) / whole,
-    mouth: if is_shielded {
+    contact: exposure.contact(here, around, given.is_shielded) * given.softness / whole,
+    mouth: if given.is_shielded {
       0
     } else if here.is_wet() {
-      here.wax.bare(here.metal) * rinsing / whole
+      here.wax.bare(here.metal) * given.rinsing / whole
     } else {
       dry_mouth
     },
     is_joined: room > 0 and here.is_wet() and partner.is_wet(),
-    sent: if room < turn.reach { 0 } else { to_share(diffusion + max(velocity.dot(way), 0)) },
-    returned: if room < turn.reach { 0 } else { to_share(diffusion + max(-velocity.dot(way), 0)) },
+    sent: if room < turn.reach { 0 } else { given.sent },
+    returned: if room < turn.reach { 0 } else { given.returned },
   }
 }
 
@@ -155,4 +223,6 @@ inline fn spot_at(cells: Grid<Cell>, wax: Grid<Wax>, x: Int, y: Int) -> Spot {
 }
 
 // Some grains of the metal give way sooner than others, which roughens the floor of a hollow.
-fn softness(x: Int, y: Int) -> Share { to_share(0.8 + 0.2 * speck(x, y, 1)) }
+fn softness(x: Int, y: Int) -> Softness {
+  i32(((0.8 + 0.2 * speck(x, y, 1)) * whole).to_int_clamped(whole * 4 / 5, whole))
+}

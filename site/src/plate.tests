@@ -1,3 +1,4 @@
+import ./copper { Copper, Spent }
 import ./strokes { Tool }
 
 fn upright(tool: Tool, x: F32) -> Stroke { tool.stroke(vec2(x, -20), vec2(x, 60)) }
@@ -165,4 +166,108 @@ test "a cloud of spent liquid moves the way that the feather went" {
   for _ in 0..3 { plate.stir(Tool.feather.stroke(vec2(60, 100), vec2(80, 80))) }
   soak_for(edit plate, 20)
   expect plate.cells.at(92, 68).spent_bath > 500 and plate.cells.at(68, 92).spent_bath < 50
+}
+
+// How many cells in a row have been eaten, going one way from column x and row y.
+fn run_eaten(plate: Plate, x: Int, y: Int, way: (Int, Int)) -> Int {
+  var run = 0
+  while plate.cells.at(x + way.0 * (run + 1), y + way.1 * (run + 1)).depth() > 0 { run += 1 }
+
+  run
+}
+
+const four_ways = [(-1, 0), (1, 0), (0, -1), (0, 1)]
+
+test "a pit undercuts the four cells that it touches, and no others" {
+  (x, y) = (each(0, 3, 6), each(0, 4, 8))
+  var plate = Plate(7, 9)
+  plate.wax.update((u, v, edit wax) => {
+    if (u, v) == (x, y) { wax.opening = whole }
+  })
+
+  plate.cells.update((u, v, edit cell) => {
+    if (u, v) == (x, y) { cell.metal -= 8_580 }
+  })
+
+  plate.soak()
+
+  // Each wall has as much area as a bare face, which loses 24 units, less a fifth for its grain.
+  for v in 0..9 {
+    for u in 0..7 {
+      match (u - x).abs() + (v - y).abs() {
+        0 => {}
+        1 => expect 19 <= plate.cells.at(u, v).depth() <= 24
+        else => expect plate.cells.at(u, v).depth() == 0
+      }
+    }
+  }
+}
+
+test "a pricked hole widens as far up and down as it does to each side" {
+  var plate = Plate(21, 21)
+  plate.mark([Stroke { ..Tool.needle.stroke(vec2(10.5, 10.5), vec2(10.5, 10.5)), radius: 0.5 }])
+  soak_for(edit plate, 1_000)
+  expect four_ways.map(way => run_eaten(plate, 10, 10, way)) == [3, 3, 3, 3]
+}
+
+test "close level lines merge too, and distant ones don't" {
+  var plate = Plate(16, 50)
+  plate.mark([10.5, 14.5, 34.5].map(y => Tool.needle.stroke(vec2(-20, F32(y)), vec2(60, F32(y)))))
+  soak_for(edit plate, 100)
+  expect plate.cells.at(8, 12).depth() == 0
+
+  soak_for(edit plate, 1_400)
+  expect [11, 12, 13].all(y => plate.wax.at(8, y).bare(plate.cells.at(8, y).metal) == whole)
+  expect plate.cells.at(8, 24).depth() == 0
+}
+
+// With few choices, neighbors often differ in just the way that matters.
+table Floor | metal: Copper {
+  level     | 60_000
+  dented    | 59_500
+  grooved   | 56_000
+  sunk      | 40_000
+  gone      | 0
+}
+
+table Film   | spent: Spent {
+  fresh      | 0
+  half_spent | 8_192
+  used_up    | 16_384
+}
+
+type Cover = scratched | sealed | undercut
+
+test "on any rough plate, metal is only eaten where fresh liquid touches it" (
+  places: [(Floor, Film, Cover); 12],
+  earlier_steps: u8,
+) {
+  var plate = Plate(4, 3)
+  soak_for(edit plate, earlier_steps % 10)
+  plate.cells.update((x, y, edit cell) => {
+    (floor, film, _) = places[y * 4 + x]
+    cell = Cell { metal: floor.metal, spent_film: film.spent }
+  })
+
+  plate.wax.update((x, y, edit wax) => {
+    (floor, _, cover) = places[y * 4 + x]
+    wax = match cover {
+      :scratched => Wax { opening: whole }
+      :sealed => Wax { bed: floor.metal }
+      :undercut => Wax {}
+    }
+  })
+
+  before = copy plate
+  plate.soak()
+  for y in 0..3 {
+    for x in 0..4 {
+      has_fresh_near = [(0, 0), (-1, 0), (1, 0), (0, -1), (0, 1)].any(((dx, dy)) => {
+        (cell, wax) = (before.cells.at(x + dx, y + dy), before.wax.at(x + dx, y + dy))
+        (wax.opening > 0 or cell.metal < wax.bed) and cell.spent_film < copper.capacity
+      })
+
+      expect has_fresh_near or plate.cells.at(x, y).metal == before.cells.at(x, y).metal
+    }
+  }
 }
