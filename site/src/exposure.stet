@@ -40,8 +40,13 @@ pub fn contact(here: Spot, around: Neighbors, is_under_bubble: Bool) -> Contact 
 // The height of this cell's metal that liquid in the other one can reach, counting only the share
 // of that liquid that's fresh.
 fn wall(here: Spot, other: Spot) -> Copper {
-  claim if result > 0 { other.is_wet() and other.metal < here.metal and other.spent_film < capacity }
-  claim if other.is_wet() and other.metal <= here.metal - 3_000 and other.spent_film <= capacity / 2 {
+  claim if result > 0 {
+    other.is_wet() and other.metal < here.metal and other.spent_film < capacity
+  }
+
+  claim if other.is_wet()
+      and other.metal <= here.metal - 3_000
+      and other.spent_film <= capacity / 2 {
     result >= 1_050
   }
 

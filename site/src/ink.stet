@@ -28,6 +28,13 @@ pub data Ink { amount: Amount = 0, held: Amount = 0 }
 
 // The ink of a plate that has just been cleaned.
 pub fn clean(cells: Grid<Cell>) -> Grid<Ink> {
+  claim result.width == cells.width and result.height == cells.height
+  claim every y in 0..cells.height {
+    every x in 0..cells.width {
+      result.at(x, y).amount == 0 and is_fair_hold(result.at(x, y).held - plate_tone, cells, x, y)
+    }
+  }
+
   var inks = Grid.filled(cells.width, cells.height, Ink {})
   inks.update((x, y, edit ink) => {
     ink.held = max(cells.at(x, y).depth() - rag_depth(cells, x, y), 0) + plate_tone
@@ -36,8 +43,31 @@ pub fn clean(cells: Grid<Cell>) -> Grid<Ink> {
   inks
 }
 
+// What a cell may hold against the rag, on top of the plate's tone. This has its own numbers, so
+// that a slip in the rag's can't change it too.
+pub spec fn is_fair_hold(held: Int, cells: Grid<Cell>, x: Size, y: Size) -> Bool {
+  metal = cells.at(x, y).metal
+
+  // A fine groove stays full to within 260 units of its rim, whichever way it runs.
+  is_rich = every dy in -1..=1 {
+    every dx in -1..=1 { held >= cells.at(x + dx, y + dy).metal - metal - 260 }
+  }
+
+  // A hollow keeps nothing where the rag can sag to its floor, or where it has no rim within 12
+  // cells.
+  is_broad = every dy in -12..=12 {
+    every dx in -12..=12 {
+      cells.at(x + dx, y + dy).metal - metal <= (dx * dx + dy * dy) * 130
+    }
+  }
+
+  0 <= held <= copper.thickness - metal and is_rich and (held == 0 or not is_broad)
+}
+
 // How far below the plate's first surface the rag gets, in column x and row y.
-fn rag_depth(cells: Grid<Cell>, x: Int, y: Int) -> Copper {
+fn rag_depth(cells: Grid<Cell>, x: Size, y: Size) -> Copper {
+  claim is_fair_hold(cells.at(x, y).depth() - result, cells, x, y)
+
   var reached = cells.at(x, y).depth()
   for span in spans {
     for (across, down) in directions {

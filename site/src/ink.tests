@@ -47,3 +47,53 @@ test "a rag that's held still takes nothing" {
   wipe(edit inks, [Tool.rag.stroke(vec2(20, 10), vec2(20, 10))])
   expect inks.at(20, 10).amount == coat
 }
+
+const eight_ways = [(1, 0), (-1, 0), (0, 1), (0, -1), (1, 1), (-1, -1), (1, -1), (-1, 1)]
+
+// Inks a plate of 41 by 41 cells, and wipes off all that the rag can reach. `depth_at` is given
+// each cell's place from the middle.
+fn wiped_clean(depth_at: fn(Int, Int) -> Int) -> Grid<Ink> {
+  depths = List.filled_by(41 * 41, k => i32(depth_at(k % 41 - 20, k / 41 - 20)))
+  var cells = Grid.filled(41, 41, Cell {})
+  cells.update((x, y, edit cell) => { cell.metal -= depths[y * 41 + x] })
+
+  var inks = clean(cells)
+  strokes.apply(edit inks, [pass(:roller)] + [pass(:rag); 30], (x, y, stroke, edit ink) => {
+    ink.mark(x, y, stroke, cells.at(x, y).depth())
+  })
+
+  inks
+}
+
+// The ink that's left on top of the plate's tone, at a place that's measured from the middle.
+fn left_at(inks: Grid<Ink>, x: Int, y: Int) -> Int { inks.at(20 + x, 20 + y).amount - plate_tone }
+
+test "a fine groove stays nearly full, whichever way it runs and however deep it is" {
+  (across, down) = eight_ways[each(0, 2, 4, 6)]
+  deep = each(500, 3_000, 20_000, 60_000)
+  inks = wiped_clean((x, y) => if x * across + y * down == 0 { deep } else { 0 })
+  expect left_at(inks, 0, 0) == deep - 130 and left_at(inks, across, down) == 0
+}
+
+test "a hollow has a dark edge on every side, which is wider if it's deeper" {
+  (across, down) = eight_ways[each(0..4)]
+  (deep, edge) = each(
+    (500, [370, 0, 0, 0, 0, 0, 0, 0]),
+    (3_000, [2_870, 2_480, 1_830, 0, 0, 0, 0, 0]),
+    (20_000, [19_870, 19_480, 18_830, 16_750, 11_680, 1_280, 0, 0]),
+  )
+
+  inks = wiped_clean((x, y) => if x * across + y * down > 0 { deep } else { 0 })
+  expect [1, 2, 3, 5, 8, 12, 13, 20].map(far => left_at(inks, far * across, far * down)) == edge
+}
+
+test "an island in a hollow holds ink in all eight directions" {
+  inks = wiped_clean((x, y) => if (x, y) == (0, 0) { 0 } else { 3_000 })
+  expect eight_ways.map(((x, y)) => left_at(inks, x * 3, y * 3))
+    == [1_830, 1_830, 1_830, 1_830, 660, 660, 660, 660]
+}
+
+test "a groove in the floor of a hollow holds ink up to its own rim" {
+  inks = wiped_clean((_, y) => if y == 0 { 9_000 } else { 5_000 })
+  expect left_at(inks, 0, 0) == 4_000 - 130 and left_at(inks, 0, 1) == 0
+}
