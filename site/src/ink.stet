@@ -28,12 +28,7 @@ pub data Ink { amount: Amount = 0, held: Amount = 0 }
 
 // The ink of a plate that has just been cleaned.
 pub fn clean(cells: Grid<Cell>) -> Grid<Ink> {
-  claim result.width == cells.width and result.height == cells.height
-  claim every y in 0..cells.height {
-    every x in 0..cells.width {
-      result.at(x, y).amount == 0 and is_fair_hold(result.at(x, y).held - plate_tone, cells, x, y)
-    }
-  }
+  claim is_cleaned(result, cells)
 
   var inks = Grid.filled(cells.width, cells.height, Ink {})
   inks.update((x, y, edit ink) => {
@@ -43,9 +38,17 @@ pub fn clean(cells: Grid<Cell>) -> Grid<Ink> {
   inks
 }
 
+pub spec fn is_cleaned(inks: Grid<Ink>, cells: Grid<Cell>) -> Bool {
+  inks.width == cells.width and inks.height == cells.height and every y in 0..cells.height {
+    every x in 0..cells.width {
+      inks.at(x, y).amount == 0 and is_fair_hold(inks.at(x, y).held - plate_tone, cells, x, y)
+    }
+  }
+}
+
 // What a cell may hold against the rag, on top of the plate's tone. This has its own numbers, so
 // that a slip in the rag's can't change it too.
-pub spec fn is_fair_hold(held: Int, cells: Grid<Cell>, x: Size, y: Size) -> Bool {
+spec fn is_fair_hold(held: Int, cells: Grid<Cell>, x: Size, y: Size) -> Bool {
   metal = cells.at(x, y).metal
 
   // A fine groove stays full to within 260 units of its rim, whichever way it runs.

@@ -92,7 +92,15 @@ pub fn Plate.mark(edit self, marks: [Stroke]) {
 
 // Covers the whole plate with new wax. The grooves that it already has are safe under it.
 pub fn Plate.lay_ground(edit self) {
+  claim @is_sealed()
+
   @wax.update((x, y, edit wax) => { wax = Wax { bed: @cells.at(x, y).metal } })
+}
+
+pub spec fn Plate.is_sealed(self) -> Bool {
+  every y in 0..@cells.height {
+    every x in 0..@cells.width { not cross_at(@cells, @wax, x, y).here.has_liquid() }
+  }
 }
 
 // Draws a feather through the bath.

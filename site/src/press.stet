@@ -3,8 +3,16 @@ import gpu
 import graphics { Extent, Grid }
 import ./ink { Amount, Ink }
 
+pub spec fn is_mirror_image(print: Grid<Amount>, inks: Grid<Ink>) -> Bool {
+  print.width == inks.width and print.height == inks.height and every y in 0..inks.height {
+    every x in 0..inks.width { print.at(x, y) == inks.at(inks.width - 1 - x, y).amount }
+  }
+}
+
 // A print has the amount of ink at each place on its paper, as seen from the printed side.
 pub fn pull(inks: Grid<Ink>) -> Grid<Amount> {
+  claim is_mirror_image(result, inks)
+
   var print = Grid.filled(inks.width, inks.height, Amount(0))
   print.cells.edit_items(
     (edit paper) => transfer(inks.cells.items(), inks.width, inks.height, edit paper)

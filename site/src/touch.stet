@@ -26,7 +26,7 @@ spec fn Cross.any_beside(self, holds: fn(Place) -> Bool) -> Bool {
 }
 
 // There's room for liquid against a cell that has been scratched, or undercut since it was waxed.
-spec fn Place.has_liquid(self) -> Bool { @wax.opening > 0 or @cell.metal < @wax.bed }
+pub spec fn Place.has_liquid(self) -> Bool { @wax.opening > 0 or @cell.metal < @wax.bed }
 
 spec fn Place.has_fresh_liquid(self) -> Bool { @has_liquid() and @cell.spent_film < capacity }
 

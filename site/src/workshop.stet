@@ -3,7 +3,7 @@ import graphics { Extent, Grid }
 import shading { vec2 }
 import ./ink { Amount, Ink }
 import ./plate { Plate, adds_up, is_same_size }
-import ./press
+import ./press { is_mirror_image }
 import ./strokes { Stroke, Tool }
 
 pub const steps_per_second = 30
@@ -54,6 +54,9 @@ pub type Workshop {
   // Copper only moves as time passes, and only while the plate is in the bath.
   claim every method except [step, take_new_plate] { identical(@plate.cells, old @plate.cells) }
 
+  // Prints are only made by entering a stage, and nothing else touches them.
+  claim every method except [enter] { identical(@prints, old @prints) }
+
 pub fn Workshop.new(width: Extent, height: Extent) -> Workshop {
   claim adds_up(result.plate.cells)
 
@@ -70,6 +73,24 @@ pub fn Workshop.take_new_plate(edit self) {
 pub fn can_go(from: Stage, to: Stage) -> Bool { to != :printing or from == :inking }
 
 pub fn Workshop.enter(edit self, stage: Stage) {
+  spec is_pulled = old @stage == :inking and stage == :printing
+
+  // The print is an exact mirror image of the ink as it was left, and the five before it are kept.
+  claim if is_pulled {
+    @prints.size == min(old @prints.size + 1, 6)
+      and is_mirror_image(@prints[0], old @inks)
+      and identical(@prints[1..], (old @prints)[..@prints.size - 1])
+  } else {
+    identical(@prints, old @prints)
+  }
+
+  // Printing takes no ink off the plate.
+  claim if not old @stage.is_waxed and not stage.is_waxed { identical(@inks, old @inks) }
+
+  // Ink goes into the grooves that this plate really has, and new wax covers all of them.
+  claim if old @stage.is_waxed and stage == :inking { ink.is_cleaned(@inks, @plate.cells) }
+  claim if not old @stage.is_waxed and stage.is_waxed { @plate.is_sealed() }
+
   if stage == @stage or not can_go(@stage, stage) { return }
   if @stage == :biting {
     @plate.lift()
@@ -104,6 +125,7 @@ pub fn Workshop.is_rolling(self) -> Bool { @stage == :inking and @rolled < rolli
 
 pub fn Workshop.step(edit self) {
   claim if old @stage != :biting { identical(@plate, old @plate) }
+  claim if not old @is_rolling() { identical(@inks, old @inks) }
 
   @age += 1
   if @is_rolling() { @roll_on_ink() }

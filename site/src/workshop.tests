@@ -94,3 +94,76 @@ test "a feather clears the bubbles, and so does lifting the plate out" {
   if each(true, false) { shop.work([upright(:feather, 30)]) } else { shop.enter(:drawing) }
   expect clinging(shop) == 0
 }
+
+type Action = use(Tool, u8, u8) | enter(Stage) | wait(u8) | new_plate
+type Actions = List<Action> where it.size <= 24
+
+const inking_a_line: List<Action> = [
+  :use(:needle, 101, 200), :enter(:biting), :wait(40), :enter(:inking), :wait(40),
+]
+
+fn act(edit shop: Workshop, action: Action) {
+  match action {
+    :use(tool, x, y) => shop.work([tool.stroke(vec2(F32(x % 7), 0), vec2(F32(x) - 99, F32(y)))])
+    :enter(stage) => shop.enter(stage)
+    :wait(steps) => step_for(edit shop, steps % 48)
+    :new_plate => shop.take_new_plate()
+  }
+}
+
+fn amounts(shop: Workshop) -> List<Amount> { shop.inks.cells.items().map(ink => ink.amount) }
+
+fn turned_over(rows: [Amount], width: Int) -> List<Amount> {
+  var turned = List<Amount>()
+  for row in rows.chunks(width) { turned.extend(row.reversed()) }
+
+  turned
+}
+
+test "whatever is done, each print is the whole of the ink turned over" (actions: Actions) {
+  var shop = Workshop(7, 5), model = List<List<Amount>>()
+  last: List<Action> = [:enter(:inking), :enter(:printing)]
+  for action in inking_a_line + actions + last {
+    if action == :enter(:printing) and shop.stage == :inking {
+      model.insert(0, turned_over(amounts(shop), 7))
+      model.truncate(6)
+    }
+
+    act(edit shop, action)
+    expect shop.prints.map(print => print.cells.items().map(it => it)) == model
+  }
+}
+
+test "no rubbing adds ink, or takes what a groove holds" (rubs: List<(u8, u8)>) {
+  var shop = Workshop(7, 5)
+  for action in inking_a_line { act(edit shop, action) }
+
+  held = shop.inks.cells.items().map(ink => ink.held)
+  expect held.any(it => it > 500)
+  for (x, y) in rubs {
+    before = amounts(shop)
+    act(edit shop, :use(:rag, x, y))
+    for k, amount in amounts(shop) { expect held[k] <= amount <= before[k] }
+  }
+}
+
+test "a half-wiped plate prints its veil, and can be wiped further and printed again" {
+  var shop = bitten()
+  shop.enter(:inking)
+  step_for(edit shop, rolling_steps)
+  for _ in 0..2 {
+    shop.work([Tool.rag.stroke(vec2(0, 0), vec2(20, 30))])
+    left = amounts(shop)
+    expect left.all(amount => amount > 500) and left[..60] != left[..60].reversed()
+
+    shop.enter(:printing)
+    step_for(edit shop, 50)
+    expect shop.prints[0].cells.items() == turned_over(left, 60)
+
+    shop.enter(:inking)
+    step_for(edit shop, 50)
+    expect amounts(shop) == left
+  }
+
+  expect shop.prints[0].at(40, 5) < shop.prints[1].at(40, 5)
+}
