@@ -69,6 +69,14 @@ pub fn World.new(seed: Int) -> World {
 // ## Orders
 
 pub fn World.obey(edit self, order: Order) {
+  // Before a stage ends, the plate gets all the strokes that the person has made, and no others.
+  claim if order is :enter(_) { Workshop.work.calls.size == 1 and @made.is_empty() }
+  claim before Workshop.work(_, strokes) {
+    order is not :enter(_) or identical(strokes, old @made[..])
+  }
+
+  claim before Workshop.enter(_, _) { Workshop.work called }
+
   // Strokes are gathered, since each batch costs a pass over the plate.
   if order is not :touch(_) { @finish_strokes() }
 
