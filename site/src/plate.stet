@@ -114,10 +114,6 @@ pub fn Plate.lift(edit self) { @bubbles = Bubbles(@cells.width, @cells.height) }
 
 // Leaves the plate in the bath for one step.
 pub fn Plate.soak(edit self) {
-  // It's proved that `survey` is right for any cell. But the loop that calls it has floats in it,
-  // which no proof can follow, so it's only tested that each cell gets its own answer.
-  tested claim (old self).is_surveyed_by(@sites)
-
   // Metal never grows back, and it's only eaten where it touches fresh liquid.
   claim if (old self).is_surveyed_by(@sites) {
     every y in 0..@cells.height {
@@ -161,6 +157,8 @@ pub fn Plate.soak(edit self) {
   @bubbles.step(@cells, @sites, @current, u32.wrap(@steps))
 }
 
+// It's proved that `survey` is right for any cell. But the loop that calls it has floats in it,
+// which no proof can follow, so `soak_once` in plate.tests checks that each cell gets its answer.
 spec fn Plate.is_surveyed_by(self, sites: Grid<Site>) -> Bool {
   touch.has_true_joins(sites, @cells, @wax, @steps % 2 == 1) and every y in 0..@cells.height {
     every x in 0..@cells.width {

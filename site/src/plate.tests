@@ -3,8 +3,16 @@ import ./strokes { Tool }
 
 fn upright(tool: Tool, x: F32) -> Stroke { tool.stroke(vec2(x, -20), vec2(x, 60)) }
 
+// This is the condition in `soak`'s claims. It can't be a tested claim there, since the page's
+// tests would try it too, and only the GPU can read their grids.
+fn soak_once(edit plate: Plate) {
+  tested claim (old plate).is_surveyed_by(plate.sites)
+
+  plate.soak()
+}
+
 fn soak_for(edit plate: Plate, steps: Int) {
-  for _ in 0..steps { plate.soak() }
+  for _ in 0..steps { soak_once(edit plate) }
 }
 
 fn depth(plate: Plate, x: Int) -> Int { plate.cells.at(x, 8).depth() }
@@ -107,7 +115,7 @@ test "bubbles form only on bare metal, and burst when the plate is lifted" {
 test "every bare cell is bitten but those under a bubble" {
   var plate = fizzing()
   before = copy plate
-  plate.soak()
+  soak_once(edit plate)
   var shielded = 0
   for y in 0..48 {
     for x in 0..48 {
@@ -146,7 +154,7 @@ test "spent liquid doesn't undercut the wax, though the liquid on top of the wax
     }
   })
 
-  plate.soak()
+  soak_once(edit plate)
   expect depth(plate, 8) == 0 and depth(plate, 12) == 0
 }
 
@@ -189,7 +197,7 @@ test "a pit undercuts the four cells that it touches, and no others" {
     if (u, v) == (x, y) { cell.metal -= 8_580 }
   })
 
-  plate.soak()
+  soak_once(edit plate)
 
   // Each wall has as much area as a bare face, which loses 24 units, less a fifth for its grain.
   for v in 0..9 {
@@ -259,7 +267,7 @@ test "on any rough plate, metal is only eaten where fresh liquid touches it" (
   })
 
   before = copy plate
-  plate.soak()
+  soak_once(edit plate)
   for y in 0..3 {
     for x in 0..4 {
       has_fresh_near = [(0, 0), (-1, 0), (1, 0), (0, -1), (0, 1)].any(((dx, dy)) => {
