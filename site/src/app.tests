@@ -1,7 +1,7 @@
 import test_tabs { becomes_true, css, open_tab, role, wait }
 import ./studio {
   color, drag, hover, is_copper, is_dark, is_paper, look, magnified, open_studio, pixel, press,
-  printed, rub, share_of, with_blank_plate,
+  outline, printed, rub, save_print, saved_color, share_of, with_blank_plate,
 }
 
 with test_tabs
@@ -118,6 +118,45 @@ test "the paper is laid, rolled and peeled, and older prints can be looked at an
   look(tab)
   expect is_copper(tab.color_at(css("#bench"), 190.0, 258.0))
   expect is_paper(tab.color_at(css("#bench"), 610.0, 258.0))
+}
+
+test "the saved picture is the print in view, the right way round" {
+  set_time_limit(8m)
+  tab = with_blank_plate()
+  press(tab, "Wipe")
+  wait(2s)
+
+  // The plate's top left is wiped for the first print, and its bottom middle too for the second.
+  drag(tab, List.filled_by(10, k => (40.0 + F64(k % 2) * 160.0, 100.0)))
+  press(tab, "Print")
+  press(tab, "Wipe")
+  drag(tab, List.filled_by(10, k => (280.0 + F64(k % 2) * 160.0, 430.0)))
+  press(tab, "Print")
+
+  // The paper is still on the press, which mustn't be in the picture.
+  newest = save_print(tab)
+  expect (newest.width, newest.height) == (1_752, 1_392)
+  expect outline((x, y) => saved_color(newest, x, y)) == ["##.", "#.#"]
+
+  // It has the whole of the plate's ink, with paper all around.
+  for (x, y) in [(3, 270), (717, 270), (240, 3), (480, 537)] {
+    expect is_dark(saved_color(newest, x, y))
+  }
+
+  for (x, y) in [(-8, 270), (728, 270), (240, -8), (480, 548)] {
+    expect is_paper(saved_color(newest, x, y))
+  }
+
+  press(tab, "1 before")
+  wait(5s)
+  look(tab)
+  older = save_print(tab)
+  expect outline((x, y) => printed(tab, F64(x), F64(y))) == ["##.", "###"]
+  expect outline((x, y) => saved_color(older, x, y)) == ["##.", "###"]
+
+  press(tab, "Newest print")
+  again = save_print(tab)
+  expect outline((x, y) => saved_color(again, x, y)) == ["##.", "#.#"]
 }
 
 test "a dip fills the tray, raises bubbles and clouds the liquid, until the timer ends it" {

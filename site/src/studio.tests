@@ -1,6 +1,7 @@
 // Helpers for the tests that open the page. A GPU in software is slow, so they keep its drawing off
 // except when they look.
-import test_tabs { BrowserTab, TestColor, css, open_blank_tab, wait }
+import test_tabs { BrowserTab, TestColor, becomes_true, css, open_blank_tab, wait }
+import ./png { Png, read_png }
 
 pub fn open_studio() -> BrowserTab {
   tab = open_blank_tab()
@@ -82,4 +83,27 @@ pub fn rub(tab: BrowserTab, y: F64) { drag(tab, List.filled_by(10, k => (F64(k %
 pub fn magnified(tab: BrowserTab, right: F64, down: F64) -> TestColor {
   scale = tab.bounding_box(css("#loupe")).width / 58.0
   tab.color_at(css("#loupe"), (29.0 + right) * scale, down * scale)
+}
+
+pub fn save_print(tab: BrowserTab) -> Png {
+  earlier = tab.downloads().size
+  tab.set_gpu_drawing(true)
+  tab.click("Save this print")
+  expect becomes_true(2s, () => tab.downloads().size == earlier + 1)
+  tab.set_gpu_drawing(false)
+  read_png(tab.downloads()[earlier].body)
+}
+
+// The color at a place on a saved print, which has two pixels to a cell and a border of 78 cells.
+pub fn saved_color(picture: Png, x: Int, y: Int) -> TestColor {
+  picture.color_at(2 * (x + 78), 2 * (y + 78))
+}
+
+// A rough picture of a print, as two rows of three places. Ink is "#", and bare paper is ".".
+pub fn outline(sample: fn(Int, Int) -> TestColor) -> List<Text> {
+  [100, 430].map(y => [120, 360, 600].map(x => symbol(sample(x, y))).join(""))
+}
+
+fn symbol(it: TestColor) -> Text {
+  if is_dark(it) { "#" } else if is_paper(it) { "." } else { "?" }
 }
