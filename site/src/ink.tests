@@ -97,3 +97,24 @@ test "a groove in the floor of a hollow holds ink up to its own rim" {
   inks = wiped_clean((_, y) => if y == 0 { 9_000 } else { 5_000 })
   expect left_at(inks, 0, 0) == 4_000 - 130 and left_at(inks, 0, 1) == 0
 }
+
+// The ink that one stroke leaves on a level plate, which had `amount` all over.
+fn after(stroke: Stroke, amount: Amount) -> Grid<Ink> {
+  var inks = Grid.filled(200, 200, Ink { amount })
+  wipe(edit inks, [stroke])
+  inks
+}
+
+test "the roller inks only its own track, which has square ends" {
+  inks = after(Tool.roller.stroke(vec2(80, 100), vec2(120, 100)), 0)
+  expect [(71, 100), (128, 100), (100, 26), (100, 173)].all(
+    ((x, y)) => inks.at(x, y).amount == coat
+  )
+  expect [(68, 100), (131, 100), (100, 23), (100, 176)].all(((x, y)) => inks.at(x, y).amount == 0)
+}
+
+test "the rag takes most under its middle, and nothing past its edge" {
+  inks = after(Tool.rag.stroke(vec2(0, 100), vec2(200, 100)), coat)
+  expect inks.at(100, 100).amount < coat / 4 and inks.at(100, 170).amount > coat * 3 / 4
+  expect inks.at(100, 170).amount < coat and inks.at(100, 180).amount == coat
+}

@@ -279,3 +279,15 @@ test "on any rough plate, metal is only eaten where fresh liquid touches it" (
     }
   }
 }
+
+test "the brush seals each cell at its own floor, so an uneven patch is safe under it" {
+  var plate = Plate(12, 9)
+  plate.mark([Tool.needle.stroke(vec2(1, 8), vec2(11, 1))])
+  soak_for(edit plate, 400)
+  plate.mark([upright(:brush, 6)])
+  stopped = plate.cells.cells.items().map(cell => cell.metal)
+  expect plate.wax.cells.items().map(wax => wax.bed) == stopped
+
+  soak_for(edit plate, 100)
+  expect plate.cells.cells.items().map(cell => cell.metal) == stopped
+}

@@ -48,3 +48,30 @@ test "wax roofs a shallow hollow, and crumbles over a deep one" {
   expect Wax {}.is_wet(copper.thickness - 1) and Wax {}.bare(copper.thickness - 4_000) == 0
   expect Wax {}.bare(copper.thickness - 7_000) == whole
 }
+
+test "the brush seals the cells whose middles it covers, and no others" {
+  var grid = Grid.filled(60, 60, Wax { opening: whole })
+  dab = Tool.brush.stroke(vec2(25, 35), vec2(25, 35))
+  strokes.apply(edit grid, [dab], (x, y, stroke, edit wax) => wax.mark(x, y, stroke, 50_000))
+  for y in 0..60 {
+    for x in 0..60 {
+      expect grid.at(x, y).is_wet(50_000) == ((center_of(x, y) - dab.to).length() > 18)
+    }
+  }
+}
+
+type WaxTool = Tool where it is :needle | :comb | :roulette | :scraper | :brush
+type Moves = List<(WaxTool, u8, u8, u8, u8)> where it.size <= 4
+
+test "skipping the cells far from a stroke changes nothing, whichever way it goes" (moves: Moves) {
+  marks = moves.map(((tool, a, b, c, d)) => {
+    tool.stroke(vec2(F32(a), F32(b)) / 4, vec2(F32(c), F32(d)) / 4)
+  })
+
+  var everywhere = Grid.filled(60, 60, Wax {})
+  for stroke in marks {
+    everywhere.update((x, y, edit wax) => wax.mark(x, y, stroke, 50_000))
+  }
+
+  expect marked(marks).cells.items() == everywhere.cells.items()
+}

@@ -167,3 +167,10 @@ test "a half-wiped plate prints its veil, and can be wiped further and printed a
 
   expect shop.prints[0].at(40, 5) < shop.prints[1].at(40, 5)
 }
+
+test "the roller fills every groove to the same level" {
+  var shop = Workshop(7, 5)
+  shop.work([Tool.needle.stroke(vec2(1, 4), vec2(6, 1))])
+  for action in inking_a_line[1..] { act(edit shop, action) }
+  expect amounts(shop) == shop.plate.cells.cells.items().map(cell => cell.depth() + ink.coat)
+}
