@@ -73,6 +73,7 @@ data Conditions {
 
 pub fn Plate.new(width: Extent, height: Extent) -> Plate {
   claim result.cells.width == width and result.cells.height == height and adds_up(result.cells)
+  claim result.is_sealed() and result.cells.cells.items().all(cell => cell == Cell {})
 
   Plate {
     cells: Grid.filled(width, height, Cell {}),

@@ -291,3 +291,38 @@ test "the brush seals each cell at its own floor, so an uneven patch is safe und
   soak_for(edit plate, 100)
   expect plate.cells.cells.items().map(cell => cell.metal) == stopped
 }
+
+test "bubbles float off by themselves, and new ones take their places" {
+  var plate = fizzing()
+  first = clinging(plate).map(bubble => bubble.at)
+  soak_for(edit plate, 420)
+  expect clinging(plate).size > 4 and clinging(plate).all(bubble => not first.has(bubble.at))
+}
+
+test "no bubble forms on metal that's being eaten under the wax" {
+  var plate = Plate(48, 48)
+  plate.cells.update((x, y, edit cell) => {
+    if (x + y) % 2 == 0 { cell.metal -= 4_000 }
+  })
+
+  for _ in 0..200 {
+    soak_once(edit plate)
+    expect clinging(plate).is_empty()
+  }
+
+  expect depth(plate, 1) > 0
+}
+
+test "a current rinses the spent liquid off bare metal faster than a still bath" {
+  var still = Plate(160, 160)
+  still.wax.update((_, _, edit wax) => { wax.opening = whole })
+  still.cells.update((_, _, edit cell) => { cell.spent_film = copper.capacity })
+  var stirred = copy still
+  for _ in 0..3 {
+    stirred.stir(Tool.feather.stroke(vec2(50, 80), vec2(80, 80)))
+  }
+
+  soak_once(edit still)
+  soak_once(edit stirred)
+  expect stirred.cells.at(80, 80).spent_bath > still.cells.at(80, 80).spent_bath * 3 / 2
+}

@@ -30,6 +30,9 @@ pub table is_used(tool: Tool, stage: Stage) -> Bool {
   _               | _       => false
 }
 
+// A tool that's still held when its stage ends does nothing at the next.
+claim every tool: Tool { Stage.all.count(stage => is_used(tool, stage)) == 1 }
+
 // `age` counts the steps since the stage began, and `dips` has the steps that each finished dip
 // took. `timer` ends a dip after that many. `hand` is the last stroke, for showing the tool that
 // made it. The newest print comes first.
@@ -91,6 +94,9 @@ pub fn Workshop.enter(edit self, stage: Stage) {
   claim if old @stage.is_waxed and stage == :inking { ink.is_cleaned(@inks, @plate.cells) }
   claim if not old @stage.is_waxed and stage.is_waxed { @plate.is_sealed() }
 
+  // A drawing lasts from one dip to the next.
+  claim if old @stage.is_waxed { identical(@plate.wax, old @plate.wax) }
+
   if stage == @stage or not can_go(@stage, stage) { return }
   if @stage == :biting {
     @plate.lift()
@@ -126,6 +132,16 @@ pub fn Workshop.is_rolling(self) -> Bool { @stage == :inking and @rolled < rolli
 pub fn Workshop.step(edit self) {
   claim if old @stage != :biting { identical(@plate, old @plate) }
   claim if not old @is_rolling() { identical(@inks, old @inks) }
+  claim Plate.soak.calls.size == if old @stage == :biting { 1 } else { 0 }
+
+  // The timer ends a dip, even if it's set to a time that has passed, and nothing else ends a
+  // stage.
+  spec is_due = old @stage == :biting and old @timer is some(limit) and old @age + 1 >= limit
+  claim if is_due {
+    @stage == :drawing and @dips == old @dips + [old @age + 1]
+  } else {
+    @stage == old @stage and @age == old @age + 1 and @dips == old @dips
+  }
 
   @age += 1
   if @is_rolling() { @roll_on_ink() }

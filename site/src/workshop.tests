@@ -174,3 +174,15 @@ test "the roller fills every groove to the same level" {
   for action in inking_a_line[1..] { act(edit shop, action) }
   expect amounts(shop) == shop.plate.cells.cells.items().map(cell => cell.depth() + ink.coat)
 }
+
+test "a dip by eye bites as fast as a timed one, and a timer that's already past ends it" {
+  var shop = Workshop(60, 12)
+  shop.work([upright(:needle, 10.5)])
+  shop.timer = none
+  shop.enter(:biting)
+  step_for(edit shop, 149)
+  shop.timer = 90
+  shop.step()
+  expect shop.stage == :drawing and shop.dips == [150]
+  expect shop.plate.cells.cells.items() == bitten().plate.cells.cells.items()
+}
