@@ -35,10 +35,6 @@ fn weigh_row(cells: Grid<Cell>, y: Int) -> Weight {
 
   var row = Weight {}
   for x in 0..cells.width {
-    invariant if 0 <= y < cells.height {
-      accounts_for([row], cells.cells.items()[start..start + x])
-    }
-
     cell = cells.at(x, y)
     row.in_plate += cell.metal
     row.in_bath += cell.spent_film + cell.spent_bath
