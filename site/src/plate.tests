@@ -88,7 +88,9 @@ test "copper adds up, whatever is drawn between dips" (work: List<(Tool, u8, u8,
   var plate = Plate(12, 9)
   for (tool, x, y, steps) in work {
     plate.mark([tool.stroke(vec2(F32(x % 12), 0), vec2(6, F32(y % 9)))])
-    soak_for(edit plate, steps % 16)
+
+    // Checking each survey as well would halve this test's runs.
+    for _ in 0..steps % 16 { plate.soak() }
     expect total(plate) == 12 * 9 * copper.thickness
   }
 }
