@@ -186,3 +186,41 @@ test "a dip by eye bites as fast as a timed one, and a timer that's already past
   expect shop.stage == :drawing and shop.dips == [150]
   expect shop.plate.cells.cells.items() == bitten().plate.cells.cells.items()
 }
+
+// A plate with a patch of about 50 by 50 cells bared at its left, and one line in column 100.
+fn patched(marks: [Stroke]) -> Workshop {
+  var shop = Workshop(110, 80)
+  shop.work(marks + [Tool.needle.stroke(vec2(100.5, 10), vec2(100.5, 70))])
+  shop
+}
+
+fn scraped() -> List<Stroke> {
+  [28, 40, 52].map(x => Tool.scraper.stroke(vec2(F32(x), 25), vec2(F32(x), 55)))
+}
+
+fn dip(edit shop: Workshop, seconds: Int) {
+  shop.timer = seconds * steps_per_second
+  shop.enter(:biting)
+  step_for(edit shop, seconds * steps_per_second)
+}
+
+fn wipe_clean(edit shop: Workshop) {
+  shop.enter(:inking)
+  step_for(edit shop, rolling_steps)
+  shop.work([Tool.rag.stroke(vec2(-50, 40), vec2(160, 40)); 20])
+}
+
+// The share of the light that the ink lets through, in these columns of the middle 20 rows. The
+// paper's shader takes about this much for each unit.
+fn paleness(shop: Workshop, left: Int, width: Int) -> F64 {
+  left_ink = List.filled_by(width * 20, k => shop.inks.at(left + k % width, 30 + k / width).amount)
+  left_ink.sum(amount => (F64(amount) * -0.00093).exp()) / F64(left_ink.size)
+}
+
+test "a scraped patch wipes pale after the longest timed dip" {
+  set_time_limit(3m)
+  var shop = patched(scraped())
+  dip(edit shop, 40)
+  wipe_clean(edit shop)
+  expect paleness(shop, 30, 20) > 0.6 and paleness(shop, 100, 1) < 0.01
+}
