@@ -224,3 +224,27 @@ test "a scraped patch wipes pale after the longest timed dip" {
   wipe_clean(edit shop)
   expect paleness(shop, 30, 20) > 0.6 and paleness(shop, 100, 1) < 0.01
 }
+
+// Lines that are four cells apart, which take a long dip to merge.
+fn hatched() -> List<Stroke> {
+  List.filled_by(13, k => F32(k) * 4 + 16.5).map(x => Tool.needle.stroke(vec2(x, 12), vec2(x, 68)))
+}
+
+test "however the bath makes a broad hollow, it wipes pale while a line beside it stays dark" {
+  set_time_limit(3m)
+  (marks, dip_count, seconds) = each(
+    (scraped(), 1, 3),
+    (scraped(), 1, 6),
+    (scraped(), 1, 10),
+    (scraped(), 1, 20),
+    (scraped(), 4, 6),
+    (scraped(), 2, 40),
+    (hatched(), 2, 40),
+  )
+
+  var shop = patched(marks)
+  for _ in 0..dip_count { dip(edit shop, seconds) }
+
+  wipe_clean(edit shop)
+  expect paleness(shop, 30, 20) > 0.6 and paleness(shop, 100, 1) < 0.3
+}
