@@ -10,6 +10,9 @@ const lip = 900
 // A wall that's this tall has as much area as a cell's face.
 const cell_width = 7_680
 
+// A bare bump that's this tall is eaten twice as fast as the floor around it.
+const bump_height = 100
+
 pub data Spot { wax: Wax, metal: Copper, spent_film: Spent }
 
 pub data Neighbors { left: Spot, right: Spot, above: Spot, below: Spot }
@@ -34,7 +37,24 @@ pub fn contact(here: Spot, around: Neighbors, is_under_bubble: Bool) -> Contact 
 
   // This is close to the length of (across, down), so that pits grow round.
   walls = max(across, down) + min(across, down) * 3 / 8
-  min(here.wax.bare(here.metal) + walls * whole / cell_width, 4 * whole)
+  face = here.wax.bare(here.metal)
+  polish = if face == whole { bump(here, around) * whole / bump_height } else { 0 }
+  min(face + polish + walls * whole / cell_width, 4 * whole)
+}
+
+// How far a cell stands above the average of the four beside it. The liquid gets at a bump from all
+// sides, which keeps the floor of a hollow smooth. A rough one would hold ink.
+fn bump(here: Spot, around: Neighbors) -> Copper {
+  total = drop(here, around.left)
+    + drop(here, around.right)
+    + drop(here, around.above)
+    + drop(here, around.below)
+  max(total / 4, 0)
+}
+
+// A groove that's full of wax is no drop.
+fn drop(here: Spot, other: Spot) -> i32 {
+  if other.is_wet() { here.metal - other.metal } else { min(here.metal - other.metal, 0) }
 }
 
 // The height of this cell's metal that liquid in the other one can reach, counting only the share

@@ -328,3 +328,21 @@ test "a current rinses the spent liquid off bare metal faster than a still bath"
   soak_once(edit stirred)
   expect stirred.cells.at(80, 80).spent_bath > still.cells.at(80, 80).spent_bath * 3 / 2
 }
+
+test "a bare bump is eaten faster than its floor, but not if the floor is under wax" {
+  is_floor_waxed = each(false, true)
+  var plate = Plate(5, 5)
+  plate.cells.update((x, y, edit cell) => {
+    if (x, y) != (2, 2) { cell.metal -= 200 }
+  })
+
+  plate.lay_ground()
+  plate.wax.update((x, y, edit wax) => {
+    if (x, y) == (2, 2) or not is_floor_waxed { wax.opening = whole }
+  })
+
+  // A level face loses 24 units, less a fifth for its grain.
+  soak_once(edit plate)
+  faces = if is_floor_waxed { 1 } else { 3 }
+  expect 19 * faces <= plate.cells.at(2, 2).depth() <= 24 * faces
+}
