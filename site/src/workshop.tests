@@ -248,3 +248,13 @@ test "however the bath makes a broad hollow, it wipes pale while a line beside i
   wipe_clean(edit shop)
   expect paleness(shop, 30, 20) > 0.6 and paleness(shop, 100, 1) < 0.3
 }
+
+test "a line that's bitten right through the plate prints as bare paper between two dark edges" {
+  set_time_limit(3m)
+  var shop = Workshop(200, 12)
+  shop.work([upright(:needle, 30.5)])
+  dip(edit shop, 200)
+  pull_print(edit shop)
+  expect shop.plate.cells.at(30, 5).metal == 0 and shop.prints[0].at(169, 5) == 0
+  expect shop.prints[0].at(162, 5) > 5_000 and shop.prints[0].at(176, 5) > 5_000
+}
