@@ -118,3 +118,29 @@ test "the rag takes most under its middle, and nothing past its edge" {
   expect inks.at(100, 100).amount < coat / 4 and inks.at(100, 170).amount > coat * 3 / 4
   expect inks.at(100, 170).amount < coat and inks.at(100, 180).amount == coat
 }
+
+// With few choices, holes and the thinnest of floors come up often.
+type Depth = unbitten | grooved | nearly_through | through
+
+table units(deep: Depth) -> Copper {
+  :unbitten       => 0
+  :grooved        => 8_000
+  :nearly_through => 59_999
+  :through        => 60_000
+}
+
+test "however a plate is rolled and wiped, it has ink just where it has metal" (
+  depths: [Depth; 12],
+  passes: List<Bool>,
+) {
+  var cells = Grid.filled(4, 3, Cell {})
+  cells.update((x, y, edit cell) => { cell.metal -= units(depths[y * 4 + x]) })
+
+  var inks = clean(cells)
+  made = [pass(:roller)] + passes.map(is_rag => pass(if is_rag { :rag } else { :roller }))
+  strokes.apply(edit inks, made, (x, y, stroke, edit ink) => {
+    ink.mark(x, y, stroke, cells.at(x, y).depth())
+  })
+
+  expect inks.cells.items().map(ink => ink.amount > 0) == depths.map(deep => deep != :through)
+}
