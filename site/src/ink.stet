@@ -100,7 +100,8 @@ pub fn Ink.mark(edit self, x: Int, y: Int, stroke: Stroke, depth: Copper) {
   if stroke.tool == :rag {
     @wipe(to_share(rubbing(stroke, at)))
   } else if is_rolled(stroke, at) {
-    @amount = depth + coat
+    // Where the plate is bitten right through, there's nothing for ink to lie on.
+    @amount = if depth == copper.thickness { 0 } else { depth + coat }
   }
 }
 

@@ -70,7 +70,7 @@ fn left_at(inks: Grid<Ink>, x: Int, y: Int) -> Int { inks.at(20 + x, 20 + y).amo
 
 test "a fine groove stays nearly full, whichever way it runs and however deep it is" {
   (across, down) = eight_ways[each(0, 2, 4, 6)]
-  deep = each(500, 3_000, 20_000, 60_000)
+  deep = each(500, 3_000, 20_000, 59_999)
   inks = wiped_clean((x, y) => if x * across + y * down == 0 { deep } else { 0 })
   expect left_at(inks, 0, 0) == deep - 130 and left_at(inks, across, down) == 0
 }
