@@ -144,3 +144,10 @@ test "however a plate is rolled and wiped, it has ink just where it has metal" (
 
   expect inks.cells.items().map(ink => ink.amount > 0) == depths.map(deep => deep != :through)
 }
+
+test "putting the roller down doesn't ink a round blot behind its track" {
+  start = vec2(100, 100)
+  var inks = Grid.filled(200, 200, Ink {})
+  wipe(edit inks, [Tool.roller.stroke(start, start), Tool.roller.stroke(start, vec2(140, 100))])
+  expect inks.at(120, 100).amount == coat and inks.at(50, 100).amount == 0
+}
