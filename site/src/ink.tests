@@ -151,3 +151,14 @@ test "putting the roller down doesn't ink a round blot behind its track" {
   wipe(edit inks, [Tool.roller.stroke(start, start), Tool.roller.stroke(start, vec2(140, 100))])
   expect inks.at(120, 100).amount == coat and inks.at(50, 100).amount == 0
 }
+
+// The drum is 150 cells wide and inks 10 past each end. The extra cell is for rounding.
+test "no stroke of the roller inks more than its drum passes over, however short it is" {
+  length: F32 = each(0, 1e-30, 0.001, 0.3, 5, 40)
+  (across, down) = eight_ways[each(0..8)]
+  start = vec2(100, 100)
+  end = start + vec2(F32(across), F32(down)).normalize_or_zero() * length
+  inked = after(Tool.roller.stroke(start, end), 0).cells.items().count(ink => ink.amount > 0)
+  expect F32(inked) <= 151 * (length + 21)
+  if length > 0.1 { expect F32(inked) >= 145 * (length + 19) }
+}
