@@ -105,10 +105,11 @@ pub fn Ink.mark(edit self, x: Int, y: Int, stroke: Stroke, depth: Copper) {
   }
 }
 
-// A roller's track has square ends.
+// A roller's track has square ends. It has no heading until it moves, and so no track.
 fn is_rolled(stroke: Stroke, at: Vec2) -> Bool {
   heading = (stroke.to - stroke.from).normalize_or_zero()
-  stroke.distance_to(at) < stroke.radius
+  heading != Vec2.zero()
+    and stroke.distance_to(at) < stroke.radius
     and heading.dot(stroke.from - at) < 10
     and heading.dot(at - stroke.to) < 10
 }
