@@ -33,3 +33,17 @@ test "the etcher's wiping leaves no more than a light tone anywhere" {
   finish(Etcher.wiping(), edit shop)
   expect shop.inks.cells.items().all(ink => ink.amount < 500)
 }
+
+test "the person's print is still on the bench after the etcher has printed six times" {
+  var shop = Workshop(60, 12)
+  shop.enter(:inking)
+  while shop.is_rolling() { shop.step() }
+  shop.enter(:printing)
+  for _ in 0..6 {
+    shop.take_new_plate()
+    finish(Etcher.demonstrating(two_lines(), 0), edit shop)
+  }
+
+  // Only the person left a plate unwiped.
+  expect shop.prints.count(print => print.at(30, 5) == 5_000) == 1
+}
