@@ -3,6 +3,7 @@ import math { tau }
 import shading { Vec2, cos, sin, vec2 }
 import ./look/bench { plate }
 import ./pictures/picture { Picture }
+import ./press { made_by }
 import ./strokes { Stroke, Tool }
 import ./workshop { Stage, Workshop, rolling_steps, steps_per_second }
 
@@ -50,14 +51,16 @@ pub fn Etcher.demonstrating(picture: Picture, head_start: Size) -> Etcher {
 pub fn Etcher.is_busy(self) -> Bool { not @cues.is_empty() }
 
 pub fn Etcher.step(edit self, edit shop: Workshop) {
+  claim identical(made_by(shop.prints, :person), made_by(old shop.prints, :person))
+
   match @cues.pop_front() else return {
     :work(made) => shop.work(made)
     :rest => {}
     :say(words) => @caption = words
-    :enter(stage) => shop.enter(stage)
+    :enter(stage) => shop.enter(stage, maker: :etcher)
     :dip(steps) => {
       shop.timer = steps
-      shop.enter(:biting)
+      shop.enter(:biting, maker: :etcher)
     }
   }
 }

@@ -21,7 +21,7 @@ test "a demonstration dips three times, and prints the line that wasn't stopped 
   var shop = Workshop(60, 12)
   finish(Etcher.demonstrating(two_lines(), 0), edit shop)
   expect shop.dips == [90, 180, 300] and shop.stage == :printing
-  (stopped, open) = (shop.prints[0].at(49, 5), shop.prints[0].at(9, 5))
+  (stopped, open) = (shop.prints[0].ink.at(49, 5), shop.prints[0].ink.at(9, 5))
   expect 1_000 < stopped < 2_500 and open > 5_000
 }
 
@@ -45,5 +45,5 @@ test "the person's print is still on the bench after the etcher has printed six 
   }
 
   // Only the person left a plate unwiped.
-  expect shop.prints.count(print => print.at(30, 5) == 5_000) == 1
+  expect shop.prints.count(print => print.ink.at(30, 5) == 5_000) == 1
 }

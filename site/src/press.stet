@@ -3,6 +3,14 @@ import gpu
 import graphics { Extent, Grid }
 import ./ink { Amount, Ink }
 
+pub type Maker = person | etcher
+
+pub data Print { ink: Grid<Amount>, maker: Maker }
+
+pub spec fn made_by(prints: [Print], maker: Maker) -> [Print] {
+  prints.filter(print => print.maker == maker)
+}
+
 pub spec fn is_mirror_image(print: Grid<Amount>, inks: Grid<Ink>) -> Bool {
   print.width == inks.width and print.height == inks.height and every y in 0..inks.height {
     every x in 0..inks.width { print.at(x, y) == inks.at(inks.width - 1 - x, y).amount }

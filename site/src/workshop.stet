@@ -1,9 +1,9 @@
 // One plate on its way from wax to paper, and the prints that have been pulled so far.
 import graphics { Extent, Grid }
 import shading { vec2 }
-import ./ink { Amount, Ink }
+import ./ink { Ink }
 import ./plate { Plate, adds_up, is_same_size }
-import ./press { is_mirror_image }
+import ./press { Maker, Print, is_mirror_image, made_by }
 import ./strokes { Stroke, Tool }
 
 pub const steps_per_second = 30
@@ -39,7 +39,7 @@ claim every tool: Tool { Stage.all.count(stage => is_used(tool, stage)) == 1 }
 pub type Workshop {
   pub readonly plate: Plate,
   pub readonly inks: Grid<Ink>,
-  pub readonly prints: List<Grid<Amount>> = [],
+  pub readonly prints: List<Print> = [],
   pub readonly stage: Stage = :drawing,
   pub readonly age: Size = 0,
   pub readonly dips: List<Size> = [],
@@ -75,16 +75,21 @@ pub fn Workshop.take_new_plate(edit self) {
 // Only an inked plate can be printed.
 pub fn can_go(from: Stage, to: Stage) -> Bool { to != :printing or from == :inking }
 
-pub fn Workshop.enter(edit self, stage: Stage) {
+pub fn Workshop.enter(edit self, stage: Stage, maker: Maker = :person) {
   spec is_pulled = old @stage == :inking and stage == :printing
 
   // The print is an exact mirror image of the ink as it was left, and the five before it are kept.
   claim if is_pulled {
     @prints.size == min(old @prints.size + 1, 6)
-      and is_mirror_image(@prints[0], old @inks)
+      and is_mirror_image(@prints[0].ink, old @inks)
       and identical(@prints[1..], (old @prints)[..@prints.size - 1])
   } else {
     identical(@prints, old @prints)
+  }
+
+  // Whatever the etcher does, the person keeps their prints.
+  claim if maker == :etcher {
+    identical(made_by(@prints, :person), made_by(old @prints, :person))
   }
 
   // Printing takes no ink off the plate.
@@ -106,7 +111,7 @@ pub fn Workshop.enter(edit self, stage: Stage) {
   if stage.is_waxed and not @stage.is_waxed { @plate.lay_ground() }
   if @stage.is_waxed and not stage.is_waxed { (@inks, @rolled) = (ink.clean(@plate.cells), 0) }
   if stage == :printing {
-    @prints.insert(0, press.pull(@inks))
+    @prints.insert(0, Print { ink: press.pull(@inks), maker })
     @prints.truncate(most_prints)
   }
 

@@ -1,3 +1,5 @@
+import ./ink { Amount }
+
 fn upright(tool: Tool, x: F32) -> Stroke { tool.stroke(vec2(x, -20), vec2(x, 40)) }
 
 fn step_for(edit shop: Workshop, steps: Int) {
@@ -51,8 +53,9 @@ test "a bitten line prints on the other side, and one that was only scratched do
   var shop = bitten()
   shop.work([upright(:needle, 20.5)])
   pull_print(edit shop)
-  expect shop.prints[0].at(49, 5) > 1_500
-  expect shop.prints[0].at(10, 5) == ink.plate_tone and shop.prints[0].at(39, 5) == ink.plate_tone
+  expect shop.prints[0].ink.at(49, 5) > 1_500
+  expect shop.prints[0].ink.at(10, 5) == ink.plate_tone
+    and shop.prints[0].ink.at(39, 5) == ink.plate_tone
 }
 
 test "a plate can't be printed before it's inked" {
@@ -69,7 +72,7 @@ test "a plate can be waxed again for a second state, and the first print doesn't
   shop.enter(:biting)
   step_for(edit shop, 150)
   pull_print(edit shop)
-  (second, first) = (shop.prints[0], shop.prints[1])
+  (second, first) = (shop.prints[0].ink, shop.prints[1].ink)
   expect second.at(49, 5) == first.at(49, 5)
   expect second.at(19, 5) > 1_500 and first.at(19, 5) == ink.plate_tone
 }
@@ -130,7 +133,7 @@ test "whatever is done, each print is the whole of the ink turned over" (actions
     }
 
     act(edit shop, action)
-    expect shop.prints.map(print => print.cells.items().map(it => it)) == model
+    expect shop.prints.map(print => print.ink.cells.items().map(it => it)) == model
   }
 }
 
@@ -158,14 +161,14 @@ test "a half-wiped plate prints its veil, and can be wiped further and printed a
 
     shop.enter(:printing)
     step_for(edit shop, 50)
-    expect shop.prints[0].cells.items() == turned_over(left, 60)
+    expect shop.prints[0].ink.cells.items() == turned_over(left, 60)
 
     shop.enter(:inking)
     step_for(edit shop, 50)
     expect amounts(shop) == left
   }
 
-  expect shop.prints[0].at(40, 5) < shop.prints[1].at(40, 5)
+  expect shop.prints[0].ink.at(40, 5) < shop.prints[1].ink.at(40, 5)
 }
 
 test "the roller fills every groove to the same level" {
@@ -255,6 +258,6 @@ test "a line that's bitten right through the plate prints as bare paper between 
   shop.work([upright(:needle, 30.5)])
   dip(edit shop, 200)
   pull_print(edit shop)
-  expect shop.plate.cells.at(30, 5).metal == 0 and shop.prints[0].at(169, 5) == 0
-  expect shop.prints[0].at(162, 5) > 5_000 and shop.prints[0].at(176, 5) > 5_000
+  expect shop.plate.cells.at(30, 5).metal == 0 and shop.prints[0].ink.at(169, 5) == 0
+  expect shop.prints[0].ink.at(162, 5) > 5_000 and shop.prints[0].ink.at(176, 5) > 5_000
 }

@@ -7,6 +7,7 @@ import ./look/bench
 import ./look/scene { Scene, Viewing }
 import ./pictures/picture { Picture }
 import ./pictures/subjects
+import ./press { made_by }
 import ./scales { Weight }
 import ./strokes { Stroke, Tool }
 import ./workshop { Stage, Workshop, steps_per_second }
@@ -75,7 +76,7 @@ pub fn World.obey(edit self, order: Order) {
     order is not :enter(_) or identical(strokes, old @made[..])
   }
 
-  claim before Workshop.enter(_, _) { Workshop.work called }
+  claim before Workshop.enter(_, _, _) { Workshop.work called }
 
   // Strokes are gathered, since each batch costs a pass over the plate.
   if order is not :touch(_) { @finish_strokes() }
@@ -141,6 +142,9 @@ fn World.begin_picture(edit self) -> Picture {
 
 // Steps are all the same length. A slow GPU gets only a few in each frame, so its dips take longer.
 pub fn World.advance(edit self, seconds: F32) {
+  // Time alone takes none of the person's prints.
+  claim identical(made_by(@shop.prints, :person), made_by(old @shop.prints, :person))
+
   @finish_strokes()
   was_hand_taken = @is_hand_taken()
   @unspent = min(@unspent + seconds * steps_per_second, 4)

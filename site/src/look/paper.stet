@@ -3,6 +3,7 @@
 import graphics { Grid, RenderPass }
 import shading { Rgb, Vec2, exp, floor, mix, noise, rgb, sin, smoothstep, vec2 }
 import ../ink { Amount }
+import ../press { Print }
 import ./bench { Box, coverage, faded, over, plate, plate_width }
 
 const margin: F32 = 56
@@ -31,17 +32,17 @@ pub fn sheet_of(newer: F32) -> Box {
 }
 
 // `time` is the seconds since the newest print was begun.
-pub fn draw(edit pass: RenderPass, prints: [Grid<Amount>], time: F32, blur: F32) {
+pub fn draw(edit pass: RenderPass, prints: [Print], time: F32, blur: F32) {
   for k in reverse 1..prints.size {
     sheet = sheet_of(F32(k) - smoothstep(pressed, 0, time))
-    draw_face(edit pass, prints[k], sheet, -1e6, blur)
+    draw_face(edit pass, prints[k].ink, sheet, -1e6, blur)
   }
 
   newest = prints.first() else return
   fold = mix(-margin - 4, hinge, smoothstep(pressed, peeled, time))
   roller = mix(-700, 1_400, (time - laid + 0.5) / (pressed - laid + 1))
   if time < peeled {
-    draw_back(edit pass, newest, smoothstep(laid, 0, time), roller, fold, blur)
+    draw_back(edit pass, newest.ink, smoothstep(laid, 0, time), roller, fold, blur)
   }
 
   if time < pressed + 0.5 {
@@ -50,7 +51,7 @@ pub fn draw(edit pass: RenderPass, prints: [Grid<Amount>], time: F32, blur: F32)
 
   if time > pressed {
     flap = Box { ..sheet_of(0), center: vec2(2 * fold - plate.center.x, plate.center.y) }
-    draw_face(edit pass, newest, flap, if time < peeled { fold } else { -1e6 }, blur)
+    draw_face(edit pass, newest.ink, flap, if time < peeled { fold } else { -1e6 }, blur)
   }
 }
 
