@@ -3,6 +3,9 @@ import gpu
 import graphics { Extent, Grid }
 import ./ink { Amount, Ink }
 
+// Each maker's older prints than these are put away.
+const most_prints = 6
+
 pub type Maker = person | etcher
 
 pub data Print { ink: Grid<Amount>, maker: Maker }
@@ -42,4 +45,27 @@ pub fn transfer(inks: [Ink], width: Extent, height: Extent, edit paper: [Amount]
     (y, x) = (k / width, k % width)
     amount = inks[y * width + width - 1 - x].amount
   })
+}
+
+// There's a new print in front, and the only one that's gone is its maker's oldest, if they had
+// six.
+pub spec fn has_one_more(now: [Print], before: [Print], maker: Maker) -> Bool {
+  now.size > 0 and now[0].maker == maker and every whose: Maker {
+    had = made_by(before, whose)
+    kept = if whose == maker and had.size >= 6 { had.size - 1 } else { had.size }
+    identical(made_by(now[1..], whose), had[..kept])
+  }
+}
+
+// Lays a print on the bench, where the newest comes first.
+pub fn lay(edit prints: List<Print>, take print: Print) {
+  claim has_one_more(prints, old prints, print.maker) and identical(prints[0], print)
+
+  maker = print.maker
+  if prints.count(it => it.maker == maker) >= most_prints
+      and prints.find_last_where(it => it.maker == maker) is some(oldest) {
+    _ = prints.remove(oldest)
+  }
+
+  prints.insert(0, print)
 }

@@ -8,9 +8,6 @@ import ./strokes { Stroke, Tool }
 
 pub const steps_per_second = 30
 
-// Older prints than these are put away.
-pub const most_prints = 6
-
 // The roller crosses the plate in this many bands, and takes this many steps over each.
 const roller_bands = 4
 const steps_per_band = 10
@@ -78,11 +75,9 @@ pub fn can_go(from: Stage, to: Stage) -> Bool { to != :printing or from == :inki
 pub fn Workshop.enter(edit self, stage: Stage, maker: Maker = :person) {
   spec is_pulled = old @stage == :inking and stage == :printing
 
-  // The print is an exact mirror image of the ink as it was left, and the five before it are kept.
+  // The print is an exact mirror image of the ink as it was left, and it's laid with the others.
   claim if is_pulled {
-    @prints.size == min(old @prints.size + 1, 6)
-      and is_mirror_image(@prints[0].ink, old @inks)
-      and identical(@prints[1..], (old @prints)[..@prints.size - 1])
+    press.has_one_more(@prints, old @prints, maker) and is_mirror_image(@prints[0].ink, old @inks)
   } else {
     identical(@prints, old @prints)
   }
@@ -111,8 +106,7 @@ pub fn Workshop.enter(edit self, stage: Stage, maker: Maker = :person) {
   if stage.is_waxed and not @stage.is_waxed { @plate.lay_ground() }
   if @stage.is_waxed and not stage.is_waxed { (@inks, @rolled) = (ink.clean(@plate.cells), 0) }
   if stage == :printing {
-    @prints.insert(0, Print { ink: press.pull(@inks), maker })
-    @prints.truncate(most_prints)
+    press.lay(edit @prints, Print { ink: press.pull(@inks), maker })
   }
 
   (@stage, @age, @hand) = (stage, 0, none)
