@@ -313,3 +313,16 @@ test "a feather that's still held when the timer lifts the plate doesn't turn in
   look(tab)
   expect is_dark(color(tab, 250.0, 100.5))
 }
+
+test "no single press of a button throws away the person's drawing" {
+  set_time_limit(8m)
+  tab = with_blank_plate()
+  drag(tab, [(300.0, 530.5), (400.0, 530.5)])
+  for label in ["Watch", "Sketch one for me", "New plate", "Wipe"] {
+    press(tab, label)
+    tab.press("escape")
+    wait(2s)
+    look(tab)
+    expect is_copper(color(tab, 350.0, 530.5)) and is_dark(color(tab, 350.0, 520.0))
+  }
+}
