@@ -1,8 +1,15 @@
 // The page: the stages along the top, the bench, and a panel beside it.
 import browser
+import widgets/dialog
 import ./panel { Panel }
 import ./session
 import ./workshop { Stage, can_go }
+import ./world { loss_from }
+
+// No order that would throw away the person's work is sent unless they've agreed to it.
+claim before session.send(wish) {
+  loss_from(order: wish) returned none or dialog.confirm returned true
+}
 
 view Page() {
   <main class="studio dark">

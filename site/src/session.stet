@@ -44,7 +44,9 @@ pub fn choose(choice: Tool) {
   order(:take_over)
 }
 
-pub fn order(wish: Order) {
+pub fn order(wish: Order) { send(wish) }
+
+fn send(wish: Order) {
   if @has_gpu == true { @orders.push(wish) }
 }
 

@@ -10,7 +10,7 @@ import ./pictures/subjects
 import ./press { made_by }
 import ./scales { Weight }
 import ./strokes { Stroke, Tool }
-import ./workshop { Stage, Workshop, steps_per_second }
+import ./workshop { Stage, Workshop, is_used, steps_per_second }
 
 // Where the pointer is, from (0, 0) to (1, 1) across a picture whose shape is `aspect`.
 pub data Touch { uv: Vec2, aspect: F32, tool: Tool, is_pressed: Bool }
@@ -28,9 +28,22 @@ pub type Order =
   | wipe
   | demonstrate
 
+// What the person has put into the plate. New lines are only in the wax until they're bitten.
+pub type Stake = nothing | some_work | unbitten_lines
+
+pub type Loss = whole_plate | new_lines
+
+// What an order would throw away for good.
+pub table loss_from(order: Order, stake: Stake) -> Loss? {
+  :new_plate or :sketch or :demonstrate | :some_work or :unbitten_lines => :whole_plate
+  :enter(:inking)                       | :unbitten_lines               => :new_lines
+  _                                     | _                             => none
+}
+
 // What the page says about the world. Times are in steps, and `dip` is the one that's under way.
 pub data Status {
   stage: Stage = :drawing,
+  stake: Stake = :nothing,
   dip: Size = 0,
   dips: List<Size> = [],
   timer: Size? = none,
@@ -48,12 +61,15 @@ pub type World {
   scene: Scene,
   etcher: Etcher = Etcher.idle(),
   is_demonstrating: Bool = false,
+  stake: Stake = :nothing,
   picture_seed: Int,
   held_at: Vec2? = none,
   last_worked: Vec2 = bench.plate.center,
   made: List<Stroke> = [],
   unspent: F32 = 0,
 }
+  // A demonstration goes on from plate to plate, so it's never on one of the person's.
+  claim not @is_demonstrating or @stake == :nothing
 
 // The etcher is found well into a first drawing.
 pub fn World.new(seed: Int) -> World {
@@ -78,6 +94,16 @@ pub fn World.obey(edit self, order: Order) {
 
   claim before Workshop.enter(_, _, _) { Workshop.work called }
 
+  // The person's plate, and their lines in its wax, only go by an order that says what it costs.
+  spec is_safe = loss_from(order, old @stake) is none
+  claim if is_safe and old @stake != :nothing {
+    Workshop.take_new_plate never called and @stake != :nothing
+  }
+
+  claim if is_safe and old @stake == :unbitten_lines and old @shop.stage.is_waxed {
+    @shop.stage.is_waxed
+  }
+
   // Strokes are gathered, since each batch costs a pass over the plate.
   if order is not :touch(_) { @finish_strokes() }
 
@@ -93,8 +119,8 @@ pub fn World.obey(edit self, order: Order) {
       if not @is_hand_taken() { @scene.put_down() }
     }
     :take_over => {}
-    :enter(stage) => @shop.enter(stage)
-    :new_plate => @shop.take_new_plate()
+    :enter(stage) => @enter(stage)
+    :new_plate => @take_new_plate()
     :set_timer(steps) => @shop.timer = steps
     :show(viewing) => @scene.show(viewing)
     :sketch => @etcher = Etcher.sketching(@begin_picture())
@@ -104,15 +130,37 @@ pub fn World.obey(edit self, order: Order) {
 }
 
 fn World.follow(edit self, touch: Touch) {
+  proved require not (touch.is_pressed and @is_demonstrating)
+
   at = @scene.place_at(touch.uv, touch.aspect)
   @scene.focus = at
   if not @is_hand_taken() { @scene.hold(touch.tool, at) }
   if touch.is_pressed {
     @made.push(touch.tool.stroke(@held_at else at, at))
     @last_worked = at
+    if is_used(touch.tool, @shop.stage) and @stake != :unbitten_lines {
+      @stake = if @shop.stage == :drawing and touch.tool != :brush {
+        :unbitten_lines
+      } else {
+        :some_work
+      }
+    }
   }
 
   @held_at = if touch.is_pressed { at } else { none }
+}
+
+fn World.enter(edit self, stage: Stage) {
+  proved require not @is_demonstrating
+
+  before = @shop.stage
+  @shop.enter(stage)
+  if @shop.stage != before { @stake = :some_work }
+}
+
+fn World.take_new_plate(edit self) {
+  @shop.take_new_plate()
+  @stake = :nothing
 }
 
 fn World.finish_strokes(edit self) {
@@ -131,7 +179,7 @@ fn World.demonstrate(edit self, percent_drawn: Int) {
 }
 
 fn World.begin_picture(edit self) -> Picture {
-  @shop.take_new_plate()
+  @take_new_plate()
   picture = subjects.draw(@picture_seed)
   @picture_seed += 1
   (@last_worked, @scene.focus) = (picture.detail, picture.detail)
@@ -142,13 +190,19 @@ fn World.begin_picture(edit self) -> Picture {
 
 // Steps are all the same length. A slow GPU gets only a few in each frame, so its dips take longer.
 pub fn World.advance(edit self, seconds: F32) {
-  // Time alone takes none of the person's prints.
+  // Time alone takes neither the person's plate nor their prints.
+  claim if old @stake != :nothing {
+    Workshop.take_new_plate never called and @stake == old @stake
+  }
+
   claim identical(made_by(@shop.prints, :person), made_by(old @shop.prints, :person))
 
   @finish_strokes()
   was_hand_taken = @is_hand_taken()
   @unspent = min(@unspent + seconds * steps_per_second, 4)
   while @unspent >= 1 {
+    invariant old @stake == :nothing or (@stake == old @stake and not @is_demonstrating)
+
     if @is_demonstrating and not @etcher.is_busy() { @demonstrate(percent_drawn: 0) }
     @etcher.step(edit @shop)
     @shop.step()
@@ -169,6 +223,7 @@ pub fn World.advance(edit self, seconds: F32) {
 pub fn World.status(self) -> Status {
   Status {
     stage: @shop.stage,
+    stake: @stake,
     dip: if @shop.stage == :biting { @shop.age } else { 0 },
     dips: @shop.dips,
     timer: @shop.timer,
