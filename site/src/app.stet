@@ -47,6 +47,7 @@ view Page() {
       }
     </div>
     <Panel/>
+    <dialog.ConfirmDialog/>
   </main>
 }
 

@@ -26,6 +26,7 @@ test "the needle bares copper under the pointer, and the brush covers it again" 
   expect 70 < varnish.r < 150 and varnish.g < 60
 
   press(tab, "New plate")
+  press(tab, "Throw it away")
   look(tab)
   expect is_dark(color(tab, 300.0, 100.5))
 }
@@ -54,6 +55,7 @@ test "the etcher sketches a picture, and steps aside when the person draws" {
   expect share_of(k => color(tab, 500.0 + k * 7.0, 470.0 + k), is_dark) == 1.0
 
   press(tab, "Sketch one for me")
+  press(tab, "Throw it away")
   wait(9s)
   look(tab)
   expect share_of(k => color(tab, 500.0 + k * 7.0, 470.0 + k), is_copper) > 0.1
@@ -325,4 +327,37 @@ test "no single press of a button throws away the person's drawing" {
     look(tab)
     expect is_copper(color(tab, 350.0, 530.5)) and is_dark(color(tab, 350.0, 520.0))
   }
+}
+
+test "the page only asks about what would really be lost" {
+  set_time_limit(8m)
+  tab = with_blank_plate()
+  hover(tab, 300.0, 100.5)
+  press(tab, "Watch")
+  expect tab.count(role(:dialog)) == 0 and tab.is_visible("Take over")
+
+  // Lines that have been bitten outlast the wax, and stopping them out adds none.
+  drag(tab, [(300.0, 530.5), (400.0, 530.5)])
+  press(tab, "Bite")
+  press(tab, "Draw")
+  press(tab, "Stop out")
+  drag(tab, [(300.0, 530.5), (400.0, 530.5)])
+  press(tab, "Wipe")
+  expect tab.count(role(:dialog)) == 0 and tab.is_visible("Pull a print")
+
+  press(tab, "New plate")
+  expect tab.is_visible("Throw this plate away?")
+  press(tab, "Cancel")
+  expect tab.is_visible("Pull a print")
+
+  // A second state's lines are at stake again, even after some of them are stopped out.
+  press(tab, "Draw")
+  press(tab, "Needle")
+  drag(tab, [(300.0, 100.5), (400.0, 100.5)])
+  press(tab, "Stop out")
+  drag(tab, [(300.0, 100.5)])
+  press(tab, "Wipe")
+  expect tab.is_visible("Take off the wax?") and tab.is_visible("Dip it in the bath")
+  press(tab, "Take it off")
+  expect tab.is_visible("Pull a print")
 }

@@ -3,10 +3,11 @@ import browser
 import gpu
 import graphics
 import shading { vec2 }
+import widgets/dialog
 import ./scales { Reading, Weight }
 import ./strokes { Tool }
 import ./workshop { is_used }
-import ./world { Order, Status, Touch, World }
+import ./world { Order, Status, Touch, World, loss_from }
 
 pub var has_gpu: Bool? = none
 pub var status = Status {}
@@ -44,7 +45,17 @@ pub fn choose(choice: Tool) {
   order(:take_over)
 }
 
-pub fn order(wish: Order) { send(wish) }
+pub action order(wish: Order) {
+  overlap if running
+
+  if loss_from(wish, @status.stake) is some(loss) {
+    is_agreed =
+      await dialog.confirm(loss.question, loss.detail, accept: loss.answer, is_destructive: true)
+    if not is_agreed { return }
+  }
+
+  send(wish)
+}
 
 fn send(wish: Order) {
   if @has_gpu == true { @orders.push(wish) }

@@ -31,7 +31,10 @@ pub type Order =
 // What the person has put into the plate. New lines are only in the wax until they're bitten.
 pub type Stake = nothing | some_work | unbitten_lines
 
-pub type Loss = whole_plate | new_lines
+pub table Loss | question: Str            | detail: Str | answer: Str {
+  whole_plate  | "Throw this plate away?" | "Your work on it will be lost. Your prints are kept." | "Throw it away"
+  new_lines    | "Take off the wax?"      | "Your newest lines haven't been bitten, so they'll go with it." | "Take it off"
+}
 
 // What an order would throw away for good.
 pub table loss_from(order: Order, stake: Stake) -> Loss? {
