@@ -361,3 +361,20 @@ test "the page only asks about what would really be lost" {
   press(tab, "Take it off")
   expect tab.is_visible("Pull a print")
 }
+
+test "the browser asks before a reload only if the person has a plate or a print to lose" {
+  set_time_limit(8m)
+  tab = with_blank_plate()
+  tab.reload()
+  wait(200ms)
+  expect tab.browser_messages().is_empty()
+
+  drag(tab, [(300.0, 530.5), (400.0, 530.5)])
+  tab.reload()
+  wait(200ms)
+  expect tab.browser_messages() == ["Leave site?"]
+
+  for label in ["Wipe", "Print", "New plate", "Throw it away"] { press(tab, label) }
+  tab.reload()
+  expect tab.browser_messages() == ["Leave site?", "Leave site?"]
+}
