@@ -2,6 +2,7 @@
 import browser
 import gpu
 import graphics
+import router
 import shading { vec2 }
 import widgets/dialog
 import ./scales { Reading, Weight }
@@ -99,6 +100,12 @@ action download(canvas: HTMLCanvasElement) {
   _ = await Window.next_frame()
   picture = await canvas.blob("image/png") else return
   Files.download(File([picture], "etching.png"))
+}
+
+task guard_work {
+  run while @status.stake != :nothing or @status.has_own_prints
+
+  await router.ask_before_leaving("Leave your plate and your prints? They won't be kept.")
 }
 
 // A browser may take its GPU away, as after a long sleep, and then have none for a while.

@@ -51,6 +51,7 @@ pub data Status {
   dips: List<Size> = [],
   timer: Size? = none,
   print_count: Size = 0,
+  has_own_prints: Bool = false,
   viewing: Viewing = :beside_plate,
   is_demonstrating: Bool = false,
   caption: Text = "",
@@ -231,6 +232,7 @@ pub fn World.status(self) -> Status {
     dips: @shop.dips,
     timer: @shop.timer,
     print_count: @shop.prints.size,
+    has_own_prints: @shop.prints.any(print => print.maker == :person),
     viewing: @scene.viewing(),
     is_demonstrating: @is_demonstrating,
     caption: @etcher.caption,
