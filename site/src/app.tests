@@ -1,7 +1,7 @@
 import test_tabs { becomes_true, css, open_tab, role, wait }
 import ./studio {
   color, drag, hover, is_copper, is_dark, is_paper, look, magnified, open_studio, pixel, press,
-  outline, printed, rub, save_print, saved_color, share_of, with_blank_plate,
+  outline, printed, rub, save_print, saved_color, share_of, stroke_by_keys, with_blank_plate,
 }
 
 with test_tabs
@@ -377,4 +377,15 @@ test "the browser asks before a reload only if the person has a plate or a print
   for label in ["Wipe", "Print", "New plate", "Throw it away"] { press(tab, label) }
   tab.reload()
   expect tab.browser_messages() == ["Leave site?", "Leave site?"]
+}
+
+// The loupe starts at (430, 462), where the first picture has its detail, and the keys go from
+// there.
+test "a person with only a keyboard can scratch a line" {
+  set_time_limit(8m)
+  tab = with_blank_plate()
+  stroke_by_keys(tab, "left", 10)
+  tab.focus("Needle")
+  look(tab)
+  expect is_copper(color(tab, 400.0, 462.5)) and is_dark(color(tab, 360.0, 462.5))
 }

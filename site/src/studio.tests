@@ -107,3 +107,11 @@ pub fn outline(sample: fn(Int, Int) -> TestColor) -> List<Text> {
 fn symbol(it: TestColor) -> Text {
   if is_dark(it) { "#" } else if is_paper(it) { "." } else { "?" }
 }
+
+// Holds down the space bar on the bench, and presses an arrow key, which moves six cells each time.
+pub fn stroke_by_keys(tab: BrowserTab, arrow: Str, times: Int) {
+  tab.focus(css("#bench"))
+  tab.key_down("space")
+  for _ in 0..times { tab.press(arrow) }
+  tab.key_up("space")
+}
