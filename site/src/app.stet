@@ -29,7 +29,9 @@ view Page() {
     <div class="bench">
       <canvas
         id="bench"
-        role="img"
+        role="application"
+        tabindex="0"
+        aria-describedby="keys"
         aria-label="A copper plate on an etcher's bench. Drag across it to use the chosen tool."
         on.mount={session.show_bench_on(element)}
         on.pointerdown={session.press(event)}
@@ -37,7 +39,13 @@ view Page() {
         on.pointerup={session.release(event)}
         on.pointercancel={session.release(event)}
         on.pointerleave={session.order(:look_away)}
+        on.keydown={session.press_key(event)}
+        on.keyup={session.release_key(event.key)}
+        on.blur={session.release_keys()}
       ></canvas>
+      <p id="keys" class="caption keys">
+        "The arrow keys move the tool, finely with Shift. Hold Space to use it."
+      </p>
       if session.has_gpu == false {
         <p class="caption" role="alert">"This page needs WebGPU."</p>
       } else if session.status.is_demonstrating {

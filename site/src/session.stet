@@ -3,12 +3,12 @@ import browser
 import gpu
 import graphics
 import router
-import shading { vec2 }
+import shading { Vec2, vec2 }
 import widgets/dialog
 import ./scales { Reading, Weight }
 import ./strokes { Tool }
 import ./workshop { is_used }
-import ./world { Order, Status, Touch, World, loss_from }
+import ./world { Aim, Order, Status, Touch, World, loss_from }
 
 pub var has_gpu: Bool? = none
 pub var status = Status {}
@@ -21,9 +21,24 @@ var wants_print = false
 var orders: List<Order> = []
 var chosen_tool = Tool.needle
 var grip: Grip? = none
+var held_keys = Set<Text>()
 
 // The pointer that's down keeps the tool that it began with, even if the timer ends a dip under it.
 data Grip { pointer: Int, tool: Tool }
+
+// The space bar grips a tool as a pointer does. Browsers give no real pointer this number.
+const space_bar = -1
+
+// An arrow key moves this many cells, or one with Shift.
+const stride: F32 = 6
+
+table arrow(key: Str) -> Vec2? {
+  "ArrowLeft" => vec2(-1, 0)
+  "ArrowRight" => vec2(1, 0)
+  "ArrowUp" => vec2(0, -1)
+  "ArrowDown" => vec2(0, 1)
+  else => none
+}
 
 pub live tools = Tool.all.filter(it => is_used(it, @status.stage))
 
@@ -74,15 +89,45 @@ pub fn release(event: PointerEvent) {
 }
 
 pub fn point(event: PointerEvent) {
-  if @grip is some(grip) and grip.pointer != event.id { return }
   size = vec2(F32(max(event.width, 1.0)), F32(max(event.height, 1.0)))
   uv = vec2(F32(event.x), F32(event.y)) / size
-  order(:touch(Touch {
-    uv,
-    aspect: size.x / size.y,
-    tool: @grip?.tool else @tool,
-    is_pressed: @grip is not none,
-  }))
+  touch(event.id, :pointed(uv, size.x / size.y))
+}
+
+// Two arrows that are held together move along a slant.
+pub fn press_key(event: KeyEvent) {
+  if event.ctrl or event.alt or event.meta { return }
+  if event.key == " " {
+    event.prevent_default()
+    if @grip is none { @grip = Grip { pointer: space_bar, tool: @tool } }
+    touch(space_bar, :moved(Vec2.zero()))
+  } else if arrow(event.key) is not none {
+    event.prevent_default()
+    @held_keys.add(event.key)
+    var way = Vec2.zero()
+    for key in @held_keys { way += arrow(key) else continue }
+    touch(space_bar, :moved(if event.shift { way } else { way * stride }))
+  }
+}
+
+pub fn release_key(key: Str) {
+  _ = @held_keys.swap_remove(key)
+  if key == " " and @grip?.pointer == space_bar {
+    @grip = none
+    touch(space_bar, :moved(Vec2.zero()))
+  }
+}
+
+// A key that's let go after the bench has lost the focus is never reported.
+pub fn release_keys() {
+  release_key(" ")
+  @held_keys.clear()
+  order(:look_away)
+}
+
+fn touch(pointer: Int, aim: Aim) {
+  if @grip is some(grip) and grip.pointer != pointer { return }
+  order(:touch(Touch { aim, tool: @grip?.tool else @tool, is_pressed: @grip is not none }))
 }
 
 // The pause keeps the figures slow enough to read.

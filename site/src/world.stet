@@ -12,8 +12,11 @@ import ./scales { Weight }
 import ./strokes { Stroke, Tool }
 import ./workshop { Stage, Workshop, is_used, steps_per_second }
 
-// Where the pointer is, from (0, 0) to (1, 1) across a picture whose shape is `aspect`.
-pub data Touch { uv: Vec2, aspect: F32, tool: Tool, is_pressed: Bool }
+// A pointer is somewhere from (0, 0) to (1, 1) across a picture whose shape is `aspect`. The keys
+// move some cells from where the loupe is.
+pub type Aim = pointed(uv: Vec2, aspect: F32) | moved(cells: Vec2)
+
+pub data Touch { aim: Aim, tool: Tool, is_pressed: Bool }
 
 // What the person can do. `sketch`, `wipe` and `demonstrate` are jobs for the etcher.
 pub type Order =
@@ -136,7 +139,11 @@ pub fn World.obey(edit self, order: Order) {
 fn World.follow(edit self, touch: Touch) {
   proved require not (touch.is_pressed and @is_demonstrating)
 
-  at = @scene.place_at(touch.uv, touch.aspect)
+  at = match touch.aim {
+    :pointed(uv, aspect) => @scene.place_at(uv, aspect)
+    :moved(cells) => @scene.place_from_focus(cells)
+  }
+
   @scene.focus = at
   if not @is_hand_taken() { @scene.hold(touch.tool, at) }
   if touch.is_pressed {

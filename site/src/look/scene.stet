@@ -1,7 +1,7 @@
 // Everything on the bench, drawn from the bottom up.
 import browser
 import graphics as g
-import shading { Camera2d, Vec2, black, exp, fract, mix, step, vec2, white }
+import shading { Camera2d, Vec2, black, exp, floor, fract, mix, step, vec2, white }
 import ../strokes { Tool }
 import ../workshop { Workshop, is_used }
 import ./bath
@@ -94,6 +94,12 @@ fn box_of(viewing: Viewing) -> Box {
 pub fn Scene.place_at(self, uv: Vec2, aspect: F32) -> Vec2 {
   camera = @framed.camera(aspect)
   camera.top_left + uv * camera.size
+}
+
+// The middle of the cell that's this far from the loupe's focus, or the nearest that's in view.
+pub fn Scene.place_from_focus(self, offset: Vec2) -> Vec2 {
+  (low, high) = (@framed.center - @framed.half, @framed.center + @framed.half)
+  (@focus + offset).max(low).min(high).map(floor) + 0.5
 }
 
 pub fn Scene.draw(self, shop: Workshop, canvas: HTMLCanvasElement, loupe: HTMLCanvasElement) {
