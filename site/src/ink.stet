@@ -41,13 +41,13 @@ pub fn clean(cells: Grid<Cell>) -> Grid<Ink> {
 pub spec fn is_cleaned(inks: Grid<Ink>, cells: Grid<Cell>) -> Bool {
   inks.width == cells.width and inks.height == cells.height and every y in 0..cells.height {
     every x in 0..cells.width {
-      inks.at(x, y).amount == 0 and is_fair_hold(inks.at(x, y).held - plate_tone, cells, x, y)
+      inks.at(x, y).amount == 0 and is_fair_hold(inks.at(x, y).held - 70, cells, x, y)
     }
   }
 }
 
-// What a cell may hold against the rag, on top of the plate's tone. This has its own numbers, so
-// that a slip in the rag's can't change it too.
+// What a cell may hold against the rag, on top of the plate's tone of 70. This has its own numbers,
+// so that a slip in the rag's can't change it too.
 spec fn is_fair_hold(held: Int, cells: Grid<Cell>, x: Size, y: Size) -> Bool {
   metal = cells.at(x, y).metal
 
@@ -88,7 +88,10 @@ pub fn Ink.wipe(edit self, share: Share) {
 
   // The rag never adds ink, and never pulls out what a groove holds.
   claim min(old @amount, @held) <= @amount <= old @amount
-  claim if share > 0 and old @amount > @held { @amount < old @amount }
+
+  // It takes its share of the rest, to the nearest unit above.
+  spec was_loose = max(old @amount - old @held, 0)
+  claim 0 <= (old @amount - @amount) * 256 - was_loose * share < 256
 
   loose = max(@amount - @held, 0)
   @amount -= (loose * share + whole - 1) / whole

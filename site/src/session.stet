@@ -33,11 +33,11 @@ const space_bar = -1
 const stride: F32 = 6
 
 table arrow(key: Str) -> Vec2? {
-  "ArrowLeft" => vec2(-1, 0)
+  "ArrowLeft"  => vec2(-1, 0)
   "ArrowRight" => vec2(1, 0)
-  "ArrowUp" => vec2(0, -1)
-  "ArrowDown" => vec2(0, 1)
-  else => none
+  "ArrowUp"    => vec2(0, -1)
+  "ArrowDown"  => vec2(0, 1)
+  else         => none
 }
 
 pub live tools = Tool.all.filter(it => is_used(it, @status.stage))

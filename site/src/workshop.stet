@@ -87,8 +87,13 @@ pub fn Workshop.enter(edit self, stage: Stage, maker: Maker = :person) {
     identical(made_by(@prints, :person), made_by(old @prints, :person))
   }
 
-  // Printing takes no ink off the plate.
-  claim if not old @stage.is_waxed and not stage.is_waxed { identical(@inks, old @inks) }
+  // The only move that's refused is printing a plate that has no ink.
+  claim @stage == if stage == :printing and old @stage.is_waxed { old @stage } else { stage }
+
+  // Printing takes no ink off the plate, and doesn't set the roller going again.
+  claim if not old @stage.is_waxed and not stage.is_waxed {
+    identical(@inks, old @inks) and @rolled == old @rolled
+  }
 
   // Ink goes into the grooves that this plate really has, and new wax covers all of them.
   claim if old @stage.is_waxed and stage == :inking { ink.is_cleaned(@inks, @plate.cells) }
@@ -130,8 +135,14 @@ pub fn Workshop.is_rolling(self) -> Bool { @stage == :inking and @rolled < rolli
 
 pub fn Workshop.step(edit self) {
   claim if old @stage != :biting { identical(@plate, old @plate) }
-  claim if not old @is_rolling() { identical(@inks, old @inks) }
   claim Plate.soak.calls.size == if old @stage == :biting { 1 } else { 0 }
+
+  // The roller takes 40 steps, and after those time doesn't change the ink.
+  claim if old @stage == :inking and old @rolled < 40 {
+    @rolled == old @rolled + 1
+  } else {
+    identical(@inks, old @inks) and @rolled == old @rolled
+  }
 
   // The timer ends a dip, even if it's set to a time that has passed, and nothing else ends a
   // stage.
