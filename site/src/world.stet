@@ -7,6 +7,7 @@ import ./look/bench
 import ./look/scene { Scene, Viewing }
 import ./pictures/picture { Picture }
 import ./pictures/subjects
+import ./plate { adds_up }
 import ./press { made_by }
 import ./scales { Weight }
 import ./strokes { Stroke, Tool }
@@ -78,8 +79,15 @@ pub type World {
   // A demonstration goes on from plate to plate, so it's never on one of the person's.
   claim not @is_demonstrating or @stake == :nothing
 
+  // The page only reaches the plate by these methods, so nothing that they call can lose copper.
+  claim every method {
+    if adds_up(old @shop.plate.cells) { adds_up(@shop.plate.cells) }
+  }
+
 // The etcher is found well into a first drawing.
 pub fn World.new(seed: Int) -> World {
+  claim adds_up(result.shop.plate.cells)
+
   var world = World {
     shop: Workshop(bench.plate_width, bench.plate_height),
     scene: Scene(),
