@@ -31,11 +31,13 @@ pub type Plate {
   pub readonly bubbles: Bubbles,
   current: Current,
   spare_cells: Grid<Cell>,
+  conditions: Grid<Conditions>,
   sites: Grid<Site>,
   steps: Size = 0,
 }
   claim is_same_size(@wax, @cells)
     and is_same_size(@spare_cells, @cells)
+    and is_same_size(@conditions, @cells)
     and is_same_size(@sites, @cells)
 
   // No copper is made or lost. A type's own claim can't read a Buffer, so it's said of each method.
@@ -64,11 +66,11 @@ type Softness = i32 where whole * 4 / 5 <= it <= whole
 // What the bubbles, the current and the metal's grain come to at one cell. They're worked out in
 // floats, and `survey` keeps its claims whatever they are.
 data Conditions {
-  is_shielded: Bool,
-  softness: Softness,
-  rinsing: Share,
-  sent: Share,
-  returned: Share,
+  is_shielded: Bool = false,
+  softness: Softness = whole,
+  rinsing: Share = 0,
+  sent: Share = 0,
+  returned: Share = 0,
 }
 
 pub fn Plate.new(width: Extent, height: Extent) -> Plate {
@@ -81,6 +83,7 @@ pub fn Plate.new(width: Extent, height: Extent) -> Plate {
     bubbles: Bubbles(width, height),
     current: Current(width, height),
     spare_cells: Grid.filled(width, height, Cell {}),
+    conditions: Grid.filled(width, height, Conditions {}),
     sites: Grid.filled(width, height, Site {}),
   }
 }
@@ -116,24 +119,20 @@ pub fn Plate.lift(edit self) { @bubbles = Bubbles(@cells.width, @cells.height) }
 // Leaves the plate in the bath for one step.
 pub fn Plate.soak(edit self) {
   // Metal never grows back, and it's only eaten where it touches fresh liquid.
-  claim if (old self).is_surveyed_by(@sites) {
-    every y in 0..@cells.height {
-      every x in 0..@cells.width {
-        @cells.at(x, y).metal == old @cells.at(x, y).metal
-          or (@cells.at(x, y).metal < old @cells.at(x, y).metal
-            and cross_at(old @cells, @wax, x, y).touches_fresh_liquid()
-            and not old @bubbles.shield(x, y))
-      }
+  claim every y in 0..@cells.height {
+    every x in 0..@cells.width {
+      @cells.at(x, y).metal == old @cells.at(x, y).metal
+        or (@cells.at(x, y).metal < old @cells.at(x, y).metal
+          and cross_at(old @cells, @wax, x, y).touches_fresh_liquid()
+          and not @conditions.at(x, y).is_shielded)
     }
   }
 
   // Only a bubble can save metal that lies open to it, whether from above or from any side.
-  claim if (old self).is_surveyed_by(@sites) {
-    every y in 0..@cells.height {
-      every x in 0..@cells.width {
-        if cross_at(old @cells, @wax, x, y).is_wide_open() and not old @bubbles.shield(x, y) {
-          @cells.at(x, y).metal < old @cells.at(x, y).metal
-        }
+  claim every y in 0..@cells.height {
+    every x in 0..@cells.width {
+      if cross_at(old @cells, @wax, x, y).is_wide_open() and not @conditions.at(x, y).is_shielded {
+        @cells.at(x, y).metal < old @cells.at(x, y).metal
       }
     }
   }
@@ -143,9 +142,13 @@ pub fn Plate.soak(edit self) {
   turn = Turn { is_down: @steps % 2 == 1, reach: reaches[@steps / 2 % reaches.size] }
   @steps += 1
   @current.step()
-  @sites.update((x, y, edit site) => {
-    site = survey(@cells, @wax, x, y, turn, conditions_at(@bubbles, @current, x, y, turn))
+
+  // No proof can follow a loop that has floats in it, so they get one of their own.
+  @conditions.update((x, y, edit given) => {
+    given = conditions_at(@bubbles, @current, x, y, turn)
   })
+
+  survey_all(edit @sites, @cells, @wax, @conditions, turn)
 
   gap = if turn.is_down { @cells.width } else { 1 }
   @spare_cells.cells.edit_items((edit next) => {
@@ -158,16 +161,6 @@ pub fn Plate.soak(edit self) {
   @bubbles.step(@cells, @sites, @current, u32.wrap(@steps))
 }
 
-// It's proved that `survey` is right for any cell. But the loop that calls it has floats in it,
-// which no proof can follow, so `soak_once` in plate.tests checks that each cell gets its answer.
-spec fn Plate.is_surveyed_by(self, sites: Grid<Site>) -> Bool {
-  touch.has_true_joins(sites, @cells, @wax, @steps % 2 == 1) and every y in 0..@cells.height {
-    every x in 0..@cells.width {
-      touch.has_true_contact(sites.at(x, y), cross_at(@cells, @wax, x, y), @bubbles.shield(x, y))
-    }
-  }
-}
-
 fn conditions_at(bubbles: Bubbles, current: Current, x: Int, y: Int, turn: Turn) -> Conditions {
   way = if turn.is_down { vec2(0, 1) } else { vec2(1, 0) }
   velocity = current.velocity_at(center_of(x, y) + way * (F32(turn.reach) / 2))
@@ -178,6 +171,28 @@ fn conditions_at(bubbles: Bubbles, current: Current, x: Int, y: Int, turn: Turn)
     sent: to_share(diffusion + max(velocity.dot(way), 0)),
     returned: to_share(diffusion + max(-velocity.dot(way), 0)),
   }
+}
+
+fn survey_all(
+  edit sites: Grid<Site>,
+  cells: Grid<Cell>,
+  wax: Grid<Wax>,
+  conditions: Grid<Conditions>,
+  turn: Turn,
+) {
+  proved require is_same_size(sites, cells)
+  claim is_same_size(sites, cells) and touch.has_true_joins(sites, cells, wax, turn.is_down)
+  claim every y in 0..cells.height {
+    every x in 0..cells.width {
+      touch.has_true_contact(
+        sites.at(x, y),
+        cross_at(cells, wax, x, y),
+        conditions.at(x, y).is_shielded,
+      )
+    }
+  }
+
+  sites.update((x, y, edit site) => { site = survey(cells, wax, x, y, turn, conditions.at(x, y)) })
 }
 
 fn survey(

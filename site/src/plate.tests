@@ -3,10 +3,14 @@ import ./strokes { Tool }
 
 fn upright(tool: Tool, x: F32) -> Stroke { tool.stroke(vec2(x, -20), vec2(x, 60)) }
 
-// This is the condition in `soak`'s claims. It can't be a tested claim there, since the page's
-// tests would try it too, and only the GPU can read their grids.
+// `soak`'s claims take the cells that are shielded as given. This can't be a tested claim there,
+// since the page's tests would try it too, and only the GPU can read their grids.
 fn soak_once(edit plate: Plate) {
-  tested claim (old plate).is_surveyed_by(plate.sites)
+  tested claim every y in 0..plate.cells.height {
+    every x in 0..plate.cells.width {
+      plate.conditions.at(x, y).is_shielded == old plate.bubbles.shield(x, y)
+    }
+  }
 
   plate.soak()
 }
@@ -89,7 +93,7 @@ test "copper adds up, whatever is drawn between dips" (work: List<(Tool, u8, u8,
   for (tool, x, y, steps) in work {
     plate.mark([tool.stroke(vec2(F32(x % 12), 0), vec2(6, F32(y % 9)))])
 
-    // Checking each survey as well would halve this test's runs.
+    // Checking what's shielded as well would halve this test's runs.
     for _ in 0..steps % 16 { plate.soak() }
     expect total(plate) == 12 * 9 * copper.thickness
   }
