@@ -350,3 +350,26 @@ test "a bare bump is eaten faster than its floor, but not if the floor is under 
   faces = if is_floor_waxed { 1 } else { 3 }
   expect 19 * faces <= plate.cells.at(2, 2).depth() <= 24 * faces
 }
+
+// A waxed plate, in a bath that's equally spent all over.
+fn in_even_bath(width: Extent, height: Extent, spent: Spent) -> Plate {
+  var plate = Plate(width, height)
+  plate.cells.update((_, _, edit cell) => { cell = Cell { spent_film: spent, spent_bath: spent } })
+  plate
+}
+
+// The ripples that come of trading rows and columns by turns are a few hundredths.
+fn is_still_even(plate: Plate, spent: Int) -> Bool {
+  plate.cells.cells.items().all(cell => (cell.spent_bath - spent).abs() <= spent / 10)
+}
+
+test "stirring doesn't separate a half-spent bath into fresh and spent liquid" {
+  var plate = in_even_bath(192, 144, 8_000)
+  for k in 0..150 {
+    from = vec2(F32(k % 8) * 20 + 10, 72)
+    plate.stir(Tool.feather.stroke(from, from + vec2(20, 0)))
+    plate.soak()
+  }
+
+  expect is_still_even(plate, 8_000)
+}
