@@ -358,9 +358,9 @@ fn in_even_bath(width: Extent, height: Extent, spent: Spent) -> Plate {
   plate
 }
 
-// The ripples that come of trading rows and columns by turns are a few hundredths.
+// Trading rows and columns by turns leaves ripples of a few hundredths, and each trade is rounded.
 fn is_still_even(plate: Plate, spent: Int) -> Bool {
-  plate.cells.cells.items().all(cell => (cell.spent_bath - spent).abs() <= spent / 10)
+  plate.cells.cells.items().all(cell => (cell.spent_bath - spent).abs() <= spent / 10 + 64)
 }
 
 test "stirring doesn't separate a half-spent bath into fresh and spent liquid" {
@@ -372,4 +372,24 @@ test "stirring doesn't separate a half-spent bath into fresh and spent liquid" {
   }
 
   expect is_still_even(plate, 8_000)
+}
+
+// Where the feather is, and which way it's waved there.
+type Stirs = List<(u8, u8, u8)> where it.size <= 4
+
+test "however an even bath is stirred, and however spent it is, it stays even" (
+  sixteenths: u8,
+  stirs: Stirs,
+) {
+  spent = copper.capacity - i32(sixteenths % 16) * 1_024
+  var plate = in_even_bath(96, 72, spent)
+  for (x, y, angle) in stirs {
+    at = vec2(F32((Int(x) + 48) % 96), F32((Int(y) + 36) % 72))
+    for _ in 0..10 {
+      plate.stir(Tool.feather.stroke(at - shading.direction(F32(angle)) * 30, at))
+      plate.soak()
+    }
+
+    expect is_still_even(plate, spent)
+  }
 }
