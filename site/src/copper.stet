@@ -20,6 +20,10 @@ pub type Copper = i32 where 0 <= it <= thickness
 pub type Spent = i32 where 0 <= it <= capacity
 pub type Share = i32 where 0 <= it <= whole
 
+// The spent liquid in a bath. It has room to spare, since liquid flows in along a row a step before
+// it flows out down a column, and a bath that refused it would dam the current.
+pub type Load = i32 where 0 <= it <= 2 * capacity
+
 // The metal that liquid touches, as a share of a cell's face. Walls can make it more than a whole.
 pub type Contact = i32 where 0 <= it <= 4 * whole
 
@@ -28,7 +32,7 @@ pub type Gap = Int where 1 <= it <= 1_000_000
 
 // A column through the tray. The film is the layer of liquid that lies against the metal, and the
 // bath is the layer that flows above the wax.
-pub data Cell { metal: Copper = thickness, spent_film: Spent = 0, spent_bath: Spent = 0 }
+pub data Cell { metal: Copper = thickness, spent_film: Spent = 0, spent_bath: Load = 0 }
 
 // `mouth` is how freely the film mixes with the bath above it, and `is_joined` says whether it
 // reaches its partner's film. `sent` is the share of this cell's bath that goes to its partner, and
@@ -77,7 +81,7 @@ fn bitten(cell: Cell, contact: Contact) -> Cell {
 
 // At most a quarter of the difference moves, so the layers never overshoot each other.
 fn mixed(cell: Cell, mouth: Share) -> Cell {
-  rising = (cell.spent_film - cell.spent_bath) * mouth / (4 * whole)
+  rising = (cell.spent_film - min(cell.spent_bath, capacity)) * mouth / (4 * whole)
   Cell { ..cell, spent_film: cell.spent_film - rising, spent_bath: cell.spent_bath + rising }
 }
 
@@ -126,17 +130,17 @@ pub spec fn is_blend(film: Int, cells: [Cell], sites: [Site], k: Int, gap: Int) 
 fn seepage(cells: [Cell], sites: [Site], k: Int, gap: Gap) -> i32 {
   if k < 0 or k >= min(cells.size - gap, sites.size) or not sites[k].is_joined { return 0 }
   (here, there) = (cells[k].spent_film, cells[k + gap].spent_film)
-  affordable((here - there) / 16, here, there)
+  affordable((here - there) / 16, here, there, capacity)
 }
 
 // The spent liquid that flows from the bath at `k` to its partner's.
 fn flow(cells: [Cell], sites: [Site], k: Int, gap: Gap) -> i32 {
   if k < 0 or k >= min(cells.size - gap, sites.size) { return 0 }
   (here, there) = (cells[k].spent_bath, cells[k + gap].spent_bath)
-  affordable((here * sites[k].sent - there * sites[k].returned) / whole, here, there)
+  affordable((here * sites[k].sent - there * sites[k].returned) / whole, here, there, 2 * capacity)
 }
 
-// A layer makes two trades at once, so each may use only half of its spent or its fresh liquid.
-fn affordable(wanted: i32, here: Spent, there: Spent) -> i32 {
-  min(max(wanted, -(min(there, capacity - here) / 2)), min(here, capacity - there) / 2)
+// A layer makes two trades at once, so each may use only half of its spent liquid or of its room.
+fn affordable(wanted: i32, here: Load, there: Load, most: Load) -> i32 {
+  min(max(wanted, -(min(there, most - here) / 2)), min(here, most - there) / 2)
 }

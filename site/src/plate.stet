@@ -16,8 +16,8 @@ const still_mouth: F32 = 0.06
 // the bath. Otherwise each cell that was undercut would bring a store of fresh liquid with it.
 const dry_mouth = 4
 
-// The share of their baths that two cells swap when nothing is flowing.
-const diffusion: F32 = 0.012
+// The Share of their baths that two cells swap when nothing is flowing.
+const diffusion = 3
 
 // Trading with cells that are several apart lets the bath flow faster than one cell in each step.
 // The distance varies so that it leaves no pattern.
@@ -141,7 +141,9 @@ pub fn Plate.soak(edit self) {
 
   turn = Turn { is_down: @steps % 2 == 1, reach: reaches[@steps / 2 % reaches.size] }
   @steps += 1
-  @current.step()
+
+  // What flows into a cell along its row flows out down its column, so both steps need one current.
+  if not turn.is_down { @current.step() }
 
   // No proof can follow a loop that has floats in it, so they get one of their own.
   @conditions.update((x, y, edit given) => {
@@ -163,13 +165,16 @@ pub fn Plate.soak(edit self) {
 
 fn conditions_at(bubbles: Bubbles, current: Current, x: Int, y: Int, turn: Turn) -> Conditions {
   way = if turn.is_down { vec2(0, 1) } else { vec2(1, 0) }
-  velocity = current.velocity_at(center_of(x, y) + way * (F32(turn.reach) / 2))
+  reach = F32(turn.reach)
+  midway = center_of(x, y) + way * (reach / 2)
+  aside = vec2(-way.y, way.x) * (reach / 2)
+  flow = current.flow_between(midway - aside, midway + aside, reach)
   Conditions {
     is_shielded: bubbles.shield(x, y),
     softness: softness(x, y),
-    rinsing: to_share(still_mouth + velocity.length() * 0.5),
-    sent: to_share(diffusion + max(velocity.dot(way), 0)),
-    returned: to_share(diffusion + max(-velocity.dot(way), 0)),
+    rinsing: to_share(still_mouth + current.velocity_at(midway).length() * 0.5),
+    sent: i32(min(diffusion + max(flow, 0), whole)),
+    returned: i32(min(diffusion + max(-flow, 0), whole)),
   }
 }
 
