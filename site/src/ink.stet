@@ -118,7 +118,7 @@ fn is_rolled(stroke: Stroke, at: Vec2) -> Bool {
 }
 
 // The share of loose ink that a stroke of the rag takes. It goes by how far the rag has moved, so a
-// slow hand wipes as much as a quick one, and the weave leaves streaks along the way.
+// slow hand wipes nearly as much as a quick one, and the weave leaves streaks along the way.
 fn rubbing(stroke: Stroke, at: Vec2) -> F32 {
   pressure = smoothstep(stroke.radius, stroke.radius * 0.2, stroke.distance_to(at))
   heading = (stroke.to - stroke.from).normalize_or_zero()
