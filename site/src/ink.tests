@@ -162,3 +162,32 @@ test "no stroke of the roller inks more than its drum passes over, however short
   expect F32(inked) <= 151 * (length + 21)
   if length > 0.1 { expect F32(inked) >= 145 * (length + 19) }
 }
+
+// Draws the rag 200 cells in a straight line, in moves of one size.
+fn draw_rag(edit inks: Grid<Ink>, from: Vec2, heading: Vec2, move: F32) {
+  moves = (200 / move).round().to_int_clamped(1, 4_000)
+  wipe(
+    edit inks,
+    List.filled_by(
+      moves,
+      k => Tool.rag.stroke(from + heading * (F32(k) * move), from + heading * (F32(k + 1) * move)),
+    ),
+  )
+}
+
+fn spread(amounts: [Amount]) -> Int { amounts.sorted()[amounts.size - 1] - amounts.sorted()[0] }
+
+test "a slow rag wipes as much as a quick one" {
+  set_time_limit(2m)
+  moves: List<F32> = [0.05, 0.1, 0.25, 1, 4]
+  passes = moves.map(move => {
+    var inks = Grid.filled(101, 66, Ink { amount: coat, held: plate_tone })
+    draw_rag(edit inks, vec2(0, 0.5), vec2(1, 0), move)
+    inks
+  })
+
+  expect passes.all(inks => inks.at(100, 0).amount < 1_400)
+  for row in [0, 30, 50, 65] {
+    expect spread(passes.map(inks => inks.at(100, row).amount)) <= 500
+  }
+}
