@@ -191,3 +191,33 @@ test "a slow rag wipes as much as a quick one" {
     expect spread(passes.map(inks => inks.at(100, row).amount)) <= 500
   }
 }
+
+// Hundredths of a cell.
+type Move = Int where 5 <= it <= 400
+
+// Cells from the middle of the rag's track.
+type Aside = Int where -85 <= it <= 85
+
+// What's left in a cell after the middle of a pass has gone by, `aside` cells away.
+fn left_by_pass(ink: Ink, heading: Vec2, aside: F32, move: F32) -> Amount {
+  var inks = Grid.filled(1, 1, ink)
+  draw_rag(
+    edit inks,
+    center_of(0, 0) + vec2(-heading.y, heading.x) * aside - heading * 100,
+    heading,
+    move,
+  )
+  inks.at(0, 0).amount
+}
+
+test "however finely a pass is cut into moves, it leaves the same ink in any cell" (
+  hundredths: Move,
+  angle: u8,
+  aside: Aside,
+  held: Amount,
+) {
+  ink = Ink { amount: each(coat, 25_000, copper.thickness + coat), held: held / 8 }
+  moves: List<F32> = [0.05, F32(hundredths) / 100, 4]
+  left = moves.map(move => left_by_pass(ink, shading.direction(F32(angle)), F32(aside), move))
+  expect spread(left) <= 500
+}
