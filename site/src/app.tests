@@ -435,3 +435,20 @@ test "the keys take any tool, and the loupe, wherever a pointer can" {
   look(tab)
   expect is_dark(color(tab, 310.0, 402.0)) and is_copper(color(tab, 370.0, 402.0))
 }
+
+// The button's release is only reported once the pointer is where it was going anyway.
+test "a context menu in mid-drag lifts the needle until the next press" {
+  set_time_limit(8m)
+  tab = with_blank_plate()
+  hover(tab, 100.0, 100.5)
+  tab.pointer_down()
+  hover(tab, 200.0, 100.5)
+  tab.fire_event(css("#bench"), "contextmenu")
+  hover(tab, 500.5, 400.5)
+  hover(tab, 500.5, 200.0)
+  tab.pointer_up()
+  drag(tab, [(100.0, 300.5), (200.0, 300.5)])
+  look(tab)
+  expect is_copper(color(tab, 150.0, 100.5)) and is_copper(color(tab, 150.0, 300.5))
+  expect is_dark(color(tab, 350.5, 250.5)) and is_dark(color(tab, 500.5, 300.0))
+}
