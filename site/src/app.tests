@@ -452,3 +452,25 @@ test "a context menu in mid-drag lifts the needle until the next press" {
   expect is_copper(color(tab, 150.0, 100.5)) and is_copper(color(tab, 150.0, 300.5))
   expect is_dark(color(tab, 350.5, 250.5)) and is_dark(color(tab, 500.5, 300.0))
 }
+
+test "whatever holds a tool down, nothing is marked between a context menu and the next press" {
+  set_time_limit(8m)
+  tab = with_blank_plate()
+  press(tab, "Scraper")
+  hover(tab, 100.0, 100.0)
+  tab.focus(css("#bench"))
+  is_mouse = each(true, false)
+  if is_mouse { tab.pointer_down() } else { tab.key_down("space") }
+  tab.key_down("down")
+  tab.fire_event(css("#bench"), "contextmenu")
+
+  // Both the keys and the pointer move on, and the arrow that was held no longer counts.
+  for _ in 0..20 { tab.press("right") }
+  if is_mouse { tab.key_down("space") } else { tab.key_repeat("space") }
+  for _ in 0..10 { tab.press("right") }
+  tab.key_up("space")
+  hover(tab, 280.0, 400.0)
+  look(tab)
+  expect is_copper(color(tab, 100.0, 100.0)) and is_copper(color(tab, 260.0, 106.0))
+  expect is_dark(color(tab, 160.0, 106.0)) and is_dark(color(tab, 280.0, 250.0))
+}
