@@ -39,6 +39,7 @@ view Page() {
         on.pointerup={session.release(event)}
         on.pointercancel={session.release(event)}
         on.pointerleave={session.order(:look_away)}
+        on.contextmenu={session.open_menu(event)}
         on.keydown={session.press_key(event)}
         on.keyup={session.release_key(event.key)}
         on.blur={session.release_keys()}

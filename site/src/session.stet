@@ -79,6 +79,7 @@ fn send(wish: Order) {
 
 // Only the first finger draws, or a second would be joined to it by a line.
 pub fn press(event: PointerEvent) {
+  if @grip?.pointer == event.id { lift_tool() }
   if event.button == 0 and @grip is none { @grip = Grip { pointer: event.id, tool: @tool } }
   point(event)
 }
@@ -89,6 +90,10 @@ pub fn release(event: PointerEvent) {
 }
 
 pub fn point(event: PointerEvent) {
+  // A browser can be made to open a menu without telling the page, and then hide the release.
+  buttons = browser.event_of(event.handle)?.as<MouseEvent>()?.buttons
+  if @grip?.pointer == event.id and buttons == 0 { lift_tool() }
+
   size = vec2(F32(max(event.width, 1.0)), F32(max(event.height, 1.0)))
   uv = vec2(F32(event.x), F32(event.y)) / size
   touch(event.id, :pointed(uv, size.x / size.y))
@@ -112,10 +117,22 @@ pub fn press_key(event: KeyEvent) {
 
 pub fn release_key(key: Str) {
   _ = @held_keys.swap_remove(key)
-  if key == " " and @grip?.pointer == space_bar {
-    @grip = none
-    touch(space_bar, :moved(Vec2.zero()))
+  if key == " " and @grip?.pointer == space_bar { lift_tool() }
+}
+
+// A menu hides the release of any button or key. A finger that has only paused gets no menu.
+pub fn open_menu(event: PointerEvent) {
+  if event.touch {
+    event.prevent_default()
+  } else {
+    lift_tool()
+    @held_keys.clear()
   }
+}
+
+fn lift_tool() {
+  @grip = none
+  touch(space_bar, :moved(Vec2.zero()))
 }
 
 // A key that's let go after the bench has lost the focus is never reported.
