@@ -5,6 +5,7 @@ import graphics
 import router
 import shading { Vec2, vec2 }
 import widgets/dialog
+import ./look/surface { Surface }
 import ./scales { Reading, Weight }
 import ./strokes { Tool }
 import ./workshop { is_used }
@@ -188,6 +189,7 @@ task play {
 
   // Seeds that are multiples of three draw the windmill, which makes a good first sight.
   var world = World(3 * Random.below(1_000_000))
+  surface = Surface()
   var last_frame = await Window.next_frame()
   loop {
     now = await Window.next_frame()
@@ -201,7 +203,7 @@ task play {
 
     graphics.resize_to_display(canvas)
     graphics.resize_to_display(loupe)
-    world.draw(canvas, loupe)
+    world.draw(surface, canvas, loupe)
     if replace(edit @wants_print, false) and @print_canvas is some(sheet) {
       world.draw_print(sheet)
       download(sheet)

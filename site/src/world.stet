@@ -5,6 +5,7 @@ import shading { Vec2 }
 import ./etcher { Etcher }
 import ./look/bench
 import ./look/scene { Scene, Viewing }
+import ./look/surface { Surface }
 import ./pictures/picture { Picture }
 import ./pictures/subjects
 import ./plate { adds_up }
@@ -257,8 +258,8 @@ pub fn World.status(self) -> Status {
 
 pub fn World.weigh(self) -> gpu.Buffer<Weight> { scales.weigh_rows(@shop.plate.cells) }
 
-pub fn World.draw(self, canvas: HTMLCanvasElement, loupe: HTMLCanvasElement) {
-  @scene.draw(@shop, canvas, loupe)
+pub fn World.draw(self, surface: Surface, canvas: HTMLCanvasElement, loupe: HTMLCanvasElement) {
+  @scene.draw(@shop, surface, canvas, loupe)
 }
 
 pub fn World.draw_print(self, canvas: HTMLCanvasElement) { @scene.draw_print(@shop, canvas) }

@@ -19,7 +19,6 @@ pub type Viewing = beside_plate | print(Size)
 // bench that's in view, and `pulling` is the seconds since the newest print was begun. `focus` is
 // what the loupe looks at.
 pub type Scene {
-  surface: Surface,
   framed: Box = plate_view,
   waxed: F32 = 1,
   dipped: F32 = 0,
@@ -35,7 +34,7 @@ const loupe_width: F32 = 58
 const long_ago: F32 = 1_000
 const seconds_beside_plate: F32 = 3
 
-pub fn Scene.new() -> Scene { Scene { surface: Surface() } }
+pub fn Scene.new() -> Scene { Scene {} }
 
 pub fn Scene.show(edit self, viewing: Viewing) { @chosen = viewing }
 
@@ -102,18 +101,18 @@ pub fn Scene.place_from_focus(self, offset: Vec2) -> Vec2 {
   (@focus + offset).max(low).min(high).map(floor) + 0.5
 }
 
-pub fn Scene.draw(self, shop: Workshop, canvas: HTMLCanvasElement, loupe: HTMLCanvasElement) {
-  @surface.refresh(shop)
-  @draw_bench(shop, g.Frame.new(canvas))
-  @draw_loupe(shop, g.Frame.new(loupe))
+pub fn Scene.draw(self, shop: Workshop, surface: Surface, canvas: HTMLCanvasElement, loupe: HTMLCanvasElement) {
+  surface.refresh(shop)
+  @draw_bench(shop, surface, g.Frame.new(canvas))
+  @draw_loupe(shop, surface, g.Frame.new(loupe))
 }
 
-fn Scene.draw_bench(self, shop: Workshop, take frame: g.Frame) {
+fn Scene.draw_bench(self, shop: Workshop, surface: Surface, take frame: g.Frame) {
   camera = @framed.camera(F32(frame.width) / F32(frame.height))
   blur = camera.size.y / F32(frame.height)
   frame.render_to_screen(black, (edit pass) => {
     pass.camera = camera
-    @draw_from_above(edit pass, shop, blur)
+    @draw_from_above(edit pass, shop, surface, blur)
     if shop.stage != :printing { @draw_loupe_outline(edit pass, blur) }
     if @hand is some(hand) and is_used(hand.tool, shop.stage) { hand.draw(edit pass, blur) }
   })
@@ -132,14 +131,14 @@ pub fn Scene.draw_print(self, shop: Workshop, canvas: HTMLCanvasElement) {
 }
 
 // The loupe shows a few cells from above, and under that a cut through the middle of them.
-fn Scene.draw_loupe(self, shop: Workshop, take frame: g.Frame) {
+fn Scene.draw_loupe(self, shop: Workshop, surface: Surface, take frame: g.Frame) {
   (width, height) = (frame.width, frame.height)
   blur = loupe_width / F32(width)
   cut_height = (section.height / blur).to_int_clamped(1, height)
   size = vec2(F32(width), F32(height)) * blur
   frame.render_to_screen(black, (edit pass) => {
     pass.camera = Camera2d { top_left: @focus - vec2(size.x, size.y - section.height) / 2, size }
-    @draw_from_above(edit pass, shop, blur)
+    @draw_from_above(edit pass, shop, surface, blur)
     Box { center: @focus, half: vec2(size.x, blur / 2) }.paint(
       edit pass,
       (_, at) => white.with_alpha(step(0.5, fract(at.x - @focus.x)) * 0.5),
@@ -148,7 +147,7 @@ fn Scene.draw_loupe(self, shop: Workshop, take frame: g.Frame) {
     pass.set_viewport(0, height - cut_height, width, cut_height)
     section.Cut { middle: @focus, width: loupe_width, waxed: @waxed, dipped: @dipped, blur }.draw(
       edit pass,
-      @surface,
+      surface,
       shop.plate.bubbles,
     )
   })
@@ -161,13 +160,13 @@ fn Scene.draw_loupe_outline(self, edit pass: g.RenderPass, blur: F32) {
   })
 }
 
-fn Scene.draw_from_above(self, edit pass: g.RenderPass, shop: Workshop, blur: F32) {
+fn Scene.draw_from_above(self, edit pass: g.RenderPass, shop: Workshop, surface: Surface, blur: F32) {
   is_wet = @dipped > 0.004
   pass.fill(pixel => bench.wood(pixel.position_2d(), pixel.uv))
   if is_wet { bath.draw_tray(edit pass, @dipped, blur) }
-  metal.draw(edit pass, @surface, @waxed, @dipped, blur)
+  metal.draw(edit pass, surface, @waxed, @dipped, blur)
   if is_wet {
-    bath.draw_liquid(edit pass, @surface, @dipped, F32(@time), blur)
+    bath.draw_liquid(edit pass, surface, @dipped, F32(@time), blur)
     bath.draw_bubbles(edit pass, shop.plate.bubbles, blur)
   }
 

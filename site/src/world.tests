@@ -1,0 +1,32 @@
+import shading { vec2 }
+
+// A blank plate, with nobody at work on it.
+fn blank(width: Int, height: Int) -> World {
+  World { shop: Workshop(width, height), scene: Scene(), picture_seed: 0 }
+}
+
+fn pass_steps(edit world: World, steps: Int) {
+  for _ in 0..steps { world.advance(1.0 / steps_per_second) }
+}
+
+// The keys' aim is used, since it doesn't depend on the shape of a screen.
+fn touch_at(edit world: World, tool: Tool, x: F32, y: F32, is_pressed: Bool) {
+  world.obey(:touch(Touch { aim: :moved(vec2(x, y) - world.scene.focus), tool, is_pressed }))
+}
+
+fn scratch(edit world: World, x: F32) {
+  touch_at(edit world, :needle, x, -5, true)
+  touch_at(edit world, :needle, x, 20, true)
+  touch_at(edit world, :needle, x, 20, false)
+}
+
+test "a plate is the person's once they scratch it, and its lines are at stake until a dip" {
+  var world = blank(8, 6)
+  touch_at(edit world, :needle, 3, 3, false)
+  expect world.status().stake == :nothing
+  scratch(edit world, 3)
+  expect world.status().stake == :unbitten_lines
+  world.obey(:enter(:biting))
+  pass_steps(edit world, 30)
+  expect world.status().stake == :some_work and world.shop.plate.cells.at(3, 3).depth() > 0
+}
