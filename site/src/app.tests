@@ -474,3 +474,18 @@ test "whatever holds a tool down, nothing is marked between a context menu and t
   expect is_copper(color(tab, 100.0, 100.0)) and is_copper(color(tab, 260.0, 106.0))
   expect is_dark(color(tab, 160.0, 106.0)) and is_dark(color(tab, 280.0, 250.0))
 }
+
+test "choosing a time lets a sketch go on to its end, but takes over from Watch" {
+  set_time_limit(8m)
+  tab = open_studio()
+  press(tab, "6 s")
+  expect tab.is_visible("Watch") and tab.count(role(:status)) == 0
+
+  press(tab, "Sketch one for me")
+  wait(2s)
+  press(tab, "20 s")
+  wait(7s)
+  look(tab)
+  expect share_of(k => color(tab, 500.0 + k * 7.0, 470.0 + k), is_copper) > 0.1
+  expect tab.texts(css(".timer [aria-pressed=true]")) == ["20 s"]
+}

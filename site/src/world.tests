@@ -30,3 +30,20 @@ test "a plate is the person's once they scratch it, and its lines are at stake u
   pass_steps(edit world, 30)
   expect world.status().stake == :some_work and world.shop.plate.cells.at(3, 3).depth() > 0
 }
+
+test "a sketch is finished just the same if a time is chosen meanwhile" {
+  set_time_limit(3m)
+  drawings = [false, true].map(is_time_chosen => {
+    var world = blank(720, 540)
+    world.obey(:sketch)
+    pass_steps(edit world, 60)
+    if is_time_chosen { world.obey(:set_timer(600)) }
+    while world.etcher.is_busy() { pass_steps(edit world, 1) }
+    expect world.shop.timer == if is_time_chosen { 600 } else { 300 }
+    world.shop.plate.wax.cells.items().map(wax => wax.opening)
+  })
+
+  expect drawings[0].count(opening => opening > 0) > 10_000
+  expect drawings[0].count(it => it > 0) == drawings[1].count(it => it > 0)
+  expect drawings[0] == drawings[1]
+}
