@@ -120,6 +120,18 @@ pub fn World.obey(edit self, order: Order) {
     @shop.stage.is_waxed
   }
 
+  // A job that the person asked for goes on, unless they take the plate or give it another job.
+  spec takes_plate =
+    order is :take_over | :touch(Touch { is_pressed: true, .. }) | :enter(_) | :new_plate
+  claim if not old @is_demonstrating
+      and not takes_plate
+      and order is not :sketch | :wipe | :demonstrate {
+    identical(@etcher, old @etcher)
+  }
+
+  // A demonstration sets the timer itself, so it can't go on with the person's time.
+  claim if order is :set_timer(steps) { @shop.timer == steps and not @is_demonstrating }
+
   // Strokes are gathered, since each batch costs a pass over the plate.
   if order is not :touch(_) { @finish_strokes() }
 

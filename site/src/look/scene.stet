@@ -101,7 +101,13 @@ pub fn Scene.place_from_focus(self, offset: Vec2) -> Vec2 {
   (@focus + offset).max(low).min(high).map(floor) + 0.5
 }
 
-pub fn Scene.draw(self, shop: Workshop, surface: Surface, canvas: HTMLCanvasElement, loupe: HTMLCanvasElement) {
+pub fn Scene.draw(
+  self,
+  shop: Workshop,
+  surface: Surface,
+  canvas: HTMLCanvasElement,
+  loupe: HTMLCanvasElement,
+) {
   surface.refresh(shop)
   @draw_bench(shop, surface, g.Frame.new(canvas))
   @draw_loupe(shop, surface, g.Frame.new(loupe))
@@ -160,7 +166,13 @@ fn Scene.draw_loupe_outline(self, edit pass: g.RenderPass, blur: F32) {
   })
 }
 
-fn Scene.draw_from_above(self, edit pass: g.RenderPass, shop: Workshop, surface: Surface, blur: F32) {
+fn Scene.draw_from_above(
+  self,
+  edit pass: g.RenderPass,
+  shop: Workshop,
+  surface: Surface,
+  blur: F32,
+) {
   is_wet = @dipped > 0.004
   pass.fill(pixel => bench.wood(pixel.position_2d(), pixel.uv))
   if is_wet { bath.draw_tray(edit pass, @dipped, blur) }
