@@ -481,9 +481,12 @@ test "choosing a time lets a sketch go on to its end, but takes over from Watch"
   press(tab, "6 s")
   expect tab.is_visible("Watch") and tab.count(role(:status)) == 0
 
-  press(tab, "Sketch one for me")
+  // The second sketch is the shell, whose bottom right is drawn late.
+  for _ in 0..2 { press(tab, "Sketch one for me") }
   wait(2s)
   press(tab, "20 s")
+  look(tab)
+  expect share_of(k => color(tab, 500.0 + k * 7.0, 470.0 + k), is_copper) == 0.0
   wait(7s)
   look(tab)
   expect share_of(k => color(tab, 500.0 + k * 7.0, 470.0 + k), is_copper) > 0.1

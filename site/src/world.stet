@@ -48,6 +48,13 @@ pub table loss_from(order: Order, stake: Stake) -> Loss? {
   _                                     | _                             => none
 }
 
+// A demonstration chooses its own times and what's in view, and the etcher's other jobs don't.
+table stops_etcher(order: Order, is_demonstrating: Bool) -> Bool {
+  :look_away or :touch(Touch { is_pressed: false, .. }) | _ => false
+  :set_timer(_) or :show(_) | false                         => false
+  _                         | _                             => true
+}
+
 // What the page says about the world. Times are in steps, and `dip` is the one that's under way.
 pub data Status {
   stage: Stage = :drawing,
@@ -135,8 +142,7 @@ pub fn World.obey(edit self, order: Order) {
   // Strokes are gathered, since each batch costs a pass over the plate.
   if order is not :touch(_) { @finish_strokes() }
 
-  // The etcher steps aside as soon as the person does anything more than point.
-  if order is not :look_away | :touch(Touch { is_pressed: false, .. }) {
+  if stops_etcher(order, @is_demonstrating) {
     (@etcher, @is_demonstrating) = (Etcher.idle(), false)
   }
 

@@ -31,6 +31,17 @@ test "a plate is the person's once they scratch it, and its lines are at stake u
   expect world.status().stake == :some_work and world.shop.plate.cells.at(3, 3).depth() > 0
 }
 
+test "a time that's chosen during a sketch is the time of the next dip" {
+  var world = blank(8, 6)
+  world.obey(:sketch)
+  pass_steps(edit world, 60)
+  world.obey(:set_timer(600))
+  pass_steps(edit world, 240)
+  world.obey(:enter(:biting))
+  pass_steps(edit world, 700)
+  expect world.status().dips == [600]
+}
+
 test "a sketch is finished just the same if a time is chosen meanwhile" {
   set_time_limit(3m)
   drawings = [false, true].map(is_time_chosen => {
