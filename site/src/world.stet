@@ -20,7 +20,8 @@ pub type Aim = pointed(uv: Vec2, aspect: F32) | moved(cells: Vec2)
 
 pub data Touch { aim: Aim, tool: Tool, is_pressed: Bool }
 
-// What the person can do. `sketch`, `wipe` and `demonstrate` are jobs for the etcher.
+// What the person can do. `sketch`, `wipe` and `demonstrate` are jobs for the etcher. `browse`
+// leaves the plate to look at a print, until `go_back` or an order that needs the plate.
 pub type Order =
   | touch(Touch)
   | look_away
@@ -29,6 +30,8 @@ pub type Order =
   | new_plate
   | set_timer(Size?)
   | show(Viewing)
+  | browse(Size)
+  | go_back
   | sketch
   | wipe
   | demonstrate
@@ -50,10 +53,13 @@ pub table loss_from(order: Order, stake: Stake) -> Loss? {
 
 // A demonstration chooses its own times and what's in view, and the etcher's other jobs don't.
 table stops_etcher(order: Order, is_demonstrating: Bool) -> Bool {
-  :look_away or :touch(Touch { is_pressed: false, .. }) | _ => false
-  :set_timer(_) or :show(_) | false                         => false
-  _                         | _                             => true
+  :look_away or :browse(_) or :go_back    | _     => false
+  :touch(Touch { is_pressed: false, .. }) | _     => false
+  :set_timer(_) or :show(_)               | false => false
+  _                                       | _     => true
 }
+
+pub fn can_browse(stage: Stage, print_count: Size) -> Bool { stage != :biting and print_count > 0 }
 
 // What the page says about the world. Times are in steps, and `dip` is the one that's under way.
 pub data Status {
@@ -65,6 +71,7 @@ pub data Status {
   print_count: Size = 0,
   has_own_prints: Bool = false,
   viewing: Viewing = :beside_plate,
+  is_browsing: Bool = false,
   is_demonstrating: Bool = false,
   caption: Text = "",
   etchers_tool: Tool? = none,
@@ -91,6 +98,19 @@ pub type World {
   claim every method {
     if adds_up(old @shop.plate.cells) { adds_up(@shop.plate.cells) }
   }
+
+  // While the person looks at the prints, no tool, etcher or roller changes them or the plate.
+  claim not @scene.is_browsing() or @made.is_empty()
+  claim every pub method {
+    if old @scene.is_browsing() and @scene.is_browsing() { is_undisturbed(self, old self) }
+  }
+
+spec fn is_undisturbed(now: World, before: World) -> Bool {
+  identical(now.shop, before.shop)
+    and identical(now.etcher, before.etcher)
+    and now.stake == before.stake
+    and now.is_demonstrating == before.is_demonstrating
+}
 
 // The etcher is found well into a first drawing.
 pub fn World.new(seed: Int) -> World {
@@ -139,6 +159,23 @@ pub fn World.obey(edit self, order: Order) {
   // A demonstration sets the timer itself, so it can't go on with the person's time.
   claim if order is :set_timer(steps) { @shop.timer == steps and not @is_demonstrating }
 
+  // Any print can be looked at, except during a dip. Going there and back changes nothing.
+  claim if order is :browse(k) and k < old @shop.prints.size and old @shop.stage != :biting {
+    @scene.is_browsing() and @scene.viewing() == :print(k)
+  }
+
+  claim if order is :go_back { not @scene.is_browsing() }
+  claim if order is :browse(_) | :go_back and old @made.is_empty() {
+    is_undisturbed(self, old self)
+  }
+
+  if @scene.is_browsing() and order is :touch(touch) {
+    @scene.focus = @place_of(touch.aim)
+    return
+  }
+
+  if order is not :touch(_) | :look_away | :browse(_) { @scene.go_back() }
+
   // Strokes are gathered, since each batch costs a pass over the plate.
   if order is not :touch(_) { @finish_strokes() }
 
@@ -152,25 +189,29 @@ pub fn World.obey(edit self, order: Order) {
       @scene.focus = @last_worked
       if not @is_hand_taken() { @scene.put_down() }
     }
-    :take_over => {}
+    :take_over | :go_back => {}
     :enter(stage) => @enter(stage)
     :new_plate => @take_new_plate()
     :set_timer(steps) => @shop.timer = steps
     :show(viewing) => @scene.show(viewing)
+    :browse(print) => @browse(print)
     :sketch => @etcher = Etcher.sketching(@begin_picture())
     :wipe => @etcher = Etcher.wiping()
     :demonstrate => @demonstrate(percent_drawn: 0)
   }
 }
 
-fn World.follow(edit self, touch: Touch) {
-  proved require not (touch.is_pressed and @is_demonstrating)
-
-  at = match touch.aim {
+fn World.place_of(self, aim: Aim) -> Vec2 {
+  match aim {
     :pointed(uv, aspect) => @scene.place_at(uv, aspect)
     :moved(cells) => @scene.place_from_focus(cells)
   }
+}
 
+fn World.follow(edit self, touch: Touch) {
+  proved require not (touch.is_pressed and @is_demonstrating) and not @scene.is_browsing()
+
+  at = @place_of(touch.aim)
   @scene.focus = at
   if not @is_hand_taken() { @scene.hold(touch.tool, at) }
   if touch.is_pressed {
@@ -194,6 +235,15 @@ fn World.enter(edit self, stage: Stage) {
   before = @shop.stage
   @shop.enter(stage)
   if @shop.stage != before { @stake = :some_work }
+}
+
+fn World.browse(edit self, print: Size) {
+  proved require @made.is_empty()
+
+  if not can_browse(@shop.stage, @shop.prints.size) or print >= @shop.prints.size { return }
+  @scene.browse(print)
+  @scene.put_down()
+  @held_at = none
 }
 
 fn World.take_new_plate(edit self) {
@@ -235,6 +285,11 @@ pub fn World.advance(edit self, seconds: F32) {
 
   claim identical(made_by(@shop.prints, :person), made_by(old @shop.prints, :person))
 
+  if not @scene.is_browsing() { @run_workshop(seconds) }
+  @scene.follow(@shop, (F32(@shop.age) + @unspent) / steps_per_second, seconds)
+}
+
+fn World.run_workshop(edit self, seconds: F32) {
   @finish_strokes()
   was_hand_taken = @is_hand_taken()
   @unspent = min(@unspent + seconds * steps_per_second, 4)
@@ -252,8 +307,6 @@ pub fn World.advance(edit self, seconds: F32) {
   } else if was_hand_taken {
     @scene.put_down()
   }
-
-  @scene.follow(@shop, (F32(@shop.age) + @unspent) / steps_per_second, seconds)
 }
 
 // ## What's seen
@@ -268,6 +321,7 @@ pub fn World.status(self) -> Status {
     print_count: @shop.prints.size,
     has_own_prints: @shop.prints.any(print => print.maker == :person),
     viewing: @scene.viewing(),
+    is_browsing: @scene.is_browsing(),
     is_demonstrating: @is_demonstrating,
     caption: @etcher.caption,
     etchers_tool: if @etcher.is_busy() { @shop.hand?.tool } else { none },

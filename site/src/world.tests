@@ -1,4 +1,7 @@
 import shading { vec2 }
+import ./copper { Cell }
+import ./ink { Amount, Ink }
+import ./wax { Wax }
 
 // A blank plate, with nobody at work on it.
 fn blank(width: Int, height: Int) -> World {
@@ -29,6 +32,74 @@ test "a plate is the person's once they scratch it, and its lines are at stake u
   world.obey(:enter(:biting))
   pass_steps(edit world, 30)
   expect world.status().stake == :some_work and world.shop.plate.cells.at(3, 3).depth() > 0
+}
+
+fn pull_print(edit world: World) {
+  world.obey(:enter(:inking))
+  pass_steps(edit world, 45)
+  world.obey(:enter(:printing))
+}
+
+// Everything of the plate's and the prints' that could be changed.
+fn contents(world: World) -> (List<Cell>, List<Wax>, List<Ink>, List<List<Amount>>, Status) {
+  (
+    world.shop.plate.cells.cells.items(),
+    world.shop.plate.wax.cells.items(),
+    world.shop.inks.cells.items(),
+    world.shop.prints.map(print => print.ink.cells.items().map(it => it)),
+    world.status(),
+  )
+}
+
+test "whatever was going on, it goes on just the same after a look at the prints" {
+  (order, tool): (Order, Tool) = each(
+    (:enter(:drawing), :scraper),
+    (:enter(:inking), :rag),
+    (:show(:beside_plate), :needle),
+    (:wipe, :roller),
+    (:sketch, :scraper),
+    (:demonstrate, :scraper),
+  )
+
+  endings = [false, true].map(is_looking => {
+    var world = blank(8, 6)
+    pull_print(edit world)
+    if order == :enter(:inking) { world.obey(:new_plate) }
+    if order == :wipe { world.obey(:enter(:inking)) }
+    world.obey(order)
+    pass_steps(edit world, 2)
+    if is_looking {
+      world.obey(:browse(0))
+      for x in [0, 7] { touch_at(edit world, tool, F32(x), 3, true) }
+      pass_steps(edit world, 100)
+      expect world.status().is_browsing and world.status().viewing == :print(0)
+      world.obey(:go_back)
+    }
+
+    pass_steps(edit world, 20)
+    contents(world)
+  })
+
+  expect endings[0] == endings[1]
+}
+
+test "prints can't be looked at if there are none, or during a dip" {
+  var world = blank(8, 6)
+  world.obey(:browse(0))
+  expect not world.status().is_browsing
+  pull_print(edit world)
+  world.obey(:enter(:biting))
+  world.obey(:browse(0))
+  expect not world.status().is_browsing
+}
+
+test "an order that needs the plate ends a look at the prints" {
+  var world = blank(8, 6)
+  pull_print(edit world)
+  world.obey(:browse(0))
+  world.obey(:enter(:biting))
+  pass_steps(edit world, 10)
+  expect not world.status().is_browsing and world.status().dip == 10
 }
 
 test "a time that's chosen during a sketch is the time of the next dip" {

@@ -15,6 +15,9 @@ import ./surface { Surface }
 // What's shown once a print has been pulled. Prints are counted from the newest.
 pub type Viewing = beside_plate | print(Size)
 
+// A look at a print from any stage, with what was in view before it.
+data Visit { print: Size, framed: Box, focus: Vec2 }
+
 // The workshop changes stage at once, and these follow it smoothly. `framed` is the part of the
 // bench that's in view, and `pulling` is the seconds since the newest print was begun. `focus` is
 // what the loupe looks at.
@@ -25,6 +28,7 @@ pub type Scene {
   time: F64 = 0.0,
   pulling: F32 = long_ago,
   chosen: Viewing? = none,
+  visit: Visit? = none,
   hand: Hand? = none,
   pub focus: Vec2 = bench.plate.center,
 }
@@ -37,6 +41,18 @@ const seconds_beside_plate: F32 = 3
 pub fn Scene.new() -> Scene { Scene {} }
 
 pub fn Scene.show(edit self, viewing: Viewing) { @chosen = viewing }
+
+pub fn Scene.is_browsing(self) -> Bool { @visit is not none }
+
+pub fn Scene.browse(edit self, print: Size) {
+  @visit = Visit { print, framed: @visit?.framed else @framed, focus: @visit?.focus else @focus }
+}
+
+// The view doesn't glide back, or a tool that's pressed at once would be dragged across the plate.
+pub fn Scene.go_back(edit self) {
+  visit = @visit.take() else return
+  (@framed, @focus) = (visit.framed, visit.focus)
+}
 
 pub fn Scene.hold(edit self, tool: Tool, at: Vec2) {
   before = @hand else Hand { tool, at }
@@ -54,16 +70,17 @@ pub fn Scene.put_down(edit self) { @hand = none }
 
 // A new print is left beside its plate for a moment, to show that it's a mirror image.
 pub fn Scene.viewing(self) -> Viewing {
+  if @visit is some(visit) { return :print(visit.print) }
   @chosen
     else (if @pulling < paper.peeled + seconds_beside_plate { :beside_plate } else { :print(0) })
 }
 
 // `stage_time` is the seconds since the workshop's stage began.
 pub fn Scene.follow(edit self, shop: Workshop, stage_time: F32, seconds: F32) {
-  @pulling = if shop.stage == :printing { stage_time } else { long_ago }
+  @pulling = if shop.stage == :printing and not @is_browsing() { stage_time } else { long_ago }
   if shop.stage != :printing { @chosen = none }
 
-  goal = if shop.stage == :printing and @pulling > paper.pressed {
+  goal = if @is_browsing() or (shop.stage == :printing and @pulling > paper.pressed) {
     box_of(@viewing())
   } else {
     plate_view
@@ -119,7 +136,7 @@ fn Scene.draw_bench(self, shop: Workshop, surface: Surface, take frame: g.Frame)
   frame.render_to_screen(black, (edit pass) => {
     pass.camera = camera
     @draw_from_above(edit pass, shop, surface, blur)
-    if shop.stage != :printing { @draw_loupe_outline(edit pass, blur) }
+    if shop.stage != :printing and not @is_browsing() { @draw_loupe_outline(edit pass, blur) }
     if @hand is some(hand) and is_used(hand.tool, shop.stage) { hand.draw(edit pass, blur) }
   })
 }
