@@ -86,6 +86,7 @@ aside button[aria-pressed="true"] { box-shadow: inset 0 0 0 1px var(--primary); 
   .studio > header { grid-template-columns: auto 1fr auto; }
   .studio > header nav { justify-self: center; }
   nav button { min-width: 0; }
+  .studio > header .row button { padding-inline: 8px; }
   .caption { bottom: 4px; padding: 2px 12px; font-size: 0.9rem; }
   .caption small { display: none; }
 }
@@ -95,5 +96,6 @@ aside button[aria-pressed="true"] { box-shadow: inset 0 0 0 1px var(--primary); 
   .studio > header { grid-template-columns: minmax(0, 1fr); justify-items: center; gap: 4px; }
   .studio > header nav { order: 1; justify-self: stretch; display: flex; }
   nav button { flex: 1; }
+  .studio > header .row { --gap: 0px; flex-wrap: wrap; justify-content: center; }
   aside { width: 100%; max-width: 460px; margin-inline: auto; border-left: 0; }
 }

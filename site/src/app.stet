@@ -4,7 +4,7 @@ import widgets/dialog
 import ./panel { Panel }
 import ./session
 import ./workshop { Stage, can_go }
-import ./world { loss_from }
+import ./world { can_browse, loss_from }
 
 // No order that would throw away the person's work is sent unless they've agreed to it.
 claim before session.send(wish) {
@@ -12,13 +12,21 @@ claim before session.send(wish) {
 }
 
 view Page() {
-  <main class="studio dark">
+  <main class="studio dark" on.keydown.escape={session.go_back()}>
     <header>
       <h1>"Biting a Copper Plate"</h1>
       <Stages/>
       <div class="row">
         <button class="ghost" on.click={session.order(:new_plate)}>"New plate"</button>
         <button class="ghost" on.click={session.order(:sketch)}>"Sketch one for me"</button>
+        <button
+          id="prints"
+          class="ghost"
+          disabled={not can_browse(session.status.stage, session.status.print_count)}
+          on.click={session.order(:browse(0))}
+        >
+          "Prints"
+        </button>
         if session.status.is_demonstrating {
           <button on.click={session.order(:take_over)}>"Take over"</button>
         } else {
@@ -49,7 +57,7 @@ view Page() {
       </p>
       if session.has_gpu == false {
         <p class="caption" role="alert">"This page needs WebGPU."</p>
-      } else if session.status.is_demonstrating {
+      } else if session.status.is_demonstrating and not session.status.is_browsing {
         <p class="caption" role="status">
           "{session.status.caption} " <small>"Touch the plate to take over."</small>
         </p>

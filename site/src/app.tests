@@ -492,3 +492,62 @@ test "choosing a time lets a sketch go on to its end, but takes over from Watch"
   expect share_of(k => color(tab, 500.0 + k * 7.0, 470.0 + k), is_copper) > 0.1
   expect tab.texts(css(".timer [aria-pressed=true]")) == ["20 s"]
 }
+
+test "the oldest of six prints can be looked at and saved, and nothing is lost by it" {
+  set_time_limit(8m)
+  tab = with_blank_plate()
+  press(tab, "Wipe")
+  wait(2s)
+  for k in 0..6 {
+    drag(tab, [(60.0 + F64(k) * 120.0, 0.0), (60.0 + F64(k) * 120.0, 200.0)])
+    press(tab, "Print")
+    if k == 0 { _ = save_print(tab) }
+    press(tab, if k < 5 { "Wipe" } else { "Draw" })
+  }
+
+  // The view has to glide back from the press before a place on the plate can be aimed at.
+  wait(2s)
+  drag(tab, [(100.0, 100.5), (400.0, 100.5)])
+  press(tab, "Prints")
+  drag(tab, [(100.0, 300.5), (400.0, 300.5)])
+  press(tab, "5 before")
+  wait(2s)
+  _ = save_print(tab)
+  expect tab.downloads()[1].body == tab.downloads()[0].body
+  expect is_dark(printed(tab, 300.0, 100.0)) and not is_dark(printed(tab, 660.0, 100.0))
+  drag(tab, [(100.0, 300.5), (400.0, 300.5)])
+  press(tab, "Go back")
+  look(tab)
+  expect tab.texts(css("nav [aria-pressed=true]")) == ["Draw"] and tab.count(role(:dialog)) == 0
+  expect is_copper(color(tab, 300.0, 100.5))
+  expect List.filled_by(400, k => color(tab, 300.0, 110.0 + F64(k))).all(is_dark)
+
+  press(tab, "Prints")
+  expect tab.count(css(".prints button")) == 6
+  press(tab, "Wipe")
+  expect tab.is_visible("Take off the wax?")
+}
+
+test "Prints works whenever there's a print and no dip, on a phone and by the keyboard" {
+  set_time_limit(8m)
+  tab = with_blank_plate()
+  tab.resize(320, 640)
+  expect tab.is_disabled("Prints")
+  for label in ["Wipe", "Print"] { press(tab, label) }
+  expect tab.is_enabled("Prints")
+  press(tab, "Bite")
+  expect tab.is_disabled("Prints")
+  for label in ["New plate", "Throw it away"] { press(tab, label) }
+
+  for (way_back, key) in [("Go back", "enter"), ("Newest print", "escape")] {
+    tab.press_in("Prints", "enter")
+    wait(200ms)
+    expect tab.is_focused("Newest print") and tab.is_visible("Save this print")
+    expect not tab.overflows_horizontally(css("html"))
+    expect tab.bounding_boxes(css("button")).all(box => box.x >= 0.0 and box.x + box.width <= 320.0)
+
+    tab.press_in(way_back, key)
+    wait(200ms)
+    expect tab.is_focused("Prints") and tab.is_visible("Dip it in the bath")
+  }
+}

@@ -32,14 +32,7 @@ table picture(tool: Tool) -> icons.Drawing {
 pub view Panel() {
   <aside>
     <section class="stack controls">
-      if session.status.stage == :printing { <Prints/> } else { <Tools/> }
-      if session.status.stage.is_waxed { <Dips/> }
-      if session.status.stage == :inking {
-        <button on.click={session.order(:wipe)}>"Wipe it for me"</button>
-        <button class="primary next" on.click={session.order(:enter(:printing))}>
-          "Pull a print"
-        </button>
-      }
+      if session.status.is_browsing { <OldPrints/> } else { <Controls/> }
     </section>
     <figure>
       <canvas
@@ -52,6 +45,15 @@ pub view Panel() {
     </figure>
     if session.reading is some(reading) { <Ledger reading={reading}/> }
   </aside>
+}
+
+view Controls() {
+  if session.status.stage == :printing { <Prints/> } else { <Tools/> }
+  if session.status.stage.is_waxed { <Dips/> }
+  if session.status.stage == :inking {
+    <button on.click={session.order(:wipe)}>"Wipe it for me"</button>
+    <button class="primary next" on.click={session.order(:enter(:printing))}>"Pull a print"</button>
+  }
 }
 
 view Tools() {
@@ -68,16 +70,38 @@ view Tools() {
   <p class="muted advice">{advice(shown)}</p>
 }
 
+fn print_label(newer: Size) -> Text { if newer == 0 { "Newest print" } else { "{newer} before" } }
+
 view Prints() {
   <div class="row prints" role="group" aria-label="Prints">
     <Shown viewing={:beside_plate} label="Beside the plate"/>
-    for k in 0..session.status.print_count {
-      <Shown viewing={:print(k)} label={if k == 0 { "Newest print" } else { "{k} before" }}/>
-    }
+    for k in 0..session.status.print_count { <Shown viewing={:print(k)} label={print_label(k)}/> }
   </div>
   <p class="muted advice">
     "Wipe it another way and print again, or draw to lay new wax and add more lines."
   </p>
+  <Save/>
+}
+
+view OldPrints() {
+  <div class="row prints" role="group" aria-label="Prints">
+    for k in 0..session.status.print_count {
+      <button
+        class="small"
+        autofocus={k == 0}
+        aria-pressed={session.status.viewing == :print(k)}
+        on.click={session.order(:browse(k))}
+      >
+        {print_label(k)}
+      </button>
+    }
+  </div>
+  <p class="muted advice">"The plate will be just as you left it."</p>
+  <Save/>
+  <button class="primary" on.click={session.go_back()}>"Go back"</button>
+}
+
+view Save() {
   <button on.click={session.save_print()}><Icon name={icons.download}/>"Save this print"</button>
   <canvas hidden width="1752" height="1392" on.mount={session.draw_prints_on(element)}></canvas>
 }

@@ -62,6 +62,12 @@ pub fn choose(choice: Tool) {
   order(:take_over)
 }
 
+pub fn go_back() {
+  if not @status.is_browsing { return }
+  order(:go_back)
+  Window.focus("prints")
+}
+
 pub action order(wish: Order) {
   overlap if running
 

@@ -141,15 +141,16 @@ fn Scene.draw_bench(self, shop: Workshop, surface: Surface, take frame: g.Frame)
   })
 }
 
-// Draws the print that's in view by itself, to be saved.
+// Draws the print that's in view by itself, to be saved. It's always laid in the same place, so its
+// picture doesn't depend on how many are newer.
 pub fn Scene.draw_print(self, shop: Workshop, canvas: HTMLCanvasElement) {
   shown = if @viewing() is :print(k) { k } else { 0 }
   frame = g.Frame.new(canvas)
-  camera = box_of(:print(shown)).camera(F32(frame.width) / F32(frame.height))
+  camera = box_of(:print(0)).camera(F32(frame.width) / F32(frame.height))
   blur = camera.size.y / F32(frame.height)
   frame.render_to_screen(white, (edit pass) => {
     pass.camera = camera
-    paper.draw(edit pass, shop.prints, long_ago, blur)
+    paper.draw(edit pass, shop.prints[shown..=shown], long_ago, blur)
   })
 }
 
