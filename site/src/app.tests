@@ -1,7 +1,8 @@
 import test_tabs { becomes_true, css, open_tab, role, wait }
 import ./studio {
   color, drag, hover, is_copper, is_dark, is_paper, look, magnified, open_studio, pixel, press,
-  outline, printed, rub, save_print, saved_color, share_of, stroke_by_keys, with_blank_plate,
+  lose_gpu_for_a_while, outline, printed, stage, rub, save_print, saved_color, share_of,
+  stroke_by_keys, with_blank_plate,
 }
 
 with test_tabs
@@ -518,7 +519,7 @@ test "the oldest of six prints can be looked at and saved, and nothing is lost b
   drag(tab, [(100.0, 300.5), (400.0, 300.5)])
   press(tab, "Go back")
   look(tab)
-  expect tab.texts(css("nav [aria-pressed=true]")) == ["Draw"] and tab.count(role(:dialog)) == 0
+  expect stage(tab) == "Draw" and tab.count(role(:dialog)) == 0
   expect is_copper(color(tab, 300.0, 100.5))
   expect List.filled_by(400, k => color(tab, 300.0, 110.0 + F64(k))).all(is_dark)
 
@@ -550,4 +551,40 @@ test "Prints works whenever there's a print and no dip, on a phone and by the ke
     wait(200ms)
     expect tab.is_focused("Prints") and tab.is_visible("Dip it in the bath")
   }
+}
+
+test "a plate, its unbitten lines and its print are all there after a lost GPU" {
+  set_time_limit(8m)
+  tab = with_blank_plate()
+  drag(tab, [(100.0, 100.5), (400.0, 100.5)])
+  for label in ["3 s", "Bite"] { press(tab, label) }
+  wait(3s)
+  press(tab, "Wipe")
+  wait(2s)
+  rub(tab, 100.0)
+  press(tab, "Print")
+  _ = save_print(tab)
+  press(tab, "Draw")
+  drag(tab, [(100.0, 300.5), (400.0, 300.5)])
+  wait(3s)
+  figures = tab.texts(css(".ledger dd"))
+  expect figures[1] != "0.000 g"
+
+  tab.lose_gpu()
+  wait(3s)
+  expect tab.has_text(role(:status), "Your work is waiting") and tab.count(role(:alert)) == 0
+  wait(5s)
+  expect tab.texts(role(:status)) == ["Your work was brought back."] and tab.is_visible("Watch")
+  expect stage(tab) == "Draw" and tab.texts(css(".dips")) == ["Dips so far: 3.0 s"]
+  expect tab.texts(css(".timer [aria-pressed=true]")) == ["3 s"]
+  expect tab.texts(css(".ledger dd")) == figures
+  look(tab)
+  expect is_copper(color(tab, 200.0, 300.5)) and is_dark(color(tab, 200.0, 310.0))
+
+  press(tab, "Prints")
+  expect tab.count(role(:status)) == 0
+  _ = save_print(tab)
+  expect tab.downloads()[1].body == tab.downloads()[0].body
+  press(tab, "Wipe")
+  expect tab.is_visible("Take off the wax?")
 }

@@ -115,3 +115,11 @@ pub fn stroke_by_keys(tab: BrowserTab, arrow: Str, times: Int) {
   for _ in 0..times { tab.press(arrow) }
   tab.key_up("space")
 }
+
+// The page looks for the GPU every two seconds.
+pub fn lose_gpu_for_a_while(tab: BrowserTab) {
+  tab.lose_gpu(missing_for: 3s)
+  wait(4500ms)
+}
+
+pub fn stage(tab: BrowserTab) -> Text { tab.texts(css("nav [aria-pressed=true]")).join("") }
