@@ -1,4 +1,4 @@
-import test_tabs { becomes_true, css, open_tab, role, wait }
+import test_tabs { BrowserTab, becomes_true, css, open_tab, role, wait }
 import ./studio {
   color, drag, hover, is_copper, is_dark, is_paper, look, magnified, open_studio, pixel, press,
   lose_gpu_for_a_while, outline, printed, stage, rub, save_print, saved_color, share_of,
@@ -587,4 +587,76 @@ test "a plate, its unbitten lines and its print are all there after a lost GPU" 
   expect tab.downloads()[1].body == tab.downloads()[0].body
   press(tab, "Wipe")
   expect tab.is_visible("Take off the wax?")
+}
+
+test "a half-wiped plate prints the same after the GPU is lost twice" {
+  set_time_limit(8m)
+  tab = with_blank_plate()
+  drag(tab, [(100.5, 100.0), (100.5, 400.0)])
+  press(tab, "Bite")
+  wait(1s)
+  press(tab, "Wipe")
+  wait(2s)
+  rub(tab, 150.0)
+  press(tab, "Print")
+  _ = save_print(tab)
+  press(tab, "Wipe")
+  wait(3s)
+  for _ in 0..2 { lose_gpu_for_a_while(tab) }
+  expect stage(tab) == "Wipe"
+  wait(2s)
+  press(tab, "Print")
+  _ = save_print(tab)
+  expect tab.downloads()[1].body == tab.downloads()[0].body
+}
+
+test "a dip that's under way when the GPU is lost is undone, and its line is still unbitten" {
+  set_time_limit(8m)
+  tab = with_blank_plate()
+  press(tab, "40 s")
+  drag(tab, [(100.0, 100.5), (400.0, 100.5)])
+  tab.click("Bite")
+  wait(10s)
+  lose_gpu_for_a_while(tab)
+  expect stage(tab) == "Draw" and tab.texts(css(".dips")) == ["No dips are finished yet."]
+  expect tab.texts(css(".ledger dd")) == ["261.273 g", "0.000 g", "261.273 g"]
+  look(tab)
+  expect is_copper(color(tab, 200.0, 100.5))
+  press(tab, "Wipe")
+  expect tab.is_visible("Take off the wax?")
+}
+
+// What the panel says of the plate and the prints.
+fn account(tab: BrowserTab) -> List<Text> {
+  [stage(tab), "{tab.is_enabled("Prints")}"]
+    + tab.texts(css(".dips, .prints button, .timer [aria-pressed=true], .ledger dd"))
+}
+
+// A hidden tab gets no frames, and is the likeliest to lose its GPU.
+test "at any stage, a plate that's left alone or hidden for two seconds outlasts the GPU" {
+  set_time_limit(8m)
+  (labels, is_hidden): (List<Text>, Bool) = each(
+    (["By eye"], true),
+    (["Bite", "Draw"], false),
+    (["Bite", "Wipe", "Print", "Wipe", "Print"], false),
+  )
+
+  tab = with_blank_plate()
+  press(tab, "Scraper")
+  drag(tab, [(0.0, 250.0), (720.0, 250.0)])
+  for label in labels { press(tab, label) }
+  if is_hidden { tab.hide() }
+  wait(2s)
+  before = account(tab)
+  lose_gpu_for_a_while(tab)
+  tab.show()
+  wait(1s)
+  expect account(tab) == before and tab.is_visible("Watch")
+  if stage(tab) == "Draw" {
+    look(tab)
+    expect is_copper(color(tab, 200.0, 250.0))
+  }
+
+  press(tab, "New plate")
+  expect tab.is_visible("Throw this plate away?")
 }
