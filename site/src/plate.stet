@@ -88,6 +88,14 @@ pub fn Plate.new(width: Extent, height: Extent) -> Plate {
   }
 }
 
+// A plate that has been worked on before. Its bath has come to rest, and has no bubbles.
+pub fn Plate.resumed(take cells: Grid<Cell>, take wax: Grid<Wax>) -> Plate {
+  proved require is_same_size(wax, cells)
+
+  blank = Plate(cells.width, cells.height)
+  Plate { ..blank, cells, wax }
+}
+
 pub fn Plate.mark(edit self, marks: [Stroke]) {
   strokes.apply(edit @wax, marks, (x, y, stroke, edit wax) => {
     wax.mark(x, y, stroke, @cells.at(x, y).metal)

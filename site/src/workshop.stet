@@ -57,10 +57,35 @@ pub type Workshop {
   // Prints are only made by entering a stage, and nothing else touches them.
   claim every method except [enter] { identical(@prints, old @prints) }
 
-pub fn Workshop.new(width: Extent, height: Extent) -> Workshop {
+pub fn Workshop.new(width: Extent, height: Extent, take prints: List<Print> = []) -> Workshop {
   claim adds_up(result.plate.cells)
 
-  Workshop { plate: Plate(width, height), inks: Grid.filled(width, height, Ink {}) }
+  Workshop { plate: Plate(width, height), inks: Grid.filled(width, height, Ink {}), prints }
+}
+
+// How far a plate has got, apart from what's in its cells.
+pub data Progress { stage: Stage, dips: List<Size>, timer: Size?, rolled: Size }
+
+// A plate that's in the bath counts as lifted out.
+pub fn Workshop.progress(self) -> Progress {
+  claim result.stage == if @stage == :biting { :drawing } else { @stage }
+  claim result.dips.sum() == @dips.sum() + (if @stage == :biting { @age } else { 0 })
+  claim result.timer == @timer and result.rolled == @rolled
+
+  Progress {
+    stage: if @stage == :biting { :drawing } else { @stage },
+    dips: if @stage == :biting and @age > 0 { @dips + [@age] } else { @dips },
+    timer: @timer,
+    rolled: @rolled,
+  }
+}
+
+// The stage counts as a minute old, so that a print isn't seen to be pulled again.
+pub fn Workshop.resumed(take plate: Plate, take inks: Grid<Ink>, take prints: List<Print>, take progress: Progress) -> Workshop {
+  proved require is_same_size(inks, plate.cells)
+
+  Progress { stage, dips, timer, rolled } = take progress
+  Workshop { plate, inks, prints, stage, age: 60 * steps_per_second, dips, timer, rolled }
 }
 
 // A new plate comes with a fresh bath.

@@ -1,0 +1,57 @@
+import shading { vec2 }
+import ./strokes { Tool }
+import ./workshop { Stage }
+
+type Action = use(Tool, u8, u8) | enter(Stage) | wait(u8) | set_timer(u8)
+type Actions = List<Action> where it.size <= 16
+
+fn act(edit shop: Workshop, action: Action) {
+  match action {
+    :use(tool, x, y) => shop.work([tool.stroke(vec2(F32(x % 7), 0), vec2(F32(x) - 99, F32(y)))])
+    :enter(stage) => shop.enter(stage)
+    :wait(steps) => for _ in 0..steps % 48 { shop.step() }
+    :set_timer(steps) => shop.timer = steps
+  }
+}
+
+fn grids(shop: Workshop) -> (List<Cell>, List<Wax>, List<Ink>) {
+  (shop.plate.cells.cells.items(), shop.plate.wax.cells.items(), shop.inks.cells.items())
+}
+
+test "whatever was done to a plate, it's restored just as it would be lifted out" (
+  actions: Actions,
+) {
+  var shop = Workshop(7, 5)
+  first: List<Action> = [
+    :use(:needle, 101, 200), :enter(:biting), :wait(40), :enter(:inking), :wait(40),
+    :use(:rag, 99, 9), :enter(each(:drawing, :inking)), :use(:brush, 0, 0),
+  ]
+
+  for action in first + actions { act(edit shop, action) }
+  var restored = restore(read(of(shop)), [])
+  is_just_dipped = shop.stage == :biting and shop.age == 0
+  dips = copy shop.dips
+  if shop.stage == :biting { shop.enter(:drawing) }
+  expect grids(restored) == grids(shop) and restored.stage == shop.stage
+  expect restored.dips == (if is_just_dipped { dips } else { shop.dips })
+    and restored.timer == shop.timer
+
+  // A roller that was halfway goes on, and one that had finished doesn't run again.
+  for action in [Action.wait(45), :use(:rag, 99, 9)] {
+    act(edit shop, action)
+    act(edit restored, action)
+  }
+
+  expect grids(restored) == grids(shop)
+}
+
+test "a backup is of the moment when it's taken, however much later it's read" {
+  var shop = Workshop(7, 5)
+  act(edit shop, :use(:needle, 101, 200))
+  (taken, before) = (of(shop), grids(shop))
+  for action in [Action.use(:scraper, 0, 0), :enter(:biting), :wait(20), :enter(:inking)] {
+    act(edit shop, action)
+  }
+
+  expect grids(restore(read(taken), [])) == before and grids(shop) != before
+}
