@@ -1,10 +1,10 @@
-// A copy of a workshop's plate that can leave the GPU, and so outlast it.
+// Copies of a workshop's plate and prints that can leave the GPU, and so outlast it.
 import gpu
 import graphics { Extent, Grid }
 import ./copper { Cell }
 import ./ink { Amount, Ink }
 import ./plate { Plate, copper_in, is_same_size }
-import ./press { Print }
+import ./press { Print, made_by }
 import ./wax { Wax }
 import ./workshop { Progress, Workshop }
 
@@ -97,6 +97,43 @@ pub fn restore(kept: Kept, take prints: List<Print>) -> Workshop {
   from_numbers(edit inks, kept.inks, (amount, held, worn) => Ink { amount, held, worn })
   Workshop.resumed(Plate.resumed(cells, wax), inks, prints, kept.progress)
 }
+
+// ## Prints
+
+pub data KeptPrint { width: Extent, height: Extent, ink: List<Amount> }
+
+// These are exact copies of the prints, in their order.
+pub spec fn are_copies(kept: [KeptPrint], prints: [Print]) -> Bool {
+  kept.size == prints.size and every k, print in prints {
+    kept[k].width == print.ink.width and kept[k].height == print.ink.height and kept[k].ink == print.ink.cells.items()
+  }
+}
+
+// Only the person's are kept.
+pub fn read_prints(prints: [Print]) -> List<KeptPrint> {
+  claim are_copies(result, made_by(prints, :person))
+
+  var kept = List<KeptPrint>()
+  for print in prints {
+    if print.maker != :person { continue }
+    ink = await print.ink.cells.read()
+    kept.push(KeptPrint { width: print.ink.width, height: print.ink.height, ink })
+  }
+
+  kept
+}
+
+pub fn restore_prints(kept: [KeptPrint]) -> List<Print> {
+  claim are_copies(kept, result) and result.all(print => print.maker == :person)
+
+  kept.map(print => {
+    var ink = Grid.filled(print.width, print.height, Amount(0))
+    ink.cells = gpu.Buffer.of(print.ink)
+    Print { ink, maker: :person }
+  })
+}
+
+// ## Numbers
 
 inline fn to_numbers<T: Plain>(grid: Grid<T>, fields: pure fn(T) -> [i32; 3]) -> gpu.Buffer<i32> {
   gpu.Buffer.filled_by(3 * grid.cells.size, k => fields(grid.cells.items()[k / 3])[k % 3])

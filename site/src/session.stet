@@ -194,15 +194,13 @@ task play {
   run while @has_gpu == true and @bench_canvas is some(canvas) and @loupe_canvas is some(loupe)
 
   // Seeds that are multiples of three draw the windmill, which makes a good first sight.
-  var world = World(3 * Random.below(1_000_000))
+  var world = World(3 * Random.below(1_000_000), [])
   surface = Surface()
   var last_frame = await Window.next_frame()
   loop {
     now = await Window.next_frame()
     for wish in replace(edit @orders, []) { world.obey(wish) }
-
-    // A hidden tab gets no frames, so the gap is limited.
-    world.advance(F32(min(now - last_frame, 250.0) / 1000.0))
+    world.advance(F32((now - last_frame) / 1000.0))
     last_frame = now
     @status = world.status()
     if not read_scales.running { read_scales(world.weigh()) }

@@ -2,6 +2,7 @@
 import browser
 import gpu
 import shading { Vec2 }
+import ./backup { Kept, KeptPrint, Taken }
 import ./etcher { Etcher }
 import ./look/bench
 import ./look/scene { Scene, Viewing }
@@ -61,6 +62,13 @@ table stops_etcher(order: Order, is_demonstrating: Bool) -> Bool {
 
 pub fn can_browse(stage: Stage, print_count: Size) -> Bool { stage != :biting and print_count > 0 }
 
+// What has happened since the last backup, from the least pressing to the most. A plate is swapped
+// when it's thrown away, or when it first becomes the person's.
+pub type News = unchanged | changed | swapped | dipped | printed
+
+// A changed plate is backed up once the person's tools have been still for this long.
+const resting_seconds: F32 = 0.75
+
 // What the page says about the world. Times are in steps, and `dip` is the one that's under way.
 pub data Status {
   stage: Stage = :drawing,
@@ -78,7 +86,8 @@ pub data Status {
 }
 
 // `held_at` is where the person's tool is pressed down, and `made` has its latest strokes.
-// `unspent` is the part of a step that has passed.
+// `unspent` is the part of a step that has passed. `earlier_stake` is from before the person last
+// changed the stage, and `rested` is the seconds since their last stroke or the last backup.
 pub type World {
   shop: Workshop,
   scene: Scene,
@@ -90,6 +99,9 @@ pub type World {
   last_worked: Vec2 = bench.plate.center,
   made: List<Stroke> = [],
   unspent: F32 = 0,
+  earlier_stake: Stake = :nothing,
+  pub readonly news: News = :unchanged,
+  rested: F32 = 0,
 }
   // A demonstration goes on from plate to plate, so it's never on one of the person's.
   claim not @is_demonstrating or @stake == :nothing
@@ -105,6 +117,23 @@ pub type World {
     if old @scene.is_browsing() and @scene.is_browsing() { is_undisturbed(self, old self) }
   }
 
+  // No change to the person's plate or prints goes unnoticed until the next backup.
+  claim every pub method except [back_up] {
+    Int(@news) >= Int(old @news)
+      and (@news != :unchanged or is_same_work(self, old self))
+      and (@news == :printed
+        or identical(made_by(@shop.prints, :person), made_by(old @shop.prints, :person)))
+  }
+
+spec fn is_same_work(now: World, before: World) -> Bool {
+  identical(now.shop.plate, before.shop.plate)
+    and identical(now.shop.inks, before.shop.inks)
+    and now.shop.stage == before.shop.stage
+    and now.shop.dips == before.shop.dips
+    and now.shop.timer == before.shop.timer
+    and now.stake == before.stake
+}
+
 spec fn is_undisturbed(now: World, before: World) -> Bool {
   identical(now.shop, before.shop)
     and identical(now.etcher, before.etcher)
@@ -113,17 +142,26 @@ spec fn is_undisturbed(now: World, before: World) -> Bool {
 }
 
 // The etcher is found well into a first drawing.
-pub fn World.new(seed: Int) -> World {
+pub fn World.new(seed: Int, prints: [KeptPrint]) -> World {
   claim adds_up(result.shop.plate.cells)
 
   var world = World {
-    shop: Workshop(bench.plate_width, bench.plate_height),
+    shop: Workshop(bench.plate_width, bench.plate_height, prints: backup.restore_prints(prints)),
     scene: Scene(),
     picture_seed: seed,
   }
 
   world.demonstrate(percent_drawn: 70)
   world
+}
+
+// The person's plate is as it was at a backup, and nobody is at work on it.
+pub fn World.restored(seed: Int, prints: [KeptPrint], plate: Kept, stake: Stake) -> World {
+  claim backup.has_grids(plate.cells, plate.wax, plate.inks, result.shop) and result.stake == stake
+  claim backup.are_copies(prints, result.shop.prints) and not result.etcher.is_busy()
+
+  shop = backup.restore(plate, backup.restore_prints(prints))
+  World { shop, scene: Scene(), picture_seed: seed, stake }
 }
 
 // ## Orders
@@ -192,7 +230,10 @@ pub fn World.obey(edit self, order: Order) {
     :take_over | :go_back => {}
     :enter(stage) => @enter(stage)
     :new_plate => @take_new_plate()
-    :set_timer(steps) => @shop.timer = steps
+    :set_timer(steps) => {
+      @shop.timer = steps
+      @note(:changed)
+    }
     :show(viewing) => @scene.show(viewing)
     :browse(print) => @browse(print)
     :sketch => @etcher = Etcher.sketching(@begin_picture())
@@ -217,12 +258,10 @@ fn World.follow(edit self, touch: Touch) {
   if touch.is_pressed {
     @made.push(touch.tool.stroke(@held_at else at, at))
     @last_worked = at
-    if is_used(touch.tool, @shop.stage) and @stake != :unbitten_lines {
-      @stake = if @shop.stage == :drawing and touch.tool != :brush {
-        :unbitten_lines
-      } else {
-        :some_work
-      }
+    if is_used(touch.tool, @shop.stage) {
+      is_line = @shop.stage == :drawing and touch.tool != :brush
+      @set_stake(if is_line or @stake == :unbitten_lines { :unbitten_lines } else { :some_work })
+      @rested = 0
     }
   }
 
@@ -234,7 +273,20 @@ fn World.enter(edit self, stage: Stage) {
 
   before = @shop.stage
   @shop.enter(stage)
-  if @shop.stage != before { @stake = :some_work }
+  if @shop.stage == before { return }
+  @earlier_stake = @stake
+  @set_stake(:some_work)
+  if stage == :biting { @note(:dipped) }
+  if stage == :printing { @note(:printed) }
+}
+
+fn World.set_stake(edit self, stake: Stake) {
+  @note(if @stake == :nothing or stake == :nothing { :swapped } else { :changed })
+  @stake = stake
+}
+
+fn World.note(edit self, news: News) {
+  if Int(news) > Int(@news) { @news = news }
 }
 
 fn World.browse(edit self, print: Size) {
@@ -248,10 +300,11 @@ fn World.browse(edit self, print: Size) {
 
 fn World.take_new_plate(edit self) {
   @shop.take_new_plate()
-  @stake = :nothing
+  @set_stake(:nothing)
 }
 
 fn World.finish_strokes(edit self) {
+  if not @made.is_empty() { @note(:changed) }
   @shop.work(@made)
   @made.clear()
 }
@@ -277,7 +330,7 @@ fn World.begin_picture(edit self) -> Picture {
 // ## Time
 
 // Steps are all the same length. A slow GPU gets only a few in each frame, so its dips take longer.
-pub fn World.advance(edit self, seconds: F32) {
+pub fn World.advance(edit self, elapsed: F32) {
   // Time alone takes neither the person's plate nor their prints.
   claim if old @stake != :nothing {
     Workshop.take_new_plate never called and @stake == old @stake
@@ -285,6 +338,9 @@ pub fn World.advance(edit self, seconds: F32) {
 
   claim identical(made_by(@shop.prints, :person), made_by(old @shop.prints, :person))
 
+  // A hidden tab gets no frames, so the gap is limited.
+  seconds = min(elapsed, 0.25)
+  @rested += elapsed
   if not @scene.is_browsing() { @run_workshop(seconds) }
   @scene.follow(@shop, (F32(@shop.age) + @unspent) / steps_per_second, seconds)
 }
@@ -297,6 +353,7 @@ fn World.run_workshop(edit self, seconds: F32) {
     invariant old @stake == :nothing or (@stake == old @stake and not @is_demonstrating)
 
     if @is_demonstrating and not @etcher.is_busy() { @demonstrate(percent_drawn: 0) }
+    if @is_hand_taken() or @shop.stage == :biting { @note(:changed) }
     @etcher.step(edit @shop)
     @shop.step()
     @unspent -= 1
@@ -308,6 +365,37 @@ fn World.run_workshop(edit self, seconds: F32) {
     @scene.put_down()
   }
 }
+
+// ## Backups
+
+// A backup is heavy, so an ordinary change waits until nothing is being drawn or bitten, or until
+// there's nobody to see.
+pub fn World.is_backup_due(self, is_visible: Bool) -> Bool {
+  match @news {
+    :unchanged => false
+    :changed => not is_visible or (@rested >= resting_seconds and @shop.stage != :biting)
+    :swapped | :dipped | :printed => true
+  }
+}
+
+// Gives none if the plate isn't the person's.
+pub fn World.back_up(edit self) -> (Taken, Stake)? {
+  claim (result is none) == (@stake == :nothing) and @made.is_empty()
+  claim if result is some((plate, stake)) {
+    stake != :nothing
+      and backup.has_grids(plate.cells.items(), plate.wax.items(), plate.inks.items(), @shop)
+  }
+
+  @finish_strokes()
+  (@news, @rested) = (:unchanged, 0)
+  if @stake == :nothing { return none }
+
+  // Lines that have had no time in the bath are still unbitten.
+  is_unbitten = @shop.stage == :biting and @shop.age == 0 and @earlier_stake == :unbitten_lines
+  (backup.of(@shop), if is_unbitten { :unbitten_lines } else { @stake })
+}
+
+pub fn World.read_prints(self) -> List<KeptPrint> { await backup.read_prints(@shop.prints) }
 
 // ## What's seen
 

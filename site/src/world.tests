@@ -129,3 +129,165 @@ test "a sketch is finished just the same if a time is chosen meanwhile" {
   expect drawings[0].count(it => it > 0) == drawings[1].count(it => it > 0)
   expect drawings[0] == drawings[1]
 }
+
+// ## Backups
+
+type Deed =
+  | use(Tool, u8)
+  | enter(Stage)
+  | print
+  | set_timer(u8)
+  | new_plate
+  | wipe
+  | browse
+  | wait(u8)
+  | lose_gpu
+
+type Deeds = List<Deed> where it.size <= 16
+
+// What has to come back. A plate in the bath counts as lifted out.
+data State {
+  cells: List<Cell>,
+  wax: List<Wax>,
+  inks: List<Ink>,
+  stage: Stage,
+  dips: List<Size>,
+  timer: Size?,
+}
+
+fn state_of(world: World) -> State? {
+  (cells, wax, inks, _, status) = contents(world)
+  if status.stake == :nothing { return none }
+  stage = if status.stage == :biting { Stage.drawing } else { status.stage }
+  dips = if status.dip > 0 { status.dips + [status.dip] } else { status.dips }
+  State { cells, wax, inks, stage, dips, timer: status.timer }
+}
+
+fn own_prints(world: World) -> List<List<Amount>> {
+  var inks = List<List<Amount>>()
+  for print in world.shop.prints {
+    if print.maker == :person { inks.push(print.ink.cells.items()) }
+  }
+
+  inks
+}
+
+// A world, what the page has kept of it, and the moments that it would be fair to go back to.
+data Sitting {
+  world: World,
+  plate: (Kept, Stake)? = none,
+  prints: List<KeptPrint> = [],
+  fair: List<State?> = [none],
+  frames_alone: Int = 0,
+  backups: Int = 0,
+}
+
+// Does what the page does in a tenth of a second, once the orders are obeyed.
+fn Sitting.frame(edit self) {
+  if @world.is_backup_due(true) {
+    if @world.news == :printed { @prints = @world.read_prints() }
+    @plate = @world.back_up().map(((taken, stake)) => (backup.read(taken), stake))
+    @backups += 1
+  }
+
+  @world.advance(0)
+  status = @world.status()
+  if status.stage == :biting and status.dip == 0 and status.stake != :nothing { @fair.clear() }
+  @fair.push(state_of(@world))
+  @world.advance(0.1)
+  @frames_alone += 1
+  @fair.push(state_of(@world))
+
+  // The plate may go on changing by itself, and then the last two seconds will do.
+  if @frames_alone >= 20 and status.stage != :biting and @fair.size > 40 {
+    @fair.remove_range(0, @fair.size - 40)
+  }
+}
+
+fn Sitting.lose_gpu(edit self) {
+  prints = own_prints(@world)
+  @world = match @plate {
+    some((plate, stake)) => World.restored(0, @prints, plate, stake)
+    none => World { ..blank(8, 6), shop: Workshop(8, 6, prints: backup.restore_prints(@prints)) }
+  }
+
+  expect own_prints(@world) == prints and @fair.has(state_of(@world))
+  expect @world.shop.plate.cells.cells.items()
+      .sum(it => Int(it.metal) + it.spent_film + it.spent_bath)
+    == 48 * 60_000
+  @fair = [state_of(@world)]
+}
+
+fn Sitting.act(edit self, deed: Deed) {
+  match deed {
+    :use(tool, x) => {
+      for y in [0, 5] { touch_at(edit @world, tool, F32(x % 8), F32(y), true) }
+      touch_at(edit @world, tool, F32(x % 8), 5, false)
+    }
+    :enter(stage) => @world.obey(:enter(stage))
+    :print => for stage in [Stage.inking, :printing] { @world.obey(:enter(stage)) }
+    :set_timer(steps) => @world.obey(:set_timer(steps))
+    :new_plate => @world.obey(:new_plate)
+    :wipe => @world.obey(:wipe)
+    :browse => @world.obey(:browse(0))
+    :wait(frames) => for _ in 1..frames % 32 { @frame() }
+    :lose_gpu => @lose_gpu()
+  }
+
+  if deed is not :wait(_) { @frames_alone = 0 }
+  @frame()
+}
+
+test "whenever the GPU is lost, the prints come back, and the plate as it lately was" (
+  deeds: Deeds,
+) {
+  var sitting = Sitting { world: blank(8, 6) }
+  for deed in [Deed.use(:scraper, 3)] + deeds + [:lose_gpu] { sitting.act(deed) }
+}
+
+test "nothing is backed up while a line is drawn or bitten, or while nothing changes" {
+  var sitting = Sitting { world: blank(8, 6) }
+  for x in 0..50 { sitting.act(:use(:needle, u8(x))) }
+  expect sitting.backups == 1
+
+  sitting.act(:enter(:biting))
+  for _ in 0..9 { sitting.act(:wait(10)) }
+  expect sitting.backups == 2 and sitting.world.status().stage == :biting
+
+  for _ in 0..9 { sitting.act(:wait(10)) }
+  expect sitting.backups == 3
+}
+
+test "a line is unbitten again if its dip is undone, and only then" {
+  (deeds, stake): (List<Deed>, Stake) = each(
+    ([:enter(:biting), :wait(5)], :unbitten_lines),
+    ([:set_timer(9), :enter(:biting), :wait(25)], :some_work),
+    ([:enter(:biting), :enter(:drawing), :enter(:biting)], :some_work),
+    ([:enter(:inking), :enter(:biting)], :some_work),
+  )
+
+  var sitting = Sitting { world: blank(8, 6) }
+  for deed in [Deed.use(:needle, 3)] + deeds + [:lose_gpu] { sitting.act(deed) }
+  expect sitting.world.status().stake == stake and sitting.world.status().stage == :drawing
+}
+
+test "a plate that's thrown away doesn't come back, even if the next is drawn on without a pause" {
+  var sitting = Sitting { world: blank(8, 6) }
+  for deed in [Deed.use(:scraper, 3), :wait(25)] { sitting.act(deed) }
+  sitting.world.obey(:new_plate)
+  for _ in 0..20 { sitting.act(:use(:needle, 0)) }
+  sitting.act(:lose_gpu)
+  expect sitting.world.shop.plate.wax.at(7, 3).opening == 0
+}
+
+test "the person's prints come back in their order, without the etcher's" {
+  var sitting = Sitting { world: blank(8, 6) }
+  for k in 0..8 {
+    for deed in [Deed.enter(:inking), :wait(15), :use(:rag, u8(k))] { sitting.act(deed) }
+    if k == 4 { sitting.world.shop.enter(:printing, maker: :etcher) } else { sitting.act(:print) }
+  }
+
+  expect sitting.world.status().print_count == 7 and Set.of(own_prints(sitting.world)).size == 6
+  sitting.act(:lose_gpu)
+  expect sitting.world.status().print_count == 6
+}
