@@ -45,9 +45,10 @@ nav button[aria-pressed="true"] { background: var(--primary); color: var(--prima
   pointer-events: none;
 }
 
-.caption.keys { display: none; top: 10px; bottom: auto; }
+.caption.keys, .caption.notice { top: 10px; bottom: auto; }
+.caption.keys { display: none; }
 #bench:focus-visible { outline-offset: -3px; }
-#bench:focus-visible + .keys { display: block; }
+#bench:focus-visible + .keys:not(:has(+ .notice)) { display: block; }
 
 .caption small { margin-left: 0.5em; font: 12px var(--font-sans); white-space: nowrap; color: var(--primary-text); }
 

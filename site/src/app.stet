@@ -1,6 +1,7 @@
 // The page: the stages along the top, the bench, and a panel beside it.
 import browser
 import widgets/dialog
+import ./keeper
 import ./panel { Panel }
 import ./session
 import ./workshop { Stage, can_go }
@@ -12,6 +13,8 @@ claim before session.send(wish) {
 }
 
 view Page() {
+  is_work_waiting = session.has_gpu != true and keeper.has_work
+
   <main class="studio dark" on.keydown.escape={session.go_back()}>
     <header>
       <h1>"Biting a Copper Plate"</h1>
@@ -55,7 +58,16 @@ view Page() {
       <p id="keys" class="caption keys">
         "The arrow keys move the tool, finely with Shift. Hold Space to use it."
       </p>
-      if session.has_gpu == false {
+      if is_work_waiting or session.is_brought_back {
+        <p class="caption notice" role="status">
+          if is_work_waiting {
+            "The browser has taken its GPU away. Your work is waiting."
+          } else {
+            "Your work was brought back."
+          }
+        </p>
+      }
+      if session.has_gpu == false and not is_work_waiting {
         <p class="caption" role="alert">"This page needs WebGPU."</p>
       } else if session.status.is_demonstrating and not session.status.is_browsing {
         <p class="caption" role="status">

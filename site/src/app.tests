@@ -233,12 +233,14 @@ test "the scales show copper moving into the bath, and the total staying the sam
   expect 220 < figures[1] < 280 and figures[0] == 261_273 - figures[1] and figures[2] == 261_273
 }
 
-test "the page starts again on a new plate after its GPU is lost" {
+test "the page starts again after its GPU is lost, without a plate that was thrown away" {
   set_time_limit(8m)
   tab = with_blank_plate()
-  press(tab, "Wipe")
+  for label in ["Wipe", "New plate", "Throw it away"] { press(tab, label) }
+  wait(2s)
   tab.lose_gpu()
   wait(8s)
+  expect tab.count(css(".notice")) == 0 and tab.has_text(role(:status), "A needle")
   press(tab, "New plate")
   drag(tab, [(100.0, 100.5), (400.0, 100.5)])
   look(tab)
@@ -659,4 +661,43 @@ test "at any stage, a plate that's left alone or hidden for two seconds outlasts
 
   press(tab, "New plate")
   expect tab.is_visible("Throw this plate away?")
+}
+
+test "a print outlasts the GPU from the moment it's seen, and outlasts its plate too" {
+  set_time_limit(8m)
+  tab = with_blank_plate()
+  press(tab, "Wipe")
+  rub(tab, 150.0)
+  tab.click("Print")
+  expect becomes_true(1s, () => stage(tab) == "Print")
+  lose_gpu_for_a_while(tab)
+  _ = save_print(tab)
+
+  // A yes that's given while the GPU is away still counts.
+  press(tab, "New plate")
+  tab.lose_gpu(missing_for: 3s)
+  press(tab, "Throw it away")
+  wait(5s)
+  expect stage(tab) == "Draw"
+
+  lose_gpu_for_a_while(tab)
+  expect tab.texts(css(".notice")) == ["Your work was brought back."]
+    and tab.is_visible("Take over")
+  press(tab, "Prints")
+  expect tab.count(css(".prints button")) == 1
+  _ = save_print(tab)
+  expect tab.downloads()[1].body == tab.downloads()[0].body
+}
+
+test "while the GPU is away, the browser asks before a reload, which keeps nothing" {
+  set_time_limit(8m)
+  tab = with_blank_plate()
+  drag(tab, [(100.0, 100.5), (400.0, 100.5)])
+  tab.lose_gpu(missing_for: 3s)
+  press(tab, "New plate")
+  wait(2s)
+  expect tab.count(role(:dialog)) == 0 and tab.has_text(css(".notice"), "Your work is waiting")
+  tab.reload()
+  wait(200ms)
+  expect tab.browser_messages() == ["Leave site?"] and tab.count(css(".notice")) == 0
 }

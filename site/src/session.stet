@@ -5,13 +5,15 @@ import graphics
 import router
 import shading { Vec2, vec2 }
 import widgets/dialog
+import ./keeper
 import ./look/surface { Surface }
 import ./scales { Reading, Weight }
 import ./strokes { Tool }
 import ./workshop { is_used }
-import ./world { Aim, Order, Status, Touch, World, loss_from }
+import ./world { Aim, Order, Status, Touch, loss_from }
 
 pub var has_gpu: Bool? = none
+pub var is_brought_back = false
 pub var status = Status {}
 pub var reading: Reading? = none
 
@@ -55,7 +57,7 @@ pub fn show_loupe_on(canvas: HTMLCanvasElement) { @loupe_canvas = canvas }
 
 pub fn draw_prints_on(canvas: HTMLCanvasElement) { @print_canvas = canvas }
 
-pub fn save_print() { @wants_print = true }
+pub fn save_print() { @wants_print = @has_gpu == true }
 
 pub fn choose(choice: Tool) {
   @chosen_tool = choice
@@ -71,18 +73,20 @@ pub fn go_back() {
 pub action order(wish: Order) {
   overlap if running
 
+  if @has_gpu != true { return }
   if loss_from(wish, @status.stake) is some(loss) {
     is_agreed =
       await dialog.confirm(loss.question, loss.detail, accept: loss.answer, is_destructive: true)
     if not is_agreed { return }
+
+    // The GPU may have gone while the question was open.
+    await until @has_gpu == true
   }
 
   send(wish)
 }
 
-fn send(wish: Order) {
-  if @has_gpu == true { @orders.push(wish) }
-}
+fn send(wish: Order) { @orders.push(wish) }
 
 // Only the first finger draws, or a second would be joined to it by a line.
 pub fn press(event: PointerEvent) {
@@ -184,22 +188,42 @@ task find_gpu {
     if @has_gpu == true {
       await gpu.lost()
       @has_gpu = none
+
+      // A read from a lost GPU never ends, and what was asked of the old world may not suit the new.
+      read_scales.stop()
+      keeper.stop_reading()
+      (@orders, @wants_print) = ([], false)
     }
 
     await sleep(2s)
   }
 }
 
+// A hidden tab gets no frames, and its last strokes still have to be kept.
+fn next_frame_or_hiding() -> F64? {
+  await race(() => some(await Window.next_frame()), () => {
+    await Window.wait_for(["visibilitychange"])
+    none
+  })
+}
+
 task play {
   run while @has_gpu == true and @bench_canvas is some(canvas) and @loupe_canvas is some(loupe)
 
   // Seeds that are multiples of three draw the windmill, which makes a good first sight.
-  var world = World(3 * Random.below(1_000_000), [])
+  var world = keeper.bring_back(3 * Random.below(1_000_000))
+  (@status, @is_brought_back) = (world.status(), keeper.has_work)
   surface = Surface()
   var last_frame = await Window.next_frame()
   loop {
-    now = await Window.next_frame()
-    for wish in replace(edit @orders, []) { world.obey(wish) }
+    frame = await next_frame_or_hiding()
+    for wish in replace(edit @orders, []) {
+      if wish is not :look_away | :touch(Touch { is_pressed: false, .. }) { @is_brought_back = false }
+      world.obey(wish)
+    }
+
+    await keeper.keep_up_with(edit world)
+    now = frame else continue
     world.advance(F32((now - last_frame) / 1000.0))
     last_frame = now
     @status = world.status()
