@@ -141,6 +141,7 @@ type Deed =
   | wipe
   | browse
   | wait(u8)
+  | leave_alone
   | lose_gpu
 
 type Deeds = List<Deed> where it.size <= 16
@@ -231,10 +232,11 @@ fn Sitting.act(edit self, deed: Deed) {
     :wipe => @world.obey(:wipe)
     :browse => @world.obey(:browse(0))
     :wait(frames) => for _ in 1..frames % 32 { @frame() }
+    :leave_alone => for _ in 0..130 { @frame() }
     :lose_gpu => @lose_gpu()
   }
 
-  if deed is not :wait(_) { @frames_alone = 0 }
+  if deed is not :wait(_) | :leave_alone { @frames_alone = 0 }
   @frame()
 }
 
