@@ -3,7 +3,7 @@ import gpu
 import graphics { Extent, Grid }
 import ./copper { Cell }
 import ./ink { Amount, Ink }
-import ./plate { Plate, copper_in, is_same_size }
+import ./plate { Plate, adds_up }
 import ./press { Print, made_by }
 import ./wax { Wax }
 import ./workshop { Progress, Workshop }
@@ -82,20 +82,32 @@ pub fn read(taken: Taken) -> Kept {
 }
 
 pub fn restore(kept: Kept, take prints: List<Print>) -> Workshop {
+  require [kept.cells.size, kept.wax.size, kept.inks.size].all(
+    it => it == 3 * kept.width * kept.height
+  )
   claim has_grids(kept.cells, kept.wax, kept.inks, result) and identical(result.prints, prints)
 
-  var cells = Grid.filled(kept.width, kept.height, Cell {})
-  var wax = Grid.filled(kept.width, kept.height, Wax {})
-  var inks = Grid.filled(kept.width, kept.height, Ink {})
-  from_numbers(edit cells, kept.cells, (metal, spent_film, spent_bath) => Cell {
-    metal,
-    spent_film,
-    spent_bath,
-  })
+  var cells = List<Cell>(), wax = List<Wax>(), inks = List<Ink>()
+  for k in 0..kept.width * kept.height {
+    (a, b, c) = (3 * k, 3 * k + 1, 3 * k + 2)
+    cells.push(Cell { metal: kept.cells[a], spent_film: kept.cells[b], spent_bath: kept.cells[c] })
+    wax.push(Wax { opening: kept.wax[a], bed: kept.wax[b], varnish: kept.wax[c] })
+    inks.push(Ink { amount: kept.inks[a], held: kept.inks[b], worn: kept.inks[c] })
+  }
 
-  from_numbers(edit wax, kept.wax, (opening, bed, varnish) => Wax { opening, bed, varnish })
-  from_numbers(edit inks, kept.inks, (amount, held, worn) => Ink { amount, held, worn })
-  Workshop.resumed(Plate.resumed(cells, wax), inks, prints, kept.progress)
+  (width, height) = (kept.width, kept.height)
+  plate = Plate.resumed(grid_of(width, height, cells), grid_of(width, height, wax))
+  Workshop.resumed(plate, grid_of(width, height, inks), prints, kept.progress)
+}
+
+// So a restored plate has the cells that it had when it was backed up, and all of its copper.
+pub proof fn comes_back_whole(kept: Kept, before: Workshop, after: Workshop) {
+  require has_grids(kept.cells, kept.wax, kept.inks, before)
+  require has_grids(kept.cells, kept.wax, kept.inks, after)
+  claim after.plate.cells.cells.items() == before.plate.cells.cells.items()
+  claim after.plate.wax.cells.items() == before.plate.wax.cells.items()
+  claim after.inks.cells.items() == before.inks.cells.items()
+  claim if adds_up(before.plate.cells) { adds_up(after.plate.cells) }
 }
 
 // ## Prints
@@ -105,7 +117,9 @@ pub data KeptPrint { width: Extent, height: Extent, ink: List<Amount> }
 // These are exact copies of the prints, in their order.
 pub spec fn are_copies(kept: [KeptPrint], prints: [Print]) -> Bool {
   kept.size == prints.size and every k, print in prints {
-    kept[k].width == print.ink.width and kept[k].height == print.ink.height and kept[k].ink == print.ink.cells.items()
+    kept[k].width == print.ink.width
+      and kept[k].height == print.ink.height
+      and kept[k].ink == print.ink.cells.items()
   }
 }
 
@@ -126,28 +140,19 @@ pub fn read_prints(prints: [Print]) -> List<KeptPrint> {
 pub fn restore_prints(kept: [KeptPrint]) -> List<Print> {
   claim are_copies(kept, result) and result.all(print => print.maker == :person)
 
-  kept.map(print => {
-    var ink = Grid.filled(print.width, print.height, Amount(0))
-    ink.cells = gpu.Buffer.of(print.ink)
-    Print { ink, maker: :person }
-  })
+  kept.map(print => Print { ink: grid_of(print.width, print.height, print.ink), maker: :person })
 }
 
-// ## Numbers
+// ## Grids
 
 inline fn to_numbers<T: Plain>(grid: Grid<T>, fields: pure fn(T) -> [i32; 3]) -> gpu.Buffer<i32> {
   gpu.Buffer.filled_by(3 * grid.cells.size, k => fields(grid.cells.items()[k / 3])[k % 3])
 }
 
-inline fn from_numbers<T: Plain>(
-  edit grid: Grid<T>,
-  numbers: [i32],
-  make: pure fn(i32, i32, i32) -> T,
-) {
-  require numbers.size == 3 * grid.cells.size
+fn grid_of<T: Plain>(width: Extent, height: Extent, items: [T]) -> Grid<T> {
+  require items.size == width * height
 
-  uploaded = gpu.Buffer.of(numbers)
-  grid.cells.each((k, edit item) => {
-    item = make(uploaded.items()[3 * k], uploaded.items()[3 * k + 1], uploaded.items()[3 * k + 2])
-  })
+  var grid = Grid.filled(width, height, items[0])
+  grid.cells = gpu.Buffer.of(items)
+  grid
 }

@@ -52,6 +52,7 @@ pub fn Etcher.is_busy(self) -> Bool { not @cues.is_empty() }
 
 pub fn Etcher.step(edit self, edit shop: Workshop) {
   claim identical(made_by(shop.prints, :person), made_by(old shop.prints, :person))
+  claim if not old @is_busy() { identical(shop, old shop) }
 
   match @cues.pop_front() else return {
     :work(made) => shop.work(made)

@@ -70,7 +70,9 @@ view Tools() {
   <p class="muted advice">{advice(shown)}</p>
 }
 
-fn print_label(newer: Size) -> Text { if newer == 0 { "Newest print" } else { "{newer} before" } }
+fn print_label(newer: Size) -> Text {
+  if newer == 0 { "Newest print" } else { "{newer} before" }
+}
 
 view Prints() {
   <div class="row prints" role="group" aria-label="Prints">

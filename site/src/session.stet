@@ -189,7 +189,8 @@ task find_gpu {
       await gpu.lost()
       @has_gpu = none
 
-      // A read from a lost GPU never ends, and what was asked of the old world may not suit the new.
+      // A read from a lost GPU never ends, and what was asked of the old world may not suit the
+      // new.
       read_scales.stop()
       keeper.stop_reading()
       (@orders, @wants_print) = ([], false)
@@ -201,10 +202,13 @@ task find_gpu {
 
 // A hidden tab gets no frames, and its last strokes still have to be kept.
 fn next_frame_or_hiding() -> F64? {
-  await race(() => some(await Window.next_frame()), () => {
-    await Window.wait_for(["visibilitychange"])
-    none
-  })
+  await race(
+    () => some(await Window.next_frame()),
+    () => {
+      await Window.wait_for(["visibilitychange"])
+      none
+    },
+  )
 }
 
 task play {
@@ -218,7 +222,10 @@ task play {
   loop {
     frame = await next_frame_or_hiding()
     for wish in replace(edit @orders, []) {
-      if wish is not :look_away | :touch(Touch { is_pressed: false, .. }) { @is_brought_back = false }
+      if wish is not :look_away | :touch(Touch { is_pressed: false, .. }) {
+        @is_brought_back = false
+      }
+
       world.obey(wish)
     }
 

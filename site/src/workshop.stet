@@ -81,7 +81,12 @@ pub fn Workshop.progress(self) -> Progress {
 }
 
 // The stage counts as a minute old, so that a print isn't seen to be pulled again.
-pub fn Workshop.resumed(take plate: Plate, take inks: Grid<Ink>, take prints: List<Print>, take progress: Progress) -> Workshop {
+pub fn Workshop.resumed(
+  take plate: Plate,
+  take inks: Grid<Ink>,
+  take prints: List<Print>,
+  take progress: Progress,
+) -> Workshop {
   proved require is_same_size(inks, plate.cells)
 
   Progress { stage, dips, timer, rolled } = take progress
@@ -144,6 +149,8 @@ pub fn Workshop.enter(edit self, stage: Stage, maker: Maker = :person) {
 
 // Strokes of a tool that isn't for this stage do nothing.
 pub fn Workshop.work(edit self, offered: [Stroke]) {
+  claim if offered.is_empty() { identical(self, old self) }
+
   made = offered.filter(stroke => is_used(stroke.tool, @stage))
   @hand = made.last() else return
   match @stage {

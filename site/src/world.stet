@@ -118,12 +118,14 @@ pub type World {
   }
 
   // No change to the person's plate or prints goes unnoticed until the next backup.
-  claim every pub method except [back_up] {
-    Int(@news) >= Int(old @news)
-      and (@news != :unchanged or is_same_work(self, old self))
-      and (@news == :printed
-        or identical(made_by(@shop.prints, :person), made_by(old @shop.prints, :person)))
-  }
+  claim every pub method except [back_up] { is_noted(self, old self) }
+
+spec fn is_noted(now: World, before: World) -> Bool {
+  Int(now.news) >= Int(before.news)
+    and (now.news != :unchanged or is_same_work(now, before))
+    and (now.news == :printed
+      or identical(made_by(now.shop.prints, :person), made_by(before.shop.prints, :person)))
+}
 
 spec fn is_same_work(now: World, before: World) -> Bool {
   identical(now.shop.plate, before.shop.plate)
@@ -281,6 +283,8 @@ fn World.enter(edit self, stage: Stage) {
 }
 
 fn World.set_stake(edit self, stake: Stake) {
+  proved require not @is_demonstrating or stake == :nothing
+
   @note(if @stake == :nothing or stake == :nothing { :swapped } else { :changed })
   @stake = stake
 }
@@ -304,6 +308,8 @@ fn World.take_new_plate(edit self) {
 }
 
 fn World.finish_strokes(edit self) {
+  claim is_noted(self, old self)
+
   if not @made.is_empty() { @note(:changed) }
   @shop.work(@made)
   @made.clear()
@@ -313,6 +319,8 @@ fn World.finish_strokes(edit self) {
 fn World.is_hand_taken(self) -> Bool { @etcher.is_busy() or @shop.is_rolling() }
 
 fn World.demonstrate(edit self, percent_drawn: Int) {
+  claim is_noted(self, old self)
+
   picture = @begin_picture()
   head_start = picture.lines.size * percent_drawn / 100
   @shop.work(picture.lines[..head_start])
@@ -346,16 +354,17 @@ pub fn World.advance(edit self, elapsed: F32) {
 }
 
 fn World.run_workshop(edit self, seconds: F32) {
+  claim is_noted(self, old self)
+
   @finish_strokes()
   was_hand_taken = @is_hand_taken()
   @unspent = min(@unspent + seconds * steps_per_second, 4)
   while @unspent >= 1 {
+    invariant is_noted(self, old self)
     invariant old @stake == :nothing or (@stake == old @stake and not @is_demonstrating)
 
     if @is_demonstrating and not @etcher.is_busy() { @demonstrate(percent_drawn: 0) }
-    if @is_hand_taken() or @shop.stage == :biting { @note(:changed) }
-    @etcher.step(edit @shop)
-    @shop.step()
+    @step()
     @unspent -= 1
   }
 
@@ -364,6 +373,14 @@ fn World.run_workshop(edit self, seconds: F32) {
   } else if was_hand_taken {
     @scene.put_down()
   }
+}
+
+fn World.step(edit self) {
+  claim is_noted(self, old self)
+
+  if @is_hand_taken() or @shop.stage == :biting { @note(:changed) }
+  @etcher.step(edit @shop)
+  @shop.step()
 }
 
 // ## Backups
