@@ -54,6 +54,7 @@ spec fn has_inks(numbers: [i32], inks: [Ink]) -> Bool {
 
 pub fn of(shop: Workshop) -> Taken {
   claim has_grids(result.cells.items(), result.wax.items(), result.inks.items(), shop)
+  claim result.progress == shop.progress()
 
   Backup {
     width: shop.inks.width,
@@ -70,6 +71,7 @@ pub fn read(taken: Taken) -> Kept {
   claim result.cells == taken.cells.items()
     and result.wax == taken.wax.items()
     and result.inks == taken.inks.items()
+    and result.progress == taken.progress
 
   Backup {
     width: taken.width,
@@ -86,6 +88,7 @@ pub fn restore(kept: Kept, take prints: List<Print>) -> Workshop {
     it => it == 3 * kept.width * kept.height
   )
   claim has_grids(kept.cells, kept.wax, kept.inks, result) and identical(result.prints, prints)
+  claim if kept.progress.stage != :biting { result.progress() == kept.progress }
 
   var cells = List<Cell>(), wax = List<Wax>(), inks = List<Ink>()
   for k in 0..kept.width * kept.height {

@@ -189,8 +189,7 @@ task find_gpu {
       await gpu.lost()
       @has_gpu = none
 
-      // A read from a lost GPU never ends, and what was asked of the old world may not suit the
-      // new.
+      // A read from a lost GPU never ends, and orders for the old world may not suit the new.
       read_scales.stop()
       keeper.stop_reading()
       (@orders, @wants_print) = ([], false)

@@ -42,7 +42,7 @@ pub type Workshop {
   pub readonly dips: List<Size> = [],
   pub readonly hand: Stroke? = none,
   pub timer: Size? = 10 * steps_per_second,
-  rolled: Size = rolling_steps,
+  pub readonly rolled: Size = rolling_steps,
 }
   claim is_same_size(@inks, @plate.cells)
 

@@ -123,8 +123,11 @@ pub type World {
 spec fn is_noted(now: World, before: World) -> Bool {
   Int(now.news) >= Int(before.news)
     and (now.news != :unchanged or is_same_work(now, before))
-    and (now.news == :printed
-      or identical(made_by(now.shop.prints, :person), made_by(before.shop.prints, :person)))
+    and (now.news == :printed or has_same_prints(now, before))
+}
+
+spec fn has_same_prints(now: World, before: World) -> Bool {
+  identical(made_by(now.shop.prints, :person), made_by(before.shop.prints, :person))
 }
 
 spec fn is_same_work(now: World, before: World) -> Bool {
@@ -133,6 +136,7 @@ spec fn is_same_work(now: World, before: World) -> Bool {
     and now.shop.stage == before.shop.stage
     and now.shop.dips == before.shop.dips
     and now.shop.timer == before.shop.timer
+    and now.shop.rolled == before.shop.rolled
     and now.stake == before.stake
 }
 
@@ -145,7 +149,7 @@ spec fn is_undisturbed(now: World, before: World) -> Bool {
 
 // The etcher is found well into a first drawing.
 pub fn World.new(seed: Int, prints: [KeptPrint]) -> World {
-  claim adds_up(result.shop.plate.cells)
+  claim adds_up(result.shop.plate.cells) and backup.are_copies(prints, result.shop.prints)
 
   var world = World {
     shop: Workshop(bench.plate_width, bench.plate_height, prints: backup.restore_prints(prints)),
@@ -319,7 +323,8 @@ fn World.finish_strokes(edit self) {
 fn World.is_hand_taken(self) -> Bool { @etcher.is_busy() or @shop.is_rolling() }
 
 fn World.demonstrate(edit self, percent_drawn: Int) {
-  claim is_noted(self, old self)
+  claim Int(@news) >= max(Int(old @news), Int(News.swapped))
+    and identical(@shop.prints, old @shop.prints)
 
   picture = @begin_picture()
   head_start = picture.lines.size * percent_drawn / 100
@@ -354,13 +359,13 @@ pub fn World.advance(edit self, elapsed: F32) {
 }
 
 fn World.run_workshop(edit self, seconds: F32) {
-  claim is_noted(self, old self)
+  claim is_noted(self, old self) and has_same_prints(self, old self)
 
   @finish_strokes()
   was_hand_taken = @is_hand_taken()
   @unspent = min(@unspent + seconds * steps_per_second, 4)
   while @unspent >= 1 {
-    invariant is_noted(self, old self)
+    invariant is_noted(self, old self) and has_same_prints(self, old self)
     invariant old @stake == :nothing or (@stake == old @stake and not @is_demonstrating)
 
     if @is_demonstrating and not @etcher.is_busy() { @demonstrate(percent_drawn: 0) }
@@ -376,7 +381,7 @@ fn World.run_workshop(edit self, seconds: F32) {
 }
 
 fn World.step(edit self) {
-  claim is_noted(self, old self)
+  claim is_noted(self, old self) and has_same_prints(self, old self)
 
   if @is_hand_taken() or @shop.stage == :biting { @note(:changed) }
   @etcher.step(edit @shop)
