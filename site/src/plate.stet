@@ -5,6 +5,7 @@ import ./bubbles { Bubbles }
 import ./copper { Cell, Share, Site, all_copper, thickness, whole }
 import ./current { Current }
 import ./exposure { Neighbors, Spot }
+import ./ground { Ground, Laid }
 import ./strokes { Stroke, center_of, speck, to_share }
 import ./touch { cross_at }
 import ./wax { Wax }
@@ -28,6 +29,7 @@ type Reach = Int where 1 <= it <= 7
 pub type Plate {
   pub readonly cells: Grid<Cell>,
   pub readonly wax: Grid<Wax>,
+  pub readonly laid: Laid = Laid {},
   pub readonly bubbles: Bubbles,
   current: Current,
   spare_cells: Grid<Cell>,
@@ -103,10 +105,22 @@ pub fn Plate.mark(edit self, marks: [Stroke]) {
 }
 
 // Covers the whole plate with new wax. The grooves that it already has are safe under it.
-pub fn Plate.lay_ground(edit self) {
-  claim @is_sealed()
+pub fn Plate.lay_wax(edit self) {
+  claim @is_sealed() and @laid == Laid { ground: :wax, is_dipped: false }
 
   @wax.update((x, y, edit wax) => { wax = Wax { bed: @cells.at(x, y).metal } })
+  @laid = Laid {}
+}
+
+// `seed` decides where the grains of rosin fall.
+pub fn Plate.lay_ground(edit self, kind: Ground, seed: u32) {
+  claim @laid == Laid { ground: kind, is_dipped: false }
+  claim if kind == :wax { @is_sealed() }
+
+  if kind == :wax { return @lay_wax() }
+  grains = ground.dust(@cells.width, @cells.height, kind, seed)
+  @wax.update((x, y, edit wax) => { wax = Wax.dusted(@cells.at(x, y).metal, grains.at(x, y)) })
+  @laid = Laid { ground: kind }
 }
 
 pub spec fn Plate.is_sealed(self) -> Bool {
@@ -149,6 +163,7 @@ pub fn Plate.soak(edit self) {
 
   turn = Turn { is_down: @steps % 2 == 1, reach: reaches[@steps / 2 % reaches.size] }
   @steps += 1
+  @laid.is_dipped = true
 
   // What flows into a cell along its row flows out down its column, so both steps need one current.
   if not turn.is_down { @current.step() }

@@ -60,7 +60,7 @@ test "a new ground protects the old lines" {
   plate.mark([upright(:needle, 10.5)])
   soak_for(edit plate, 400)
   before = plate.cells.cells.items().map(cell => cell.metal)
-  plate.lay_ground()
+  plate.lay_wax()
   soak_for(edit plate, 100)
   expect plate.cells.cells.items().map(cell => cell.metal) == before
 }
@@ -340,7 +340,7 @@ test "a bare bump is eaten faster than its floor, but not if the floor is under 
     if (x, y) != (2, 2) { cell.metal -= 200 }
   })
 
-  plate.lay_ground()
+  plate.lay_wax()
   plate.wax.update((x, y, edit wax) => {
     if (x, y) == (2, 2) or not is_floor_waxed { wax.opening = whole }
   })

@@ -1,4 +1,5 @@
-// The wax that protects the plate, and what each tool does to it.
+// The wax that protects the plate, and what each tool does to it. Rosin is kept as wax is, with an
+// opening wherever no grain has fallen.
 import shading { Vec2, saturate, vec2 }
 import ./copper { Copper, Share, whole }
 import ./strokes { Stroke, center_of, speck, to_share }
@@ -10,6 +11,11 @@ const units_to_crumble_a_share = 8
 // `opening` is how much of the cell has been scratched bare, and `bed` is how much metal it had
 // when it was last covered. `varnish` only changes how the wax looks.
 pub data Wax { opening: Share = 0, bed: Copper = copper.thickness, varnish: Share = 0 }
+
+// A cell that has just been dusted with rosin.
+pub fn Wax.dusted(metal: Copper, is_grain: Bool) -> Wax {
+  Wax { opening: if is_grain { 0 } else { whole }, bed: metal }
+}
 
 // How far the metal has been eaten away from under the wax.
 pub fn Wax.hollow(self, metal: Copper) -> Copper { max(@bed - metal, 0) }

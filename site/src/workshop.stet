@@ -1,6 +1,7 @@
 // One plate on its way from wax to paper, and the prints that have been pulled so far.
 import graphics { Extent, Grid }
 import shading { vec2 }
+import ./ground { Ground }
 import ./ink { Ink }
 import ./plate { Plate, adds_up, is_same_size }
 import ./press { Maker, Print, is_mirror_image, made_by }
@@ -99,6 +100,14 @@ pub fn Workshop.take_new_plate(edit self) {
   (@stage, @age, @dips, @hand) = (:drawing, 0, [], none)
 }
 
+// Takes off whatever covers the plate, and covers it afresh. That can only be done at Draw.
+pub fn Workshop.lay_ground(edit self, kind: Ground, seed: u32) {
+  claim if @stage == :drawing { @plate.laid.ground == kind } else { identical(self, old self) }
+  claim identical(self, Workshop { ..old self, plate: @plate })
+
+  if @stage == :drawing { @plate.lay_ground(kind, seed) }
+}
+
 // Only an inked plate can be printed.
 pub fn can_go(from: Stage, to: Stage) -> Bool { to != :printing or from == :inking }
 
@@ -138,7 +147,7 @@ pub fn Workshop.enter(edit self, stage: Stage, maker: Maker = :person) {
     @dips.push(@age)
   }
 
-  if stage.is_waxed and not @stage.is_waxed { @plate.lay_ground() }
+  if stage.is_waxed and not @stage.is_waxed { @plate.lay_wax() }
   if @stage.is_waxed and not stage.is_waxed { (@inks, @rolled) = (ink.clean(@plate.cells), 0) }
   if stage == :printing {
     press.lay(edit @prints, Print { ink: press.pull(@inks), maker })

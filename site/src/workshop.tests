@@ -1,4 +1,5 @@
 import ./ink { Amount }
+import ./wax
 
 fn upright(tool: Tool, x: F32) -> Stroke { tool.stroke(vec2(x, -20), vec2(x, 40)) }
 
@@ -260,4 +261,52 @@ test "a line that's bitten right through the plate prints as bare paper between 
   pull_print(edit shop)
   expect shop.plate.cells.at(30, 5).metal == 0 and shop.prints[0].ink.at(169, 5) == 0
   expect shop.prints[0].ink.at(162, 5) > 5_000 and shop.prints[0].ink.at(176, 5) > 5_000
+}
+
+test "a ground takes off all that was on the plate, and leaves the metal, the bath and the dips" {
+  (first, second) = (Ground.all[each(0..3)], Ground.all[each(0..3)])
+  var worked = bitten(), plain = bitten()
+  worked.lay_ground(first, 1)
+  worked.work([upright(:scraper, 20), upright(:brush, 45)])
+  worked.lay_ground(second, 2)
+  plain.lay_ground(second, 2)
+  expect worked.plate.wax.cells.items() == plain.plate.wax.cells.items()
+  expect worked.plate.cells.cells.items() == bitten().plate.cells.cells.items()
+  expect worked.plate.laid.ground == second and worked.dips == [150] and worked.timer == 150
+}
+
+test "grains lie in an old groove too, and the bath deepens it only between them" {
+  var shop = bitten()
+  before = copy shop.plate.cells
+  shop.lay_ground(each(:fine_rosin, :coarse_rosin), 5)
+  shop.enter(:biting)
+  shop.step()
+  is_safe = List.filled_by(12, y => shop.plate.cells.at(10, y).metal == before.at(10, y).metal)
+  expect is_safe == List.filled_by(12, y => shop.plate.wax.at(10, y).opening == 0)
+  expect is_safe.has(true) and is_safe.has(false)
+}
+
+test "a ground can only be laid at Draw, and a new plate or going back to it brings wax" {
+  var shop = Workshop(60, 12)
+  shop.lay_ground(:fine_rosin, 1)
+  grains = copy shop.plate.wax
+  stages: List<Stage> = each([], [:biting], [:inking], [:inking, :printing])
+  for stage in stages {
+    shop.enter(stage)
+    shop.lay_ground(:coarse_rosin, 2)
+    expect shop.plate.laid.ground == :fine_rosin
+    expect shop.plate.wax.cells.items() == grains.cells.items()
+  }
+
+  if shop.stage.is_waxed { shop.take_new_plate() } else { shop.enter(each(:drawing, :biting)) }
+  expect shop.plate.laid.ground == :wax and shop.plate.wax.cells.items().all(it => it == wax.Wax {})
+}
+
+test "rosin that's laid and taken off again makes no difference to a print" {
+  var shop = bitten()
+  pull_print(edit shop)
+  shop.enter(:drawing)
+  for rosin in [Ground.coarse_rosin, :fine_rosin] { shop.lay_ground(rosin, 1) }
+  pull_print(edit shop)
+  expect shop.prints[0].ink.cells.items() == shop.prints[1].ink.cells.items()
 }
