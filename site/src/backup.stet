@@ -41,7 +41,7 @@ spec fn has_cells(numbers: [i32], cells: [Cell]) -> Bool {
 spec fn has_wax(numbers: [i32], wax: [Wax]) -> Bool {
   numbers.size == 3 * wax.size and every k, it in wax {
     numbers[3 * k] == it.opening
-      and numbers[3 * k + 1] == it.bed
+      and numbers[3 * k + 1] == it.bed + it.grip * 65_536
       and numbers[3 * k + 2] == it.varnish
   }
 }
@@ -60,7 +60,7 @@ pub fn of(shop: Workshop) -> Taken {
     width: shop.inks.width,
     height: shop.inks.height,
     cells: to_numbers(shop.plate.cells, it => [it.metal, it.spent_film, it.spent_bath]),
-    wax: to_numbers(shop.plate.wax, it => [it.opening, it.bed, it.varnish]),
+    wax: to_numbers(shop.plate.wax, pack),
     inks: to_numbers(shop.inks, it => [it.amount, it.held, it.worn]),
     progress: shop.progress(),
   }
@@ -94,12 +94,13 @@ pub fn restore(kept: Kept, take prints: List<Print>) -> Workshop {
   for k in 0..kept.width * kept.height {
     (a, b, c) = (3 * k, 3 * k + 1, 3 * k + 2)
     cells.push(Cell { metal: kept.cells[a], spent_film: kept.cells[b], spent_bath: kept.cells[c] })
-    wax.push(Wax { opening: kept.wax[a], bed: kept.wax[b], varnish: kept.wax[c] })
+    wax.push(unpack(kept.wax[a], kept.wax[b], kept.wax[c]))
     inks.push(Ink { amount: kept.inks[a], held: kept.inks[b], worn: kept.inks[c] })
   }
 
   (width, height) = (kept.width, kept.height)
-  plate = Plate.resumed(grid_of(width, height, cells), grid_of(width, height, wax))
+  plate =
+    Plate.resumed(grid_of(width, height, cells), grid_of(width, height, wax), kept.progress.laid)
   Workshop.resumed(plate, grid_of(width, height, inks), prints, kept.progress)
 }
 
@@ -147,6 +148,13 @@ pub fn restore_prints(kept: [KeptPrint]) -> List<Print> {
 }
 
 // ## Grids
+
+// A cell's wax has more than three fields, so some of them share a number.
+fn pack(wax: Wax) -> [i32; 3] { [wax.opening, wax.bed + wax.grip * 65_536, wax.varnish] }
+
+fn unpack(a: i32, b: i32, c: i32) -> Wax {
+  Wax { opening: a, bed: b % 65_536, grip: b / 65_536, varnish: c }
+}
 
 inline fn to_numbers<T: Plain>(grid: Grid<T>, fields: pure fn(T) -> [i32; 3]) -> gpu.Buffer<i32> {
   gpu.Buffer.filled_by(3 * grid.cells.size, k => fields(grid.cells.items()[k / 3])[k % 3])

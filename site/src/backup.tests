@@ -1,8 +1,9 @@
 import shading { vec2 }
+import ./ground { Ground }
 import ./strokes { Tool }
 import ./workshop { Stage }
 
-type Action = use(Tool, u8, u8) | enter(Stage) | wait(u8) | set_timer(u8)
+type Action = use(Tool, u8, u8) | enter(Stage) | wait(u8) | set_timer(u8) | lay(Ground, u8)
 type Actions = List<Action> where it.size <= 16
 
 fn act(edit shop: Workshop, action: Action) {
@@ -11,6 +12,7 @@ fn act(edit shop: Workshop, action: Action) {
     :enter(stage) => shop.enter(stage)
     :wait(steps) => for _ in 0..steps % 48 { shop.step() }
     :set_timer(steps) => shop.timer = steps
+    :lay(ground, seed) => shop.lay_ground(ground, seed)
   }
 }
 
@@ -33,6 +35,7 @@ test "whatever was done to a plate, it's restored just as it would be lifted out
   dips = copy shop.dips
   if shop.stage == :biting { shop.enter(:drawing) }
   expect grids(restored) == grids(shop) and restored.stage == shop.stage
+  expect restored.plate.laid == shop.plate.laid
   expect restored.dips == (if is_just_dipped { dips } else { shop.dips })
     and restored.timer == shop.timer
 
@@ -54,4 +57,26 @@ test "a backup is of the moment when it's taken, however much later it's read" {
   }
 
   expect grids(restore(read(taken), [])) == before and grids(shop) != before
+}
+
+test "rosin comes back with every grain, its stop-out, and the grip that it had left" {
+  var shop = Workshop(30, 20)
+  steps: u8 = each(0, 40)
+  for action in [
+    Action.use(:needle, 101, 200),
+    :enter(:biting),
+    :wait(40),
+    :enter(:drawing),
+    :lay(:coarse_rosin, 1),
+    :use(:brush, 0, 0),
+    :use(:needle, 120, 9),
+    :enter(:biting),
+    :wait(steps),
+  ] {
+    act(edit shop, action)
+  }
+
+  restored = restore(read(of(shop)), [])
+  expect grids(restored) == grids(shop) and grids(shop).1.any(wax => wax.grip > 0)
+  expect restored.plate.laid == ground.Laid { ground: :coarse_rosin, is_dipped: steps > 0 }
 }

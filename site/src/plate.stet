@@ -91,11 +91,11 @@ pub fn Plate.new(width: Extent, height: Extent) -> Plate {
 }
 
 // A plate that has been worked on before. Its bath has come to rest, and has no bubbles.
-pub fn Plate.resumed(take cells: Grid<Cell>, take wax: Grid<Wax>) -> Plate {
+pub fn Plate.resumed(take cells: Grid<Cell>, take wax: Grid<Wax>, laid: Laid) -> Plate {
   proved require is_same_size(wax, cells)
 
   blank = Plate(cells.width, cells.height)
-  Plate { ..blank, cells, wax }
+  Plate { ..blank, cells, wax, laid }
 }
 
 pub fn Plate.mark(edit self, marks: [Stroke]) {
@@ -159,7 +159,16 @@ pub fn Plate.soak(edit self) {
     }
   }
 
-  claim identical(@wax, old @wax)
+  // All that the bath does to a ground is to loosen the grip of rosin.
+  claim if @laid.ground == :wax { identical(@wax, old @wax) }
+  claim every y in 0..@cells.height {
+    every x in 0..@cells.width {
+      (now, was) = (@wax.at(x, y), old @wax.at(x, y))
+      now == Wax { ..was, grip: now.grip } and was.grip - 20 <= now.grip <= was.grip
+    }
+  }
+
+  if @laid.ground != :wax { @wax.update((_, _, edit wax) => wax.loosen()) }
 
   turn = Turn { is_down: @steps % 2 == 1, reach: reaches[@steps / 2 % reaches.size] }
   @steps += 1

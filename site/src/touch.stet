@@ -30,8 +30,10 @@ pub spec fn Place.has_liquid(self) -> Bool { @wax.opening > 0 or @cell.metal < @
 
 spec fn Place.has_fresh_liquid(self) -> Bool { @has_liquid() and @cell.spent_film < capacity }
 
-// The wax has been scratched, or has crumbled over a deep hollow.
-spec fn Place.is_bare(self) -> Bool { @wax.opening > 0 or @wax.bed - @cell.metal > 4_500 }
+// The cell has no cover, or its wax, stop-out or grain has crumbled over a deep hollow.
+spec fn Place.is_bare(self) -> Bool {
+  @wax.opening > 0 or @wax.bed - @cell.metal > 4_500 + @wax.grip
+}
 
 pub spec fn Place.is_roofed_hollow(self) -> Bool { @has_liquid() and not @is_bare() }
 

@@ -8,21 +8,36 @@ import ./strokes { Stroke, center_of, speck, to_share }
 const strongest_roof = 4_500
 const units_to_crumble_a_share = 8
 
+// A grain of rosin can roof a deeper hollow, until the bath has loosened its grip. That goes by
+// time. If it went by depth alone, no grain that lasted 40 s in fresh liquid would ever crumble on
+// a plate that's dusted all over, which spends its bath first.
+const first_grip = 32_000
+const grip_lost_in_a_step = 20
+
+pub type Grip = i32 where 0 <= it <= first_grip
+
 // `opening` is how much of the cell has been scratched bare, and `bed` is how much metal it had
 // when it was last covered. `varnish` only changes how the wax looks.
-pub data Wax { opening: Share = 0, bed: Copper = copper.thickness, varnish: Share = 0 }
+pub data Wax {
+  opening: Share = 0,
+  bed: Copper = copper.thickness,
+  grip: Grip = 0,
+  varnish: Share = 0,
+}
 
 // A cell that has just been dusted with rosin.
 pub fn Wax.dusted(metal: Copper, is_grain: Bool) -> Wax {
-  Wax { opening: if is_grain { 0 } else { whole }, bed: metal }
+  if is_grain { Wax { bed: metal, grip: first_grip } } else { Wax { opening: whole, bed: metal } }
 }
+
+pub fn Wax.loosen(edit self) { @grip = max(@grip - grip_lost_in_a_step, 0) }
 
 // How far the metal has been eaten away from under the wax.
 pub fn Wax.hollow(self, metal: Copper) -> Copper { max(@bed - metal, 0) }
 
 // How much of the cell has no wax over it, whether that was scratched or has crumbled.
 pub fn Wax.bare(self, metal: Copper) -> Share {
-  crumbled = (@hollow(metal) - strongest_roof) / units_to_crumble_a_share
+  crumbled = (@hollow(metal) - strongest_roof - @grip) / units_to_crumble_a_share
   max(@opening, min(crumbled, whole))
 }
 
@@ -33,7 +48,7 @@ pub fn Wax.is_wet(self, metal: Copper) -> Bool { @opening > 0 or metal < @bed }
 pub fn Wax.seal(edit self, metal: Copper) {
   claim not @is_wet(metal) and @bare(metal) == 0
 
-  (@opening, @bed) = (0, metal)
+  (@opening, @bed, @grip) = (0, metal, 0)
 }
 
 // Changes the wax in column x and row y, if the stroke touches it.

@@ -75,3 +75,21 @@ test "skipping the cells far from a stroke changes nothing, whichever way it goe
 
   expect marked(marks).cells.items() == everywhere.cells.items()
 }
+
+test "a grain roofs a deeper hollow than wax, until the bath has loosened it" {
+  var grain = Wax.dusted(copper.thickness, true)
+  for _ in 0..1_200 { grain.loosen() }
+  expect grain.bare(copper.thickness - 12_000) == 0
+    and grain.bare(copper.thickness - 15_000) == whole
+  for _ in 0..600 { grain.loosen() }
+  expect grain.bare(copper.thickness - 4_000) == 0 and grain.bare(copper.thickness - 7_000) == whole
+}
+
+test "a tool clears grains and stop-out wherever it would clear wax" {
+  stroke = across(each(:needle, :comb, :roulette, :scraper), 30.3)
+  var grid = Grid.filled(60, 60, Wax.dusted(50_000, true))
+  marks = [Tool.brush.stroke(vec2(0, 0), vec2(10, 60)), stroke]
+  strokes.apply(edit grid, marks, (x, y, made, edit wax) => wax.mark(x, y, made, 50_000))
+  expect grid.cells.items().map(it => it.opening)
+    == marked([stroke]).cells.items().map(it => it.opening)
+}

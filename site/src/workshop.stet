@@ -1,7 +1,7 @@
 // One plate on its way from wax to paper, and the prints that have been pulled so far.
 import graphics { Extent, Grid }
 import shading { vec2 }
-import ./ground { Ground }
+import ./ground { Ground, Laid }
 import ./ink { Ink }
 import ./plate { Plate, adds_up, is_same_size }
 import ./press { Maker, Print, is_mirror_image, made_by }
@@ -65,19 +65,20 @@ pub fn Workshop.new(width: Extent, height: Extent, take prints: List<Print> = []
 }
 
 // How far a plate has got, apart from what's in its cells.
-pub data Progress { stage: Stage, dips: List<Size>, timer: Size?, rolled: Size }
+pub data Progress { stage: Stage, dips: List<Size>, timer: Size?, rolled: Size, laid: Laid }
 
 // A plate that's in the bath counts as lifted out.
 pub fn Workshop.progress(self) -> Progress {
   claim result.stage == if @stage == :biting { :drawing } else { @stage }
   claim result.dips.sum() == @dips.sum() + (if @stage == :biting { @age } else { 0 })
-  claim result.timer == @timer and result.rolled == @rolled
+  claim result.timer == @timer and result.rolled == @rolled and result.laid == @plate.laid
 
   Progress {
     stage: if @stage == :biting { :drawing } else { @stage },
     dips: if @stage == :biting and @age > 0 { @dips + [@age] } else { @dips },
     timer: @timer,
     rolled: @rolled,
+    laid: @plate.laid,
   }
 }
 
@@ -90,7 +91,7 @@ pub fn Workshop.resumed(
 ) -> Workshop {
   proved require is_same_size(inks, plate.cells)
 
-  Progress { stage, dips, timer, rolled } = take progress
+  Progress { stage, dips, timer, rolled, .. } = take progress
   Workshop { plate, inks, prints, stage, age: 60 * steps_per_second, dips, timer, rolled }
 }
 

@@ -1,0 +1,120 @@
+// The tones that rosin gives, from the ground to the print.
+import graphics { Grid }
+import shading { vec2 }
+import ./ground { Ground }
+import ./ink { Amount }
+import ./strokes { Stroke, Tool }
+import ./workshop { Workshop, rolling_steps, steps_per_second }
+
+const rosins = [Ground.fine_rosin, :coarse_rosin]
+
+fn dusted(width: Int, height: Int, rosin: Ground) -> Workshop {
+  var shop = Workshop(width, height)
+  shop.lay_ground(rosin, 1)
+  shop
+}
+
+// Stops out the columns from `left` up to `right`.
+fn stop_out(edit shop: Workshop, left: Int, right: Int) {
+  (x, radius) = (F32(left + right) / 2, F32(right - left) / 2)
+  shop.work([Stroke { ..Tool.brush.stroke(vec2(x, -9), vec2(x, 999)), radius }])
+}
+
+fn dip(edit shop: Workshop, seconds: Int) {
+  shop.timer = seconds * steps_per_second
+  shop.enter(:biting)
+  while shop.stage == :biting { shop.step() }
+}
+
+// What a copy of the plate would print, wiped clean.
+fn printed(take shop: Workshop) -> Grid<Amount> {
+  shop.enter(:inking)
+  for _ in 0..rolling_steps { shop.step() }
+  for y in 0..=shop.inks.height by 60 {
+    shop.work([Tool.rag.stroke(vec2(-99, F32(y)), vec2(999, F32(y))); 12])
+  }
+
+  shop.enter(:printing)
+  shop.prints[0].ink
+}
+
+// The gray that the paper's shader gives to this much ink. app.tests reads the saved picture
+// itself.
+fn gray(ink: F64) -> F64 { (0.78 * (ink * -0.00093).exp() + 0.007).pow(1.0 / 2.4) }
+
+// The tone of a square of 40 cells, from 0 for a clean plate to 100 for an unwiped one. A saved
+// picture has four pixels to a cell, each blended with the cells beside it.
+fn tone(print: Grid<Amount>, left: Int, top: Int) -> F64 {
+  grays = List.filled_by(6_400, k => {
+    (x, y) = (left + k % 80 / 2, top + k / 160)
+    (u, v) = (x + k % 2 * 2 - 1, y + k / 80 % 2 * 2 - 1)
+    gray(F64(9 * print.at(x, y) + 3 * print.at(u, y) + 3 * print.at(x, v) + print.at(u, v)) / 16.0)
+  })
+
+  (gray(70.0) - grays.sum() / 6_400.0) / (gray(70.0) - gray(5_000.0)) * 100.0
+}
+
+test "bands that are stopped out one after another print in clear steps from white to black" {
+  set_time_limit(4m)
+  var shop = dusted(288, 48, rosins[each(0, 1)])
+  for band, seconds in [1, 3, 6, 10, 20] {
+    stop_out(edit shop, band * 48, band * 48 + 48)
+    dip(edit shop, seconds)
+  }
+
+  print = printed(shop)
+  tones = List.filled_by(6, band => tone(print, 244 - band * 48, 4))
+  expect tones[0].abs() < 0.01 and 3.0 <= tones[1] <= 20.0 and tones[5] >= 85.0
+  for band in 1..6 { expect tones[band] >= tones[band - 1] + 8.0 }
+  expect shop.plate.cells.cells.items().sum(it => Int(it.metal) + it.spent_film + it.spent_bath)
+    == 288 * 48 * 60_000
+}
+
+// A whole plate spends its bath, while a small patch has fresh liquid to the end.
+test "from 1 s to 40 s longer is darker, over a whole plate or in one patch of it" {
+  set_time_limit(4m)
+  width = each(48, 288)
+  var shop = dusted(width, 48, rosins[each(0, 1)])
+  if width > 48 { stop_out(edit shop, 48, width) }
+  var tones = List<F64>()
+  for seconds in [1, 1, 1, 3, 4, 5, 5, 5, 5, 5, 5] {
+    dip(edit shop, seconds)
+    tones.push(tone(printed(shop), width - 44, 4))
+  }
+
+  expect 3.0 <= tones[0] <= 20.0 and tones[10] >= 85.0
+  for k in 1..tones.size { expect tones[k] > tones[k - 1] }
+}
+
+test "too long a dip leaves a pale hollow, and sooner with fine rosin" {
+  set_time_limit(4m)
+  tones = [(Ground.fine_rosin, 40), (:fine_rosin, 120), (:coarse_rosin, 120)].map(
+    ((rosin, seconds)) => {
+      var shop = dusted(48, 48, rosin)
+      dip(edit shop, seconds)
+      tone(printed(shop), 4, 4)
+    }
+  )
+
+  expect tones[1] <= tones[0] - 30.0 and tones[2] > tones[1]
+}
+
+// On a plate that's open all over, the bath is spent before that.
+test "a patch of coarse rosin goes pale too in the end" {
+  set_time_limit(4m)
+  var shop = dusted(240, 48, :coarse_rosin)
+  stop_out(edit shop, 60, 240)
+  dip(edit shop, 150)
+  expect tone(printed(shop), 196, 4) < 70.0
+}
+
+test "up to 20 s, squares of 40 cells that had the same time are within 12 of each other" {
+  set_time_limit(4m)
+  var shop = dusted(192, 144, rosins[each(0, 1)])
+  for seconds in [1, 3, 6, 10] {
+    dip(edit shop, seconds)
+    print = printed(shop)
+    tones = List.filled_by(30, k => tone(print, k % 6 * 30, k / 6 * 26)).sorted_by(it => it)
+    expect tones[29] - tones[0] <= 12.0
+  }
+}
