@@ -74,7 +74,7 @@ pub action order(wish: Order) {
   overlap if running
 
   if @has_gpu != true { return }
-  if loss_from(wish, @status.stake) is some(loss) {
+  if loss_from(wish, @status.stake, @status.laid) is some(loss) {
     is_agreed =
       await dialog.confirm(loss.question, loss.detail, accept: loss.answer, is_destructive: true)
     if not is_agreed { return }

@@ -4,6 +4,7 @@ import gpu
 import shading { Vec2 }
 import ./backup { Kept, KeptPrint, Taken }
 import ./etcher { Etcher }
+import ./ground { Ground, Laid }
 import ./look/bench
 import ./look/scene { Scene, Viewing }
 import ./look/surface { Surface }
@@ -22,12 +23,14 @@ pub type Aim = pointed(uv: Vec2, aspect: F32) | moved(cells: Vec2)
 pub data Touch { aim: Aim, tool: Tool, is_pressed: Bool }
 
 // What the person can do. `sketch`, `wipe` and `demonstrate` are jobs for the etcher. `browse`
-// leaves the plate to look at a print, until `go_back` or an order that needs the plate.
+// leaves the plate to look at a print, until `go_back` or an order that needs the plate. The seed
+// of `lay` decides where rosin falls.
 pub type Order =
   | touch(Touch)
   | look_away
   | take_over
   | enter(Stage)
+  | lay(Ground, seed: u32)
   | new_plate
   | set_timer(Size?)
   | show(Viewing)
@@ -37,19 +40,29 @@ pub type Order =
   | wipe
   | demonstrate
 
-// What the person has put into the plate. New lines are only in the wax until they're bitten.
-pub type Stake = nothing | some_work | unbitten_lines
+// What the person has put into the plate, where each case includes those before it. A ground is
+// worked once they've used a tool on it, and new lines are only in it until they're bitten.
+pub type Stake = nothing | some_work | worked_ground | unbitten_lines
 
 pub table Loss | question: Str            | detail: Str | answer: Str {
   whole_plate  | "Throw this plate away?" | "Your work on it will be lost. Your prints are kept." | "Throw it away"
   new_lines    | "Take off the wax?"      | "Your newest lines haven't been bitten, so they'll go with it." | "Take it off"
+  rosin_lines  | "Take off the rosin?"    | "Your newest lines haven't been bitten, so they'll go with it." | "Take it off"
+  new_rosin    | "Take off the rosin?"    | "It hasn't been dipped, so your work on it will be lost." | "Take it off"
+  old_ground   | "Lay a new ground?"      | "Your stop-out and any unbitten lines will go with the old one. What's been bitten is kept." | "Lay it"
 }
 
 // What an order would throw away for good.
-pub table loss_from(order: Order, stake: Stake) -> Loss? {
-  :new_plate or :sketch or :demonstrate | :some_work or :unbitten_lines => :whole_plate
-  :enter(:inking)                       | :unbitten_lines               => :new_lines
-  _                                     | _                             => none
+pub table loss_from(order: Order, stake: Stake, laid: Laid) -> Loss? {
+  _                                     | :nothing        | _                             => none
+  :new_plate or :sketch or :demonstrate | _               | _                             => :whole_plate
+  _                                     | :some_work      | _                             => none
+  :lay(_, _)                            | _               | _                             => :old_ground
+  :enter(:inking)                       | :unbitten_lines | Laid { ground: :wax, .. }     => :new_lines
+  :enter(:inking)                       | :unbitten_lines | _                             => :rosin_lines
+  _                                     | _               | Laid { ground: :wax, .. }     => none
+  :enter(:inking)                       | _               | Laid { is_dipped: false, .. } => :new_rosin
+  _                                     | _               | _                             => none
 }
 
 // A demonstration chooses its own times and what's in view, and the etcher's other jobs don't.
@@ -73,6 +86,7 @@ const resting_seconds: F32 = 0.75
 pub data Status {
   stage: Stage = :drawing,
   stake: Stake = :nothing,
+  laid: Laid = Laid {},
   dip: Size = 0,
   dips: List<Size> = [],
   timer: Size? = none,
@@ -182,7 +196,7 @@ pub fn World.obey(edit self, order: Order) {
   claim before Workshop.enter(_, _, _) { Workshop.work called }
 
   // The person's plate, and their lines in its wax, only go by an order that says what it costs.
-  spec is_safe = loss_from(order, old @stake) is none
+  spec is_safe = loss_from(order, old @stake, old @shop.plate.laid) is none
   claim if is_safe and old @stake != :nothing {
     Workshop.take_new_plate never called and @stake != :nothing
   }
@@ -192,8 +206,11 @@ pub fn World.obey(edit self, order: Order) {
   }
 
   // A job that the person asked for goes on, unless they take the plate or give it another job.
-  spec takes_plate =
-    order is :take_over | :touch(Touch { is_pressed: true, .. }) | :enter(_) | :new_plate
+  spec takes_plate = order is :take_over
+    | :touch(Touch { is_pressed: true, .. })
+    | :enter(_)
+    | :lay(_, _)
+    | :new_plate
   claim if not old @is_demonstrating
       and not takes_plate
       and order is not :sketch | :wipe | :demonstrate {
@@ -235,6 +252,7 @@ pub fn World.obey(edit self, order: Order) {
     }
     :take_over | :go_back => {}
     :enter(stage) => @enter(stage)
+    :lay(kind, seed) => @lay(kind, seed)
     :new_plate => @take_new_plate()
     :set_timer(steps) => {
       @shop.timer = steps
@@ -255,6 +273,12 @@ fn World.place_of(self, aim: Aim) -> Vec2 {
   }
 }
 
+table stake_from(tool: Tool) -> Stake {
+  :needle or :comb or :roulette or :scraper => :unbitten_lines
+  :brush                                    => :worked_ground
+  :feather or :rag or :roller               => :some_work
+}
+
 fn World.follow(edit self, touch: Touch) {
   proved require not (touch.is_pressed and @is_demonstrating) and not @scene.is_browsing()
 
@@ -265,8 +289,8 @@ fn World.follow(edit self, touch: Touch) {
     @made.push(touch.tool.stroke(@held_at else at, at))
     @last_worked = at
     if is_used(touch.tool, @shop.stage) {
-      is_line = @shop.stage == :drawing and touch.tool != :brush
-      @set_stake(if is_line or @stake == :unbitten_lines { :unbitten_lines } else { :some_work })
+      earned = stake_from(touch.tool)
+      @set_stake(if Int(earned) > Int(@stake) { earned } else { @stake })
       @rested = 0
     }
   }
@@ -281,9 +305,18 @@ fn World.enter(edit self, stage: Stage) {
   @shop.enter(stage)
   if @shop.stage == before { return }
   @earlier_stake = @stake
-  @set_stake(:some_work)
+  is_still_worked = stage.is_waxed and @stake is :worked_ground | :unbitten_lines
+  @set_stake(if is_still_worked { :worked_ground } else { :some_work })
   if stage == :biting { @note(:dipped) }
   if stage == :printing { @note(:printed) }
+}
+
+fn World.lay(edit self, kind: Ground, seed: u32) {
+  proved require not @is_demonstrating
+
+  if @shop.stage != :drawing { return }
+  @shop.lay_ground(kind, seed)
+  @set_stake(:some_work)
 }
 
 fn World.set_stake(edit self, stake: Stake) {
@@ -425,6 +458,7 @@ pub fn World.status(self) -> Status {
   Status {
     stage: @shop.stage,
     stake: @stake,
+    laid: @shop.plate.laid,
     dip: if @shop.stage == :biting { @shop.age } else { 0 },
     dips: @shop.dips,
     timer: @shop.timer,

@@ -31,7 +31,7 @@ test "a plate is the person's once they scratch it, and its lines are at stake u
   expect world.status().stake == :unbitten_lines
   world.obey(:enter(:biting))
   pass_steps(edit world, 30)
-  expect world.status().stake == :some_work and world.shop.plate.cells.at(3, 3).depth() > 0
+  expect world.status().stake == :worked_ground and world.shop.plate.cells.at(3, 3).depth() > 0
 }
 
 fn pull_print(edit world: World) {
@@ -135,6 +135,7 @@ test "a sketch is finished just the same if a time is chosen meanwhile" {
 type Deed =
   | use(Tool, u8)
   | enter(Stage)
+  | lay(Ground, u8)
   | print
   | set_timer(u8)
   | new_plate
@@ -154,6 +155,7 @@ data State {
   stage: Stage,
   dips: List<Size>,
   timer: Size?,
+  laid: Laid,
 }
 
 fn state_of(world: World) -> State? {
@@ -161,7 +163,7 @@ fn state_of(world: World) -> State? {
   if status.stake == :nothing { return none }
   stage = if status.stage == :biting { Stage.drawing } else { status.stage }
   dips = if status.dip > 0 { status.dips + [status.dip] } else { status.dips }
-  State { cells, wax, inks, stage, dips, timer: status.timer }
+  State { cells, wax, inks, stage, dips, timer: status.timer, laid: status.laid }
 }
 
 fn own_prints(world: World) -> List<List<Amount>> {
@@ -226,6 +228,7 @@ fn Sitting.act(edit self, deed: Deed) {
       touch_at(edit @world, tool, F32(x % 8), 5, false)
     }
     :enter(stage) => @world.obey(:enter(stage))
+    :lay(kind, seed) => @world.obey(:lay(kind, seed))
     :print => for stage in [Stage.inking, :printing] { @world.obey(:enter(stage)) }
     :set_timer(steps) => @world.obey(:set_timer(steps))
     :new_plate => @world.obey(:new_plate)
@@ -263,8 +266,8 @@ test "nothing is backed up while a line is drawn or bitten, or while nothing cha
 test "a line is unbitten again if its dip is undone, and only then" {
   (deeds, stake): (List<Deed>, Stake) = each(
     ([:enter(:biting), :wait(5)], :unbitten_lines),
-    ([:set_timer(9), :enter(:biting), :wait(25)], :some_work),
-    ([:enter(:biting), :enter(:drawing), :enter(:biting)], :some_work),
+    ([:set_timer(9), :enter(:biting), :wait(25)], :worked_ground),
+    ([:enter(:biting), :enter(:drawing), :enter(:biting)], :worked_ground),
     ([:enter(:inking), :enter(:biting)], :some_work),
   )
 
@@ -292,4 +295,84 @@ test "the person's prints come back in their order, without the etcher's" {
   expect sitting.world.status().print_count == 7 and Set.of(own_prints(sitting.world)).size == 6
   sitting.act(:lose_gpu)
   expect sitting.world.status().print_count == 6
+}
+
+// ## Grounds
+
+// What the page would ask before Wipe, and before a new ground.
+fn questions(world: World) -> List<Loss?> {
+  status = world.status()
+  [Order.enter(:inking), :lay(:wax, 0)].map(order => loss_from(order, status.stake, status.laid))
+}
+
+const paint = Deed.use(:brush, 3)
+const draw_line = Deed.use(:needle, 3)
+const dust = Deed.lay(:fine_rosin, 1)
+const short_dip: List<Deed> = [:enter(:biting), :wait(3), :enter(:drawing)]
+
+test "the page asks about a ground just when it should, before a lost GPU and after it" {
+  (deeds, expected): (List<Deed>, List<Loss?>) = each(
+    ([dust], [none, none]),
+    ([dust, :lay(:coarse_rosin, 2)], [none, none]),
+    ([dust, paint], [:new_rosin, :old_ground]),
+    ([dust, draw_line], [:rosin_lines, :old_ground]),
+    ([dust, paint] + short_dip, [none, :old_ground]),
+    ([dust] + short_dip, [none, none]),
+    ([dust] + short_dip + [paint], [none, :old_ground]),
+    ([dust] + short_dip + [draw_line, paint], [:rosin_lines, :old_ground]),
+    ([dust, :enter(:biting), :use(:feather, 3), :enter(:drawing)], [none, none]),
+    ([draw_line] + short_dip + [dust, paint], [:new_rosin, :old_ground]),
+    ([paint], [none, :old_ground]),
+    ([draw_line] + short_dip, [none, :old_ground]),
+    ([draw_line, :lay(:wax, 0)], [none, none]),
+    ([dust, paint, :enter(:inking), :use(:rag, 3), :enter(:drawing)], [none, none]),
+  )
+
+  var sitting = Sitting { world: blank(8, 6) }
+  for deed in deeds + [:wait(25)] { sitting.act(deed) }
+  expect questions(sitting.world) == expected and sitting.world.status().stake != :nothing
+  sitting.act(:lose_gpu)
+  expect questions(sitting.world) == expected
+}
+
+test "rosin has never been dipped if its only dip is undone" {
+  var sitting = Sitting { world: blank(8, 6) }
+  for deed in [dust, paint, :enter(:biting), :wait(5), :lose_gpu] { sitting.act(deed) }
+  expect questions(sitting.world) == [:new_rosin, :old_ground]
+}
+
+test "whatever is done, a new ground is asked about just when a tool has been on the old one" (
+  deeds: Deeds,
+) {
+  var sitting = Sitting { world: blank(8, 6) }, is_worked = false
+  for deed in deeds.filter(it => it is not :lose_gpu | :leave_alone | :browse) {
+    is_at_draw = sitting.world.status().stage == :drawing
+    match deed {
+      :use(:needle | :comb | :roulette | :scraper | :brush, _) if is_at_draw => is_worked = true
+      :lay(_, _) if is_at_draw => is_worked = false
+      :new_plate | :enter(:inking) | :print => is_worked = false
+      else => {}
+    }
+
+    sitting.act(deed)
+    expect (questions(sitting.world)[1] == :old_ground) == is_worked
+  }
+}
+
+test "laying a ground takes over from the etcher, and a sketch brings wax again" {
+  var world = blank(8, 6)
+  world.obey(each(:sketch, :demonstrate))
+  pass_steps(edit world, 5)
+  world.obey(:lay(:coarse_rosin, 1))
+  expect not world.etcher.is_busy() and not world.status().is_demonstrating
+  expect world.status().stake == :some_work and world.status().laid.ground == :coarse_rosin
+  world.obey(:sketch)
+  expect world.status().laid.ground == :wax
+}
+
+test "no ground is laid during a dip, and the old one still counts as worked" {
+  var sitting = Sitting { world: blank(8, 6) }
+  for deed in [dust, paint, :enter(:biting), :lay(:wax, 0)] { sitting.act(deed) }
+  status = sitting.world.status()
+  expect status.laid.ground == :fine_rosin and status.stake == :worked_ground
 }
