@@ -77,8 +77,8 @@ figcaption { margin-top: 4px; font-size: 12px; }
 
 .tools { display: grid; grid-auto-flow: column; grid-auto-columns: 1fr; gap: 4px; }
 .tools button { flex-direction: column; gap: 4px; height: auto; padding: 8px 0 6px; font-size: 11.5px; }
-.timer { display: flex; gap: 4px; }
-.timer button { flex: auto; padding-inline: 0; }
+.choices { display: flex; gap: 4px; }
+.choices button { flex: auto; padding-inline: 0; }
 .controls > button { width: 100%; }
 .prints { --gap: 4px; }
 aside button[aria-pressed="true"] { box-shadow: inset 0 0 0 1px var(--primary); color: var(--primary-text); }

@@ -1,21 +1,25 @@
 // The panel beside the bench, which has the controls for the stage that the plate is at.
 import browser
 import icons { Icon }
+import ./ground { Ground }
 import ./look/scene { Viewing }
 import ./scales { Reading, in_grams }
 import ./session
 import ./strokes { Tool }
 import ./workshop { steps_per_second }
 
-table advice(tool: Tool) -> Str {
-  :needle   => "Scratch through the wax. Only bared copper will be bitten."
-  :comb     => "Five lines at once. Bite them long enough and they'll merge."
-  :roulette => "Prick the wax with tiny holes, which print as a soft gray."
-  :scraper  => "Bare a broad patch. It'll wipe pale, with a dark rim."
-  :brush    => "Cover what's deep enough, and the next dip will leave it alone."
-  :feather  => "Sweep off the bubbles, or they'll leave pale beads in the lines."
-  :rag      => "Rub off the loose ink. Any veil that you leave will print too."
-  :roller   => "Roll ink back on wherever you'd like it darker."
+table advice(tool: Tool, ground: Ground) -> Str {
+  :needle   | :wax => "Scratch through the wax. Only bared copper will be bitten."
+  :needle   | _ => "Rosin is bitten to a tone all over. Scratch a line, or stop out the whites."
+  :comb     | _ => "Five lines at once. Bite them long enough and they'll merge."
+  :roulette | :wax => "Prick the wax with tiny holes, which print as a soft gray."
+  :roulette | _ => "Prick tiny holes through the grains and any stop-out."
+  :scraper  | _ => "Bare a broad patch. It'll wipe pale, with a dark rim."
+  :brush    | :wax => "Cover what's deep enough, and the next dip will leave it alone."
+  :brush    | _ => "Paint out the whites and dip. Then paint out the pale grays, and dip again."
+  :feather  | _ => "Sweep off the bubbles, or they'll leave pale beads in the lines."
+  :rag      | _ => "Rub off the loose ink. Any veil that you leave will print too."
+  :roller   | _ => "Roll ink back on wherever you'd like it darker."
 }
 
 table picture(tool: Tool) -> icons.Drawing {
@@ -48,12 +52,28 @@ pub view Panel() {
 }
 
 view Controls() {
+  if session.status.stage.is_waxed { <Grounds/> }
   if session.status.stage == :printing { <Prints/> } else { <Tools/> }
   if session.status.stage.is_waxed { <Dips/> }
   if session.status.stage == :inking {
     <button on.click={session.order(:wipe)}>"Wipe it for me"</button>
     <button class="primary next" on.click={session.order(:enter(:printing))}>"Pull a print"</button>
   }
+}
+
+view Grounds() {
+  <div class="choices grounds" role="group" aria-label="Ground">
+    for ground in Ground.all {
+      <button
+        class="small"
+        aria-pressed={ground == session.status.laid.ground}
+        disabled={session.status.stage != :drawing}
+        on.click={session.lay(ground)}
+      >
+        {ground.label}
+      </button>
+    }
+  </div>
 }
 
 view Tools() {
@@ -67,7 +87,7 @@ view Tools() {
       </button>
     }
   </div>
-  <p class="muted advice">{advice(shown)}</p>
+  <p class="muted advice">{advice(shown, session.status.laid.ground)}</p>
 }
 
 fn print_label(newer: Size) -> Text {
@@ -118,12 +138,12 @@ view Shown(viewing: Viewing, label: Str) {
   </button>
 }
 
-const timer_seconds = [3, 6, 10, 20, 40]
+const timer_seconds = [1, 3, 6, 10, 20, 40]
 
 fn in_seconds(steps: Size) -> Text { "{(F64(steps) / F64(steps_per_second)).to_fixed(1)} s" }
 
 view Dips() {
-  <div class="timer" role="group" aria-label="Time for a dip">
+  <div class="choices timer" role="group" aria-label="Time for a dip">
     for seconds in timer_seconds {
       <Timer steps={seconds * steps_per_second} label="{seconds} s"/>
     }

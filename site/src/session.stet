@@ -5,12 +5,13 @@ import graphics
 import router
 import shading { Vec2, vec2 }
 import widgets/dialog
+import ./ground { Ground }
 import ./keeper
 import ./look/surface { Surface }
 import ./scales { Reading, Weight }
 import ./strokes { Tool }
 import ./workshop { is_used }
-import ./world { Aim, Order, Status, Touch, loss_from }
+import ./world { Aim, Order, Status, Touch, loss_from, may_cost_work }
 
 pub var has_gpu: Bool? = none
 pub var is_brought_back = false
@@ -22,6 +23,7 @@ var loupe_canvas: HTMLCanvasElement? = none
 var print_canvas: HTMLCanvasElement? = none
 var wants_print = false
 var orders: List<Order> = []
+var is_status_behind = false
 var chosen_tool = Tool.needle
 var grip: Grip? = none
 var held_keys = Set<Text>()
@@ -64,6 +66,8 @@ pub fn choose(choice: Tool) {
   order(:take_over)
 }
 
+pub fn lay(ground: Ground) { order(:lay(ground, u32(Random.below(1 << 32)))) }
+
 pub fn go_back() {
   if not @status.is_browsing { return }
   order(:go_back)
@@ -74,6 +78,10 @@ pub action order(wish: Order) {
   overlap if running
 
   if @has_gpu != true { return }
+
+  // A stroke that was made since the last frame is work too.
+  if @is_status_behind and may_cost_work(wish) { await until not @is_status_behind }
+
   if loss_from(wish, @status.stake, @status.laid) is some(loss) {
     is_agreed =
       await dialog.confirm(loss.question, loss.detail, accept: loss.answer, is_destructive: true)
@@ -86,7 +94,12 @@ pub action order(wish: Order) {
   send(wish)
 }
 
-fn send(wish: Order) { @orders.push(wish) }
+fn send(wish: Order) {
+  @orders.push(wish)
+  if is_stroke(wish) { @is_status_behind = true }
+}
+
+fn is_stroke(wish: Order) -> Bool { wish is :touch(Touch { is_pressed: true, .. }) }
 
 // Only the first finger draws, or a second would be joined to it by a line.
 pub fn press(event: PointerEvent) {
@@ -232,7 +245,7 @@ task play {
     now = frame else continue
     world.advance(F32((now - last_frame) / 1000.0))
     last_frame = now
-    @status = world.status()
+    (@status, @is_status_behind) = (world.status(), @orders.any(is_stroke))
     if not read_scales.running { read_scales(world.weigh()) }
 
     graphics.resize_to_display(canvas)

@@ -1,6 +1,6 @@
 // Helpers for the tests that open the page. A GPU in software is slow, so they keep its drawing off
 // except when they look.
-import test_tabs { BrowserTab, TestColor, becomes_true, css, open_blank_tab, wait }
+import test_tabs { BrowserTab, TestColor, becomes_true, css, open_blank_tab, role, wait }
 import ./png { Png, read_png }
 
 pub fn open_studio() -> BrowserTab {
@@ -123,3 +123,18 @@ pub fn lose_gpu_for_a_while(tab: BrowserTab) {
 }
 
 pub fn stage(tab: BrowserTab) -> Text { tab.texts(css("nav [aria-pressed=true]")).join("") }
+
+pub fn ground(tab: BrowserTab) -> Text { tab.texts(css(".grounds [aria-pressed=true]")).join("") }
+
+// Presses a button and says no to its question. Returns false if there was none.
+pub fn is_asked(tab: BrowserTab, label: Str) -> Bool {
+  press(tab, label)
+  if tab.count(role(:dialog)) == 0 { return false }
+  press(tab, "Cancel")
+  true
+}
+
+// The colors along a row of the plate, from column 100 to column 399.
+pub fn row_of_colors(tab: BrowserTab, y: F64) -> List<TestColor> {
+  List.filled_by(100, k => color(tab, 100.0 + F64(k) * 3.0, y))
+}

@@ -65,6 +65,15 @@ pub table loss_from(order: Order, stake: Stake, laid: Laid) -> Loss? {
   _                                     | _               | _                             => none
 }
 
+// Whether the table might find a loss, once the world has had the person's latest strokes.
+pub fn may_cost_work(order: Order) -> Bool {
+  claim every stake: Stake {
+    every laid: Laid { result or loss_from(order, stake, laid) is none }
+  }
+
+  order is :new_plate | :sketch | :demonstrate | :lay(_, _) | :enter(:inking)
+}
+
 // A demonstration chooses its own times and what's in view, and the etcher's other jobs don't.
 table stops_etcher(order: Order, is_demonstrating: Bool) -> Bool {
   :look_away or :browse(_) or :go_back    | _     => false

@@ -1,0 +1,89 @@
+// Grounds and aquatint, as the person meets them on the page.
+import test_tabs { css, role, wait }
+import ./studio {
+  drag, ground, hover, is_asked, look, lose_gpu_for_a_while, press, row_of_colors, rub, save_print,
+  stage, with_blank_plate,
+}
+
+with test_tabs
+
+test "a worked ground is only replaced with a yes, and comes back after a lost GPU" {
+  set_time_limit(8m)
+  tab = with_blank_plate()
+  expect ground(tab) == "Wax"
+  for label in ["Fine rosin", "Stop out"] { press(tab, label) }
+  drag(tab, [(200.0, 60.0), (200.0, 140.0)])
+  look(tab)
+  before = row_of_colors(tab, 80.0)
+  expect is_asked(tab, "Coarse rosin") and is_asked(tab, "Wipe")
+  look(tab)
+  expect ground(tab) == "Fine rosin" and row_of_colors(tab, 80.0) == before
+
+  wait(3s)
+  lose_gpu_for_a_while(tab)
+  look(tab)
+  expect ground(tab) == "Fine rosin" and row_of_colors(tab, 80.0) == before
+  expect is_asked(tab, "Coarse rosin") and is_asked(tab, "Wipe")
+
+  for label in ["3 s", "Bite"] { press(tab, label) }
+  expect ["Wax", "Fine rosin", "Coarse rosin"].all(label => tab.is_disabled(label))
+  wait(3s)
+  expect is_asked(tab, "Wax") and not is_asked(tab, "Wipe") and stage(tab) == "Wipe"
+}
+
+test "a stroke is asked about even if a ground is chosen in the same frame" {
+  set_time_limit(8m)
+  tab = with_blank_plate()
+  press(tab, "Fine rosin")
+  hover(tab, 100.0, 100.0)
+  tab.pointer_down()
+  tab.pointer_up()
+  press(tab, "Wax")
+  expect tab.is_visible("Lay a new ground?") and ground(tab) == "Fine rosin"
+  press(tab, "Lay it")
+  expect ground(tab) == "Wax" and not is_asked(tab, "Wax")
+}
+
+test "each dusting falls differently, on the same plate or the next" {
+  set_time_limit(8m)
+  tab = with_blank_plate()
+  var dustings = List<List<Int>>()
+  for k in 0..3 {
+    if k == 2 {
+      for label in ["New plate", "Throw it away"] { press(tab, label) }
+    }
+
+    press(tab, "Coarse rosin")
+    look(tab)
+    dustings.push(row_of_colors(tab, 80.0).map(it => Int(it.g)))
+  }
+
+  expect Set.of(dustings).size == 3
+}
+
+test "rosin that's laid and wiped off with no dip leaves the scales and the print as they were" {
+  set_time_limit(8m)
+  tab = with_blank_plate()
+  drag(tab, [(100.0, 100.5), (400.0, 100.5)])
+  for label in ["6 s", "Bite"] { press(tab, label) }
+  wait(7s)
+  figures = tab.texts(css(".ledger dd"))
+  for is_dusted in [false, true] {
+    if is_dusted {
+      for label in ["Draw", "Coarse rosin", "Fine rosin"] { press(tab, label) }
+      expect ground(tab) == "Fine rosin"
+    }
+
+    press(tab, "Wipe")
+    expect tab.count(role(:dialog)) == 0
+    wait(5s)
+    rub(tab, 100.0)
+    press(tab, "Print")
+    _ = save_print(tab)
+  }
+
+  expect tab.downloads()[1].body == tab.downloads()[0].body
+  expect tab.texts(css(".ledger dd")) == figures and figures[1] != "0.000 g"
+  press(tab, "Draw")
+  expect ground(tab) == "Wax"
+}
