@@ -3,19 +3,20 @@ import graphics { Extent, Grid }
 import shading { Vec2, direction, floor, random, vec2 }
 import ./strokes { center_of, speck }
 
-// `spacing` is how many cells there are from one grain to the next.
+// `spacing` is how many cells there are from one grain to the next. Fine grains often touch, so
+// coarse ones need over twice their spacing to be about twice as wide.
 pub table Ground | label: Str     | spacing: F32 {
   wax            | "Wax"          | 0.0
   fine_rosin     | "Fine rosin"   | 3.0
-  coarse_rosin   | "Coarse rosin" | 6.0
+  coarse_rosin   | "Coarse rosin" | 6.5
 }
 
 // The ground that was last laid, and whether it has had any time in the bath.
 pub data Laid { ground: Ground = :wax, is_dipped: Bool = false }
 
-// Grains are this far apart at their edges, as a share of their spacing, which leaves half of the
-// metal bare.
-const gap: F32 = 0.23
+// A grain covers the places that are at most this share as far from its middle as from any other's,
+// which comes to half of the metal.
+const spread: F32 = 0.655
 
 // Which cells the grains of one dusting cover. Each seed gives another.
 pub fn dust(width: Extent, height: Extent, rosin: Ground, seed: u32) -> Grid<Bool> {
@@ -39,5 +40,5 @@ fn is_in_grain(at: Vec2, seed: u32) -> Bool {
     (nearest, next) = (min(nearest, distance), min(next, max(nearest, distance)))
   }
 
-  next - nearest > gap
+  nearest < next * spread
 }
