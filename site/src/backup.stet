@@ -40,9 +40,9 @@ spec fn has_cells(numbers: [i32], cells: [Cell]) -> Bool {
 
 spec fn has_wax(numbers: [i32], wax: [Wax]) -> Bool {
   numbers.size == 3 * wax.size and every k, it in wax {
-    numbers[3 * k] == it.opening
+    numbers[3 * k] == it.opening + it.dust * 65_536
       and numbers[3 * k + 1] == it.bed + it.grip * 65_536
-      and numbers[3 * k + 2] == it.varnish
+      and numbers[3 * k + 2] == it.dusted_depth + it.varnish * 65_536
   }
 }
 
@@ -149,11 +149,24 @@ pub fn restore_prints(kept: [KeptPrint]) -> List<Print> {
 
 // ## Grids
 
-// A cell's wax has more than three fields, so some of them share a number.
-fn pack(wax: Wax) -> [i32; 3] { [wax.opening, wax.bed + wax.grip * 65_536, wax.varnish] }
+// A cell's wax has six fields, so they go two to a number.
+fn pack(wax: Wax) -> [i32; 3] {
+  [
+    wax.opening + wax.dust * 65_536,
+    wax.bed + wax.grip * 65_536,
+    wax.dusted_depth + wax.varnish * 65_536,
+  ]
+}
 
 fn unpack(a: i32, b: i32, c: i32) -> Wax {
-  Wax { opening: a, bed: b % 65_536, grip: b / 65_536, varnish: c }
+  Wax {
+    opening: a % 65_536,
+    dust: a / 65_536,
+    bed: b % 65_536,
+    grip: b / 65_536,
+    dusted_depth: c % 65_536,
+    varnish: c / 65_536,
+  }
 }
 
 inline fn to_numbers<T: Plain>(grid: Grid<T>, fields: pure fn(T) -> [i32; 3]) -> gpu.Buffer<i32> {

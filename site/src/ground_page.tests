@@ -1,7 +1,7 @@
 // Grounds and aquatint, as the person meets them on the page.
 import test_tabs { css, role, wait }
 import ./studio {
-  drag, ground, hover, is_asked, look, lose_gpu_for_a_while, press, row_of_colors, rub, save_print,
+  average_color, contrast, is_copper, magnified, drag, ground, hover, is_asked, look, lose_gpu_for_a_while, press, row_of_colors, rub, save_print,
   stage, with_blank_plate,
 }
 
@@ -86,4 +86,68 @@ test "rosin that's laid and wiped off with no dip leaves the scales and the prin
   expect tab.texts(css(".ledger dd")) == figures and figures[1] != "0.000 g"
   press(tab, "Draw")
   expect ground(tab) == "Wax"
+}
+
+test "a bitten line shows through every ground and stop-out, and isn't like a fresh scratch" {
+  set_time_limit(8m)
+  tab = with_blank_plate()
+  drag(tab, [(100.0, 100.5), (400.0, 100.5)])
+  for label in ["3 s", "Bite"] { press(tab, label) }
+  wait(3s)
+  for label in ["Wipe", "Draw"] { press(tab, label) }
+  wait(2s)
+  for label in ["Wax", "Fine rosin", "Coarse rosin"] {
+    if label != "Wax" {
+      for pressed in [label, "Lay it"] { press(tab, pressed) }
+    }
+
+    press(tab, "Stop out")
+    drag(tab, [(280.0, 104.0), (420.0, 104.0)])
+    press(tab, "Needle")
+    drag(tab, [(100.0, 114.5), (500.0, 114.5)])
+
+    // The pits of a dip mustn't drown the line, whether they're open or painted over.
+    if label == "Coarse rosin" {
+      press(tab, "Bite")
+      wait(4s)
+      press(tab, "Stop out")
+      drag(tab, [(100.0, 92.0), (150.0, 92.0), (150.0, 40.0)])
+    }
+
+    look(tab)
+    for left in [100.0, 200.0, 300.0] {
+      [beside, line, scratch] = [94.5, 100.5, 114.5].map(y => average_color(tab, left, y)) else {
+        panic("there are three rows")
+      }
+
+      expect contrast(line, beside) >= 30 and contrast(scratch, beside) >= 30
+      expect contrast(line, scratch) >= 60 and scratch.r > scratch.b + 60 and line.r < line.b + 25
+    }
+
+    expect contrast(average_color(tab, 200.0, 94.5), average_color(tab, 300.0, 94.5)) >= 60
+  }
+}
+
+test "the loupe shows grains from above, and its cut shows them and the pits between them" {
+  set_time_limit(8m)
+  (above, in_grain, in_pit) = (8.0, 35.3, 36.9)
+  tab = with_blank_plate()
+  for label in ["Coarse rosin", "6 s"] { press(tab, label) }
+  hover(tab, 290.5, 150.5)
+  look(tab)
+  share = List.filled_by(3, k => {
+    row = List.filled_by(56, x => magnified(tab, F64(x - 28), [above, in_grain, in_pit][k]))
+    row.count(it => [it.g > 150, it.b < 100, not is_copper(it)][k]) * 100 / 56
+  })
+
+  expect 20 < share[0] < 80 and 20 < share[1] < 80 and share[2] == 0
+
+  press(tab, "Bite")
+  wait(7s)
+  hover(tab, 290.5, 150.5)
+  look(tab)
+  pits = List.filled_by(56, x => not is_copper(magnified(tab, F64(x - 28), in_pit)))
+  grains = List.filled_by(56, x => magnified(tab, F64(x - 28), in_grain).b < 100)
+  expect pits.count(it => it) > 10 and grains.count(it => it) > 10
+  expect List.filled_by(56, x => pits[x] and grains[x]).all(it => not it)
 }

@@ -138,3 +138,19 @@ pub fn is_asked(tab: BrowserTab, label: Str) -> Bool {
 pub fn row_of_colors(tab: BrowserTab, y: F64) -> List<TestColor> {
   List.filled_by(100, k => color(tab, 100.0 + F64(k) * 3.0, y))
 }
+
+// The average color of a row, from column `left` for 48 cells.
+pub fn average_color(tab: BrowserTab, left: F64, y: F64) -> TestColor {
+  colors = List.filled_by(24, k => color(tab, left + F64(k) * 2.0, y))
+  TestColor {
+    r: u8(colors.sum(it => Int(it.r)) / 24),
+    g: u8(colors.sum(it => Int(it.g)) / 24),
+    b: u8(colors.sum(it => Int(it.b)) / 24),
+    a: 255,
+  }
+}
+
+// The most that two colors differ by in red, green or blue.
+pub fn contrast(a: TestColor, b: TestColor) -> Int {
+  max((Int(a.r) - b.r).abs(), max((Int(a.g) - b.g).abs(), (Int(a.b) - b.b).abs()))
+}

@@ -17,23 +17,38 @@ const grip_lost_in_a_step = 20
 pub type Grip = i32 where 0 <= it <= first_grip
 
 // `opening` is how much of the cell has been scratched bare, and `bed` is how much metal it had
-// when it was last covered. `varnish` only changes how the wax looks.
+// when it was last covered. The last three only change how it looks: `dust` is how much of the cell
+// is rosin that no tool has cleared, and `dusted_depth` is how deep it was when that fell.
 pub data Wax {
   opening: Share = 0,
   bed: Copper = copper.thickness,
   grip: Grip = 0,
   varnish: Share = 0,
+  dust: Share = 0,
+  dusted_depth: Copper = 0,
 }
 
 // A cell that has just been dusted with rosin.
 pub fn Wax.dusted(metal: Copper, is_grain: Bool) -> Wax {
-  if is_grain { Wax { bed: metal, grip: first_grip } } else { Wax { opening: whole, bed: metal } }
+  Wax {
+    opening: if is_grain { 0 } else { whole },
+    bed: metal,
+    grip: if is_grain { first_grip } else { 0 },
+    dust: whole,
+    dusted_depth: copper.thickness - metal,
+  }
 }
 
 pub fn Wax.loosen(edit self) { @grip = max(@grip - grip_lost_in_a_step, 0) }
 
 // How far the metal has been eaten away from under the wax.
 pub fn Wax.hollow(self, metal: Copper) -> Copper { max(@bed - metal, 0) }
+
+// The depth of the drawing that lies under the cover. It leaves out the pits of the rosin that's
+// on, which would drown the lines.
+pub fn Wax.covered_depth(self) -> Copper {
+  if @dust > whole / 2 { @dusted_depth } else { copper.thickness - @bed }
+}
 
 // How much of the cell has no wax over it, whether that was scratched or has crumbled.
 pub fn Wax.bare(self, metal: Copper) -> Share {
@@ -68,6 +83,7 @@ pub fn Wax.mark(edit self, x: Int, y: Int, stroke: Stroke, metal: Copper) {
   }
 
   @opening = max(@opening, to_share(scratched))
+  @dust = min(@dust, whole - to_share(scratched))
 }
 
 // A cell on the edge of a stroke is partly covered, which keeps slanting lines smooth.

@@ -39,7 +39,7 @@ pub fn draw_liquid(edit pass: RenderPass, surface: Surface, dipped: F32, time: F
     // A cloud shows best against the dark wax, and would only muddy the bright lines.
     clouded = over(thread_color.with_alpha(thread * 0.16 * blueness(spent * 3)), cloud(spent))
     on_plate = coverage(plate.distance_to(at, 0) + 3, blur)
-    wet = faded(clouded, 1 - surface.at(at).seen_bare(blur) * 0.9)
+    wet = faded(clouded, 1 - surface.at(at).seen_scratch(blur) * 0.9)
       .mix(margin(surface, at, time), 1 - on_plate)
     shore = coverage(tray.distance_to(at, tray_corner) + wall, blur)
     faded(over(glint(at, time), wet), dipped * shore)

@@ -1,4 +1,4 @@
-// How the plate looks from above: copper, and the wax, varnish or ink that's on it.
+// How the plate looks from above: copper, and the wax, rosin, varnish or ink that's on it.
 import graphics { RenderPass }
 import shading { Rgb, Vec2, clamp, exp, noise, rgb, saturate, smoothstep, vec2 }
 import ./bench { coverage, over, plate }
@@ -8,6 +8,14 @@ pub const polished = rgb(0.86, 0.32, 0.125)
 pub const smoked_wax = rgb(0.011, 0.0075, 0.006)
 pub const varnish = rgb(0.15, 0.018, 0.012)
 pub const wet_ink = rgb(0.006, 0.006, 0.008)
+
+// Covered grooves are blue, so they can't be taken for scratches. They're chalky under wax or
+// varnish, and dark under rosin.
+const whiting = rgb(0.13, 0.21, 0.32)
+const shadow_blue = rgb(0.002, 0.012, 0.06)
+
+const rosin = rgb(0.6, 0.52, 0.3)
+const raw_copper = rgb(0.62, 0.13, 0.025)
 
 const corner: F32 = 5
 const bevel: F32 = 3.5
@@ -23,7 +31,7 @@ pub fn draw(edit pass: RenderPass, surface: Surface, waxed: F32, dipped: F32, bl
 
     // Wax melts off in patches.
     melting = smoothstep(-0.15, 0.15, waxed * 1.4 - 0.2 - noise(at * 0.012))
-    covered = wax_at(at, point, beside, shine, dipped).mix(metal, point.seen_bare(blur))
+    covered = ground_at(at, point, beside, shine, dipped, metal, blur)
     face = inked.mix(covered, melting)
 
     outside = plate.distance_to(at, corner)
@@ -52,17 +60,41 @@ fn with_ink(metal: Rgb, point: Point, shine: F32) -> Rgb {
   metal.mix(wet_ink * (1 + shine * 2.5), 1 - exp(-point.ink * 55))
 }
 
-// The wax is thin enough to show old grooves, and turns amber where it has lifted off the metal.
-fn wax_at(at: Vec2, point: Point, beside: Point, shine: F32, dipped: F32) -> Rgb {
+// From afar, shallow gaps in rosin blend with its grains, so that lines and scratches stand out.
+fn ground_at(
+  at: Vec2,
+  point: Point,
+  beside: Point,
+  shine: F32,
+  dipped: F32,
+  metal: Rgb,
+  blur: F32,
+) -> Rgb {
+  cover = cover_at(at, point, beside, shine, dipped)
+  haze = saturate(blur * 1.2 - 0.25) * 0.7 * smoothstep(0.45, 0, point.hollow)
+  open_rosin = point.dust * (1 - point.varnish)
+  open = metal.mix((metal * 0.6).mix(cover * 0.8, haze), open_rosin)
+
+  // Bright copper is nearly as pale as rosin, so a scratch through that has a redder edge.
+  scratch_edge = smoothstep(0, 0.9, 4 * point.dust * (1 - point.dust)) * (1 - point.varnish)
+  line = whiting.mix(shadow_blue, open_rosin)
+  cover.mix(open, point.seen_bare(blur))
+    .mix(raw_copper, scratch_edge)
+    .mix(line, point.old_line * saturate(1 - point.bare * (1 - point.dust) * 3))
+}
+
+// Wax turns amber where it has lifted off the metal, and a grain is lit on the window's side.
+fn cover_at(at: Vec2, point: Point, beside: Point, shine: F32, dipped: F32) -> Rgb {
   smoke = noise(at * 0.008) * 0.7 + noise(at * 0.03) * 0.3
-  ground = smoked_wax * (0.7 + smoke * 0.8 + shine * 0.9)
-    + polished * (0.05 * smoothstep(0, 0.1, point.depth) + saturate(point.hollow * 14) * 0.05)
+  wax = smoked_wax * (0.7 + smoke * 0.8 + shine * 0.9)
+    + polished * (saturate(point.hollow * 14) * 0.05)
+  grain = rosin * (0.7 + shine * 0.2 + beside.bare * 0.45)
 
   lit_rim = saturate(point.varnish - beside.varnish)
   coat = varnish * ((0.55 + shine * 0.5 + smoke * 0.3) / (1 + point.depth * 22))
     + rgb(0.3, 0.16, 0.12) * (lit_rim * lit_rim)
 
-  // Little red light gets through the bath, so varnish goes dark there but for its grooves.
-  submerged = coat * rgb(0.13, 0.35, 0.9) + polished * (0.13 * smoothstep(0.004, 0.05, point.depth))
-  ground.mix(coat.mix(submerged, dipped), point.varnish)
+  // Little red light gets through the bath, so varnish goes dark there.
+  submerged = coat * rgb(0.13, 0.35, 0.9)
+  wax.mix(grain, point.dust).mix(coat.mix(submerged, dipped), point.varnish)
 }

@@ -1,7 +1,7 @@
 // Everything on the bench, drawn from the bottom up.
 import browser
 import graphics as g
-import shading { Camera2d, Vec2, black, exp, floor, fract, mix, step, vec2, white }
+import shading { Camera2d, Rgba, Vec2, black, exp, floor, fract, mix, step, vec2, white }
 import ../strokes { Tool }
 import ../workshop { Workshop, is_used }
 import ./bath
@@ -179,9 +179,15 @@ fn Scene.draw_loupe(self, shop: Workshop, surface: Surface, take frame: g.Frame)
 
 fn Scene.draw_loupe_outline(self, edit pass: g.RenderPass, blur: F32) {
   outline = Box { center: @focus, half: vec2(loupe_width / 2, 14.5) }
-  outline.grown(3).paint(edit pass, (_, at) => {
-    white.with_alpha(0.55 * bench.coverage(outline.distance_to(at, 3).abs() - blur / 2, blur))
-  })
+  outline.grown(3 * blur).paint(edit pass, (_, at) => thin_line(outline.distance_to(at, 3), 0.55, blur))
+}
+
+// It's white with a dark edge, so that it shows on wax and on rosin.
+fn thin_line(distance: F32, opacity: F32, blur: F32) -> Rgba {
+  bench.over(
+    white.with_alpha(opacity * bench.coverage(distance.abs() - blur / 2, blur)),
+    black.with_alpha(opacity * 0.7 * bench.coverage(distance.abs() - blur * 1.5, blur)),
+  )
 }
 
 fn Scene.draw_from_above(

@@ -1,7 +1,7 @@
 // A cut through the plate along one row, which shows how deep a groove is and how far it has crept
 // under the wax. Here y is the distance below the plate's first surface.
 import graphics { RenderPass }
-import shading { Camera2d, Quad, Rgb, Rgba, Vec2, noise, rgb, saturate, smoothstep, vec2 }
+import shading { Camera2d, Quad, Rgb, Rgba, Vec2, mix, noise, rgb, saturate, smoothstep, vec2 }
 import ../bubbles { Bubble, Bubbles }
 import ./bath
 import ./bench { coverage, faded, over, plate }
@@ -12,9 +12,13 @@ import ./surface { Point, Surface }
 // Depths are drawn larger than life.
 const thickness: F32 = 22
 const wax_thickness: F32 = 1.5
+const grain_height: F32 = 2
 const headroom: F32 = 7
 
 const air = rgb(0.62, 0.58, 0.5)
+
+// Rosin is only pale on its surface.
+const amber = rgb(0.34, 0.2, 0.02)
 
 // The cut runs through `middle`, and is `width` cells long. `waxed` and `dipped` go from 0.0 to
 // 1.0.
@@ -80,9 +84,13 @@ fn Cut.solids(self, at: Vec2, point: Point) -> Rgba {
     metal.polished * (0.92 + grain - at.y * 0.026 + smoothstep(0.7, 0, at.y - floor) * 0.25)
   copper = cut_face.with_alpha(@between(floor, thickness, at.y))
 
-  top = -wax_thickness * (1 + point.varnish * 0.8)
-  roof = @between(top, floor - point.hollow * thickness, at.y) * smoothstep(0.5, 0.38, point.bare)
-  wax = (metal.smoked_wax * 2).mix(metal.varnish, point.varnish).with_alpha(roof * @waxed)
+  // Wax fills a groove, but a grain is a bead that sits on whatever it fell on.
+  bed = floor - point.hollow * thickness
+  bead = bed - grain_height * saturate(1 - point.bare * 2).sqrt()
+  top = mix(-wax_thickness * (1 + point.varnish * 0.8), bead, point.dust * (1 - point.varnish))
+  roof = @between(top, bed, at.y) * smoothstep(0.5, 0.38, point.bare)
+  ground = (metal.smoked_wax * 2).mix(amber, point.dust)
+  wax = ground.mix(metal.varnish, point.varnish).with_alpha(roof * @waxed)
 
   inked = @between(floor - point.ink * thickness, floor + 1, at.y) * saturate(point.ink * 200)
   over(copper, over(wax, metal.wet_ink.with_alpha(inked * (1 - @waxed))))

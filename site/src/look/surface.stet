@@ -5,9 +5,10 @@ import ../copper { capacity, thickness, whole }
 import ../workshop { Workshop }
 import ./bench { plate_height, plate_size, plate_width }
 
-pub type Surface { relief: g.Texture, liquid: g.Texture }
+pub type Surface { relief: g.Texture, liquid: g.Texture, ground: g.Texture }
 
 // `depth`, `ink` and `hollow` are shares of the plate's thickness. The rest go from 0.0 to 1.0.
+// `old_line` is how plainly a groove shows through its cover.
 pub data Point {
   depth: F32,
   bare: F32,
@@ -16,7 +17,12 @@ pub data Point {
   hollow: F32,
   spent_film: F32,
   spent_bath: F32,
+  dust: F32,
+  old_line: F32,
 }
+
+// A covered groove that's this deep shows half as plainly as the deepest.
+const faint_depth: F32 = 800
 
 // Seen closely, the edge of a scratch is sharper than the cells are. From afar, a bright line looks
 // wider than it is, so it's thinned a little.
@@ -24,7 +30,12 @@ pub fn Point.seen_bare(self, blur: F32) -> F32 {
   mix(smoothstep(0.3, 0.55, @bare), @bare * (0.6 + @bare * 0.4), saturate(blur * 1.6 - 0.3))
 }
 
-pub fn Surface.new() -> Surface { Surface { relief: blank(), liquid: blank() } }
+// The metal that a tool has bared, without the gaps between grains.
+pub fn Point.seen_scratch(self, blur: F32) -> F32 { @seen_bare(blur) * (1 - @dust) }
+
+pub fn Surface.new() -> Surface {
+  Surface { relief: blank(), liquid: blank(), ground: blank() }
+}
 
 fn blank() -> g.Texture {
   g.create_texture_by_drawing(
@@ -37,10 +48,11 @@ fn blank() -> g.Texture {
 }
 
 pub fn Surface.refresh(self, shop: Workshop) {
-  g.redraw_textures([@relief, @liquid], transparent, (edit pass) => {
+  g.redraw_textures([@relief, @liquid, @ground], transparent, (edit pass) => {
     pass.fill_with_output(:replace, pixel => {
       (x, y) = (pixel.column(), pixel.row())
       (cell, wax) = (shop.plate.cells.at(x, y), shop.plate.wax.at(x, y))
+      covered = F32(wax.covered_depth()).powi(2)
       g.Output {
         color: rgba(
           F32(cell.depth()) / thickness,
@@ -54,6 +66,7 @@ pub fn Surface.refresh(self, shop: Workshop) {
           F32(cell.spent_bath) / capacity,
           0,
         ),
+        third: rgba(F32(wax.dust) / whole, covered / (covered + faint_depth.powi(2)), 0, 0),
       }
     })
   })
@@ -61,6 +74,7 @@ pub fn Surface.refresh(self, shop: Workshop) {
 
 pub inline fn Surface.at(self, at: Vec2) -> Point {
   (relief, liquid) = (@relief.sample(at / plate_size), @liquid.sample(at / plate_size))
+  ground = @ground.sample(at / plate_size)
   Point {
     depth: relief.r,
     bare: relief.g,
@@ -69,6 +83,8 @@ pub inline fn Surface.at(self, at: Vec2) -> Point {
     hollow: liquid.r,
     spent_film: liquid.g,
     spent_bath: liquid.b,
+    dust: ground.r,
+    old_line: ground.g,
   }
 }
 
