@@ -79,6 +79,7 @@ figcaption { margin-top: 4px; font-size: 12px; }
 .tools button { flex-direction: column; gap: 4px; height: auto; padding: 8px 0 6px; font-size: 11.5px; }
 .choices { display: flex; gap: 4px; }
 .choices button { flex: auto; padding-inline: 0; }
+.choices > span { display: flex; align-items: center; padding-inline: 2px; }
 .controls > button { width: 100%; }
 .prints { --gap: 4px; }
 aside button[aria-pressed="true"] { box-shadow: inset 0 0 0 1px var(--primary); color: var(--primary-text); }

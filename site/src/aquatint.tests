@@ -3,7 +3,7 @@ import graphics { Grid }
 import shading { vec2 }
 import ./ground { Ground }
 import ./ink { Amount }
-import ./strokes { Stroke, Tool }
+import ./strokes { Brush, Stroke, Tool }
 import ./workshop { Workshop, rolling_steps, steps_per_second }
 
 const rosins = [Ground.fine_rosin, :coarse_rosin]
@@ -116,5 +116,23 @@ test "up to 20 s, squares of 40 cells that had the same time are within 12 of ea
     print = printed(shop)
     tones = List.filled_by(30, k => tone(print, k % 6 * 30, k / 6 * 26)).sorted_by(it => it)
     expect tones[29] - tones[0] <= 12.0
+  }
+}
+
+test "a line through stop-out prints black, and the middle of a painted band stays white" {
+  set_time_limit(4m)
+  var shop = dusted(192, 48, :fine_rosin)
+  for (brush, middle) in [(Brush.broad, 60), (:medium, 150)] {
+    stop_out(edit shop, middle - brush.width / 2, middle + brush.width / 2)
+  }
+
+  shop.work([Tool.needle.stroke(vec2(60.5, -9), vec2(60.5, 60))])
+  dip(edit shop, 20)
+  print = printed(shop)
+  for y in 0..48 {
+    expect print.at(131, y) >= 5_000
+    for x in 140..160 {
+      expect shop.plate.cells.at(x, y).depth() == 0 and print.at(191 - x, y) == ink.plate_tone
+    }
   }
 }

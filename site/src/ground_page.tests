@@ -1,8 +1,8 @@
 // Grounds and aquatint, as the person meets them on the page.
 import test_tabs { css, role, wait }
 import ./studio {
-  average_color, contrast, is_copper, magnified, drag, ground, hover, is_asked, look, lose_gpu_for_a_while, press, row_of_colors, rub, save_print,
-  stage, with_blank_plate,
+  average_color, color, is_dark, contrast, is_copper, magnified, drag, ground, hover, is_asked,
+  look, lose_gpu_for_a_while, press, row_of_colors, rub, save_print, stage, with_blank_plate,
 }
 
 with test_tabs
@@ -150,4 +150,26 @@ test "the loupe shows grains from above, and its cut shows them and the pits bet
   grains = List.filled_by(56, x => magnified(tab, F64(x - 28), in_grain).b < 100)
   expect pits.count(it => it) > 10 and grains.count(it => it) > 10
   expect List.filled_by(56, x => pits[x] and grains[x]).all(it => not it)
+}
+
+test "the brush starts at 36 cells, shows its reach before it's pressed, and keeps its width" {
+  set_time_limit(8m)
+  tab = with_blank_plate()
+  expect tab.texts(css(".brushes [aria-pressed=true]")) == ["36 cells"]
+
+  // Choosing a width picks up the brush. With no pointer, its ring is around the loupe's place.
+  press(tab, "100 cells")
+  look(tab)
+  expect [-0.5, 0.0, 0.5].any(it => color(tab, 430.0, 412.0 + it).b > 150)
+  hover(tab, 200.0, 200.0)
+  look(tab)
+  expect [-0.5, 0.0, 0.5].any(it => color(tab, 200.0, 150.0 + it).b > 150)
+  expect is_dark(color(tab, 200.0, 155.0)) and is_dark(color(tab, 430.0, 412.0))
+
+  for label in ["Needle", "New plate", "Stop out"] { press(tab, label) }
+  drag(tab, [(100.0, 300.0), (400.0, 300.0)])
+  look(tab)
+  expect tab.texts(css(".brushes [aria-pressed=true]")) == ["100 cells"]
+  expect [248.0, 252.0, 348.0, 352.0].map(y => color(tab, 200.0, y).r > 70)
+    == [false, true, true, false]
 }

@@ -5,7 +5,7 @@ import ./ground { Ground }
 import ./look/scene { Viewing }
 import ./scales { Reading, in_grams }
 import ./session
-import ./strokes { Tool }
+import ./strokes { Brush, Tool }
 import ./workshop { steps_per_second }
 
 table advice(tool: Tool, ground: Ground) -> Str {
@@ -87,7 +87,24 @@ view Tools() {
       </button>
     }
   </div>
+  if session.status.stage.is_waxed { <Brushes/> }
   <p class="muted advice">{advice(shown, session.status.laid.ground)}</p>
+}
+
+view Brushes() {
+  <div class="choices brushes" role="group" aria-label="Width of the stop-out brush">
+    <span class="muted"><Icon name={picture(:brush)}/></span>
+    for brush in Brush.all {
+      <button
+        class="small"
+        aria-pressed={brush == session.brush}
+        disabled={session.status.stage != :drawing}
+        on.click={session.choose_brush(brush)}
+      >
+        "{brush.width} cells"
+      </button>
+    }
+  </div>
 }
 
 fn print_label(newer: Size) -> Text {

@@ -9,7 +9,7 @@ import ./ground { Ground }
 import ./keeper
 import ./look/surface { Surface }
 import ./scales { Reading, Weight }
-import ./strokes { Tool }
+import ./strokes { Brush, Tool }
 import ./workshop { is_used }
 import ./world { Aim, Order, Status, Touch, loss_from, may_cost_work }
 
@@ -17,6 +17,7 @@ pub var has_gpu: Bool? = none
 pub var is_brought_back = false
 pub var status = Status {}
 pub var reading: Reading? = none
+pub var brush = Brush.medium
 
 var bench_canvas: HTMLCanvasElement? = none
 var loupe_canvas: HTMLCanvasElement? = none
@@ -64,6 +65,11 @@ pub fn save_print() { @wants_print = @has_gpu == true }
 pub fn choose(choice: Tool) {
   @chosen_tool = choice
   order(:take_over)
+}
+
+pub fn choose_brush(choice: Brush) {
+  @brush = choice
+  choose(:brush)
 }
 
 pub fn lay(ground: Ground) { order(:lay(ground, u32(Random.below(1 << 32)))) }
@@ -168,7 +174,12 @@ pub fn release_keys() {
 
 fn touch(pointer: Int, aim: Aim) {
   if @grip is some(grip) and grip.pointer != pointer { return }
-  order(:touch(Touch { aim, tool: @grip?.tool else @tool, is_pressed: @grip is not none }))
+  order(:touch(Touch {
+    aim,
+    tool: @grip?.tool else @tool,
+    is_pressed: @grip is not none,
+    brush: @brush,
+  }))
 }
 
 // The pause keeps the figures slow enough to read.
@@ -250,7 +261,7 @@ task play {
 
     graphics.resize_to_display(canvas)
     graphics.resize_to_display(loupe)
-    world.draw(surface, canvas, loupe)
+    world.draw(surface, if @tool == :brush { @brush } else { none }, canvas, loupe)
     if replace(edit @wants_print, false) and @print_canvas is some(sheet) {
       world.draw_print(sheet)
       download(sheet)

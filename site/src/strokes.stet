@@ -16,6 +16,16 @@ pub table Tool | label: Str | radius: F32 {
   roller       | "Roller"   | 75.0
 }
 
+// The brushes that stop out, by how many cells wide they paint.
+pub table Brush | width: Int {
+  fine          | 4
+  small         | 12
+  medium        | 36
+  broad         | 100
+}
+
+pub fn Brush.radius(self) -> F32 { F32(@width) / 2 }
+
 pub data Stroke { tool: Tool, from: Vec2, to: Vec2, radius: F32 }
 
 pub fn Tool.stroke(self, from: Vec2, to: Vec2) -> Stroke {

@@ -13,14 +13,24 @@ import ./pictures/subjects
 import ./plate { adds_up }
 import ./press { made_by }
 import ./scales { Weight }
-import ./strokes { Stroke, Tool }
+import ./strokes { Brush, Stroke, Tool }
 import ./workshop { Stage, Workshop, is_used, steps_per_second }
 
 // A pointer is somewhere from (0, 0) to (1, 1) across a picture whose shape is `aspect`. The keys
 // move some cells from where the loupe is.
 pub type Aim = pointed(uv: Vec2, aspect: F32) | moved(cells: Vec2)
 
-pub data Touch { aim: Aim, tool: Tool, is_pressed: Bool }
+// `brush` only matters if the tool is one.
+pub data Touch { aim: Aim, tool: Tool, is_pressed: Bool, brush: Brush = :medium }
+
+fn Touch.stroke(self, from: Vec2, to: Vec2) -> Stroke {
+  Stroke {
+    tool: @tool,
+    from,
+    to,
+    radius: if @tool == :brush { @brush.radius() } else { @tool.radius },
+  }
+}
 
 // What the person can do. `sketch`, `wipe` and `demonstrate` are jobs for the etcher. `browse`
 // leaves the plate to look at a print, until `go_back` or an order that needs the plate. The seed
@@ -295,7 +305,7 @@ fn World.follow(edit self, touch: Touch) {
   @scene.focus = at
   if not @is_hand_taken() { @scene.hold(touch.tool, at) }
   if touch.is_pressed {
-    @made.push(touch.tool.stroke(@held_at else at, at))
+    @made.push(touch.stroke(@held_at else at, at))
     @last_worked = at
     if is_used(touch.tool, @shop.stage) {
       earned = stake_from(touch.tool)
@@ -483,8 +493,16 @@ pub fn World.status(self) -> Status {
 
 pub fn World.weigh(self) -> gpu.Buffer<Weight> { scales.weigh_rows(@shop.plate.cells) }
 
-pub fn World.draw(self, surface: Surface, canvas: HTMLCanvasElement, loupe: HTMLCanvasElement) {
-  @scene.draw(@shop, surface, canvas, loupe)
+// `brush` is the one that the person would paint with, if they pressed now.
+pub fn World.draw(
+  self,
+  surface: Surface,
+  brush: Brush?,
+  canvas: HTMLCanvasElement,
+  loupe: HTMLCanvasElement,
+) {
+  is_free = not @is_hand_taken() and not @scene.is_browsing()
+  @scene.draw(@shop, surface, if is_free { brush } else { none }, canvas, loupe)
 }
 
 pub fn World.draw_print(self, canvas: HTMLCanvasElement) { @scene.draw_print(@shop, canvas) }

@@ -130,6 +130,28 @@ test "a sketch is finished just the same if a time is chosen meanwhile" {
   expect drawings[0] == drawings[1]
 }
 
+test "each brush seals a band of its own width, on any ground" {
+  (brush, ground) = (Brush.all[each(0..4)], Ground.all[each(0..3)])
+  var world = blank(40, 120)
+  world.obey(:lay(ground, 1))
+  if ground == :wax {
+    world.shop.work([Stroke { ..Tool.scraper.stroke(vec2(20, 0), vec2(20, 120)), radius: 30 }])
+  }
+
+  for x in [-9, 49] {
+    aim = Aim.moved(vec2(F32(x), 60) - world.scene.focus)
+    world.obey(:touch(Touch { aim, tool: :brush, is_pressed: true, brush }))
+  }
+
+  world.obey(:enter(:biting))
+  pass_steps(edit world, 2)
+  is_safe = List.filled_by(
+    120,
+    y => List.filled_by(40, x => world.shop.plate.cells.at(x, y).depth()).max() == 0,
+  )
+  expect (is_safe.count(it => it) - [4, 12, 36, 100][Int(brush)]).abs() <= 1 and is_safe[60]
+}
+
 // ## Backups
 
 type Deed =

@@ -78,7 +78,8 @@ fn ground_at(
   // Bright copper is nearly as pale as rosin, so a scratch through that has a redder edge.
   scratch_edge = smoothstep(0, 0.9, 4 * point.dust * (1 - point.dust)) * (1 - point.varnish)
   line = whiting.mix(shadow_blue, open_rosin)
-  cover.mix(open, point.seen_bare(blur))
+  cover
+    .mix(open, point.seen_bare(blur))
     .mix(raw_copper, scratch_edge)
     .mix(line, point.old_line * saturate(1 - point.bare * (1 - point.dust) * 3))
 }

@@ -2,7 +2,7 @@
 import browser
 import graphics as g
 import shading { Camera2d, Rgba, Vec2, black, exp, floor, fract, mix, step, vec2, white }
-import ../strokes { Tool }
+import ../strokes { Brush, Tool }
 import ../workshop { Workshop, is_used }
 import ./bath
 import ./bench { Box }
@@ -122,15 +122,16 @@ pub fn Scene.draw(
   self,
   shop: Workshop,
   surface: Surface,
+  brush: Brush?,
   canvas: HTMLCanvasElement,
   loupe: HTMLCanvasElement,
 ) {
   surface.refresh(shop)
-  @draw_bench(shop, surface, g.Frame.new(canvas))
-  @draw_loupe(shop, surface, g.Frame.new(loupe))
+  @draw_bench(shop, surface, brush, g.Frame.new(canvas))
+  @draw_loupe(shop, surface, brush, g.Frame.new(loupe))
 }
 
-fn Scene.draw_bench(self, shop: Workshop, surface: Surface, take frame: g.Frame) {
+fn Scene.draw_bench(self, shop: Workshop, surface: Surface, brush: Brush?, take frame: g.Frame) {
   camera = @framed.camera(F32(frame.width) / F32(frame.height))
   blur = camera.size.y / F32(frame.height)
   frame.render_to_screen(black, (edit pass) => {
@@ -138,6 +139,7 @@ fn Scene.draw_bench(self, shop: Workshop, surface: Surface, take frame: g.Frame)
     @draw_from_above(edit pass, shop, surface, blur)
     if shop.stage != :printing and not @is_browsing() { @draw_loupe_outline(edit pass, blur) }
     if @hand is some(hand) and is_used(hand.tool, shop.stage) { hand.draw(edit pass, blur) }
+    @draw_reach(edit pass, brush, blur)
   })
 }
 
@@ -155,7 +157,7 @@ pub fn Scene.draw_print(self, shop: Workshop, canvas: HTMLCanvasElement) {
 }
 
 // The loupe shows a few cells from above, and under that a cut through the middle of them.
-fn Scene.draw_loupe(self, shop: Workshop, surface: Surface, take frame: g.Frame) {
+fn Scene.draw_loupe(self, shop: Workshop, surface: Surface, brush: Brush?, take frame: g.Frame) {
   (width, height) = (frame.width, frame.height)
   blur = loupe_width / F32(width)
   cut_height = (section.height / blur).to_int_clamped(1, height)
@@ -163,6 +165,7 @@ fn Scene.draw_loupe(self, shop: Workshop, surface: Surface, take frame: g.Frame)
   frame.render_to_screen(black, (edit pass) => {
     pass.camera = Camera2d { top_left: @focus - vec2(size.x, size.y - section.height) / 2, size }
     @draw_from_above(edit pass, shop, surface, blur)
+    @draw_reach(edit pass, brush, blur)
     Box { center: @focus, half: vec2(size.x, blur / 2) }.paint(
       edit pass,
       (_, at) => white.with_alpha(step(0.5, fract(at.x - @focus.x)) * 0.5),
@@ -179,7 +182,15 @@ fn Scene.draw_loupe(self, shop: Workshop, surface: Surface, take frame: g.Frame)
 
 fn Scene.draw_loupe_outline(self, edit pass: g.RenderPass, blur: F32) {
   outline = Box { center: @focus, half: vec2(loupe_width / 2, 14.5) }
-  outline.grown(3 * blur).paint(edit pass, (_, at) => thin_line(outline.distance_to(at, 3), 0.55, blur))
+  outline.grown(3 * blur)
+    .paint(edit pass, (_, at) => thin_line(outline.distance_to(at, 3), 0.55, blur))
+}
+
+// A finger can't hover, so the ring stays with the loupe when there's no pointer on the bench.
+fn Scene.draw_reach(self, edit pass: g.RenderPass, brush: Brush?, blur: F32) {
+  radius = (brush else return).radius()
+  Box { center: @focus, half: vec2(radius, radius) }.grown(3 * blur)
+    .paint(edit pass, (_, at) => thin_line((at - @focus).length() - radius, 1, blur))
 }
 
 // It's white with a dark edge, so that it shows on wax and on rosin.
