@@ -1,14 +1,22 @@
 // An etcher who works in the workshop with the same tools that a person has.
 import math { tau }
 import shading { Vec2, cos, sin, vec2 }
+import ./ground { Ground }
 import ./look/bench { plate }
+import ./pictures/painting { Painting }
 import ./pictures/picture { Picture }
 import ./press { made_by }
 import ./strokes { Stroke, Tool }
 import ./workshop { Stage, Workshop, rolling_steps, steps_per_second }
 
 // Each cue takes one step.
-type Cue = work(List<Stroke>) | rest | say(Text) | enter(Stage) | dip(steps: Size)
+type Cue =
+  | work(List<Stroke>)
+  | rest
+  | say(Text)
+  | enter(Stage)
+  | dip(steps: Size)
+  | lay(Ground, seed: u32)
 
 pub type Etcher { cues: Deque<Cue> = Deque(), pub readonly caption: Text = "" }
 
@@ -34,8 +42,13 @@ pub fn Etcher.demonstrating(picture: Picture, head_start: Size) -> Etcher {
   etcher.plan_strokes(lines, 2 + 16 * lines.size / picture.lines.size)
   etcher.rest(1)
   etcher.plan_biting(picture)
+  if picture.aquatint is some(painting) {
+    etcher.plan_aquatint(painting)
+    etcher.say("The rosin comes off, and ink is rolled into every groove and pit.")
+  } else {
+    etcher.say("The wax comes off, and ink is rolled into every groove.")
+  }
 
-  etcher.say("The wax comes off, and ink is rolled into every groove.")
   etcher.cues.push_back(:enter(:inking))
   etcher.rest(1 + rolling_steps.ceil_div(steps_per_second))
   etcher.say("The rag takes what it can reach. Deep, fine grooves keep their ink.")
@@ -59,6 +72,7 @@ pub fn Etcher.step(edit self, edit shop: Workshop) {
     :rest => {}
     :say(words) => @caption = words
     :enter(stage) => shop.enter(stage, maker: :etcher)
+    :lay(ground, seed) => shop.lay_ground(ground, seed)
     :dip(steps) => {
       shop.timer = steps
       shop.enter(:biting, maker: :etcher)
@@ -91,15 +105,13 @@ fn Etcher.plan_sweep(edit self, tool: Tool, seconds: Int, place: fn(F32) -> Vec2
 
 fn Etcher.plan_biting(edit self, picture: Picture) {
   @say("A short dip is enough for the palest lines.")
-  @cues.push_back(:dip(3 * steps_per_second))
-  @rest(4)
+  @plan_dip(3, and_rest: 1)
   @say("More wax stops them out, so that they'll stay pale.")
   @plan_strokes(picture.first_stopping, 5)
   @rest(1)
 
   @say("Spent liquid turns blue, and bubbles shield the spots that they sit on.")
-  @cues.push_back(:dip(6 * steps_per_second))
-  @rest(7)
+  @plan_dip(6, and_rest: 1)
   @say("The middle tones are deep enough now.")
   @plan_strokes(picture.second_stopping, 4)
   @rest(1)
@@ -113,6 +125,32 @@ fn Etcher.plan_biting(edit self, picture: Picture) {
     t => plate.center + vec2(sin(t * tau * 3), -cos(t * tau) * 0.9) * plate.half * 0.85,
   )
   @rest(1)
+}
+
+fn Etcher.plan_aquatint(edit self, painting: Painting) {
+  @say("Now for an aquatint. The wax comes off, and the lines are dusted with grains of rosin.")
+  @cues.push_back(:lay(:fine_rosin, painting.seed))
+  @rest(5)
+
+  @say("The whites are painted out first, so that the bath never reaches them.")
+  @plan_strokes(painting.whites, 5)
+  @say("The bath bites pits between the grains. One second makes a pale gray.")
+  @plan_dip(1, and_rest: 3)
+
+  @say("The pale grays are painted out, so that they'll get no darker.")
+  @plan_strokes(painting.pales, 4)
+  @say("Three more seconds deepen the open pits to a middle gray.")
+  @plan_dip(3, and_rest: 2)
+
+  @say("The middle grays are painted out, which leaves only the shadows.")
+  @plan_strokes(painting.middles, 4)
+  @say("The last dip bites the shadows, whose deep pits will hold the most ink.")
+  @plan_dip(6, and_rest: 1)
+}
+
+fn Etcher.plan_dip(edit self, seconds: Size, and_rest: Size = 0) {
+  @cues.push_back(:dip(seconds * steps_per_second))
+  @rest(seconds + and_rest)
 }
 
 // The rag swings from side to side in arcs, and works its way down.

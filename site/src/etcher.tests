@@ -47,3 +47,33 @@ test "the person's print is still on the bench after the etcher has printed six 
   // Only the person left a plate unwiped.
   expect shop.prints.count(print => print.ink.at(30, 5) == 5_000) == 1
 }
+
+test "an aquatint comes after the lines, has whites and three tones, and is explained" {
+  set_time_limit(2m)
+  painting = Painting {
+    seed: 1,
+    whites: [upright(:brush, 0), upright(:brush, 18)],
+    pales: [upright(:brush, 72), upright(:brush, 54)],
+    middles: [upright(:brush, 108)],
+  }
+
+  var etcher = Etcher.demonstrating(Picture { ..two_lines(), aquatint: painting }, 0)
+  var shop = Workshop(162, 12), captions = Set<Text>()
+  while etcher.is_busy() {
+    etcher.step(edit shop)
+    shop.step()
+    if shop.plate.laid.ground == :fine_rosin and shop.stage.is_waxed {
+      captions.add(etcher.caption)
+    }
+  }
+
+  expect shop.dips == [90, 180, 300, 30, 90, 180] and shop.stage == :printing
+  expect captions.size >= 7 and captions.any(it => it.contains("aquatint"))
+
+  print = shop.prints[0].ink
+  inks = [18, 66, 100, 140].map(
+    left => List.filled_by(192, k => Int(print.at(161 - left - k % 16, k / 16))).sum() / 192
+  )
+  expect inks[0] < 150 and inks[1] > 250 and inks[2] > inks[1] * 2 and inks[3] > inks[2] * 2
+  expect print.at(151, 5) > 1_000
+}

@@ -1,7 +1,8 @@
-// A lighthouse on a cliff, and a boat that's sailing home at sunset.
+// A lighthouse on a cliff, and a boat that's sailing home at sunset. It's finished in aquatint.
 import math { pi }
 import shading { Vec2, direction, exp, fract, mix, noise, sin, smoothstep, vec2 }
 import ../look/bench { Box }
+import ./painting { Shade }
 import ./picture { Bite, Picture }
 import ./sketch { Sketch, frame, ragged }
 
@@ -36,7 +37,10 @@ pub fn draw(seed: Int) -> Picture {
   view.draw_cliff(edit sketch)
   view.draw_boat(edit sketch)
   view.draw_sea(edit sketch)
-  picture.finish(sketch, vec2(200, 400), at => view.part_at(at).bite)
+  Picture {
+    ..picture.finish(sketch, vec2(200, 400), at => view.part_at(at).bite),
+    aquatint: painting.plan(seed, at => view.shade_at(at)),
+  }
 }
 
 // ## What's where
@@ -71,6 +75,27 @@ fn Seascape.part_at(self, at: Vec2) -> Part {
 
 fn Seascape.only(self, part: Part, at: Vec2, tone: F32) -> F32 {
   if tone > 0 and @part_at(at) == part { tone } else { 0 }
+}
+
+// The dusk deepens away from the sun, which lights the clouds and lays a path across the sea.
+fn Seascape.shade_at(self, at: Vec2) -> Shade {
+  match @part_at(at) {
+    :sun | :sails => :white
+    :tower => if at.x > @lantern.x - 4 { :white } else { :pale }
+    :hull | :cliff => :dark
+    :sky => {
+      dusk = ((at - @sun) * vec2(0.55, 1)).length() + (0.5 - @cloud(at)) * 260
+      if @cloud(at) > 0.6 { :white } else if dusk < 165 { :pale } else { :middle }
+    }
+    :sea => {
+      light = @glitter(at) + (noise(at * vec2(0.03, 0.2)) - 0.5) * 0.7
+      if light > 0.7 { :white } else if light > 0.2 { :pale } else { :middle }
+    }
+  }
+}
+
+fn Seascape.glitter(self, at: Vec2) -> F32 {
+  exp(-((at.x - @sun.x) / (30 + (at.y - horizon) * 0.4)).powi(2))
 }
 
 // ## Drawing
@@ -193,9 +218,8 @@ fn Seascape.draw_sea(self, edit sketch: Sketch) {
       vec2(x, horizon + 2 + nearness * 184 + swell * which * 15)
     },
     at => {
-      glitter = exp(-((at.x - @sun.x) / (30 + (at.y - horizon) * 0.4)).powi(2))
       shadow = exp(-((at - @boat - vec2(12, 30)) / vec2(70, 32)).length_squared())
-      @only(:sea, at, 0.2 + noise(at * vec2(0.03, 0.2)) * 1.1 - glitter * 0.8 + shadow)
+      @only(:sea, at, 0.2 + noise(at * vec2(0.03, 0.2)) * 1.1 - @glitter(at) * 0.8 + shadow)
     },
   )
 }

@@ -2,17 +2,19 @@
 import math { tau }
 import shading { Vec2, direction, vec2 }
 import ../strokes { Stroke, Tool }
+import ./painting { Painting }
 import ./sketch { Sketch, frame }
 
 // How many of the dips a part of the picture gets: one, two or all three.
 pub type Bite = light | medium | deep
 
-// `detail` is a place that's worth a close look.
+// `detail` is a place that's worth a close look. A picture may get an aquatint over its lines.
 pub data Picture {
   lines: List<Stroke>,
   first_stopping: List<Stroke>,
   second_stopping: List<Stroke>,
   detail: Vec2,
+  aquatint: Painting? = none,
 }
 
 // The points that the needle passes through, for each of the letters S, T, E and T.

@@ -25,3 +25,14 @@ test "a subject comes out differently the next time" {
   seed = each(0..3)
   expect draw(seed).lines != draw(seed + 3).lines
 }
+
+test "one picture in three has an aquatint, with much to paint at each step" {
+  set_time_limit(3m)
+  seed = each(0..6)
+  aquatint = draw(seed).aquatint
+  expect (aquatint is not none) == (seed % 3 == 1)
+  if aquatint is some(it) {
+    lengths = [it.whites, it.pales, it.middles].map(made => made.sum(line => F64(line.length())))
+    expect lengths.all(length => length > 10_000.0) and lengths.sum() < 115_000.0
+  }
+}
