@@ -84,6 +84,12 @@ figcaption { margin-top: 4px; font-size: 12px; }
 .prints { --gap: 4px; }
 aside button[aria-pressed="true"] { box-shadow: inset 0 0 0 1px var(--primary); color: var(--primary-text); }
 
+/* In a short window the loupe gives way, so that the scales stay in sight. */
+@media (min-width: 841px) {
+  #loupe { max-width: max(190px, 100dvh - 490px); margin-inline: auto; }
+  figcaption { text-align: center; }
+}
+
 @media (max-width: 1150px) {
   .studio > header { grid-template-columns: auto 1fr auto; }
   .studio > header nav { justify-self: center; }
@@ -95,9 +101,16 @@ aside button[aria-pressed="true"] { box-shadow: inset 0 0 0 1px var(--primary); 
 
 @media (max-width: 840px) {
   .studio { grid-template: auto min(96vw, 80dvh) auto / minmax(0, 1fr); height: auto; min-height: 100dvh; }
-  .studio > header { grid-template-columns: minmax(0, 1fr); justify-items: center; gap: 4px; }
+  .studio > header { grid-template-columns: minmax(0, 1fr); justify-items: center; gap: 8px; }
   .studio > header nav { order: 1; justify-self: stretch; display: flex; }
   nav button { flex: 1; }
-  .studio > header .row { --gap: 0px; flex-wrap: wrap; justify-content: center; }
+  .studio > header .row { flex-wrap: wrap; justify-content: center; }
   aside { width: 100%; max-width: 460px; margin-inline: auto; border-left: 0; }
+}
+
+@media (max-width: 440px) {
+  .studio > header { padding-inline: 8px; }
+  .studio > header .row { justify-self: stretch; }
+  .studio > header .row button { flex: auto; padding-inline: 2px; font-size: 0.82rem; }
+  .studio > header .row button:last-child { min-width: 5.4em; }
 }

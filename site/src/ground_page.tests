@@ -1,8 +1,9 @@
 // Grounds and aquatint, as the person meets them on the page.
-import test_tabs { css, role, wait }
+import test_tabs { BrowserTab, css, role, wait }
 import ./studio {
   average_color, color, is_dark, contrast, is_copper, magnified, drag, ground, hover, is_asked,
-  look, lose_gpu_for_a_while, press, row_of_colors, rub, save_print, stage, with_blank_plate,
+  look, lose_gpu_for_a_while, press, row_of_colors, rub, save_print, stage, stroke_by_keys,
+  with_blank_plate,
 }
 
 with test_tabs
@@ -172,4 +173,60 @@ test "the brush starts at 36 cells, shows its reach before it's pressed, and kee
   expect tab.texts(css(".brushes [aria-pressed=true]")) == ["100 cells"]
   expect [248.0, 252.0, 348.0, 352.0].map(y => color(tab, 200.0, y).r > 70)
     == [false, true, true, false]
+}
+
+// The buttons that are less than 3 pixels from another. The stages are one group, so they may be.
+fn crowded_buttons(tab: BrowserTab) -> Int {
+  boxes = tab.bounding_boxes(css("button:not(nav button), nav"))
+  boxes.count(
+    a => boxes.count(b => {
+      a.x < b.x + b.width + 3.0
+        and b.x < a.x + a.width + 3.0
+        and a.y < b.y + b.height + 3.0
+        and b.y < a.y + a.height + 3.0
+    }) > 1
+  )
+}
+
+fn expect_to_fit(tab: BrowserTab, width: Int) {
+  expect not tab.overflows_horizontally(css("html, button")) and crowded_buttons(tab) == 0
+  expect tab.bounding_boxes(css("button"))
+    .all(box => box.x >= 0.0 and box.x + box.width <= F64(width))
+  rows = tab.bounding_boxes(css("header .row button")).map(box => box.y)
+  expect rows.size == 4 and rows.all(y => y == rows[0])
+}
+
+// Goes from control to control, as a person with only a keyboard does.
+fn press_by_keys(tab: BrowserTab, label: Str) {
+  for _ in 0..40 {
+    if not tab.is_focused(label) { tab.press("tab") }
+  }
+
+  expect tab.is_focused(label)
+  tab.press("enter")
+  wait(200ms)
+}
+
+test "an aquatint can be painted and dipped on a phone, by the keyboard alone" {
+  set_time_limit(8m)
+  width = each(320, 375)
+  tab = studio.open_studio()
+  tab.resize(width, 640)
+  expect_to_fit(tab, width)
+  for label in ["New plate", "Coarse rosin", "12 cells"] { press_by_keys(tab, label) }
+  stroke_by_keys(tab, "left", 10)
+  for label in ["1 s", "Dip it in the bath"] { press_by_keys(tab, label) }
+  expect_to_fit(tab, width)
+  wait(1500ms)
+  look(tab)
+  expect_to_fit(tab, width)
+  expect ground(tab) == "Coarse rosin" and tab.texts(css(".dips")) == ["Dips so far: 1.0 s"]
+  expect [452.0, 462.5, 473.0].map(y => color(tab, 385.0, y).g < 70) == [false, true, false]
+}
+
+test "the scales are in sight beside all of the controls, in a laptop's window" {
+  set_time_limit(8m)
+  tab = with_blank_plate()
+  ledger = tab.bounding_box(css(".ledger"))
+  expect ledger.y + ledger.height <= 680.0
 }
