@@ -189,8 +189,8 @@ fn Scene.draw_loupe_outline(self, edit pass: g.RenderPass, blur: F32) {
 // A finger can't hover, so the ring stays with the loupe when there's no pointer on the bench.
 fn Scene.draw_reach(self, edit pass: g.RenderPass, brush: Brush?, blur: F32) {
   radius = (brush else return).radius()
-  Box { center: @focus, half: vec2(radius, radius) }.grown(3 * blur)
-    .paint(edit pass, (_, at) => thin_line((at - @focus).length() - radius, 1, blur))
+  Box { center: @focus, half: vec2(radius, radius) }.grown(4 * blur)
+    .paint(edit pass, (_, at) => thin_line((at - @focus).length() - radius, 1, blur * 1.4))
 }
 
 // It's white with a dark edge, so that it shows on wax and on rosin.
