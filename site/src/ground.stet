@@ -7,8 +7,8 @@ import ./strokes { center_of, speck }
 // coarse ones need over twice their spacing to be about twice as wide.
 pub table Ground | label: Str     | spacing: F32 {
   wax            | "Wax"          | 0.0
-  fine_rosin     | "Fine rosin"   | 3.0
-  coarse_rosin   | "Coarse rosin" | 6.5
+  fine_rosin     | "Fine rosin"   | 2.9
+  coarse_rosin   | "Coarse rosin" | 6.2
 }
 
 // The ground that was last laid, and whether it has had any time in the bath.
