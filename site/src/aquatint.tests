@@ -38,8 +38,8 @@ fn printed(take shop: Workshop) -> Grid<Amount> {
   shop.prints[0].ink
 }
 
-// The gray that the paper's shader gives to this much ink. app.tests reads the saved picture
-// itself.
+// The gray that the paper's shader gives to this much ink. ground_page.tests reads the saved
+// picture itself.
 fn gray(ink: F64) -> F64 { (0.78 * (ink * -0.00093).exp() + 0.007).pow(1.0 / 2.4) }
 
 // The tone of a square of 40 cells, from 0 for a clean plate to 100 for an unwiped one. A saved

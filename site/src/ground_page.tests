@@ -1,9 +1,10 @@
 // Grounds and aquatint, as the person meets them on the page.
 import test_tabs { BrowserTab, css, role, wait }
+import ./png { Png }
 import ./studio {
-  average_color, color, is_dark, contrast, is_copper, magnified, drag, ground, hover, is_asked,
-  look, lose_gpu_for_a_while, press, row_of_colors, rub, save_print, stage, stroke_by_keys,
-  with_blank_plate,
+  is_paper, saved_color, average_color, color, is_dark, contrast, is_copper, magnified, drag,
+  ground, hover, is_asked, look, lose_gpu_for_a_while, press, row_of_colors, rub, save_print, stage,
+  stroke_by_keys, with_blank_plate,
 }
 
 with test_tabs
@@ -229,4 +230,45 @@ test "the scales are in sight beside all of the controls, in a laptop's window" 
   tab = with_blank_plate()
   ledger = tab.bounding_box(css(".ledger"))
   expect ledger.y + ledger.height <= 680.0
+}
+
+// The average gray of a square of 40 cells, by its middle on the print.
+fn gray(picture: Png, x: Int, y: Int) -> F64 {
+  colors =
+    List.filled_by(6_400, k => picture.color_at(2 * (x + 58) + k % 80, 2 * (y + 58) + k / 80))
+  F64(colors.sum(it => Int(it.r) + it.g + it.b)) / 19_200.0
+}
+
+// aquatint.tests tries both rosins, on a smaller plate.
+test "six bands that are stopped out in turn are saved as six steps from white to black" {
+  set_time_limit(12m)
+  tab = with_blank_plate()
+  for label in ["Fine rosin", "100 cells"] { press(tab, label) }
+  for band, seconds in [1, 3, 6, 10, 20] {
+    left = F64(band) * 120.0
+    drag(tab, [
+      (left + 50.0, -20.0),
+      (left + 50.0, 560.0),
+      (left + 70.0, 560.0),
+      (left + 70.0, -20.0),
+    ])
+    for label in ["{seconds} s", "Bite"] { press(tab, label) }
+    wait(1s * seconds + 300ms)
+  }
+
+  // The top of the plate is wiped clean, and its bottom is left for the first band to show 100.
+  press(tab, "Wipe")
+  wait(2s)
+  drag(tab, List.filled_by(24, k => (F64(k % 2) * 760.0 - 20.0, 150.0)))
+  press(tab, "Print")
+  picture = save_print(tab)
+  (clean, unwiped) = (gray(picture, 660, 150), gray(picture, 660, 450))
+  tones = List.filled_by(
+    6,
+    band => (clean - gray(picture, 660 - band * 120, 150)) / (clean - unwiped) * 100.0,
+  )
+  expect List.filled_by(100, k => saved_color(picture, 610 + k, 150)).all(is_paper)
+  expect 3.0 <= tones[1] <= 20.0 and tones[5] >= 85.0
+  for band in 1..6 { expect tones[band] >= tones[band - 1] + 8.0 }
+  expect tab.texts(css(".ledger .total dd")) == ["261.273 g"]
 }
