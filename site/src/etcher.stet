@@ -61,11 +61,19 @@ pub fn Etcher.demonstrating(picture: Picture, head_start: Size) -> Etcher {
   etcher
 }
 
+// A sketch or a wiping neither changes the stage nor lays a ground.
+pub spec fn Etcher.only_uses_tools(self) -> Bool {
+  every cue in @cues { cue is :work(_) }
+}
+
 pub fn Etcher.is_busy(self) -> Bool { not @cues.is_empty() }
 
 pub fn Etcher.step(edit self, edit shop: Workshop) {
   claim identical(made_by(shop.prints, :person), made_by(old shop.prints, :person))
   claim if not old @is_busy() { identical(shop, old shop) }
+  claim if old @only_uses_tools() {
+    @only_uses_tools() and shop.stage == old shop.stage and Workshop.lay_ground never called
+  }
 
   match @cues.pop_front() else return {
     :work(made) => shop.work(made)

@@ -106,7 +106,7 @@ pub fn Plate.mark(edit self, marks: [Stroke]) {
 
 // Covers the whole plate with new wax. The grooves that it already has are safe under it.
 pub fn Plate.lay_wax(edit self) {
-  claim @is_sealed() and @laid == Laid { ground: :wax, is_dipped: false }
+  claim @is_sealed() and @is_covered_afresh() and @laid == Laid { ground: :wax, is_dipped: false }
 
   @wax.update((x, y, edit wax) => { wax = Wax { bed: @cells.at(x, y).metal } })
   @laid = Laid {}
@@ -114,13 +114,27 @@ pub fn Plate.lay_wax(edit self) {
 
 // `seed` decides where the grains of rosin fall.
 pub fn Plate.lay_ground(edit self, kind: Ground, seed: u32) {
-  claim @laid == Laid { ground: kind, is_dipped: false }
+  claim @is_covered_afresh() and @laid == Laid { ground: kind, is_dipped: false }
   claim if kind == :wax { @is_sealed() }
 
   if kind == :wax { return @lay_wax() }
   grains = ground.dust(@cells.width, @cells.height, kind, seed)
   @wax.update((x, y, edit wax) => { wax = Wax.dusted(@cells.at(x, y).metal, grains.at(x, y)) })
   @laid = Laid { ground: kind }
+}
+
+// Nothing is left of the last ground: no stop-out, no half-made scratch and no hollow under a roof.
+// Only a grain of rosin has any grip.
+pub spec fn Plate.is_covered_afresh(self) -> Bool {
+  every y in 0..@cells.height {
+    every x in 0..@cells.width {
+      it = @wax.at(x, y)
+      it.bed == @cells.at(x, y).metal
+        and it.varnish == 0
+        and (it.opening == 0 or it.opening == whole)
+        and (it.grip > 0) == (@laid.ground != :wax and it.opening == 0)
+    }
+  }
 }
 
 pub spec fn Plate.is_sealed(self) -> Bool {
@@ -158,6 +172,19 @@ pub fn Plate.soak(edit self) {
       }
     }
   }
+
+  // Whether it's wax, stop-out or a grain, a cover that hasn't crumbled only lets the bath in from
+  // the side.
+  claim every y in 0..@cells.height {
+    every x in 0..@cells.width {
+      cross = cross_at(old @cells, @wax, x, y)
+      cross.here.is_bare()
+        or cross.has_wall_in_fresh_liquid()
+        or @cells.at(x, y).metal == cross.here.cell.metal
+    }
+  }
+
+  claim @laid == Laid { ground: old @laid.ground, is_dipped: true }
 
   // All that the bath does to a ground is to loosen the grip of rosin.
   claim if @laid.ground == :wax { identical(@wax, old @wax) }

@@ -31,13 +31,13 @@ pub spec fn Place.has_liquid(self) -> Bool { @wax.opening > 0 or @cell.metal < @
 spec fn Place.has_fresh_liquid(self) -> Bool { @has_liquid() and @cell.spent_film < capacity }
 
 // The cell has no cover, or its wax, stop-out or grain has crumbled over a deep hollow.
-spec fn Place.is_bare(self) -> Bool {
+pub spec fn Place.is_bare(self) -> Bool {
   @wax.opening > 0 or @wax.bed - @cell.metal > 4_500 + @wax.grip
 }
 
 pub spec fn Place.is_roofed_hollow(self) -> Bool { @has_liquid() and not @is_bare() }
 
-spec fn Cross.has_wall_in_fresh_liquid(self) -> Bool {
+pub spec fn Cross.has_wall_in_fresh_liquid(self) -> Bool {
   @any_beside(it => it.has_fresh_liquid() and it.cell.metal < @here.cell.metal)
 }
 

@@ -97,13 +97,20 @@ pub fn Workshop.resumed(
 
 // A new plate comes with a fresh bath.
 pub fn Workshop.take_new_plate(edit self) {
+  claim @plate.is_sealed() and @plate.laid.ground == :wax
+
   @plate = Plate(@inks.width, @inks.height)
   (@stage, @age, @dips, @hand) = (:drawing, 0, [], none)
 }
 
 // Takes off whatever covers the plate, and covers it afresh. That can only be done at Draw.
 pub fn Workshop.lay_ground(edit self, kind: Ground, seed: u32) {
-  claim if @stage == :drawing { @plate.laid.ground == kind } else { identical(self, old self) }
+  claim if @stage == :drawing {
+    @plate.laid.ground == kind and @plate.is_covered_afresh()
+  } else {
+    identical(self, old self)
+  }
+
   claim identical(self, Workshop { ..old self, plate: @plate })
 
   if @stage == :drawing { @plate.lay_ground(kind, seed) }
@@ -137,10 +144,14 @@ pub fn Workshop.enter(edit self, stage: Stage, maker: Maker = :person) {
 
   // Ink goes into the grooves that this plate really has, and new wax covers all of them.
   claim if old @stage.is_waxed and stage == :inking { ink.is_cleaned(@inks, @plate.cells) }
-  claim if not old @stage.is_waxed and stage.is_waxed { @plate.is_sealed() }
+  claim if not old @stage.is_waxed and stage.is_waxed {
+    @plate.is_sealed() and @plate.laid.ground == :wax
+  }
 
   // A drawing lasts from one dip to the next.
-  claim if old @stage.is_waxed { identical(@plate.wax, old @plate.wax) }
+  claim if old @stage.is_waxed {
+    identical(@plate.wax, old @plate.wax) and @plate.laid == old @plate.laid
+  }
 
   if stage == @stage or not can_go(@stage, stage) { return }
   if @stage == :biting {

@@ -10,7 +10,7 @@ import ./look/scene { Scene, Viewing }
 import ./look/surface { Surface }
 import ./pictures/picture { Picture }
 import ./pictures/subjects
-import ./plate { adds_up }
+import ./plate { Plate, adds_up }
 import ./press { made_by }
 import ./scales { Weight }
 import ./strokes { Brush, Stroke, Tool }
@@ -53,6 +53,8 @@ pub type Order =
 // What the person has put into the plate, where each case includes those before it. A ground is
 // worked once they've used a tool on it, and new lines are only in it until they're bitten.
 pub type Stake = nothing | some_work | worked_ground | unbitten_lines
+
+fn is_worked(stake: Stake) -> Bool { stake is :worked_ground | :unbitten_lines }
 
 pub table Loss | question: Str            | detail: Str | answer: Str {
   whole_plate  | "Throw this plate away?" | "Your work on it will be lost. Your prints are kept." | "Throw it away"
@@ -138,6 +140,7 @@ pub type World {
 }
   // A demonstration goes on from plate to plate, so it's never on one of the person's.
   claim not @is_demonstrating or @stake == :nothing
+  claim @is_demonstrating or @etcher.only_uses_tools()
 
   // The page only reaches the plate by these methods, so nothing that they call can lose copper.
   claim every method {
@@ -223,6 +226,31 @@ pub fn World.obey(edit self, order: Order) {
   claim if is_safe and old @stake == :unbitten_lines and old @shop.stage.is_waxed {
     @shop.stage.is_waxed
   }
+
+  // A ground that they've used a tool on counts as worked until it's gone. It's only replaced, or
+  // taken off before its rosin has been dipped, by an order that says so.
+  claim if order is :touch(Touch { is_pressed: true, tool, .. })
+      and is_used(tool, :drawing)
+      and old @shop.stage == :drawing
+      and not old @scene.is_browsing() {
+    is_worked(@stake)
+  }
+
+  claim if is_safe and is_worked(old @stake) and old @shop.stage.is_waxed {
+    Plate.lay_ground never called
+      and Plate.lay_wax never called
+      and (is_worked(@stake) or not @shop.stage.is_waxed)
+      and (@shop.stage.is_waxed
+        or old @shop.plate.laid.ground == :wax
+        or old @shop.plate.laid.is_dipped)
+  }
+
+  // A ground can be laid at Draw and nowhere else, and that makes the plate the person's.
+  claim if order is :lay(kind, _) and old @shop.stage == :drawing {
+    @shop.plate.laid.ground == kind and @stake == :some_work and not @etcher.is_busy()
+  }
+
+  claim if order is :lay(_, _) and old @shop.stage != :drawing { Plate.lay_ground never called }
 
   // A job that the person asked for goes on, unless they take the plate or give it another job.
   spec takes_plate = order is :take_over
@@ -324,7 +352,7 @@ fn World.enter(edit self, stage: Stage) {
   @shop.enter(stage)
   if @shop.stage == before { return }
   @earlier_stake = @stake
-  is_still_worked = stage.is_waxed and @stake is :worked_ground | :unbitten_lines
+  is_still_worked = stage.is_waxed and is_worked(@stake)
   @set_stake(if is_still_worked { :worked_ground } else { :some_work })
   if stage == :biting { @note(:dipped) }
   if stage == :printing { @note(:printed) }
@@ -396,9 +424,11 @@ fn World.begin_picture(edit self) -> Picture {
 
 // Steps are all the same length. A slow GPU gets only a few in each frame, so its dips take longer.
 pub fn World.advance(edit self, elapsed: F32) {
-  // Time alone takes neither the person's plate nor their prints.
+  // Time alone takes neither the person's plate, nor its ground, nor their prints.
   claim if old @stake != :nothing {
-    Workshop.take_new_plate never called and @stake == old @stake
+    Workshop.take_new_plate never called
+      and Workshop.lay_ground never called
+      and @stake == old @stake
   }
 
   claim identical(made_by(@shop.prints, :person), made_by(old @shop.prints, :person))
