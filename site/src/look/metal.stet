@@ -10,9 +10,9 @@ pub const varnish = rgb(0.15, 0.018, 0.012)
 pub const wet_ink = rgb(0.006, 0.006, 0.008)
 
 // Covered grooves are blue, so they can't be taken for scratches. They're chalky under wax,
-// lilac under varnish and dark under rosin, so even a broad hollow shows what covers it.
+// violet under varnish and dark under rosin, so even a broad hollow shows what covers it.
 const whiting = rgb(0.13, 0.21, 0.32)
-const lilac = rgb(0.24, 0.16, 0.32)
+const violet = rgb(0.14, 0.12, 0.44)
 const shadow_blue = rgb(0.002, 0.012, 0.06)
 
 const rosin = rgb(0.6, 0.52, 0.3)
@@ -78,7 +78,7 @@ fn ground_at(
 
   // Bright copper is nearly as pale as rosin, so a scratch through that has a redder edge.
   scratch_edge = smoothstep(0, 0.9, 4 * point.dust * (1 - point.dust)) * (1 - point.varnish)
-  line = whiting.mix(shadow_blue, point.dust).mix(lilac, point.varnish)
+  line = whiting.mix(shadow_blue, point.dust).mix(violet, point.varnish)
   cover
     .mix(open, point.seen_bare(blur))
     .mix(raw_copper, scratch_edge)
