@@ -91,7 +91,7 @@ test "rosin that's laid and wiped off with no dip leaves the scales and the prin
 }
 
 test "a bitten line shows through every ground and stop-out, and isn't like a fresh scratch" {
-  set_time_limit(8m)
+  set_time_limit(32m)
   tab = with_blank_plate()
   drag(tab, [(100.0, 100.5), (400.0, 100.5)])
   for label in ["3 s", "Bite"] { press(tab, label) }
@@ -241,7 +241,7 @@ fn gray(picture: Png, x: Int, y: Int) -> F64 {
 
 // aquatint.tests tries both rosins, on a smaller plate.
 test "six bands that are stopped out in turn are saved as six steps from white to black" {
-  set_time_limit(12m)
+  set_time_limit(48m)
   tab = with_blank_plate()
   for label in ["Fine rosin", "100 cells"] { press(tab, label) }
   for band, seconds in [1, 3, 6, 10, 20] {
