@@ -1,0 +1,94 @@
+// A burnisher takes no copper off the plate. It presses the high metal under it into the low, so
+// pits and lines get shallower, and what was around them sinks a little.
+import gpu
+import graphics { Grid }
+import ./copper { Cell }
+
+// Places count in sixteenths of a cell.
+const fineness = 16
+
+pub type Place = i32 where -1_000_000 <= it <= 1_000_000
+
+// One press of the burnisher, by where its middle is.
+pub data Dab { x: Place, y: Place }
+
+// A dab reaches just under 12 cells, so that rounding its place can't take it outside the track.
+// That fits in a square patch of 24 cells.
+const reach = 191
+const side = 24
+const patch_size = side * side
+
+// The tool is rounded, so it presses less and less from this far out to its edge.
+const flat = 96
+
+const full_pressure = 32
+
+type Pressure = i32 where 0 <= it <= full_pressure
+
+// Each unit of pressure takes a cell one part in this many of the way to the level.
+const stiffness = 400
+
+// The metal that each cell of a dab's patch gains, row by row.
+type Gains = [i32; patch_size]
+
+fn Dab.left(self) -> i32 { (@x + fineness / 2).floor_div(fineness) - side / 2 }
+
+fn Dab.top(self) -> i32 { (@y + fineness / 2).floor_div(fineness) - side / 2 }
+
+fn Dab.pressure(self, x: i32, y: i32) -> Pressure {
+  (across, down) = (x * fineness + fineness / 2 - @x, y * fineness + fineness / 2 - @y)
+  if across.abs() >= reach or down.abs() >= reach { return 0 }
+  inside = max(reach * reach - across * across - down * down, 0)
+  min((inside * full_pressure).ceil_div(reach * reach - flat * flat), full_pressure)
+}
+
+pub fn level(edit cells: Grid<Cell>, dab: Dab) {
+  // What one cell gains depends on all the others, so one thread works out the whole patch.
+  planned = gpu.Buffer.filled_by(1, _ => balanced(wished(cells, dab)))
+  (left, top) = (dab.left(), dab.top())
+  cells.update((x, y, edit cell) => {
+    if left <= x < left + side and top <= y < top + side {
+      cell.metal += planned.items()[0][(y - top) * side + x - left]
+    }
+  })
+}
+
+// The metal of one cell of the patch, and how hard it's pressed. Past the plate's edge, it isn't.
+inline fn spot_at(cells: Grid<Cell>, dab: Dab, k: Int) -> (copper.Copper, Pressure) {
+  (x, y) = (dab.left() + i32(k % side), dab.top() + i32(k / side))
+  is_on_plate = 0 <= x < cells.width and 0 <= y < cells.height
+  (cells.at(x, y).metal, if is_on_plate { dab.pressure(x, y) } else { 0 })
+}
+
+// Each cell would go part of the way to the average of those that are pressed. That's rounded up,
+// or the many cells around one small pit would each have nothing to spare for it.
+fn wished(cells: Grid<Cell>, dab: Dab) -> Gains {
+  var total: i32 = 0, weight: i32 = 0
+  for k in 0..patch_size {
+    (metal, pressure) = spot_at(cells, dab, k)
+    (total, weight) = (total + metal * pressure, weight + pressure)
+  }
+
+  var gains: Gains = [0; patch_size]
+  if weight == 0 { return gains }
+  average = total / weight
+  for k in 0..patch_size {
+    (metal, pressure) = spot_at(cells, dab, k)
+    pull = (average - metal) * pressure
+    gains[k] = if pull > 0 { pull.ceil_div(stiffness) } else { pull.floor_div(stiffness) }
+  }
+
+  gains
+}
+
+// Rounding leaves the gains a little more or less than the losses, so the greater are cut back.
+fn balanced(take gains: Gains) -> Gains {
+  var excess: i32 = 0
+  for gain in gains { excess += gain }
+  for edit gain in gains {
+    cut = gain.clamp(min(excess, 0), max(excess, 0))
+    (gain, excess) = (gain - cut, excess - cut)
+  }
+
+  gains
+}
