@@ -8,7 +8,7 @@ import ./workshop { Workshop, rolling_steps, steps_per_second }
 
 const rosins = [Ground.fine_rosin, :coarse_rosin]
 
-fn dusted(width: Int, height: Int, rosin: Ground) -> Workshop {
+pub fn dusted(width: Int, height: Int, rosin: Ground) -> Workshop {
   var shop = Workshop(width, height)
   shop.lay_ground(rosin, 1)
   shop
@@ -20,20 +20,23 @@ fn stop_out(edit shop: Workshop, left: Int, right: Int) {
   shop.work([Stroke { ..Tool.brush.stroke(vec2(x, -9), vec2(x, 999)), radius }])
 }
 
-fn dip(edit shop: Workshop, seconds: Int) {
+pub fn dip(edit shop: Workshop, seconds: Int) {
   shop.timer = seconds * steps_per_second
   shop.enter(:biting)
   while shop.stage == :biting { shop.step() }
 }
 
-// What a copy of the plate would print, wiped clean.
-fn printed(take shop: Workshop) -> Grid<Amount> {
+pub fn wipe_clean(edit shop: Workshop) {
   shop.enter(:inking)
   for _ in 0..rolling_steps { shop.step() }
   for y in 0..=shop.inks.height by 60 {
     shop.work([Tool.rag.stroke(vec2(-99, F32(y)), vec2(999, F32(y))); 12])
   }
+}
 
+// What a copy of the plate would print, wiped clean.
+pub fn printed(take shop: Workshop) -> Grid<Amount> {
+  wipe_clean(edit shop)
   shop.enter(:printing)
   shop.prints[0].ink
 }
@@ -42,16 +45,17 @@ fn printed(take shop: Workshop) -> Grid<Amount> {
 // picture itself.
 fn gray(ink: F64) -> F64 { (0.78 * (ink * -0.00093).exp() + 0.007).pow(1.0 / 2.4) }
 
-// The tone of a square of 40 cells, from 0 for a clean plate to 100 for an unwiped one. A saved
-// picture has four pixels to a cell, each blended with the cells beside it.
-fn tone(print: Grid<Amount>, left: Int, top: Int) -> F64 {
-  grays = List.filled_by(6_400, k => {
-    (x, y) = (left + k % 80 / 2, top + k / 160)
-    (u, v) = (x + k % 2 * 2 - 1, y + k / 80 % 2 * 2 - 1)
+// The tone of some cells, from 0 for a clean plate to 100 for an unwiped one. A saved picture has
+// four pixels to a cell, each blended with the cells beside it.
+pub fn tone(print: Grid<Amount>, left: Int, top: Int, width: Int = 40, height: Int = 40) -> F64 {
+  grays = List.filled_by(4 * width * height, k => {
+    (column, row) = (k % (2 * width), k / (2 * width))
+    (x, y) = (left + column / 2, top + row / 2)
+    (u, v) = (x + column % 2 * 2 - 1, y + row % 2 * 2 - 1)
     gray(F64(9 * print.at(x, y) + 3 * print.at(u, y) + 3 * print.at(x, v) + print.at(u, v)) / 16.0)
   })
 
-  (gray(70.0) - grays.sum() / 6_400.0) / (gray(70.0) - gray(5_000.0)) * 100.0
+  (gray(70.0) - grays.sum() / F64(grays.size)) / (gray(70.0) - gray(5_000.0)) * 100.0
 }
 
 test "bands that are stopped out one after another print in clear steps from white to black" {

@@ -3,6 +3,7 @@
 import gpu
 import graphics { Grid }
 import ./copper { Cell }
+import ./strokes { Stroke }
 
 // Places count in sixteenths of a cell.
 const fineness = 16
@@ -31,6 +32,40 @@ const stiffness = 400
 // The metal that each cell of a dab's patch gains, row by row.
 type Gains = [i32; patch_size]
 
+// The burnisher dabs each time that it has gone this many cells, however many moves that took. If
+// each move had its own effect, a slow hand's would be rounded away.
+const spacing: F32 = 4
+
+// `to_go` is how far it still has to move before its next dab.
+pub type Burnisher { to_go: F32 = spacing / 2 }
+
+pub fn Burnisher.new() -> Burnisher { Burnisher {} }
+
+pub fn Burnisher.follow(edit self, stroke: Stroke) -> List<Dab> {
+  length = stroke.length()
+  var dabs = List<Dab>()
+  while @to_go < length {
+    at = stroke.from.mix(stroke.to, @to_go / length)
+    dabs.push(Dab { x: to_place(at.x), y: to_place(at.y) })
+    @to_go += spacing
+  }
+
+  @to_go -= length
+  dabs
+}
+
+fn to_place(cells: F32) -> Place {
+  i32((cells * fineness).round().to_int_clamped(-1_000_000, 1_000_000))
+}
+
+// Whether the cell in column x and row y is under the tool.
+pub fn Dab.covers(self, x: i32, y: i32) -> Bool { @pressure(x, y) > 0 }
+
+// Whether it's in the dab's patch, or at most `margin` cells outside it.
+pub fn Dab.is_near(self, x: i32, y: i32, margin: i32) -> Bool {
+  -margin <= x - @left() < side + margin and -margin <= y - @top() < side + margin
+}
+
 fn Dab.left(self) -> i32 { (@x + fineness / 2).floor_div(fineness) - side / 2 }
 
 fn Dab.top(self) -> i32 { (@y + fineness / 2).floor_div(fineness) - side / 2 }
@@ -45,10 +80,9 @@ fn Dab.pressure(self, x: i32, y: i32) -> Pressure {
 pub fn level(edit cells: Grid<Cell>, dab: Dab) {
   // What one cell gains depends on all the others, so one thread works out the whole patch.
   planned = gpu.Buffer.filled_by(1, _ => balanced(wished(cells, dab)))
-  (left, top) = (dab.left(), dab.top())
   cells.update((x, y, edit cell) => {
-    if left <= x < left + side and top <= y < top + side {
-      cell.metal += planned.items()[0][(y - top) * side + x - left]
+    if dab.is_near(i32(x), i32(y), 0) {
+      cell.metal += planned.items()[0][(y - dab.top()) * side + x - dab.left()]
     }
   })
 }

@@ -1,3 +1,5 @@
+import ./pictures/subjects
+
 // A picture of two lines, of which the left one is stopped out after the first dip.
 fn two_lines() -> Picture {
   Picture {
@@ -76,4 +78,12 @@ test "an aquatint comes after the lines, has whites and three tones, and is expl
   )
   expect inks[0] < 150 and inks[1] > 250 and inks[2] > inks[1] * 2 and inks[3] > inks[2] * 2
   expect print.at(151, 5) > 1_000
+}
+
+test "the etcher never picks up the burnisher, whatever the picture" {
+  for etcher in [Etcher.wiping(), Etcher.demonstrating(subjects.draw(each(0..3)), 0)] {
+    for cue in etcher.cues {
+      if cue is :work(made) { expect made.all(stroke => stroke.tool != :burnisher) }
+    }
+  }
 }

@@ -2,6 +2,7 @@
 // the high metal and sags between, so it skims over a fine groove and scoops out a broad hollow.
 import graphics { Grid }
 import shading { Vec2, exp, noise, saturate, smoothstep, vec2 }
+import ./burnish { Dab }
 import ./copper { Cell, Copper }
 import ./strokes { Stroke, center_of }
 
@@ -15,7 +16,8 @@ pub const plate_tone = 70
 const sag = 130
 
 // The distances at which the rag feels for something to ride on, and the directions.
-const spans: [i32; 6] = [1, 2, 3, 5, 8, 12]
+const spans: [i32; 6] = [1, 2, 3, 5, 8, longest_span]
+const longest_span = 12
 
 const directions: [(i32, i32); 8] = [
   (1, 0), (1, 1), (0, 1), (-1, 1), (-1, 0), (-1, -1), (0, -1), (1, -1),
@@ -42,11 +44,21 @@ pub fn clean(cells: Grid<Cell>) -> Grid<Ink> {
   claim is_cleaned(result, cells)
 
   var inks = Grid.filled(cells.width, cells.height, Ink {})
-  inks.update((x, y, edit ink) => {
-    ink.held = max(cells.at(x, y).depth() - rag_depth(cells, x, y), 0) + plate_tone
-  })
-
+  inks.update((x, y, edit ink) => { ink.held = hold_at(cells, x, y) })
   inks
+}
+
+// Follows a dab that has just leveled `cells`. The rag rides on metal from afar, so the cells
+// around the dab hold a new amount too, but only those under it have their loose ink rubbed off.
+pub fn burnish(edit inks: Grid<Ink>, cells: Grid<Cell>, dab: Dab) {
+  inks.update((x, y, edit ink) => {
+    if dab.is_near(i32(x), i32(y), longest_span) { ink.held = hold_at(cells, x, y) }
+    if dab.covers(i32(x), i32(y)) { ink.amount = min(ink.amount, ink.held) }
+  })
+}
+
+fn hold_at(cells: Grid<Cell>, x: Size, y: Size) -> Amount {
+  max(cells.at(x, y).depth() - rag_depth(cells, x, y), 0) + plate_tone
 }
 
 pub spec fn is_cleaned(inks: Grid<Ink>, cells: Grid<Cell>) -> Bool {

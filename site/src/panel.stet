@@ -9,28 +9,30 @@ import ./strokes { Brush, Tool }
 import ./workshop { steps_per_second }
 
 table advice(tool: Tool, ground: Ground) -> Str {
-  :needle   | :wax => "Scratch through the wax. Only bared copper will be bitten."
-  :needle   | _    => "Rosin is bitten to a tone all over. Scratch a line, or stop out the whites."
-  :comb     | _    => "Five lines at once. Bite them long enough and they'll merge."
-  :roulette | :wax => "Prick the wax with tiny holes, which print as a soft gray."
-  :roulette | _    => "Prick tiny holes through the grains and any stop-out."
-  :scraper  | _    => "Bare a broad patch. It'll wipe pale, with a dark rim."
-  :brush    | :wax => "Cover what's deep enough, and the next dip will leave it alone."
-  :brush    | _    => "Paint out the whites and dip. Then paint out the pale grays, and dip again."
-  :feather  | _    => "Sweep off the bubbles, or they'll leave pale beads in the lines."
-  :rag      | _    => "Rub off the loose ink. Any veil that you leave will print too."
-  :roller   | _    => "Roll ink back on wherever you'd like it darker."
+  :needle    | :wax => "Scratch through the wax. Only bared copper will be bitten."
+  :needle    | _    => "Rosin is bitten to a tone all over. Scratch a line, or stop out the whites."
+  :comb      | _    => "Five lines at once. Bite them long enough and they'll merge."
+  :roulette  | :wax => "Prick the wax with tiny holes, which print as a soft gray."
+  :roulette  | _    => "Prick tiny holes through the grains and any stop-out."
+  :scraper   | _    => "Bare a broad patch. It'll wipe pale, with a dark rim."
+  :brush     | :wax => "Cover what's deep enough, and the next dip will leave it alone."
+  :brush     | _    => "Paint out the whites and dip. Then paint out the pale grays, and dip again."
+  :feather   | _    => "Sweep off the bubbles, or they'll leave pale beads in the lines."
+  :rag       | _    => "Rub off the loose ink. Any veil that you leave will print too."
+  :roller    | _    => "Roll ink back on wherever you'd like it darker."
+  :burnisher | _    => "Rub the metal smooth to lighten a tone or lose a slip. Each pass does more."
 }
 
 table picture(tool: Tool) -> icons.Drawing {
-  :needle   => icons.pen_tool
-  :comb     => icons.menu
-  :roulette => icons.grip
-  :scraper  => icons.eraser
-  :brush    => icons.brush
-  :feather  => icons.feather
-  :rag      => icons.hand
-  :roller   => icons.paint_roller
+  :needle    => icons.pen_tool
+  :comb      => icons.menu
+  :roulette  => icons.grip
+  :scraper   => icons.eraser
+  :brush     => icons.brush
+  :feather   => icons.feather
+  :rag       => icons.hand
+  :roller    => icons.paint_roller
+  :burnisher => icons.sparkles
 }
 
 pub view Panel() {

@@ -2,6 +2,7 @@
 import graphics { Extent, Grid }
 import shading { vec2 }
 import ./bubbles { Bubbles }
+import ./burnish { Dab }
 import ./copper { Cell, Share, Site, all_copper, thickness, whole }
 import ./current { Current }
 import ./exposure { Neighbors, Spot }
@@ -46,8 +47,8 @@ pub type Plate {
   claim every method { copper_in(@cells) == copper_in(old @cells) }
   claim every method { is_same_size(@cells, old @cells) }
 
-  // Only the bath moves any.
-  claim every method except [soak] { identical(@cells, old @cells) }
+  // Only the bath and the burnisher move any.
+  claim every method except [soak, burnish] { identical(@cells, old @cells) }
 
 pub spec fn is_same_size<A: Plain, B: Plain>(a: Grid<A>, b: Grid<B>) -> Bool {
   a.width == b.width and a.height == b.height
@@ -142,6 +143,8 @@ pub spec fn Plate.is_sealed(self) -> Bool {
     every x in 0..@cells.width { not cross_at(@cells, @wax, x, y).here.has_liquid() }
   }
 }
+
+pub fn Plate.burnish(edit self, dab: Dab) { burnish.level(edit @cells, dab) }
 
 // Draws a feather through the bath.
 pub fn Plate.stir(edit self, stroke: Stroke) {

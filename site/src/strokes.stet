@@ -5,15 +5,16 @@ import graphics { Grid }
 import shading { Vec2, random, saturate, vec2 }
 import ./copper { Share, whole }
 
-pub table Tool | label: Str | radius: F32 {
-  needle       | "Needle"   | 0.65
-  comb         | "Comb"     | 12.0
-  roulette     | "Roulette" | 14.0
-  scraper      | "Scraper"  | 13.0
-  brush        | "Stop out" | 18.0
-  feather      | "Feather"  | 36.0
-  rag          | "Rag"      | 80.0
-  roller       | "Roller"   | 75.0
+pub table Tool | label: Str  | radius: F32 {
+  needle       | "Needle"    | 0.65
+  comb         | "Comb"      | 12.0
+  roulette     | "Roulette"  | 14.0
+  scraper      | "Scraper"   | 13.0
+  brush        | "Stop out"  | 18.0
+  feather      | "Feather"   | 36.0
+  rag          | "Rag"       | 80.0
+  roller       | "Roller"    | 75.0
+  burnisher    | "Burnisher" | 12.0
 }
 
 // The brushes that stop out, by how many cells wide they paint.

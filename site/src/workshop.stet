@@ -1,6 +1,7 @@
 // One plate on its way from wax to paper, and the prints that have been pulled so far.
 import graphics { Extent, Grid }
 import shading { vec2 }
+import ./burnish { Burnisher }
 import ./ground { Ground, Laid }
 import ./ink { Ink }
 import ./plate { Plate, adds_up, is_same_size }
@@ -23,9 +24,9 @@ pub table Stage | label: Str | is_waxed: Bool {
 
 pub table is_used(tool: Tool, stage: Stage) -> Bool {
   :needle or :comb or :roulette or :scraper or :brush | :drawing => true
-  :feather        | :biting => true
-  :rag or :roller | :inking => true
-  _               | _       => false
+  :feather                      | :biting                        => true
+  :rag or :roller or :burnisher | :inking                        => true
+  _                             | _                              => false
 }
 
 // A tool that's still held when its stage ends does nothing at the next.
@@ -44,6 +45,7 @@ pub type Workshop {
   pub readonly hand: Stroke? = none,
   pub timer: Size? = 10 * steps_per_second,
   pub readonly rolled: Size = rolling_steps,
+  burnisher: Burnisher = Burnisher(),
 }
   claim is_same_size(@inks, @plate.cells)
 
@@ -52,8 +54,10 @@ pub type Workshop {
     if adds_up(old @plate.cells) { adds_up(@plate.cells) }
   }
 
-  // Copper only moves as time passes, and only while the plate is in the bath.
-  claim every method except [step, take_new_plate] { identical(@plate.cells, old @plate.cells) }
+  // Copper only moves as time passes in the bath, or under the burnisher.
+  claim every method except [step, take_new_plate, work, burnish] {
+    identical(@plate.cells, old @plate.cells)
+  }
 
   // Prints are only made by entering a stage, and nothing else touches them.
   claim every method except [enter] { identical(@prints, old @prints) }
@@ -177,10 +181,25 @@ pub fn Workshop.work(edit self, offered: [Stroke]) {
   match @stage {
     :drawing => @plate.mark(made)
     :biting => for stroke in made { @plate.stir(stroke) }
-    :inking => strokes.apply(edit @inks, made, (x, y, stroke, edit ink) => {
-      ink.mark(x, y, stroke, @plate.cells.at(x, y).depth())
-    })
+    :inking => for run in made.chunks_by(stroke => stroke.tool == :burnisher) {
+      if run[0].tool == :burnisher { @burnish(run) } else { @move_ink(run) }
+    }
     :printing => {}
+  }
+}
+
+fn Workshop.move_ink(edit self, made: [Stroke]) {
+  strokes.apply(edit @inks, made, (x, y, stroke, edit ink) => {
+    ink.mark(x, y, stroke, @plate.cells.at(x, y).depth())
+  })
+}
+
+fn Workshop.burnish(edit self, made: [Stroke]) {
+  for stroke in made {
+    for dab in @burnisher.follow(stroke) {
+      @plate.burnish(dab)
+      ink.burnish(edit @inks, @plate.cells, dab)
+    }
   }
 }
 

@@ -323,7 +323,7 @@ fn World.place_of(self, aim: Aim) -> Vec2 {
 table stake_from(tool: Tool) -> Stake {
   :needle or :comb or :roulette or :scraper => :unbitten_lines
   :brush                                    => :worked_ground
-  :feather or :rag or :roller               => :some_work
+  :feather or :rag or :roller or :burnisher => :some_work
 }
 
 fn World.follow(edit self, touch: Touch) {

@@ -398,3 +398,33 @@ test "no ground is laid during a dip, and the old one still counts as worked" {
   status = sitting.world.status()
   expect status.laid.ground == :fine_rosin and status.stake == :worked_ground
 }
+
+// ## The burnisher
+
+fn metals(world: World) -> List<Int> { contents(world).0.map(cell => Int(cell.metal)) }
+
+test "burnishing takes over from the etcher, and makes the plate the person's" {
+  var world = blank(8, 6)
+  world.obey(:demonstrate)
+  world.shop.enter(:inking, maker: :etcher)
+  if each(false, true) { world.obey(:wipe) }
+  expect world.etcher.is_busy() and world.status().stake == :nothing
+  for y in [0, 5] { touch_at(edit world, :burnisher, 3, F32(y), true) }
+  status = world.status()
+  expect not world.etcher.is_busy() and not status.is_demonstrating
+  expect loss_from(:new_plate, status.stake, status.laid) == :whole_plate
+  expect loss_from(:enter(:drawing), status.stake, status.laid) is none
+}
+
+test "what's burnished outlasts the GPU, a wiping, new ink and a new ground" {
+  var sitting = Sitting { world: blank(8, 6) }
+  for deed in [draw_line] + short_dip + [:print, :enter(:inking), :wait(31)] { sitting.act(deed) }
+  bitten = metals(sitting.world)
+  for deed in [Deed.use(:burnisher, 3), :wait(20)] { sitting.act(deed) }
+  burnished = metals(sitting.world)
+  expect burnished != bitten
+  for deed in [Deed.lose_gpu, :wipe, :leave_alone, :use(:roller, 3), :enter(:drawing), dust] {
+    sitting.act(deed)
+    expect metals(sitting.world) == burnished
+  }
+}
