@@ -19,10 +19,9 @@ const reach = 191
 const side = 24
 const patch_size = side * side
 
-// The tool is rounded, so it presses less and less from this far out to its edge.
-const flat = 96
-
+// The tool is rounded, so it presses less and less from halfway out to its edge.
 const full_pressure = 32
+const roundness = reach * reach * 3 / 4 / full_pressure
 
 type Pressure = i32 where 0 <= it <= full_pressure
 
@@ -61,9 +60,23 @@ fn to_place(cells: F32) -> Place {
 // Whether the cell in column x and row y is under the tool.
 pub fn Dab.covers(self, x: i32, y: i32) -> Bool { @pressure(x, y) > 0 }
 
-// Whether it's in the dab's patch, or at most `margin` cells outside it.
-pub fn Dab.is_near(self, x: i32, y: i32, margin: i32) -> Bool {
-  -margin <= x - @left() < side + margin and -margin <= y - @top() < side + margin
+// Calls `mark` for each cell that's in the dab's patch, or at most `margin` cells outside it. A
+// quick hand makes hundreds of dabs in a second, so this only loops over the rows that have any.
+pub inline fn Dab.update<T: Plain>(
+  self,
+  edit grid: Grid<T>,
+  margin: i32,
+  mark: pure fn(i32, i32, edit T),
+) {
+  (width, left, right) = (i32(grid.width), @left() - margin, @left() + side + margin)
+  top = (@top() - margin).clamp(0, i32(grid.height))
+  bottom = (@top() + side + margin).clamp(0, i32(grid.height))
+  grid.cells.edit_items((edit all) => {
+    gpu.each(edit all[top * width..bottom * width], (k, edit cell) => {
+      (x, y) = (i32(k) % width, top + i32(k) / width)
+      if left <= x < right { mark(x, y, edit cell) }
+    })
+  })
 }
 
 fn Dab.left(self) -> i32 { (@x + fineness / 2).floor_div(fineness) - side / 2 }
@@ -74,16 +87,14 @@ fn Dab.pressure(self, x: i32, y: i32) -> Pressure {
   (across, down) = (x * fineness + fineness / 2 - @x, y * fineness + fineness / 2 - @y)
   if across.abs() >= reach or down.abs() >= reach { return 0 }
   inside = max(reach * reach - across * across - down * down, 0)
-  min((inside * full_pressure).ceil_div(reach * reach - flat * flat), full_pressure)
+  min((inside + roundness - 1) / roundness, full_pressure)
 }
 
 pub fn level(edit cells: Grid<Cell>, dab: Dab) {
   // What one cell gains depends on all the others, so one thread works out the whole patch.
   planned = gpu.Buffer.filled_by(1, _ => balanced(wished(cells, dab)))
-  cells.update((x, y, edit cell) => {
-    if dab.is_near(i32(x), i32(y), 0) {
-      cell.metal += planned.items()[0][(y - dab.top()) * side + x - dab.left()]
-    }
+  dab.update(edit cells, 0, (x, y, edit cell) => {
+    cell.metal += planned.items()[0][(y - dab.top()) * side + x - dab.left()]
   })
 }
 
@@ -109,7 +120,7 @@ fn wished(cells: Grid<Cell>, dab: Dab) -> Gains {
   for k in 0..patch_size {
     (metal, pressure) = spot_at(cells, dab, k)
     pull = (average - metal) * pressure
-    gains[k] = if pull > 0 { pull.ceil_div(stiffness) } else { pull.floor_div(stiffness) }
+    gains[k] = (if pull > 0 { pull + stiffness - 1 } else { pull - stiffness + 1 }) / stiffness
   }
 
   gains

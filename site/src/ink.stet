@@ -51,9 +51,9 @@ pub fn clean(cells: Grid<Cell>) -> Grid<Ink> {
 // Follows a dab that has just leveled `cells`. The rag rides on metal from afar, so the cells
 // around the dab hold a new amount too, but only those under it have their loose ink rubbed off.
 pub fn burnish(edit inks: Grid<Ink>, cells: Grid<Cell>, dab: Dab) {
-  inks.update((x, y, edit ink) => {
-    if dab.is_near(i32(x), i32(y), longest_span) { ink.held = hold_at(cells, x, y) }
-    if dab.covers(i32(x), i32(y)) { ink.amount = min(ink.amount, ink.held) }
+  dab.update(edit inks, longest_span, (x, y, edit ink) => {
+    ink.held = hold_at(cells, x, y)
+    if dab.covers(x, y) { ink.amount = min(ink.amount, ink.held) }
   })
 }
 
