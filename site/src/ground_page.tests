@@ -189,7 +189,7 @@ fn crowded_buttons(tab: BrowserTab) -> Int {
   )
 }
 
-fn expect_to_fit(tab: BrowserTab, width: Int) {
+pub fn expect_to_fit(tab: BrowserTab, width: Int) {
   expect not tab.overflows_horizontally(css("html, button")) and crowded_buttons(tab) == 0
   expect tab.bounding_boxes(css("button"))
     .all(box => box.x >= 0.0 and box.x + box.width <= F64(width))
@@ -198,7 +198,7 @@ fn expect_to_fit(tab: BrowserTab, width: Int) {
 }
 
 // Goes from control to control, as a person with only a keyboard does.
-fn press_by_keys(tab: BrowserTab, label: Str) {
+pub fn press_by_keys(tab: BrowserTab, label: Str) {
   for _ in 0..40 {
     if not tab.is_focused(label) { tab.press("tab") }
   }

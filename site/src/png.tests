@@ -23,6 +23,10 @@ pub fn Png.color_at(self, x: Int, y: Int) -> TestColor {
   TestColor { r: @pixels[at], g: @pixels[at + 1], b: @pixels[at + 2], a: 255 }
 }
 
+pub fn Png.rows(self, top: Int, bottom: Int) -> [u8] {
+  @pixels[top * @width * 3..bottom * @width * 3]
+}
+
 fn number_at(file: [u8], at: Int) -> Int { file.be32(at) else panic("the PNG is cut short") }
 
 // Each row's first byte says how to guess the others, which are stored as the guesses' errors.

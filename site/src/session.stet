@@ -54,6 +54,12 @@ pub live tool = if @tools.has(@chosen_tool) {
   @tools.first() else Tool.needle
 }
 
+live reach: F32? = match @tool {
+  :brush => @brush.radius()
+  :burnisher => @tool.radius
+  else => none
+}
+
 pub fn show_bench_on(canvas: HTMLCanvasElement) { @bench_canvas = canvas }
 
 pub fn show_loupe_on(canvas: HTMLCanvasElement) { @loupe_canvas = canvas }
@@ -261,7 +267,7 @@ task play {
 
     graphics.resize_to_display(canvas)
     graphics.resize_to_display(loupe)
-    world.draw(surface, if @tool == :brush { @brush } else { none }, canvas, loupe)
+    world.draw(surface, @reach, canvas, loupe)
     if replace(edit @wants_print, false) and @print_canvas is some(sheet) {
       world.draw_print(sheet)
       download(sheet)

@@ -523,16 +523,16 @@ pub fn World.status(self) -> Status {
 
 pub fn World.weigh(self) -> gpu.Buffer<Weight> { scales.weigh_rows(@shop.plate.cells) }
 
-// `brush` is the one that the person would paint with, if they pressed now.
+// `reach` is the radius of the ring that shows what the person's tool would cover, if it has one.
 pub fn World.draw(
   self,
   surface: Surface,
-  brush: Brush?,
+  reach: F32?,
   canvas: HTMLCanvasElement,
   loupe: HTMLCanvasElement,
 ) {
   is_free = not @is_hand_taken() and not @scene.is_browsing()
-  @scene.draw(@shop, surface, if is_free { brush } else { none }, canvas, loupe)
+  @scene.draw(@shop, surface, if is_free { reach } else { none }, canvas, loupe)
 }
 
 pub fn World.draw_print(self, canvas: HTMLCanvasElement) { @scene.draw_print(@shop, canvas) }

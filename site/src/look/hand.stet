@@ -67,6 +67,14 @@ fn head(tool: Tool, at: Vec2, blur: F32) -> Rgba {
       blur,
     )
     :scraper => rod(steel, at, 0, 40, 11 - smoothstep(6, 38, at.x) * 8, blur)
+    :burnisher => rod(
+      steel * 1.25,
+      vec2(at.x, at.y + smoothstep(26, -12, at.x) * 5 - 3),
+      -2,
+      40,
+      sin(saturate((at.x + 2) / 52).sqrt() * 2.9) * 6,
+      blur,
+    )
     :comb => over(
       rod(steel, at, 15, 40, 13 - smoothstep(19, 32, at.x) * 10, blur),
       faded(

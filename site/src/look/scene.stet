@@ -2,7 +2,7 @@
 import browser
 import graphics as g
 import shading { Camera2d, Rgba, Vec2, black, exp, floor, fract, mix, step, vec2, white }
-import ../strokes { Brush, Tool }
+import ../strokes { Tool }
 import ../workshop { Workshop, is_used }
 import ./bath
 import ./bench { Box }
@@ -122,16 +122,16 @@ pub fn Scene.draw(
   self,
   shop: Workshop,
   surface: Surface,
-  brush: Brush?,
+  reach: F32?,
   canvas: HTMLCanvasElement,
   loupe: HTMLCanvasElement,
 ) {
   surface.refresh(shop)
-  @draw_bench(shop, surface, brush, g.Frame.new(canvas))
-  @draw_loupe(shop, surface, brush, g.Frame.new(loupe))
+  @draw_bench(shop, surface, reach, g.Frame.new(canvas))
+  @draw_loupe(shop, surface, reach, g.Frame.new(loupe))
 }
 
-fn Scene.draw_bench(self, shop: Workshop, surface: Surface, brush: Brush?, take frame: g.Frame) {
+fn Scene.draw_bench(self, shop: Workshop, surface: Surface, reach: F32?, take frame: g.Frame) {
   camera = @framed.camera(F32(frame.width) / F32(frame.height))
   blur = camera.size.y / F32(frame.height)
   frame.render_to_screen(black, (edit pass) => {
@@ -139,7 +139,7 @@ fn Scene.draw_bench(self, shop: Workshop, surface: Surface, brush: Brush?, take 
     @draw_from_above(edit pass, shop, surface, blur)
     if shop.stage != :printing and not @is_browsing() { @draw_loupe_outline(edit pass, blur) }
     if @hand is some(hand) and is_used(hand.tool, shop.stage) { hand.draw(edit pass, blur) }
-    @draw_reach(edit pass, brush, blur)
+    @draw_reach(edit pass, reach, blur)
   })
 }
 
@@ -157,7 +157,7 @@ pub fn Scene.draw_print(self, shop: Workshop, canvas: HTMLCanvasElement) {
 }
 
 // The loupe shows a few cells from above, and under that a cut through the middle of them.
-fn Scene.draw_loupe(self, shop: Workshop, surface: Surface, brush: Brush?, take frame: g.Frame) {
+fn Scene.draw_loupe(self, shop: Workshop, surface: Surface, reach: F32?, take frame: g.Frame) {
   (width, height) = (frame.width, frame.height)
   blur = loupe_width / F32(width)
   cut_height = (section.height / blur).to_int_clamped(1, height)
@@ -165,7 +165,7 @@ fn Scene.draw_loupe(self, shop: Workshop, surface: Surface, brush: Brush?, take 
   frame.render_to_screen(black, (edit pass) => {
     pass.camera = Camera2d { top_left: @focus - vec2(size.x, size.y - section.height) / 2, size }
     @draw_from_above(edit pass, shop, surface, blur)
-    @draw_reach(edit pass, brush, blur)
+    @draw_reach(edit pass, reach, blur)
     Box { center: @focus, half: vec2(size.x, blur / 2) }.paint(
       edit pass,
       (_, at) => white.with_alpha(step(0.5, fract(at.x - @focus.x)) * 0.5),
@@ -187,8 +187,8 @@ fn Scene.draw_loupe_outline(self, edit pass: g.RenderPass, blur: F32) {
 }
 
 // A finger can't hover, so the ring stays with the loupe when there's no pointer on the bench.
-fn Scene.draw_reach(self, edit pass: g.RenderPass, brush: Brush?, blur: F32) {
-  radius = (brush else return).radius()
+fn Scene.draw_reach(self, edit pass: g.RenderPass, reach: F32?, blur: F32) {
+  radius = reach else return
   Box { center: @focus, half: vec2(radius, radius) }.grown(4 * blur)
     .paint(edit pass, (_, at) => thin_line((at - @focus).length() - radius, 1, blur * 1.4))
 }

@@ -1,0 +1,180 @@
+// The burnisher, as the person meets it on the page.
+import test_tabs { BrowserTab, css, wait }
+import ./ground_page { expect_to_fit, press_by_keys }
+import ./png { Png }
+import ./studio {
+  average_color, color, drag, hover, is_asked, is_copper, is_dark, look, lose_gpu_for_a_while,
+  magnified, open_studio, press, save_print, stage, stroke_by_keys, with_blank_plate,
+}
+
+with test_tabs
+
+// Goes to Wipe, and wipes the plate clean from about row 200 to row 340.
+fn wipe_clean(tab: BrowserTab) {
+  expect not is_asked(tab, "Wipe")
+  wait(2s)
+  press(tab, "Rag")
+  for y in [230.0, 310.0] {
+    drag(tab, List.filled_by(24, k => (F64(k % 2) * 760.0 - 20.0, y)))
+  }
+}
+
+fn dip(tab: BrowserTab, seconds: Int) {
+  for label in ["{seconds} s", "Bite"] { press(tab, label) }
+  wait(1s * seconds + 300ms)
+}
+
+fn make_passes(tab: BrowserTab, count: Int) {
+  press(tab, "Burnisher")
+  drag(tab, List.filled_by(count + 1, k => (200.0 + F64(k % 2) * 320.0, 270.0)))
+}
+
+// Prints the ink as it is, and goes back to Wipe.
+fn pull(tab: BrowserTab) -> Png {
+  press(tab, "Print")
+  picture = save_print(tab)
+  press(tab, "Wipe")
+  picture
+}
+
+// The average gray of some cells, by their place on the plate.
+fn gray(picture: Png, left: Int, top: Int, width: Int, height: Int) -> F64 {
+  colors = List.filled_by(4 * width * height, k => {
+    picture.color_at(2 * (798 - left - width) + k % (2 * width), 2 * (78 + top) + k / (2 * width))
+  })
+
+  F64(colors.sum(it => Int(it.r) + it.g + it.b)) / F64(3 * colors.size)
+}
+
+// A level plate's print is this gray when it's wiped clean, and when it isn't wiped at all.
+const clean = 223.0
+const unwiped = 32.6
+
+fn tone(picture: Png, left: Int, top: Int, width: Int, height: Int) -> F64 {
+  (clean - gray(picture, left, top, width, height)) / (clean - unwiped) * 100.0
+}
+
+fn middle(picture: Png) -> F64 { tone(picture, 260, 266, 200, 8) }
+
+// Whether two prints are exactly alike from 14 cells above and below the path.
+fn differ_only_in_track(a: Png, b: Png) -> Bool {
+  (top, bottom) = (2 * (78 + 256), 2 * (78 + 284))
+  a.rows(0, top) == b.rows(0, top) and a.rows(bottom, a.height) == b.rows(bottom, b.height)
+}
+
+test "only Wipe offers the burnisher, which has its own advice and shows its reach" {
+  set_time_limit(8m)
+  tab = with_blank_plate()
+  for label in ["Draw", "Bite"] {
+    press(tab, label)
+    expect not tab.texts(css(".tools button")).has("Burnisher")
+  }
+
+  press(tab, "Wipe")
+  wait(2s)
+  expect tab.texts(css(".tools button")) == ["Rag", "Roller", "Burnisher"]
+  press(tab, "Burnisher")
+  expect tab.has_text(css(".advice"), "Rub the metal smooth")
+
+  // With no pointer, the ring is around the loupe's place.
+  look(tab)
+  expect [-0.5, 0.0, 0.5].any(it => color(tab, 418.0 + it, 462.0).b > 150)
+  hover(tab, 200.0, 200.0)
+  look(tab)
+  expect [-0.5, 0.0, 0.5].any(it => color(tab, 188.0 + it, 200.0).b > 150)
+  expect [184.0, 192.0].all(x => is_dark(color(tab, x, 200.0)))
+  expect is_dark(color(tab, 418.0, 462.0)) and color(tab, 295.0, 288.0).r > 110
+}
+
+test "twenty passes leave no mark on a new plate" {
+  set_time_limit(16m)
+  tab = with_blank_plate()
+  wipe_clean(tab)
+  before = pull(tab)
+  make_passes(tab, 20)
+  _ = pull(tab)
+  expect tab.downloads()[1].body == tab.downloads()[0].body
+  expect middle(before).abs() < 1.0 and (tone(before, 260, 466, 200, 8) - 100.0).abs() < 1.0
+}
+
+test "a line is rubbed out where the burnisher crosses it, and the loupe's cut shows it" {
+  set_time_limit(24m)
+  in_groove = 36.7
+  tab = with_blank_plate()
+  drag(tab, [(360.5, 100.0), (360.5, 440.0)])
+  dip(tab, 6)
+  wipe_clean(tab)
+  before = pull(tab)
+  hover(tab, 350.5, 270.0)
+  look(tab)
+  expect is_dark(magnified(tab, 10.0, in_groove)) and tone(before, 359, 266, 3, 8) > 40.0
+
+  make_passes(tab, 20)
+  hover(tab, 350.5, 270.0)
+  look(tab)
+  expect is_copper(magnified(tab, 10.0, in_groove))
+  after = pull(tab)
+  expect tone(after, 359, 266, 3, 8) <= 10.0 and differ_only_in_track(before, after)
+}
+
+test "a gray is polished to white in steps, stays so, and can be bitten again" {
+  set_time_limit(48m)
+  tab = with_blank_plate()
+  press(tab, "Fine rosin")
+  dip(tab, 10)
+  wipe_clean(tab)
+  first = pull(tab)
+  figures = tab.texts(css(".ledger dd"))
+  var tones: List<F64> = [middle(first)]
+  for count in [1, 2, 17] {
+    make_passes(tab, count)
+    if count == 17 {
+      wait(3s)
+      lose_gpu_for_a_while(tab)
+    }
+
+    picture = pull(tab)
+    tones.push(middle(picture))
+    expect differ_only_in_track(first, picture)
+  }
+
+  expect 60.0 < tones[0] < 76.0 and 30.0 <= tones[1] <= tones[0] - 8.0
+  expect tones[2] <= tones[1] - 8.0 and tones[3] <= 10.0
+  expect tab.texts(css(".ledger dd")) == figures and figures[2] == "261.273 g"
+
+  for label in ["Prints", "3 before"] { press(tab, label) }
+  _ = save_print(tab)
+  expect tab.downloads()[4].body == tab.downloads()[0].body
+
+  expect not is_asked(tab, "Draw") and stage(tab) == "Draw"
+  wipe_clean(tab)
+  expect middle(pull(tab)) <= 10.0
+
+  for label in ["Draw", "Needle"] { press(tab, label) }
+  drag(tab, [(200.0, 270.5), (520.0, 270.5)])
+  dip(tab, 20)
+  wipe_clean(tab)
+  expect tone(pull(tab), 260, 270, 200, 1) >= 95.0
+}
+
+// The loupe starts at (430, 462), and the keys go from there.
+test "a pale streak can be rubbed into a gray on a phone, by the keyboard alone" {
+  set_time_limit(24m)
+  tab = open_studio()
+  tab.resize(320, 640)
+  for label in ["New plate", "Fine rosin", "10 s", "Dip it in the bath"] {
+    press_by_keys(tab, label)
+  }
+
+  wait(10300ms)
+  press_by_keys(tab, "Wipe")
+  wait(2s)
+  for pass in 0..8 { stroke_by_keys(tab, ["left", "right"][pass % 2], 30) }
+  press_by_keys(tab, "Burnisher")
+  expect_to_fit(tab, 320)
+  for pass in 0..8 { stroke_by_keys(tab, ["left", "right"][pass % 2], 30) }
+  press_by_keys(tab, "Pull a print")
+  expect_to_fit(tab, 320)
+  picture = save_print(tab)
+  expect tone(picture, 300, 458, 80, 8) <= 10.0 and tone(picture, 300, 436, 80, 8) >= 60.0
+}
