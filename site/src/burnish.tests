@@ -1,5 +1,3 @@
-import ./copper { Copper }
-
 fn plate_of(width: Int, height: Int, metal_at: fn(Int, Int) -> Int) -> Grid<Cell> {
   metals = List.filled_by(width * height, k => i32(metal_at(k % width, k / width)))
   var cells = Grid.filled(width, height, Cell {})

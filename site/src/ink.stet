@@ -1,9 +1,11 @@
 // Ink is rolled over the whole plate, and a rag takes off whatever it can reach. The rag rides on
 // the high metal and sags between, so it skims over a fine groove and scoops out a broad hollow.
+import gpu
 import graphics { Grid }
 import shading { Vec2, exp, noise, saturate, smoothstep, vec2 }
-import ./burnish { Dab }
+import ./burnish { Dab, Row, is_under }
 import ./copper { Cell, Copper }
+import ./plate { is_same_size }
 import ./strokes { Stroke, center_of }
 
 // Ink is measured by its depth, in the units that metal is. The roller leaves this much on top.
@@ -51,10 +53,43 @@ pub fn clean(cells: Grid<Cell>) -> Grid<Ink> {
 // Follows a dab that has just leveled `cells`. The rag rides on metal from afar, so the cells
 // around the dab hold a new amount too, but only those under it have their loose ink rubbed off.
 pub fn burnish(edit inks: Grid<Ink>, cells: Grid<Cell>, dab: Dab) {
-  dab.update(edit inks, longest_span, (x, y, edit ink) => {
-    ink.held = hold_at(cells, x, y)
-    if dab.covers(x, y) { ink.amount = min(ink.amount, ink.held) }
+  proved require is_same_size(inks, cells)
+  claim is_same_size(inks, cells) and is_rubbed(inks, old inks, cells, dab)
+
+  (top, bottom) = dab.rows(longest_span, cells.height)
+  inks.cells.edit_items((edit all) => {
+    burnish_rows(edit all[top * cells.width..bottom * cells.width], cells, top, dab)
   })
+}
+
+// Under the dab, a cell keeps just as much of its ink as it now holds. No other's ink has changed.
+spec fn is_rubbed(now: Grid<Ink>, before: Grid<Ink>, cells: Grid<Cell>, dab: Dab) -> Bool {
+  every y in 0..cells.height {
+    every x in 0..cells.width {
+      (ink, was) = (now.at(x, y), before.at(x, y))
+      if is_under(dab, x, y) {
+        ink.amount == min(was.amount, ink.held) and is_fair_hold(ink.held - 70, cells, x, y)
+      } else {
+        ink.amount == was.amount
+      }
+    }
+  }
+}
+
+fn burnish_rows(edit rows: [Ink], cells: Grid<Cell>, top: Row, dab: Dab) {
+  claim every k, was in old rows {
+    rows[k] == burnished(was, cells, k % cells.width, top + k / cells.width, dab)
+  }
+
+  gpu.each(edit rows, (k, edit ink) => {
+    ink = burnished(ink, cells, k % cells.width, top + k / cells.width, dab)
+  })
+}
+
+inline fn burnished(ink: Ink, cells: Grid<Cell>, x: Size, y: Size, dab: Dab) -> Ink {
+  if not dab.is_near(x, y, longest_span) { return ink }
+  held = hold_at(cells, x, y)
+  Ink { ..ink, held, amount: if dab.covers(x, y) { min(ink.amount, held) } else { ink.amount } }
 }
 
 fn hold_at(cells: Grid<Cell>, x: Size, y: Size) -> Amount {

@@ -176,6 +176,11 @@ pub fn Workshop.enter(edit self, stage: Stage, maker: Maker = :person) {
 pub fn Workshop.work(edit self, offered: [Stroke]) {
   claim if offered.is_empty() { identical(self, old self) }
 
+  // No other tool moves any metal, and the burnisher only does at Wipe.
+  spec is_burnished = offered.any(stroke => stroke.tool == :burnisher)
+  claim if @stage != :inking or not is_burnished { identical(@plate.cells, old @plate.cells) }
+  claim if @stage == :inking and not is_burnished { identical(@plate, old @plate) }
+
   made = offered.filter(stroke => is_used(stroke.tool, @stage))
   @hand = made.last() else return
   match @stage {
@@ -194,9 +199,27 @@ fn Workshop.move_ink(edit self, made: [Stroke]) {
   })
 }
 
+// Burnishing has put no copper in the bath, taken none out, and added no ink.
+spec fn is_only_rubbed(now: Workshop, before: Workshop) -> Bool {
+  every y in 0..before.inks.height {
+    every x in 0..before.inks.width {
+      (cell, was) = (now.plate.cells.at(x, y), before.plate.cells.at(x, y))
+      cell.spent_film == was.spent_film
+        and cell.spent_bath == was.spent_bath
+        and now.inks.at(x, y).amount <= before.inks.at(x, y).amount
+    }
+  }
+}
+
 fn Workshop.burnish(edit self, made: [Stroke]) {
+  claim is_only_rubbed(self, old self)
+
   for stroke in made {
+    invariant is_only_rubbed(self, old self)
+
     for dab in @burnisher.follow(stroke) {
+      invariant is_only_rubbed(self, old self)
+
       @plate.burnish(dab)
       ink.burnish(edit @inks, @plate.cells, dab)
     }

@@ -252,6 +252,13 @@ pub fn World.obey(edit self, order: Order) {
 
   claim if order is :lay(_, _) and old @shop.stage != :drawing { Plate.lay_ground never called }
 
+  // Pressing the burnisher at Wipe takes over from the etcher, and makes the plate the person's.
+  claim if order is :touch(Touch { is_pressed: true, tool: :burnisher, .. })
+      and old @shop.stage == :inking
+      and not old @scene.is_browsing() {
+    @stake != :nothing and not @etcher.is_busy()
+  }
+
   // A job that the person asked for goes on, unless they take the plate or give it another job.
   spec takes_plate = order is :take_over
     | :touch(Touch { is_pressed: true, .. })
