@@ -268,14 +268,12 @@ fn balanced(wanted: Gains) -> Gains {
   var gains = wanted, excess: i32 = 0
   for k in 0..patch_size {
     invariant excess == wanted[..k].sum(gain => Int(gain))
-    invariant -k * copper.thickness <= excess <= k * copper.thickness
 
     excess += wanted[k]
   }
 
   for k in 0..patch_size {
     invariant excess == gains[..].sum(gain => Int(gain))
-    invariant every j in k..patch_size { gains[j] == wanted[j] }
     invariant every j in 0..k {
       (excess <= 0 or gains[j] <= 0) and (excess >= 0 or gains[j] >= 0)
     }

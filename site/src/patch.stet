@@ -79,6 +79,7 @@ proof fn row_is_added(before: [Int], after: [Int], gains: [Int], left: Int) {
   require every x in 0..before.size { after[x] == before[x] + (gains.get(x - left) else 0) }
   claim after.sum() == before.sum() + gains.sum()
 
+  // Each start of the row has had just the gains that lie over it.
   prove every end in 0..=before.size {
     after[..end].sum() == before[..end].sum() + gains[..(end - left).clamp(0, gains.size)].sum()
   }

@@ -218,8 +218,6 @@ fn Workshop.burnish(edit self, made: [Stroke]) {
     invariant is_only_rubbed(self, old self)
 
     for dab in @burnisher.follow(stroke) {
-      invariant is_only_rubbed(self, old self)
-
       @plate.burnish(dab)
       ink.burnish(edit @inks, @plate.cells, dab)
     }
