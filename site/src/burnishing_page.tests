@@ -86,6 +86,18 @@ test "only Wipe offers the burnisher, which has its own advice and shows its rea
   expect is_dark(color(tab, 418.0, 462.0)) and color(tab, 295.0, 288.0).r > 110
 }
 
+test "a stroke can begin and end off the plate, and rubs the ink off all the way across" {
+  set_time_limit(8m)
+  tab = with_blank_plate()
+  press(tab, "Wipe")
+  wait(2s)
+  press(tab, "Burnisher")
+  drag(tab, [(-48.0, -36.0), (768.0, 576.0)])
+  look(tab)
+  expect [8.0, 200.0, 712.0].all(x => is_copper(color(tab, x, x * 0.75)))
+  expect is_dark(color(tab, 200.0, 170.0)) and is_dark(color(tab, 712.0, 8.0))
+}
+
 test "twenty passes leave no mark on a new plate" {
   set_time_limit(16m)
   tab = with_blank_plate()
