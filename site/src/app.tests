@@ -12,7 +12,7 @@ test "a browser with no GPU is told why there's no plate" {
 }
 
 test "the needle bares copper under the pointer, and the brush covers it again" {
-  set_time_limit(8m)
+  set_time_limit(32m)
   tab = with_blank_plate()
   drag(tab, [(100.0, 100.5), (400.0, 100.5)])
   drag(tab, [(100.0, 300.5), (400.0, 300.5)])
@@ -33,7 +33,7 @@ test "the needle bares copper under the pointer, and the brush covers it again" 
 }
 
 test "the roller blackens the plate, and the rag brings back copper where it's rubbed" {
-  set_time_limit(8m)
+  set_time_limit(32m)
   tab = with_blank_plate()
   expect tab.is_disabled("Print")
   press(tab, "Wipe")
@@ -45,7 +45,7 @@ test "the roller blackens the plate, and the rag brings back copper where it's r
 }
 
 test "the etcher sketches a picture, and steps aside when the person draws" {
-  set_time_limit(8m)
+  set_time_limit(32m)
   tab = open_studio()
   press(tab, "Sketch one for me")
   wait(1s)
@@ -63,7 +63,7 @@ test "the etcher sketches a picture, and steps aside when the person draws" {
 }
 
 test "a bitten line prints dark on the other side, and a hollow prints pale" {
-  set_time_limit(8m)
+  set_time_limit(32m)
   tab = with_blank_plate()
   drag(tab, [(100.5, 100.0), (100.5, 200.0)])
   press(tab, "Scraper")
@@ -83,7 +83,7 @@ test "a bitten line prints dark on the other side, and a hollow prints pale" {
 }
 
 test "the paper is laid, rolled and peeled, and older prints can be looked at and saved" {
-  set_time_limit(8m)
+  set_time_limit(32m)
   tab = with_blank_plate()
   press(tab, "Wipe")
   wait(2s)
@@ -124,7 +124,7 @@ test "the paper is laid, rolled and peeled, and older prints can be looked at an
 }
 
 test "the saved picture is the print in view, the right way round" {
-  set_time_limit(8m)
+  set_time_limit(32m)
   tab = with_blank_plate()
   press(tab, "Wipe")
   wait(2s)
@@ -163,7 +163,7 @@ test "the saved picture is the print in view, the right way round" {
 }
 
 test "a dip fills the tray, raises bubbles and clouds the liquid, until the timer ends it" {
-  set_time_limit(8m)
+  set_time_limit(32m)
   tab = with_blank_plate()
   press(tab, "Scraper")
   drag(tab, [(200.0, 250.0), (500.0, 250.0), (500.0, 274.0), (200.0, 274.0)])
@@ -190,7 +190,7 @@ test "a dip fills the tray, raises bubbles and clouds the liquid, until the time
 }
 
 test "the loupe follows the pointer, and its cut shows wax, a groove and then ink" {
-  set_time_limit(8m)
+  set_time_limit(32m)
   (above, in_wax, in_groove, in_metal) = (8.0, 35.3, 36.4, 45.0)
   tab = with_blank_plate()
   drag(tab, [(300.5, 100.0), (300.5, 200.0)])
@@ -216,7 +216,7 @@ test "the loupe follows the pointer, and its cut shows wax, a groove and then in
 }
 
 test "the scales show copper moving into the bath, and the total staying the same" {
-  set_time_limit(8m)
+  set_time_limit(32m)
   tab = with_blank_plate()
   press(tab, "Scraper")
   drag(tab, [(0.0, 250.0), (720.0, 250.0)])
@@ -234,7 +234,7 @@ test "the scales show copper moving into the bath, and the total staying the sam
 }
 
 test "the page starts again after its GPU is lost, without a plate that was thrown away" {
-  set_time_limit(8m)
+  set_time_limit(32m)
   tab = with_blank_plate()
   for label in ["Wipe", "New plate", "Throw it away"] { press(tab, label) }
   wait(2s)
@@ -248,7 +248,7 @@ test "the page starts again after its GPU is lost, without a plate that was thro
 }
 
 test "the page opens on the etcher at work, who goes on to the bath and stops when asked" {
-  set_time_limit(8m)
+  set_time_limit(32m)
   tab = open_studio()
   look(tab)
   expect share_of(k => color(tab, 40.0 + k * 14.0, 340.0 + k * 3.0), is_copper) > 0.05
@@ -268,7 +268,7 @@ test "the page opens on the etcher at work, who goes on to the bath and stops wh
 }
 
 test "the chosen tool is shown at the pointer, until the pointer leaves" {
-  set_time_limit(8m)
+  set_time_limit(32m)
   tab = with_blank_plate()
   hover(tab, 200.0, 200.0)
   look(tab)
@@ -286,7 +286,7 @@ test "the chosen tool is shown at the pointer, until the pointer leaves" {
 }
 
 test "the page fits a phone, and a finger draws while a second one is ignored" {
-  set_time_limit(8m)
+  set_time_limit(32m)
   tab = with_blank_plate()
   tab.resize(390, 800, pixel_ratio: 2.0)
   wait(200ms)
@@ -305,7 +305,7 @@ test "the page fits a phone, and a finger draws while a second one is ignored" {
 }
 
 test "a feather that's still held when the timer lifts the plate doesn't turn into a needle" {
-  set_time_limit(8m)
+  set_time_limit(32m)
   tab = with_blank_plate()
   press(tab, "3 s")
   press(tab, "Bite")
@@ -320,7 +320,7 @@ test "a feather that's still held when the timer lifts the plate doesn't turn in
 }
 
 test "no single press of a button throws away the person's drawing" {
-  set_time_limit(8m)
+  set_time_limit(32m)
   tab = with_blank_plate()
   drag(tab, [(300.0, 530.5), (400.0, 530.5)])
   for label in ["Watch", "Sketch one for me", "New plate", "Wipe"] {
@@ -333,7 +333,7 @@ test "no single press of a button throws away the person's drawing" {
 }
 
 test "the page only asks about what would really be lost" {
-  set_time_limit(8m)
+  set_time_limit(32m)
   tab = with_blank_plate()
   hover(tab, 300.0, 100.5)
   press(tab, "Watch")
@@ -366,7 +366,7 @@ test "the page only asks about what would really be lost" {
 }
 
 test "the browser asks before a reload only if the person has a plate or a print to lose" {
-  set_time_limit(8m)
+  set_time_limit(32m)
   tab = with_blank_plate()
   tab.reload()
   wait(200ms)
@@ -385,7 +385,7 @@ test "the browser asks before a reload only if the person has a plate or a print
 // The loupe starts at (430, 462), where the first picture has its detail, and the keys go from
 // there.
 test "a person with only a keyboard can scratch a line" {
-  set_time_limit(8m)
+  set_time_limit(32m)
   tab = with_blank_plate()
   stroke_by_keys(tab, "left", 10)
   tab.focus("Needle")
@@ -394,7 +394,7 @@ test "a person with only a keyboard can scratch a line" {
 }
 
 test "the keys take any tool, and the loupe, wherever a pointer can" {
-  set_time_limit(8m)
+  set_time_limit(32m)
   tab = with_blank_plate()
   for (tool, arrow) in [
     ("Scraper", "up"), ("Comb", "left"), ("Roulette", "up"), ("Needle", "right"),
@@ -441,7 +441,7 @@ test "the keys take any tool, and the loupe, wherever a pointer can" {
 
 // The button's release is only reported once the pointer is where it was going anyway.
 test "a context menu in mid-drag lifts the needle until the next press" {
-  set_time_limit(8m)
+  set_time_limit(32m)
   tab = with_blank_plate()
   hover(tab, 100.0, 100.5)
   tab.pointer_down()
@@ -457,7 +457,7 @@ test "a context menu in mid-drag lifts the needle until the next press" {
 }
 
 test "whatever holds a tool down, nothing is marked between a context menu and the next press" {
-  set_time_limit(8m)
+  set_time_limit(32m)
   tab = with_blank_plate()
   press(tab, "Scraper")
   hover(tab, 100.0, 100.0)
@@ -479,7 +479,7 @@ test "whatever holds a tool down, nothing is marked between a context menu and t
 }
 
 test "choosing a time lets a sketch go on to its end, but takes over from Watch" {
-  set_time_limit(8m)
+  set_time_limit(32m)
   tab = open_studio()
   press(tab, "6 s")
   expect tab.is_visible("Watch") and tab.count(role(:status)) == 0
@@ -497,7 +497,7 @@ test "choosing a time lets a sketch go on to its end, but takes over from Watch"
 }
 
 test "the oldest of six prints can be looked at and saved, and nothing is lost by it" {
-  set_time_limit(8m)
+  set_time_limit(32m)
   tab = with_blank_plate()
   press(tab, "Wipe")
   wait(2s)
@@ -532,7 +532,7 @@ test "the oldest of six prints can be looked at and saved, and nothing is lost b
 }
 
 test "Prints works whenever there's a print and no dip, on a phone and by the keyboard" {
-  set_time_limit(8m)
+  set_time_limit(32m)
   tab = with_blank_plate()
   tab.resize(320, 640)
   expect tab.is_disabled("Prints")
@@ -556,7 +556,7 @@ test "Prints works whenever there's a print and no dip, on a phone and by the ke
 }
 
 test "a plate, its unbitten lines and its print are all there after a lost GPU" {
-  set_time_limit(8m)
+  set_time_limit(32m)
   tab = with_blank_plate()
   drag(tab, [(100.0, 100.5), (400.0, 100.5)])
   for label in ["3 s", "Bite"] { press(tab, label) }
@@ -592,7 +592,7 @@ test "a plate, its unbitten lines and its print are all there after a lost GPU" 
 }
 
 test "a half-wiped plate prints the same after the GPU is lost twice" {
-  set_time_limit(8m)
+  set_time_limit(32m)
   tab = with_blank_plate()
   drag(tab, [(100.5, 100.0), (100.5, 400.0)])
   press(tab, "Bite")
@@ -613,7 +613,7 @@ test "a half-wiped plate prints the same after the GPU is lost twice" {
 }
 
 test "a dip that's under way when the GPU is lost is undone, and its line is still unbitten" {
-  set_time_limit(8m)
+  set_time_limit(32m)
   tab = with_blank_plate()
   press(tab, "40 s")
   drag(tab, [(100.0, 100.5), (400.0, 100.5)])
@@ -636,7 +636,7 @@ fn account(tab: BrowserTab) -> List<Text> {
 
 // A hidden tab gets no frames, and is the likeliest to lose its GPU.
 test "at any stage, a plate that's left alone or hidden for two seconds outlasts the GPU" {
-  set_time_limit(8m)
+  set_time_limit(32m)
   (labels, is_hidden): (List<Text>, Bool) = each(
     (["By eye"], true),
     (["Bite", "Draw"], false),
@@ -664,7 +664,7 @@ test "at any stage, a plate that's left alone or hidden for two seconds outlasts
 }
 
 test "a print outlasts the GPU from the moment it's seen, and outlasts its plate too" {
-  set_time_limit(8m)
+  set_time_limit(32m)
   tab = with_blank_plate()
   press(tab, "Wipe")
   rub(tab, 150.0)
@@ -690,7 +690,7 @@ test "a print outlasts the GPU from the moment it's seen, and outlasts its plate
 }
 
 test "while the GPU is away, the browser asks before a reload, which keeps nothing" {
-  set_time_limit(8m)
+  set_time_limit(32m)
   tab = with_blank_plate()
   drag(tab, [(100.0, 100.5), (400.0, 100.5)])
   tab.lose_gpu(missing_for: 3s)

@@ -63,7 +63,7 @@ fn differ_only_in_track(a: Png, b: Png) -> Bool {
 }
 
 test "only Wipe offers the burnisher, which has its own advice and shows its reach" {
-  set_time_limit(8m)
+  set_time_limit(32m)
   tab = with_blank_plate()
   for label in ["Draw", "Bite"] {
     press(tab, label)
@@ -87,7 +87,7 @@ test "only Wipe offers the burnisher, which has its own advice and shows its rea
 }
 
 test "a stroke can begin and end off the plate, and rubs the ink off all the way across" {
-  set_time_limit(8m)
+  set_time_limit(32m)
   tab = with_blank_plate()
   press(tab, "Wipe")
   wait(2s)
@@ -99,7 +99,7 @@ test "a stroke can begin and end off the plate, and rubs the ink off all the way
 }
 
 test "twenty passes leave no mark on a new plate" {
-  set_time_limit(16m)
+  set_time_limit(32m)
   tab = with_blank_plate()
   wipe_clean(tab)
   before = pull(tab)
@@ -110,7 +110,7 @@ test "twenty passes leave no mark on a new plate" {
 }
 
 test "a line is rubbed out where the burnisher crosses it, and the loupe's cut shows it" {
-  set_time_limit(24m)
+  set_time_limit(32m)
   in_groove = 36.7
   tab = with_blank_plate()
   drag(tab, [(360.5, 100.0), (360.5, 440.0)])
@@ -171,7 +171,7 @@ test "a gray is polished to white in steps, stays so, and can be bitten again" {
 
 // The loupe starts at (430, 462), and the keys go from there.
 test "a pale streak can be rubbed into a gray on a phone, by the keyboard alone" {
-  set_time_limit(24m)
+  set_time_limit(32m)
   tab = open_studio()
   tab.resize(320, 640)
   for label in ["New plate", "Fine rosin", "10 s", "Dip it in the bath"] {

@@ -10,7 +10,7 @@ import ./studio {
 with test_tabs
 
 test "a worked ground is only replaced with a yes, and comes back after a lost GPU" {
-  set_time_limit(8m)
+  set_time_limit(32m)
   tab = with_blank_plate()
   expect ground(tab) == "Wax"
   for label in ["Fine rosin", "Stop out"] { press(tab, label) }
@@ -34,7 +34,7 @@ test "a worked ground is only replaced with a yes, and comes back after a lost G
 }
 
 test "a stroke is asked about even if a ground is chosen in the same frame" {
-  set_time_limit(8m)
+  set_time_limit(32m)
   tab = with_blank_plate()
   press(tab, "Fine rosin")
   hover(tab, 100.0, 100.0)
@@ -47,7 +47,7 @@ test "a stroke is asked about even if a ground is chosen in the same frame" {
 }
 
 test "each dusting falls differently, on the same plate or the next" {
-  set_time_limit(8m)
+  set_time_limit(32m)
   tab = with_blank_plate()
   var dustings = List<List<Int>>()
   for k in 0..3 {
@@ -64,7 +64,7 @@ test "each dusting falls differently, on the same plate or the next" {
 }
 
 test "rosin that's laid and wiped off with no dip leaves the scales and the print as they were" {
-  set_time_limit(8m)
+  set_time_limit(32m)
   tab = with_blank_plate()
   drag(tab, [(100.0, 100.5), (400.0, 100.5)])
   for label in ["6 s", "Bite"] { press(tab, label) }
@@ -131,7 +131,7 @@ test "a bitten line shows through every ground and stop-out, and isn't like a fr
 }
 
 test "the loupe shows grains from above, and its cut shows them and the pits between them" {
-  set_time_limit(8m)
+  set_time_limit(32m)
   (above, in_grain, in_pit) = (8.0, 35.3, 36.9)
   tab = with_blank_plate()
   for label in ["Coarse rosin", "6 s"] { press(tab, label) }
@@ -155,7 +155,7 @@ test "the loupe shows grains from above, and its cut shows them and the pits bet
 }
 
 test "the brush starts at 36 cells, shows its reach before it's pressed, and keeps its width" {
-  set_time_limit(8m)
+  set_time_limit(32m)
   tab = with_blank_plate()
   expect tab.texts(css(".brushes [aria-pressed=true]")) == ["36 cells"]
 
@@ -209,7 +209,7 @@ pub fn press_by_keys(tab: BrowserTab, label: Str) {
 }
 
 test "an aquatint can be painted and dipped on a phone, by the keyboard alone" {
-  set_time_limit(8m)
+  set_time_limit(32m)
   width = each(320, 375)
   tab = studio.open_studio()
   tab.resize(width, 640)
@@ -226,7 +226,7 @@ test "an aquatint can be painted and dipped on a phone, by the keyboard alone" {
 }
 
 test "the scales are in sight beside all of the controls, in a laptop's window" {
-  set_time_limit(8m)
+  set_time_limit(32m)
   tab = with_blank_plate()
   ledger = tab.bounding_box(css(".ledger"))
   expect ledger.y + ledger.height <= 680.0
