@@ -1,0 +1,48 @@
+# Reviews
+
+## 2027-01-09, after the burnisher (01683de)
+
+Four bugs, each seen on the page in Chromium. Tones are from 0 to 100, read from the saved picture. A pass is the ticket's, along row 270 from column 200 to column 520, or back.
+
+### Bugs, worst first
+
+**1. A line that's rubbed out comes back as two dark lines after new ink.**
+- Input: on a new plate, scratch a needle line along row 270 from column 220 to column 500, and dip for 40 s. Wipe clean, make twenty passes and print. Go to Draw, press Wipe, wipe clean and print again.
+- Right: both prints are pale there. The ticket says that rubbing makes lines "print paler", that "I see the new tone at once", and that what's burnished stays so through new ink. README.md allowed only "a trace" at the edge of very deep work.
+- Seen: the first print is 1 or less right across the track. The second has two lines of 74 and 73, at rows 260 and 278, which printed 0 or 1 before they were rubbed. Each is about 4 cells wide, and nearly as long as the slip. Nothing shows them until the plate is inked again.
+- It also happens beside an ordinary tone. Lay Fine rosin, paint the 100-cell Stop out along row 220, dip for 20 s, wipe clean and make ten passes along that edge. Row 260, in the white, prints 0. After the roller and the rag it prints 56.
+- On small plates, off the page, that line in the white was 27 beside 10 s of rosin after twenty passes, and 104 beside 40 s. It darkened with more passes. A 40 s blot, 20 cells square and rubbed until it printed 0, came back with an edge of 75. Rubbing ever more widely did bring that down to 8.
+
+**2. The panel shows Rag, but a drag burnishes the plate.**
+- Input: lay Fine rosin, dip for 10 s and press Wipe. Choose Burnisher, press "Wipe it for me", and after 2 s drag three passes to help with the wiping.
+- Right: the drag uses the tool that's shown as chosen, or else Burnisher is shown, with its ring. The ticket says "I can see its reach before I press", and burnishing can't be undone.
+- Seen: with the pointer over the plate, Rag is the pressed button, the advice is "Rub off the loose ink", and there's no ring. The drag burnishes. After new ink its track prints 28, in a gray of 67.
+
+**3. After a dip that bit nothing, Wipe throws away a drawing without asking.**
+- Input: on a new plate, scratch a line. Double-click "Dip it in the bath", with 150 ms between the clicks, so that the second lands on "Lift it out". Press Wipe. Pressing Bite and then Draw within one frame does the same.
+- Right: it asks "Take off the wax?", as it does with no dip. README.md says that the page asks before it "strips the ground from lines that haven't been bitten".
+- Seen: the dip is listed as 0.1 s, or as 0.0 s the second way, and the scales have 0.000 g in the bath. Nothing is asked, the wax comes off, and the print is blank where the line was.
+
+**4. Just after Print, a burnisher that's all but still rubs a long streak.**
+- Input: on the gray plate, choose Burnisher, print, and wait until the print fills the view. Press Wipe, and half a second later press the pointer down where column 300 of row 310 will come to rest. Hold it for 2 s, move it by one pixel, and let go.
+- Right: at most one dab, under the pointer. The ticket says that it goes by how far it has moved, and that a still hand does nothing.
+- Seen: a streak about 120 cells long, from column 300 to column 420, prints 15 paler. The view was still gliding back from the print when the pointer went down.
+
+### For the owner to decide
+
+Each of these was seen, and may be deliberate.
+- **A lost GPU undoes all the burnishing since the last pause.** Twenty passes over 10 s, with no pause of more than half a second, were all gone, and the page said "Your work was brought back." That fits your two seconds, but not the ticket's "stays burnished through a lost GPU".
+- **Burnishing a hole turns it from white to black.** A line that had 200 s is bitten right through, and prints as bare paper. After twenty passes along it, it still does. After new ink it's a solid black band, over 20 cells wide. This was on a small plate, off the page.
+- **The burnisher is still the chosen tool at the next plate's Wipe,** where a first drag is likely to be meant for the rag.
+- **A sketch that you've stopped out but not dipped goes at Wipe with no question,** and so does your stop-out.
+- **A seventh print puts away your oldest with no question,** whether or not it was saved.
+- **On a phone, a tap on the print leaves the loupe there.** Back at Wipe it still shows the paper, and there's no ring on the plate.
+
+### Also tried, with nothing found
+
+- The scales kept their figures through burnishing along all four edges, into the corners and across a lost GPU. An earlier print was saved byte for byte the same after two losses. Burnishing was kept when the tab was hidden just before a loss.
+- On a full plate, off the page, a lone square of rosin and a wide field stayed within 7 of each other, with either rosin, from 1 s to 40 s.
+- A 10 s line and a 10 s blot rub out and stay out after new ink, at 4 or less.
+- 150 random steps on the page gave no panic.
+
+Not tried: a real GPU, a real finger, or a loss in the middle of a backup.
