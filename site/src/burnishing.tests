@@ -131,6 +131,61 @@ test "deeper work takes more passes" {
   expect crossing(pull(edit deep)) <= 10.0 and middle(pull(edit black)) <= 10.0
 }
 
+// The tone of each row, along the middle of a pass.
+fn row_tones(print: Grid<Amount>) -> List<F64> {
+  List.filled_by(height, y => tone(print, 36, y, width: 48, height: 1))
+}
+
+// Makes some passes, and gives the rows' tones after new ink.
+fn rub_and_ink_again(edit shop: Workshop, passes: Int) -> List<F64> {
+  first = row_tones(pull(edit shop))
+  make_passes(edit shop, passes)
+  at_once = row_tones(pull(edit shop))
+  shop.enter(:drawing)
+  wipe_clean(edit shop)
+  again = row_tones(pull(edit shop))
+  for y in 0..height {
+    expect first[y] > 3.0 or again[y] <= 15.0
+    expect (again[y] - at_once[y]).abs() <= 15.0
+  }
+
+  again
+}
+
+test "a deep line that's rubbed along doesn't come back as two" {
+  set_time_limit(4m)
+  var shop = Workshop(width, height)
+  shop.work([Tool.needle.stroke(vec2(28, 48), vec2(92, 48))])
+  dip(edit shop, 40)
+  wipe_clean(edit shop)
+  _ = rub_and_ink_again(edit shop, 20)
+}
+
+test "rubbing the edge of an aquatint makes it paler, and leaves no line in the white beside it" {
+  set_time_limit(4m)
+  var shop = dusted(width, height, :fine_rosin)
+  shop.work([Stroke { ..Tool.brush.stroke(vec2(-9, -2), vec2(999, -2)), radius: 50 }])
+  dip(edit shop, 20)
+  wipe_clean(edit shop)
+  before = row_tones(pull(edit shop))
+  after = rub_and_ink_again(edit shop, 10)
+  expect after[..44].all(it => it <= 15.0) and after[48..57].sum() < before[48..57].sum() - 90.0
+}
+
+// The rag rides on the ridge, so the ink that's just outside the track depends on metal that's in
+// it.
+test "when a ridge is rubbed down, the hollow beside it prints at once as it will after new ink" {
+  set_time_limit(4m)
+  var shop = Workshop(width, height)
+  for y in [39, 73] {
+    shop.work([Tool.scraper.stroke(vec2(-9, F32(y)), vec2(999, F32(y)))])
+  }
+
+  dip(edit shop, 20)
+  wipe_clean(edit shop)
+  _ = rub_and_ink_again(edit shop, 10)
+}
+
 test "a slow burnisher does as much as a quick one" {
   set_time_limit(4m)
   gray = gray_plate()

@@ -169,6 +169,40 @@ test "a gray is polished to white in steps, stays so, and can be bitten again" {
   expect tone(pull(tab), 260, 270, 200, 1) >= 95.0
 }
 
+// The tones of the rows from 220 to 320.
+fn row_tones(picture: Png) -> List<F64> {
+  List.filled_by(101, k => tone(picture, 260, 220 + k, 200, 1))
+}
+
+fn pull_with_new_ink(tab: BrowserTab) -> Png {
+  press(tab, "Draw")
+  wipe_clean(tab)
+  pull(tab)
+}
+
+test "a deep line shows at once what's left of it, and goes for good with wider rubbing" {
+  set_time_limit(48m)
+  tab = with_blank_plate()
+  drag(tab, [(220.0, 270.0), (500.0, 270.0)])
+  dip(tab, 40)
+  wipe_clean(tab)
+  first = row_tones(pull(tab))
+  make_passes(tab, 20)
+  at_once = row_tones(pull(tab))
+  again = row_tones(pull_with_new_ink(tab))
+  expect first[50] > 95.0 and first.count(it => it <= 3.0) > 85
+  for k in 0..first.size {
+    expect (first[k] > 3.0 or again[k] <= 15.0) and (again[k] - at_once[k]).abs() <= 15.0
+  }
+
+  press(tab, "Burnisher")
+  for _ in 0..20 {
+    for row in 246..=294 by 8 { drag(tab, [(200.0, F64(row)), (520.0, F64(row))]) }
+  }
+
+  expect row_tones(pull_with_new_ink(tab)).all(it => it <= 15.0)
+}
+
 // The loupe starts at (430, 462), and the keys go from there.
 test "a pale streak can be rubbed into a gray on a phone, by the keyboard alone" {
   set_time_limit(32m)
