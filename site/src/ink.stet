@@ -1,11 +1,11 @@
-// Ink is rolled over the whole plate, and a rag takes off whatever it can reach. The rag rides on
-// the high metal and sags between, so it skims over a fine groove and scoops out a broad hollow.
+// Ink is rolled over the whole plate, and a rag takes off whatever it can reach.
 import gpu
 import graphics { Grid }
 import shading { Vec2, exp, noise, saturate, smoothstep, vec2 }
 import ./burnish { Dab, Row, is_under }
 import ./copper { Cell, Copper }
 import ./plate { is_same_size }
+import ./rag { is_fair_hold, longest_span }
 import ./strokes { Stroke, center_of }
 
 // Ink is measured by its depth, in the units that metal is. The roller leaves this much on top.
@@ -13,17 +13,6 @@ pub const coat = 5_000
 
 // Even polished copper keeps this faint film.
 pub const plate_tone = 70
-
-// A rag that's held up some cells away sags by this much times the square of the distance.
-const sag = 130
-
-// The distances at which the rag feels for something to ride on, and the directions.
-const spans: [i32; 6] = [1, 2, 3, 5, 8, longest_span]
-const longest_span = 12
-
-const directions: [(i32, i32); 8] = [
-  (1, 0), (1, 1), (0, 1), (-1, 1), (-1, 0), (-1, -1), (0, -1), (1, -1),
-]
 
 pub type Amount = i32 where 0 <= it <= copper.thickness + coat
 
@@ -92,9 +81,7 @@ inline fn burnished(ink: Ink, cells: Grid<Cell>, x: Size, y: Size, dab: Dab) -> 
   Ink { ..ink, held, amount: if dab.covers(x, y) { min(ink.amount, held) } else { ink.amount } }
 }
 
-fn hold_at(cells: Grid<Cell>, x: Size, y: Size) -> Amount {
-  max(cells.at(x, y).depth() - rag_depth(cells, x, y), 0) + plate_tone
-}
+fn hold_at(cells: Grid<Cell>, x: Size, y: Size) -> Amount { rag.hold(cells, x, y) + plate_tone }
 
 pub spec fn is_cleaned(inks: Grid<Ink>, cells: Grid<Cell>) -> Bool {
   inks.width == cells.width and inks.height == cells.height and every y in 0..cells.height {
@@ -102,42 +89,6 @@ pub spec fn is_cleaned(inks: Grid<Ink>, cells: Grid<Cell>) -> Bool {
       inks.at(x, y).amount == 0 and is_fair_hold(inks.at(x, y).held - 70, cells, x, y)
     }
   }
-}
-
-// What a cell may hold against the rag, on top of the plate's tone of 70. This has its own numbers,
-// so that a slip in the rag's can't change it too.
-spec fn is_fair_hold(held: Int, cells: Grid<Cell>, x: Size, y: Size) -> Bool {
-  metal = cells.at(x, y).metal
-
-  // A fine groove stays full to within 260 units of its rim, whichever way it runs.
-  is_rich = every dy in -1..=1 {
-    every dx in -1..=1 { held >= cells.at(x + dx, y + dy).metal - metal - 260 }
-  }
-
-  // A hollow keeps nothing where the rag can sag to its floor, or where it has no rim within 12
-  // cells.
-  is_broad = every dy in -12..=12 {
-    every dx in -12..=12 {
-      cells.at(x + dx, y + dy).metal - metal <= (dx * dx + dy * dy) * 130
-    }
-  }
-
-  0 <= held <= copper.thickness - metal and is_rich and (held == 0 or not is_broad)
-}
-
-// How far below the plate's first surface the rag gets, in column x and row y.
-fn rag_depth(cells: Grid<Cell>, x: Size, y: Size) -> Copper {
-  claim is_fair_hold(cells.at(x, y).depth() - result, cells, x, y)
-
-  var reached = cells.at(x, y).depth()
-  for span in spans {
-    for (across, down) in directions {
-      (dx, dy) = (across * span, down * span)
-      reached = min(reached, cells.at(x + dx, y + dy).depth() + (dx * dx + dy * dy) * sag)
-    }
-  }
-
-  reached
 }
 
 // Takes a share of the loose ink.
