@@ -5,6 +5,7 @@ import graphics { Extent, Grid }
 import ./copper { Cell, Copper, all_copper }
 import ./patch
 import ./plate { copper_in, is_same_size }
+import ./rag
 import ./strokes { Stroke }
 
 // ## Dabs
@@ -132,6 +133,9 @@ spec fn has_same_metal(now: Grid<Cell>, before: Grid<Cell>) -> Bool {
 pub fn level(edit cells: Grid<Cell>, dab: Dab) {
   claim is_same_size(cells, old cells) and copper_in(cells) == copper_in(old cells)
   claim is_leveled(cells, old cells, dab, average(old cells, dab))
+
+  // Whites stay white, under the dab and around it.
+  claim rag.is_no_darker(cells, old cells)
 
   // Metal that's level already gets no mark.
   claim every metal: Copper {

@@ -54,3 +54,20 @@ test "a dab keeps all the metal, stays within 12 cells, and makes no new high or
     expect after[k] == before[k] or across * across + down * down < 144.0
   }
 }
+
+fn holds(cells: Grid<Cell>) -> List<Int> {
+  List.filled_by(900, k => Int(rag.hold(cells, k % 30, k / 30)))
+}
+
+// Terraces have broad whites with steps between them, which is where a rubbed edge would show.
+test "whatever the metal's shape, no cell comes to hold more ink than it did, or than hardly shows" (
+  pattern: [Copper; 7],
+  x: Near,
+  y: Near,
+) {
+  terrace = each(1, 11)
+  var cells = plate_of(30, 30, (u, v) => pattern[(u / terrace * 2 + v / terrace * 3) % 7])
+  before = holds(cells)
+  for _ in 0..3 { level(edit cells, Dab { x, y }) }
+  for k, now in holds(cells) { expect now <= max(before[k], 200) }
+}

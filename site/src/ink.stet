@@ -45,11 +45,19 @@ pub fn burnish(edit inks: Grid<Ink>, cells: Grid<Cell>, dab: Dab) {
   proved require is_same_size(inks, cells)
   claim is_same_size(inks, cells) and is_rubbed(inks, old inks, cells, dab)
 
+  // It leaves no ink to be seen where new ink wouldn't stay.
+  claim every y in 0..cells.height {
+    every x in 0..cells.width { surplus(inks.at(x, y)) <= surplus(old inks.at(x, y)) }
+  }
+
   (top, bottom) = dab.rows(longest_span, cells.height)
   inks.cells.edit_items((edit all) => {
     burnish_rows(edit all[top * cells.width..bottom * cells.width], cells, top, dab)
   })
 }
+
+// The ink that a cell has beyond what it holds, and beyond the 270 units that hardly show.
+spec fn surplus(ink: Ink) -> Int { max(ink.amount - max(ink.held, 270), 0) }
 
 // Under the dab, a cell keeps just as much of its ink as it now holds. No other's ink has changed.
 spec fn is_rubbed(now: Grid<Ink>, before: Grid<Ink>, cells: Grid<Cell>, dab: Dab) -> Bool {
@@ -86,7 +94,8 @@ fn hold_at(cells: Grid<Cell>, x: Size, y: Size) -> Amount { rag.hold(cells, x, y
 pub spec fn is_cleaned(inks: Grid<Ink>, cells: Grid<Cell>) -> Bool {
   inks.width == cells.width and inks.height == cells.height and every y in 0..cells.height {
     every x in 0..cells.width {
-      inks.at(x, y).amount == 0 and is_fair_hold(inks.at(x, y).held - 70, cells, x, y)
+      held = inks.at(x, y).held - 70
+      inks.at(x, y).amount == 0 and held == rag.hold(cells, x, y) and is_fair_hold(held, cells, x, y)
     }
   }
 }

@@ -49,3 +49,10 @@ pub spec fn is_fair_hold(held: Int, cells: Grid<Cell>, x: Size, y: Size) -> Bool
 
   0 <= held <= copper.thickness - metal and is_rich and (held == 0 or not is_broad)
 }
+
+// No cell holds more ink than it did, unless that's at most 200 units, which print a tone of 9.
+pub spec fn is_no_darker(now: Grid<Cell>, before: Grid<Cell>) -> Bool {
+  every y in 0..before.height {
+    every x in 0..before.width { hold(now, x, y) <= max(hold(before, x, y), 200) }
+  }
+}

@@ -6,6 +6,7 @@ import ./ground { Ground, Laid }
 import ./ink { Ink }
 import ./plate { Plate, adds_up, is_same_size }
 import ./press { Maker, Print, is_mirror_image, made_by }
+import ./rag
 import ./strokes { Stroke, Tool }
 
 pub const steps_per_second = 30
@@ -57,6 +58,11 @@ pub type Workshop {
   // Copper only moves as time passes in the bath, or under the burnisher.
   claim every method except [step, take_new_plate, work, burnish] {
     identical(@plate.cells, old @plate.cells)
+  }
+
+  // Only the bath can make a place print darker.
+  claim every method except [step, take_new_plate] {
+    rag.is_no_darker(@plate.cells, old @plate.cells)
   }
 
   // Prints are only made by entering a stage, and nothing else touches them.
