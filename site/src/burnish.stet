@@ -1,8 +1,10 @@
 // A burnisher takes no copper off the plate. It presses the high metal under it into the low, so
-// pits and lines get shallower, and what was around them sinks a little.
+// pits and lines get shallower, and what was around them sinks a little. The sides of that dish are
+// kept too gentle to hold ink, so deep work only goes once it has been rubbed widely.
 import gpu
 import graphics { Extent, Grid }
-import ./copper { Cell, Copper, all_copper }
+import ./copper { Cell, Copper, Share, all_copper, whole }
+import ./leeway { Leeway }
 import ./patch
 import ./plate { copper_in, is_same_size }
 import ./rag
@@ -116,7 +118,7 @@ spec fn is_leveled(now: Grid<Cell>, before: Grid<Cell>, dab: Dab, height: Int) -
   }
 }
 
-spec fn is_toward(moved: Int, way: Int) -> Bool { min(way, 0) <= moved <= max(way, 0) }
+pub spec fn is_toward(moved: Int, way: Int) -> Bool { min(way, 0) <= moved <= max(way, 0) }
 
 spec fn is_level_at(cells: Grid<Cell>, dab: Dab, metal: Int) -> Bool {
   every y in 0..cells.height {
@@ -143,9 +145,11 @@ pub fn level(edit cells: Grid<Cell>, dab: Dab) {
   }
 
   // What one cell gains depends on all the others, so one thread works out the whole patch.
-  planned = gpu.Buffer.filled_by(1, _ => plan(cells, dab))
-  prove identical(planned.items()[0], plan(cells, dab))
+  leeways = leeway.of_patch(cells, dab.left(), dab.top())
+  planned = gpu.Buffer.filled_by(1, _ => plan(cells, dab, leeways.items()))
+  prove identical(planned.items()[0], plan(cells, dab, leeways.items()))
   add_gains(edit cells, dab, planned)
+  proof leeway.keeps_whites(cells, old cells, average(old cells, dab))
 
   spec gains = planned.items()[0][..].map(gain => Int(gain))
   prove every k in 0..patch_size {
@@ -235,9 +239,10 @@ fn average(cells: Grid<Cell>, dab: Dab) -> Copper {
   total / max(weight, 1)
 }
 
-// Each cell goes part of the way to the average. That's rounded up, or the many cells around one
-// small pit would each have nothing to spare for it.
-fn plan(cells: Grid<Cell>, dab: Dab) -> Gains {
+// Each cell goes part of the way to the average, if it has the leeway. That's rounded up, or the
+// many cells around one small pit would each have nothing to spare for it.
+fn plan(cells: Grid<Cell>, dab: Dab, leeways: [Leeway]) -> Gains {
+  require leeways.size == patch_size
   claim never panics
   claim result[..].sum(gain => Int(gain)) == 0
   claim every k in 0..patch_size {
@@ -245,6 +250,7 @@ fn plan(cells: Grid<Cell>, dab: Dab) -> Gains {
     is_toward(result[k], average(cells, dab) - metal) and (result[k] == 0 or pressure > 0)
   }
 
+  claim every k, it in leeways { -it.down <= result[k] <= it.up }
   claim every y in 0..cells.height {
     every x in 0..cells.width {
       gain = gain_at(result, dab, x, y)
@@ -258,10 +264,35 @@ fn plan(cells: Grid<Cell>, dab: Dab) -> Gains {
   for k in 0..patch_size {
     (metal, pressure) = spot_at(cells, dab, k)
     pull = (goal - metal) * pressure
-    gains[k] = (if pull > 0 { pull + stiffness - 1 } else { pull - stiffness + 1 }) / stiffness
+    wanted = (if pull > 0 { pull + stiffness - 1 } else { pull - stiffness + 1 }) / stiffness
+    gains[k] = wanted.clamp(-leeways[k].down, leeways[k].up)
   }
 
-  balanced(gains)
+  balanced(shared_out(gains))
+}
+
+// If there's less metal to spare than is wanted, or less room for it, every cell gets the same
+// share of its move. That's rounded up too.
+fn shared_out(wanted: Gains) -> Gains {
+  claim every k in 0..patch_size { is_toward(result[k], wanted[k]) }
+
+  var room: i32 = 0, spare: i32 = 0
+  for k in 0..patch_size {
+    (room, spare) = (room + max(wanted[k], 0), spare + max(-wanted[k], 0))
+  }
+
+  (rising, sinking) = (share_of(spare, room), share_of(room, spare))
+  var gains = wanted
+  for k in 0..patch_size {
+    it = wanted[k]
+    gains[k] = (if it > 0 { it * rising + whole - 1 } else { it * sinking - whole + 1 }) / whole
+  }
+
+  gains
+}
+
+fn share_of(part: i32, total: i32) -> Share {
+  i32((Int(part) * whole).ceil_div(max(total, 1)).clamp(0, whole))
 }
 
 // Rounding leaves the gains a little more or less than the losses, so the greater are cut back.

@@ -28,12 +28,12 @@ fn plate_with_line(seconds: Int) -> Workshop {
   shop
 }
 
-fn make_passes(edit shop: Workshop, count: Int, moves_in_each: Int = 1) {
+fn make_passes(edit shop: Workshop, count: Int, moves_in_each: Int = 1, row: Int = 48) {
   for pass in 0..count {
     (from, way): (F32, F32) = if pass % 2 == 0 { (20, 80) } else { (100, -80) }
     move = vec2(way / F32(moves_in_each), 0)
     for k in 0..moves_in_each {
-      at = vec2(from, 48) + move * F32(k)
+      at = vec2(from, F32(row)) + move * F32(k)
       shop.work([Tool.burnisher.stroke(at, at + move)])
     }
   }
@@ -63,7 +63,10 @@ test "each pass makes a gray paler, and nothing changes far off or in an earlier
     make_passes(edit shop, count)
     print = pull(edit shop)
     tones.push(middle(print))
-    expect rows(print, 0, 36) == rows(first, 0, 36) and rows(print, 60, 96) == rows(first, 60, 96)
+    expect rows(print, 0, 24) == rows(first, 0, 24) and rows(print, 72, 96) == rows(first, 72, 96)
+    expect (
+      tone(print, 36, 24, width: 48, height: 12) - tone(first, 36, 24, width: 48, height: 12)
+    ).abs() < 1.0
   }
 
   expect 60.0 < tones[0] < 76.0 and 30.0 <= tones[1] <= tones[0] - 8.0
@@ -117,7 +120,7 @@ test "twenty passes rub out a line of 6 s where they cross it, and it doesn't co
   }
 }
 
-test "deeper work takes more passes" {
+test "deeper work takes more passes, and wider ones" {
   set_time_limit(4m)
   var deep = plate_with_line(40), black = gray_plate(seconds: 40), gray = gray_plate()
   make_passes(edit deep, 3)
@@ -127,7 +130,10 @@ test "deeper work takes more passes" {
   expect middle(pull(edit black)) >= middle(pull(edit gray)) + 20.0
 
   make_passes(edit deep, 17)
-  make_passes(edit black, 17)
+  for _ in 0..12 {
+    for row in 24..=72 by 12 { make_passes(edit black, 1, row: row) }
+  }
+
   expect crossing(pull(edit deep)) <= 10.0 and middle(pull(edit black)) <= 10.0
 }
 
@@ -269,7 +275,8 @@ test "wherever it goes, it keeps to its track, adds no ink, and leaves the scale
       (now, was) = (shop.inks.at(x, y), before.inks.at(x, y))
       expect now.amount <= was.amount and now.held == holds.at(x, y).held
       if made.all(stroke => stroke.distance_to(center_of(x, y)) >= 12) {
-        expect shop.plate.cells.at(x, y) == before.plate.cells.at(x, y) and now.amount == was.amount
+        expect shop.plate.cells.at(x, y) == before.plate.cells.at(x, y)
+        expect was.amount - now.amount <= max(was.held - max(now.held, 270), 0)
       }
     }
   }

@@ -56,9 +56,10 @@ fn tone(picture: Png, left: Int, top: Int, width: Int, height: Int) -> F64 {
 
 fn middle(picture: Png) -> F64 { tone(picture, 260, 266, 200, 8) }
 
-// Whether two prints are exactly alike from 14 cells above and below the path.
-fn differ_only_in_track(a: Png, b: Png) -> Bool {
-  (top, bottom) = (2 * (78 + 256), 2 * (78 + 284))
+// Whether two prints are exactly alike from 26 cells above and below the path. The rag rides on the
+// track's metal from 12 cells outside it.
+fn differ_only_by_track(a: Png, b: Png) -> Bool {
+  (top, bottom) = (2 * (78 + 244), 2 * (78 + 296))
   a.rows(0, top) == b.rows(0, top) and a.rows(bottom, a.height) == b.rows(bottom, b.height)
 }
 
@@ -126,7 +127,7 @@ test "a line is rubbed out where the burnisher crosses it, and the loupe's cut s
   look(tab)
   expect is_copper(magnified(tab, 10.0, in_groove))
   after = pull(tab)
-  expect tone(after, 359, 266, 3, 8) <= 10.0 and differ_only_in_track(before, after)
+  expect tone(after, 359, 266, 3, 8) <= 10.0 and differ_only_by_track(before, after)
 }
 
 test "a gray is polished to white in steps, stays so, and can be bitten again" {
@@ -147,7 +148,7 @@ test "a gray is polished to white in steps, stays so, and can be bitten again" {
 
     picture = pull(tab)
     tones.push(middle(picture))
-    expect differ_only_in_track(first, picture)
+    expect differ_only_by_track(first, picture)
   }
 
   expect 60.0 < tones[0] < 76.0 and 30.0 <= tones[1] <= tones[0] - 8.0

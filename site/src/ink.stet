@@ -4,6 +4,7 @@ import graphics { Grid }
 import shading { Vec2, exp, noise, saturate, smoothstep, vec2 }
 import ./burnish { Dab, Row, is_under }
 import ./copper { Cell, Copper }
+import ./leeway { faint }
 import ./plate { is_same_size }
 import ./rag { is_fair_hold, longest_span }
 import ./strokes { Stroke, center_of }
@@ -40,7 +41,8 @@ pub fn clean(cells: Grid<Cell>) -> Grid<Ink> {
 }
 
 // Follows a dab that has just leveled `cells`. The rag rides on metal from afar, so the cells
-// around the dab hold a new amount too, but only those under it have their loose ink rubbed off.
+// around the dab hold a new amount too. They lose what they no longer hold, as they would with new
+// ink, but only those under it have their loose ink rubbed off.
 pub fn burnish(edit inks: Grid<Ink>, cells: Grid<Cell>, dab: Dab) {
   proved require is_same_size(inks, cells)
   claim is_same_size(inks, cells) and is_rubbed(inks, old inks, cells, dab)
@@ -59,13 +61,16 @@ pub fn burnish(edit inks: Grid<Ink>, cells: Grid<Cell>, dab: Dab) {
 // The ink that a cell has beyond what it holds, and beyond the 270 units that hardly show.
 spec fn surplus(ink: Ink) -> Int { max(ink.amount - max(ink.held, 270), 0) }
 
-// Under the dab, a cell keeps just as much of its ink as it now holds. No other's ink has changed.
+// Under the dab, a cell keeps just as much of its ink as it now holds. Any other can only lose as
+// much as its hold has fallen, and none changes that's out of the rag's reach.
 spec fn is_rubbed(now: Grid<Ink>, before: Grid<Ink>, cells: Grid<Cell>, dab: Dab) -> Bool {
   every y in 0..cells.height {
     every x in 0..cells.width {
       (ink, was) = (now.at(x, y), before.at(x, y))
       if is_under(dab, x, y) {
         ink.amount == min(was.amount, ink.held) and is_fair_hold(ink.held - 70, cells, x, y)
+      } else if dab.is_near(x, y, 12) {
+        was.amount - max(was.held - max(ink.held, 270), 0) <= ink.amount <= was.amount
       } else {
         ink.amount == was.amount
       }
@@ -86,7 +91,11 @@ fn burnish_rows(edit rows: [Ink], cells: Grid<Cell>, top: Row, dab: Dab) {
 inline fn burnished(ink: Ink, cells: Grid<Cell>, x: Size, y: Size, dab: Dab) -> Ink {
   if not dab.is_near(x, y, longest_span) { return ink }
   held = hold_at(cells, x, y)
-  Ink { ..ink, held, amount: if dab.covers(x, y) { min(ink.amount, held) } else { ink.amount } }
+
+  // A faint hold comes and goes from dab to dab, and following it would wear a veil away.
+  freed = max(ink.held - max(held, plate_tone + faint), 0)
+  most = if dab.covers(x, y) { held } else { max(ink.amount, ink.held) - freed }
+  Ink { ..ink, held, amount: min(ink.amount, most) }
 }
 
 fn hold_at(cells: Grid<Cell>, x: Size, y: Size) -> Amount { rag.hold(cells, x, y) + plate_tone }

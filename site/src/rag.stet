@@ -4,7 +4,7 @@ import graphics { Grid }
 import ./copper { Cell, Copper }
 
 // A rag that's held up some cells away sags by this much times the square of the distance.
-const sag = 130
+pub const sag = 130
 
 // The distances at which the rag feels for something to ride on, and the directions.
 const spans: [i32; 6] = [1, 2, 3, 5, 8, longest_span]
@@ -17,6 +17,8 @@ const directions: [(i32, i32); 8] = [
 // How far above the metal the rag stays, in column x and row y.
 pub fn hold(cells: Grid<Cell>, x: Size, y: Size) -> Copper {
   claim is_fair_hold(result, cells, x, y)
+  claim every (dx, dy) in feelers { lift(cells, x, y, dx, dy) <= result }
+  claim result == 0 or any (dx, dy) in feelers { lift(cells, x, y, dx, dy) == result }
 
   var reached = cells.at(x, y).depth()
   for span in spans {
@@ -28,6 +30,17 @@ pub fn hold(cells: Grid<Cell>, x: Size, y: Size) -> Copper {
 
   cells.at(x, y).depth() - reached
 }
+
+// Every place that the rag feels, from the cell that it's over.
+pub const feelers: [(i32, i32)] =
+  spans.flat_map(span => directions.map(((a, b)) => (a * span, b * span)))
+
+// How far above a cell the metal at one of those places would keep the rag.
+pub spec fn lift(cells: Grid<Cell>, x: Size, y: Size, dx: i32, dy: i32) -> Int {
+  cells.at(x + dx, y + dy).metal - cells.at(x, y).metal - drop(dx, dy)
+}
+
+pub spec fn drop(dx: Int, dy: Int) -> Int { (dx * dx + dy * dy) * sag }
 
 // What a cell may hold against the rag, on top of the plate's tone of 70. This has its own numbers,
 // so that a slip in the rag's can't change it too.
