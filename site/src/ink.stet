@@ -104,7 +104,9 @@ pub spec fn is_cleaned(inks: Grid<Ink>, cells: Grid<Cell>) -> Bool {
   inks.width == cells.width and inks.height == cells.height and every y in 0..cells.height {
     every x in 0..cells.width {
       held = inks.at(x, y).held - 70
-      inks.at(x, y).amount == 0 and held == rag.hold(cells, x, y) and is_fair_hold(held, cells, x, y)
+      inks.at(x, y).amount == 0
+        and held == rag.hold(cells, x, y)
+        and is_fair_hold(held, cells, x, y)
     }
   }
 }

@@ -154,3 +154,48 @@ pub fn average_color(tab: BrowserTab, left: F64, y: F64) -> TestColor {
 pub fn contrast(a: TestColor, b: TestColor) -> Int {
   max((Int(a.r) - b.r).abs(), max((Int(a.g) - b.g).abs(), (Int(a.b) - b.b).abs()))
 }
+
+// Goes to Wipe, and wipes the plate clean from about row 200 to row 340.
+pub fn wipe_clean(tab: BrowserTab) {
+  expect not is_asked(tab, "Wipe")
+  wait(2s)
+  press(tab, "Rag")
+  for y in [230.0, 310.0] {
+    drag(tab, List.filled_by(24, k => (F64(k % 2) * 760.0 - 20.0, y)))
+  }
+}
+
+pub fn dip(tab: BrowserTab, seconds: Int) {
+  for label in ["{seconds} s", "Bite"] { press(tab, label) }
+  wait(1s * seconds + 300ms)
+}
+
+pub fn make_passes(tab: BrowserTab, count: Int) {
+  press(tab, "Burnisher")
+  drag(tab, List.filled_by(count + 1, k => (200.0 + F64(k % 2) * 320.0, 270.0)))
+}
+
+// Prints the ink as it is, and goes back to Wipe.
+pub fn pull(tab: BrowserTab) -> Png {
+  press(tab, "Print")
+  picture = save_print(tab)
+  press(tab, "Wipe")
+  picture
+}
+
+// The average gray of some cells, by their place on the plate.
+fn gray(picture: Png, left: Int, top: Int, width: Int, height: Int) -> F64 {
+  colors = List.filled_by(4 * width * height, k => {
+    picture.color_at(2 * (798 - left - width) + k % (2 * width), 2 * (78 + top) + k / (2 * width))
+  })
+
+  F64(colors.sum(it => Int(it.r) + it.g + it.b)) / F64(3 * colors.size)
+}
+
+// A level plate's print is this gray when it's wiped clean, and when it isn't wiped at all.
+const clean = 223.0
+const unwiped = 32.6
+
+pub fn tone(picture: Png, left: Int, top: Int, width: Int, height: Int) -> F64 {
+  (clean - gray(picture, left, top, width, height)) / (clean - unwiped) * 100.0
+}
