@@ -62,3 +62,44 @@ test "a line in a burnished white shows through every ground and stop-out" {
   press(tab, "Wipe")
   under_every_cover(tab, () => expect_to_show(tab, 336.0, 270.0, 5.0))
 }
+
+// Each band is 120 cells wide. The first is left white, the next four get 1, 2, 5 and 8 s of
+// rosin, and the last is a hollow. Lines cross them all, both under the rosin and over it.
+test "whatever is beside it, a line shows if it prints at least 30 darker" {
+  set_time_limit(48m)
+  tab = with_blank_plate()
+  press(tab, "Scraper")
+  drag(tab, List.filled_by(14, k => (610.0 + F64(k / 2) * 18.0, [200.0, 340.0][(k + 1) / 2 % 2])))
+  press(tab, "Needle")
+  drag(tab, [(0.0, 236.5), (720.0, 236.5)])
+  dip(tab, 6)
+  for label in ["Fine rosin", "Lay it", "100 cells"] { press(tab, label) }
+  for bands, seconds in [1, 1, 3, 3] {
+    for band in if bands == 0 { [0, 5] } else { [bands, bands] } {
+      drag(tab, [(F64(band) * 120.0 + 60.0, 150.0), (F64(band) * 120.0 + 60.0, 390.0)])
+    }
+
+    dip(tab, seconds)
+  }
+
+  for label in ["Wax", "Lay it", "Needle"] { press(tab, label) }
+  for k, seconds in [6, 1, 3] {
+    drag(tab, [(0.0, 254.5 + F64(k) * 18.0), (720.0, 254.5 + F64(k) * 18.0)])
+    dip(tab, seconds)
+  }
+
+  wipe_clean(tab)
+  print = pull(tab)
+  var lines = List<(F64, F64)>()
+  for left in 36..720 by 120 {
+    for y in 236..=290 by 18 {
+      beside = max(tone(print, left, y - 8, 48, 1), tone(print, left, y + 8, 48, 1))
+      if tone(print, left, y, 48, 1) >= beside + 30.0 { lines.push((F64(left), F64(y) + 0.5)) }
+    }
+  }
+
+  expect lines.size >= 18 and Set.of(lines.map(it => it.0.to_fixed(0))).size == 6
+  under_every_cover(tab, () => {
+    for (left, y) in lines { expect_to_show(tab, left, y, 8.0) }
+  })
+}
