@@ -140,3 +140,43 @@ test "a line through stop-out prints black, and the middle of a painted band sta
     }
   }
 }
+
+test "the drawing under rosin is remembered through its dips and its stop-out, until it's scratched" {
+  var shop = Workshop(40, 30)
+  shop.work([Tool.needle.stroke(vec2(10.5, -9), vec2(10.5, 99))])
+  dip(edit shop, 3)
+  shop.lay_ground(:fine_rosin, 1)
+  drawing = shop.plate.wax.cells.items().map(wax => wax.covered_hold)
+  expect drawing[10] + ink.plate_tone == printed(shop).at(29, 0) and drawing[10] > 1_000
+  expect drawing[13..40].all(it => it == 0)
+
+  dip(edit shop, 6)
+  stop_out(edit shop, 0, 40)
+  expect shop.plate.wax.cells.items().map(wax => wax.covered_hold) == drawing
+
+  shop.work([Tool.needle.stroke(vec2(30.5, -9), vec2(30.5, 99))])
+  dip(edit shop, 6)
+  stop_out(edit shop, 0, 40)
+  shown = List.filled_by(30, y => shop.plate.wax.at(30, y).covered_hold + ink.plate_tone)
+  print = printed(shop)
+  expect shown == List.filled_by(30, y => print.at(9, y)) and shown.all(it => it > 2_500)
+}
+
+fn columns_with_line(shop: Workshop) -> List<Int> {
+  List.filled_by(40, x => x).filter(x => shop.plate.wax.at(x, 15).is_line)
+}
+
+test "a line is told from an aquatint through later grounds, until it's rubbed out" {
+  var shop = dusted(40, 30, :fine_rosin)
+  shop.work([Tool.needle.stroke(vec2(20.5, -9), vec2(20.5, 99))])
+  dip(edit shop, 3)
+  for ground in Ground.all {
+    shop.lay_ground(ground, 2)
+    expect columns_with_line(shop) == [20]
+  }
+
+  shop.enter(:inking)
+  shop.work([Tool.burnisher.stroke(vec2(0, 15), vec2(40, 15)); 20])
+  shop.enter(:drawing)
+  expect columns_with_line(shop).is_empty()
+}

@@ -40,9 +40,9 @@ spec fn has_cells(numbers: [i32], cells: [Cell]) -> Bool {
 
 spec fn has_wax(numbers: [i32], wax: [Wax]) -> Bool {
   numbers.size == 3 * wax.size and every k, it in wax {
-    numbers[3 * k] == it.opening + it.dust * 65_536
+    numbers[3 * k] == it.opening + (if it.is_line { 512 } else { 0 }) + it.dust * 65_536
       and numbers[3 * k + 1] == it.bed + it.grip * 65_536
-      and numbers[3 * k + 2] == it.dusted_depth + it.varnish * 65_536
+      and numbers[3 * k + 2] == it.covered_hold + it.varnish * 65_536
   }
 }
 
@@ -149,22 +149,24 @@ pub fn restore_prints(kept: [KeptPrint]) -> List<Print> {
 
 // ## Grids
 
-// A cell's wax has six fields, so they go two to a number.
+// A cell's wax has seven fields, so they share the three numbers.
 fn pack(wax: Wax) -> [i32; 3] {
   [
-    wax.opening + wax.dust * 65_536,
+    wax.opening + (if wax.is_line { 512 } else { 0 }) + wax.dust * 65_536,
     wax.bed + wax.grip * 65_536,
-    wax.dusted_depth + wax.varnish * 65_536,
+    wax.covered_hold + wax.varnish * 65_536,
   ]
 }
 
 fn unpack(a: i32, b: i32, c: i32) -> Wax {
+  is_line = a % 65_536 >= 512
   Wax {
-    opening: a % 65_536,
+    opening: a % 65_536 - (if is_line { 512 } else { 0 }),
+    is_line,
     dust: a / 65_536,
     bed: b % 65_536,
     grip: b / 65_536,
-    dusted_depth: c % 65_536,
+    covered_hold: c % 65_536,
     varnish: c / 65_536,
   }
 }

@@ -7,6 +7,8 @@ import ./copper { Cell, Share, Site, all_copper, thickness, whole }
 import ./current { Current }
 import ./exposure { Neighbors, Spot }
 import ./ground { Ground, Laid }
+import ./leeway { faint }
+import ./rag
 import ./strokes { Stroke, center_of, speck, to_share }
 import ./touch { cross_at }
 import ./wax { Wax }
@@ -101,7 +103,14 @@ pub fn Plate.resumed(take cells: Grid<Cell>, take wax: Grid<Wax>, laid: Laid) ->
 
 pub fn Plate.mark(edit self, marks: [Stroke]) {
   strokes.apply(edit @wax, marks, (x, y, stroke, edit wax) => {
-    wax.mark(x, y, stroke, @cells.at(x, y).metal)
+    metal = @cells.at(x, y).metal
+    had_new_line = wax.has_new_line(metal)
+    wax.mark(x, y, stroke, metal)
+
+    // A line that's stopped out joins the drawing. The pits of the rosin that's on would drown it.
+    if had_new_line and wax.bed == metal {
+      (wax.covered_hold, wax.is_line) = (rag.hold(@cells, x, y), true)
+    }
   })
 }
 
@@ -109,7 +118,10 @@ pub fn Plate.mark(edit self, marks: [Stroke]) {
 pub fn Plate.lay_wax(edit self) {
   claim @is_sealed() and @is_covered_afresh() and @laid == Laid { ground: :wax, is_dipped: false }
 
-  @wax.update((x, y, edit wax) => { wax = Wax { bed: @cells.at(x, y).metal } })
+  @wax.update((x, y, edit wax) => {
+    wax = laid_over(wax, Wax { bed: @cells.at(x, y).metal }, @cells, x, y)
+  })
+
   @laid = Laid {}
 }
 
@@ -120,17 +132,28 @@ pub fn Plate.lay_ground(edit self, kind: Ground, seed: u32) {
 
   if kind == :wax { return @lay_wax() }
   grains = ground.dust(@cells.width, @cells.height, kind, seed)
-  @wax.update((x, y, edit wax) => { wax = Wax.dusted(@cells.at(x, y).metal, grains.at(x, y)) })
+  @wax.update((x, y, edit wax) => {
+    wax = laid_over(wax, Wax.dusted(@cells.at(x, y).metal, grains.at(x, y)), @cells, x, y)
+  })
+
   @laid = Laid { ground: kind }
 }
 
+// A new cover, with the work that shows through it. A line that has been rubbed out is forgotten.
+inline fn laid_over(was: Wax, cover: Wax, cells: Grid<Cell>, x: Size, y: Size) -> Wax {
+  covered_hold = rag.hold(cells, x, y)
+  is_line = covered_hold > faint and (was.is_line or was.has_new_line(cells.at(x, y).metal))
+  Wax { ..cover, covered_hold, is_line }
+}
+
 // Nothing is left of the last ground: no stop-out, no half-made scratch and no hollow under a roof.
-// Only a grain of rosin has any grip.
+// Only a grain of rosin has any grip. What shows through is the ink that the metal would hold.
 pub spec fn Plate.is_covered_afresh(self) -> Bool {
   every y in 0..@cells.height {
     every x in 0..@cells.width {
       it = @wax.at(x, y)
       it.bed == @cells.at(x, y).metal
+        and it.covered_hold == rag.hold(@cells, x, y)
         and it.varnish == 0
         and (it.opening == 0 or it.opening == whole)
         and (it.grip > 0) == (@laid.ground != :wax and it.opening == 0)

@@ -17,15 +17,17 @@ const grip_lost_in_a_step = 20
 pub type Grip = i32 where 0 <= it <= first_grip
 
 // `opening` is how much of the cell has been scratched bare, and `bed` is how much metal it had
-// when it was last covered. The last three only change how it looks: `dust` is how much of the cell
-// is rosin that no tool has cleared, and `dusted_depth` is how deep it was when that fell.
+// when it was last covered. The last four only change how it looks. `dust` is how much of the cell
+// is rosin that no tool has cleared, `covered_hold` is the ink that the work under the cover would
+// hold there, and `is_line` says whether a tool drew that work, where rosin might have pitted it.
 pub data Wax {
   opening: Share = 0,
   bed: Copper = copper.thickness,
   grip: Grip = 0,
   varnish: Share = 0,
   dust: Share = 0,
-  dusted_depth: Copper = 0,
+  covered_hold: Copper = 0,
+  is_line: Bool = false,
 }
 
 // A cell that has just been dusted with rosin.
@@ -35,7 +37,6 @@ pub fn Wax.dusted(metal: Copper, is_grain: Bool) -> Wax {
     bed: metal,
     grip: if is_grain { first_grip } else { 0 },
     dust: whole,
-    dusted_depth: copper.thickness - metal,
   }
 }
 
@@ -44,11 +45,8 @@ pub fn Wax.loosen(edit self) { @grip = max(@grip - grip_lost_in_a_step, 0) }
 // How far the metal has been eaten away from under the wax.
 pub fn Wax.hollow(self, metal: Copper) -> Copper { max(@bed - metal, 0) }
 
-// The depth of the drawing that lies under the cover. It leaves out the pits of the rosin that's
-// on, which would drown the lines.
-pub fn Wax.covered_depth(self) -> Copper {
-  if @dust > whole / 2 { @dusted_depth } else { copper.thickness - @bed }
-}
+// Whether the cell has been bitten since it was covered, other than between grains of rosin.
+pub fn Wax.has_new_line(self, metal: Copper) -> Bool { metal < @bed and @dust <= whole / 2 }
 
 // How much of the cell has no wax over it, whether that was scratched or has crumbled.
 pub fn Wax.bare(self, metal: Copper) -> Share {

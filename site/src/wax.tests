@@ -93,12 +93,3 @@ test "a tool clears grains and stop-out wherever it would clear wax" {
   expect grid.cells.items().map(it => it.opening)
     == marked([stroke]).cells.items().map(it => it.opening)
 }
-
-test "the drawing under rosin is remembered through its dips and its stop-out, until it's scratched" {
-  var wax = Wax.dusted(58_000, each(true, false))
-  wax.mark(30, 30, across(:brush, 30.5), 50_000)
-  expect wax.covered_depth() == 2_000
-  wax.mark(30, 30, across(:needle, 30.5), 50_000)
-  wax.mark(30, 30, across(:brush, 30.5), 45_000)
-  expect wax.covered_depth() == 15_000
-}

@@ -1,6 +1,6 @@
 // How the plate looks from above: copper, and the wax, rosin, varnish or ink that's on it.
 import graphics { RenderPass }
-import shading { Rgb, Vec2, clamp, exp, noise, rgb, saturate, smoothstep, vec2 }
+import shading { Rgb, Vec2, black, clamp, exp, noise, rgb, saturate, smoothstep, sqrt, vec2 }
 import ./bench { coverage, over, plate }
 import ./surface { Point, Surface }
 
@@ -10,9 +10,9 @@ pub const varnish = rgb(0.15, 0.018, 0.012)
 pub const wet_ink = rgb(0.006, 0.006, 0.008)
 
 // Covered grooves are blue, so they can't be taken for scratches. They're chalky under wax,
-// violet under varnish and dark under rosin, so even a broad hollow shows what covers it.
-const whiting = rgb(0.13, 0.21, 0.32)
-const violet = rgb(0.14, 0.12, 0.44)
+// violet under varnish and dark under rosin, so even a broad tone shows what covers it.
+const whiting = rgb(0.28, 0.45, 0.72)
+const violet = rgb(0.24, 0.2, 0.8)
 const shadow_blue = rgb(0.002, 0.012, 0.06)
 
 const rosin = rgb(0.6, 0.52, 0.3)
@@ -79,10 +79,14 @@ fn ground_at(
   // Bright copper is nearly as pale as rosin, so a scratch through that has a redder edge.
   scratch_edge = smoothstep(0, 0.9, 4 * point.dust * (1 - point.dust)) * (1 - point.varnish)
   line = whiting.mix(shadow_blue, point.dust).mix(violet, point.varnish)
-  cover
-    .mix(open, point.seen_bare(blur))
-    .mix(raw_copper, scratch_edge)
-    .mix(line, point.old_line * 0.92 * saturate(1 - point.bare * (1 - point.dust) * 3))
+  ground = cover.mix(open, point.seen_bare(blur)).mix(raw_copper, scratch_edge)
+  mix_by_eye(ground, line, point.old_line * saturate(1 - point.bare * (1 - point.dust) * 3))
+}
+
+// Equal steps of `share` look about equal, as they wouldn't if amounts of light were mixed.
+fn mix_by_eye(a: Rgb, b: Rgb, share: F32) -> Rgb {
+  seen = a.max(black).map(sqrt).mix(b.map(sqrt), share)
+  seen * seen
 }
 
 // Wax turns amber where it has lifted off the metal, and a grain is lit on the window's side.

@@ -1,6 +1,6 @@
 // The plate's cells, copied into textures so that shaders can blend smoothly between them.
 import graphics as g
-import shading { Vec2, mix, rgba, saturate, smoothstep, transparent }
+import shading { Vec2, exp, mix, rgba, saturate, smoothstep, transparent }
 import ../copper { capacity, thickness, whole }
 import ../workshop { Workshop }
 import ./bench { plate_height, plate_size, plate_width }
@@ -21,8 +21,15 @@ pub data Point {
   old_line: F32,
 }
 
-// A covered groove that's this deep shows half as plainly as the deepest.
-const faint_depth: F32 = 800
+// Covered work shows more plainly the darker it would print, so it stands out from any paler tone.
+// An aquatint is kept dim, or it would drown the lines, and the faintest of those get a lift.
+fn plainness(hold: F32, line_hold: F32) -> F32 {
+  line = darkness(line_hold)
+  max(darkness(hold) * 0.6, mix(line, smoothstep(0.05, 0.3, line), 0.25))
+}
+
+// About how dark this much ink prints, from 0.0 to 1.0.
+fn darkness(ink: F32) -> F32 { 1 - exp(-ink / 2_000) }
 
 // Seen closely, the edge of a scratch is sharper than the cells are. From afar, a bright line looks
 // wider than it is, so it's thinned a little.
@@ -52,7 +59,7 @@ pub fn Surface.refresh(self, shop: Workshop) {
     pass.fill_with_output(:replace, pixel => {
       (x, y) = (pixel.column(), pixel.row())
       (cell, wax) = (shop.plate.cells.at(x, y), shop.plate.wax.at(x, y))
-      covered = F32(wax.covered_depth()).powi(2)
+      hold = F32(wax.covered_hold) / thickness
       g.Output {
         color: rgba(
           F32(cell.depth()) / thickness,
@@ -66,7 +73,7 @@ pub fn Surface.refresh(self, shop: Workshop) {
           F32(cell.spent_bath) / capacity,
           0,
         ),
-        third: rgba(F32(wax.dust) / whole, covered / (covered + faint_depth.powi(2)), 0, 0),
+        third: rgba(F32(wax.dust) / whole, hold, if wax.is_line { hold } else { 0 }, 0),
       }
     })
   })
@@ -84,7 +91,7 @@ pub inline fn Surface.at(self, at: Vec2) -> Point {
     spent_film: liquid.g,
     spent_bath: liquid.b,
     dust: ground.r,
-    old_line: ground.g,
+    old_line: plainness(ground.g * thickness, ground.b * thickness),
   }
 }
 
