@@ -1,6 +1,6 @@
 // Double-clicks, whose first click often puts something else under the pointer.
-import test_tabs { BrowserTab, css, wait }
-import ./studio { drag, press, save_print, stage, with_blank_plate }
+import test_tabs { BrowserTab, becomes_true, css, wait }
+import ./studio { drag, open_studio, press, save_print, stage, with_blank_plate }
 
 with test_tabs
 
@@ -55,4 +55,42 @@ test "a double-click dips the plate or lifts it, and two slower clicks do both" 
 
   click_twice(tab, "Dip it in the bath", 600ms)
   expect stage(tab) == "Draw" and tab.texts(css(".dips")) == ["Dips so far: 3.0 s, 1.0 s, 0.6 s"]
+}
+
+// A way through every kind of button. The questions open over the plate, where a stray press would
+// scratch it, and the next New plate would then ask too.
+const tour: List<Text> = [
+  "Take over", "Watch", "Sketch one for me", "Comb", "12 cells", "Fine rosin", "New plate",
+  "Cancel", "New plate", "Throw it away", "New plate", "By eye", "Dip it in the bath", "Feather",
+  "Draw", "Bite", "Wipe", "Wipe it for me", "Burnisher", "Pull a print", "Beside the plate",
+  "Save this print", "Wipe", "Prints", "Newest print", "Go back", "Print", "Draw",
+]
+
+// What the page says after each button of the tour, and where the focus is.
+fn seen_on_tour(second_click: Duration?) -> List<Text> {
+  tab = open_studio()
+  earlier = tab.downloads().size
+  seen = tour.map(label => {
+    if second_click is some(gap) {
+      click_twice(tab, label, gap)
+      wait(300ms - gap)
+    } else {
+      tab.click(label)
+      wait(1s)
+    }
+
+    "{label}: {tab.screen()} {tab.texts(css("button:focus"))}"
+  })
+
+  expect becomes_true(2s, () => tab.downloads().size == earlier + 1)
+  tab.close()
+  seen
+}
+
+test "on any button, a double-click does just what one click does" {
+  set_time_limit(48m)
+  once = seen_on_tour(none)
+  for gap in [100ms, 300ms] {
+    for k, it in seen_on_tour(gap) { expect it == once[k] }
+  }
 }
