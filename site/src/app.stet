@@ -1,6 +1,7 @@
 // The page: the stages along the top, the bench, and a panel beside it.
 import browser
 import widgets/dialog
+import ./clicks
 import ./keeper
 import ./panel { Panel }
 import ./session
@@ -15,7 +16,13 @@ claim before session.send(wish) {
 view Page() {
   is_work_waiting = session.has_gpu != true and keeper.has_work
 
-  <main class="studio dark" on.keydown.escape={session.go_back()}>
+  <main
+    class="studio dark"
+    on.mount={clicks.drop_repeats()}
+    on.pointerdown={clicks.hear_press(event)}
+    on.pointerup={clicks.hear_release(event)}
+    on.keydown.escape={session.go_back()}
+  >
     <header>
       <h1>"Biting a Copper Plate"</h1>
       <Stages/>
@@ -45,7 +52,7 @@ view Page() {
         aria-describedby="keys"
         aria-label="A copper plate on an etcher's bench. Drag across it to use the chosen tool."
         on.mount={session.show_bench_on(element)}
-        on.pointerdown={session.press(event)}
+        on.pointerdown={if not clicks.is_repeat(event) { session.press(event) }}
         on.pointermove={session.point(event)}
         on.pointerup={session.release(event)}
         on.pointercancel={session.release(event)}

@@ -485,7 +485,9 @@ test "choosing a time lets a sketch go on to its end, but takes over from Watch"
   expect tab.is_visible("Watch") and tab.count(role(:status)) == 0
 
   // The second sketch is the shell, whose bottom right is drawn late.
-  for _ in 0..2 { press(tab, "Sketch one for me") }
+  press(tab, "Sketch one for me")
+  wait(400ms)
+  press(tab, "Sketch one for me")
   wait(2s)
   press(tab, "20 s")
   look(tab)
