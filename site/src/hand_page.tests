@@ -30,3 +30,39 @@ test "drags that take over from the etcher's rag don't burnish" {
   print = pull(tab)
   expect (tone(print, 260, 266, 200, 8) - tone(print, 260, 236, 200, 8)).abs() < 4.0
 }
+
+// The rag takes ink off a wide track, the burnisher off a narrow one, and the roller takes none.
+test "whatever was chosen, a pointer or a key takes over with the tool that's shown, and keeps it" {
+  set_time_limit(32m)
+  (chosen, is_by_keys) = (each("Roller", "Burnisher"), each(false, true))
+  tab = with_blank_plate()
+  press(tab, "Wipe")
+  wait(2s)
+  for label in [chosen, "Wipe it for me"] { press(tab, label) }
+  expect shown_tool(tab) == "Rag"
+  for pass in 0..8 {
+    if is_by_keys {
+      stroke_by_keys(tab, ["left", "right"][pass % 2], 30)
+      wait(200ms)
+    } else {
+      drag(tab, [(250.0, 462.0), (430.0, 462.0)])
+    }
+
+    expect shown_tool(tab) == "Rag"
+  }
+
+  tab.focus("Rag")
+  look(tab)
+  expect is_copper(color(tab, 320.0, 440.0))
+}
+
+test "a drag takes over from a sketch with the needle that's shown, and not with the scraper" {
+  set_time_limit(32m)
+  tab = with_blank_plate()
+  for label in ["Scraper", "Sketch one for me"] { press(tab, label) }
+  expect shown_tool(tab) == "Needle"
+  drag(tab, [(300.0, 525.5), (400.0, 525.5)])
+  look(tab)
+  expect is_copper(color(tab, 350.0, 525.5)) and is_dark(color(tab, 350.0, 531.0))
+  expect shown_tool(tab) == "Needle"
+}
