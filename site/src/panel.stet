@@ -79,18 +79,16 @@ view Grounds() {
 }
 
 view Tools() {
-  shown = session.status.etchers_tool else session.tool
-
   <div class="tools" role="group" aria-label="Tools">
     for tool in session.tools {
-      <button aria-pressed={tool == shown} on.click={session.choose(tool)}>
+      <button aria-pressed={tool == session.tool} on.click={session.choose(tool)}>
         <Icon name={picture(tool)}/>
         {tool.label}
       </button>
     }
   </div>
   if session.status.stage.is_waxed { <Brushes/> }
-  <p class="muted advice">{advice(shown, session.status.laid.ground)}</p>
+  <p class="muted advice">{advice(session.tool, session.status.laid.ground)}</p>
 }
 
 view Brushes() {

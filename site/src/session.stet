@@ -48,11 +48,14 @@ table arrow(key: Str) -> Vec2? {
 
 pub live tools = Tool.all.filter(it => is_used(it, @status.stage))
 
-pub live tool = if @tools.has(@chosen_tool) {
+live own_tool = if @tools.has(@chosen_tool) {
   @chosen_tool
 } else {
   @tools.first() else Tool.needle
 }
+
+// The tool that the panel shows as chosen, and that a press would use.
+pub live tool = @status.etchers_tool else @own_tool
 
 live reach: F32? = match @tool {
   :brush => @brush.radius()
@@ -116,7 +119,7 @@ fn is_stroke(wish: Order) -> Bool { wish is :touch(Touch { is_pressed: true, .. 
 // Only the first finger draws, or a second would be joined to it by a line.
 pub fn press(event: PointerEvent) {
   if @grip?.pointer == event.id { lift_tool() }
-  if event.button == 0 and @grip is none { @grip = Grip { pointer: event.id, tool: @tool } }
+  if event.button == 0 and @grip is none { press_tool(event.id) }
   point(event)
 }
 
@@ -140,7 +143,7 @@ pub fn press_key(event: KeyEvent) {
   if event.ctrl or event.alt or event.meta { return }
   if event.key == " " {
     event.prevent_default()
-    if @grip is none { @grip = Grip { pointer: space_bar, tool: @tool } }
+    if @grip is none { press_tool(space_bar) }
     touch(space_bar, :moved(Vec2.zero()))
   } else if arrow(event.key) is not none {
     event.prevent_default()
@@ -164,6 +167,12 @@ pub fn open_menu(event: PointerEvent) {
     lift_tool()
     @held_keys.clear()
   }
+}
+
+// A tool that's taken from the etcher stays chosen, or the next stroke would be with another.
+fn press_tool(pointer: Int) {
+  if @tool != @own_tool and not @status.is_browsing { @chosen_tool = @tool }
+  @grip = Grip { pointer, tool: @tool }
 }
 
 fn lift_tool() {
