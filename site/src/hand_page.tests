@@ -1,8 +1,8 @@
 // That a stroke is made with the tool that the person sees, and only by their own movement.
 import test_tabs { BrowserTab, css, wait }
 import ./studio {
-  color, dip, drag, hover, is_copper, is_dark, look, press, pull, stroke_by_keys, tone, wipe_clean,
-  with_blank_plate,
+  color, dip, drag, hover, is_copper, is_dark, look, pixel, press, pull, stroke_by_keys, tone,
+  wipe_clean, with_blank_plate,
 }
 
 with test_tabs
@@ -65,4 +65,51 @@ test "a drag takes over from a sketch with the needle that's shown, and not with
   look(tab)
   expect is_copper(color(tab, 350.0, 525.5)) and is_dark(color(tab, 350.0, 531.0))
   expect shown_tool(tab) == "Needle"
+}
+
+// Goes from a print to a stage, and presses the pointer down while the view is still gliding back.
+// It's held for 2 s, and moved by one pixel.
+fn hold_on_the_way_to(tab: BrowserTab, label: Str) {
+  press(tab, "Print")
+  wait(6s)
+  tab.click(label)
+  wait(500ms)
+  (x, y) = pixel(tab, 300.0, 310.0)
+  tab.point_at(css("#bench"), x, y)
+  tab.pointer_down()
+  wait(2s)
+  tab.point_at(css("#bench"), x + 1.0, y)
+  tab.pointer_up()
+  tab.hover(css("h1"))
+  wait(3s)
+}
+
+// How far apart the first and the last of some numbers are.
+fn spread(numbers: [Int]) -> Int { (numbers.max() else 0) - (numbers.min() else 0) }
+
+test "a tool that's all but still while the view glides back leaves no streak" {
+  set_time_limit(48m)
+  tab = with_gray_plate()
+  wipe_clean(tab)
+  press(tab, "Burnisher")
+  before = pull(tab)
+  hold_on_the_way_to(tab, "Wipe")
+  after = pull(tab)
+  var columns = List<Int>(), rows = List<Int>()
+  for y in 0..after.height {
+    for x in 0..after.width {
+      if after.color_at(x, y) == before.color_at(x, y) { continue }
+      columns.push(x / 2)
+      rows.push(y / 2)
+    }
+  }
+
+  expect spread(columns) < 30 and spread(rows) < 30
+
+  hold_on_the_way_to(tab, "Draw")
+  look(tab)
+  scratched = List
+    .filled_by(400 * 20, k => (200 + k % 400, 300 + k / 400))
+    .filter(((x, y)) => is_copper(color(tab, F64(x), F64(y))))
+  expect not scratched.is_empty() and spread(scratched.map(it => it.0)) < 4
 }
