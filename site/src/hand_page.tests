@@ -113,3 +113,22 @@ test "a tool that's all but still while the view glides back leaves no streak" {
     .filter(((x, y)) => is_copper(color(tab, F64(x), F64(y))))
   expect not scratched.is_empty() and spread(scratched.map(it => it.0)) < 4
 }
+
+test "scrolling the plate under a needle that's all but still scratches no line" {
+  set_time_limit(32m)
+  tab = with_blank_plate()
+  tab.resize(820, 600)
+  wait(200ms)
+  (x, y) = pixel(tab, 300.0, 200.0)
+  tab.point_at(css("#bench"), x, y)
+  tab.pointer_down()
+  top = tab.bounding_box(css("#bench")).y
+  tab.scroll_by(css("#bench"), 0.0, 100.0)
+  wait(500ms)
+  expect tab.bounding_box(css("#bench")).y == top - 100.0
+  tab.point_at(css("#bench"), x + 1.0, y + 100.0)
+  tab.pointer_up()
+  tab.hover(css("h1"))
+  look(tab)
+  expect List.filled_by(100, k => color(tab, 300.0, 210.0 + F64(k))).all(is_dark)
+}

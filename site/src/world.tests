@@ -428,3 +428,43 @@ test "what's burnished outlasts the GPU, a wiping, new ink and a new ground" {
     expect metals(sitting.world) == burnished
   }
 }
+
+// ## Only the person's own movement makes a stroke
+
+// What can happen while a pointer is down, since the keyboard or another finger can press buttons.
+type Upset = enter(Stage) | show_print | show_both | browse | go_back | wait(u8) | nudge
+
+type Upsets = List<Upset> where it.size <= 10
+
+// A thousandth of the picture, which is under two cells in the widest view.
+const nudge = vec2(0.001, 0)
+
+fn hold(edit world: World, tool: Tool, uv: Vec2) {
+  world.obey(:touch(Touch { aim: :pointed(uv, 1.25), tool, is_pressed: true }))
+}
+
+test "however the view moves under a held pointer, no stroke is longer than the hand's own move" (
+  tool: Tool,
+  upsets: Upsets,
+) {
+  var world = blank(8, 6), uv = vec2(0.5, 0.5)
+  pull_print(edit world)
+  pass_steps(edit world, 120)
+  hold(edit world, tool, uv)
+  for upset in upsets + [:wait(9), :nudge] {
+    match upset {
+      :enter(stage) => world.obey(:enter(stage))
+      :show_print => world.obey(:show(:print(0)))
+      :show_both => world.obey(:show(:beside_plate))
+      :browse => world.obey(:browse(0))
+      :go_back => world.obey(:go_back)
+      :wait(steps) => pass_steps(edit world, steps % 32)
+      :nudge => {
+        uv += nudge
+        hold(edit world, tool, uv)
+      }
+    }
+
+    expect world.made.all(stroke => stroke.length() < 2)
+  }
+}
