@@ -27,6 +27,7 @@ var orders: List<Order> = []
 var is_status_behind = false
 var chosen_tool = Tool.needle
 var grip: Grip? = none
+var pointer_in_window = Vec2.zero()
 var held_keys = Set<Text>()
 
 // The pointer that's down keeps the tool that it began with, even if the timer ends a dip under it.
@@ -133,9 +134,14 @@ pub fn point(event: PointerEvent) {
   buttons = browser.event_of(event.handle)?.as<MouseEvent>()?.buttons
   if @grip?.pointer == event.id and buttons == 0 { lift_tool() }
 
+  if is_gripped_by_other(event.id) { return }
+
+  // This goes by the window, since the page may have scrolled.
+  in_window = vec2(F32(event.client_x), F32(event.client_y))
+  travel = in_window - replace(edit @pointer_in_window, in_window)
   size = vec2(F32(max(event.width, 1.0)), F32(max(event.height, 1.0)))
   uv = vec2(F32(event.x), F32(event.y)) / size
-  touch(event.id, :pointed(uv, size.x / size.y))
+  touch(event.id, :pointed(uv, travel / size, size.x / size.y))
 }
 
 // Two arrows that are held together move along a slant.
@@ -187,8 +193,10 @@ pub fn release_keys() {
   order(:look_away)
 }
 
+fn is_gripped_by_other(pointer: Int) -> Bool { @grip is some(grip) and grip.pointer != pointer }
+
 fn touch(pointer: Int, aim: Aim) {
-  if @grip is some(grip) and grip.pointer != pointer { return }
+  if is_gripped_by_other(pointer) { return }
   order(:touch(Touch {
     aim,
     tool: @grip?.tool else @tool,

@@ -16,9 +16,9 @@ import ./scales { Weight }
 import ./strokes { Brush, Stroke, Tool }
 import ./workshop { Stage, Workshop, is_used, steps_per_second }
 
-// A pointer is somewhere from (0, 0) to (1, 1) across a picture whose shape is `aspect`. The keys
-// move some cells from where the loupe is.
-pub type Aim = pointed(uv: Vec2, aspect: F32) | moved(cells: Vec2)
+// A pointer is somewhere from (0, 0) to (1, 1) across a picture whose shape is `aspect`, and the
+// hand has just moved it by `travel`. The keys move some cells from where the loupe is.
+pub type Aim = pointed(uv: Vec2, travel: Vec2, aspect: F32) | moved(cells: Vec2)
 
 // `brush` only matters if the tool is one.
 pub data Touch { aim: Aim, tool: Tool, is_pressed: Bool, brush: Brush = :medium }
@@ -322,8 +322,18 @@ pub fn World.obey(edit self, order: Order) {
 
 fn World.place_of(self, aim: Aim) -> Vec2 {
   match aim {
-    :pointed(uv, aspect) => @scene.place_at(uv, aspect)
+    :pointed(uv, _, aspect) => @scene.place_at(uv, aspect)
     :moved(cells) => @scene.place_from_focus(cells)
+  }
+}
+
+// Where a move began, if the tool was already down. The plate may have slid under the pointer since
+// its last move, and that's no part of a stroke.
+fn World.start_of(self, aim: Aim) -> Vec2? {
+  held_at = try @held_at
+  match aim {
+    :pointed(uv, travel, aspect) => @scene.place_at(uv - travel, aspect)
+    :moved(_) => held_at
   }
 }
 
@@ -340,7 +350,8 @@ fn World.follow(edit self, touch: Touch) {
   @scene.focus = at
   if not @is_hand_taken() { @scene.hold(touch.tool, at) }
   if touch.is_pressed {
-    @made.push(touch.stroke(@held_at else at, at))
+    from = @start_of(touch.aim)
+    if from != at { @made.push(touch.stroke(from else at, at)) }
     @last_worked = at
     if is_used(touch.tool, @shop.stage) {
       earned = stake_from(touch.tool)
@@ -444,7 +455,8 @@ pub fn World.advance(edit self, elapsed: F32) {
   seconds = min(elapsed, 0.25)
   @rested += elapsed
   if not @scene.is_browsing() { @run_workshop(seconds) }
-  @scene.follow(@shop, (F32(@shop.age) + @unspent) / steps_per_second, seconds)
+  stage_time = (F32(@shop.age) + @unspent) / steps_per_second
+  @scene.follow(@shop, stage_time, seconds, is_tool_down: @held_at is not none)
 }
 
 fn World.run_workshop(edit self, seconds: F32) {

@@ -440,7 +440,7 @@ type Upsets = List<Upset> where it.size <= 10
 const nudge = vec2(0.001, 0)
 
 fn hold(edit world: World, tool: Tool, uv: Vec2) {
-  world.obey(:touch(Touch { aim: :pointed(uv, 1.25), tool, is_pressed: true }))
+  world.obey(:touch(Touch { aim: :pointed(uv, nudge, 1.25), tool, is_pressed: true }))
 }
 
 test "however the view moves under a held pointer, no stroke is longer than the hand's own move" (
@@ -467,4 +467,21 @@ test "however the view moves under a held pointer, no stroke is longer than the 
 
     expect world.made.all(stroke => stroke.length() < 2)
   }
+}
+
+test "the view waits while a tool is on the plate, so a line that's begun early is unbroken" {
+  var world = blank(8, 6)
+  pull_print(edit world)
+  pass_steps(edit world, 180)
+  world.obey(:enter(:drawing))
+  pass_steps(edit world, 15)
+  hold(edit world, :needle, vec2(0.5, 0.5))
+  pressed_at = world.made[0].to
+  pass_steps(edit world, 60)
+  hold(edit world, :needle, vec2(0.5, 0.5) + nudge)
+  expect pressed_at.x > 400 and (world.made[0].from - pressed_at).length() < 0.01
+
+  touch_at(edit world, :needle, 3, 3, false)
+  pass_steps(edit world, 60)
+  expect (world.scene.place_at(vec2(0.5, 0.5), 1.25) - bench.plate.center).length() < 1
 }

@@ -76,7 +76,13 @@ pub fn Scene.viewing(self) -> Viewing {
 }
 
 // `stage_time` is the seconds since the workshop's stage began.
-pub fn Scene.follow(edit self, shop: Workshop, stage_time: F32, seconds: F32) {
+pub fn Scene.follow(
+  edit self,
+  shop: Workshop,
+  stage_time: F32,
+  seconds: F32,
+  is_tool_down: Bool = false,
+) {
   @pulling = if shop.stage == :printing and not @is_browsing() { stage_time } else { long_ago }
   if shop.stage != :printing { @chosen = none }
 
@@ -86,7 +92,11 @@ pub fn Scene.follow(edit self, shop: Workshop, stage_time: F32, seconds: F32) {
     plate_view
   }
 
-  @framed = @framed.mix(goal, 1 - exp(-seconds * 4))
+  // The view waits for a tool that's on the plate, so that its line isn't broken.
+  if not is_tool_down or shop.stage == :printing {
+    @framed = @framed.mix(goal, 1 - exp(-seconds * 4))
+  }
+
   @waxed = mix(@waxed, if shop.stage.is_waxed { 1 } else { 0 }, 1 - exp(-seconds * 5))
   @dipped = mix(@dipped, if shop.stage == :biting { 1 } else { 0 }, 1 - exp(-seconds * 7))
   @time += seconds
