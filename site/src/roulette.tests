@@ -28,3 +28,30 @@ test "a second pass makes it darker, even by the very same moves" {
   set_time_limit(4m)
   expect tone_after(2, 0.25) >= tone_after(1, 0.25) + 10.0
 }
+
+// In twentieths of a cell. A pass takes them in turn, so its pace can change as a hand's does.
+type Move = Int where 1 <= it <= 4_000
+type Moves = List<Move> where 1 <= it.size <= 4
+
+// The cells that are bared on a plate of 64 by 64, by a straight pass through its middle.
+fn bared_by(tool: Tool, angle: u8, moves: [Move]) -> Int {
+  (middle, heading) = (vec2(32, 32), direction(F32(angle)))
+  var made = List<strokes.Stroke>(), gone = -1_300
+  while gone < 1_300 {
+    from = middle + heading * (F32(gone) / 20)
+    gone += moves[made.size % moves.size]
+    made.push(tool.stroke(from, middle + heading * (F32(gone) / 20)))
+  }
+
+  var shop = Workshop(64, 64)
+  shop.work(made)
+  shop.plate.wax.cells.items().count(wax => wax.opening > 0)
+}
+
+// The roulette pricks about 350 holes here, so two passes differ by 25 or so by chance alone.
+test "however a pass is cut into moves, each tool bares about as much" (angle: u8, moves: Moves) {
+  set_time_limit(4m)
+  tool: Tool = each(:needle, :comb, :roulette, :scraper)
+  steady = bared_by(tool, angle, [80])
+  expect (bared_by(tool, angle, moves) - steady).abs() <= if tool == :roulette { 150 } else { 4 }
+}
