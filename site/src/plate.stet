@@ -39,6 +39,7 @@ pub type Plate {
   conditions: Grid<Conditions>,
   sites: Grid<Site>,
   steps: Size = 0,
+  strokes_made: u32 = 0,
 }
   claim is_same_size(@wax, @cells)
     and is_same_size(@spare_cells, @cells)
@@ -102,7 +103,13 @@ pub fn Plate.resumed(take cells: Grid<Cell>, take wax: Grid<Wax>, laid: Laid) ->
 }
 
 pub fn Plate.mark(edit self, marks: [Stroke]) {
-  strokes.apply(edit @wax, marks, (x, y, stroke, edit wax) => {
+  var numbered = List<Stroke>()
+  for stroke in marks {
+    @strokes_made +%= 1
+    numbered.push(Stroke { ..stroke, number: @strokes_made })
+  }
+
+  strokes.apply(edit @wax, numbered, (x, y, stroke, edit wax) => {
     metal = @cells.at(x, y).metal
     had_new_line = wax.has_new_line(metal)
     wax.mark(x, y, stroke, metal)

@@ -27,7 +27,8 @@ pub table Brush | width: Int {
 
 pub fn Brush.radius(self) -> F32 { F32(@width) / 2 }
 
-pub data Stroke { tool: Tool, from: Vec2, to: Vec2, radius: F32 }
+// A plate gives each stroke its own `number`, so that the roulette's holes fall afresh each time.
+pub data Stroke { tool: Tool, from: Vec2, to: Vec2, radius: F32, number: u32 = 0 }
 
 pub fn Tool.stroke(self, from: Vec2, to: Vec2) -> Stroke {
   Stroke { tool: self, from, to, radius: @radius }

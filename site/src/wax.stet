@@ -1,6 +1,6 @@
 // The wax that protects the plate, and what each tool does to it. Rosin is kept as wax is, with an
 // opening wherever no grain has fallen.
-import shading { Vec2, saturate, vec2 }
+import shading { Vec2, clamp, exp, saturate, vec2 }
 import ./copper { Copper, Share, whole }
 import ./strokes { Stroke, center_of, speck, to_share }
 
@@ -13,6 +13,10 @@ const units_to_crumble_a_share = 8
 // a plate that's dusted all over, which spends its bath first.
 const first_grip = 32_000
 const grip_lost_in_a_step = 20
+
+// How many times the middle of the roulette pricks a cell, on average, for each cell that it rolls.
+// One pass then bares a quarter of the middle of its track.
+const pricks_in_a_cell: F32 = 0.0165
 
 pub type Grip = i32 where 0 <= it <= first_grip
 
@@ -100,8 +104,20 @@ fn comb_coverage(stroke: Stroke, at: Vec2) -> F32 {
 
 // The roulette pricks scattered holes, and more of them each time that it's rolled over a place.
 fn roulette_coverage(stroke: Stroke, x: Int, y: Int) -> F32 {
-  nearness = saturate(1 - stroke.distance_to(center_of(x, y)) / stroke.radius)
-  density = 0.2 * nearness * min((stroke.length() + 1) / stroke.radius, 1)
-  seed = (stroke.to.x * 13 + stroke.from.y * 101).to_int_clamped(0, 1_000_000)
-  if speck(x, y, u32(seed)) < density { 1 } else { 0 }
+  chance = 1 - exp(-pricks_in_a_cell * rolled_over(stroke, center_of(x, y)))
+  if speck(x, y, stroke.number) < chance { 1 } else { 0 }
+}
+
+// How far a stroke rolls the wheel over a place, counting for less toward the wheel's edge. That's
+// the integral along the path of 1 - (distance / radius)², so a pass comes to the same however it's
+// cut into moves. Just putting the wheel down counts as one cell.
+fn rolled_over(stroke: Stroke, at: Vec2) -> F32 {
+  (offset, radius_squared) = (stroke.from - at, stroke.radius * stroke.radius)
+  heading = (stroke.to - stroke.from).normalize()
+    else return saturate(1 - offset.length_squared() / radius_squared)
+
+  reach = max(radius_squared - heading.cross(offset).powi(2), 0).sqrt()
+  from = clamp(heading.dot(offset), -reach, reach)
+  to = clamp(heading.dot(offset) + stroke.length(), -reach, reach)
+  (to - from) * (reach * reach - (from * from + from * to + to * to) / 3) / radius_squared
 }
