@@ -64,15 +64,6 @@ fn of_cell(
   (x, y) = (left + column, top + row)
   if not is_on(cells, x, y) { return Leeway { down: 0, up: 0 } }
   most = highest(ceilings, column, row)
-  prove if are_ceilings(ceilings, cells, left, top) {
-    every v in y - 12..=y + 12 {
-      every u in x - 12..=x + 12 {
-        at = (row + (v - y + 12)) * surround + column + (u - x + 12)
-        ceilings[at] == ceiling(cells, u, v) and most <= ceilings[at] + rag.drop(u - x, v - y)
-      }
-    }
-  }
-
   Leeway { down: max(faint - rag.hold(cells, x, y), 0), up: max(most - cells.at(x, y).metal, 0) }
 }
 
@@ -175,10 +166,7 @@ proof fn keeps_step(
   prove now.at(x + dx, y + dy) == now.at(u, v) and before.at(x + dx, y + dy) == before.at(u, v)
   prove (x - u) * (x - u) <= dx * dx and (y - v) * (y - v) <= dy * dy
   prove 0 <= rag.drop(x - u, y - v) <= rag.drop(dx, dy)
-  prove can_sink(before, x, y, before.at(x, y).metal - now.at(x, y).metal)
   prove can_rise(before, u, v, now.at(u, v).metal - before.at(u, v).metal)
-  prove now.at(u, v).metal <= before.at(u, v).metal
-    or now.at(u, v).metal <= ceiling(before, x, y) + rag.drop(x - u, y - v)
   prove is_toward(now.at(x, y).metal - before.at(x, y).metal, height - before.at(x, y).metal)
   prove is_toward(now.at(u, v).metal - before.at(u, v).metal, height - before.at(u, v).metal)
 }

@@ -221,7 +221,7 @@ fn Workshop.burnish(edit self, made: [Stroke]) {
   claim is_only_rubbed(self, old self)
 
   for stroke in made {
-    invariant is_only_rubbed(self, old self)
+    invariant is_only_rubbed(self, old self) and rag.is_no_darker(@plate.cells, old @plate.cells)
 
     for dab in @burnisher.follow(stroke) {
       @plate.burnish(dab)
