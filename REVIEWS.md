@@ -1,5 +1,7 @@
 # Reviews
 
+Bugs 1, 2, 4, 5 and 7 below have been fixed, and so has the double-click in bug 3. The owner has accepted the rest of 3, and 6, as limits, which README.md gives. The questions are settled: a double-click on "Lift it out" was fixed, and the other things stay as they are.
+
 ## 2027-01-09, after the burnisher (01683de)
 
 Four bugs, each seen on the page in Chromium. Tones are from 0 to 100, read from the saved picture. A pass is the ticket's, along row 270 from column 200 to column 520, or back.
