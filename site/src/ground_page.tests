@@ -58,6 +58,9 @@ test "each dusting falls differently, on the same plate or the next" {
     press(tab, "Coarse rosin")
     look(tab)
     dustings.push(row_of_colors(tab, 80.0).map(it => Int(it.g)))
+
+    // Any sooner, the next press would be half of a double-click.
+    wait(200ms)
   }
 
   expect Set.of(dustings).size == 3
