@@ -1,20 +1,5 @@
-import shading { vec2 }
-import ./ground { Ground }
-import ./strokes { Tool }
-import ./workshop { Stage }
-
-type Action = use(Tool, u8, u8) | enter(Stage) | wait(u8) | set_timer(u8) | lay(Ground, u8)
-type Actions = List<Action> where it.size <= 16
-
-fn act(edit shop: Workshop, action: Action) {
-  match action {
-    :use(tool, x, y) => shop.work([tool.stroke(vec2(F32(x % 7), 0), vec2(F32(x) - 99, F32(y)))])
-    :enter(stage) => shop.enter(stage)
-    :wait(steps) => for _ in 0..steps % 48 { shop.step() }
-    :set_timer(steps) => shop.timer = steps
-    :lay(ground, seed) => shop.lay_ground(ground, seed)
-  }
-}
+import ./ground
+import ./tests/helpers/small_plate { Action, Actions, act, inking_a_line }
 
 fn grids(shop: Workshop) -> (List<Cell>, List<Wax>, List<Ink>) {
   (shop.plate.cells.cells.items(), shop.plate.wax.cells.items(), shop.inks.cells.items())
@@ -24,12 +9,8 @@ test "whatever was done to a plate, it's restored just as it would be lifted out
   actions: Actions,
 ) {
   var shop = Workshop(7, 5)
-  first: List<Action> = [
-    :use(:needle, 101, 200), :enter(:biting), :wait(40), :enter(:inking), :wait(40),
-    :use(:rag, 99, 9), :enter(each(:drawing, :inking)), :use(:brush, 0, 0),
-  ]
-
-  for action in first + actions { act(edit shop, action) }
+  next: List<Action> = [:use(:rag, 99, 9), :enter(each(:drawing, :inking)), :use(:brush, 0, 0)]
+  for action in inking_a_line + next + actions { act(edit shop, action) }
   var restored = restore(read(of(shop)), [])
   is_just_dipped = shop.stage == :biting and shop.age == 0
   dips = copy shop.dips

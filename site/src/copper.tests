@@ -1,8 +1,6 @@
-const bare = Site { contact: whole }
+import ./tests/helpers/small_plate { total_copper }
 
-fn total(cells: [Cell]) -> Int {
-  cells.sum(cell => Int(cell.metal) + cell.spent_film + cell.spent_bath)
-}
+const bare = Site { contact: whole }
 
 fn traded(cells: [Cell], sites: [Site], film_gap: Gap, bath_gap: Gap) -> List<Cell> {
   var next = List.filled(cells.size, Cell {})
@@ -44,5 +42,5 @@ test "no copper is lost, whatever the sites" (tray: List<(Cell, Site)>, near: u8
   (cells, sites) = (tray.map(pair => pair.0), tray.map(pair => pair.1))
   var after = traded(cells, sites, Int(near % 4) + 1, Int(far % 8) + 1)
   bite(edit after, sites)
-  expect total(after) == total(cells)
+  expect total_copper(after) == total_copper(cells)
 }

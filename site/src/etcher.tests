@@ -1,4 +1,5 @@
 import ./pictures/subjects
+import ./tests/helpers/small_plate { roll_on_ink, upright }
 
 // A picture of two lines, of which the left one is stopped out after the first dip.
 fn two_lines() -> Picture {
@@ -9,8 +10,6 @@ fn two_lines() -> Picture {
     detail: Vec2.zero(),
   }
 }
-
-fn upright(tool: Tool, x: F32) -> Stroke { tool.stroke(vec2(x, -20), vec2(x, 40)) }
 
 fn finish(take etcher: Etcher, edit shop: Workshop) {
   while etcher.is_busy() {
@@ -30,16 +29,14 @@ test "a demonstration dips three times, and prints the line that wasn't stopped 
 test "the etcher's wiping leaves no more than a light tone anywhere" {
   set_time_limit(2m)
   var shop = Workshop(720, 540)
-  shop.enter(:inking)
-  while shop.is_rolling() { shop.step() }
+  roll_on_ink(edit shop)
   finish(Etcher.wiping(), edit shop)
   expect shop.inks.cells.items().all(ink => ink.amount < 500)
 }
 
 test "the person's print is still on the bench after the etcher has printed six times" {
   var shop = Workshop(60, 12)
-  shop.enter(:inking)
-  while shop.is_rolling() { shop.step() }
+  roll_on_ink(edit shop)
   shop.enter(:printing)
   for _ in 0..6 {
     shop.take_new_plate()

@@ -1,4 +1,4 @@
-const rosins = [Ground.fine_rosin, :coarse_rosin]
+import ./tests/helpers/small_plate { rosins }
 
 // The percentage of a square of 40 cells that's under grains.
 fn cover(grains: Grid<Bool>, left: Int, top: Int) -> Int {

@@ -1,7 +1,6 @@
 import ./copper { Copper, Spent }
 import ./strokes { Tool }
-
-fn upright(tool: Tool, x: F32) -> Stroke { tool.stroke(vec2(x, -20), vec2(x, 60)) }
+import ./tests/helpers/small_plate { total_copper, upright }
 
 // `soak`'s claims take the cells that are shielded as given. This can't be a tested claim there,
 // since the page's tests would try it too, and only the GPU can read their grids.
@@ -23,10 +22,6 @@ fn depth(plate: Plate, x: Int) -> Int { plate.cells.at(x, 8).depth() }
 
 fn is_bare(plate: Plate, x: Int) -> Bool {
   plate.wax.at(x, 8).bare(plate.cells.at(x, 8).metal) == whole
-}
-
-fn total(plate: Plate) -> Int {
-  plate.cells.cells.items().sum(cell => Int(cell.metal) + cell.spent_film + cell.spent_bath)
 }
 
 test "the bath leaves a fully waxed plate alone" {
@@ -95,7 +90,7 @@ test "copper adds up, whatever is drawn between dips" (work: List<(Tool, u8, u8,
 
     // Checking what's shielded as well would halve this test's runs.
     for _ in 0..steps % 16 { plate.soak() }
-    expect total(plate) == 12 * 9 * copper.thickness
+    expect total_copper(plate.cells.cells.items()) == 12 * 9 * copper.thickness
   }
 }
 

@@ -1,11 +1,8 @@
 import ./ink { Amount }
-import ./wax
-
-fn upright(tool: Tool, x: F32) -> Stroke { tool.stroke(vec2(x, -20), vec2(x, 40)) }
-
-fn step_for(edit shop: Workshop, steps: Int) {
-  for _ in 0..steps { shop.step() }
+import ./tests/helpers/small_plate {
+  Action, Actions, act, dip, inking_a_line, roll_on_ink, step_for, upright, wipe_clean,
 }
+import ./wax
 
 fn depth(shop: Workshop, x: Int) -> Int { shop.plate.cells.at(x, 5).depth() }
 
@@ -13,15 +10,12 @@ fn depth(shop: Workshop, x: Int) -> Int { shop.plate.cells.at(x, 5).depth() }
 fn bitten() -> Workshop {
   var shop = Workshop(60, 12)
   shop.work([upright(:needle, 10.5)])
-  shop.timer = 150
-  shop.enter(:biting)
-  step_for(edit shop, 150)
+  dip(edit shop, 5)
   shop
 }
 
 fn pull_print(edit shop: Workshop) {
-  shop.enter(:inking)
-  step_for(edit shop, rolling_steps)
+  roll_on_ink(edit shop)
   shop.work([upright(:rag, 30); 20])
   shop.enter(:printing)
 }
@@ -45,8 +39,7 @@ test "a tool does nothing at another tool's stage" {
 
 test "the roller inks the whole of a plate" {
   var shop = Workshop(720, 540)
-  shop.enter(:inking)
-  step_for(edit shop, rolling_steps)
+  roll_on_ink(edit shop)
   expect not shop.is_rolling() and shop.inks.cells.items().all(it => it.amount == ink.coat)
 }
 
@@ -99,22 +92,6 @@ test "a feather clears the bubbles, and so does lifting the plate out" {
   expect clinging(shop) == 0
 }
 
-type Action = use(Tool, u8, u8) | enter(Stage) | wait(u8) | new_plate
-type Actions = List<Action> where it.size <= 24
-
-const inking_a_line: List<Action> = [
-  :use(:needle, 101, 200), :enter(:biting), :wait(40), :enter(:inking), :wait(40),
-]
-
-fn act(edit shop: Workshop, action: Action) {
-  match action {
-    :use(tool, x, y) => shop.work([tool.stroke(vec2(F32(x % 7), 0), vec2(F32(x) - 99, F32(y)))])
-    :enter(stage) => shop.enter(stage)
-    :wait(steps) => step_for(edit shop, steps % 48)
-    :new_plate => shop.take_new_plate()
-  }
-}
-
 fn amounts(shop: Workshop) -> List<Amount> { shop.inks.cells.items().map(ink => ink.amount) }
 
 fn turned_over(rows: [Amount], width: Int) -> List<Amount> {
@@ -153,8 +130,7 @@ test "no rubbing adds ink, or takes what a groove holds" (rubs: List<(u8, u8)>) 
 
 test "a half-wiped plate prints its veil, and can be wiped further and printed again" {
   var shop = bitten()
-  shop.enter(:inking)
-  step_for(edit shop, rolling_steps)
+  roll_on_ink(edit shop)
   for _ in 0..2 {
     shop.work([Tool.rag.stroke(vec2(0, 0), vec2(20, 30))])
     left = amounts(shop)
@@ -200,18 +176,6 @@ fn patched(marks: [Stroke]) -> Workshop {
 
 fn scraped() -> List<Stroke> {
   [28, 40, 52].map(x => Tool.scraper.stroke(vec2(F32(x), 25), vec2(F32(x), 55)))
-}
-
-fn dip(edit shop: Workshop, seconds: Int) {
-  shop.timer = seconds * steps_per_second
-  shop.enter(:biting)
-  step_for(edit shop, seconds * steps_per_second)
-}
-
-fn wipe_clean(edit shop: Workshop) {
-  shop.enter(:inking)
-  step_for(edit shop, rolling_steps)
-  shop.work([Tool.rag.stroke(vec2(-50, 40), vec2(160, 40)); 20])
 }
 
 // The share of the light that the ink lets through, in these columns of the middle 20 rows. The

@@ -1,6 +1,7 @@
 import shading { vec2 }
 import ./copper { Cell }
 import ./ink { Amount, Ink }
+import ./tests/helpers/small_plate { total_copper }
 import ./wax { Wax }
 
 // A blank plate, with nobody at work on it.
@@ -237,9 +238,7 @@ fn Sitting.lose_gpu(edit self) {
   }
 
   expect own_prints(@world) == prints and @fair.has(state_of(@world))
-  expect @world.shop.plate.cells.cells.items()
-      .sum(it => Int(it.metal) + it.spent_film + it.spent_bath)
-    == 48 * 60_000
+  expect total_copper(@world.shop.plate.cells.cells.items()) == 48 * 60_000
   @fair = [state_of(@world)]
 }
 

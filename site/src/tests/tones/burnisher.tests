@@ -1,13 +1,13 @@
 // What the burnisher does to a print. The plates are small, so a pass here goes along row 48 from
-// column 20 to column 100, or back. burnishing_page.tests makes full passes on a full plate.
+// column 20 to column 100, or back. page/burnisher.tests makes full passes on a full plate.
 import graphics { Grid }
 import shading { Vec2, vec2 }
-import ./aquatint { dip, dusted, printed, tone, wipe_clean }
-import ./ink { Amount }
-import ./strokes { Stroke, Tool, center_of }
-import ./workshop { Workshop, rolling_steps }
-import ./copper
-import ./scales
+import ../../copper
+import ../../ink { Amount }
+import ../../scales
+import ../../strokes { Stroke, Tool, center_of }
+import ../../workshop { Workshop, rolling_steps }
+import ../helpers/small_plate { dip, dusted, roll_on_ink, tone, trial_print, wipe_clean }
 
 const width = 120
 const height = 96
@@ -81,11 +81,11 @@ test "the tone that's seen at once is the one that new ink gives, by the roller 
   at_once = middle(pull(edit shop))
   shop.work([Tool.roller.stroke(vec2(-9, 48), vec2(130, 48))])
   expect middle(pull(edit shop)) > 95.0
-  rolled_again = printed(shop)
+  rolled_again = trial_print(shop)
 
   shop.enter(:drawing)
   shop.lay_ground(:coarse_rosin, 2)
-  expect printed(shop).cells.items() == rolled_again.cells.items()
+  expect trial_print(shop).cells.items() == rolled_again.cells.items()
   expect (middle(rolled_again) - at_once).abs() <= 2.0
 }
 
@@ -94,16 +94,16 @@ test "a burnished place can be grounded and bitten again" {
   var shop = gray_plate()
   make_passes(edit shop, 20)
   shop.enter(:drawing)
-  expect middle(printed(shop)) <= 10.0
+  expect middle(trial_print(shop)) <= 10.0
 
   var dusted_again = copy shop
   dusted_again.lay_ground(:fine_rosin, 2)
   dip(edit dusted_again, 10)
-  expect middle(printed(dusted_again)) >= 55.0
+  expect middle(trial_print(dusted_again)) >= 55.0
 
   shop.work([Tool.needle.stroke(vec2(20, 48.5), vec2(100, 48.5))])
   dip(edit shop, 20)
-  expect tone(printed(shop), 36, 48, width: 48, height: 1) >= 95.0
+  expect tone(trial_print(shop), 36, 48, width: 48, height: 1) >= 95.0
 }
 
 test "twenty passes rub out a line of 6 s where they cross it, and it doesn't come back" {
@@ -114,7 +114,7 @@ test "twenty passes rub out a line of 6 s where they cross it, and it doesn't co
   at_once = pull(edit shop)
   shop.enter(:drawing)
   expect crossing(before) > 40.0
-  for print in [at_once, printed(shop)] {
+  for print in [at_once, trial_print(shop)] {
     expect crossing(print) <= 10.0 and middle(print) <= 1.0
     expect rows(print, 0, 24) == rows(before, 0, 24) and rows(print, 72, 96) == rows(before, 72, 96)
   }
@@ -208,8 +208,7 @@ test "a burnisher that's held still changes nothing, wherever it stopped" {
   var shop = Workshop(30, 30)
   shop.lay_ground(:fine_rosin, 1)
   dip(edit shop, 1)
-  shop.enter(:inking)
-  for _ in 0..rolling_steps { shop.step() }
+  roll_on_ink(edit shop)
   stop = vec2(10 + F32(each(0..9)), 15)
   shop.work([Tool.burnisher.stroke(vec2(10, 15), stop)])
   before = copy shop
@@ -234,8 +233,7 @@ test "a level plate prints exactly the same after twenty passes" {
 
 test "on an unwiped plate, it rubs a track of 24 cells clean" {
   var shop = Workshop(width, height)
-  shop.enter(:inking)
-  for _ in 0..rolling_steps { shop.step() }
+  roll_on_ink(edit shop)
   make_passes(edit shop, 1)
   expect List.filled_by(height, y => shop.inks.at(60, y).amount)
     == List.filled_by(height, y => if 36 <= y < 60 { Amount(70) } else { Amount(5_000) })

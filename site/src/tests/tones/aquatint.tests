@@ -1,61 +1,15 @@
 // The tones that rosin gives, from the ground to the print.
-import graphics { Grid }
 import shading { vec2 }
-import ./ground { Ground }
-import ./ink { Amount }
-import ./strokes { Brush, Stroke, Tool }
-import ./workshop { Workshop, rolling_steps, steps_per_second }
-
-const rosins = [Ground.fine_rosin, :coarse_rosin]
-
-pub fn dusted(width: Int, height: Int, rosin: Ground) -> Workshop {
-  var shop = Workshop(width, height)
-  shop.lay_ground(rosin, 1)
-  shop
-}
+import ../../ground { Ground }
+import ../../ink
+import ../../strokes { Brush, Stroke, Tool }
+import ../../workshop { Workshop }
+import ../helpers/small_plate { dip, dusted, rosins, tone, total_copper, trial_print }
 
 // Stops out the columns from `left` up to `right`.
 fn stop_out(edit shop: Workshop, left: Int, right: Int) {
   (x, radius) = (F32(left + right) / 2, F32(right - left) / 2)
   shop.work([Stroke { ..Tool.brush.stroke(vec2(x, -9), vec2(x, 999)), radius }])
-}
-
-pub fn dip(edit shop: Workshop, seconds: Int) {
-  shop.timer = seconds * steps_per_second
-  shop.enter(:biting)
-  while shop.stage == :biting { shop.step() }
-}
-
-pub fn wipe_clean(edit shop: Workshop) {
-  shop.enter(:inking)
-  for _ in 0..rolling_steps { shop.step() }
-  for y in 0..=shop.inks.height by 60 {
-    shop.work([Tool.rag.stroke(vec2(-99, F32(y)), vec2(999, F32(y))); 12])
-  }
-}
-
-// What a copy of the plate would print, wiped clean.
-pub fn printed(take shop: Workshop) -> Grid<Amount> {
-  wipe_clean(edit shop)
-  shop.enter(:printing)
-  shop.prints[0].ink
-}
-
-// The gray that the paper's shader gives to this much ink. ground_page.tests reads the saved
-// picture itself.
-fn gray(ink: F64) -> F64 { (0.78 * (ink * -0.00093).exp() + 0.007).pow(1.0 / 2.4) }
-
-// The tone of some cells, from 0 for a clean plate to 100 for an unwiped one. A saved picture has
-// four pixels to a cell, each blended with the cells beside it.
-pub fn tone(print: Grid<Amount>, left: Int, top: Int, width: Int = 40, height: Int = 40) -> F64 {
-  grays = List.filled_by(4 * width * height, k => {
-    (column, row) = (k % (2 * width), k / (2 * width))
-    (x, y) = (left + column / 2, top + row / 2)
-    (u, v) = (x + column % 2 * 2 - 1, y + row % 2 * 2 - 1)
-    gray(F64(9 * print.at(x, y) + 3 * print.at(u, y) + 3 * print.at(x, v) + print.at(u, v)) / 16.0)
-  })
-
-  (gray(70.0) - grays.sum() / F64(grays.size)) / (gray(70.0) - gray(5_000.0)) * 100.0
 }
 
 test "bands that are stopped out one after another print in clear steps from white to black" {
@@ -66,12 +20,11 @@ test "bands that are stopped out one after another print in clear steps from whi
     dip(edit shop, seconds)
   }
 
-  print = printed(shop)
+  print = trial_print(shop)
   tones = List.filled_by(6, band => tone(print, 244 - band * 48, 4))
   expect tones[0].abs() < 0.01 and 3.0 <= tones[1] <= 20.0 and tones[5] >= 85.0
   for band in 1..6 { expect tones[band] >= tones[band - 1] + 8.0 }
-  expect shop.plate.cells.cells.items().sum(it => Int(it.metal) + it.spent_film + it.spent_bath)
-    == 288 * 48 * 60_000
+  expect total_copper(shop.plate.cells.cells.items()) == 288 * 48 * 60_000
 }
 
 // A whole plate spends its bath, while a small patch has fresh liquid to the end.
@@ -83,7 +36,7 @@ test "from 1 s to 40 s longer is darker, over a whole plate or in one patch of i
   var tones = List<F64>()
   for seconds in [1, 1, 1, 3, 4, 5, 5, 5, 5, 5, 5] {
     dip(edit shop, seconds)
-    tones.push(tone(printed(shop), width - 44, 4))
+    tones.push(tone(trial_print(shop), width - 44, 4))
   }
 
   expect 3.0 <= tones[0] <= 20.0 and tones[10] >= 85.0
@@ -96,7 +49,7 @@ test "too long a dip leaves a pale hollow, and sooner with fine rosin" {
     ((rosin, seconds)) => {
       var shop = dusted(48, 48, rosin)
       dip(edit shop, seconds)
-      tone(printed(shop), 4, 4)
+      tone(trial_print(shop), 4, 4)
     }
   )
 
@@ -109,7 +62,7 @@ test "a patch of coarse rosin goes pale too in the end" {
   var shop = dusted(240, 48, :coarse_rosin)
   stop_out(edit shop, 60, 240)
   dip(edit shop, 150)
-  expect tone(printed(shop), 196, 4) < 70.0
+  expect tone(trial_print(shop), 196, 4) < 70.0
 }
 
 test "up to 20 s, squares of 40 cells that had the same time are within 12 of each other" {
@@ -117,7 +70,7 @@ test "up to 20 s, squares of 40 cells that had the same time are within 12 of ea
   var shop = dusted(192, 144, rosins[each(0, 1)])
   for seconds in [1, 3, 6, 10] {
     dip(edit shop, seconds)
-    print = printed(shop)
+    print = trial_print(shop)
     tones = List.filled_by(30, k => tone(print, k % 6 * 30, k / 6 * 26)).sorted_by(it => it)
     expect tones[29] - tones[0] <= 12.0
   }
@@ -132,7 +85,7 @@ test "a line through stop-out prints black, and the middle of a painted band sta
 
   shop.work([Tool.needle.stroke(vec2(60.5, -9), vec2(60.5, 60))])
   dip(edit shop, 20)
-  print = printed(shop)
+  print = trial_print(shop)
   for y in 0..48 {
     expect print.at(131, y) >= 5_000
     for x in 140..160 {
@@ -147,7 +100,7 @@ test "the drawing under rosin is remembered through its dips and its stop-out, u
   dip(edit shop, 3)
   shop.lay_ground(:fine_rosin, 1)
   drawing = shop.plate.wax.cells.items().map(wax => wax.covered_hold)
-  expect drawing[10] + ink.plate_tone == printed(shop).at(29, 0) and drawing[10] > 1_000
+  expect drawing[10] + ink.plate_tone == trial_print(shop).at(29, 0) and drawing[10] > 1_000
   expect drawing[13..40].all(it => it == 0)
 
   dip(edit shop, 6)
@@ -158,7 +111,7 @@ test "the drawing under rosin is remembered through its dips and its stop-out, u
   dip(edit shop, 6)
   stop_out(edit shop, 0, 40)
   shown = List.filled_by(30, y => shop.plate.wax.at(30, y).covered_hold + ink.plate_tone)
-  print = printed(shop)
+  print = trial_print(shop)
   expect shown == List.filled_by(30, y => print.at(9, y)) and shown.all(it => it > 2_500)
 }
 

@@ -1,8 +1,8 @@
 // The gray that the roulette gives. A pass here goes along row 20, and runs off both ends.
 import shading { direction, vec2 }
-import ./aquatint { dip, printed, tone }
-import ./strokes { Tool, center_of }
-import ./workshop { Workshop }
+import ../../strokes { Tool }
+import ../../workshop { Workshop }
+import ../helpers/small_plate { dip, tone, trial_print }
 
 fn tone_after(passes: Int, moves_to_a_cell: F32) -> F64 {
   var shop = Workshop(200, 40)
@@ -13,7 +13,7 @@ fn tone_after(passes: Int, moves_to_a_cell: F32) -> F64 {
   }
 
   dip(edit shop, 10)
-  tone(printed(shop), 0, 16, width: 200, height: 8)
+  tone(trial_print(shop), 0, 16, width: 200, height: 8)
 }
 
 test "a slow roulette prints the same gray as a quick one" {
