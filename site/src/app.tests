@@ -1,8 +1,11 @@
 import test_tabs { BrowserTab, becomes_true, css, open_tab, role, wait }
-import ./studio {
-  color, drag, hover, is_copper, is_dark, is_paper, look, magnified, open_studio, pixel, press,
-  lose_gpu_for_a_while, outline, printed, stage, rub, save_print, saved_color, share_of,
-  stroke_by_keys, with_blank_plate,
+import ./tests/helpers/page {
+  begin_dip, dip, drag, hover, lose_gpu_for_a_while, open_studio, pixel, press, roll_on_ink, rub,
+  stage, stroke_by_keys, with_blank_plate,
+}
+import ./tests/helpers/saved_print { save_print, saved_color }
+import ./tests/helpers/screen {
+  color, is_copper, is_dark, is_paper, look, magnified, outline, print_color, share_of,
 }
 
 with test_tabs
@@ -36,8 +39,7 @@ test "the roller blackens the plate, and the rag brings back copper where it's r
   set_time_limit(32m)
   tab = with_blank_plate()
   expect tab.is_disabled("Print")
-  press(tab, "Wipe")
-  wait(2s)
+  roll_on_ink(tab)
   rub(tab, 150.0)
   look(tab)
   expect is_copper(color(tab, 200.0, 150.0)) and is_dark(color(tab, 500.0, 400.0))
@@ -70,23 +72,21 @@ test "a bitten line prints dark on the other side, and a hollow prints pale" {
   drag(tab, [(250.0, 100.0), (250.0, 200.0)])
   press(tab, "Bite")
   wait(5s)
-  press(tab, "Wipe")
-  wait(2s)
+  roll_on_ink(tab)
   rub(tab, 150.0)
   press(tab, "Print")
   wait(11s)
   look(tab)
-  expect share_of(k => printed(tab, 619.5, 138.0 + k), it => it.r < 130) > 0.6
-  expect share_of(k => printed(tab, 100.5, 138.0 + k), is_paper) == 1.0
-  expect share_of(k => printed(tab, 470.0, 138.0 + k), it => it.r > 180) > 0.6
-  expect share_of(k => printed(tab, 482.0, 138.0 + k), it => it.r < 150) > 0.6
+  expect share_of(k => print_color(tab, 619.5, 138.0 + k), it => it.r < 130) > 0.6
+  expect share_of(k => print_color(tab, 100.5, 138.0 + k), is_paper) == 1.0
+  expect share_of(k => print_color(tab, 470.0, 138.0 + k), it => it.r > 180) > 0.6
+  expect share_of(k => print_color(tab, 482.0, 138.0 + k), it => it.r < 150) > 0.6
 }
 
 test "the paper is laid, rolled and peeled, and older prints can be looked at and saved" {
   set_time_limit(32m)
   tab = with_blank_plate()
-  press(tab, "Wipe")
-  wait(2s)
+  roll_on_ink(tab)
   press(tab, "Print")
   wait(1100ms)
   look(tab)
@@ -98,12 +98,12 @@ test "the paper is laid, rolled and peeled, and older prints can be looked at an
   press(tab, "Print")
   wait(11s)
   look(tab)
-  expect is_paper(printed(tab, 360.0, 150.0)) and is_dark(printed(tab, 360.0, 400.0))
+  expect is_paper(print_color(tab, 360.0, 150.0)) and is_dark(print_color(tab, 360.0, 400.0))
 
   press(tab, "1 before")
   wait(3s)
   look(tab)
-  expect is_dark(printed(tab, 360.0, 150.0)) and is_paper(printed(tab, -30.0, 150.0))
+  expect is_dark(print_color(tab, 360.0, 150.0)) and is_paper(print_color(tab, -30.0, 150.0))
 
   tab.set_gpu_drawing(true)
   tab.click("Save this print")
@@ -126,8 +126,7 @@ test "the paper is laid, rolled and peeled, and older prints can be looked at an
 test "the saved picture is the print in view, the right way round" {
   set_time_limit(32m)
   tab = with_blank_plate()
-  press(tab, "Wipe")
-  wait(2s)
+  roll_on_ink(tab)
 
   // The plate's top left is wiped for the first print, and its bottom middle too for the second.
   drag(tab, List.filled_by(10, k => (40.0 + F64(k % 2) * 160.0, 100.0)))
@@ -154,7 +153,7 @@ test "the saved picture is the print in view, the right way round" {
   wait(5s)
   look(tab)
   older = save_print(tab)
-  expect outline((x, y) => printed(tab, F64(x), F64(y))) == ["##.", "###"]
+  expect outline((x, y) => print_color(tab, F64(x), F64(y))) == ["##.", "###"]
   expect outline((x, y) => saved_color(older, x, y)) == ["##.", "###"]
 
   press(tab, "Newest print")
@@ -207,8 +206,7 @@ test "the loupe follows the pointer, and its cut shows wax, a groove and then in
   liquid = magnified(tab, 10.0, in_groove)
   expect liquid.g > liquid.r + 20 and is_copper(magnified(tab, 10.0, in_metal))
 
-  press(tab, "Wipe")
-  wait(2s)
+  roll_on_ink(tab)
   rub(tab, 150.0)
   hover(tab, 290.5, 150.0)
   look(tab)
@@ -278,8 +276,7 @@ test "the chosen tool is shown at the pointer, until the pointer leaves" {
   look(tab)
   expect is_dark(color(tab, 295.0, 288.0))
 
-  press(tab, "Wipe")
-  wait(2s)
+  roll_on_ink(tab)
   hover(tab, 200.0, 200.0)
   look(tab)
   expect color(tab, 192.0, 190.0).g > 100 and is_dark(color(tab, 295.0, 288.0))
@@ -307,8 +304,7 @@ test "the page fits a phone, and a finger draws while a second one is ignored" {
 test "a feather that's still held when the timer lifts the plate doesn't turn into a needle" {
   set_time_limit(32m)
   tab = with_blank_plate()
-  press(tab, "3 s")
-  press(tab, "Bite")
+  begin_dip(tab, 3)
   hover(tab, 100.0, 100.5)
   tab.pointer_down()
   wait(4s)
@@ -501,8 +497,7 @@ test "choosing a time lets a sketch go on to its end, but takes over from Watch"
 test "the oldest of six prints can be looked at and saved, and nothing is lost by it" {
   set_time_limit(32m)
   tab = with_blank_plate()
-  press(tab, "Wipe")
-  wait(2s)
+  roll_on_ink(tab)
   for k in 0..6 {
     drag(tab, [(60.0 + F64(k) * 120.0, 0.0), (60.0 + F64(k) * 120.0, 200.0)])
     press(tab, "Print")
@@ -519,7 +514,7 @@ test "the oldest of six prints can be looked at and saved, and nothing is lost b
   wait(2s)
   _ = save_print(tab)
   expect tab.downloads()[1].body == tab.downloads()[0].body
-  expect is_dark(printed(tab, 300.0, 100.0)) and not is_dark(printed(tab, 660.0, 100.0))
+  expect is_dark(print_color(tab, 300.0, 100.0)) and not is_dark(print_color(tab, 660.0, 100.0))
   drag(tab, [(100.0, 300.5), (400.0, 300.5)])
   press(tab, "Go back")
   look(tab)
@@ -561,10 +556,8 @@ test "a plate, its unbitten lines and its print are all there after a lost GPU" 
   set_time_limit(32m)
   tab = with_blank_plate()
   drag(tab, [(100.0, 100.5), (400.0, 100.5)])
-  for label in ["3 s", "Bite"] { press(tab, label) }
-  wait(3s)
-  press(tab, "Wipe")
-  wait(2s)
+  dip(tab, 3)
+  roll_on_ink(tab)
   rub(tab, 100.0)
   press(tab, "Print")
   _ = save_print(tab)
@@ -599,8 +592,7 @@ test "a half-wiped plate prints the same after the GPU is lost twice" {
   drag(tab, [(100.5, 100.0), (100.5, 400.0)])
   press(tab, "Bite")
   wait(1s)
-  press(tab, "Wipe")
-  wait(2s)
+  roll_on_ink(tab)
   rub(tab, 150.0)
   press(tab, "Print")
   _ = save_print(tab)

@@ -1,12 +1,12 @@
 // The burnisher, as the person meets it on the page.
 import test_tabs { BrowserTab, css, wait }
-import ./ground_page { expect_to_fit, press_by_keys }
-import ./png { Png }
-import ./studio {
-  color, drag, hover, is_asked, is_copper, is_dark, look, lose_gpu_for_a_while, magnified,
-  open_studio, press, save_print, stage, stroke_by_keys, with_blank_plate, dip, make_passes, pull,
-  tone, wipe_clean,
+import ./tests/helpers/page {
+  dip, drag, hover, is_asked, lose_gpu_for_a_while, make_passes, open_studio, press, press_by_keys,
+  roll_on_ink, stage, stroke_by_keys, wipe_clean, with_blank_plate, with_gray_plate,
 }
+import ./tests/helpers/png { Png }
+import ./tests/helpers/saved_print { pull, save_print, tone }
+import ./tests/helpers/screen { color, expect_to_fit, is_copper, is_dark, look, magnified }
 
 with test_tabs
 
@@ -27,8 +27,7 @@ test "only Wipe offers the burnisher, which has its own advice and shows its rea
     expect not tab.texts(css(".tools button")).has("Burnisher")
   }
 
-  press(tab, "Wipe")
-  wait(2s)
+  roll_on_ink(tab)
   expect tab.texts(css(".tools button")) == ["Rag", "Roller", "Burnisher"]
   press(tab, "Burnisher")
   expect tab.has_text(css(".advice"), "Rub the metal smooth")
@@ -46,8 +45,7 @@ test "only Wipe offers the burnisher, which has its own advice and shows its rea
 test "a stroke can begin and end off the plate, and rubs the ink off all the way across" {
   set_time_limit(32m)
   tab = with_blank_plate()
-  press(tab, "Wipe")
-  wait(2s)
+  roll_on_ink(tab)
   press(tab, "Burnisher")
   drag(tab, [(-48.0, -36.0), (768.0, 576.0)])
   look(tab)
@@ -88,9 +86,7 @@ test "a line is rubbed out where the burnisher crosses it, and the loupe's cut s
 
 test "a gray is polished to white in steps, stays so, and can be bitten again" {
   set_time_limit(48m)
-  tab = with_blank_plate()
-  press(tab, "Fine rosin")
-  dip(tab, 10)
+  tab = with_gray_plate()
   wipe_clean(tab)
   first = pull(tab)
   figures = tab.texts(css(".ledger dd"))

@@ -1,6 +1,7 @@
 // Double-clicks, whose first click often puts something else under the pointer.
 import test_tabs { BrowserTab, becomes_true, css, wait }
-import ./studio { drag, open_studio, press, save_print, stage, with_blank_plate }
+import ./tests/helpers/page { drag, open_studio, press, roll_on_ink, stage, with_blank_plate }
+import ./tests/helpers/saved_print { save_print }
 
 with test_tabs
 
@@ -26,8 +27,7 @@ fn saved_prints(tab: BrowserTab) -> List<List<u8>> {
 test "a double-click on Go back pulls no print" {
   set_time_limit(32m)
   tab = with_blank_plate()
-  press(tab, "Wipe")
-  wait(2s)
+  roll_on_ink(tab)
   for k in 0..6 {
     drag(tab, [(60.0 + F64(k) * 120.0, 0.0), (60.0 + F64(k) * 120.0, 200.0)])
     for label in ["Print", "Wipe"] { press(tab, label) }

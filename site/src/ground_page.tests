@@ -1,10 +1,13 @@
 // Grounds and aquatint, as the person meets them on the page.
-import test_tabs { BrowserTab, css, role, wait }
-import ./png { Png }
-import ./studio {
-  is_paper, saved_color, average_color, color, is_dark, contrast, is_copper, magnified, drag,
-  ground, hover, is_asked, look, lose_gpu_for_a_while, press, row_of_colors, rub, save_print, stage,
-  stroke_by_keys, with_blank_plate,
+import test_tabs { css, role, wait }
+import ./tests/helpers/page {
+  begin_dip, dip, drag, ground, hover, is_asked, lose_gpu_for_a_while, open_studio, press,
+  press_by_keys, roll_on_ink, rub, rub_hard, stage, stroke_by_keys, with_blank_plate,
+}
+import ./tests/helpers/saved_print { gray, save_print, saved_color }
+import ./tests/helpers/screen {
+  average_color, color, contrast, expect_to_fit, is_copper, is_dark, is_paper, look, magnified,
+  row_of_colors,
 }
 
 with test_tabs
@@ -27,7 +30,7 @@ test "a worked ground is only replaced with a yes, and comes back after a lost G
   expect ground(tab) == "Fine rosin" and row_of_colors(tab, 80.0) == before
   expect is_asked(tab, "Coarse rosin") and is_asked(tab, "Wipe")
 
-  for label in ["3 s", "Bite"] { press(tab, label) }
+  begin_dip(tab, 3)
   expect ["Wax", "Fine rosin", "Coarse rosin"].all(label => tab.is_disabled(label))
   wait(3s)
   expect is_asked(tab, "Wax") and not is_asked(tab, "Wipe") and stage(tab) == "Wipe"
@@ -70,8 +73,7 @@ test "rosin that's laid and wiped off with no dip leaves the scales and the prin
   set_time_limit(32m)
   tab = with_blank_plate()
   drag(tab, [(100.0, 100.5), (400.0, 100.5)])
-  for label in ["6 s", "Bite"] { press(tab, label) }
-  wait(7s)
+  dip(tab, 6)
   figures = tab.texts(css(".ledger dd"))
   for is_dusted in [false, true] {
     if is_dusted {
@@ -97,8 +99,7 @@ test "a bitten line shows through every ground and stop-out, and isn't like a fr
   set_time_limit(32m)
   tab = with_blank_plate()
   drag(tab, [(100.0, 100.5), (400.0, 100.5)])
-  for label in ["3 s", "Bite"] { press(tab, label) }
-  wait(3s)
+  dip(tab, 3)
   for label in ["Wipe", "Draw"] { press(tab, label) }
   wait(2s)
   for label in ["Wax", "Fine rosin", "Coarse rosin"] {
@@ -113,8 +114,7 @@ test "a bitten line shows through every ground and stop-out, and isn't like a fr
 
     // The pits of a dip mustn't drown the line, whether they're open or painted over.
     if label == "Coarse rosin" {
-      press(tab, "Bite")
-      wait(4s)
+      dip(tab, 3)
       press(tab, "Stop out")
       drag(tab, [(100.0, 92.0), (150.0, 92.0), (150.0, 40.0)])
     }
@@ -137,7 +137,7 @@ test "the loupe shows grains from above, and its cut shows them and the pits bet
   set_time_limit(32m)
   (above, in_grain, in_pit) = (8.0, 35.3, 36.9)
   tab = with_blank_plate()
-  for label in ["Coarse rosin", "6 s"] { press(tab, label) }
+  press(tab, "Coarse rosin")
   hover(tab, 290.5, 150.5)
   look(tab)
   share = List.filled_by(3, k => {
@@ -147,8 +147,7 @@ test "the loupe shows grains from above, and its cut shows them and the pits bet
 
   expect 20 < share[0] < 80 and 20 < share[1] < 80 and share[2] == 0
 
-  press(tab, "Bite")
-  wait(7s)
+  dip(tab, 6)
   hover(tab, 290.5, 150.5)
   look(tab)
   pits = List.filled_by(56, x => not is_copper(magnified(tab, F64(x - 28), in_pit)))
@@ -179,42 +178,10 @@ test "the brush starts at 36 cells, shows its reach before it's pressed, and kee
     == [false, true, true, false]
 }
 
-// The buttons that are less than 3 pixels from another. The stages are one group, so they may be.
-fn crowded_buttons(tab: BrowserTab) -> Int {
-  boxes = tab.bounding_boxes(css("button:not(nav button), nav"))
-  boxes.count(
-    a => boxes.count(b => {
-      a.x < b.x + b.width + 3.0
-        and b.x < a.x + a.width + 3.0
-        and a.y < b.y + b.height + 3.0
-        and b.y < a.y + a.height + 3.0
-    }) > 1
-  )
-}
-
-pub fn expect_to_fit(tab: BrowserTab, width: Int) {
-  expect not tab.overflows_horizontally(css("html, button")) and crowded_buttons(tab) == 0
-  expect tab.bounding_boxes(css("button"))
-    .all(box => box.x >= 0.0 and box.x + box.width <= F64(width))
-  rows = tab.bounding_boxes(css("header .row button")).map(box => box.y)
-  expect rows.size == 4 and rows.all(y => y == rows[0])
-}
-
-// Goes from control to control, as a person with only a keyboard does.
-pub fn press_by_keys(tab: BrowserTab, label: Str) {
-  for _ in 0..40 {
-    if not tab.is_focused(label) { tab.press("tab") }
-  }
-
-  expect tab.is_focused(label)
-  tab.press("enter")
-  wait(200ms)
-}
-
 test "an aquatint can be painted and dipped on a phone, by the keyboard alone" {
   set_time_limit(32m)
   width = each(320, 375)
-  tab = studio.open_studio()
+  tab = open_studio()
   tab.resize(width, 640)
   expect_to_fit(tab, width)
   for label in ["New plate", "Coarse rosin", "12 cells"] { press_by_keys(tab, label) }
@@ -235,14 +202,7 @@ test "the scales are in sight beside all of the controls, in a laptop's window" 
   expect ledger.y + ledger.height <= 680.0
 }
 
-// The average gray of a square of 40 cells, by its middle on the print.
-fn gray(picture: Png, x: Int, y: Int) -> F64 {
-  colors =
-    List.filled_by(6_400, k => picture.color_at(2 * (x + 58) + k % 80, 2 * (y + 58) + k / 80))
-  F64(colors.sum(it => Int(it.r) + it.g + it.b)) / 19_200.0
-}
-
-// aquatint.tests tries both rosins, on a smaller plate.
+// tones/aquatint.tests tries both rosins, on a smaller plate.
 test "six bands that are stopped out in turn are saved as six steps from white to black" {
   set_time_limit(48m)
   tab = with_blank_plate()
@@ -255,20 +215,18 @@ test "six bands that are stopped out in turn are saved as six steps from white t
       (left + 70.0, 560.0),
       (left + 70.0, -20.0),
     ])
-    for label in ["{seconds} s", "Bite"] { press(tab, label) }
-    wait(1s * seconds + 300ms)
+    dip(tab, seconds)
   }
 
   // The top of the plate is wiped clean, and its bottom is left for the first band to show 100.
-  press(tab, "Wipe")
-  wait(2s)
-  drag(tab, List.filled_by(24, k => (F64(k % 2) * 760.0 - 20.0, 150.0)))
+  roll_on_ink(tab)
+  rub_hard(tab, 150.0)
   press(tab, "Print")
   picture = save_print(tab)
-  (clean, unwiped) = (gray(picture, 660, 150), gray(picture, 660, 450))
+  (clean, unwiped) = (gray(picture, 40, 130, 40, 40), gray(picture, 40, 430, 40, 40))
   tones = List.filled_by(
     6,
-    band => (clean - gray(picture, 660 - band * 120, 150)) / (clean - unwiped) * 100.0,
+    band => (clean - gray(picture, 40 + band * 120, 130, 40, 40)) / (clean - unwiped) * 100.0,
   )
   expect List.filled_by(100, k => saved_color(picture, 610 + k, 150)).all(is_paper)
   expect 3.0 <= tones[1] <= 20.0 and tones[5] >= 85.0

@@ -1,20 +1,13 @@
 // That a stroke is made with the tool that the person sees, and only by their own movement.
 import test_tabs { BrowserTab, css, wait }
-import ./studio {
-  color, dip, drag, hover, is_copper, is_dark, look, pixel, press, pull, stroke_by_keys, tone,
-  wipe_clean, with_blank_plate,
+import ./tests/helpers/page {
+  drag, hover, pixel, press, roll_on_ink, shown_tool, stroke_by_keys, wipe_clean, with_blank_plate,
+  with_gray_plate,
 }
+import ./tests/helpers/saved_print { pull, tone }
+import ./tests/helpers/screen { color, is_copper, is_dark, look }
 
 with test_tabs
-
-fn shown_tool(tab: BrowserTab) -> Text { tab.texts(css(".tools [aria-pressed=true]")).join("") }
-
-fn with_gray_plate() -> BrowserTab {
-  tab = with_blank_plate()
-  press(tab, "Fine rosin")
-  dip(tab, 10)
-  tab
-}
 
 test "drags that take over from the etcher's rag don't burnish" {
   set_time_limit(48m)
@@ -36,8 +29,7 @@ test "whatever was chosen, a pointer or a key takes over with the tool that's sh
   set_time_limit(32m)
   (chosen, is_by_keys) = (each("Roller", "Burnisher"), each(false, true))
   tab = with_blank_plate()
-  press(tab, "Wipe")
-  wait(2s)
+  roll_on_ink(tab)
   for label in [chosen, "Wipe it for me"] { press(tab, label) }
   expect shown_tool(tab) == "Rag"
   for pass in 0..8 {

@@ -1,9 +1,10 @@
 // Bitten lines, as the person sees them through a new ground.
 import test_tabs { BrowserTab, wait }
-import ./studio {
-  average_color, contrast, dip, drag, look, make_passes, press, pull, tone, wipe_clean,
-  with_blank_plate,
+import ./tests/helpers/page {
+  dip, drag, make_passes, press, wipe_clean, with_blank_plate, with_gray_plate,
 }
+import ./tests/helpers/saved_print { pull, tone }
+import ./tests/helpers/screen { average_color, contrast, look }
 
 with test_tabs
 
@@ -51,9 +52,7 @@ test "a line in a gray shows through every ground and stop-out" {
 
 test "a line in a burnished white shows through every ground and stop-out" {
   set_time_limit(48m)
-  tab = with_blank_plate()
-  press(tab, "Fine rosin")
-  dip(tab, 10)
+  tab = with_gray_plate()
   wipe_clean(tab)
   make_passes(tab, 20)
   for label in ["Draw", "Needle"] { press(tab, label) }
