@@ -1,12 +1,12 @@
 // The burnisher, as the person meets it on the page.
 import test_tabs { BrowserTab, css, wait }
-import ./tests/helpers/page {
+import ../helpers/page {
   dip, drag, hover, is_asked, lose_gpu_for_a_while, make_passes, open_studio, press, press_by_keys,
   roll_on_ink, stage, stroke_by_keys, wipe_clean, with_blank_plate, with_gray_plate,
 }
-import ./tests/helpers/png { Png }
-import ./tests/helpers/saved_print { pull, save_print, tone }
-import ./tests/helpers/screen { color, expect_to_fit, is_copper, is_dark, look, magnified }
+import ../helpers/png { Png }
+import ../helpers/saved_print { pull, save_print, tone }
+import ../helpers/screen { color, expect_to_fit, is_copper, is_dark, look, magnified }
 
 with test_tabs
 

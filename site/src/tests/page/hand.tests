@@ -1,11 +1,11 @@
 // That a stroke is made with the tool that the person sees, and only by their own movement.
 import test_tabs { BrowserTab, css, wait }
-import ./tests/helpers/page {
-  drag, hover, pixel, press, roll_on_ink, shown_tool, stroke_by_keys, wipe_clean, with_blank_plate,
-  with_gray_plate,
+import ../helpers/page {
+  begin_dip, drag, hover, pixel, press, roll_on_ink, shown_tool, stroke_by_keys, wipe_clean,
+  with_blank_plate, with_gray_plate,
 }
-import ./tests/helpers/saved_print { pull, tone }
-import ./tests/helpers/screen { color, is_copper, is_dark, look }
+import ../helpers/saved_print { pull, tone }
+import ../helpers/screen { color, is_copper, is_dark, look }
 
 with test_tabs
 
@@ -123,4 +123,74 @@ test "scrolling the plate under a needle that's all but still scratches no line"
   tab.hover(css("h1"))
   look(tab)
   expect List.filled_by(100, k => color(tab, 300.0, 210.0 + F64(k))).all(is_dark)
+}
+
+test "the chosen tool is shown at the pointer, until the pointer leaves" {
+  set_time_limit(32m)
+  tab = with_blank_plate()
+  hover(tab, 200.0, 200.0)
+  look(tab)
+  expect color(tab, 295.0, 288.0).r > 110
+
+  tab.hover(css("h1"))
+  look(tab)
+  expect is_dark(color(tab, 295.0, 288.0))
+
+  roll_on_ink(tab)
+  hover(tab, 200.0, 200.0)
+  look(tab)
+  expect color(tab, 192.0, 190.0).g > 100 and is_dark(color(tab, 295.0, 288.0))
+}
+
+test "a feather that's still held when the timer lifts the plate doesn't turn into a needle" {
+  set_time_limit(32m)
+  tab = with_blank_plate()
+  begin_dip(tab, 3)
+  hover(tab, 100.0, 100.5)
+  tab.pointer_down()
+  wait(4s)
+  expect tab.is_visible("Dip it in the bath")
+  hover(tab, 400.0, 100.5)
+  tab.pointer_up()
+  look(tab)
+  expect is_dark(color(tab, 250.0, 100.5))
+}
+
+// The button's release is only reported once the pointer is where it was going anyway.
+test "a context menu in mid-drag lifts the needle until the next press" {
+  set_time_limit(32m)
+  tab = with_blank_plate()
+  hover(tab, 100.0, 100.5)
+  tab.pointer_down()
+  hover(tab, 200.0, 100.5)
+  tab.fire_event(css("#bench"), "contextmenu")
+  hover(tab, 500.5, 400.5)
+  hover(tab, 500.5, 200.0)
+  tab.pointer_up()
+  drag(tab, [(100.0, 300.5), (200.0, 300.5)])
+  look(tab)
+  expect is_copper(color(tab, 150.0, 100.5)) and is_copper(color(tab, 150.0, 300.5))
+  expect is_dark(color(tab, 350.5, 250.5)) and is_dark(color(tab, 500.5, 300.0))
+}
+
+test "whatever holds a tool down, nothing is marked between a context menu and the next press" {
+  set_time_limit(32m)
+  tab = with_blank_plate()
+  press(tab, "Scraper")
+  hover(tab, 100.0, 100.0)
+  tab.focus(css("#bench"))
+  is_mouse = each(true, false)
+  if is_mouse { tab.pointer_down() } else { tab.key_down("space") }
+  tab.key_down("down")
+  tab.fire_event(css("#bench"), "contextmenu")
+
+  // Both the keys and the pointer move on, and the arrow that was held no longer counts.
+  for _ in 0..20 { tab.press("right") }
+  if is_mouse { tab.key_down("space") } else { tab.key_repeat("space") }
+  for _ in 0..10 { tab.press("right") }
+  tab.key_up("space")
+  hover(tab, 280.0, 400.0)
+  look(tab)
+  expect is_copper(color(tab, 100.0, 100.0)) and is_copper(color(tab, 260.0, 106.0))
+  expect is_dark(color(tab, 160.0, 106.0)) and is_dark(color(tab, 280.0, 250.0))
 }

@@ -1,7 +1,7 @@
 // Double-clicks, whose first click often puts something else under the pointer.
 import test_tabs { BrowserTab, becomes_true, css, wait }
-import ./tests/helpers/page { drag, open_studio, press, roll_on_ink, stage, with_blank_plate }
-import ./tests/helpers/saved_print { save_print }
+import ../helpers/page { drag, open_studio, press, roll_on_ink, stage, with_blank_plate }
+import ../helpers/saved_print { save_print }
 
 with test_tabs
 

@@ -1,10 +1,10 @@
 // Bitten lines, as the person sees them through a new ground.
 import test_tabs { BrowserTab, wait }
-import ./tests/helpers/page {
+import ../helpers/page {
   dip, drag, make_passes, press, wipe_clean, with_blank_plate, with_gray_plate,
 }
-import ./tests/helpers/saved_print { pull, tone }
-import ./tests/helpers/screen { average_color, contrast, look }
+import ../helpers/saved_print { pull, tone }
+import ../helpers/screen { average_color, contrast, look }
 
 with test_tabs
 
@@ -101,4 +101,42 @@ test "whatever is beside it, a line shows if it prints at least 30 darker" {
   under_every_cover(tab, () => {
     for (left, y) in lines { expect_to_show(tab, left, y, 8.0) }
   })
+}
+
+test "a bitten line shows through every ground and stop-out, and isn't like a fresh scratch" {
+  set_time_limit(32m)
+  tab = with_blank_plate()
+  drag(tab, [(100.0, 100.5), (400.0, 100.5)])
+  dip(tab, 3)
+  for label in ["Wipe", "Draw"] { press(tab, label) }
+  wait(2s)
+  for label in ["Wax", "Fine rosin", "Coarse rosin"] {
+    if label != "Wax" {
+      for pressed in [label, "Lay it"] { press(tab, pressed) }
+    }
+
+    press(tab, "Stop out")
+    drag(tab, [(280.0, 104.0), (420.0, 104.0)])
+    press(tab, "Needle")
+    drag(tab, [(100.0, 114.5), (500.0, 114.5)])
+
+    // The pits of a dip mustn't drown the line, whether they're open or painted over.
+    if label == "Coarse rosin" {
+      dip(tab, 3)
+      press(tab, "Stop out")
+      drag(tab, [(100.0, 92.0), (150.0, 92.0), (150.0, 40.0)])
+    }
+
+    look(tab)
+    for left in [100.0, 200.0, 300.0] {
+      [beside, line, scratch] = [94.5, 100.5, 114.5].map(y => average_color(tab, left, y)) else {
+        panic("there are three rows")
+      }
+
+      expect contrast(line, beside) >= 30 and contrast(scratch, beside) >= 30
+      expect contrast(line, scratch) >= 60 and scratch.r > scratch.b + 60 and line.r < line.b + 25
+    }
+
+    expect contrast(average_color(tab, 200.0, 94.5), average_color(tab, 300.0, 94.5)) >= 60
+  }
 }

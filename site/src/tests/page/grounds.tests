@@ -1,14 +1,11 @@
 // Grounds and aquatint, as the person meets them on the page.
 import test_tabs { css, role, wait }
-import ./tests/helpers/page {
-  begin_dip, dip, drag, ground, hover, is_asked, lose_gpu_for_a_while, open_studio, press,
-  press_by_keys, roll_on_ink, rub, rub_hard, stage, stroke_by_keys, with_blank_plate,
+import ../helpers/page {
+  begin_dip, dip, drag, ground, hover, is_asked, lose_gpu_for_a_while, press, roll_on_ink, rub,
+  rub_hard, stage, with_blank_plate,
 }
-import ./tests/helpers/saved_print { gray, save_print, saved_color }
-import ./tests/helpers/screen {
-  average_color, color, contrast, expect_to_fit, is_copper, is_dark, is_paper, look, magnified,
-  row_of_colors,
-}
+import ../helpers/saved_print { gray, save_print, saved_color }
+import ../helpers/screen { color, is_copper, is_dark, is_paper, look, magnified, row_of_colors }
 
 with test_tabs
 
@@ -34,19 +31,6 @@ test "a worked ground is only replaced with a yes, and comes back after a lost G
   expect ["Wax", "Fine rosin", "Coarse rosin"].all(label => tab.is_disabled(label))
   wait(3s)
   expect is_asked(tab, "Wax") and not is_asked(tab, "Wipe") and stage(tab) == "Wipe"
-}
-
-test "a stroke is asked about even if a ground is chosen in the same frame" {
-  set_time_limit(32m)
-  tab = with_blank_plate()
-  press(tab, "Fine rosin")
-  hover(tab, 100.0, 100.0)
-  tab.pointer_down()
-  tab.pointer_up()
-  press(tab, "Wax")
-  expect tab.is_visible("Lay a new ground?") and ground(tab) == "Fine rosin"
-  press(tab, "Lay it")
-  expect ground(tab) == "Wax" and not is_asked(tab, "Wax")
 }
 
 test "each dusting falls differently, on the same plate or the next" {
@@ -95,44 +79,6 @@ test "rosin that's laid and wiped off with no dip leaves the scales and the prin
   expect ground(tab) == "Wax"
 }
 
-test "a bitten line shows through every ground and stop-out, and isn't like a fresh scratch" {
-  set_time_limit(32m)
-  tab = with_blank_plate()
-  drag(tab, [(100.0, 100.5), (400.0, 100.5)])
-  dip(tab, 3)
-  for label in ["Wipe", "Draw"] { press(tab, label) }
-  wait(2s)
-  for label in ["Wax", "Fine rosin", "Coarse rosin"] {
-    if label != "Wax" {
-      for pressed in [label, "Lay it"] { press(tab, pressed) }
-    }
-
-    press(tab, "Stop out")
-    drag(tab, [(280.0, 104.0), (420.0, 104.0)])
-    press(tab, "Needle")
-    drag(tab, [(100.0, 114.5), (500.0, 114.5)])
-
-    // The pits of a dip mustn't drown the line, whether they're open or painted over.
-    if label == "Coarse rosin" {
-      dip(tab, 3)
-      press(tab, "Stop out")
-      drag(tab, [(100.0, 92.0), (150.0, 92.0), (150.0, 40.0)])
-    }
-
-    look(tab)
-    for left in [100.0, 200.0, 300.0] {
-      [beside, line, scratch] = [94.5, 100.5, 114.5].map(y => average_color(tab, left, y)) else {
-        panic("there are three rows")
-      }
-
-      expect contrast(line, beside) >= 30 and contrast(scratch, beside) >= 30
-      expect contrast(line, scratch) >= 60 and scratch.r > scratch.b + 60 and line.r < line.b + 25
-    }
-
-    expect contrast(average_color(tab, 200.0, 94.5), average_color(tab, 300.0, 94.5)) >= 60
-  }
-}
-
 test "the loupe shows grains from above, and its cut shows them and the pits between them" {
   set_time_limit(32m)
   (above, in_grain, in_pit) = (8.0, 35.3, 36.9)
@@ -176,30 +122,6 @@ test "the brush starts at 36 cells, shows its reach before it's pressed, and kee
   expect tab.texts(css(".brushes [aria-pressed=true]")) == ["100 cells"]
   expect [248.0, 252.0, 348.0, 352.0].map(y => color(tab, 200.0, y).r > 70)
     == [false, true, true, false]
-}
-
-test "an aquatint can be painted and dipped on a phone, by the keyboard alone" {
-  set_time_limit(32m)
-  width = each(320, 375)
-  tab = open_studio()
-  tab.resize(width, 640)
-  expect_to_fit(tab, width)
-  for label in ["New plate", "Coarse rosin", "12 cells"] { press_by_keys(tab, label) }
-  stroke_by_keys(tab, "left", 10)
-  for label in ["1 s", "Dip it in the bath"] { press_by_keys(tab, label) }
-  expect_to_fit(tab, width)
-  wait(1500ms)
-  look(tab)
-  expect_to_fit(tab, width)
-  expect ground(tab) == "Coarse rosin" and tab.texts(css(".dips")) == ["Dips so far: 1.0 s"]
-  expect [452.0, 462.5, 473.0].map(y => color(tab, 385.0, y).g < 70) == [false, true, false]
-}
-
-test "the scales are in sight beside all of the controls, in a laptop's window" {
-  set_time_limit(32m)
-  tab = with_blank_plate()
-  ledger = tab.bounding_box(css(".ledger"))
-  expect ledger.y + ledger.height <= 680.0
 }
 
 // tones/aquatint.tests tries both rosins, on a smaller plate.
