@@ -1,7 +1,8 @@
 // Double-clicks, whose first click often puts something else under the pointer.
 import test_tabs { BrowserTab, becomes_true, css, wait }
-import ../helpers/page { drag, open_studio, press, roll_on_ink, stage, with_blank_plate }
+import ../helpers/page { drag, hover, open_studio, press, roll_on_ink, stage, with_blank_plate }
 import ../helpers/saved_print { save_print }
+import ../helpers/screen { color, is_copper, is_dark, look }
 
 with test_tabs
 
@@ -55,6 +56,49 @@ test "a double-click dips the plate or lifts it, and two slower clicks do both" 
 
   click_twice(tab, "Dip it in the bath", 600ms)
   expect stage(tab) == "Draw" and tab.texts(css(".dips")) == ["Dips so far: 3.0 s, 1.0 s, 0.6 s"]
+}
+
+test "a finger's double-tap dips the plate, even if it slips by 15 pixels" {
+  set_time_limit(32m)
+  tab = with_blank_plate()
+  press(tab, "3 s")
+  for x in [100.0, 115.0] {
+    tab.finger_down(css(".next"), x, 15.0)
+    tab.finger_up()
+    wait(150ms)
+  }
+
+  wait(3s)
+  expect tab.texts(css(".dips")) == ["Dips so far: 3.0 s"]
+}
+
+test "two quick presses of Enter both count" {
+  set_time_limit(32m)
+  tab = with_blank_plate()
+  for label in ["Bite", "Draw"] {
+    tab.press_in(label, "enter")
+    wait(200ms)
+  }
+
+  expect stage(tab) == "Draw" and tab.texts(css(".dips")) == ["Dips so far: 0.2 s"]
+}
+
+test "two quick clicks on the plate both count" {
+  set_time_limit(32m)
+  tab = with_blank_plate()
+  press(tab, "Scraper")
+  wait(1s)
+  for x in [200.0, 205.0] {
+    hover(tab, x, 200.0)
+    tab.pointer_down()
+    tab.pointer_up()
+    wait(150ms)
+  }
+
+  tab.hover(css("h1"))
+  look(tab)
+  expect [189.0, 216.0].all(x => is_copper(color(tab, x, 200.0)))
+  expect [185.0, 220.0].all(x => is_dark(color(tab, x, 200.0)))
 }
 
 // A way through every kind of button. The questions open over the plate, where a stray press would

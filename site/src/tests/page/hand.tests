@@ -59,6 +59,15 @@ test "a drag takes over from a sketch with the needle that's shown, and not with
   expect shown_tool(tab) == "Needle"
 }
 
+test "the burnisher is still chosen at the next plate's Wipe" {
+  set_time_limit(32m)
+  tab = with_blank_plate()
+  for label in ["Wipe", "Burnisher", "New plate", "Throw it away"] { press(tab, label) }
+  expect shown_tool(tab) == "Needle"
+  roll_on_ink(tab)
+  expect shown_tool(tab) == "Burnisher"
+}
+
 // Goes from a print to a stage, and presses the pointer down while the view is still gliding back.
 // It's held for 2 s, and moved by one pixel.
 fn hold_on_the_way_to(tab: BrowserTab, label: Str) {

@@ -1,7 +1,7 @@
 // Pulling prints, looking at them and saving them.
 import test_tabs { becomes_true, css, role, wait }
 import ../helpers/page { drag, press, roll_on_ink, rub, stage, with_blank_plate }
-import ../helpers/saved_print { save_print, saved_color }
+import ../helpers/saved_print { pull, save_print, saved_color, tone }
 import ../helpers/screen {
   color, is_copper, is_dark, is_paper, look, outline, print_color, share_of,
 }
@@ -161,4 +161,20 @@ test "Prints works whenever there's a print and no dip, on a phone and by the ke
     wait(200ms)
     expect tab.is_focused("Prints") and tab.is_visible("Dip it in the bath")
   }
+}
+
+test "a print that's pulled while the roller is going is half blank, and the roller goes on after" {
+  set_time_limit(32m)
+  tab = with_blank_plate()
+  tab.click("Wipe")
+  wait(600ms)
+  early = pull(tab)
+  expect (tone(early, 20, 20, 680, 40) - 100.0).abs() < 1.0
+
+  // Bare paper is paler than the print of a plate that's wiped clean.
+  expect tone(early, 20, 480, 680, 40) < -1.0
+
+  wait(2s)
+  late = pull(tab)
+  expect [20, 480].all(top => (tone(late, 20, top, 680, 40) - 100.0).abs() < 1.0)
 }

@@ -133,3 +133,17 @@ test "a line is told from an aquatint through later grounds, until it's rubbed o
   shop.enter(:drawing)
   expect columns_with_line(shop).is_empty()
 }
+
+test "a line through stop-out is bitten exactly alike, whichever ground is under that" {
+  metals = Ground.all.map(ground => {
+    var shop = Workshop(48, 24)
+    shop.lay_ground(ground, 1)
+    stop_out(edit shop, 0, 48)
+    shop.work([Tool.needle.stroke(vec2(14, 4), vec2(33, 20))])
+    dip(edit shop, 40)
+    shop.plate.cells.cells.items().map(cell => cell.metal)
+  })
+
+  expect metals[0].any(metal => metal < 50_000)
+  expect metals[1] == metals[0] and metals[2] == metals[0]
+}

@@ -1,6 +1,6 @@
 // The gray that the roulette gives. A pass here goes along row 20, and runs off both ends.
-import shading { direction, vec2 }
-import ../../strokes { Tool }
+import shading { Vec2, direction, vec2 }
+import ../../strokes { Tool, center_of }
 import ../../workshop { Workshop }
 import ../helpers/small_plate { dip, tone, trial_print }
 
@@ -27,6 +27,23 @@ test "a slow roulette prints the same gray as a quick one" {
 test "a second pass makes it darker, even by the very same moves" {
   set_time_limit(4m)
   expect tone_after(2, 0.25) >= tone_after(1, 0.25) + 10.0
+}
+
+fn holes(shop: Workshop) -> List<Vec2> {
+  List
+    .filled_by(64 * 64, k => (k % 64, k / 64))
+    .filter(((x, y)) => shop.plate.wax.at(x, y).opening > 0)
+    .map(((x, y)) => center_of(x, y))
+}
+
+test "just putting it down pricks a few holes, and each press pricks more within its reach" {
+  var shop = Workshop(64, 64)
+  middle = vec2(32, 32)
+  shop.work([Tool.roulette.stroke(middle, middle)])
+  expect 1 <= holes(shop).size <= 15
+
+  for _ in 1..20 { shop.work([Tool.roulette.stroke(middle, middle)]) }
+  expect 60 <= holes(shop).size <= 130 and holes(shop).all(at => (at - middle).length() <= 14)
 }
 
 // In twentieths of a cell. A pass takes them in turn, so its pace can change as a hand's does.
