@@ -1,9 +1,9 @@
 // Copies of a workshop's plate and prints that can leave the GPU, and so outlast it.
 import gpu
 import graphics { Extent, Grid }
-import ./copper { Cell }
+import ./copper { Cell, adds_up }
 import ./ink { Amount, Ink }
-import ./plate { Plate, adds_up }
+import ./plate { Plate }
 import ./press { Print, made_by }
 import ./wax { Wax }
 import ./workshop { Progress, Workshop }

@@ -3,10 +3,10 @@
 // kept too gentle to hold ink, so deep work only goes once it has been rubbed widely.
 import gpu
 import graphics { Extent, Grid }
-import ./copper { Cell, Copper, Share, all_copper, whole }
+import ./copper { Cell, Copper, Share, all_copper, copper_in, whole }
+import ./grids { is_same_size }
 import ./leeway { Leeway }
 import ./patch
-import ./plate { copper_in, is_same_size }
 import ./rag
 import ./strokes { Stroke }
 

@@ -2,6 +2,7 @@
 // These rules know nothing of wax, bubbles or currents. They're told what those add up to at each
 // cell, as a Site, and they keep every unit of copper whatever they're told.
 import gpu
+import graphics { Grid }
 import ./transit
 
 // The units of copper in one cell of a new plate.
@@ -48,6 +49,13 @@ pub data Site {
 pub fn Cell.depth(self) -> Copper { thickness - @metal }
 
 pub spec fn all_copper(cell: Cell) -> Int { cell.metal + cell.spent_film + cell.spent_bath }
+
+pub spec fn copper_in(cells: Grid<Cell>) -> Int { cells.cells.items().sum(all_copper) }
+
+// The copper in the plate and the bath adds up to the original amount.
+pub spec fn adds_up(cells: Grid<Cell>) -> Bool {
+  copper_in(cells) == cells.width * cells.height * thickness
+}
 
 // ## Biting
 

@@ -4,9 +4,8 @@ import graphics { Grid }
 import shading { Vec2, exp, noise, saturate, smoothstep, vec2 }
 import ./burnish { Dab, Row, is_under }
 import ./copper { Cell, Copper }
-import ./leeway { faint }
-import ./plate { is_same_size }
-import ./rag { is_fair_hold, longest_span }
+import ./grids { is_same_size }
+import ./rag { faint, is_fair_hold, longest_span }
 import ./strokes { Stroke, center_of }
 
 // Ink is measured by its depth, in the units that metal is. The roller leaves this much on top.

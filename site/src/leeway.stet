@@ -1,15 +1,13 @@
 // How far metal can be pressed about without making a white print dark. Metal that sinks leaves a
-// step beside it, and so does metal that rises, and a steep step holds ink as a groove does.
+// step beside it, and so does metal that rises, and a steep step holds ink as a groove does. Any
+// cell may come to have a faint hold, or the sides of a rubbed place could only slope so gently
+// that a gray would never rub out.
 import gpu
 import graphics { Grid }
 import ./burnish { is_toward }
 import ./copper { Cell, Copper, thickness }
-import ./plate { is_same_size }
-import ./rag { longest_span, sag }
-
-// A cell may come to hold this much, which hardly shows. With none, the sides of a rubbed place
-// could only slope so gently that a gray would never rub out.
-pub const faint = 200
+import ./grids { is_same_size }
+import ./rag { faint, longest_span, sag }
 
 // A patch has this many cells on a side, and the rag feels it from a larger square.
 const side = 24

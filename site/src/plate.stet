@@ -3,12 +3,12 @@ import graphics { Extent, Grid }
 import shading { vec2 }
 import ./bubbles { Bubbles }
 import ./burnish { Dab }
-import ./copper { Cell, Share, Site, all_copper, thickness, whole }
+import ./copper { Cell, Share, Site, adds_up, copper_in, whole }
 import ./current { Current }
 import ./exposure { Neighbors, Spot }
+import ./grids { is_same_size }
 import ./ground { Ground, Laid }
-import ./leeway { faint }
-import ./rag
+import ./rag { faint }
 import ./strokes { Stroke, center_of, speck, to_share }
 import ./touch { cross_at }
 import ./wax { Wax }
@@ -52,17 +52,6 @@ pub type Plate {
 
   // Only the bath and the burnisher move any.
   claim every method except [soak, burnish] { identical(@cells, old @cells) }
-
-pub spec fn is_same_size<A: Plain, B: Plain>(a: Grid<A>, b: Grid<B>) -> Bool {
-  a.width == b.width and a.height == b.height
-}
-
-pub spec fn copper_in(cells: Grid<Cell>) -> Int { cells.cells.items().sum(all_copper) }
-
-// The copper in the plate and the bath adds up to the original amount.
-pub spec fn adds_up(cells: Grid<Cell>) -> Bool {
-  copper_in(cells) == cells.width * cells.height * thickness
-}
 
 // Liquid is traded along the rows in one step, and down the columns in the next.
 data Turn { is_down: Bool, reach: Reach }

@@ -6,6 +6,9 @@ import ./copper { Cell, Copper }
 // A rag that's held up some cells away sags by this much times the square of the distance.
 pub const sag = 130
 
+// A hold of this much hardly shows in a print.
+pub const faint = 200
+
 // The distances at which the rag feels for something to ride on, and the directions.
 const spans: [i32; 6] = [1, 2, 3, 5, 8, longest_span]
 pub const longest_span = 12

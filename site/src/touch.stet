@@ -3,7 +3,7 @@
 // slip can't change both.
 import graphics { Grid }
 import ./copper { Cell, Site, capacity, is_blend, whole }
-import ./plate { is_same_size }
+import ./grids { is_same_size }
 import ./wax { Wax }
 
 // A cell with its wax. Past the plate's edge, it's the nearest one inside.

@@ -2,9 +2,11 @@
 import graphics { Extent, Grid }
 import shading { vec2 }
 import ./burnish { Burnisher }
+import ./copper { adds_up }
+import ./grids { is_same_size }
 import ./ground { Ground, Laid }
 import ./ink { Ink }
-import ./plate { Plate, adds_up, is_same_size }
+import ./plate { Plate }
 import ./press { Maker, Print, is_mirror_image, made_by }
 import ./rag
 import ./strokes { Stroke, Tool }

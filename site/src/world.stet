@@ -3,6 +3,7 @@ import browser
 import gpu
 import shading { Vec2 }
 import ./backup { Kept, KeptPrint, Taken }
+import ./copper { adds_up }
 import ./etcher { Etcher }
 import ./ground { Ground, Laid }
 import ./look/bench
@@ -10,7 +11,7 @@ import ./look/scene { Scene, Viewing }
 import ./look/surface { Surface }
 import ./pictures/picture { Picture }
 import ./pictures/subjects
-import ./plate { Plate, adds_up }
+import ./plate { Plate }
 import ./press { made_by }
 import ./scales { Weight }
 import ./strokes { Brush, Stroke, Tool }
