@@ -1,11 +1,8 @@
 // Ink is rolled over the whole plate, and a rag takes off whatever it can reach.
-import gpu
 import graphics { Grid }
 import shading { Vec2, exp, noise, saturate, smoothstep, vec2 }
-import ./burnish { Dab, Row, is_under }
 import ./copper { Cell, Copper }
-import ./grids { is_same_size }
-import ./rag { faint, is_fair_hold, longest_span }
+import ./rag { is_fair_hold }
 import ./strokes { Stroke, center_of }
 
 // Ink is measured by its depth, in the units that metal is. The roller leaves this much on top.
@@ -39,65 +36,7 @@ pub fn clean(cells: Grid<Cell>) -> Grid<Ink> {
   inks
 }
 
-// Follows a dab that has just leveled `cells`. The rag rides on metal from afar, so the cells
-// around the dab hold a new amount too. They lose what they no longer hold, as they would with new
-// ink, but only those under it have their loose ink rubbed off.
-pub fn burnish(edit inks: Grid<Ink>, cells: Grid<Cell>, dab: Dab) {
-  proved require is_same_size(inks, cells)
-  claim is_same_size(inks, cells) and is_rubbed(inks, old inks, cells, dab)
-
-  // It leaves no ink to be seen where new ink wouldn't stay.
-  claim every y in 0..cells.height {
-    every x in 0..cells.width { surplus(inks.at(x, y)) <= surplus(old inks.at(x, y)) }
-  }
-
-  (top, bottom) = dab.rows(longest_span, cells.height)
-  inks.cells.edit_items((edit all) => {
-    burnish_rows(edit all[top * cells.width..bottom * cells.width], cells, top, dab)
-  })
-}
-
-// The ink that a cell has beyond what it holds, and beyond the 270 units that hardly show.
-spec fn surplus(ink: Ink) -> Int { max(ink.amount - max(ink.held, 270), 0) }
-
-// Under the dab, a cell keeps just as much of its ink as it now holds. Any other can only lose as
-// much as its hold has fallen, and none changes that's out of the rag's reach.
-spec fn is_rubbed(now: Grid<Ink>, before: Grid<Ink>, cells: Grid<Cell>, dab: Dab) -> Bool {
-  every y in 0..cells.height {
-    every x in 0..cells.width {
-      (ink, was) = (now.at(x, y), before.at(x, y))
-      if is_under(dab, x, y) {
-        ink.amount == min(was.amount, ink.held) and is_fair_hold(ink.held - 70, cells, x, y)
-      } else if dab.is_near(x, y, 12) {
-        was.amount - max(was.held - max(ink.held, 270), 0) <= ink.amount <= was.amount
-      } else {
-        ink.amount == was.amount
-      }
-    }
-  }
-}
-
-fn burnish_rows(edit rows: [Ink], cells: Grid<Cell>, top: Row, dab: Dab) {
-  claim every k, was in old rows {
-    rows[k] == burnished(was, cells, k % cells.width, top + k / cells.width, dab)
-  }
-
-  gpu.each(edit rows, (k, edit ink) => {
-    ink = burnished(ink, cells, k % cells.width, top + k / cells.width, dab)
-  })
-}
-
-inline fn burnished(ink: Ink, cells: Grid<Cell>, x: Size, y: Size, dab: Dab) -> Ink {
-  if not dab.is_near(x, y, longest_span) { return ink }
-  held = hold_at(cells, x, y)
-
-  // A faint hold comes and goes from dab to dab, and following it would wear a veil away.
-  freed = max(ink.held - max(held, plate_tone + faint), 0)
-  most = if dab.covers(x, y) { held } else { max(ink.amount, ink.held) - freed }
-  Ink { ..ink, held, amount: min(ink.amount, most) }
-}
-
-fn hold_at(cells: Grid<Cell>, x: Size, y: Size) -> Amount { rag.hold(cells, x, y) + plate_tone }
+pub fn hold_at(cells: Grid<Cell>, x: Size, y: Size) -> Amount { rag.hold(cells, x, y) + plate_tone }
 
 pub spec fn is_cleaned(inks: Grid<Ink>, cells: Grid<Cell>) -> Bool {
   inks.width == cells.width and inks.height == cells.height and every y in 0..cells.height {
@@ -129,7 +68,7 @@ pub fn Ink.wipe(edit self, share: FineShare) {
 pub fn Ink.mark(edit self, x: Int, y: Int, stroke: Stroke, depth: Copper) {
   at = center_of(x, y)
   if stroke.tool == :rag {
-    @wipe((rubbing(stroke, at) * parts).to_int_clamped(0, parts))
+    @wipe((share_wiped(stroke, at) * parts).to_int_clamped(0, parts))
   } else if is_rolled(stroke, at) {
     // Where the plate is bitten right through, there's nothing for ink to lie on.
     @amount = if depth == copper.thickness { 0 } else { depth + coat }
@@ -148,7 +87,7 @@ fn is_rolled(stroke: Stroke, at: Vec2) -> Bool {
 
 // The share of loose ink that a stroke of the rag takes. It goes by how far the rag has moved, so a
 // slow hand wipes as much as a quick one, and the weave leaves streaks along the way.
-fn rubbing(stroke: Stroke, at: Vec2) -> F32 {
+fn share_wiped(stroke: Stroke, at: Vec2) -> F32 {
   heading = (stroke.to - stroke.from).normalize_or_zero()
   overhang = heading * (max(shortest_track - stroke.length(), 0) / 2)
   track = Stroke { ..stroke, from: stroke.from - overhang, to: stroke.to + overhang }

@@ -2,7 +2,8 @@
 import graphics { Extent, Grid }
 import shading { vec2 }
 import ./bubbles { Bubbles }
-import ./burnish { Dab }
+import ./burnisher/dab { Dab }
+import ./burnisher/leveling
 import ./copper { Cell, Share, Site, adds_up, copper_in, whole }
 import ./current { Current }
 import ./exposure { Neighbors, Spot }
@@ -163,7 +164,7 @@ pub spec fn Plate.is_sealed(self) -> Bool {
   }
 }
 
-pub fn Plate.burnish(edit self, dab: Dab) { burnish.level(edit @cells, dab) }
+pub fn Plate.burnish(edit self, dab: Dab) { leveling.level(edit @cells, dab) }
 
 // Draws a feather through the bath.
 pub fn Plate.stir(edit self, stroke: Stroke) {

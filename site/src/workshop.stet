@@ -1,7 +1,8 @@
 // One plate on its way from wax to paper, and the prints that have been pulled so far.
 import graphics { Extent, Grid }
 import shading { vec2 }
-import ./burnish { Burnisher }
+import ./burnisher/dab { Burnisher }
+import ./burnisher/ink_left
 import ./copper { adds_up }
 import ./grids { is_same_size }
 import ./ground { Ground, Laid }
@@ -208,7 +209,7 @@ fn Workshop.move_ink(edit self, made: [Stroke]) {
 }
 
 // Burnishing has put no copper in the bath, taken none out, and added no ink.
-spec fn is_only_rubbed(now: Workshop, before: Workshop) -> Bool {
+spec fn is_only_burnished(now: Workshop, before: Workshop) -> Bool {
   every y in 0..before.inks.height {
     every x in 0..before.inks.width {
       (cell, was) = (now.plate.cells.at(x, y), before.plate.cells.at(x, y))
@@ -220,14 +221,14 @@ spec fn is_only_rubbed(now: Workshop, before: Workshop) -> Bool {
 }
 
 fn Workshop.burnish(edit self, made: [Stroke]) {
-  claim is_only_rubbed(self, old self)
+  claim is_only_burnished(self, old self)
 
   for stroke in made {
-    invariant is_only_rubbed(self, old self) and rag.is_no_darker(@plate.cells, old @plate.cells)
+    invariant is_only_burnished(self, old self) and rag.is_no_darker(@plate.cells, old @plate.cells)
 
     for dab in @burnisher.follow(stroke) {
       @plate.burnish(dab)
-      ink.burnish(edit @inks, @plate.cells, dab)
+      ink_left.update(edit @inks, @plate.cells, dab)
     }
   }
 }

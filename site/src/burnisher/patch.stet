@@ -1,6 +1,9 @@
-// Why a dab loses nothing: adding a square patch to a grid adds the patch's sum to the grid's.
+// The square of cells that one dab works on.
 
-const side = 24
+pub const side = 24
+pub const patch_size = side * side
+
+// ## Why adding a patch to a grid adds the patch's sum to the grid's
 
 spec fn gain(patch: [Int], across: Int, down: Int) -> Int {
   if 0 <= across < side and 0 <= down < side { patch.get(down * side + across) else 0 } else { 0 }
@@ -17,7 +20,7 @@ spec fn is_added(
   top: Int,
 ) -> Bool {
   if width < 1 or height < 1 or before.size != width * height { return false }
-  if after.size != before.size or patch.size != side * side { return false }
+  if after.size != before.size or patch.size != patch_size { return false }
   fits = every k, it in patch {
     it == 0 or (0 <= left + k % side < width and 0 <= top + k / side < height)
   }

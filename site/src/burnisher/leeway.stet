@@ -4,13 +4,14 @@
 // that a gray would never rub out.
 import gpu
 import graphics { Grid }
-import ./burnish { is_toward }
-import ./copper { Cell, Copper, thickness }
-import ./grids { is_same_size }
-import ./rag { faint, longest_span, sag }
+import ../copper { Cell, Copper, thickness }
+import ../grids { is_same_size }
+import ../rag { faint, longest_span, sag }
+import ./patch { patch_size, side }
+import ./promises { is_toward }
 
-// A patch has this many cells on a side, and the rag feels it from a larger square.
-const side = 24
+// The rag feels one cell from a square with `felt` cells on a side, and a patch from a larger one.
+const felt = 1 + 2 * longest_span
 const surround = side + 2 * longest_span
 
 // The column or the row of a patch's corner.
@@ -21,7 +22,7 @@ pub data Leeway { down: Copper, up: Copper }
 
 // The leeway of each cell of a patch, row by row.
 pub fn of_patch(cells: Grid<Cell>, left: Corner, top: Corner) -> gpu.Buffer<Leeway> {
-  claim result.size == side * side and every k, it in result.items() {
+  claim result.size == patch_size and every k, it in result.items() {
     (x, y) = (left + k % side, top + k / side)
     not is_on(cells, x, y) or (can_sink(cells, x, y, it.down) and can_rise(cells, x, y, it.up))
   }
@@ -32,7 +33,7 @@ pub fn of_patch(cells: Grid<Cell>, left: Corner, top: Corner) -> gpu.Buffer<Leew
 
   prove are_ceilings(ceilings.items(), cells, left, top)
   gpu.Buffer.filled_by(
-    side * side,
+    patch_size,
     k => of_cell(cells, ceilings.items(), left, top, k % side, k / side),
   )
 }
@@ -79,16 +80,18 @@ fn ceiling(cells: Grid<Cell>, x: Int, y: Int) -> Copper {
 // cell in reach, since the rag feels the plate's edge from more than eight directions.
 fn highest(ceilings: [Copper], column: Size, row: Size) -> Copper {
   require ceilings.size == surround * surround and column < side and row < side
-  claim every v in 0..25 {
-    every u in 0..25 {
-      result <= ceilings[(row + v) * surround + column + u] + rag.drop(u - 12, v - 12)
+  claim every v in 0..felt {
+    every u in 0..felt {
+      result
+        <= ceilings[(row + v) * surround + column + u]
+          + rag.drop(u - longest_span, v - longest_span)
     }
   }
 
   var most: Copper = thickness
-  for v in 0..25 {
-    for u in 0..25 {
-      (dx, dy) = (i32(u) - 12, i32(v) - 12)
+  for v in 0..felt {
+    for u in 0..felt {
+      (dx, dy) = (i32(u) - longest_span, i32(v) - longest_span)
       most = min(most, ceilings[(row + v) * surround + column + u] + (dx * dx + dy * dy) * sag)
     }
   }
@@ -98,6 +101,7 @@ fn highest(ceilings: [Copper], column: Size, row: Size) -> Copper {
 
 // ## Why that's enough
 
+// These have their own numbers, so that a slip in the code's can't change them too.
 pub spec fn can_sink(cells: Grid<Cell>, x: Size, y: Size, way: Int) -> Bool {
   way <= 0 or rag.hold(cells, x, y) + way <= faint
 }
