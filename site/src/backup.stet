@@ -5,7 +5,7 @@ import ./copper { Cell, adds_up }
 import ./ink { Amount, Ink }
 import ./plate { Plate }
 import ./press { Print, made_by }
-import ./wax { Wax }
+import ./cover { Cover }
 import ./workshop { Progress, Workshop }
 
 // Each grid is a row of plain numbers, three to a cell. A browser reads those back in one piece,
@@ -14,7 +14,7 @@ pub data Backup<Numbers> {
   width: Extent,
   height: Extent,
   cells: Numbers,
-  wax: Numbers,
+  covers: Numbers,
   inks: Numbers,
   progress: Progress,
 }
@@ -24,9 +24,9 @@ pub type Taken = Backup<gpu.Buffer<i32>>
 pub type Kept = Backup<List<i32>>
 
 // The numbers have every field of every cell.
-pub spec fn has_grids(cells: [i32], wax: [i32], inks: [i32], shop: Workshop) -> Bool {
+pub spec fn has_grids(cells: [i32], covers: [i32], inks: [i32], shop: Workshop) -> Bool {
   has_cells(cells, shop.plate.cells.cells.items())
-    and has_wax(wax, shop.plate.wax.cells.items())
+    and has_covers(covers, shop.plate.covers.cells.items())
     and has_inks(inks, shop.inks.cells.items())
 }
 
@@ -38,8 +38,8 @@ spec fn has_cells(numbers: [i32], cells: [Cell]) -> Bool {
   }
 }
 
-spec fn has_wax(numbers: [i32], wax: [Wax]) -> Bool {
-  numbers.size == 3 * wax.size and every k, it in wax {
+spec fn has_covers(numbers: [i32], covers: [Cover]) -> Bool {
+  numbers.size == 3 * covers.size and every k, it in covers {
     numbers[3 * k] == it.opening + (if it.is_line { 512 } else { 0 }) + it.dust * 65_536
       and numbers[3 * k + 1] == it.bed + it.grip * 65_536
       and numbers[3 * k + 2] == it.covered_hold + it.varnish * 65_536
@@ -53,14 +53,14 @@ spec fn has_inks(numbers: [i32], inks: [Ink]) -> Bool {
 }
 
 pub fn of(shop: Workshop) -> Taken {
-  claim has_grids(result.cells.items(), result.wax.items(), result.inks.items(), shop)
+  claim has_grids(result.cells.items(), result.covers.items(), result.inks.items(), shop)
   claim result.progress == shop.progress()
 
   Backup {
     width: shop.inks.width,
     height: shop.inks.height,
     cells: to_numbers(shop.plate.cells, it => [it.metal, it.spent_film, it.spent_bath]),
-    wax: to_numbers(shop.plate.wax, pack),
+    covers: to_numbers(shop.plate.covers, pack),
     inks: to_numbers(shop.inks, it => [it.amount, it.held, it.worn]),
     progress: shop.progress(),
   }
@@ -69,7 +69,7 @@ pub fn of(shop: Workshop) -> Taken {
 // The grids are read in turn, so that no one frame pays for all three.
 pub fn read(taken: Taken) -> Kept {
   claim result.cells == taken.cells.items()
-    and result.wax == taken.wax.items()
+    and result.covers == taken.covers.items()
     and result.inks == taken.inks.items()
     and result.progress == taken.progress
 
@@ -77,39 +77,39 @@ pub fn read(taken: Taken) -> Kept {
     width: taken.width,
     height: taken.height,
     cells: await taken.cells.read(),
-    wax: await taken.wax.read(),
+    covers: await taken.covers.read(),
     inks: await taken.inks.read(),
     progress: taken.progress,
   }
 }
 
 pub fn restore(kept: Kept, take prints: List<Print>) -> Workshop {
-  require [kept.cells.size, kept.wax.size, kept.inks.size].all(
+  require [kept.cells.size, kept.covers.size, kept.inks.size].all(
     it => it == 3 * kept.width * kept.height
   )
-  claim has_grids(kept.cells, kept.wax, kept.inks, result) and identical(result.prints, prints)
+  claim has_grids(kept.cells, kept.covers, kept.inks, result) and identical(result.prints, prints)
   claim if kept.progress.stage != :biting { result.progress() == kept.progress }
 
-  var cells = List<Cell>(), wax = List<Wax>(), inks = List<Ink>()
+  var cells = List<Cell>(), covers = List<Cover>(), inks = List<Ink>()
   for k in 0..kept.width * kept.height {
     (a, b, c) = (3 * k, 3 * k + 1, 3 * k + 2)
     cells.push(Cell { metal: kept.cells[a], spent_film: kept.cells[b], spent_bath: kept.cells[c] })
-    wax.push(unpack(kept.wax[a], kept.wax[b], kept.wax[c]))
+    covers.push(unpack(kept.covers[a], kept.covers[b], kept.covers[c]))
     inks.push(Ink { amount: kept.inks[a], held: kept.inks[b], worn: kept.inks[c] })
   }
 
   (width, height) = (kept.width, kept.height)
   plate =
-    Plate.resumed(grid_of(width, height, cells), grid_of(width, height, wax), kept.progress.laid)
+    Plate.resumed(grid_of(width, height, cells), grid_of(width, height, covers), kept.progress.laid)
   Workshop.resumed(plate, grid_of(width, height, inks), prints, kept.progress)
 }
 
 // So a restored plate has the cells that it had when it was backed up, and all of its copper.
 pub proof fn comes_back_whole(kept: Kept, before: Workshop, after: Workshop) {
-  require has_grids(kept.cells, kept.wax, kept.inks, before)
-  require has_grids(kept.cells, kept.wax, kept.inks, after)
+  require has_grids(kept.cells, kept.covers, kept.inks, before)
+  require has_grids(kept.cells, kept.covers, kept.inks, after)
   claim after.plate.cells.cells.items() == before.plate.cells.cells.items()
-  claim after.plate.wax.cells.items() == before.plate.wax.cells.items()
+  claim after.plate.covers.cells.items() == before.plate.covers.cells.items()
   claim after.inks.cells.items() == before.inks.cells.items()
   claim if adds_up(before.plate.cells) { adds_up(after.plate.cells) }
 }
@@ -149,18 +149,18 @@ pub fn restore_prints(kept: [KeptPrint]) -> List<Print> {
 
 // ## Grids
 
-// A cell's wax has seven fields, so they share the three numbers.
-fn pack(wax: Wax) -> [i32; 3] {
+// A cell's cover has seven fields, so they share the three numbers.
+fn pack(cover: Cover) -> [i32; 3] {
   [
-    wax.opening + (if wax.is_line { 512 } else { 0 }) + wax.dust * 65_536,
-    wax.bed + wax.grip * 65_536,
-    wax.covered_hold + wax.varnish * 65_536,
+    cover.opening + (if cover.is_line { 512 } else { 0 }) + cover.dust * 65_536,
+    cover.bed + cover.grip * 65_536,
+    cover.covered_hold + cover.varnish * 65_536,
   ]
 }
 
-fn unpack(a: i32, b: i32, c: i32) -> Wax {
+fn unpack(a: i32, b: i32, c: i32) -> Cover {
   is_line = a % 65_536 >= 512
-  Wax {
+  Cover {
     opening: a % 65_536 - (if is_line { 512 } else { 0 }),
     is_line,
     dust: a / 65_536,

@@ -1,8 +1,8 @@
 import ./ground
 import ./tests/helpers/small_plate { Action, Actions, act, inking_a_line }
 
-fn grids(shop: Workshop) -> (List<Cell>, List<Wax>, List<Ink>) {
-  (shop.plate.cells.cells.items(), shop.plate.wax.cells.items(), shop.inks.cells.items())
+fn grids(shop: Workshop) -> (List<Cell>, List<Cover>, List<Ink>) {
+  (shop.plate.cells.cells.items(), shop.plate.covers.cells.items(), shop.inks.cells.items())
 }
 
 test "whatever was done to a plate, it's restored just as it would be lifted out" (
@@ -58,6 +58,6 @@ test "rosin comes back with every grain, its stop-out, and the grip that it had 
   }
 
   restored = restore(read(of(shop)), [])
-  expect grids(restored) == grids(shop) and grids(shop).1.any(wax => wax.grip > 0)
+  expect grids(restored) == grids(shop) and grids(shop).1.any(cover => cover.grip > 0)
   expect restored.plate.laid == ground.Laid { ground: :coarse_rosin, is_dipped: steps > 0 }
 }

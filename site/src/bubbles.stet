@@ -58,7 +58,7 @@ pub fn Bubbles.step(edit self, cells: Grid<Cell>, sites: Grid<Site>, current: Cu
   })
 }
 
-// How hard a cell is being bitten, from 0.0 to 1.0. No bubble forms in a hollow under the wax.
+// How hard a cell is being bitten, from 0.0 to 1.0. No bubble forms in a hollow under a cover.
 fn fizz(cell: Cell, site: Site) -> F32 {
   if site.mouth == 0 or cell.metal == 0 { return 0 }
   F32(min(site.contact, whole)) / whole * F32(capacity - cell.spent_film) / capacity

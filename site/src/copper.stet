@@ -1,6 +1,6 @@
 // Where the copper is, and the only two ways that it moves: liquid is traded, and metal is bitten.
-// These rules know nothing of wax, bubbles or currents. They're told what those add up to at each
-// cell, as a Site, and they keep every unit of copper whatever they're told.
+// These rules know nothing of grounds, bubbles or currents. They're told what those add up to at
+// each cell, as a Site, and they keep every unit of copper whatever they're told.
 import gpu
 import graphics { Grid }
 import ./transit
@@ -32,7 +32,7 @@ pub type Contact = i32 where 0 <= it <= 4 * whole
 pub type Gap = Int where 1 <= it <= 1_000_000
 
 // A column through the tray. The film is the layer of liquid that lies against the metal, and the
-// bath is the layer that flows above the wax.
+// bath is the layer that flows above the cover.
 pub data Cell { metal: Copper = thickness, spent_film: Spent = 0, spent_bath: Load = 0 }
 
 // `mouth` is how freely the film mixes with the bath above it, and `is_joined` says whether it

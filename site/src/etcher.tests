@@ -61,7 +61,7 @@ test "an aquatint comes after the lines, has whites and three tones, and is expl
   while etcher.is_busy() {
     etcher.step(edit shop)
     shop.step()
-    if shop.plate.laid.ground == :fine_rosin and shop.stage.is_waxed {
+    if shop.plate.laid.ground == :fine_rosin and shop.stage.is_covered {
       captions.add(etcher.caption)
     }
   }

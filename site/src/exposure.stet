@@ -1,10 +1,10 @@
-// How much of a cell's metal the liquid touches. It can reach the face from above, where the wax is
-// gone, or a wall from the side, where a neighbor has been bitten deeper. Walls are why a groove
-// widens under the wax.
+// How much of a cell's metal the liquid touches. It can reach the face from above, where the cover
+// is gone, or a wall from the side, where a neighbor has been bitten deeper. Walls are why a groove
+// widens under its cover.
 import ./copper { Contact, Copper, Spent, capacity, whole }
-import ./wax { Wax }
+import ./cover { Cover }
 
-// Liquid can't creep under the wax until a wall is this tall.
+// Liquid can't creep under a cover until a wall is this tall.
 const lip = 900
 
 // A wall that's this tall has as much area as a cell's face.
@@ -13,23 +13,23 @@ const cell_width = 7_680
 // A bare bump that's this tall is eaten twice as fast as the floor around it.
 const bump_height = 100
 
-pub data Spot { wax: Wax, metal: Copper, spent_film: Spent }
+pub data Spot { cover: Cover, metal: Copper, spent_film: Spent }
 
 pub data Neighbors { left: Spot, right: Spot, above: Spot, below: Spot }
 
-pub fn Spot.is_wet(self) -> Bool { @wax.is_wet(@metal) }
+pub fn Spot.is_wet(self) -> Bool { @cover.is_wet(@metal) }
 
 pub fn contact(here: Spot, around: Neighbors, is_under_bubble: Bool) -> Contact {
-  spec is_roofed = here.wax.opening == 0 and here.metal >= here.wax.bed
+  spec is_roofed = here.cover.opening == 0 and here.metal >= here.cover.bed
   spec has_open_wall = [around.left, around.right, around.above, around.below].any(other => {
     other.metal < here.metal
       and other.spent_film < capacity
-      and (other.wax.opening > 0 or other.metal < other.wax.bed)
+      and (other.cover.opening > 0 or other.metal < other.cover.bed)
   })
 
   claim if is_under_bubble { result == 0 }
   claim if is_roofed and not has_open_wall { result == 0 }
-  claim if here.wax.opening == whole and not is_under_bubble { result >= whole }
+  claim if here.cover.opening == whole and not is_under_bubble { result >= whole }
 
   if is_under_bubble { return 0 }
   across = max(wall(here, around.left), wall(here, around.right))
@@ -37,7 +37,7 @@ pub fn contact(here: Spot, around: Neighbors, is_under_bubble: Bool) -> Contact 
 
   // This is close to the length of (across, down), so that pits grow round.
   walls = max(across, down) + min(across, down) * 3 / 8
-  face = here.wax.bare(here.metal)
+  face = here.cover.bare(here.metal)
   polish = if face == whole { bump(here, around) * whole / bump_height } else { 0 }
   min(face + polish + walls * whole / cell_width, 4 * whole)
 }
@@ -52,7 +52,7 @@ fn bump(here: Spot, around: Neighbors) -> Copper {
   max(total / 4, 0)
 }
 
-// A groove that's full of wax is no drop.
+// A groove that has been sealed is no drop.
 fn drop(here: Spot, other: Spot) -> i32 {
   if other.is_wet() { here.metal - other.metal } else { min(here.metal - other.metal, 0) }
 }

@@ -54,9 +54,9 @@ pub view Panel() {
 }
 
 view Controls() {
-  if session.status.stage.is_waxed { <Grounds/> }
+  if session.status.stage.is_covered { <Grounds/> }
   if session.status.stage == :printing { <Prints/> } else { <Tools/> }
-  if session.status.stage.is_waxed { <Dips/> }
+  if session.status.stage.is_covered { <Dips/> }
   if session.status.stage == :inking {
     <button on.click={session.order(:wipe)}>"Wipe it for me"</button>
     <button class="primary next" on.click={session.order(:enter(:printing))}>"Pull a print"</button>
@@ -87,7 +87,7 @@ view Tools() {
       </button>
     }
   </div>
-  if session.status.stage.is_waxed { <Brushes/> }
+  if session.status.stage.is_covered { <Brushes/> }
   <p class="muted advice">{advice(session.tool, session.status.laid.ground)}</p>
 }
 

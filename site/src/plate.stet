@@ -1,4 +1,4 @@
-// A waxed plate and the bath that it's bitten in, as grids that stay on the GPU.
+// A covered plate and the bath that it's bitten in, as grids that stay on the GPU.
 import graphics { Extent, Grid }
 import shading { vec2 }
 import ./bubbles { Bubbles }
@@ -12,12 +12,12 @@ import ./ground { Ground, Laid }
 import ./rag { faint }
 import ./strokes { Stroke, center_of, speck, to_share }
 import ./touch { cross_at }
-import ./wax { Wax }
+import ./cover { Cover }
 
 // How freely a bare cell's film mixes with a still bath. A current rinses it faster.
 const still_mouth: F32 = 0.06
 
-// Where there's no room under the wax, the film lies on top of it and slowly becomes as spent as
+// Where there's no room under the cover, the film lies on top of it and slowly becomes as spent as
 // the bath. Otherwise each cell that was undercut would bring a store of fresh liquid with it.
 const dry_mouth = 4
 
@@ -32,7 +32,7 @@ type Reach = Int where 1 <= it <= 7
 
 pub type Plate {
   pub readonly cells: Grid<Cell>,
-  pub readonly wax: Grid<Wax>,
+  pub readonly covers: Grid<Cover>,
   pub readonly laid: Laid = Laid {},
   pub readonly bubbles: Bubbles,
   current: Current,
@@ -42,7 +42,7 @@ pub type Plate {
   steps: Size = 0,
   strokes_made: u32 = 0,
 }
-  claim is_same_size(@wax, @cells)
+  claim is_same_size(@covers, @cells)
     and is_same_size(@spare_cells, @cells)
     and is_same_size(@conditions, @cells)
     and is_same_size(@sites, @cells)
@@ -75,7 +75,7 @@ pub fn Plate.new(width: Extent, height: Extent) -> Plate {
 
   Plate {
     cells: Grid.filled(width, height, Cell {}),
-    wax: Grid.filled(width, height, Wax {}),
+    covers: Grid.filled(width, height, Cover {}),
     bubbles: Bubbles(width, height),
     current: Current(width, height),
     spare_cells: Grid.filled(width, height, Cell {}),
@@ -85,11 +85,11 @@ pub fn Plate.new(width: Extent, height: Extent) -> Plate {
 }
 
 // A plate that has been worked on before. Its bath has come to rest, and has no bubbles.
-pub fn Plate.resumed(take cells: Grid<Cell>, take wax: Grid<Wax>, laid: Laid) -> Plate {
-  proved require is_same_size(wax, cells)
+pub fn Plate.resumed(take cells: Grid<Cell>, take covers: Grid<Cover>, laid: Laid) -> Plate {
+  proved require is_same_size(covers, cells)
 
   blank = Plate(cells.width, cells.height)
-  Plate { ..blank, cells, wax, laid }
+  Plate { ..blank, cells, covers, laid }
 }
 
 pub fn Plate.mark(edit self, marks: [Stroke]) {
@@ -99,14 +99,14 @@ pub fn Plate.mark(edit self, marks: [Stroke]) {
     numbered.push(Stroke { ..stroke, number: @strokes_made })
   }
 
-  strokes.apply(edit @wax, numbered, (x, y, stroke, edit wax) => {
+  strokes.apply(edit @covers, numbered, (x, y, stroke, edit cover) => {
     metal = @cells.at(x, y).metal
-    had_new_line = wax.has_new_line(metal)
-    wax.mark(x, y, stroke, metal)
+    had_new_line = cover.has_new_line(metal)
+    cover.mark(x, y, stroke, metal)
 
     // A line that's stopped out joins the drawing. The pits of the rosin that's on would drown it.
-    if had_new_line and wax.bed == metal {
-      (wax.covered_hold, wax.is_line) = (rag.hold(@cells, x, y), true)
+    if had_new_line and cover.bed == metal {
+      (cover.covered_hold, cover.is_line) = (rag.hold(@cells, x, y), true)
     }
   })
 }
@@ -115,8 +115,8 @@ pub fn Plate.mark(edit self, marks: [Stroke]) {
 pub fn Plate.lay_wax(edit self) {
   claim @is_sealed() and @is_covered_afresh() and @laid == Laid { ground: :wax, is_dipped: false }
 
-  @wax.update((x, y, edit wax) => {
-    wax = laid_over(wax, Wax { bed: @cells.at(x, y).metal }, @cells, x, y)
+  @covers.update((x, y, edit cover) => {
+    cover = laid_over(cover, Cover { bed: @cells.at(x, y).metal }, @cells, x, y)
   })
 
   @laid = Laid {}
@@ -129,18 +129,18 @@ pub fn Plate.lay_ground(edit self, kind: Ground, seed: u32) {
 
   if kind == :wax { return @lay_wax() }
   grains = ground.dust(@cells.width, @cells.height, kind, seed)
-  @wax.update((x, y, edit wax) => {
-    wax = laid_over(wax, Wax.dusted(@cells.at(x, y).metal, grains.at(x, y)), @cells, x, y)
+  @covers.update((x, y, edit cover) => {
+    cover = laid_over(cover, Cover.dusted(@cells.at(x, y).metal, grains.at(x, y)), @cells, x, y)
   })
 
   @laid = Laid { ground: kind }
 }
 
 // A new cover, with the work that shows through it. A line that has been rubbed out is forgotten.
-inline fn laid_over(was: Wax, cover: Wax, cells: Grid<Cell>, x: Size, y: Size) -> Wax {
+inline fn laid_over(was: Cover, fresh: Cover, cells: Grid<Cell>, x: Size, y: Size) -> Cover {
   covered_hold = rag.hold(cells, x, y)
   is_line = covered_hold > faint and (was.is_line or was.has_new_line(cells.at(x, y).metal))
-  Wax { ..cover, covered_hold, is_line }
+  Cover { ..fresh, covered_hold, is_line }
 }
 
 // Nothing is left of the last ground: no stop-out, no half-made scratch and no hollow under a roof.
@@ -148,7 +148,7 @@ inline fn laid_over(was: Wax, cover: Wax, cells: Grid<Cell>, x: Size, y: Size) -
 pub spec fn Plate.is_covered_afresh(self) -> Bool {
   every y in 0..@cells.height {
     every x in 0..@cells.width {
-      it = @wax.at(x, y)
+      it = @covers.at(x, y)
       it.bed == @cells.at(x, y).metal
         and it.covered_hold == rag.hold(@cells, x, y)
         and it.varnish == 0
@@ -160,7 +160,7 @@ pub spec fn Plate.is_covered_afresh(self) -> Bool {
 
 pub spec fn Plate.is_sealed(self) -> Bool {
   every y in 0..@cells.height {
-    every x in 0..@cells.width { not cross_at(@cells, @wax, x, y).here.has_liquid() }
+    every x in 0..@cells.width { not cross_at(@cells, @covers, x, y).here.has_liquid() }
   }
 }
 
@@ -182,7 +182,7 @@ pub fn Plate.soak(edit self) {
     every x in 0..@cells.width {
       @cells.at(x, y).metal == old @cells.at(x, y).metal
         or (@cells.at(x, y).metal < old @cells.at(x, y).metal
-          and cross_at(old @cells, @wax, x, y).touches_fresh_liquid()
+          and cross_at(old @cells, @covers, x, y).touches_fresh_liquid()
           and not @conditions.at(x, y).is_shielded)
     }
   }
@@ -190,7 +190,8 @@ pub fn Plate.soak(edit self) {
   // Only a bubble can save metal that lies open to it, whether from above or from any side.
   claim every y in 0..@cells.height {
     every x in 0..@cells.width {
-      if cross_at(old @cells, @wax, x, y).is_wide_open() and not @conditions.at(x, y).is_shielded {
+      if cross_at(old @cells, @covers, x, y).is_wide_open()
+          and not @conditions.at(x, y).is_shielded {
         @cells.at(x, y).metal < old @cells.at(x, y).metal
       }
     }
@@ -200,7 +201,7 @@ pub fn Plate.soak(edit self) {
   // the side.
   claim every y in 0..@cells.height {
     every x in 0..@cells.width {
-      cross = cross_at(old @cells, @wax, x, y)
+      cross = cross_at(old @cells, @covers, x, y)
       cross.here.is_bare()
         or cross.has_wall_in_fresh_liquid()
         or @cells.at(x, y).metal == cross.here.cell.metal
@@ -210,15 +211,15 @@ pub fn Plate.soak(edit self) {
   claim @laid == Laid { ground: old @laid.ground, is_dipped: true }
 
   // All that the bath does to a ground is to loosen the grip of rosin.
-  claim if @laid.ground == :wax { identical(@wax, old @wax) }
+  claim if @laid.ground == :wax { identical(@covers, old @covers) }
   claim every y in 0..@cells.height {
     every x in 0..@cells.width {
-      (now, was) = (@wax.at(x, y), old @wax.at(x, y))
-      now == Wax { ..was, grip: now.grip } and was.grip - 20 <= now.grip <= was.grip
+      (now, was) = (@covers.at(x, y), old @covers.at(x, y))
+      now == Cover { ..was, grip: now.grip } and was.grip - 20 <= now.grip <= was.grip
     }
   }
 
-  if @laid.ground != :wax { @wax.update((_, _, edit wax) => wax.loosen()) }
+  if @laid.ground != :wax { @covers.update((_, _, edit cover) => cover.loosen()) }
 
   turn = Turn { is_down: @steps % 2 == 1, reach: reaches[@steps / 2 % reaches.size] }
   @steps += 1
@@ -232,12 +233,12 @@ pub fn Plate.soak(edit self) {
     given = conditions_at(@bubbles, @current, x, y, turn)
   })
 
-  survey_all(edit @sites, @cells, @wax, @conditions, turn)
+  survey_all(edit @sites, @cells, @covers, @conditions, turn)
 
   gap = if turn.is_down { @cells.width } else { 1 }
   @spare_cells.cells.edit_items((edit next) => {
     copper.trade(@cells.cells.items(), @sites.cells.items(), gap, gap * turn.reach, edit next)
-    proof touch.films_stay_local(next, @sites, @cells, @wax, turn.is_down)
+    proof touch.films_stay_local(next, @sites, @cells, @covers, turn.is_down)
     copper.bite(edit next, @sites.cells.items())
   })
 
@@ -263,38 +264,40 @@ fn conditions_at(bubbles: Bubbles, current: Current, x: Int, y: Int, turn: Turn)
 fn survey_all(
   edit sites: Grid<Site>,
   cells: Grid<Cell>,
-  wax: Grid<Wax>,
+  covers: Grid<Cover>,
   conditions: Grid<Conditions>,
   turn: Turn,
 ) {
   proved require is_same_size(sites, cells)
-  claim is_same_size(sites, cells) and touch.has_true_joins(sites, cells, wax, turn.is_down)
+  claim is_same_size(sites, cells) and touch.has_true_joins(sites, cells, covers, turn.is_down)
   claim every y in 0..cells.height {
     every x in 0..cells.width {
       touch.has_true_contact(
         sites.at(x, y),
-        cross_at(cells, wax, x, y),
+        cross_at(cells, covers, x, y),
         conditions.at(x, y).is_shielded,
       )
     }
   }
 
-  sites.update((x, y, edit site) => { site = survey(cells, wax, x, y, turn, conditions.at(x, y)) })
+  sites.update((x, y, edit site) => {
+    site = survey(cells, covers, x, y, turn, conditions.at(x, y))
+  })
 }
 
 fn survey(
   cells: Grid<Cell>,
-  wax: Grid<Wax>,
+  covers: Grid<Cover>,
   x: Size,
   y: Size,
   turn: Turn,
   given: Conditions,
 ) -> Site {
-  claim touch.has_true_contact(result, cross_at(cells, wax, x, y), given.is_shielded)
-  claim touch.has_true_join(result, cells, wax, x, y, turn.is_down)
+  claim touch.has_true_contact(result, cross_at(cells, covers, x, y), given.is_shielded)
+  claim touch.has_true_join(result, cells, covers, x, y, turn.is_down)
 
   // The bath can't rinse a film through a bubble, or through the roof of a hollow.
-  claim if given.is_shielded or cross_at(cells, wax, x, y).here.is_roofed_hollow() {
+  claim if given.is_shielded or cross_at(cells, covers, x, y).here.is_roofed_hollow() {
     result.mouth == 0
   }
 
@@ -302,12 +305,12 @@ fn survey(
   spec to_side = if turn.is_down { cells.height - y } else { cells.width - x }
   claim if turn.reach >= to_side { result.sent == 0 and result.returned == 0 }
 
-  here = spot_at(cells, wax, x, y)
+  here = spot_at(cells, covers, x, y)
   around = Neighbors {
-    left: spot_at(cells, wax, x - 1, y),
-    right: spot_at(cells, wax, x + 1, y),
-    above: spot_at(cells, wax, x, y - 1),
-    below: spot_at(cells, wax, x, y + 1),
+    left: spot_at(cells, covers, x - 1, y),
+    right: spot_at(cells, covers, x + 1, y),
+    above: spot_at(cells, covers, x, y - 1),
+    below: spot_at(cells, covers, x, y + 1),
   }
 
   partner = if turn.is_down { around.below } else { around.right }
@@ -317,7 +320,7 @@ fn survey(
     mouth: if given.is_shielded {
       0
     } else if here.is_wet() {
-      here.wax.bare(here.metal) * given.rinsing / whole
+      here.cover.bare(here.metal) * given.rinsing / whole
     } else {
       dry_mouth
     },
@@ -327,8 +330,12 @@ fn survey(
   }
 }
 
-inline fn spot_at(cells: Grid<Cell>, wax: Grid<Wax>, x: Int, y: Int) -> Spot {
-  Spot { wax: wax.at(x, y), metal: cells.at(x, y).metal, spent_film: cells.at(x, y).spent_film }
+inline fn spot_at(cells: Grid<Cell>, covers: Grid<Cover>, x: Int, y: Int) -> Spot {
+  Spot {
+    cover: covers.at(x, y),
+    metal: cells.at(x, y).metal,
+    spent_film: cells.at(x, y).spent_film,
+  }
 }
 
 // Some grains of the metal give way sooner than others, which roughens the floor of a hollow.

@@ -21,7 +21,7 @@ fn soak_for(edit plate: Plate, steps: Int) {
 fn depth(plate: Plate, x: Int) -> Int { plate.cells.at(x, 8).depth() }
 
 fn is_bare(plate: Plate, x: Int) -> Bool {
-  plate.wax.at(x, 8).bare(plate.cells.at(x, 8).metal) == whole
+  plate.covers.at(x, 8).bare(plate.cells.at(x, 8).metal) == whole
 }
 
 test "the bath leaves a fully waxed plate alone" {
@@ -190,8 +190,8 @@ const four_ways = [(-1, 0), (1, 0), (0, -1), (0, 1)]
 test "a pit undercuts the four cells that it touches, and no others" {
   (x, y) = (each(0, 3, 6), each(0, 4, 8))
   var plate = Plate(7, 9)
-  plate.wax.update((u, v, edit wax) => {
-    if (u, v) == (x, y) { wax.opening = whole }
+  plate.covers.update((u, v, edit cover) => {
+    if (u, v) == (x, y) { cover.opening = whole }
   })
 
   plate.cells.update((u, v, edit cell) => {
@@ -226,7 +226,7 @@ test "close level lines merge too, and distant ones don't" {
   expect plate.cells.at(8, 12).depth() == 0
 
   soak_for(edit plate, 1_400)
-  expect [11, 12, 13].all(y => plate.wax.at(8, y).bare(plate.cells.at(8, y).metal) == whole)
+  expect [11, 12, 13].all(y => plate.covers.at(8, y).bare(plate.cells.at(8, y).metal) == whole)
   expect plate.cells.at(8, 24).depth() == 0
 }
 
@@ -245,10 +245,10 @@ table Film   | spent: Spent {
   used_up    | 16_384
 }
 
-type Cover = scratched | sealed | undercut
+type Covering = scratched | sealed | undercut
 
 test "on any rough plate, metal is only eaten where fresh liquid touches it" (
-  places: [(Floor, Film, Cover); 12],
+  places: [(Floor, Film, Covering); 12],
   earlier_steps: u8,
 ) {
   var plate = Plate(4, 3)
@@ -258,12 +258,12 @@ test "on any rough plate, metal is only eaten where fresh liquid touches it" (
     cell = Cell { metal: floor.metal, spent_film: film.spent }
   })
 
-  plate.wax.update((x, y, edit wax) => {
-    (floor, _, cover) = places[y * 4 + x]
-    wax = match cover {
-      :scratched => Wax { opening: whole }
-      :sealed => Wax { bed: floor.metal }
-      :undercut => Wax {}
+  plate.covers.update((x, y, edit cover) => {
+    (floor, _, covering) = places[y * 4 + x]
+    cover = match covering {
+      :scratched => Cover { opening: whole }
+      :sealed => Cover { bed: floor.metal }
+      :undercut => Cover {}
     }
   })
 
@@ -272,8 +272,8 @@ test "on any rough plate, metal is only eaten where fresh liquid touches it" (
   for y in 0..3 {
     for x in 0..4 {
       has_fresh_near = [(0, 0), (-1, 0), (1, 0), (0, -1), (0, 1)].any(((dx, dy)) => {
-        (cell, wax) = (before.cells.at(x + dx, y + dy), before.wax.at(x + dx, y + dy))
-        (wax.opening > 0 or cell.metal < wax.bed) and cell.spent_film < copper.capacity
+        (cell, cover) = (before.cells.at(x + dx, y + dy), before.covers.at(x + dx, y + dy))
+        (cover.opening > 0 or cell.metal < cover.bed) and cell.spent_film < copper.capacity
       })
 
       expect has_fresh_near or plate.cells.at(x, y).metal == before.cells.at(x, y).metal
@@ -287,7 +287,7 @@ test "the brush seals each cell at its own floor, so an uneven patch is safe und
   soak_for(edit plate, 400)
   plate.mark([upright(:brush, 6)])
   stopped = plate.cells.cells.items().map(cell => cell.metal)
-  expect plate.wax.cells.items().map(wax => wax.bed) == stopped
+  expect plate.covers.cells.items().map(cover => cover.bed) == stopped
 
   soak_for(edit plate, 100)
   expect plate.cells.cells.items().map(cell => cell.metal) == stopped
@@ -316,7 +316,7 @@ test "no bubble forms on metal that's being eaten under the wax" {
 
 test "a current rinses the spent liquid off bare metal faster than a still bath" {
   var still = Plate(160, 160)
-  still.wax.update((_, _, edit wax) => { wax.opening = whole })
+  still.covers.update((_, _, edit cover) => { cover.opening = whole })
   still.cells.update((_, _, edit cell) => { cell.spent_film = copper.capacity })
   var stirred = copy still
   for _ in 0..3 {
@@ -336,8 +336,8 @@ test "a bare bump is eaten faster than its floor, but not if the floor is under 
   })
 
   plate.lay_wax()
-  plate.wax.update((x, y, edit wax) => {
-    if (x, y) == (2, 2) or not is_floor_waxed { wax.opening = whole }
+  plate.covers.update((x, y, edit cover) => {
+    if (x, y) == (2, 2) or not is_floor_waxed { cover.opening = whole }
   })
 
   // A level face loses 24 units, less a fifth for its grain.

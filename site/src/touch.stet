@@ -4,20 +4,20 @@
 import graphics { Grid }
 import ./copper { Cell, Site, capacity, is_blend, whole }
 import ./grids { is_same_size }
-import ./wax { Wax }
+import ./cover { Cover }
 
-// A cell with its wax. Past the plate's edge, it's the nearest one inside.
-pub spec data Place { cell: Cell, wax: Wax }
+// A cell with its cover. Past the plate's edge, it's the nearest one inside.
+pub spec data Place { cell: Cell, cover: Cover }
 
 pub spec data Cross { here: Place, left: Place, right: Place, above: Place, below: Place }
 
-pub spec fn cross_at(cells: Grid<Cell>, wax: Grid<Wax>, x: Size, y: Size) -> Cross {
+pub spec fn cross_at(cells: Grid<Cell>, covers: Grid<Cover>, x: Size, y: Size) -> Cross {
   Cross {
-    here: Place { cell: cells.at(x, y), wax: wax.at(x, y) },
-    left: Place { cell: cells.at(x - 1, y), wax: wax.at(x - 1, y) },
-    right: Place { cell: cells.at(x + 1, y), wax: wax.at(x + 1, y) },
-    above: Place { cell: cells.at(x, y - 1), wax: wax.at(x, y - 1) },
-    below: Place { cell: cells.at(x, y + 1), wax: wax.at(x, y + 1) },
+    here: Place { cell: cells.at(x, y), cover: covers.at(x, y) },
+    left: Place { cell: cells.at(x - 1, y), cover: covers.at(x - 1, y) },
+    right: Place { cell: cells.at(x + 1, y), cover: covers.at(x + 1, y) },
+    above: Place { cell: cells.at(x, y - 1), cover: covers.at(x, y - 1) },
+    below: Place { cell: cells.at(x, y + 1), cover: covers.at(x, y + 1) },
   }
 }
 
@@ -25,14 +25,14 @@ spec fn Cross.any_beside(self, holds: fn(Place) -> Bool) -> Bool {
   holds(@left) or holds(@right) or holds(@above) or holds(@below)
 }
 
-// There's room for liquid against a cell that has been scratched, or undercut since it was waxed.
-pub spec fn Place.has_liquid(self) -> Bool { @wax.opening > 0 or @cell.metal < @wax.bed }
+// There's room for liquid against a cell that has been scratched, or undercut since it was covered.
+pub spec fn Place.has_liquid(self) -> Bool { @cover.opening > 0 or @cell.metal < @cover.bed }
 
 spec fn Place.has_fresh_liquid(self) -> Bool { @has_liquid() and @cell.spent_film < capacity }
 
 // The cell has no cover, or its wax, stop-out or grain has crumbled over a deep hollow.
 pub spec fn Place.is_bare(self) -> Bool {
-  @wax.opening > 0 or @wax.bed - @cell.metal > 4_500 + @wax.grip
+  @cover.opening > 0 or @cover.bed - @cell.metal > 4_500 + @cover.grip
 }
 
 pub spec fn Place.is_roofed_hollow(self) -> Bool { @has_liquid() and not @is_bare() }
@@ -51,7 +51,7 @@ pub spec fn Cross.touches_fresh_liquid(self) -> Bool {
 // deep, and the liquid all around it is at least half fresh.
 pub spec fn Cross.is_wide_open(self) -> Bool {
   is_wall = @any_beside(it => it.has_liquid() and it.cell.metal <= @here.cell.metal - 3_000)
-  (is_wall or (@here.wax.opening == whole and @here.cell.metal > 0))
+  (is_wall or (@here.cover.opening == whole and @here.cell.metal > 0))
     and @here.cell.spent_film <= capacity / 2
     and not @any_beside(it => it.cell.spent_film > capacity / 2)
 }
@@ -63,16 +63,16 @@ pub spec fn has_true_contact(site: Site, cross: Cross, is_under_bubble: Bool) ->
   (site.contact == 0 or is_exposed) and (site.contact >= whole / 10 or not cross.is_wide_open())
 }
 
-// A film is joined to the next cell's, but never through wax or the side of the tray.
+// A film is joined to the next cell's, but never through a cover or the side of the tray.
 pub spec fn has_true_join(
   site: Site,
   cells: Grid<Cell>,
-  wax: Grid<Wax>,
+  covers: Grid<Cover>,
   x: Size,
   y: Size,
   is_down: Bool,
 ) -> Bool {
-  cross = cross_at(cells, wax, x, y)
+  cross = cross_at(cells, covers, x, y)
   partner = if is_down { cross.below } else { cross.right }
   has_partner = if is_down { y + 1 < cells.height } else { x + 1 < cells.width }
   site.is_joined == (has_partner and cross.here.has_liquid() and partner.has_liquid())
@@ -81,11 +81,11 @@ pub spec fn has_true_join(
 pub spec fn has_true_joins(
   sites: Grid<Site>,
   cells: Grid<Cell>,
-  wax: Grid<Wax>,
+  covers: Grid<Cover>,
   is_down: Bool,
 ) -> Bool {
   every y in 0..cells.height {
-    every x in 0..cells.width { has_true_join(sites.at(x, y), cells, wax, x, y, is_down) }
+    every x in 0..cells.width { has_true_join(sites.at(x, y), cells, covers, x, y, is_down) }
   }
 }
 
@@ -101,33 +101,33 @@ pub proof fn films_stay_local(
   traded: [Cell],
   sites: Grid<Site>,
   cells: Grid<Cell>,
-  wax: Grid<Wax>,
+  covers: Grid<Cover>,
   is_down: Bool,
 ) {
   spec gap = if is_down { cells.width } else { 1 }
 
   require is_same_size(sites, cells)
-    and is_same_size(wax, cells)
+    and is_same_size(covers, cells)
     and traded.size == cells.cells.size
   require every k in 0..traded.size {
     is_blend(traded[k].spent_film, cells.cells.items(), sites.cells.items(), k, gap)
   }
 
-  claim if has_true_joins(sites, cells, wax, is_down) {
+  claim if has_true_joins(sites, cells, covers, is_down) {
     every y in 0..cells.height {
       every x in 0..cells.width {
-        is_local(traded[y * cells.width + x].spent_film, cross_at(cells, wax, x, y))
+        is_local(traded[y * cells.width + x].spent_film, cross_at(cells, covers, x, y))
       }
     }
   }
 
-  if not has_true_joins(sites, cells, wax, is_down) { return }
+  if not has_true_joins(sites, cells, covers, is_down) { return }
   prove every y in 0..cells.height {
     every x in 0..cells.width {
-      is_local(traded[y * cells.width + x].spent_film, cross_at(cells, wax, x, y))
+      is_local(traded[y * cells.width + x].spent_film, cross_at(cells, covers, x, y))
     }
   } by {
-    film_stays_local(traded[y * cells.width + x].spent_film, sites, cells, wax, x, y, is_down)
+    film_stays_local(traded[y * cells.width + x].spent_film, sites, cells, covers, x, y, is_down)
   }
 }
 
@@ -135,7 +135,7 @@ proof fn film_stays_local(
   film: Int,
   sites: Grid<Site>,
   cells: Grid<Cell>,
-  wax: Grid<Wax>,
+  covers: Grid<Cover>,
   x: Size,
   y: Size,
   is_down: Bool,
@@ -143,18 +143,18 @@ proof fn film_stays_local(
   spec gap = if is_down { cells.width } else { 1 }
 
   require is_same_size(sites, cells)
-    and is_same_size(wax, cells)
+    and is_same_size(covers, cells)
     and x < cells.width
     and y < cells.height
-  require has_true_joins(sites, cells, wax, is_down)
+  require has_true_joins(sites, cells, covers, is_down)
   require is_blend(film, cells.cells.items(), sites.cells.items(), y * cells.width + x, gap)
 
-  claim is_local(film, cross_at(cells, wax, x, y))
+  claim is_local(film, cross_at(cells, covers, x, y))
 
   // The cell that trades with this one is above it, or on its left, or ends the row before.
-  prove has_true_join(sites.at(x, y), cells, wax, x, y, is_down)
+  prove has_true_join(sites.at(x, y), cells, covers, x, y, is_down)
   (u, v) = if is_down { (x, y - 1) } else if x > 0 { (x - 1, y) } else { (cells.width - 1, y - 1) }
   if v >= 0 {
-    prove has_true_join(sites.at(u, v), cells, wax, u, v, is_down)
+    prove has_true_join(sites.at(u, v), cells, covers, u, v, is_down)
   }
 }

@@ -1,4 +1,4 @@
-// One plate on its way from wax to paper, and the prints that have been pulled so far.
+// One plate on its way from its ground to paper, and the prints that have been pulled so far.
 import graphics { Extent, Grid }
 import shading { vec2 }
 import ./burnisher/dab { Burnisher }
@@ -19,7 +19,7 @@ const roller_bands = 4
 const steps_per_band = 10
 pub const rolling_steps = roller_bands * steps_per_band
 
-pub table Stage | label: Str | is_waxed: Bool {
+pub table Stage | label: Str | is_covered: Bool {
   drawing       | "Draw"     | true
   biting        | "Bite"     | true
   inking        | "Wipe"     | false
@@ -148,22 +148,22 @@ pub fn Workshop.enter(edit self, stage: Stage, maker: Maker = :person) {
   }
 
   // The only move that's refused is printing a plate that has no ink.
-  claim @stage == if stage == :printing and old @stage.is_waxed { old @stage } else { stage }
+  claim @stage == if stage == :printing and old @stage.is_covered { old @stage } else { stage }
 
   // Printing takes no ink off the plate, and doesn't set the roller going again.
-  claim if not old @stage.is_waxed and not stage.is_waxed {
+  claim if not old @stage.is_covered and not stage.is_covered {
     identical(@inks, old @inks) and @rolled == old @rolled
   }
 
   // Ink goes into the grooves that this plate really has, and new wax covers all of them.
-  claim if old @stage.is_waxed and stage == :inking { ink.is_cleaned(@inks, @plate.cells) }
-  claim if not old @stage.is_waxed and stage.is_waxed {
+  claim if old @stage.is_covered and stage == :inking { ink.is_cleaned(@inks, @plate.cells) }
+  claim if not old @stage.is_covered and stage.is_covered {
     @plate.is_sealed() and @plate.laid.ground == :wax
   }
 
   // A drawing lasts from one dip to the next.
-  claim if old @stage.is_waxed {
-    identical(@plate.wax, old @plate.wax) and @plate.laid == old @plate.laid
+  claim if old @stage.is_covered {
+    identical(@plate.covers, old @plate.covers) and @plate.laid == old @plate.laid
   }
 
   if stage == @stage or not can_go(@stage, stage) { return }
@@ -172,8 +172,8 @@ pub fn Workshop.enter(edit self, stage: Stage, maker: Maker = :person) {
     @dips.push(@age)
   }
 
-  if stage.is_waxed and not @stage.is_waxed { @plate.lay_wax() }
-  if @stage.is_waxed and not stage.is_waxed { (@inks, @rolled) = (ink.clean(@plate.cells), 0) }
+  if stage.is_covered and not @stage.is_covered { @plate.lay_wax() }
+  if @stage.is_covered and not stage.is_covered { (@inks, @rolled) = (ink.clean(@plate.cells), 0) }
   if stage == :printing {
     press.lay(edit @prints, Print { ink: press.pull(@inks), maker })
   }

@@ -2,7 +2,7 @@ import ./ink { Amount }
 import ./tests/helpers/small_plate {
   Action, Actions, act, dip, inking_a_line, roll_on_ink, step_for, upright, wipe_clean,
 }
-import ./wax
+import ./cover
 
 fn depth(shop: Workshop, x: Int) -> Int { shop.plate.cells.at(x, 5).depth() }
 
@@ -234,7 +234,7 @@ test "a ground takes off all that was on the plate, and leaves the metal, the ba
   worked.work([upright(:scraper, 20), upright(:brush, 45)])
   worked.lay_ground(second, 2)
   plain.lay_ground(second, 2)
-  expect worked.plate.wax.cells.items() == plain.plate.wax.cells.items()
+  expect worked.plate.covers.cells.items() == plain.plate.covers.cells.items()
   expect worked.plate.cells.cells.items() == bitten().plate.cells.cells.items()
   expect worked.plate.laid.ground == second and worked.dips == [150] and worked.timer == 150
 }
@@ -246,24 +246,25 @@ test "grains lie in an old groove too, and the bath deepens it only between them
   shop.enter(:biting)
   shop.step()
   is_safe = List.filled_by(12, y => shop.plate.cells.at(10, y).metal == before.at(10, y).metal)
-  expect is_safe == List.filled_by(12, y => shop.plate.wax.at(10, y).opening == 0)
+  expect is_safe == List.filled_by(12, y => shop.plate.covers.at(10, y).opening == 0)
   expect is_safe.has(true) and is_safe.has(false)
 }
 
 test "a ground can only be laid at Draw, and a new plate or going back to it brings wax" {
   var shop = Workshop(60, 12)
   shop.lay_ground(:fine_rosin, 1)
-  grains = copy shop.plate.wax
+  grains = copy shop.plate.covers
   stages: List<Stage> = each([], [:biting], [:inking], [:inking, :printing])
   for stage in stages {
     shop.enter(stage)
     shop.lay_ground(:coarse_rosin, 2)
     expect shop.plate.laid.ground == :fine_rosin
-    expect shop.plate.wax.cells.items() == grains.cells.items()
+    expect shop.plate.covers.cells.items() == grains.cells.items()
   }
 
-  if shop.stage.is_waxed { shop.take_new_plate() } else { shop.enter(each(:drawing, :biting)) }
-  expect shop.plate.laid.ground == :wax and shop.plate.wax.cells.items().all(it => it == wax.Wax {})
+  if shop.stage.is_covered { shop.take_new_plate() } else { shop.enter(each(:drawing, :biting)) }
+  expect shop.plate.laid.ground == :wax
+    and shop.plate.covers.cells.items().all(it => it == cover.Cover {})
 }
 
 test "rosin that's laid and taken off again makes no difference to a print" {

@@ -200,7 +200,8 @@ pub fn World.new(seed: Int, prints: [KeptPrint]) -> World {
 
 // The person's plate is as it was at a backup, and nobody is at work on it.
 pub fn World.restored(seed: Int, prints: [KeptPrint], plate: Kept, stake: Stake) -> World {
-  claim backup.has_grids(plate.cells, plate.wax, plate.inks, result.shop) and result.stake == stake
+  claim backup.has_grids(plate.cells, plate.covers, plate.inks, result.shop)
+    and result.stake == stake
   claim backup.are_copies(prints, result.shop.prints) and not result.etcher.is_busy()
 
   shop = backup.restore(plate, backup.restore_prints(prints))
@@ -218,14 +219,14 @@ pub fn World.obey(edit self, order: Order) {
 
   claim before Workshop.enter(_, _, _) { Workshop.work called }
 
-  // The person's plate, and their lines in its wax, only go by an order that says what it costs.
+  // The person's plate, and their lines in its ground, only go by an order that says what it costs.
   spec is_safe = loss_from(order, old @stake, old @shop.plate.laid) is none
   claim if is_safe and old @stake != :nothing {
     Workshop.take_new_plate never called and @stake != :nothing
   }
 
-  claim if is_safe and old @stake == :unbitten_lines and old @shop.stage.is_waxed {
-    @shop.stage.is_waxed
+  claim if is_safe and old @stake == :unbitten_lines and old @shop.stage.is_covered {
+    @shop.stage.is_covered
   }
 
   // A ground that they've used a tool on counts as worked until it's gone. It's only replaced, or
@@ -237,11 +238,11 @@ pub fn World.obey(edit self, order: Order) {
     is_worked(@stake)
   }
 
-  claim if is_safe and is_worked(old @stake) and old @shop.stage.is_waxed {
+  claim if is_safe and is_worked(old @stake) and old @shop.stage.is_covered {
     Plate.lay_ground never called
       and Plate.lay_wax never called
-      and (is_worked(@stake) or not @shop.stage.is_waxed)
-      and (@shop.stage.is_waxed
+      and (is_worked(@stake) or not @shop.stage.is_covered)
+      and (@shop.stage.is_covered
         or old @shop.plate.laid.ground == :wax
         or old @shop.plate.laid.is_dipped)
   }
@@ -371,7 +372,7 @@ fn World.enter(edit self, stage: Stage) {
   @shop.enter(stage)
   if @shop.stage == before { return }
   @earlier_stake = @stake
-  is_still_worked = stage.is_waxed and is_worked(@stake)
+  is_still_worked = stage.is_covered and is_worked(@stake)
   @set_stake(if is_still_worked { :worked_ground } else { :some_work })
   if stage == :biting { @note(:dipped) }
   if stage == :printing { @note(:printed) }
@@ -507,7 +508,7 @@ pub fn World.back_up(edit self) -> (Taken, Stake)? {
   claim (result is none) == (@stake == :nothing) and @made.is_empty()
   claim if result is some((plate, stake)) {
     stake != :nothing
-      and backup.has_grids(plate.cells.items(), plate.wax.items(), plate.inks.items(), @shop)
+      and backup.has_grids(plate.cells.items(), plate.covers.items(), plate.inks.items(), @shop)
   }
 
   @finish_strokes()

@@ -2,7 +2,7 @@ import shading { vec2 }
 import ./copper { Cell }
 import ./ink { Amount, Ink }
 import ./tests/helpers/small_plate { total_copper }
-import ./wax { Wax }
+import ./cover { Cover }
 
 // A blank plate, with nobody at work on it.
 fn blank(width: Int, height: Int) -> World {
@@ -42,10 +42,10 @@ fn pull_print(edit world: World) {
 }
 
 // Everything of the plate's and the prints' that could be changed.
-fn contents(world: World) -> (List<Cell>, List<Wax>, List<Ink>, List<List<Amount>>, Status) {
+fn contents(world: World) -> (List<Cell>, List<Cover>, List<Ink>, List<List<Amount>>, Status) {
   (
     world.shop.plate.cells.cells.items(),
-    world.shop.plate.wax.cells.items(),
+    world.shop.plate.covers.cells.items(),
     world.shop.inks.cells.items(),
     world.shop.prints.map(print => print.ink.cells.items().map(it => it)),
     world.status(),
@@ -123,7 +123,7 @@ test "a sketch is finished just the same if a time is chosen meanwhile" {
     if is_time_chosen { world.obey(:set_timer(600)) }
     while world.etcher.is_busy() { pass_steps(edit world, 1) }
     expect world.shop.timer == if is_time_chosen { 600 } else { 300 }
-    world.shop.plate.wax.cells.items().map(wax => wax.opening)
+    world.shop.plate.covers.cells.items().map(cover => cover.opening)
   })
 
   expect drawings[0].count(opening => opening > 0) > 10_000
@@ -173,7 +173,7 @@ type Deeds = List<Deed> where it.size <= 16
 // What has to come back. A plate in the bath counts as lifted out.
 data State {
   cells: List<Cell>,
-  wax: List<Wax>,
+  covers: List<Cover>,
   inks: List<Ink>,
   stage: Stage,
   dips: List<Size>,
@@ -182,11 +182,11 @@ data State {
 }
 
 fn state_of(world: World) -> State? {
-  (cells, wax, inks, _, status) = contents(world)
+  (cells, covers, inks, _, status) = contents(world)
   if status.stake == :nothing { return none }
   stage = if status.stage == :biting { Stage.drawing } else { status.stage }
   dips = if status.dip > 0 { status.dips + [status.dip] } else { status.dips }
-  State { cells, wax, inks, stage, dips, timer: status.timer, laid: status.laid }
+  State { cells, covers, inks, stage, dips, timer: status.timer, laid: status.laid }
 }
 
 fn own_prints(world: World) -> List<List<Amount>> {
@@ -303,7 +303,7 @@ test "a plate that's thrown away doesn't come back, even if the next is drawn on
   sitting.world.obey(:new_plate)
   for _ in 0..20 { sitting.act(:use(:needle, 0)) }
   sitting.act(:lose_gpu)
-  expect sitting.world.shop.plate.wax.at(7, 3).opening == 0
+  expect sitting.world.shop.plate.covers.at(7, 3).opening == 0
 }
 
 test "the person's prints come back in their order, without the etcher's" {

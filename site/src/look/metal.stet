@@ -21,19 +21,19 @@ const raw_copper = rgb(0.62, 0.13, 0.025)
 const corner: F32 = 5
 const bevel: F32 = 3.5
 
-// `waxed` and `dipped` go from 0.0 to 1.0 as the wax is laid and as the plate goes in the bath.
+// `covered` and `dipped` go from 0.0 to 1.0 as a ground is laid and as the plate goes in the bath.
 // `blur` is the width of a pixel.
-pub fn draw(edit pass: RenderPass, surface: Surface, waxed: F32, dipped: F32, blur: F32) {
+pub fn draw(edit pass: RenderPass, surface: Surface, covered: F32, dipped: F32, blur: F32) {
   plate.grown(20).paint(edit pass, (_, at) => {
     (point, beside) = (surface.at(at), surface.beside(at))
     shine = sheen(at)
     metal = copper_at(at, point, beside, shine)
     inked = with_ink(metal, point, shine)
 
-    // Wax melts off in patches.
-    melting = smoothstep(-0.15, 0.15, waxed * 1.4 - 0.2 - noise(at * 0.012))
-    covered = ground_at(at, point, beside, shine, dipped, metal, blur)
-    face = inked.mix(covered, melting)
+    // A ground melts off in patches.
+    melting = smoothstep(-0.15, 0.15, covered * 1.4 - 0.2 - noise(at * 0.012))
+    ground = ground_at(at, point, beside, shine, dipped, metal, blur)
+    face = inked.mix(ground, melting)
 
     outside = plate.distance_to(at, corner)
     edge = polished * (0.45 + 0.55 * plate.facing(at, corner)) + polished * 0.12
@@ -78,9 +78,9 @@ fn ground_at(
 
   // Bright copper is nearly as pale as rosin, so a scratch through that has a redder edge.
   scratch_edge = smoothstep(0, 0.9, 4 * point.dust * (1 - point.dust)) * (1 - point.varnish)
-  line = whiting.mix(shadow_blue, point.dust).mix(violet, point.varnish)
+  old_color = whiting.mix(shadow_blue, point.dust).mix(violet, point.varnish)
   ground = cover.mix(open, point.seen_bare(blur)).mix(raw_copper, scratch_edge)
-  mix_by_eye(ground, line, point.old_line * saturate(1 - point.bare * (1 - point.dust) * 3))
+  mix_by_eye(ground, old_color, point.old_work * saturate(1 - point.bare * (1 - point.dust) * 3))
 }
 
 // Equal steps of `share` look about equal, as they wouldn't if amounts of light were mixed.

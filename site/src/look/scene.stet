@@ -23,7 +23,7 @@ data Visit { print: Size, framed: Box, focus: Vec2 }
 // what the loupe looks at.
 pub type Scene {
   framed: Box = plate_view,
-  waxed: F32 = 1,
+  covered: F32 = 1,
   dipped: F32 = 0,
   time: F64 = 0.0,
   pulling: F32 = long_ago,
@@ -97,7 +97,7 @@ pub fn Scene.follow(
     @framed = @framed.mix(goal, 1 - exp(-seconds * 4))
   }
 
-  @waxed = mix(@waxed, if shop.stage.is_waxed { 1 } else { 0 }, 1 - exp(-seconds * 5))
+  @covered = mix(@covered, if shop.stage.is_covered { 1 } else { 0 }, 1 - exp(-seconds * 5))
   @dipped = mix(@dipped, if shop.stage == :biting { 1 } else { 0 }, 1 - exp(-seconds * 7))
   @time += seconds
 }
@@ -182,11 +182,15 @@ fn Scene.draw_loupe(self, shop: Workshop, surface: Surface, reach: F32?, take fr
     )
 
     pass.set_viewport(0, height - cut_height, width, cut_height)
-    section.Cut { middle: @focus, width: loupe_width, waxed: @waxed, dipped: @dipped, blur }.draw(
-      edit pass,
-      surface,
-      shop.plate.bubbles,
-    )
+    cut = section.Cut {
+      middle: @focus,
+      width: loupe_width,
+      covered: @covered,
+      dipped: @dipped,
+      blur,
+    }
+
+    cut.draw(edit pass, surface, shop.plate.bubbles)
   })
 }
 
@@ -221,7 +225,7 @@ fn Scene.draw_from_above(
   is_wet = @dipped > 0.004
   pass.fill(pixel => bench.wood(pixel.position_2d(), pixel.uv))
   if is_wet { bath.draw_tray(edit pass, @dipped, blur) }
-  metal.draw(edit pass, surface, @waxed, @dipped, blur)
+  metal.draw(edit pass, surface, @covered, @dipped, blur)
   if is_wet {
     bath.draw_liquid(edit pass, surface, @dipped, F32(@time), blur)
     bath.draw_bubbles(edit pass, shop.plate.bubbles, blur)

@@ -1,5 +1,5 @@
 // A cut through the plate along one row, which shows how deep a groove is and how far it has crept
-// under the wax. Here y is the distance below the plate's first surface.
+// under its cover. Here y is the distance below the plate's first surface.
 import graphics { RenderPass }
 import shading { Camera2d, Quad, Rgb, Rgba, Vec2, mix, noise, rgb, saturate, smoothstep, vec2 }
 import ../bubbles { Bubble, Bubbles }
@@ -20,9 +20,9 @@ const air = rgb(0.62, 0.58, 0.5)
 // Rosin is only pale on its surface.
 const amber = rgb(0.34, 0.2, 0.02)
 
-// The cut runs through `middle`, and is `width` cells long. `waxed` and `dipped` go from 0.0 to
+// The cut runs through `middle`, and is `width` cells long. `covered` and `dipped` go from 0.0 to
 // 1.0.
-pub data Cut { middle: Vec2, width: F32, waxed: F32, dipped: F32, blur: F32 }
+pub data Cut { middle: Vec2, width: F32, covered: F32, dipped: F32, blur: F32 }
 
 pub const height = headroom + thickness
 
@@ -90,10 +90,10 @@ fn Cut.solids(self, at: Vec2, point: Point) -> Rgba {
   top = mix(-wax_thickness * (1 + point.varnish * 0.8), bead, point.dust * (1 - point.varnish))
   roof = @between(top, bed, at.y) * smoothstep(0.5, 0.38, point.bare)
   ground = (metal.smoked_wax * 2).mix(amber, point.dust)
-  wax = ground.mix(metal.varnish, point.varnish).with_alpha(roof * @waxed)
+  cover = ground.mix(metal.varnish, point.varnish).with_alpha(roof * @covered)
 
   inked = @between(floor - point.ink * thickness, floor + 1, at.y) * saturate(point.ink * 200)
-  over(copper, over(wax, metal.wet_ink.with_alpha(inked * (1 - @waxed))))
+  over(copper, over(cover, metal.wet_ink.with_alpha(inked * (1 - @covered))))
 }
 
 fn Cut.between(self, top: F32, bottom: F32, y: F32) -> F32 {

@@ -8,7 +8,7 @@ import ./bench { plate_height, plate_size, plate_width }
 pub type Surface { relief: g.Texture, liquid: g.Texture, ground: g.Texture }
 
 // `depth`, `ink` and `hollow` are shares of the plate's thickness. The rest go from 0.0 to 1.0.
-// `old_line` is how plainly a groove shows through its cover.
+// `old_line` is how plainly earlier lines and aquatints show through the cover.
 pub data Point {
   depth: F32,
   bare: F32,
@@ -18,7 +18,7 @@ pub data Point {
   spent_film: F32,
   spent_bath: F32,
   dust: F32,
-  old_line: F32,
+  old_work: F32,
 }
 
 // Covered work shows more plainly the darker it would print, so it stands out from any paler tone.
@@ -58,22 +58,22 @@ pub fn Surface.refresh(self, shop: Workshop) {
   g.redraw_textures([@relief, @liquid, @ground], transparent, (edit pass) => {
     pass.fill_with_output(:replace, pixel => {
       (x, y) = (pixel.column(), pixel.row())
-      (cell, wax) = (shop.plate.cells.at(x, y), shop.plate.wax.at(x, y))
-      hold = F32(wax.covered_hold) / thickness
+      (cell, cover) = (shop.plate.cells.at(x, y), shop.plate.covers.at(x, y))
+      hold = F32(cover.covered_hold) / thickness
       g.Output {
         color: rgba(
           F32(cell.depth()) / thickness,
-          F32(wax.bare(cell.metal)) / whole,
-          F32(wax.varnish) / whole,
+          F32(cover.bare(cell.metal)) / whole,
+          F32(cover.varnish) / whole,
           F32(shop.inks.at(x, y).amount) / thickness,
         ),
         second: rgba(
-          F32(wax.hollow(cell.metal)) / thickness,
+          F32(cover.hollow(cell.metal)) / thickness,
           F32(cell.spent_film) / capacity,
           F32(cell.spent_bath) / capacity,
           0,
         ),
-        third: rgba(F32(wax.dust) / whole, hold, if wax.is_line { hold } else { 0 }, 0),
+        third: rgba(F32(cover.dust) / whole, hold, if cover.is_line { hold } else { 0 }, 0),
       }
     })
   })
@@ -91,7 +91,7 @@ pub inline fn Surface.at(self, at: Vec2) -> Point {
     spent_film: liquid.g,
     spent_bath: liquid.b,
     dust: ground.r,
-    old_line: plainness(ground.g * thickness, ground.b * thickness),
+    old_work: plainness(ground.g * thickness, ground.b * thickness),
   }
 }
 

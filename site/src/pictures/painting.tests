@@ -10,9 +10,9 @@ test "each shade is sealed in its turn with no cell missed, and the margin with 
     for y in 0..90 {
       for x in 0..720 {
         edge = 180 * (k + 1)
-        wax = shop.plate.wax.at(x, y)
-        if x < edge or x > 700 or y < 20 { expect wax.opening == 0 }
-        if edge + 1 < x < 697 and y > 22 { expect wax.varnish == 0 }
+        cover = shop.plate.covers.at(x, y)
+        if x < edge or x > 700 or y < 20 { expect cover.opening == 0 }
+        if edge + 1 < x < 697 and y > 22 { expect cover.varnish == 0 }
       }
     }
   }

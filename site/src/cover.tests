@@ -1,15 +1,15 @@
 import graphics { Grid }
 import ./strokes { Tool }
 
-fn marked(marks: [Stroke]) -> Grid<Wax> {
-  var grid = Grid.filled(60, 60, Wax {})
-  strokes.apply(edit grid, marks, (x, y, stroke, edit wax) => wax.mark(x, y, stroke, 50_000))
+fn marked(marks: [Stroke]) -> Grid<Cover> {
+  var grid = Grid.filled(60, 60, Cover {})
+  strokes.apply(edit grid, marks, (x, y, stroke, edit cover) => cover.mark(x, y, stroke, 50_000))
   grid
 }
 
 fn across(tool: Tool, y: F32) -> Stroke { tool.stroke(vec2(10, y), vec2(50, y)) }
 
-fn open_rows(grid: Grid<Wax>) -> List<Int> {
+fn open_rows(grid: Grid<Cover>) -> List<Int> {
   List.filled_by(60, y => y).filter(y => grid.at(30, y).opening > whole / 2)
 }
 
@@ -29,7 +29,7 @@ test "the comb draws five lines, and the scraper one broad band" {
 }
 
 test "the roulette pricks scattered holes" {
-  expect 60 < marked([across(:roulette, 30)]).cells.items().count(wax => wax.opening > 0) < 240
+  expect 60 < marked([across(:roulette, 30)]).cells.items().count(cover => cover.opening > 0) < 240
 }
 
 test "the brush covers what was scratched before it, and not what's scratched after" {
@@ -37,7 +37,7 @@ test "the brush covers what was scratched before it, and not what's scratched af
     across(:needle, 20.5), across(:needle, 55.5), across(:brush, 25), across(:needle, 30.5),
   ])
   expect open_rows(grid) == [30, 55]
-  expect grid.at(30, 20) == Wax { opening: 0, bed: 50_000, varnish: whole }
+  expect grid.at(30, 20) == Cover { opening: 0, bed: 50_000, varnish: whole }
 }
 
 test "every stroke of a long list is drawn" {
@@ -45,14 +45,14 @@ test "every stroke of a long list is drawn" {
 }
 
 test "wax roofs a shallow hollow, and crumbles over a deep one" {
-  expect Wax {}.is_wet(copper.thickness - 1) and Wax {}.bare(copper.thickness - 4_000) == 0
-  expect Wax {}.bare(copper.thickness - 7_000) == whole
+  expect Cover {}.is_wet(copper.thickness - 1) and Cover {}.bare(copper.thickness - 4_000) == 0
+  expect Cover {}.bare(copper.thickness - 7_000) == whole
 }
 
 test "the brush seals the cells whose middles it covers, and no others" {
-  var grid = Grid.filled(60, 60, Wax { opening: whole })
+  var grid = Grid.filled(60, 60, Cover { opening: whole })
   dab = Tool.brush.stroke(vec2(25, 35), vec2(25, 35))
-  strokes.apply(edit grid, [dab], (x, y, stroke, edit wax) => wax.mark(x, y, stroke, 50_000))
+  strokes.apply(edit grid, [dab], (x, y, stroke, edit cover) => cover.mark(x, y, stroke, 50_000))
   for y in 0..60 {
     for x in 0..60 {
       expect grid.at(x, y).is_wet(50_000) == ((center_of(x, y) - dab.to).length() > 18)
@@ -60,24 +60,24 @@ test "the brush seals the cells whose middles it covers, and no others" {
   }
 }
 
-type WaxTool = Tool where it is :needle | :comb | :roulette | :scraper | :brush
-type Moves = List<(WaxTool, u8, u8, u8, u8)> where it.size <= 4
+type DrawingTool = Tool where it is :needle | :comb | :roulette | :scraper | :brush
+type Moves = List<(DrawingTool, u8, u8, u8, u8)> where it.size <= 4
 
 test "skipping the cells far from a stroke changes nothing, whichever way it goes" (moves: Moves) {
   marks = moves.map(((tool, a, b, c, d)) => {
     tool.stroke(vec2(F32(a), F32(b)) / 4, vec2(F32(c), F32(d)) / 4)
   })
 
-  var everywhere = Grid.filled(60, 60, Wax {})
+  var everywhere = Grid.filled(60, 60, Cover {})
   for stroke in marks {
-    everywhere.update((x, y, edit wax) => wax.mark(x, y, stroke, 50_000))
+    everywhere.update((x, y, edit cover) => cover.mark(x, y, stroke, 50_000))
   }
 
   expect marked(marks).cells.items() == everywhere.cells.items()
 }
 
 test "a grain roofs a deeper hollow than wax, until the bath has loosened it" {
-  var grain = Wax.dusted(copper.thickness, true)
+  var grain = Cover.dusted(copper.thickness, true)
   for _ in 0..1_200 { grain.loosen() }
   expect grain.bare(copper.thickness - 12_000) == 0
     and grain.bare(copper.thickness - 15_000) == whole
@@ -87,9 +87,9 @@ test "a grain roofs a deeper hollow than wax, until the bath has loosened it" {
 
 test "a tool clears grains and stop-out wherever it would clear wax" {
   stroke = across(each(:needle, :comb, :roulette, :scraper), 30.3)
-  var grid = Grid.filled(60, 60, Wax.dusted(50_000, true))
+  var grid = Grid.filled(60, 60, Cover.dusted(50_000, true))
   marks = [Tool.brush.stroke(vec2(0, 0), vec2(10, 60)), stroke]
-  strokes.apply(edit grid, marks, (x, y, made, edit wax) => wax.mark(x, y, made, 50_000))
+  strokes.apply(edit grid, marks, (x, y, made, edit cover) => cover.mark(x, y, made, 50_000))
   expect grid.cells.items().map(it => it.opening)
     == marked([stroke]).cells.items().map(it => it.opening)
 }

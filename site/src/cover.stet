@@ -1,10 +1,10 @@
-// The wax that protects the plate, and what each tool does to it. Rosin is kept as wax is, with an
-// opening wherever no grain has fallen.
+// What covers one cell of the plate, whether that's wax, rosin or stop-out, and what each tool does
+// to it. Rosin has an opening wherever no grain has fallen.
 import shading { Vec2, clamp, exp, saturate, vec2 }
 import ./copper { Copper, Share, whole }
 import ./strokes { Stroke, center_of, speck, to_share }
 
-// Wax can roof over a hollow that's this deep. Over a deeper one it crumbles away.
+// Any cover can roof over a hollow that's this deep. Over a deeper one it crumbles away.
 const strongest_roof = 4_500
 const units_to_crumble_a_share = 8
 
@@ -24,7 +24,7 @@ pub type Grip = i32 where 0 <= it <= first_grip
 // when it was last covered. The last four only change how it looks. `dust` is how much of the cell
 // is rosin that no tool has cleared, `covered_hold` is the ink that the work under the cover would
 // hold there, and `is_line` says whether a tool drew that work, where rosin might have pitted it.
-pub data Wax {
+pub data Cover {
   opening: Share = 0,
   bed: Copper = copper.thickness,
   grip: Grip = 0,
@@ -35,8 +35,8 @@ pub data Wax {
 }
 
 // A cell that has just been dusted with rosin.
-pub fn Wax.dusted(metal: Copper, is_grain: Bool) -> Wax {
-  Wax {
+pub fn Cover.dusted(metal: Copper, is_grain: Bool) -> Cover {
+  Cover {
     opening: if is_grain { 0 } else { whole },
     bed: metal,
     grip: if is_grain { first_grip } else { 0 },
@@ -44,32 +44,33 @@ pub fn Wax.dusted(metal: Copper, is_grain: Bool) -> Wax {
   }
 }
 
-pub fn Wax.loosen(edit self) { @grip = max(@grip - grip_lost_in_a_step, 0) }
+pub fn Cover.loosen(edit self) { @grip = max(@grip - grip_lost_in_a_step, 0) }
 
-// How far the metal has been eaten away from under the wax.
-pub fn Wax.hollow(self, metal: Copper) -> Copper { max(@bed - metal, 0) }
+// How far the metal has been eaten away from under the cover.
+pub fn Cover.hollow(self, metal: Copper) -> Copper { max(@bed - metal, 0) }
 
 // Whether the cell has been bitten since it was covered, other than between grains of rosin.
-pub fn Wax.has_new_line(self, metal: Copper) -> Bool { metal < @bed and @dust <= whole / 2 }
+pub fn Cover.has_new_line(self, metal: Copper) -> Bool { metal < @bed and @dust <= whole / 2 }
 
-// How much of the cell has no wax over it, whether that was scratched or has crumbled.
-pub fn Wax.bare(self, metal: Copper) -> Share {
+// How much of the cell has no cover over it, whether that was scratched or has crumbled.
+pub fn Cover.bare(self, metal: Copper) -> Share {
   crumbled = (@hollow(metal) - strongest_roof - @grip) / units_to_crumble_a_share
   max(@opening, min(crumbled, whole))
 }
 
 // Whether there's room for liquid against this cell's metal.
-pub fn Wax.is_wet(self, metal: Copper) -> Bool { @opening > 0 or metal < @bed }
+pub fn Cover.is_wet(self, metal: Copper) -> Bool { @opening > 0 or metal < @bed }
 
-// Wax fills a groove to its floor, so liquid can't get in again until it's scratched or undercut.
-pub fn Wax.seal(edit self, metal: Copper) {
+// Stop-out fills a groove to its floor, so no liquid gets in again until it's scratched or
+// undercut.
+pub fn Cover.seal(edit self, metal: Copper) {
   claim not @is_wet(metal) and @bare(metal) == 0
 
   (@opening, @bed, @grip) = (0, metal, 0)
 }
 
-// Changes the wax in column x and row y, if the stroke touches it.
-pub fn Wax.mark(edit self, x: Int, y: Int, stroke: Stroke, metal: Copper) {
+// Changes the cover in column x and row y, if the stroke touches it.
+pub fn Cover.mark(edit self, x: Int, y: Int, stroke: Stroke, metal: Copper) {
   at = center_of(x, y)
   if stroke.tool == :brush {
     covered = coverage(stroke, at)
