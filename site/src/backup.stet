@@ -5,7 +5,8 @@ import ./copper { Cell, adds_up }
 import ./ink { Amount, Ink }
 import ./plate { Plate }
 import ./press { Print, made_by }
-import ./cover { Cover }
+import ./cover { Cover, Look, OldWork }
+import ./resist { Resist }
 import ./workshop { Progress, Workshop }
 
 // Each grid is a row of plain numbers, three to a cell. A browser reads those back in one piece,
@@ -40,9 +41,11 @@ spec fn has_cells(numbers: [i32], cells: [Cell]) -> Bool {
 
 spec fn has_covers(numbers: [i32], covers: [Cover]) -> Bool {
   numbers.size == 3 * covers.size and every k, it in covers {
-    numbers[3 * k] == it.opening + (if it.is_line { 512 } else { 0 }) + it.dust * 65_536
-      and numbers[3 * k + 1] == it.bed + it.grip * 65_536
-      and numbers[3 * k + 2] == it.covered_hold + it.varnish * 65_536
+    Cover { resist, look } = it
+    numbers[3 * k]
+        == resist.opening + (if look.old_work.is_line { 512 } else { 0 }) + look.dust * 65_536
+      and numbers[3 * k + 1] == resist.bed + resist.grip * 65_536
+      and numbers[3 * k + 2] == look.old_work.hold + look.varnish * 65_536
   }
 }
 
@@ -149,25 +152,30 @@ pub fn restore_prints(kept: [KeptPrint]) -> List<Print> {
 
 // ## Grids
 
-// A cell's cover has seven fields, so they share the three numbers.
+// A cover has seven fields, so they share the three numbers. The low half of a number has room for
+// any amount of copper, which is at most 60,000. The high half holds up to 32,767, and so has room
+// for a grip of 32,000. A Share is at most 256, which leaves the next bit free to mark a line.
+const high_half = 1 << 16
+const line_bit = 1 << 9
+
 fn pack(cover: Cover) -> [i32; 3] {
+  claim never panics
+
+  Cover { resist, look } = cover
   [
-    cover.opening + (if cover.is_line { 512 } else { 0 }) + cover.dust * 65_536,
-    cover.bed + cover.grip * 65_536,
-    cover.covered_hold + cover.varnish * 65_536,
+    resist.opening + (if look.old_work.is_line { line_bit } else { 0 }) + look.dust * high_half,
+    resist.bed + resist.grip * high_half,
+    look.old_work.hold + look.varnish * high_half,
   ]
 }
 
 fn unpack(a: i32, b: i32, c: i32) -> Cover {
-  is_line = a % 65_536 >= 512
+  is_line = a % high_half >= line_bit
+  opening = a % high_half - (if is_line { line_bit } else { 0 })
+  old_work = OldWork { hold: c % high_half, is_line }
   Cover {
-    opening: a % 65_536 - (if is_line { 512 } else { 0 }),
-    is_line,
-    dust: a / 65_536,
-    bed: b % 65_536,
-    grip: b / 65_536,
-    covered_hold: c % 65_536,
-    varnish: c / 65_536,
+    resist: Resist { opening, bed: b % high_half, grip: b / high_half },
+    look: Look { varnish: c / high_half, dust: a / high_half, old_work },
   }
 }
 

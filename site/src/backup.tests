@@ -58,6 +58,6 @@ test "rosin comes back with every grain, its stop-out, and the grip that it had 
   }
 
   restored = restore(read(of(shop)), [])
-  expect grids(restored) == grids(shop) and grids(shop).1.any(cover => cover.grip > 0)
+  expect grids(restored) == grids(shop) and grids(shop).1.any(cover => cover.resist.grip > 0)
   expect restored.plate.laid == ground.Laid { ground: :coarse_rosin, is_dipped: steps > 0 }
 }

@@ -2,71 +2,37 @@
 // to it. Rosin has an opening wherever no grain has fallen.
 import shading { Vec2, clamp, exp, saturate, vec2 }
 import ./copper { Copper, Share, whole }
+import ./resist { Resist, first_grip }
 import ./strokes { Stroke, center_of, speck, to_share }
-
-// Any cover can roof over a hollow that's this deep. Over a deeper one it crumbles away.
-const strongest_roof = 4_500
-const units_to_crumble_a_share = 8
-
-// A grain of rosin can roof a deeper hollow, until the bath has loosened its grip. That goes by
-// time. If it went by depth alone, no grain that lasted 40 s in fresh liquid would ever crumble on
-// a plate that's dusted all over, which spends its bath first.
-const first_grip = 32_000
-const grip_lost_in_a_step = 20
 
 // How many times the middle of the roulette pricks a cell, on average, for each cell that it rolls.
 // One pass then bares a quarter of the middle of its track.
 const pricks_in_a_cell: F32 = 0.0165
 
-pub type Grip = i32 where 0 <= it <= first_grip
+// `resist` decides what's bitten, and `look` only changes what's seen.
+pub data Cover { resist: Resist = Resist {}, look: Look = Look {} }
 
-// `opening` is how much of the cell has been scratched bare, and `bed` is how much metal it had
-// when it was last covered. The last four only change how it looks. `dust` is how much of the cell
-// is rosin that no tool has cleared, `covered_hold` is the ink that the work under the cover would
-// hold there, and `is_line` says whether a tool drew that work, where rosin might have pitted it.
-pub data Cover {
-  opening: Share = 0,
-  bed: Copper = copper.thickness,
-  grip: Grip = 0,
-  varnish: Share = 0,
-  dust: Share = 0,
-  covered_hold: Copper = 0,
-  is_line: Bool = false,
-}
+// `varnish` is how much of the cell has been stopped out, and `dust` is how much of it is rosin
+// that no tool has cleared.
+pub data Look { varnish: Share = 0, dust: Share = 0, old_work: OldWork = OldWork {} }
+
+// What shows through a cover. `hold` is the ink that the metal under it would hold, and `is_line`
+// says whether a tool drew that, where rosin might have pitted it.
+pub data OldWork { hold: Copper = 0, is_line: Bool = false }
+
+// A cell that has just been waxed.
+pub fn Cover.waxed(metal: Copper) -> Cover { Cover { resist: Resist { bed: metal } } }
 
 // A cell that has just been dusted with rosin.
 pub fn Cover.dusted(metal: Copper, is_grain: Bool) -> Cover {
   Cover {
-    opening: if is_grain { 0 } else { whole },
-    bed: metal,
-    grip: if is_grain { first_grip } else { 0 },
-    dust: whole,
+    resist: Resist {
+      opening: if is_grain { 0 } else { whole },
+      bed: metal,
+      grip: if is_grain { first_grip } else { 0 },
+    },
+    look: Look { dust: whole },
   }
-}
-
-pub fn Cover.loosen(edit self) { @grip = max(@grip - grip_lost_in_a_step, 0) }
-
-// How far the metal has been eaten away from under the cover.
-pub fn Cover.hollow(self, metal: Copper) -> Copper { max(@bed - metal, 0) }
-
-// Whether the cell has been bitten since it was covered, other than between grains of rosin.
-pub fn Cover.has_new_line(self, metal: Copper) -> Bool { metal < @bed and @dust <= whole / 2 }
-
-// How much of the cell has no cover over it, whether that was scratched or has crumbled.
-pub fn Cover.bare(self, metal: Copper) -> Share {
-  crumbled = (@hollow(metal) - strongest_roof - @grip) / units_to_crumble_a_share
-  max(@opening, min(crumbled, whole))
-}
-
-// Whether there's room for liquid against this cell's metal.
-pub fn Cover.is_wet(self, metal: Copper) -> Bool { @opening > 0 or metal < @bed }
-
-// Stop-out fills a groove to its floor, so no liquid gets in again until it's scratched or
-// undercut.
-pub fn Cover.seal(edit self, metal: Copper) {
-  claim not @is_wet(metal) and @bare(metal) == 0
-
-  (@opening, @bed, @grip) = (0, metal, 0)
 }
 
 // Changes the cover in column x and row y, if the stroke touches it.
@@ -74,8 +40,8 @@ pub fn Cover.mark(edit self, x: Int, y: Int, stroke: Stroke, metal: Copper) {
   at = center_of(x, y)
   if stroke.tool == :brush {
     covered = coverage(stroke, at)
-    @varnish = max(@varnish, to_share(covered))
-    if covered >= 0.5 { @seal(metal) }
+    @look.varnish = max(@look.varnish, to_share(covered))
+    if covered >= 0.5 { @resist.seal(metal) }
     return
   }
 
@@ -85,8 +51,8 @@ pub fn Cover.mark(edit self, x: Int, y: Int, stroke: Stroke, metal: Copper) {
     else => coverage(stroke, at)
   }
 
-  @opening = max(@opening, to_share(scratched))
-  @dust = min(@dust, whole - to_share(scratched))
+  @resist.opening = max(@resist.opening, to_share(scratched))
+  @look.dust = min(@look.dust, whole - to_share(scratched))
 }
 
 // A cell on the edge of a stroke is partly covered, which keeps slanting lines smooth.

@@ -10,13 +10,13 @@ fn marked(marks: [Stroke]) -> Grid<Cover> {
 fn across(tool: Tool, y: F32) -> Stroke { tool.stroke(vec2(10, y), vec2(50, y)) }
 
 fn open_rows(grid: Grid<Cover>) -> List<Int> {
-  List.filled_by(60, y => y).filter(y => grid.at(30, y).opening > whole / 2)
+  List.filled_by(60, y => y).filter(y => grid.at(30, y).resist.opening > whole / 2)
 }
 
 test "the needle bares one row, and stops where its stroke does" {
   grid = marked([across(:needle, 30.5)])
   expect open_rows(grid) == [30]
-  expect grid.at(30, 30).opening == whole and grid.at(53, 30).opening == 0
+  expect grid.at(30, 30).resist.opening == whole and grid.at(53, 30).resist.opening == 0
 }
 
 test "a stroke that doesn't move makes a dot" {
@@ -29,7 +29,9 @@ test "the comb draws five lines, and the scraper one broad band" {
 }
 
 test "the roulette pricks scattered holes" {
-  expect 60 < marked([across(:roulette, 30)]).cells.items().count(cover => cover.opening > 0) < 240
+  expect 60
+    < marked([across(:roulette, 30)]).cells.items().count(cover => cover.resist.opening > 0)
+    < 240
 }
 
 test "the brush covers what was scratched before it, and not what's scratched after" {
@@ -37,25 +39,21 @@ test "the brush covers what was scratched before it, and not what's scratched af
     across(:needle, 20.5), across(:needle, 55.5), across(:brush, 25), across(:needle, 30.5),
   ])
   expect open_rows(grid) == [30, 55]
-  expect grid.at(30, 20) == Cover { opening: 0, bed: 50_000, varnish: whole }
+  expect grid.at(30, 20)
+    == Cover { resist: Resist { opening: 0, bed: 50_000 }, look: Look { varnish: whole } }
 }
 
 test "every stroke of a long list is drawn" {
   expect open_rows(marked(List.filled_by(120, k => across(:needle, F32(k / 2) + 0.5)))).size == 60
 }
 
-test "wax roofs a shallow hollow, and crumbles over a deep one" {
-  expect Cover {}.is_wet(copper.thickness - 1) and Cover {}.bare(copper.thickness - 4_000) == 0
-  expect Cover {}.bare(copper.thickness - 7_000) == whole
-}
-
 test "the brush seals the cells whose middles it covers, and no others" {
-  var grid = Grid.filled(60, 60, Cover { opening: whole })
+  var grid = Grid.filled(60, 60, Cover { resist: Resist { opening: whole } })
   dab = Tool.brush.stroke(vec2(25, 35), vec2(25, 35))
   strokes.apply(edit grid, [dab], (x, y, stroke, edit cover) => cover.mark(x, y, stroke, 50_000))
   for y in 0..60 {
     for x in 0..60 {
-      expect grid.at(x, y).is_wet(50_000) == ((center_of(x, y) - dab.to).length() > 18)
+      expect grid.at(x, y).resist.is_wet(50_000) == ((center_of(x, y) - dab.to).length() > 18)
     }
   }
 }
@@ -76,20 +74,11 @@ test "skipping the cells far from a stroke changes nothing, whichever way it goe
   expect marked(marks).cells.items() == everywhere.cells.items()
 }
 
-test "a grain roofs a deeper hollow than wax, until the bath has loosened it" {
-  var grain = Cover.dusted(copper.thickness, true)
-  for _ in 0..1_200 { grain.loosen() }
-  expect grain.bare(copper.thickness - 12_000) == 0
-    and grain.bare(copper.thickness - 15_000) == whole
-  for _ in 0..600 { grain.loosen() }
-  expect grain.bare(copper.thickness - 4_000) == 0 and grain.bare(copper.thickness - 7_000) == whole
-}
-
 test "a tool clears grains and stop-out wherever it would clear wax" {
   stroke = across(each(:needle, :comb, :roulette, :scraper), 30.3)
   var grid = Grid.filled(60, 60, Cover.dusted(50_000, true))
   marks = [Tool.brush.stroke(vec2(0, 0), vec2(10, 60)), stroke]
   strokes.apply(edit grid, marks, (x, y, made, edit cover) => cover.mark(x, y, made, 50_000))
-  expect grid.cells.items().map(it => it.opening)
-    == marked([stroke]).cells.items().map(it => it.opening)
+  expect grid.cells.items().map(it => it.resist.opening)
+    == marked([stroke]).cells.items().map(it => it.resist.opening)
 }

@@ -2,7 +2,7 @@
 // is gone, or a wall from the side, where a neighbor has been bitten deeper. Walls are why a groove
 // widens under its cover.
 import ./copper { Contact, Copper, Spent, capacity, whole }
-import ./cover { Cover }
+import ./resist { Resist }
 
 // Liquid can't creep under a cover until a wall is this tall.
 const lip = 900
@@ -13,23 +13,23 @@ const cell_width = 7_680
 // A bare bump that's this tall is eaten twice as fast as the floor around it.
 const bump_height = 100
 
-pub data Spot { cover: Cover, metal: Copper, spent_film: Spent }
+pub data Spot { resist: Resist, metal: Copper, spent_film: Spent }
 
 pub data Neighbors { left: Spot, right: Spot, above: Spot, below: Spot }
 
-pub fn Spot.is_wet(self) -> Bool { @cover.is_wet(@metal) }
+pub fn Spot.is_wet(self) -> Bool { @resist.is_wet(@metal) }
 
 pub fn contact(here: Spot, around: Neighbors, is_under_bubble: Bool) -> Contact {
-  spec is_roofed = here.cover.opening == 0 and here.metal >= here.cover.bed
+  spec is_roofed = here.resist.opening == 0 and here.metal >= here.resist.bed
   spec has_open_wall = [around.left, around.right, around.above, around.below].any(other => {
     other.metal < here.metal
       and other.spent_film < capacity
-      and (other.cover.opening > 0 or other.metal < other.cover.bed)
+      and (other.resist.opening > 0 or other.metal < other.resist.bed)
   })
 
   claim if is_under_bubble { result == 0 }
   claim if is_roofed and not has_open_wall { result == 0 }
-  claim if here.cover.opening == whole and not is_under_bubble { result >= whole }
+  claim if here.resist.opening == whole and not is_under_bubble { result >= whole }
 
   if is_under_bubble { return 0 }
   across = max(wall(here, around.left), wall(here, around.right))
@@ -37,7 +37,7 @@ pub fn contact(here: Spot, around: Neighbors, is_under_bubble: Bool) -> Contact 
 
   // This is close to the length of (across, down), so that pits grow round.
   walls = max(across, down) + min(across, down) * 3 / 8
-  face = here.cover.bare(here.metal)
+  face = here.resist.bare(here.metal)
   polish = if face == whole { bump(here, around) * whole / bump_height } else { 0 }
   min(face + polish + walls * whole / cell_width, 4 * whole)
 }

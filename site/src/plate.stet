@@ -4,12 +4,14 @@ import shading { vec2 }
 import ./bubbles { Bubbles }
 import ./burnisher/dab { Dab }
 import ./burnisher/leveling
-import ./copper { Cell, Share, Site, adds_up, copper_in, whole }
+import ./copper { Cell, Copper, Share, Site, adds_up, copper_in, whole }
 import ./current { Current }
 import ./exposure { Neighbors, Spot }
 import ./grids { is_same_size }
 import ./ground { Ground, Laid }
-import ./rag { faint }
+import ./rag
+import ./resist { Resist }
+import ./show_through
 import ./strokes { Stroke, center_of, speck, to_share }
 import ./touch { cross_at }
 import ./cover { Cover }
@@ -100,47 +102,38 @@ pub fn Plate.mark(edit self, marks: [Stroke]) {
   }
 
   strokes.apply(edit @covers, numbered, (x, y, stroke, edit cover) => {
-    metal = @cells.at(x, y).metal
-    had_new_line = cover.has_new_line(metal)
-    cover.mark(x, y, stroke, metal)
-
-    // A line that's stopped out joins the drawing. The pits of the rosin that's on would drown it.
-    if had_new_line and cover.bed == metal {
-      (cover.covered_hold, cover.is_line) = (rag.hold(@cells, x, y), true)
-    }
+    was = cover
+    cover.mark(x, y, stroke, @cells.at(x, y).metal)
+    cover.look.old_work = show_through.after_stroke(was, cover, @cells, x, y)
   })
 }
 
-// Covers the whole plate with new wax. The grooves that it already has are safe under it.
-pub fn Plate.lay_wax(edit self) {
-  claim @is_sealed() and @is_covered_afresh() and @laid == Laid { ground: :wax, is_dipped: false }
-
-  @covers.update((x, y, edit cover) => {
-    cover = laid_over(cover, Cover { bed: @cells.at(x, y).metal }, @cells, x, y)
-  })
-
-  @laid = Laid {}
-}
-
-// `seed` decides where the grains of rosin fall.
+// Covers the whole plate afresh. The grooves that it already has are safe under wax. `seed` decides
+// where the grains of rosin fall.
 pub fn Plate.lay_ground(edit self, kind: Ground, seed: u32) {
   claim @is_covered_afresh() and @laid == Laid { ground: kind, is_dipped: false }
   claim if kind == :wax { @is_sealed() }
 
-  if kind == :wax { return @lay_wax() }
-  grains = ground.dust(@cells.width, @cells.height, kind, seed)
-  @covers.update((x, y, edit cover) => {
-    cover = laid_over(cover, Cover.dusted(@cells.at(x, y).metal, grains.at(x, y)), @cells, x, y)
-  })
+  if kind == :wax {
+    cover_all(edit @covers, @cells, (_, _, metal) => Cover.waxed(metal))
+  } else {
+    grains = ground.dust(@cells.width, @cells.height, kind, seed)
+    cover_all(edit @covers, @cells, (x, y, metal) => Cover.dusted(metal, grains.at(x, y)))
+  }
 
   @laid = Laid { ground: kind }
 }
 
-// A new cover, with the work that shows through it. A line that has been rubbed out is forgotten.
-inline fn laid_over(was: Cover, fresh: Cover, cells: Grid<Cell>, x: Size, y: Size) -> Cover {
-  covered_hold = rag.hold(cells, x, y)
-  is_line = covered_hold > faint and (was.is_line or was.has_new_line(cells.at(x, y).metal))
-  Cover { ..fresh, covered_hold, is_line }
+inline fn cover_all(
+  edit covers: Grid<Cover>,
+  cells: Grid<Cell>,
+  fresh: pure fn(Size, Size, Copper) -> Cover,
+) {
+  covers.update((x, y, edit cover) => {
+    old_work = show_through.after_ground(cover, cells, x, y)
+    cover = fresh(x, y, cells.at(x, y).metal)
+    cover.look.old_work = old_work
+  })
 }
 
 // Nothing is left of the last ground: no stop-out, no half-made scratch and no hollow under a roof.
@@ -148,10 +141,10 @@ inline fn laid_over(was: Cover, fresh: Cover, cells: Grid<Cell>, x: Size, y: Siz
 pub spec fn Plate.is_covered_afresh(self) -> Bool {
   every y in 0..@cells.height {
     every x in 0..@cells.width {
-      it = @covers.at(x, y)
+      (it, look) = (@covers.at(x, y).resist, @covers.at(x, y).look)
       it.bed == @cells.at(x, y).metal
-        and it.covered_hold == rag.hold(@cells, x, y)
-        and it.varnish == 0
+        and look.old_work.hold == rag.hold(@cells, x, y)
+        and look.varnish == 0
         and (it.opening == 0 or it.opening == whole)
         and (it.grip > 0) == (@laid.ground != :wax and it.opening == 0)
     }
@@ -214,12 +207,14 @@ pub fn Plate.soak(edit self) {
   claim if @laid.ground == :wax { identical(@covers, old @covers) }
   claim every y in 0..@cells.height {
     every x in 0..@cells.width {
-      (now, was) = (@covers.at(x, y), old @covers.at(x, y))
-      now == Cover { ..was, grip: now.grip } and was.grip - 20 <= now.grip <= was.grip
+      (now, was) = (@covers.at(x, y).resist, old @covers.at(x, y).resist)
+      now == Resist { ..was, grip: now.grip }
+        and was.grip - 20 <= now.grip <= was.grip
+        and @covers.at(x, y).look == old @covers.at(x, y).look
     }
   }
 
-  if @laid.ground != :wax { @covers.update((_, _, edit cover) => cover.loosen()) }
+  if @laid.ground != :wax { @covers.update((_, _, edit cover) => cover.resist.loosen()) }
 
   turn = Turn { is_down: @steps % 2 == 1, reach: reaches[@steps / 2 % reaches.size] }
   @steps += 1
@@ -320,7 +315,7 @@ fn survey(
     mouth: if given.is_shielded {
       0
     } else if here.is_wet() {
-      here.cover.bare(here.metal) * given.rinsing / whole
+      here.resist.bare(here.metal) * given.rinsing / whole
     } else {
       dry_mouth
     },
@@ -332,7 +327,7 @@ fn survey(
 
 inline fn spot_at(cells: Grid<Cell>, covers: Grid<Cover>, x: Int, y: Int) -> Spot {
   Spot {
-    cover: covers.at(x, y),
+    resist: covers.at(x, y).resist,
     metal: cells.at(x, y).metal,
     spent_film: cells.at(x, y).spent_film,
   }

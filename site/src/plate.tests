@@ -21,7 +21,7 @@ fn soak_for(edit plate: Plate, steps: Int) {
 fn depth(plate: Plate, x: Int) -> Int { plate.cells.at(x, 8).depth() }
 
 fn is_bare(plate: Plate, x: Int) -> Bool {
-  plate.covers.at(x, 8).bare(plate.cells.at(x, 8).metal) == whole
+  plate.covers.at(x, 8).resist.bare(plate.cells.at(x, 8).metal) == whole
 }
 
 test "the bath leaves a fully waxed plate alone" {
@@ -55,7 +55,7 @@ test "a new ground protects the old lines" {
   plate.mark([upright(:needle, 10.5)])
   soak_for(edit plate, 400)
   before = plate.cells.cells.items().map(cell => cell.metal)
-  plate.lay_wax()
+  plate.lay_ground(:wax, seed: 0)
   soak_for(edit plate, 100)
   expect plate.cells.cells.items().map(cell => cell.metal) == before
 }
@@ -191,7 +191,7 @@ test "a pit undercuts the four cells that it touches, and no others" {
   (x, y) = (each(0, 3, 6), each(0, 4, 8))
   var plate = Plate(7, 9)
   plate.covers.update((u, v, edit cover) => {
-    if (u, v) == (x, y) { cover.opening = whole }
+    if (u, v) == (x, y) { cover.resist.opening = whole }
   })
 
   plate.cells.update((u, v, edit cell) => {
@@ -226,7 +226,9 @@ test "close level lines merge too, and distant ones don't" {
   expect plate.cells.at(8, 12).depth() == 0
 
   soak_for(edit plate, 1_400)
-  expect [11, 12, 13].all(y => plate.covers.at(8, y).bare(plate.cells.at(8, y).metal) == whole)
+  expect [11, 12, 13].all(
+    y => plate.covers.at(8, y).resist.bare(plate.cells.at(8, y).metal) == whole
+  )
   expect plate.cells.at(8, 24).depth() == 0
 }
 
@@ -261,8 +263,8 @@ test "on any rough plate, metal is only eaten where fresh liquid touches it" (
   plate.covers.update((x, y, edit cover) => {
     (floor, _, covering) = places[y * 4 + x]
     cover = match covering {
-      :scratched => Cover { opening: whole }
-      :sealed => Cover { bed: floor.metal }
+      :scratched => Cover { resist: Resist { opening: whole } }
+      :sealed => Cover { resist: Resist { bed: floor.metal } }
       :undercut => Cover {}
     }
   })
@@ -273,7 +275,8 @@ test "on any rough plate, metal is only eaten where fresh liquid touches it" (
     for x in 0..4 {
       has_fresh_near = [(0, 0), (-1, 0), (1, 0), (0, -1), (0, 1)].any(((dx, dy)) => {
         (cell, cover) = (before.cells.at(x + dx, y + dy), before.covers.at(x + dx, y + dy))
-        (cover.opening > 0 or cell.metal < cover.bed) and cell.spent_film < copper.capacity
+        (cover.resist.opening > 0 or cell.metal < cover.resist.bed)
+          and cell.spent_film < copper.capacity
       })
 
       expect has_fresh_near or plate.cells.at(x, y).metal == before.cells.at(x, y).metal
@@ -287,7 +290,7 @@ test "the brush seals each cell at its own floor, so an uneven patch is safe und
   soak_for(edit plate, 400)
   plate.mark([upright(:brush, 6)])
   stopped = plate.cells.cells.items().map(cell => cell.metal)
-  expect plate.covers.cells.items().map(cover => cover.bed) == stopped
+  expect plate.covers.cells.items().map(cover => cover.resist.bed) == stopped
 
   soak_for(edit plate, 100)
   expect plate.cells.cells.items().map(cell => cell.metal) == stopped
@@ -316,7 +319,7 @@ test "no bubble forms on metal that's being eaten under the wax" {
 
 test "a current rinses the spent liquid off bare metal faster than a still bath" {
   var still = Plate(160, 160)
-  still.covers.update((_, _, edit cover) => { cover.opening = whole })
+  still.covers.update((_, _, edit cover) => { cover.resist.opening = whole })
   still.cells.update((_, _, edit cell) => { cell.spent_film = copper.capacity })
   var stirred = copy still
   for _ in 0..3 {
@@ -335,9 +338,9 @@ test "a bare bump is eaten faster than its floor, but not if the floor is under 
     if (x, y) != (2, 2) { cell.metal -= 200 }
   })
 
-  plate.lay_wax()
+  plate.lay_ground(:wax, seed: 0)
   plate.covers.update((x, y, edit cover) => {
-    if (x, y) == (2, 2) or not is_floor_waxed { cover.opening = whole }
+    if (x, y) == (2, 2) or not is_floor_waxed { cover.resist.opening = whole }
   })
 
   // A level face loses 24 units, less a fifth for its grain.

@@ -4,20 +4,21 @@
 import graphics { Grid }
 import ./copper { Cell, Site, capacity, is_blend, whole }
 import ./grids { is_same_size }
+import ./resist { Resist }
 import ./cover { Cover }
 
-// A cell with its cover. Past the plate's edge, it's the nearest one inside.
-pub spec data Place { cell: Cell, cover: Cover }
+// A cell with its resist. Past the plate's edge, it's the nearest one inside.
+pub spec data Place { cell: Cell, resist: Resist }
 
 pub spec data Cross { here: Place, left: Place, right: Place, above: Place, below: Place }
 
 pub spec fn cross_at(cells: Grid<Cell>, covers: Grid<Cover>, x: Size, y: Size) -> Cross {
   Cross {
-    here: Place { cell: cells.at(x, y), cover: covers.at(x, y) },
-    left: Place { cell: cells.at(x - 1, y), cover: covers.at(x - 1, y) },
-    right: Place { cell: cells.at(x + 1, y), cover: covers.at(x + 1, y) },
-    above: Place { cell: cells.at(x, y - 1), cover: covers.at(x, y - 1) },
-    below: Place { cell: cells.at(x, y + 1), cover: covers.at(x, y + 1) },
+    here: Place { cell: cells.at(x, y), resist: covers.at(x, y).resist },
+    left: Place { cell: cells.at(x - 1, y), resist: covers.at(x - 1, y).resist },
+    right: Place { cell: cells.at(x + 1, y), resist: covers.at(x + 1, y).resist },
+    above: Place { cell: cells.at(x, y - 1), resist: covers.at(x, y - 1).resist },
+    below: Place { cell: cells.at(x, y + 1), resist: covers.at(x, y + 1).resist },
   }
 }
 
@@ -26,13 +27,13 @@ spec fn Cross.any_beside(self, holds: fn(Place) -> Bool) -> Bool {
 }
 
 // There's room for liquid against a cell that has been scratched, or undercut since it was covered.
-pub spec fn Place.has_liquid(self) -> Bool { @cover.opening > 0 or @cell.metal < @cover.bed }
+pub spec fn Place.has_liquid(self) -> Bool { @resist.opening > 0 or @cell.metal < @resist.bed }
 
 spec fn Place.has_fresh_liquid(self) -> Bool { @has_liquid() and @cell.spent_film < capacity }
 
 // The cell has no cover, or its wax, stop-out or grain has crumbled over a deep hollow.
 pub spec fn Place.is_bare(self) -> Bool {
-  @cover.opening > 0 or @cover.bed - @cell.metal > 4_500 + @cover.grip
+  @resist.opening > 0 or @resist.bed - @cell.metal > 4_500 + @resist.grip
 }
 
 pub spec fn Place.is_roofed_hollow(self) -> Bool { @has_liquid() and not @is_bare() }
@@ -51,7 +52,7 @@ pub spec fn Cross.touches_fresh_liquid(self) -> Bool {
 // deep, and the liquid all around it is at least half fresh.
 pub spec fn Cross.is_wide_open(self) -> Bool {
   is_wall = @any_beside(it => it.has_liquid() and it.cell.metal <= @here.cell.metal - 3_000)
-  (is_wall or (@here.cover.opening == whole and @here.cell.metal > 0))
+  (is_wall or (@here.resist.opening == whole and @here.cell.metal > 0))
     and @here.cell.spent_film <= capacity / 2
     and not @any_beside(it => it.cell.spent_film > capacity / 2)
 }

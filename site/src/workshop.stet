@@ -172,7 +172,7 @@ pub fn Workshop.enter(edit self, stage: Stage, maker: Maker = :person) {
     @dips.push(@age)
   }
 
-  if stage.is_covered and not @stage.is_covered { @plate.lay_wax() }
+  if stage.is_covered and not @stage.is_covered { @plate.lay_ground(:wax, seed: 0) }
   if @stage.is_covered and not stage.is_covered { (@inks, @rolled) = (ink.clean(@plate.cells), 0) }
   if stage == :printing {
     press.lay(edit @prints, Print { ink: press.pull(@inks), maker })

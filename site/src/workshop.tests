@@ -246,7 +246,7 @@ test "grains lie in an old groove too, and the bath deepens it only between them
   shop.enter(:biting)
   shop.step()
   is_safe = List.filled_by(12, y => shop.plate.cells.at(10, y).metal == before.at(10, y).metal)
-  expect is_safe == List.filled_by(12, y => shop.plate.covers.at(10, y).opening == 0)
+  expect is_safe == List.filled_by(12, y => shop.plate.covers.at(10, y).resist.opening == 0)
   expect is_safe.has(true) and is_safe.has(false)
 }
 

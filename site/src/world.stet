@@ -240,7 +240,6 @@ pub fn World.obey(edit self, order: Order) {
 
   claim if is_safe and is_worked(old @stake) and old @shop.stage.is_covered {
     Plate.lay_ground never called
-      and Plate.lay_wax never called
       and (is_worked(@stake) or not @shop.stage.is_covered)
       and (@shop.stage.is_covered
         or old @shop.plate.laid.ground == :wax

@@ -123,7 +123,7 @@ test "a sketch is finished just the same if a time is chosen meanwhile" {
     if is_time_chosen { world.obey(:set_timer(600)) }
     while world.etcher.is_busy() { pass_steps(edit world, 1) }
     expect world.shop.timer == if is_time_chosen { 600 } else { 300 }
-    world.shop.plate.covers.cells.items().map(cover => cover.opening)
+    world.shop.plate.covers.cells.items().map(cover => cover.resist.opening)
   })
 
   expect drawings[0].count(opening => opening > 0) > 10_000
@@ -303,7 +303,7 @@ test "a plate that's thrown away doesn't come back, even if the next is drawn on
   sitting.world.obey(:new_plate)
   for _ in 0..20 { sitting.act(:use(:needle, 0)) }
   sitting.act(:lose_gpu)
-  expect sitting.world.shop.plate.covers.at(7, 3).opening == 0
+  expect sitting.world.shop.plate.covers.at(7, 3).resist.opening == 0
 }
 
 test "the person's prints come back in their order, without the etcher's" {

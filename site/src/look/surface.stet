@@ -2,6 +2,7 @@
 import graphics as g
 import shading { Vec2, exp, mix, rgba, saturate, smoothstep, transparent }
 import ../copper { capacity, thickness, whole }
+import ../cover { Cover }
 import ../workshop { Workshop }
 import ./bench { plate_height, plate_size, plate_width }
 
@@ -58,22 +59,23 @@ pub fn Surface.refresh(self, shop: Workshop) {
   g.redraw_textures([@relief, @liquid, @ground], transparent, (edit pass) => {
     pass.fill_with_output(:replace, pixel => {
       (x, y) = (pixel.column(), pixel.row())
-      (cell, cover) = (shop.plate.cells.at(x, y), shop.plate.covers.at(x, y))
-      hold = F32(cover.covered_hold) / thickness
+      cell = shop.plate.cells.at(x, y)
+      Cover { resist, look } = shop.plate.covers.at(x, y)
+      hold = F32(look.old_work.hold) / thickness
       g.Output {
         color: rgba(
           F32(cell.depth()) / thickness,
-          F32(cover.bare(cell.metal)) / whole,
-          F32(cover.varnish) / whole,
+          F32(resist.bare(cell.metal)) / whole,
+          F32(look.varnish) / whole,
           F32(shop.inks.at(x, y).amount) / thickness,
         ),
         second: rgba(
-          F32(cover.hollow(cell.metal)) / thickness,
+          F32(resist.hollow(cell.metal)) / thickness,
           F32(cell.spent_film) / capacity,
           F32(cell.spent_bath) / capacity,
           0,
         ),
-        third: rgba(F32(cover.dust) / whole, hold, if cover.is_line { hold } else { 0 }, 0),
+        third: rgba(F32(look.dust) / whole, hold, if look.old_work.is_line { hold } else { 0 }, 0),
       }
     })
   })

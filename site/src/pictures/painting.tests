@@ -11,8 +11,8 @@ test "each shade is sealed in its turn with no cell missed, and the margin with 
       for x in 0..720 {
         edge = 180 * (k + 1)
         cover = shop.plate.covers.at(x, y)
-        if x < edge or x > 700 or y < 20 { expect cover.opening == 0 }
-        if edge + 1 < x < 697 and y > 22 { expect cover.varnish == 0 }
+        if x < edge or x > 700 or y < 20 { expect cover.resist.opening == 0 }
+        if edge + 1 < x < 697 and y > 22 { expect cover.look.varnish == 0 }
       }
     }
   }

@@ -99,24 +99,24 @@ test "the drawing under rosin is remembered through its dips and its stop-out, u
   shop.work([Tool.needle.stroke(vec2(10.5, -9), vec2(10.5, 99))])
   dip(edit shop, 3)
   shop.lay_ground(:fine_rosin, 1)
-  drawing = shop.plate.covers.cells.items().map(cover => cover.covered_hold)
+  drawing = shop.plate.covers.cells.items().map(cover => cover.look.old_work.hold)
   expect drawing[10] + ink.plate_tone == trial_print(shop).at(29, 0) and drawing[10] > 1_000
   expect drawing[13..40].all(it => it == 0)
 
   dip(edit shop, 6)
   stop_out(edit shop, 0, 40)
-  expect shop.plate.covers.cells.items().map(cover => cover.covered_hold) == drawing
+  expect shop.plate.covers.cells.items().map(cover => cover.look.old_work.hold) == drawing
 
   shop.work([Tool.needle.stroke(vec2(30.5, -9), vec2(30.5, 99))])
   dip(edit shop, 6)
   stop_out(edit shop, 0, 40)
-  shown = List.filled_by(30, y => shop.plate.covers.at(30, y).covered_hold + ink.plate_tone)
+  shown = List.filled_by(30, y => shop.plate.covers.at(30, y).look.old_work.hold + ink.plate_tone)
   print = trial_print(shop)
   expect shown == List.filled_by(30, y => print.at(9, y)) and shown.all(it => it > 2_500)
 }
 
 fn columns_with_line(shop: Workshop) -> List<Int> {
-  List.filled_by(40, x => x).filter(x => shop.plate.covers.at(x, 15).is_line)
+  List.filled_by(40, x => x).filter(x => shop.plate.covers.at(x, 15).look.old_work.is_line)
 }
 
 test "a line is told from an aquatint through later grounds, until it's rubbed out" {

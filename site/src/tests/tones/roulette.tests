@@ -32,7 +32,7 @@ test "a second pass makes it darker, even by the very same moves" {
 fn holes(shop: Workshop) -> List<Vec2> {
   List
     .filled_by(64 * 64, k => (k % 64, k / 64))
-    .filter(((x, y)) => shop.plate.covers.at(x, y).opening > 0)
+    .filter(((x, y)) => shop.plate.covers.at(x, y).resist.opening > 0)
     .map(((x, y)) => center_of(x, y))
 }
 
@@ -62,7 +62,7 @@ fn bared_by(tool: Tool, angle: u8, moves: [Move]) -> Int {
 
   var shop = Workshop(64, 64)
   shop.work(made)
-  shop.plate.covers.cells.items().count(cover => cover.opening > 0)
+  shop.plate.covers.cells.items().count(cover => cover.resist.opening > 0)
 }
 
 // The roulette pricks about 350 holes here, so two passes differ by 25 or so by chance alone.
