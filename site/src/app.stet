@@ -6,7 +6,8 @@ import ./keeper
 import ./panel { Panel }
 import ./session
 import ./workshop { Stage, can_go }
-import ./world { can_browse, loss_from }
+import ./world/asking { loss_from }
+import ./world/orders { can_browse }
 
 // No order that would throw away the person's work is sent unless they've agreed to it.
 claim before session.send(wish) {

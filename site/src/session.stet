@@ -11,7 +11,9 @@ import ./look/surface { Surface }
 import ./scales { Reading, Weight }
 import ./strokes { Brush, Tool }
 import ./workshop { is_used }
-import ./world { Aim, Order, Status, Touch, loss_from, may_cost_work }
+import ./world { Status }
+import ./world/asking { loss_from, may_cost_work }
+import ./world/orders { Aim, Order, Touch }
 
 pub var has_gpu: Bool? = none
 pub var is_brought_back = false

@@ -14,88 +14,10 @@ import ./pictures/subjects
 import ./plate { Plate }
 import ./press { made_by }
 import ./scales { Weight }
-import ./strokes { Brush, Stroke, Tool }
+import ./strokes { Stroke, Tool }
 import ./workshop { Stage, Workshop, is_used, steps_per_second }
-
-// A pointer is somewhere from (0, 0) to (1, 1) across a picture whose shape is `aspect`, and the
-// hand has just moved it by `travel`. The keys move some cells from where the loupe is.
-pub type Aim = pointed(uv: Vec2, travel: Vec2, aspect: F32) | moved(cells: Vec2)
-
-// `brush` only matters if the tool is one.
-pub data Touch { aim: Aim, tool: Tool, is_pressed: Bool, brush: Brush = :medium }
-
-fn Touch.stroke(self, from: Vec2, to: Vec2) -> Stroke {
-  Stroke {
-    tool: @tool,
-    from,
-    to,
-    radius: if @tool == :brush { @brush.radius() } else { @tool.radius },
-  }
-}
-
-// What the person can do. `sketch`, `wipe` and `demonstrate` are jobs for the etcher. `browse`
-// leaves the plate to look at a print, until `go_back` or an order that needs the plate. The seed
-// of `lay` decides where rosin falls.
-pub type Order =
-  | touch(Touch)
-  | look_away
-  | take_over
-  | enter(Stage)
-  | lay(Ground, seed: u32)
-  | new_plate
-  | set_timer(Size?)
-  | show(Viewing)
-  | browse(Size)
-  | go_back
-  | sketch
-  | wipe
-  | demonstrate
-
-// What the person has put into the plate, where each case includes those before it. A ground is
-// worked once they've used a tool on it, and new lines are only in it until they're bitten.
-pub type Stake = nothing | some_work | worked_ground | unbitten_lines
-
-fn is_worked(stake: Stake) -> Bool { stake is :worked_ground | :unbitten_lines }
-
-pub table Loss | question: Str            | detail: Str | answer: Str {
-  whole_plate  | "Throw this plate away?" | "Your work on it will be lost. Your prints are kept." | "Throw it away"
-  new_lines    | "Take off the wax?"      | "Your newest lines haven't been bitten, so they'll go with it." | "Take it off"
-  rosin_lines  | "Take off the rosin?"    | "Your newest lines haven't been bitten, so they'll go with it." | "Take it off"
-  new_rosin    | "Take off the rosin?"    | "It hasn't been dipped, so your work on it will be lost." | "Take it off"
-  old_ground   | "Lay a new ground?"      | "Your stop-out and any unbitten lines will go with the old one. What's been bitten is kept." | "Lay it"
-}
-
-// What an order would throw away for good.
-pub table loss_from(order: Order, stake: Stake, laid: Laid) -> Loss? {
-  _                                     | :nothing        | _                             => none
-  :new_plate or :sketch or :demonstrate | _               | _                             => :whole_plate
-  _                                     | :some_work      | _                             => none
-  :lay(_, _)                            | _               | _                             => :old_ground
-  :enter(:inking)                       | :unbitten_lines | Laid { ground: :wax, .. }     => :new_lines
-  :enter(:inking)                       | :unbitten_lines | _                             => :rosin_lines
-  _                                     | _               | Laid { ground: :wax, .. }     => none
-  :enter(:inking)                       | _               | Laid { is_dipped: false, .. } => :new_rosin
-  _                                     | _               | _                             => none
-}
-
-// Whether the table might find a loss, once the world has had the person's latest strokes.
-pub fn may_cost_work(order: Order) -> Bool {
-  claim every stake: Stake {
-    every laid: Laid { result or loss_from(order, stake, laid) is none }
-  }
-
-  order is :new_plate | :sketch | :demonstrate | :lay(_, _) | :enter(:inking)
-}
-
-// A demonstration chooses its own times and what's in view, and the etcher's other jobs don't.
-table stops_etcher(order: Order, is_demonstrating: Bool) -> Bool {
-  :look_away or :browse(_) or :go_back    | _     => false
-  :touch(Touch { is_pressed: false, .. }) | _     => false
-  :set_timer(_) or :show(_)               | false => false
-  _                                       | _     => true
-}
-
-pub fn can_browse(stage: Stage, print_count: Size) -> Bool { stage != :biting and print_count > 0 }
+import ./world/asking { Stake, is_worked, loss_from }
+import ./world/orders { Aim, Order, Touch, can_browse, stops_etcher }
 
 // What has happened since the last backup, from the least pressing to the most. A plate is swapped
 // when it's thrown away, or when it first becomes the person's.
@@ -338,12 +260,6 @@ fn World.start_of(self, aim: Aim) -> Vec2? {
   }
 }
 
-table stake_from(tool: Tool) -> Stake {
-  :needle or :comb or :roulette or :scraper => :unbitten_lines
-  :brush                                    => :worked_ground
-  :feather or :rag or :roller or :burnisher => :some_work
-}
-
 fn World.follow(edit self, touch: Touch) {
   proved require not (touch.is_pressed and @is_demonstrating) and not @scene.is_browsing()
 
@@ -355,8 +271,7 @@ fn World.follow(edit self, touch: Touch) {
     if from != at { @made.push(touch.stroke(from else at, at)) }
     @last_worked = at
     if is_used(touch.tool, @shop.stage) {
-      earned = stake_from(touch.tool)
-      @set_stake(if Int(earned) > Int(@stake) { earned } else { @stake })
+      @set_stake(asking.after_using(touch.tool, @stake))
       @rested = 0
     }
   }
@@ -371,8 +286,7 @@ fn World.enter(edit self, stage: Stage) {
   @shop.enter(stage)
   if @shop.stage == before { return }
   @earlier_stake = @stake
-  is_still_worked = stage.is_covered and is_worked(@stake)
-  @set_stake(if is_still_worked { :worked_ground } else { :some_work })
+  @set_stake(asking.after_entering(stage, @stake))
   if stage == :biting { @note(:dipped) }
   if stage == :printing { @note(:printed) }
 }

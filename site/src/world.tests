@@ -1,7 +1,9 @@
 import shading { vec2 }
 import ./copper { Cell }
 import ./ink { Amount, Ink }
+import ./strokes { Brush }
 import ./tests/helpers/small_plate { total_copper }
+import ./world/asking { Loss }
 import ./cover { Cover }
 
 // A blank plate, with nobody at work on it.
