@@ -20,12 +20,12 @@ pub fn bring_back(seed: Int) -> World {
 // while the work goes on.
 pub fn keep_up_with(edit world: World) {
   if not world.is_backup_due(Window.is_visible()) { return }
-  news = world.news
+  (has_dip, has_print) = (world.backlog.has_dip, world.backlog.has_print)
 
   // The prints go first, so that a plate is never kept at the press without its print.
-  if news == :printed { @prints = await world.read_prints() }
+  if has_print { @prints = await world.read_prints() }
   keep_plate(world.back_up())
-  if news is :dipped | :printed { await until not keep_plate.running }
+  if has_dip or has_print { await until not keep_plate.running }
 }
 
 // The last backup stays until the whole of the next has arrived, and a later one always wins.

@@ -17,14 +17,8 @@ import ./scales { Weight }
 import ./strokes { Stroke, Tool }
 import ./workshop { Stage, Workshop, is_used, steps_per_second }
 import ./world/asking { Stake, is_worked, loss_from }
+import ./world/backlog { Backlog }
 import ./world/orders { Aim, Order, Touch, can_browse, stops_etcher }
-
-// What has happened since the last backup, from the least pressing to the most. A plate is swapped
-// when it's thrown away, or when it first becomes the person's.
-pub type News = unchanged | changed | swapped | dipped | printed
-
-// A changed plate is backed up once the person's tools have been still for this long.
-const resting_seconds: F32 = 0.75
 
 // What the page says about the world. Times are in steps, and `dip` is the one that's under way.
 pub data Status {
@@ -44,8 +38,7 @@ pub data Status {
 }
 
 // `held_at` is where the person's tool is pressed down, and `made` has its latest strokes.
-// `unspent` is the part of a step that has passed. `earlier_stake` is from before the person last
-// changed the stage, and `rested` is the seconds since their last stroke or the last backup.
+// `unspent` is the part of a step that has passed.
 pub type World {
   shop: Workshop,
   scene: Scene,
@@ -57,9 +50,7 @@ pub type World {
   last_worked: Vec2 = bench.plate.center,
   made: List<Stroke> = [],
   unspent: F32 = 0,
-  earlier_stake: Stake = :nothing,
-  pub readonly news: News = :unchanged,
-  rested: F32 = 0,
+  pub readonly backlog: Backlog = Backlog(),
 }
   // A demonstration goes on from plate to plate, so it's never on one of the person's.
   claim not @is_demonstrating or @stake == :nothing
@@ -80,9 +71,9 @@ pub type World {
   claim every pub method except [back_up] { is_noted(self, old self) }
 
 spec fn is_noted(now: World, before: World) -> Bool {
-  Int(now.news) >= Int(before.news)
-    and (now.news != :unchanged or is_same_work(now, before))
-    and (now.news == :printed or has_same_prints(now, before))
+  now.backlog.includes(before.backlog)
+    and (not now.backlog.is_empty() or is_same_work(now, before))
+    and (now.backlog.has_print or has_same_prints(now, before))
 }
 
 spec fn has_same_prints(now: World, before: World) -> Bool {
@@ -233,7 +224,7 @@ pub fn World.obey(edit self, order: Order) {
     :new_plate => @take_new_plate()
     :set_timer(steps) => {
       @shop.timer = steps
-      @note(:changed)
+      @backlog.note_change()
     }
     :show(viewing) => @scene.show(viewing)
     :browse(print) => @browse(print)
@@ -272,7 +263,7 @@ fn World.follow(edit self, touch: Touch) {
     @last_worked = at
     if is_used(touch.tool, @shop.stage) {
       @set_stake(asking.after_using(touch.tool, @stake))
-      @rested = 0
+      @backlog.note_stroke()
     }
   }
 
@@ -285,10 +276,9 @@ fn World.enter(edit self, stage: Stage) {
   before = @shop.stage
   @shop.enter(stage)
   if @shop.stage == before { return }
-  @earlier_stake = @stake
+  if stage == :biting { @backlog.note_dip(@stake) }
+  if stage == :printing { @backlog.note_print() }
   @set_stake(asking.after_entering(stage, @stake))
-  if stage == :biting { @note(:dipped) }
-  if stage == :printing { @note(:printed) }
 }
 
 fn World.lay(edit self, kind: Ground, seed: u32) {
@@ -302,12 +292,13 @@ fn World.lay(edit self, kind: Ground, seed: u32) {
 fn World.set_stake(edit self, stake: Stake) {
   proved require not @is_demonstrating or stake == :nothing
 
-  @note(if @stake == :nothing or stake == :nothing { :swapped } else { :changed })
-  @stake = stake
-}
+  if @stake == :nothing or stake == :nothing {
+    @backlog.note_swap()
+  } else {
+    @backlog.note_change()
+  }
 
-fn World.note(edit self, news: News) {
-  if Int(news) > Int(@news) { @news = news }
+  @stake = stake
 }
 
 fn World.browse(edit self, print: Size) {
@@ -327,7 +318,7 @@ fn World.take_new_plate(edit self) {
 fn World.finish_strokes(edit self) {
   claim is_noted(self, old self)
 
-  if not @made.is_empty() { @note(:changed) }
+  if not @made.is_empty() { @backlog.note_change() }
   @shop.work(@made)
   @made.clear()
 }
@@ -336,7 +327,8 @@ fn World.finish_strokes(edit self) {
 fn World.is_hand_taken(self) -> Bool { @etcher.is_busy() or @shop.is_rolling() }
 
 fn World.demonstrate(edit self, percent_drawn: Int) {
-  claim Int(@news) >= max(Int(old @news), Int(News.swapped))
+  claim @backlog.has_swap
+    and @backlog.includes(old @backlog)
     and identical(@shop.prints, old @shop.prints)
 
   picture = @begin_picture()
@@ -368,7 +360,7 @@ pub fn World.advance(edit self, elapsed: F32) {
 
   // A hidden tab gets no frames, so the gap is limited.
   seconds = min(elapsed, 0.25)
-  @rested += elapsed
+  @backlog.rest(elapsed)
   if not @scene.is_browsing() { @run_workshop(seconds) }
   stage_time = (F32(@shop.age) + @unspent) / steps_per_second
   @scene.follow(@shop, stage_time, seconds, is_tool_down: @held_at is not none)
@@ -399,21 +391,15 @@ fn World.run_workshop(edit self, seconds: F32) {
 fn World.step(edit self) {
   claim is_noted(self, old self) and has_same_prints(self, old self)
 
-  if @is_hand_taken() or @shop.stage == :biting { @note(:changed) }
+  if @is_hand_taken() or @shop.stage == :biting { @backlog.note_change() }
   @etcher.step(edit @shop)
   @shop.step()
 }
 
 // ## Backups
 
-// A backup is heavy, so an ordinary change waits until nothing is being drawn or bitten, or until
-// there's nobody to see.
 pub fn World.is_backup_due(self, is_visible: Bool) -> Bool {
-  match @news {
-    :unchanged => false
-    :changed => not is_visible or (@rested >= resting_seconds and @shop.stage != :biting)
-    :swapped | :dipped | :printed => true
-  }
+  @backlog.is_due(@shop.stage, is_visible)
 }
 
 // Gives none if the plate isn't the person's.
@@ -425,12 +411,10 @@ pub fn World.back_up(edit self) -> (Taken, Stake)? {
   }
 
   @finish_strokes()
-  (@news, @rested) = (:unchanged, 0)
+  @backlog.clear()
   if @stake == :nothing { return none }
-
-  // Lines that have had no time in the bath are still unbitten.
-  is_unbitten = @shop.stage == :biting and @shop.age == 0 and @earlier_stake == :unbitten_lines
-  (backup.of(@shop), if is_unbitten { :unbitten_lines } else { @stake })
+  is_dip_beginning = @shop.stage == :biting and @shop.age == 0
+  (backup.of(@shop), @backlog.stake_to_keep(@stake, is_dip_beginning))
 }
 
 pub fn World.read_prints(self) -> List<KeptPrint> { await backup.read_prints(@shop.prints) }

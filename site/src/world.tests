@@ -213,7 +213,7 @@ data Sitting {
 // Does what the page does in a tenth of a second, once the orders are obeyed.
 fn Sitting.frame(edit self) {
   if @world.is_backup_due(true) {
-    if @world.news == :printed { @prints = @world.read_prints() }
+    if @world.backlog.has_print { @prints = @world.read_prints() }
     @plate = @world.back_up().map(((taken, stake)) => (backup.read(taken), stake))
     @backups += 1
   }
