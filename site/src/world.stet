@@ -21,7 +21,7 @@ import ./world/asking { Stake, is_worked, loss_from }
 import ./world/backlog { Backlog }
 import ./world/orders { Aim, Order, Touch, can_browse, stops_etcher }
 
-part world/backups, world/clock, world/display, world/obeying, world/touches
+part world/backups, world/clock, world/display, world/obeying, world/promises, world/touches
 
 // `held_at` is where the person's tool is pressed down, and `made` has its latest strokes.
 // `unspent` is the part of a step that has passed.
@@ -54,7 +54,7 @@ pub type World {
   }
 
   // No change to the person's plate or prints goes unnoticed until the next backup.
-  claim every pub method except [back_up] { is_noted(self, old self) }
+  claim every method except [back_up] { is_noted(self, old self) }
 
 spec fn is_undisturbed(now: World, before: World) -> Bool {
   identical(now.shop, before.shop)
@@ -98,9 +98,7 @@ fn World.take_new_plate(edit self) {
 fn World.is_hand_taken(self) -> Bool { @etcher.is_busy() or @shop.is_rolling() }
 
 fn World.demonstrate(edit self, percent_drawn: Int) {
-  claim @backlog.has_swap
-    and @backlog.includes(old @backlog)
-    and identical(@shop.prints, old @shop.prints)
+  claim @backlog.has_swap and identical(@shop.prints, old @shop.prints)
 
   picture = @begin_picture()
   head_start = picture.lines.size * percent_drawn / 100

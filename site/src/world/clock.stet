@@ -21,7 +21,7 @@ pub fn World.advance(edit self, elapsed: F32) {
 }
 
 fn World.run_workshop(edit self, seconds: F32) {
-  claim is_noted(self, old self) and has_same_prints(self, old self)
+  claim has_same_prints(self, old self)
 
   @finish_strokes()
   was_hand_taken = @is_hand_taken()
@@ -43,7 +43,7 @@ fn World.run_workshop(edit self, seconds: F32) {
 }
 
 fn World.step(edit self) {
-  claim is_noted(self, old self) and has_same_prints(self, old self)
+  claim has_same_prints(self, old self)
 
   if @is_hand_taken() or @shop.stage == :biting { @backlog.note_change() }
   @etcher.step(edit @shop)

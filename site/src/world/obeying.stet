@@ -1,79 +1,17 @@
-// What each order does.
+// What each order does. promises.stet spells out what `obey` promises.
 part of world
 
 pub fn World.obey(edit self, order: Order) {
+  claim keeps_work(order, self, old self)
+  claim hands_over_plate(order, self, old self)
+  claim lets_job_go_on(order, self, old self)
+  claim browses_freely(order, self, old self)
+
   // Before a stage ends, the plate gets all the strokes that the person has made, and no others.
   claim if order is :enter(_) { Workshop.work.calls.size == 1 and @made.is_empty() }
+  claim before Workshop.enter(_, _, _) { Workshop.work called }
   claim before Workshop.work(_, strokes) {
     order is not :enter(_) or identical(strokes, old @made[..])
-  }
-
-  claim before Workshop.enter(_, _, _) { Workshop.work called }
-
-  // The person's plate, and their lines in its ground, only go by an order that says what it costs.
-  spec is_safe = loss_from(order, old @stake, old @shop.plate.laid) is none
-  claim if is_safe and old @stake != :nothing {
-    Workshop.take_new_plate never called and @stake != :nothing
-  }
-
-  claim if is_safe and old @stake == :unbitten_lines and old @shop.stage.is_covered {
-    @shop.stage.is_covered
-  }
-
-  // A ground that they've used a tool on counts as worked until it's gone. It's only replaced, or
-  // taken off before its rosin has been dipped, by an order that says so.
-  claim if order is :touch(Touch { is_pressed: true, tool, .. })
-      and is_used(tool, :drawing)
-      and old @shop.stage == :drawing
-      and not old @scene.is_browsing() {
-    is_worked(@stake)
-  }
-
-  claim if is_safe and is_worked(old @stake) and old @shop.stage.is_covered {
-    Plate.lay_ground never called
-      and (is_worked(@stake) or not @shop.stage.is_covered)
-      and (@shop.stage.is_covered
-        or old @shop.plate.laid.ground == :wax
-        or old @shop.plate.laid.is_dipped)
-  }
-
-  // A ground can be laid at Draw and nowhere else, and that makes the plate the person's.
-  claim if order is :lay(kind, _) and old @shop.stage == :drawing {
-    @shop.plate.laid.ground == kind and @stake == :some_work and not @etcher.is_busy()
-  }
-
-  claim if order is :lay(_, _) and old @shop.stage != :drawing { Plate.lay_ground never called }
-
-  // Pressing the burnisher at Wipe takes over from the etcher, and makes the plate the person's.
-  claim if order is :touch(Touch { is_pressed: true, tool: :burnisher, .. })
-      and old @shop.stage == :inking
-      and not old @scene.is_browsing() {
-    @stake != :nothing and not @etcher.is_busy()
-  }
-
-  // A job that the person asked for goes on, unless they take the plate or give it another job.
-  spec takes_plate = order is :take_over
-    | :touch(Touch { is_pressed: true, .. })
-    | :enter(_)
-    | :lay(_, _)
-    | :new_plate
-  claim if not old @is_demonstrating
-      and not takes_plate
-      and order is not :sketch | :wipe | :demonstrate {
-    identical(@etcher, old @etcher)
-  }
-
-  // A demonstration sets the timer itself, so it can't go on with the person's time.
-  claim if order is :set_timer(steps) { @shop.timer == steps and not @is_demonstrating }
-
-  // Any print can be looked at, except during a dip. Going there and back changes nothing.
-  claim if order is :browse(k) and k < old @shop.prints.size and old @shop.stage != :biting {
-    @scene.is_browsing() and @scene.viewing() == :print(k)
-  }
-
-  claim if order is :go_back { not @scene.is_browsing() }
-  claim if order is :browse(_) | :go_back and old @made.is_empty() {
-    is_undisturbed(self, old self)
   }
 
   if @scene.is_browsing() and order is :touch(touch) {

@@ -38,8 +38,6 @@ fn World.start_of(self, aim: Aim) -> Vec2? {
 }
 
 fn World.finish_strokes(edit self) {
-  claim is_noted(self, old self)
-
   if not @made.is_empty() { @backlog.note_change() }
   @shop.work(@made)
   @made.clear()
