@@ -2,6 +2,8 @@
 import browser
 import widgets/dialog
 import ./clicks
+import ./frames
+import ./hand
 import ./keeper
 import ./panel { Panel }
 import ./session
@@ -52,21 +54,21 @@ view Page() {
         tabindex="0"
         aria-describedby="keys"
         aria-label="A copper plate on an etcher's bench. Drag across it to use the chosen tool."
-        on.mount={session.show_bench_on(element)}
-        on.pointerdown={if not clicks.is_repeat(event) { session.press(event) }}
-        on.pointermove={session.point(event)}
-        on.pointerup={session.release(event)}
-        on.pointercancel={session.release(event)}
+        on.mount={frames.show_bench_on(element)}
+        on.pointerdown={if not clicks.is_repeat(event) { hand.press(event) }}
+        on.pointermove={hand.point(event)}
+        on.pointerup={hand.release(event)}
+        on.pointercancel={hand.release(event)}
         on.pointerleave={session.order(:look_away)}
-        on.contextmenu={session.open_menu(event)}
-        on.keydown={session.press_key(event)}
-        on.keyup={session.release_key(event.key)}
-        on.blur={session.release_keys()}
+        on.contextmenu={hand.open_menu(event)}
+        on.keydown={hand.press_key(event)}
+        on.keyup={hand.release_key(event.key)}
+        on.blur={hand.release_keys()}
       ></canvas>
       <p id="keys" class="caption keys">
         "The arrow keys move the tool, finely with Shift. Hold Space to use it."
       </p>
-      if is_work_waiting or session.is_brought_back {
+      if is_work_waiting or frames.is_brought_back {
         <p class="caption notice" role="status">
           if is_work_waiting {
             "The browser has taken its GPU away. Your work is waiting."

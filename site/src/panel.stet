@@ -1,11 +1,15 @@
 // The panel beside the bench, which has the controls for the stage that the plate is at.
 import browser
 import icons { Icon }
+import ./frames
 import ./ground { Ground }
+import ./ledger
 import ./look/scene { Viewing }
+import ./saving
 import ./scales { Reading, in_grams }
 import ./session
 import ./strokes { Brush, Tool }
+import ./toolbox
 import ./workshop { steps_per_second }
 
 table advice(tool: Tool, ground: Ground) -> Str {
@@ -45,11 +49,11 @@ pub view Panel() {
         id="loupe"
         role="img"
         aria-label="A close view of the plate, over a cut through it"
-        on.mount={session.show_loupe_on(element)}
+        on.mount={frames.show_loupe_on(element)}
       ></canvas>
       <figcaption class="muted">"Under the loupe, and cut along the dashes"</figcaption>
     </figure>
-    if session.reading is some(reading) { <Ledger reading={reading}/> }
+    if ledger.reading is some(reading) { <Ledger reading={reading}/> }
   </aside>
 }
 
@@ -80,15 +84,15 @@ view Grounds() {
 
 view Tools() {
   <div class="tools" role="group" aria-label="Tools">
-    for tool in session.tools {
-      <button aria-pressed={tool == session.tool} on.click={session.choose(tool)}>
+    for tool in toolbox.tools {
+      <button aria-pressed={tool == toolbox.tool} on.click={toolbox.choose(tool)}>
         <Icon name={picture(tool)}/>
         {tool.label}
       </button>
     }
   </div>
   if session.status.stage.is_covered { <Brushes/> }
-  <p class="muted advice">{advice(session.tool, session.status.laid.ground)}</p>
+  <p class="muted advice">{advice(toolbox.tool, session.status.laid.ground)}</p>
 }
 
 view Brushes() {
@@ -97,9 +101,9 @@ view Brushes() {
     for brush in Brush.all {
       <button
         class="small"
-        aria-pressed={brush == session.brush}
+        aria-pressed={brush == toolbox.brush}
         disabled={session.status.stage != :drawing}
-        on.click={session.choose_brush(brush)}
+        on.click={toolbox.choose_brush(brush)}
       >
         "{brush.width} cells"
       </button>
@@ -141,8 +145,8 @@ view OldPrints() {
 }
 
 view Save() {
-  <button on.click={session.save_print()}><Icon name={icons.download}/>"Save this print"</button>
-  <canvas hidden width="1752" height="1392" on.mount={session.draw_prints_on(element)}></canvas>
+  <button on.click={saving.save_print()}><Icon name={icons.download}/>"Save this print"</button>
+  <canvas hidden width="1752" height="1392" on.mount={saving.draw_prints_on(element)}></canvas>
 }
 
 view Shown(viewing: Viewing, label: Str) {
