@@ -1,12 +1,12 @@
 // The page: the stages along the top, the bench, and a panel beside it.
 import browser
 import widgets/dialog
-import ./clicks
-import ./frames
-import ./hand
-import ./keeper
-import ./panel { Panel }
-import ./session
+import ./page/clicks
+import ./page/frames
+import ./page/hand
+import ./page/keeper
+import ./page/panel { Panel }
+import ./page/session
 import ./workshop { Stage, can_go }
 import ./world/asking { loss_from }
 import ./world/orders { can_browse }

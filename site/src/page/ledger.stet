@@ -1,7 +1,7 @@
 // What the scales last read.
 import gpu
-import ./scales { Reading, Weight }
-import ./world { World }
+import ../scales { Reading, Weight }
+import ../world { World }
 
 pub var reading: Reading? = none
 

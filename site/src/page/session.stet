@@ -4,10 +4,10 @@ import browser
 import gpu
 import router
 import widgets/dialog
-import ./ground { Ground }
-import ./world { Status }
-import ./world/asking { loss_from, may_cost_work }
-import ./world/orders { Order, Touch }
+import ../ground { Ground }
+import ../world { Status }
+import ../world/asking { loss_from, may_cost_work }
+import ../world/orders { Order, Touch }
 
 // This is none while the page is looking for one.
 pub var has_gpu: Bool? = none

@@ -2,13 +2,13 @@
 import browser
 import gpu
 import graphics
+import ../look/surface { Surface }
+import ../world/orders { Touch }
 import ./keeper
 import ./ledger
-import ./look/surface { Surface }
 import ./saving
 import ./session
 import ./toolbox
-import ./world/orders { Touch }
 
 // From when the person's work comes back after a lost GPU, until they next do something.
 pub var is_brought_back = false

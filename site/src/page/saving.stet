@@ -1,7 +1,7 @@
 // Saves the print that's in view. It's drawn on a hidden canvas in the next frame.
 import browser
+import ../world { World }
 import ./session
-import ./world { World }
 
 var sheet: HTMLCanvasElement? = none
 var is_wanted = false

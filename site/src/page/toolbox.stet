@@ -1,7 +1,7 @@
 // Which tool and brush the person has in hand.
+import ../strokes { Brush, Tool }
+import ../workshop { is_used }
 import ./session
-import ./strokes { Brush, Tool }
-import ./workshop { is_used }
 
 // The person's last choice is kept while they're at other stages.
 var last_choice = Tool.needle

@@ -1,10 +1,10 @@
 // The person's hand. It turns what a pointer or the keys do on the bench into touches of a tool.
 import browser
 import shading { Vec2, vec2 }
+import ../strokes { Tool }
+import ../world/orders { Aim, Touch }
 import ./session
-import ./strokes { Tool }
 import ./toolbox
-import ./world/orders { Aim, Touch }
 
 // What can hold a tool down. The keys do it with the space bar.
 type Holder = pointer(Int) | keys

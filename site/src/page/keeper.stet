@@ -1,7 +1,7 @@
 // Keeps the person's work outside the GPU, which a browser may take away at any time.
-import ./backup { Kept, KeptPrint, Taken }
-import ./world { World }
-import ./world/asking { Stake }
+import ../backup { Kept, KeptPrint, Taken }
+import ../world { World }
+import ../world/asking { Stake }
 
 var plate: (Kept, Stake)? = none
 var prints: List<KeptPrint> = []

@@ -1,16 +1,16 @@
 // The panel beside the bench, which has the controls for the stage that the plate is at.
 import browser
 import icons { Icon }
+import ../ground { Ground }
+import ../look/scene { Viewing }
+import ../scales { Reading, in_grams }
+import ../strokes { Brush, Tool }
+import ../workshop { steps_per_second }
 import ./frames
-import ./ground { Ground }
 import ./ledger
-import ./look/scene { Viewing }
 import ./saving
-import ./scales { Reading, in_grams }
 import ./session
-import ./strokes { Brush, Tool }
 import ./toolbox
-import ./workshop { steps_per_second }
 
 table advice(tool: Tool, ground: Ground) -> Str {
   :needle    | :wax => "Scratch through the wax. Only bared copper will be bitten."
