@@ -107,6 +107,8 @@ fn World.demonstrate(edit self, percent_drawn: Int) {
 }
 
 fn World.begin_picture(edit self) -> Picture {
+  claim @stake == :nothing and @backlog.has_swap and identical(@shop.prints, old @shop.prints)
+
   @take_new_plate()
   picture = subjects.draw(@picture_seed)
   @picture_seed += 1
